@@ -1,0 +1,28 @@
+fn cores(text: Str) -> Text { split(text).map(word => word.core).join("|") }
+fn initials_of(text: Str) -> Text { split(text)[0].initials()?.join(" ") else "none" }
+
+test "punctuation is kept apart from its word" {
+  expect cores("Smith,\u{a0}J.A.,  (1998).") == "Smith|J.A|(1998)"
+  expect join(split("J. Biol. Chem.,")) == "J. Biol. Chem"
+}
+
+test "braces hold words together" {
+  expect cores(`by {Acme Inc.}, 1998`) == "by|Acme Inc.|1998"
+  expect join(split(`{Sleep. Part II}. Brain`)) == "Sleep. Part II. Brain"
+}
+
+test "braces that aren't around whole words are ordinary characters" {
+  expect cores(`{a b`) == `{a|b`
+  expect cores(`{a b}c {} d}`) == `{a|b}c|{}|d}`
+}
+
+test "initials are read however they're punctuated" {
+  for typed in ["JA", "J.A.", "J.A", "JA,"] { expect initials_of(typed) == "J. A." }
+  for typed in ["J-P", "J.-P."] { expect initials_of(typed) == "J.-P." }
+  expect initials_of("É.") == "É."
+  for typed in ["Jo", "UNESCO", "-J", "J-", "...", `{JA}`] { expect initials_of(typed) == "none" }
+}
+
+test "splitting loses nothing but spaces" (text: Text) {
+  expect as_typed(split(text)) == unicode.words(text).join(" ")
+}
