@@ -60,6 +60,15 @@ pub fn Word.has_stop(self) -> Bool { @trail.starts_with(".") }
 pub fn Word.ends_with(self, mark: Str) -> Bool { @trail.ends_with(mark) }
 pub fn Word.has_digit(self) -> Bool { @core.bytes.any(byte => byte.is_digit()) }
 
+// Returns true for a word such as `work?` or `memory."`, which ends a sentence though it has no
+// trail.
+pub fn Word.ends_sentence(self) -> Bool {
+  inner = unicode.trim_where(@core, c => is_closing_quote(c))
+  not @is_braced and inner.bytes.last() is some('?' | '!' | '.' | ',')
+}
+
+pub fn is_closing_quote(c: Char) -> Bool { c is '"' | '\'' | '”' | '’' | '»' | '“' }
+
 // Tests the word against a list in lower case. A word in braces is never taken for a keyword.
 pub fn Word.is_in(self, list: Set<Text>) -> Bool {
   not @is_braced and list.has(unicode.lower(@core))

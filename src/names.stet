@@ -1,0 +1,278 @@
+// Reads a list of authors. A list keeps to one layout, so each layout is tried on the whole of it.
+import unicode
+import ./vocabulary { is_proper_name, organization_words, particles }
+import ./words { Span, Word, join, word_set }
+import ./work { Authors, Name }
+
+const conjunctions = word_set("and &")
+const suffixes = word_set("jr sr iii 2nd 3rd 4th")
+const suffixes_like_initials = word_set("ii iv")
+const editor_marks = word_set("ed eds editor editors (ed) (eds) (ed.) (eds.) (editor) (editors)")
+const surname_links = word_set("y e i")  // As in Ortega y Gasset.
+
+// `spans` says where each name was typed.
+pub data NameList { authors: Authors, spans: List<Span> }
+
+type Layout =
+  | inverted        // Smith, J. A., & Jones, B.
+  | first_inverted  // Smith, John A., and Bob Jones
+  | given_first     // J. A. Smith and B. Jones
+  | initials_last   // Smith JA, Jones B
+  | surnames_only   // Smith and Jones
+
+// How to settle what a name's shape leaves open: whether the middle word of "Gabriel García
+// Márquez" is in the surname, and whether the IAN of "SMITH, IAN" is a word. Both are tried, so
+// such a name has two readings.
+type Guess = shorter | longer
+
+// The words between two separators, apart from a suffix such as "Jr."
+data Chunk { span: Span, follows_and: Bool, suffix: Text? = none }
+
+pub fn is_conjunction(word: Word) -> Bool { word.is_in(conjunctions) }
+
+pub fn is_suffix(word: Word) -> Bool {
+  word.is_in(suffixes) and word.core != "JR" and word.core != "SR"
+}
+
+// "ED" is two initials and "Ed" is a name, unless they're in brackets.
+pub fn is_editor_mark(word: Word) -> Bool {
+  word.is_in(editor_marks)
+    and (word.is_lower_case() or word.core.starts_with("(") or word.core.size > 3)
+}
+
+// With a capital, a few particles are far likelier to be given names.
+pub fn is_particle(word: Word) -> Bool {
+  word.is_in(particles) and word.core is not "Al" | "Ben" | "Bin"
+}
+
+fn is_lower_case_particle(word: Word) -> Bool { is_particle(word) and word.is_lower_case() }
+
+fn is_name_char(c: Char) -> Bool {
+  unicode.is_letter(c) or c is '-' | '‐' | '\'' | '’' | '\u{300}'..='\u{36f}'
+}
+
+// Returns true for a name that is written out, such as "Smith", "O'Neil" or "al-Farabi".
+fn is_spelled_out(word: Word) -> Bool {
+  if word.is_braced { return true }
+  chars = word.core.char_list()
+  chars.all(c => is_name_char(c))
+    and chars.any(c => unicode.is_letter(c))
+    and not word.is_lower_case()
+    and word.initials() is none
+}
+
+// Returns true for a word such as "WANG", which has the shape of initials but may be a name.
+fn is_capital_run(word: Word) -> Bool {
+  word.initials() is some(initials) and initials.size > 1 and not word.core.has('.')
+}
+
+fn is_one_word_surname(words: [Word]) -> Bool {
+  last = words.last() else return false
+  (is_spelled_out(last) or is_capital_run(last))
+    and not is_lower_case_particle(last)
+    and words[..words.size - 1].all(word => is_particle(word))
+}
+
+fn is_surname(words: [Word]) -> Bool {
+  last = words.last() else return false
+  is_one_word_surname(words)
+    or (is_spelled_out(last) and words.all(word => is_spelled_out(word) or is_link(word)))
+}
+
+fn is_link(word: Word) -> Bool {
+  word.is_lower_case() and (is_particle(word) or word.is_in(surname_links))
+}
+
+// Initials mark a person, as in "Board PG". But an organization's name may begin with "U.S.", or
+// have an acronym inside it.
+fn is_organization(words: [Word]) -> Bool {
+  if words is [only] { return only.is_braced }
+  [first, .., last] = words else return false
+  has_initials = first.initials()?.size == 1
+    or last.initials() is not none
+    or words[1..].any(word => word.initials() is not none and not is_acronym_inside(word))
+
+  words.any(word => word.is_in(organization_words))
+    and is_proper_name(words)
+    and not has_initials
+    and not first.ends_with(",")
+}
+
+fn is_acronym_inside(word: Word) -> Bool { is_capital_run(word) and word.trail.is_empty() }
+
+fn person(surname: [Word], given: [Word], guess: Guess) -> Name? {
+  if not is_surname(surname) or given.is_empty() or is_link(given[0]) { return none }
+  capitals_are_words = guess is :longer and surname.all(word => word.is_in_capitals())
+  var name = Name { surname: join(surname) }
+  for word in given {
+    if word.initials() is some(initials) {
+      is_word = capitals_are_words and is_capital_run(word) and initials.size > 2
+      if is_word { name.given.push(word.core) } else { name.given.append(initials) }
+    } else if is_spelled_out(word) or is_link(word) {
+      name.given.push(word.core)
+    } else {
+      return none
+    }
+  }
+
+  name
+}
+
+// Reads "Smith, J. A.", or "Beethoven, Ludwig van", whose particle goes back to its surname.
+fn inverted_name(surname: [Word], rest: [Word], guess: Guess) -> Name? {
+  given_count = 1 + try rest.find_last_where(word => not is_lower_case_particle(word))
+  var name = try person(surname, rest[..given_count], guess)
+  if given_count < rest.size { name.surname = "{join(rest[given_count..])} {name.surname}" }
+  name
+}
+
+// Reads "Smith JA" or "Smith J. A."
+fn initials_last_name(words: [Word], guess: Guess) -> Name? {
+  last = try words.last()
+  start = if is_capital_run(last) {
+    words.size - 1
+  } else {
+    1 + try words.find_last_where(word => word.initials() is none or is_capital_run(word))
+  }
+
+  person(words[..start], words[start..], guess)
+}
+
+// Reads "J. A. Smith" or "Ludwig van Beethoven".
+fn given_first_name(words: [Word], guess: Guess) -> Name? {
+  if words.size < 2 { return none }
+  last = words.size - 1
+  if is_capital_run(words[last]) and not words[last - 1].is_dotted_initials() { return none }
+
+  // The surname begins after the first word and the initials, and no later than its first particle.
+  earliest = 1 + (words[..last].find_last_where(word => word.initials() is not none) else 0)
+  var latest = earliest
+  while latest < last
+      and not is_particle(words[latest])
+      and not words[latest + 1].is_in(surname_links) {
+    latest += 1
+  }
+
+  // Braces around a surname say where it begins.
+  start = if guess is :shorter or words[last].is_braced { latest } else { earliest }
+  person(words[start..], words[..start], guess)
+}
+
+fn ends_with_suffix(words: [Word]) -> Bool {
+  last = words.last() else return false
+  is_suffix(last)
+    or (last.is_in(suffixes_like_initials)
+      and (words.size == 1 or words[words.size - 2].initials() is not none))
+}
+
+// Splits the list at its commas, semicolons and conjunctions. Returns none if a name is absent.
+fn split_chunks(words: [Word]) -> List<Chunk>? {
+  var chunks = List<Chunk>(), start = 0, follows_and = false
+  for at, word in words {
+    if is_conjunction(word) {
+      if follows_and or chunks.is_empty() { return none }
+      follows_and = true
+      start = at + 1
+      continue
+    }
+
+    is_last = at + 1 == words.size or is_conjunction(words[at + 1])
+    if not (is_last or word.ends_with(",") or word.ends_with(";")) { continue }
+
+    has_suffix = ends_with_suffix(words[start..at + 1])
+    end = if has_suffix { at } else { at + 1 }
+    if start < end {
+      chunks.push(Chunk { span: Span { start, end }, follows_and })
+    }
+
+    if has_suffix {
+      edit owner = try chunks.last()
+      owner.suffix = if word.core is "Jr" | "Sr" { "{word.core}." } else { word.core }
+    }
+
+    start = at + 1
+    follows_and = false
+  }
+
+  if follows_and or chunks.is_empty() { none } else { chunks }
+}
+
+// Reads the name that begins with the first chunk, and returns it with the number of its chunks.
+fn next_name(words: [Word], chunks: [Chunk], layout: Layout, guess: Guess) -> (Name, Int)? {
+  first = words[chunks[0].span.start..chunks[0].span.end]
+  if first.size > 1 and is_organization(first) { return (Name { surname: join(first) }, 1) }
+
+  name = match layout {
+    :inverted | :first_inverted => {
+      if chunks.get(1) is some(second)
+          and not second.follows_and
+          and inverted_name(first, words[second.span.start..second.span.end], guess)
+            is some(found) {
+        return (found, 2)
+      }
+
+      none
+    }
+    :given_first => given_first_name(first, guess)
+    :initials_last => initials_last_name(first, guess)
+    :surnames_only => if is_one_word_surname(first) { Name { surname: join(first) } } else { none }
+  }
+
+  if name is some(found) { return (found, 1) }
+  if is_organization(first) { (Name { surname: join(first) }, 1) } else { none }
+}
+
+fn read_layout(words: [Word], chunks: [Chunk], layout: Layout, guess: Guess) -> NameList? {
+  // Without an "and", "Smith, John" would also be two surnames.
+  if layout is :surnames_only and chunks.size > 1 and not chunks[chunks.size - 1].follows_and {
+    return none
+  }
+
+  var list = NameList { authors: Authors {}, spans: [] }, at = 0
+  while at < chunks.size {
+    here: Layout = if layout is :first_inverted and at > 0 { :given_first } else { layout }
+    (name, count) = try next_name(words, chunks[at..], here, guess)
+    last = chunks[at + count - 1]
+    list.authors.names.push(Name { ..name, suffix: last.suffix else chunks[at].suffix })
+    list.spans.push(Span { start: chunks[at].span.start, end: last.span.end })
+    at += count
+  }
+
+  list
+}
+
+fn read_names(words: [Word]) -> List<NameList> {
+  // An organization's name may have commas and conjunctions of its own.
+  if is_organization(words) {
+    authors = Authors { names: [Name { surname: join(words) }] }
+    return [NameList { authors, spans: [Span { start: 0, end: words.size }] }]
+  }
+
+  chunks = split_chunks(words) else return []
+  var lists = List<NameList>()
+  for layout in Layout.all {
+    for guess in Guess.all {
+      if read_layout(words, chunks, layout, guess) is some(list) { lists.push_unique(list) }
+    }
+  }
+
+  lists
+}
+
+fn ends_with_et_al(words: [Word]) -> Bool {
+  words is [.., first, second] and "{first.core} {second.core}" is "et al" | "and others"
+}
+
+// Returns every way to read all of these words as a list of authors.
+pub fn readings(words: [Word]) -> List<NameList> {
+  are_editors = words.last() is some(last) and is_editor_mark(last)
+  listed = if are_editors { words[..words.size - 1] } else { words }
+  has_more = ends_with_et_al(listed)
+  var lists = read_names(if has_more { listed[..listed.size - 2] } else { listed })
+  for edit list in lists {
+    list.authors.has_more = has_more
+    list.authors.are_editors = are_editors
+  }
+
+  lists
+}

@@ -1,0 +1,62 @@
+import ./words { as_typed, split }
+
+fn describe(numbers: Numbers) -> Text {
+  fields = [numbers.year?.text(), numbers.volume, numbers.issue, numbers.pages?.joined_by("-")]
+  fields.map(field => field else "_").join(" ")
+}
+
+// Shows the text before the numbers, and then each reading's year, volume, issue and pages.
+fn shown(text: Str, has_year: Bool = false) -> Text {
+  typed = split(text)
+  ending = read(typed, has_year)
+  "{as_typed(typed[..ending.start])} | {ending.readings.map(each => describe(each)).join(" or ")}"
+}
+
+test "each style's numbers" {
+  typed = each(
+    "1998;12(3):451-9.",
+    "1998 Mar 4;12(3):451–9.",
+    "1998 Mar-Apr; 12 (3): 451 - 9",
+    "12, no. 3 (Spring 1998): 451-9.",
+    "vol. 12, no. 3, 4 March 1998, pp. 451--9.",
+    "Vol. 12, No. 3, pp.451-9, Mar. 1998.",
+    "12:3 (1998), 451-9",
+    "12.3 (1998): 451-9",
+    "12, 3, 451-9 (1998).",
+    "12 (3) (1998) 451-9.",
+  )
+  expect shown("Brain {typed}") == "Brain | 1998 12 3 451-9"
+}
+
+test "what wasn't typed stays empty" {
+  expect shown("Brain 12(3):451-9") == "Brain | _ 12 3 451-9"
+  expect shown("Brain 12, 451 (1998).") == "Brain | 1998 12 _ 451"
+  expect shown("Brain, 451-9.") == "Brain, | _ _ _ 451-9"
+  expect shown("Penguin; 1998.") == "Penguin; | 1998 _ _ _"
+  expect shown("Penguin.") == "Penguin. | _ _ _ _"
+}
+
+test "supplements, double issues and lettered pages" {
+  expect shown("Gut. 1998;12(Suppl 2):S45-9.") == "Gut. | 1998 12 Suppl 2 S45-9"
+  expect shown("Gut. 1998;12 Suppl 2:S45-9.") == "Gut. | 1998 12 Suppl 2 S45-9"
+  expect shown("Gut. 1998;12(3 Pt 1):xi-xiv.") == "Gut. | 1998 12 3 Pt 1 xi-xiv"
+  expect shown("Gut. 1998;12(3-4):e1234.") == "Gut. | 1998 12 3-4 e1234"
+  expect shown("Gut. 1998;(3):CD001234.") == "Gut. | 1998 _ 3 CD001234"
+}
+
+test "a number that only looks like a year" {
+  expect shown("Gut. 2001;12:1998-2003.") == "Gut. | 2001 12 _ 1998-2003"
+  expect shown("Gut 10, 1734 (2019).") == "Gut | 2019 10 _ 1734"
+  expect shown("Gut, 10, 1734.", has_year: true) == "Gut, | _ 10 _ 1734"
+  expect shown("Science, 61(1580), 1-2.", has_year: true) == "Science, | _ 61 1580 1-2"
+}
+
+test "a number or a month in the text before them" {
+  expect shown("Europe since 1945.") == "Europe since 1945. | _ _ _ _"
+  expect shown("Census 2001. 2003.") == "Census 2001. | 2003 _ _ _"
+  expect shown("October 12 (1980): 3-10.") == "October | 1980 12 _ 3-10"
+}
+
+test "a small number after the volume may be an issue or a page" {
+  expect shown("Brain, 12, 3.") == "Brain, | _ 12 3 _ or _ 12 _ 3"
+}

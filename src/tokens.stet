@@ -1,0 +1,170 @@
+// Splits the numbers of a citation into items, each with the punctuation and label that it came
+// with.
+import ./words { Word, as_typed, word_set }
+import ./work { Year }
+
+const months = word_set("""
+  jan feb mar apr may jun jul aug sep sept oct nov dec january february march april june july august
+  september october november december spring summer autumn fall winter
+  """)
+
+// These qualify a volume or an issue, as in "12 Suppl 2" and "12(3 Pt 1)".
+const qualifiers = word_set("suppl supplement pt")
+
+pub type Slot = year | volume | issue | pages
+
+// What comes just before an item.
+pub type Lead = nothing | space | stop | comma | semicolon | colon
+
+// A number, or a range if it has a `last`.
+pub data Item {
+  first: Text,
+  last: Text? = none,
+  label: Slot? = none,
+  lead: Lead,
+  is_bracketed: Bool,
+}
+
+pub fn Item.text(self) -> Text {
+  if @last is some(last) { "{@first}-{last}" } else { @first }
+}
+
+pub fn Item.begins_with_digit(self) -> Bool { @first.get(0) is some(byte) and byte.is_digit() }
+
+pub fn Item.year(self) -> Year? {
+  if @last is none { Year.parse(@first) } else { none }
+}
+
+table label_of(word: Str) -> Slot? {
+  "vol" or "vols" or "volume" => :volume
+  "no" or "nos" or "issue" or "iss" or "number" => :issue
+  "p" or "pp" or "page" or "pages" or "article" => :pages
+  else                        => none
+}
+
+// A run of letters and digits. `is_joined` says that a hyphen ties it to the one before.
+data Token { text: Text, lead: Lead, is_joined: Bool, is_bracketed: Bool }
+
+fn Token.is_month(self) -> Bool { months.has(@text.lower_ascii()) }
+fn Token.is_qualifier(self) -> Bool { qualifiers.has(@text.lower_ascii()) }
+fn Token.is_year(self) -> Bool { Year.parse(@text) is not none }
+fn Token.is_day(self) -> Bool { @text.parse_digits(10) is some(day) and 1 <= day <= 31 }
+fn Token.is_roman(self) -> Bool { @text.bytes.all(byte => "ivxlcIVXLC".has(byte)) }
+
+// A number may have a few letters, as in S45, e1234 or 12A. A name such as "Web3D" has more.
+fn Token.is_number(self) -> Bool {
+  @text.bytes.find_where(byte => byte.is_digit()) is some(at) and (at <= 2 or @lead is :colon)
+}
+
+// Returns none if the text has a character that numbers aren't typed with, or an unmatched bracket.
+fn scan(text: Str) -> List<Token>? {
+  var tokens = List<Token>(), lead = Lead.space, is_joined = false, is_bracketed = false
+  var is_in_token = false
+  for c in text.chars {
+    is_token_char = c is '0'..='9' | 'a'..='z' | 'A'..='Z' | '/'
+    if is_token_char {
+      if not is_in_token {
+        tokens.push(Token { text: "", lead, is_joined, is_bracketed })
+      }
+
+      tokens[tokens.size - 1].text.push_char(c)
+      lead = :nothing
+      is_joined = false
+    } else {
+      match c {
+        ' ' => if lead is :nothing { lead = :space }
+        '.' => lead = :stop
+        ',' => lead = :comma
+        ';' => lead = :semicolon
+        ':' => lead = :colon
+        '-' | '‐' | '‑' | '‒' | '–' | '—' | '−' => is_joined = true
+        '(' if not is_bracketed => is_bracketed = true
+        ')' if is_bracketed => is_bracketed = false
+        else => return none
+      }
+    }
+
+    is_in_token = is_token_char
+  }
+
+  if is_bracketed or is_joined { none } else { tokens }
+}
+
+// Returns the end of the months and days that begin at `start`, as in "Mar 4", "4 March" or
+// "Mar-Apr". That's `start` itself if they have no month.
+fn end_of_date(tokens: [Token], start: Int) -> Int {
+  var end = start
+  while tokens.get(end) is some(token) {
+    follows_month = end > start and tokens[end - 1].is_month()
+    precedes_month = tokens.get(end + 1) is some(next)
+      and next.is_month()
+      and next.lead is :space
+      and not next.is_bracketed
+    is_day = token.is_day()
+      and (if follows_month {
+        token.lead is :space | :stop
+      } else {
+        precedes_month or (token.is_joined and end > start)
+      })
+
+    if not (token.is_month() or is_day) { break }
+    end += 1
+  }
+
+  if tokens[start..end].any(token => token.is_month()) { end } else { start }
+}
+
+// Leaves out the month and day beside a year.
+fn without_dates(tokens: [Token]) -> List<Token> {
+  var kept = List<Token>(), at = 0
+  while at < tokens.size {
+    token = tokens[at]
+    is_labeled = at > 0 and label_of(tokens[at - 1].text.lower_ascii()) is not none
+    end = if is_labeled { at } else { end_of_date(tokens, at) }
+    if end > at and at > 0 and tokens[at - 1].is_year() {
+      at = end
+    } else if end > at
+        and tokens.get(end) is some(year)
+        and year.is_year()
+        and year.is_bracketed == token.is_bracketed {
+      kept.push(Token { ..year, lead: token.lead })
+      at = end + 1
+    } else {
+      kept.push(token)
+      at += 1
+    }
+  }
+
+  kept
+}
+
+// Returns none unless all of the words are numbers, with their labels and dates.
+pub fn items(words: [Word]) -> List<Item>? {
+  tokens = without_dates(try scan(as_typed(words)))
+  var items = List<Item>(), label: Slot? = none
+  for at, token in tokens {
+    Token { text, lead, is_joined, is_bracketed } = token
+    follows_qualifier = at > 0 and tokens[at - 1].is_qualifier() and lead is :space | :stop
+    starts_range = tokens.get(at + 1)?.is_joined == true
+    if is_joined {
+      edit range = try items.last()
+      if range.last is not none or not (token.is_number() or token.is_roman()) { return none }
+      range.last = text
+    } else if follows_qualifier
+        or (token.is_qualifier() and items.size > 1 and items[items.size - 1].is_issue()) {
+      items[items.size - 1].first.add(" {text}")
+    } else if token.is_qualifier() {
+      items.push(Item { first: text, label: :issue, lead, is_bracketed })
+    } else if label is none and label_of(text.lower_ascii()) is some(slot) {
+      label = slot
+    } else if token.is_number() or (token.is_roman() and (label is not none or starts_range)) {
+      items.push(Item { first: text, label: label.take(), lead, is_bracketed })
+    } else {
+      return none
+    }
+  }
+
+  if label is not none or items.is_empty() { none } else { items }
+}
+
+fn Item.is_issue(self) -> Bool { @label == :issue or (@is_bracketed and @year() is none) }

@@ -1,0 +1,37 @@
+// What is known of a cited work, whatever style it was typed in.
+
+pub data Name {
+  // This includes any particles, as in "van der Berg", so that no style can leave them out. It's
+  // the whole name of an organization.
+  surname: Text,
+  // Each is a name, or an initial with its stop.
+  given: List<Text> = [],
+  suffix: Text? = none,
+}
+
+pub data Authors {
+  names: List<Name> = [],
+  // The list was typed with "et al."
+  has_more: Bool = false,
+  are_editors: Bool = false,
+}
+
+// `typed_suffix` is the letter of "1998b". It belongs to the old list, and isn't carried over.
+pub type Year = dated(number: Int, typed_suffix: Text) | undated | in_press
+
+// Reads "1998" or "1998b". A number outside these centuries is taken for something else.
+pub fn Year.parse(text: Str) -> Year? {
+  number = try (try text.slice(0, 4)).parse_digits(10)
+  suffix = text[4..]
+  is_suffix = suffix.size <= 2 and suffix.bytes.all(byte => byte is 'a'..='z')
+  if 1400 <= number <= 2099 and is_suffix { :dated(number, suffix) } else { none }
+}
+
+// This leaves out the suffix.
+pub fn Year.text(self) -> Text {
+  match self {
+    :dated(number, _) => "{number}"
+    :undated => "n.d."
+    :in_press => "in press"
+  }
+}
