@@ -15,6 +15,35 @@ pub const organization_words = word_set("""
   union university
   """)
 
+// These are in the names of journals, and seldom in those of publishers.
+pub const journal_words = word_set("""
+  acta annals archives bulletin gazette j journal letters magazine proceedings quarterly review
+  reviews revista revue transactions zeitschrift
+  """)
+
+pub const publisher_words = word_set("""
+  books editions éditions editorial press publications publisher publishers publishing verlag co inc
+  ltd sons addison-wesley allen blackwell bloomsbury brill elsevier erlbaum faber freeman gallimard
+  gruyter guilford harper harpercollins knopf longman macmillan mcgraw-hill methuen mosby norton
+  o'reilly palgrave pearson penguin polity prentice prentice-hall routledge sage saunders scribner
+  springer springer-verlag suhrkamp verso vintage wiley wiley-blackwell
+  """)
+
+// A stop after one of these is usually inside a journal's name.
+pub const journal_abbreviations = word_set("""
+  acad adv agric am amer anal anat anim ann annu anthropol appl arch assoc astron astrophys behav
+  biochem biol biomed biophys biotechnol bot br bull can cardiol chem chim clin cogn commun comp
+  comput curr dev dis ecol econ educ endocrinol eng engl entomol environ epidemiol eur evol exp front
+  gen genet geogr geol geophys hist hum immunol ind infect inf inorg inst int intern j jpn lett
+  linguist lond mater math mech med meteorol microbiol mod mol nat natl neurol neurophysiol neurosci
+  nucl nutr oncol opin opt org pathol pediatr pharm pharmacol phil philos phys physiol polit proc
+  prog psychiatr psychol q rep res rev sci soc sociol stat struct stud surg syst technol theor trans
+  trop vet virol zool
+  """)
+
+// A stop after one of these never ends a title.
+pub const short_forms = word_set("cf dr e.g i.e mr mrs ms mt prof st v vs")
+
 // The small words that stay in lower case within a proper name.
 const linking_words = word_set("a an and at et for für in of on the to und upon y e i d' l'")
 

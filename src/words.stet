@@ -32,6 +32,13 @@ pub fn split(text: Str) -> List<Word> {
   var words = List<Word>(), opened_at: Int? = none
   for typed in unicode.words(text) {
     if typed.starts_with("\{") { opened_at = words.size }
+    if typed is "," | ";" | ":" and edit words.last() is some(last) {
+      // Some libraries type "London : Penguin".
+      last.typed.add(" {typed}")
+      last.trail.add(typed)
+      continue
+    }
+
     words.push(plain_word(typed))
     if typed.has('}') and opened_at.take() is some(start) {
       braced = braced_word(as_typed(words[start..])) else continue

@@ -3,6 +3,7 @@ fn initials_of(text: Str) -> Text { split(text)[0].initials()?.join(" ") else "n
 
 test "punctuation is kept apart from its word" {
   expect cores("Smith,\u{a0}J.A.,  (1998).") == "Smith|J.A|(1998)"
+  expect join(split("London : Penguin")) == "London: Penguin"
   expect join(split("J. Biol. Chem.,")) == "J. Biol. Chem"
 }
 

@@ -1,0 +1,121 @@
+// Finds the places where a title could end. A break is the position of the word that follows it.
+import ./vocabulary { is_ordinary, is_proper_name, journal_abbreviations, short_forms }
+import ./words { Word, join }
+
+const quotes: List<(Text, Text)> = [
+  ("\"", "\""),
+  ("“", "”"),
+  ("'", "'"),
+  ("‘", "’"),
+  ("«", "»"),
+  ("„", "“"),
+]
+
+fn opening_quotes(word: Word) -> (Text, Text)? {
+  if word.is_braced { return none }
+  quotes.first_where(pair => word.core.starts_with(pair.0))
+}
+
+pub fn opens_quote(word: Word) -> Bool { opening_quotes(word) is not none }
+
+// Returns the break after a quotation that begins the words. An apostrophe or a quoted phrase has
+// no punctuation beside it, and so doesn't end one.
+pub fn after_quotation(words: [Word]) -> Int? {
+  (_, close) = try opening_quotes(try words.first())
+  1 + try words.find_where(
+    word => word.core.ends_with(close) and (word.ends_sentence() or word.trail is "." | ",")
+  )
+}
+
+// Returns the text inside the quotation marks, if one pair holds all of the words.
+pub fn unquoted(words: [Word]) -> Text? {
+  (open, close) = try opening_quotes(try words.first())
+  text = join(words)
+  inner = try (try text.strip_prefix(open)).strip_suffix(close)
+
+  // This is two quotations: "Nature" and "Nurture". A single mark may be an apostrophe.
+  (before, after) = inner.cut_text(close)
+  is_nested = before.contains(open) or before.ends_with(" ")
+  if after is not none and not is_nested and close is not "'" | "’" { return none }
+  inner.trim()
+}
+
+pub fn is_abbreviation(word: Word) -> Bool { word.has_stop() and word.is_in(journal_abbreviations) }
+
+// `may_be_in_source` says that the title could have ended before this word.
+fn is_break_after(words: [Word], at: Int, may_be_in_source: Bool) -> Bool {
+  word = words[at]
+  if word.ends_sentence() and word.trail is "" | "," { return true }
+  if word.trail != "." { return false }
+  if word.is_in(short_forms) and not word.is_in_capitals() { return false }
+
+  previous = words.get(at - 1)
+  if is_abbreviation(word)
+      and may_be_in_source
+      and not (previous is some(other) and is_ordinary(other)) {
+    return false
+  }
+
+  // An initial can end a title, as in "vitamin D.", but not in "E. coli" or "London: W. W. Norton".
+  if word.is_dotted_initials() {
+    return previous is some(other)
+      and other.trail is not "." | ":"
+      and not words[at + 1].is_lower_case()
+  }
+
+  true
+}
+
+// Returns the breaks that follow a full stop, a question mark or the like, in order.
+pub fn at_sentences(words: [Word]) -> List<Int> {
+  start_of_name = 1 + (words.find_last_where(word => is_ordinary(word)) else -1)
+  var breaks = List<Int>()
+  var may_be_in_source = words.first() is some(first) and is_abbreviation(first)
+  for at in 0..words.size - 1 {
+    // From a "J." or a "Proc." on, the stops are the journal's own, even after words that we don't
+    // know.
+    if at >= start_of_name and breaks.last() == at and is_abbreviation(words[at]) { break }
+    if is_break_after(words, at, may_be_in_source) { breaks.push(at + 1) }
+    if not breaks.is_empty() or words[at].ends_with(",") { may_be_in_source = true }
+  }
+
+  breaks
+}
+
+// Returns the breaks that follow a comma, or a closing quotation mark that has no punctuation.
+fn at_commas(words: [Word]) -> List<Int> {
+  var breaks = List<Int>()
+  close = opening_quotes(words[0])?.1
+  for at, word in words[..words.size - 1] {
+    if word.ends_with(",") or (close is some(mark) and word.core.ends_with(mark)) {
+      breaks.push(at + 1)
+    }
+  }
+
+  breaks
+}
+
+pub data Break { at: Int, is_weak: Bool }
+
+// Returns every break that the punctuation allows. Titles and journals have commas of their own, so
+// a comma makes a weak break, which is only offered if there's a sign that commas separate the
+// fields.
+pub fn find(words: [Word], uses_commas: Bool) -> List<Break> {
+  [first, .., last] = words else return []
+  if first.is_braced and first.trail is "." | "," { return [Break { at: 1, is_weak: false }] }
+
+  var strong = at_sentences(words), weak = List<Int>()
+  if after_quotation(words) is some(end) {
+    // After a quoted title, the "Zool." of "Zool. Scr." isn't a subtitle.
+    first_unabbreviated =
+      end + (words[end..].find_where(word => not word.has_stop()) else words.size)
+    strong.retain(at => at > first_unabbreviated)
+    if end < words.size { strong.insert(0, end) }
+  } else if uses_commas
+      or last.trail == ".,"
+      or not (strong.last() is some(at) and is_proper_name(words[at..])) {
+    weak = at_commas(words)
+  }
+
+  strong.map(at => Break { at, is_weak: false }) + weak.map(at => Break { at, is_weak: true })
+}
