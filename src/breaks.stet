@@ -111,9 +111,10 @@ pub fn find(words: [Word], uses_commas: Bool) -> List<Break> {
       end + (words[end..].find_where(word => not word.has_stop()) else words.size)
     strong.retain(at => at > first_unabbreviated)
     if end < words.size { strong.insert(0, end) }
-  } else if uses_commas
-      or last.trail == ".,"
-      or not (strong.last() is some(at) and is_proper_name(words[at..])) {
+  } else if strong.last() is some(end) and is_proper_name(words[end..]) {
+    // The source may have begun earlier, if its stop is that of an abbreviation that we don't know.
+    if uses_commas or last.trail == ".," { weak = at_commas(words).filter(at => at < end) }
+  } else {
     weak = at_commas(words)
   }
 

@@ -38,6 +38,7 @@ test "quotation marks and braces hold a title together" {
 test "commas count only where they seem to separate fields" {
   expect_breaks("Sleep, / dreams and time, / Brain")
   expect_breaks("Sleep, dreams. | Learning, Memory, and Cognition")
+  expect shown("Moths. Austin, TX: Ash", uses_commas: true) == "Moths. | Austin, TX: Ash"
   expect shown("Moths, Acarol. Scr.", uses_commas: true) == "Moths, / Acarol. | Scr."
 }
 

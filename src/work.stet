@@ -35,3 +35,5 @@ pub fn Year.text(self) -> Text {
     :in_press => "in press"
   }
 }
+
+pub type Kind = article | book

@@ -1,0 +1,207 @@
+// Reads the middle of a citation, which is its title and its source: a journal or a publisher.
+import ./breaks { Break }
+import ./vocabulary { is_ordinary, is_proper_name, journal_words, publisher_words }
+import ./words { Word, join, split, word_set }
+import ./work { Kind }
+
+// No journal or publisher has a name this long.
+const max_source_words = 30
+
+const edition_words = word_set("ed edn edition")
+
+const edition_names =
+  word_set("first second third fourth fifth sixth seventh eighth ninth tenth rev revised")
+
+const divisions = word_set("book part vol volume")
+
+// The source begins at the word `source_start`.
+pub data Body {
+  source_start: Int,
+  kind: Kind,
+  title: Text? = none,
+  source: Text? = none,
+  place: Text? = none,
+  edition: Text? = none,
+}
+
+// What the rest of the entry says about its middle.
+pub data Context {
+  // There's a volume or an issue, as a journal has.
+  has_volume: Bool = false,
+  // A comma ended the authors, so one may end the title too.
+  uses_commas: Bool = false,
+}
+
+// The last stop is kept if it belongs to an abbreviation, as in "U.S." or "J. Biol. Chem."
+fn field_text(words: [Word]) -> Text {
+  last = words[words.size - 1]
+  is_abbreviated = last.trail == ".,"
+    or (last.is_dotted_initials() and last.core.has('.'))
+    or (breaks.is_abbreviation(last) and words[..words.size - 1].any(word => word.has_stop()))
+
+  if is_abbreviated { "{join(words)}." } else { join(words) }
+}
+
+fn title_text(words: [Word]) -> Text {
+  inner = breaks.unquoted(words) else return field_text(words)
+  field_text(split(inner))
+}
+
+fn names_journal(source: [Word]) -> Bool {
+  source.any(
+    word => word.is_in(journal_words) or (breaks.is_abbreviation(word) and source.size > 1)
+  )
+}
+
+fn names_publisher(source: [Word]) -> Bool { source.any(word => word.is_in(publisher_words)) }
+
+// Returns where the publisher begins in "London: Penguin".
+fn after_place(source: [Word]) -> Int? {
+  start = 1 + try source.find_where(word => word.ends_with(":"))
+  is_place = source[..start].all(
+    word => not word.has_digit() and not word.is_in(divisions) and not word.is_in(journal_words)
+  )
+  is_one_sentence = breaks.at_sentences(source).all(at => source[at - 1].is_dotted_initials())
+  if start < source.size and is_place and is_one_sentence and is_proper_name(source[..start]) {
+    start
+  } else {
+    none
+  }
+}
+
+fn could_be_source(source: [Word]) -> Bool {
+  if source.size > max_source_words or not source.any(word => word.has_letter()) { return false }
+  last = source[source.size - 1]
+
+  // These would be numbers that we couldn't read, and not a part of the name.
+  if source[1..].any(word => word.begins_with_digit()) { return false }
+  if last.has_digit() and last.ends_with(",") and not last.is_braced { return false }
+
+  // "A review" is a subtitle. So is a sentence that ends as prose does, and has more after it.
+  if source is [first, second, ..] and first.core is "A" | "An" and is_ordinary(second) {
+    return false
+  }
+
+  breaks.at_sentences(source)
+    .all(at => not is_ordinary(source[at - 1]) and not source[at - 1].ends_sentence())
+}
+
+// Returns the kinds of work that a source could belong to. With no volume and no place, only its
+// name tells a journal from a publisher.
+fn kinds_of(source: [Word], is_title_quoted: Bool, context: Context) -> List<Kind> {
+  has_place = after_place(source) is not none
+  if context.has_volume {
+    return [if has_place and names_publisher(source) { :book } else { :article }]
+  }
+
+  if has_place { return [:book] }
+
+  is_journal = names_journal(source)
+  is_publisher =
+    is_proper_name(source) and (names_publisher(source) or source[source.size - 1].ends_with(";"))
+  if is_publisher and not is_journal { return [:book] }
+  if not is_publisher and (is_journal or is_title_quoted) { return [:article] }
+  [:article, :book]
+}
+
+fn with_source(title: [Word], source: [Word], kind: Kind) -> Body {
+  start = if kind is :book { after_place(source) else 0 } else { 0 }
+  Body {
+    source_start: title.size,
+    kind,
+    title: if title.is_empty() { none } else { title_text(title) },
+    source: if source.is_empty() { none } else { field_text(source[start..]) },
+    place: if start == 0 { none } else { field_text(source[..start]) },
+  }
+}
+
+// "Sleep, Memory and Time." is a title. To end one at a comma takes more than a name after it.
+fn could_follow_comma(source: [Word], context: Context) -> Bool {
+  is_proper_name(source)
+    and not source[0].is_lower_case()
+    and (context.uses_commas
+      or source[source.size - 1].trail != "."
+      or names_journal(source)
+      or names_publisher(source))
+}
+
+fn read_at(words: [Word], found: Break, context: Context) -> List<Body> {
+  title = words[..found.at]
+  source = words[found.at..]
+  if not could_be_source(source) or (found.is_weak and not could_follow_comma(source, context)) {
+    return []
+  }
+
+  kinds_of(source, breaks.unquoted(title) is not none, context)
+    .map(kind => with_source(title, source, kind))
+}
+
+// Reads words that have no break, so that either the title or the source is missing.
+fn read_whole(words: [Word], context: Context) -> List<Body> {
+  kind: Kind = if context.has_volume { :article } else { :book }
+  as_title = with_source(words, [], kind)
+  if breaks.opens_quote(words[0])
+      or words[0].is_braced
+      or not is_proper_name(words)
+      or not could_be_source(words) {
+    return [as_title]
+  }
+
+  as_source = with_source([], words, kind)
+  match kind {
+    :article => if names_journal(words) { [as_source] } else { [as_source, as_title] }
+    :book => if after_place(words) is not none and names_publisher(words) {
+      [as_source]
+    } else {
+      [as_title]
+    }
+  }
+}
+
+// Returns the "2nd" of "2nd ed." or "(2nd edn)".
+fn edition_of(first: Word, second: Word) -> Text? {
+  is_bracketed = first.core.starts_with("(")
+  if is_bracketed != second.core.ends_with(")") { return none }
+  number = first.core.trim_prefix("(")
+  is_number = (number.size <= 4 and number.get(0)?.is_digit() == true)
+    or edition_names.has(number.lower_ascii())
+  is_edition = edition_words.has(second.core.trim_suffix(")").trim_suffix(".").lower_ascii())
+  if is_number and is_edition { number } else { none }
+}
+
+// An edition shows that the work is a book, and where its title ends.
+fn read_around_edition(words: [Word]) -> Body? {
+  for at in reverse 1..max(words.size - 1, 1) {
+    edition = edition_of(words[at], words[at + 1]) else continue
+    source = words[at + 2..]
+    is_set_off = words[at].core.starts_with("(")
+      or not words[at - 1].trail.is_empty()
+      or words[at - 1].ends_sentence()
+    if is_set_off and (source.is_empty() or (could_be_source(source) and is_proper_name(source))) {
+      return Body { ..with_source(words[..at], source, :book), edition }
+    }
+  }
+
+  none
+}
+
+// Returns every plausible way to divide the words into a title and a source.
+pub fn readings(words: [Word], context: Context) -> List<Body> {
+  if words.is_empty() {
+    return [with_source([], [], if context.has_volume { :article } else { :book })]
+  }
+
+  if not context.has_volume and read_around_edition(words) is some(body) { return [body] }
+
+  found = breaks.find(words, context.uses_commas)
+  bodies = found.flat_map(each => read_at(words, each, context))
+  if bodies.any(body => body.place is not none) {
+    return bodies.filter(body => body.place is not none)
+  }
+
+  if bodies.is_empty() and found.all(each => each.is_weak) {
+    read_whole(words, context)
+  } else {
+    bodies
+  }
+}

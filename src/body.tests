@@ -1,0 +1,63 @@
+fn describe(body: Body) -> Text {
+  fields = [body.title, body.place, body.source].map(field => field else "_")
+  edition = if body.edition is some(text) { " ({text})" } else { "" }
+  "{body.kind.name} {fields.join("|")}{edition}"
+}
+
+fn shown(text: Str, has_volume: Bool = false) -> Text {
+  readings(split(text), Context { has_volume }).map(body => describe(body)).join(" or ")
+}
+
+fn before_volume(text: Str) -> Text { shown(text, has_volume: true) }
+
+test "a title and a journal" {
+  for typed in [
+    "Sleep in rats. Brain.",
+    `"Sleep in rats." Brain`,
+    "‘Sleep in rats’, Brain,",
+    "Sleep in rats, Brain,",
+  ] {
+    expect before_volume(typed) == "article Sleep in rats|_|Brain"
+  }
+
+  expect before_volume("Does it work? A trial. eLife.") == "article Does it work? A trial|_|eLife"
+  expect before_volume("Sleep in the U.S. J. Biol. Chem.")
+    == "article Sleep in the U.S.|_|J. Biol. Chem."
+  expect before_volume("Sleep. J Exp Psychol: General.") == "article Sleep|_|J Exp Psychol: General"
+}
+
+test "a title and a publisher" {
+  expect shown("Sleep: A History. Cambridge, MA: MIT Press,")
+    == "book Sleep: A History|Cambridge, MA|MIT Press"
+  expect shown("Life of John F. Kennedy. New York: Alfred A. Knopf.")
+    == "book Life of John F. Kennedy|New York|Alfred A. Knopf"
+  expect shown("Sleep. Penguin.") == "book Sleep|_|Penguin"
+  expect shown("Sleep, London: Penguin.") == "book Sleep|London|Penguin"
+}
+
+test "editions" {
+  expect shown("Sleep (2nd ed.). Ash.") == "book Sleep|_|Ash (2nd)"
+  expect shown("Sleep. Third edition. Leeds: Ash;") == "book Sleep|Leeds|Ash (Third)"
+  expect shown("Collecting the first edition. Leeds: Ash.")
+    == "book Collecting the first edition|Leeds|Ash"
+}
+
+test "a missing title or source isn't made out of the other" {
+  expect before_volume("Sleep in rats, mice and men.") == "article Sleep in rats, mice and men|_|_"
+  expect before_volume("Phys. Rev. Lett.") == "article _|_|Phys. Rev. Lett."
+  expect shown("Eats, Shoots and Leaves.") == "book Eats, Shoots and Leaves|_|_"
+  expect shown("Sleep: A History.") == "book Sleep: A History|_|_"
+  expect shown("London: Penguin.") == "book _|London|Penguin"
+}
+
+test "more than one reading" {
+  expect before_volume("Sleep. Part II. Brain.")
+    == "article Sleep|_|Part II. Brain or article Sleep. Part II|_|Brain"
+  expect before_volume("Memory.") == "article _|_|Memory or article Memory|_|_"
+  expect shown("Sleep. Nature.") == "article Sleep|_|Nature or book Sleep|_|Nature"
+}
+
+test "no reading" {
+  expect before_volume("Sleep. A review.") == ""
+  expect before_volume("Sleep. Brain 12,") == ""
+}
