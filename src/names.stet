@@ -1,6 +1,6 @@
 // Reads a list of authors. A list keeps to one layout, so each layout is tried on the whole of it.
 import unicode
-import ./vocabulary { is_proper_name, organization_words, particles }
+import ./vocabulary { is_ordinary, is_proper_name, organization_words, particles }
 import ./words { Span, Word, join, word_set }
 import ./work { Authors, Name }
 
@@ -257,6 +257,32 @@ fn read_names(words: [Word]) -> List<NameList> {
   }
 
   lists
+}
+
+// Returns true if the words begin as the rest of a list would, so that they can't begin a title.
+pub fn continues_list(words: [Word]) -> Bool {
+  first = words.first() else return false
+  if ends_with_et_al(words.first_items(2)) or is_suffix(first) or is_editor_mark(first) {
+    return true
+  }
+
+  if is_conjunction(first) and first.core != "And" { return true }
+
+  // This is the "van der" of "Berg, P. van der."
+  at = words.find_where(word => not is_lower_case_particle(word) or not word.trail.is_empty())
+  if at is some(end) and is_lower_case_particle(words[end]) { return true }
+
+  // "A. Sleep" begins with one more initial, but "E. coli" may not.
+  first.is_dotted_initials()
+    and first.initials()?.size == 1
+    and not (words.get(1)?.is_lower_case() == true)
+}
+
+// Returns true for a title such as "Jones, B. Sleep", which seems to have taken in an author.
+pub fn begins_with_name(title: [Word]) -> Bool {
+  at = title.find_where(word => word.initials() is not none and word.trail is "." | "," | ".,")
+    else return false
+  is_surname(title[..at]) and at <= 3 and title.get(at + 1) is some(next) and not is_ordinary(next)
 }
 
 fn ends_with_et_al(words: [Word]) -> Bool {

@@ -1,0 +1,124 @@
+// Reads the start of a citation: its authors, and its year if that comes next.
+import ./breaks
+import ./names { NameList }
+import ./vocabulary { is_ordinary }
+import ./words { Span, Word, join }
+import ./work { Authors, Year }
+
+// The authors end near where the words stop looking like names. Trying only the last few places
+// keeps a list of thousands of authors quick to read.
+const ends_to_try = 8
+
+pub data Date { year: Year, span: Span, is_bracketed: Bool }
+
+// The title begins at the word `end`.
+pub data Opening { list: NameList, date: Date? = none, end: Int, uses_commas: Bool = false }
+
+fn parse_year(text: Str) -> Year? {
+  match text.lower_ascii()[..] {
+    "n.d" | "n.d." | "no date" => :undated
+    "in press" | "forthcoming" => :in_press
+    else => Year.parse(text.cut(',').0)  // The month of "1998, March 4" is left out.
+  }
+}
+
+// Reads "(1998)", "(1998, March 4)", "(in press)", "1998." or "n.d." at a position.
+pub fn date_at(words: [Word], start: Int) -> Date? {
+  first = try words.get(start)
+  if first.is_braced { return none }
+  is_bracketed = first.core.starts_with("(")
+  count = 1 + try words[start..].first_items(3).find_where(word => {
+    if is_bracketed { word.core.ends_with(")") } else { not word.trail.is_empty() }
+  })
+
+  span = Span { start, end: start + count }
+  if not is_bracketed and words[span.end - 1].trail is not "." | "," | ".," { return none }
+  year = try parse_year(join(words[start..span.end]).trim_prefix("(").trim_suffix(")"))
+  Date { year, span, is_bracketed }
+}
+
+// Returns how many words at the start could be in a list of authors.
+fn name_word_count(words: [Word]) -> Int {
+  for at, word in words {
+    is_keyword = names.is_suffix(word) or names.is_editor_mark(word) or word.core is "al" | "others"
+    if not is_keyword and (is_ordinary(word) or (word.has_digit() and not word.is_braced)) {
+      return at
+    }
+
+    is_full_stop =
+      word.trail == "." and not (word.is_dotted_initials() or is_keyword or word.core == "St")
+    is_before_mark = words.get(at + 1) is some(next) and names.is_editor_mark(next)
+    if is_full_stop and not is_before_mark { return at + 1 }
+  }
+
+  words.size
+}
+
+fn is_clear_end(words: [Word], end: Int) -> Bool {
+  next = words.get(end) else return true
+  last = words[end - 1]
+  last.ends_with(".")
+    or last.ends_with(":")
+    or date_at(words, end) is not none
+    or (last.ends_with(",") and breaks.opens_quote(next))
+}
+
+// A comma ends the authors of "J. Smith, Sleep in rats". That takes names with initials, since
+// others look too much like a title.
+fn ended_by_comma(words: [Word], ends: [Int]) -> List<Opening> {
+  for _, end in reverse ends.last_items(ends_to_try) {
+    lists = names.readings(words[..end]).filter(list => {
+      list.authors.names.all(name => name.given.first() is some(given) and given.ends_with("."))
+    })
+
+    if not lists.is_empty() {
+      return lists.map(list => Opening { list, end, uses_commas: true })
+    }
+  }
+
+  []
+}
+
+// Returns the openings in which this list of authors is followed by the word `end`.
+fn after_authors(words: [Word], list: NameList, end: Int) -> List<Opening> {
+  undated = Opening { list, end, uses_commas: end > 0 and words[end - 1].ends_with(",") }
+  date = date_at(words, end) else return [undated]
+  dated = Opening {
+    list,
+    date,
+    end: date.span.end,
+    uses_commas: words[date.span.end - 1].ends_with(","),
+  }
+
+  // Without brackets, "1984." may be a title.
+  if date.is_bracketed { [dated] } else { [dated, undated] }
+}
+
+// Returns every plausible opening, including one that has no authors.
+pub fn readings(words: [Word]) -> List<Opening> {
+  var clear_ends = List<Int>(), comma_ends = List<Int>()
+  for end in 1..=name_word_count(words) {
+    if names.continues_list(words[end..]) { continue }
+    if is_clear_end(words, end) {
+      clear_ends.push(end)
+    } else if words[end - 1].ends_with(",") {
+      comma_ends.push(end)
+    }
+  }
+
+  var openings = List<Opening>(), last_clear_end = 0
+  for end in clear_ends.last_items(ends_to_try) {
+    for list in names.readings(words[..end]) {
+      // Where the last name could only be a name, no comma before it ends the list.
+      if list.authors.names.last() is some(name) and name.given.all(given => given.ends_with(".")) {
+        last_clear_end = end
+      }
+
+      openings.append(after_authors(words, list, end))
+    }
+  }
+
+  openings
+    + ended_by_comma(words, comma_ends.filter(end => end > last_clear_end))
+    + after_authors(words, NameList { authors: Authors {}, spans: [] }, 0)
+}
