@@ -1,4 +1,5 @@
 // What is known of a cited work, whatever style it was typed in.
+import ./pages { Pages }
 
 pub data Name {
   // This includes any particles, as in "van der Berg", so that no style can leave them out. It's
@@ -37,3 +38,20 @@ pub fn Year.text(self) -> Text {
 }
 
 pub type Kind = article | book
+
+// A field that wasn't typed is none.
+pub data Work {
+  kind: Kind,
+  authors: Authors = Authors {},
+  year: Year? = none,
+  title: Text? = none,
+  // The journal, or the publisher.
+  source: Text? = none,
+  place: Text? = none,
+  edition: Text? = none,
+  volume: Text? = none,
+  issue: Text? = none,
+  pages: Pages? = none,
+  // A DOI, an address or the like.
+  link: Text? = none,
+}

@@ -1,0 +1,168 @@
+// Puts the parts of a citation together, in every way that is plausible.
+import ./body { Body, Context }
+import ./breaks
+import ./names
+import ./numbers { Numbers }
+import ./opening { Opening }
+import ./words { Span, Word, join, word_set }
+import ./work { Work }
+
+const identifier_names = word_set("doi pmid pmcid isbn issn epub")
+const link_leads = word_set("available retrieved accessed")
+
+// No link takes more words than this, even with the date on which it was read.
+const max_link_words = 20
+
+// The positions say which words the work's fields came from.
+pub data Reading {
+  work: Work,
+  opening: Opening,
+  source_start: Int,
+  numbers: Numbers,
+  numbers_span: Span,
+}
+
+fn is_link(words: [Word], at: Int) -> Bool {
+  text = words[at].core.lower_ascii().trim_prefix("<")
+  ["http://", "https://", "doi:"].any(prefix => text.starts_with(prefix))
+    or (words[at].is_in(identifier_names) and words.get(at + 1)?.has_digit() == true)
+}
+
+// Returns true for "12(3):451-9" or "1998;12:451", but not for "1914-1918" or "3:16".
+fn is_volume_and_pages(word: Word) -> Bool {
+  word.begins_with_digit() and word.core.has(':') and (word.core.has(';') or word.core.has('('))
+}
+
+// Returns where the DOI, address or other identifiers that end the entry begin, or its size.
+fn link_start(words: [Word]) -> Int {
+  after_numbers = 1 + (words.find_last_where(word => is_volume_and_pages(word)) else 0)
+  earliest = max(words.size - max_link_words, after_numbers)
+  for at in earliest..words.size {
+    if not is_link(words, at) { continue }
+
+    // Take in the "Retrieved 4 May 2020, from" that leads up to it.
+    lead =
+      words[earliest..at].find_where(word => word.is_in(link_leads) and not word.is_lower_case())
+    return if lead is some(offset) and words[earliest + offset - 1].ends_with(".") {
+      earliest + offset
+    } else {
+      at
+    }
+  }
+
+  words.size
+}
+
+// Returns true if the middle of an entry holds a year or pages, as when two entries have run
+// together or the authors were misread. A title may end with a year, as in "Reply to Lee (1997)".
+fn has_stray_numbers(middle: [Word], title_size: Int, has_year: Bool) -> Bool {
+  if middle.first() is some(first) and first.core.starts_with("(") and first.has_digit() {
+    return true
+  }
+
+  for at, word in middle {
+    if not word.is_braced and is_volume_and_pages(word) { return true }
+    date = opening.date_at(middle, at) else continue
+    is_set_off = date.is_bracketed or (at > 0 and not middle[at - 1].trail.is_empty())
+    is_inside = date.span.end < title_size and middle[date.span.end - 1].trail == "."
+    if is_set_off and (is_inside or not has_year) { return true }
+  }
+
+  false
+}
+
+// Returns false for a title that seems to have taken in a part of the authors.
+fn is_title(title: [Word], has_authors: Bool) -> Bool {
+  sentences = breaks.at_sentences(title)
+  if not has_authors {
+    // Here any sign of a name means that there were authors, and we couldn't read them.
+    first = title.first() else return false
+    has_initials = title.any(word => word.initials() is not none and not word.trail.is_empty())
+    return sentences.is_empty() and not has_initials and not first.ends_with(",")
+  }
+
+  // A title in quotation marks or braces stands alone.
+  not names.begins_with_name(title)
+    and not sentences.any(
+      at => title[at - 1].trail == "."
+        and (title[at].is_braced or breaks.unquoted(title[at..]) is not none)
+    )
+}
+
+fn assemble(start: Opening, middle: Body, numbers: Numbers, link: [Word]) -> Work {
+  Work {
+    kind: middle.kind,
+    authors: start.list.authors,
+    year: start.date?.year else numbers.year,
+    title: middle.title,
+    source: middle.source,
+    place: middle.place,
+    edition: middle.edition,
+    volume: numbers.volume,
+    issue: numbers.issue,
+    pages: numbers.pages,
+    link: if link.is_empty() { none } else { join(link) },
+  }
+}
+
+// Returns the readings that begin with this opening.
+pub fn after(words: [Word], start: Opening) -> List<Reading> {
+  end = max(link_start(words), start.end)
+  ending = numbers.read(words[start.end..end], start.date is not none)
+  numbers_span = Span { start: start.end + ending.start, end }
+  middle = words[start.end..numbers_span.start]
+  has_authors = not start.list.authors.names.is_empty()
+
+  var readings = List<Reading>()
+  for found in ending.readings {
+    has_volume = found.volume is not none or found.issue is not none
+    has_year = start.date is not none or found.year is not none
+    for divided in body.readings(middle, Context { has_volume, uses_commas: start.uses_commas }) {
+      title = middle[..divided.source_start]
+      if not is_title(title, has_authors) or has_stray_numbers(middle, title.size, has_year) {
+        continue
+      }
+
+      readings.push(Reading {
+        work: assemble(start, divided, found, words[end..]),
+        opening: start,
+        source_start: start.end + title.size,
+        numbers: found,
+        numbers_span,
+      })
+    }
+  }
+
+  readings
+}
+
+// Counts the fields that every citation should have, and this reading lacks.
+pub fn Reading.gaps(self) -> Int {
+  [
+    @work.authors.names.is_empty(),
+    @work.year is none,
+    @work.title is none,
+    @work.source is none,
+  ].count(is_missing => is_missing)
+}
+
+// Returns the readings that leave the fewest fields empty, one for each work that they describe.
+pub fn likeliest(readings: [Reading]) -> List<Reading> {
+  claim result.is_empty() == readings.is_empty()
+  claim every kept in result { readings.has(kept) }
+
+  // A reading is only dropped for one that says the same, or for one that has fewer gaps.
+  claim every reading in readings {
+    any kept in result { kept.work == reading.work or kept.gaps() < reading.gaps() }
+  }
+
+  fewest = readings.map(reading => reading.gaps()).min() else return []
+  var kept = List<Reading>()
+  for reading in readings {
+    if reading.gaps() == fewest and not kept.any(other => other.work == reading.work) {
+      kept.push(reading)
+    }
+  }
+
+  kept
+}
