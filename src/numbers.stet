@@ -32,11 +32,14 @@ fn fits(item: Item, slot: Slot, before: Numbers, after: [Item]) -> Bool {
     }
     :issue => {
       if item.is_bracketed { return not is_year or item.lead is :nothing }
-      if is_first or is_year or item.lead is not :comma | :colon | :stop { return false }
-      if after.any(next => next.year() is none) { return true }
+      if is_first or is_year or is_range or item.lead is not :comma | :colon | :stop {
+        return false
+      }
+
+      if after.any(next => next.last is not none or next.label == :pages) { return true }
 
       // "12, 3" may end with an issue or a page, but "12, 451" and "1998;12:3" end with a page.
-      not is_range and item.first.size <= 2 and not (item.lead is :colon and after.is_empty())
+      item.first.size <= 2 and not (item.lead is :colon and after.is_empty())
     }
     :pages => {
       if item.is_bracketed { return false }

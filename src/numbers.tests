@@ -40,6 +40,7 @@ test "supplements, double issues and lettered pages" {
   expect shown("Gut. 1998;12(Suppl 2):S45-9.") == "Gut. | 1998 12 Suppl 2 S45-9"
   expect shown("Gut. 1998;12 Suppl 2:S45-9.") == "Gut. | 1998 12 Suppl 2 S45-9"
   expect shown("Gut. 1998;12(3 Pt 1):xi-xiv.") == "Gut. | 1998 12 3 Pt 1 xi-xiv"
+  expect shown("Gut. 1998;12(3-4 Pt 1):5.") == "Gut. | 1998 12 3-4 Pt 1 5"
   expect shown("Gut. 1998;12(3-4):e1234.") == "Gut. | 1998 12 3-4 e1234"
   expect shown("Gut. 1998;(3):CD001234.") == "Gut. | 1998 _ 3 CD001234"
 }

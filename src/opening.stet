@@ -12,7 +12,16 @@ const ends_to_try = 8
 pub data Date { year: Year, span: Span, is_bracketed: Bool }
 
 // The title begins at the word `end`.
-pub data Opening { list: NameList, date: Date? = none, end: Int, uses_commas: Bool = false }
+pub data Opening {
+  list: NameList,
+  date: Date? = none,
+  end: Int,
+  uses_commas: Bool = false,
+  // Only a comma ends the authors, so what follows may be one more that we couldn't read.
+  is_open_ended: Bool = false,
+}
+
+pub fn Opening.has_authors(self) -> Bool { not @list.authors.names.is_empty() }
 
 fn parse_year(text: Str) -> Year? {
   match text.lower_ascii()[..] {
@@ -72,7 +81,7 @@ fn ended_by_comma(words: [Word], ends: [Int]) -> List<Opening> {
     })
 
     if not lists.is_empty() {
-      return lists.map(list => Opening { list, end, uses_commas: true })
+      return lists.map(list => Opening { list, end, uses_commas: true, is_open_ended: true })
     }
   }
 

@@ -4,7 +4,7 @@ import ./words { as_typed, split }
 fn shown(text: Str) -> Text {
   typed = split(text)
   readings(typed)
-    .filter(each => not each.list.authors.names.is_empty())
+    .filter(each => each.has_authors())
     .map(each => {
       surnames = each.list.authors.names.map(name => name.surname).join("+")
       "{surnames}|{each.date?.year.text() else "_"}|{as_typed(typed[each.end..])}"

@@ -72,14 +72,16 @@ fn has_stray_numbers(middle: [Word], title_size: Int, has_year: Bool) -> Bool {
 }
 
 // Returns false for a title that seems to have taken in a part of the authors.
-fn is_title(title: [Word], has_authors: Bool) -> Bool {
+fn is_title(title: [Word], start: Opening) -> Bool {
   sentences = breaks.at_sentences(title)
-  if not has_authors {
+  if not start.has_authors() {
     // Here any sign of a name means that there were authors, and we couldn't read them.
     first = title.first() else return false
     has_initials = title.any(word => word.initials() is not none and not word.trail.is_empty())
     return sentences.is_empty() and not has_initials and not first.ends_with(",")
   }
+
+  if start.is_open_ended and sentences.any(at => title[at - 1].has_stop()) { return false }
 
   // A title in quotation marks or braces stands alone.
   not names.begins_with_name(title)
@@ -111,7 +113,6 @@ pub fn after(words: [Word], start: Opening) -> List<Reading> {
   ending = numbers.read(words[start.end..end], start.date is not none)
   numbers_span = Span { start: start.end + ending.start, end }
   middle = words[start.end..numbers_span.start]
-  has_authors = not start.list.authors.names.is_empty()
 
   var readings = List<Reading>()
   for found in ending.readings {
@@ -119,9 +120,7 @@ pub fn after(words: [Word], start: Opening) -> List<Reading> {
     has_year = start.date is not none or found.year is not none
     for divided in body.readings(middle, Context { has_volume, uses_commas: start.uses_commas }) {
       title = middle[..divided.source_start]
-      if not is_title(title, has_authors) or has_stray_numbers(middle, title.size, has_year) {
-        continue
-      }
+      if not is_title(title, start) or has_stray_numbers(middle, title.size, has_year) { continue }
 
       readings.push(Reading {
         work: assemble(start, divided, found, words[end..]),

@@ -75,6 +75,7 @@ test "a link is kept apart" {
 test "a title never takes in an author or another entry" {
   expect shown("Smith, J. Jones, B. (1998). Sleep. Brain, 12, 451-9.") == ""
   expect shown("Smith JA. Jones B. Sleep in rats. Brain. 1998;12:451-9.") == ""
+  expect shown("Smith J, Suharto. Sleep in rats. Brain. 1998;12:451-9.") == ""
   expect shown("smith j, jones b. Sleep in rats. Brain. 1998;12:451-9.") == ""
   expect shown("Smith JA. Sleep. Brain. 1998;12:451-9. Lee B. Rest. Gut. 1999;1:2-3.") == ""
   expect shown("Smith JA. Sleep. Leeds: Ash, 1998. Lee B. Rest. Leeds: Ash, 1999.") == ""

@@ -152,7 +152,8 @@ pub fn items(words: [Word]) -> List<Item>? {
       range.last = text
     } else if follows_qualifier
         or (token.is_qualifier() and items.size > 1 and items[items.size - 1].is_issue()) {
-      items[items.size - 1].first.add(" {text}")
+      edit issue = try items.last()
+      issue = Item { ..issue, first: "{issue.text()} {text}", last: none }
     } else if token.is_qualifier() {
       items.push(Item { first: text, label: :issue, lead, is_bracketed })
     } else if label is none and label_of(text.lower_ascii()) is some(slot) {

@@ -1,0 +1,173 @@
+// Decides whether an entry has one reading, and if it hasn't, which part of it is doubtful.
+import ./breaks
+import ./names
+import ./opening { Opening }
+import ./pages
+import ./reading { Reading, likeliest }
+import ./words { Span, Word }
+import ./work { Work }
+
+pub table Reason     | message: Str {
+  authors_end        | "the authors could end in more than one place"
+  names              | "the names can be read in more than one way"
+  numbers            | "the numbers can be read in more than one way"
+  title_end          | "the title could end in more than one place"
+  title_or_source    | "this could be the title or the source"
+  kind               | "this could be a journal or a publisher"
+  unreadable_authors | "the authors can't be read"
+  unreadable_rest    | "the title, source and numbers can't be told apart"
+  two_years          | "it has two different years"
+  backward_pages     | "the pages run backwards"
+  chapter            | "it seems to be a chapter or a paper in a collection"
+}
+
+// `choices` has the readings, if the doubt is which of them is right.
+pub data Doubt { reason: Reason, spans: List<Span>, choices: List<Work> = [] }
+
+fn between(a: Int, b: Int) -> Span { Span { start: min(a, b), end: max(a, b) } }
+
+// Finds the first part on which two readings differ.
+fn difference(a: Reading, b: Reading) -> (Reason, List<Span>) {
+  if a.opening.end != b.opening.end {
+    return (:authors_end, [between(a.opening.end, b.opening.end)])
+  }
+
+  if a.work.authors != b.work.authors {
+    (ours, theirs) = (a.opening.list, b.opening.list)
+    var spans = List<Span>()
+    for at, span in ours.spans {
+      is_agreed =
+        theirs.spans.get(at) == span and theirs.authors.names[at] == ours.authors.names[at]
+      if not is_agreed { spans.push(span) }
+    }
+
+    return (:names, spans)
+  }
+
+  if a.numbers != b.numbers { return (:numbers, [a.numbers_span]) }
+  if a.source_start == b.source_start {
+    return (:kind, [between(a.source_start, a.numbers_span.start)])
+  }
+
+  is_either = a.work.title is none or b.work.title is none
+  (if is_either { :title_or_source } else { :title_end }, [between(a.source_start, b.source_start)])
+}
+
+fn doubt_between(choices: [Reading]) -> Doubt {
+  differences = choices[1..].map(other => difference(choices[0], other))
+  Doubt {
+    reason: differences[0].0,
+    spans: differences.flat_map(found => found.1),
+    choices: choices.map(choice => choice.work),
+  }
+}
+
+// Returns none if there are no readings.
+fn choose(readings: [Reading]) -> Reading? {
+  // A reading is accepted only if every other one says the same, or leaves more fields empty.
+  claim if succeeds and result is some(chosen) {
+    readings.has(chosen)
+      and every other in readings { other.work == chosen.work or chosen.gaps() < other.gaps() }
+  }
+
+  claim if succeeds { (result is none) == readings.is_empty() }
+
+  choices = likeliest(readings)
+  if choices.size > 1 { fail doubt_between(choices) }
+  choices.first()
+}
+
+// Returns where the title begins, by the shortest list of authors. That's none if there's no list.
+fn after_authors(openings: [Opening]) -> Int? {
+  openings
+    .filter(start => start.has_authors() and not start.is_open_ended)
+    .map(start => start.end)
+    .min()
+}
+
+fn unreadable(words: [Word], openings: [Opening]) -> Doubt {
+  if after_authors(openings) is some(start) {
+    return Doubt { reason: :unreadable_rest, spans: [between(start, words.size)] }
+  }
+
+  // The authors should have ended by the first year, or the first stop that isn't an initial's.
+  var end = 1
+  while end < words.size and opening.date_at(words, end) is none {
+    if words[end - 1].trail == "." and not words[end - 1].is_dotted_initials() { break }
+    end += 1
+  }
+
+  Doubt { reason: :unreadable_authors, spans: [between(0, end)] }
+}
+
+// Returns where the "In:", the "In A. Lee (Ed.)," or the "edited by" after a chapter's title is.
+fn collection_start(rest: [Word]) -> Int? {
+  last_editor =
+    rest.find_last_where(word => word.core is "edited" | "Edited" or names.is_editor_mark(word))
+  for at in 1..rest.size {
+    is_set_off = not rest[at - 1].trail.is_empty() or rest[at - 1].ends_sentence()
+    if not is_set_off or rest[at].core is not "In" | "in" { continue }
+    if rest[at].trail == ":"
+        or (last_editor is some(editor) and editor > at and is_credit(rest, editor)) {
+      return at
+    }
+  }
+
+  end = try breaks.after_quotation(rest)
+  if last_editor is some(editor) and editor >= end and is_credit(rest, editor) { end } else { none }
+}
+
+// Tells "Lee B, editor." from "2nd ed." and "letters to the editor".
+fn is_credit(words: [Word], at: Int) -> Bool {
+  words[at].core.starts_with("(") or not words[at - 1].trail.is_empty()
+}
+
+// Returns the work, if its one reading is consistent.
+fn confirm(chosen: Reading) -> Work {
+  Reading { work, numbers, numbers_span, source_start, .. } = chosen
+  if chosen.opening.date is some(date)
+      and numbers.year is some(year)
+      and year.text() != date.year.text() {
+    fail Doubt { reason: :two_years, spans: [date.span, numbers_span] }
+  }
+
+  named_first = work.place else work.source else ""
+  if work.volume is none and (named_first.starts_with("In ") or named_first.starts_with("in ")) {
+    fail Doubt { reason: :chapter, spans: [between(source_start, numbers_span.start)] }
+  }
+
+  typed = work.pages else return work
+  last = typed.last else return work
+  expanded = pages.expand(typed.first, last)
+    else fail Doubt { reason: :backward_pages, spans: [numbers_span] }
+  Work { ..work, pages: expanded }
+}
+
+// Returns the work that an entry cites, or fails with a Doubt.
+pub fn read(words: [Word]) -> Work {
+  require not words.is_empty()
+
+  openings = opening.readings(words)
+  title_start = after_authors(openings) else 0
+  if collection_start(words[title_start..]) is some(at) {
+    fail Doubt { reason: :chapter, spans: [between(title_start + at, words.size)] }
+  }
+
+  chosen = choose(openings.flat_map(start => reading.after(words, start)))
+  confirm(chosen else fail unreadable(words, openings))
+}
+
+// Returns the entry as it was typed, with >> and << around each doubtful part.
+pub fn Doubt.mark(self, words: [Word]) -> Text {
+  var is_doubtful = List.filled(words.size, false)
+  for span in @spans { is_doubtful[span.start..span.end].fill(true) }
+
+  var marked = List<Text>()
+  for at, word in words {
+    open = if is_doubtful[at] and is_doubtful.get(at - 1) != true { ">>" } else { "" }
+    close = if is_doubtful[at] and is_doubtful.get(at + 1) != true { "<<" } else { "" }
+    marked.push("{open}{word.typed}{close}")
+  }
+
+  marked.join(" ")
+}
