@@ -1,4 +1,5 @@
 // What is known of a cited work, whatever style it was typed in.
+import unicode
 import ./pages { Pages }
 
 pub data Name {
@@ -9,6 +10,15 @@ pub data Name {
   given: List<Text> = [],
   suffix: Text? = none,
 }
+
+// Returns "J.-P." for "Jean-Paul". A particle among the given names is kept whole.
+fn initial_of(given: Str) -> Text {
+  if not given.char_list().any(c => unicode.is_upper(c)) { return given }
+  parts = given.split('-').list().filter(part => not part.is_empty())
+  parts.map(part => "{unicode.first_graphemes(part, 1)}.").join("-")
+}
+
+pub fn Name.initials(self) -> List<Text> { @given.map(given => initial_of(given)) }
 
 pub data Authors {
   names: List<Name> = [],

@@ -1,0 +1,41 @@
+import ./work { Authors }
+
+fn by(surnames: [Str], year: Year = :dated(1998, "")) -> Work {
+  Work { kind: :book, authors: Authors { names: surnames.map(surname => Name { surname }) }, year }
+}
+
+fn is_rising(works: [Work], skips_particles: Bool = false) -> Bool {
+  keys = works.map(work => work_key(work, skips_particles))
+  keys.is_sorted() and Set.of(keys).size == keys.size
+}
+
+test "title order" {
+  titles = ["A-levels", "The apple", "Éclair", "“Eggs”", "Part 2", "Part 10", "A zebra"]
+  expect titles.reversed().sorted_by(title => title_key(title)) == titles.list()
+}
+
+test "works are ordered by each author in turn, and then by year" {
+  expect is_rising([
+    by(["Brown"]),
+    by(["Brown", "Adams"]),
+    by(["Browning"]),
+    by(["Ørsted"]),
+    by(["Pope"]),
+  ])
+  expect is_rising([
+    by(["Lee"], :undated),
+    by(["Lee"], :dated(1850, "b")),
+    by(["Lee"]),
+    by(["Lee"], :in_press),
+  ])
+}
+
+test "a particle counts, unless the style skips it" {
+  expect is_rising([by(["Cole"]), by(["van der Berg"])])
+  expect is_rising([by(["van der Berg"]), by(["Cole"]), by(["Van Dyke"])], skips_particles: true)
+}
+
+test "initials" {
+  name = Name { surname: "Silva", given: ["Jean-Paul", "É.", "da", "J.-P."] }
+  expect name.initials() == ["J.-P.", "É.", "da", "J.-P."]
+}
