@@ -72,6 +72,16 @@ fn choose(readings: [Reading]) -> Reading? {
 
   claim if succeeds { (result is none) == readings.is_empty() }
 
+  // It's in doubt only if two different readings tie for the fewest gaps.
+  claim if fails {
+    any a in readings {
+      any b in readings {
+        a.work != b.work
+          and every other in readings { a.gaps() <= other.gaps() and b.gaps() <= other.gaps() }
+      }
+    }
+  }
+
   choices = likeliest(readings)
   if choices.size > 1 { fail doubt_between(choices) }
   choices.first()

@@ -148,7 +148,13 @@ pub fn Reading.gaps(self) -> Int {
 // Returns the readings that leave the fewest fields empty, one for each work that they describe.
 pub fn likeliest(readings: [Reading]) -> List<Reading> {
   claim result.is_empty() == readings.is_empty()
-  claim every kept in result { readings.has(kept) }
+  claim every kept in result {
+    readings.has(kept) and every other in readings { kept.gaps() <= other.gaps() }
+  }
+
+  claim every j in 0..result.size {
+    every i in 0..j { result[i].work != result[j].work }
+  }
 
   // A reading is only dropped for one that says the same, or for one that has fewer gaps.
   claim every reading in readings {
@@ -157,7 +163,18 @@ pub fn likeliest(readings: [Reading]) -> List<Reading> {
 
   fewest = readings.map(reading => reading.gaps()).min() else return []
   var kept = List<Reading>()
-  for reading in readings {
+  for at, reading in readings {
+    invariant every each in kept { readings.has(each) and each.gaps() == fewest }
+    invariant every j in 0..kept.size {
+      every i in 0..j { kept[i].work != kept[j].work }
+    }
+
+    invariant every i in 0..at {
+      if readings[i].gaps() == fewest {
+        any each in kept { each.work == readings[i].work }
+      }
+    }
+
     if reading.gaps() == fewest and not kept.any(other => other.work == reading.work) {
       kept.push(reading)
     }
