@@ -1,0 +1,114 @@
+// Reads a house style, which has a "setting = value" on each line.
+import ./template { Field, Mistake, Template }
+
+const shared_fields: List<Field> = [:label, :authors, :year, :title, :volume, :issue, :pages, :link]
+const name_fields: List<Field> = [:surname, :given, :initials, :bare_initials]
+
+pub data Style {
+  article: Template,
+  book: Template,
+  name: Template,
+  // This is for every author but the first.
+  later_name: Template,
+  separator: Text,
+  last_separator: Text,
+  // This goes between the authors if there are just two.
+  pair_separator: Text,
+  et_al: Text,
+  editor: Text,
+  editors: Text,
+  label_separator: Text,
+  dash: Text,
+  skips_particles: Bool,
+}
+
+type Setting =
+  | article
+  | book
+  | name
+  | later_name
+  | separator
+  | last_separator
+  | pair_separator
+  | et_al
+  | editor
+  | editors
+  | label_separator
+  | dash
+  | sort_by_particles
+
+data Line { number: Int, value: Text }
+
+fn mistake_at(line_number: Int, message: Str) -> Mistake {
+  Mistake { message: "line {line_number}: {message}" }
+}
+
+// Quotation marks around a value keep the spaces at its ends.
+fn unquote(value: Str) -> Str {
+  inner = value.strip_prefix("\"")?.strip_suffix("\"") else return value
+  if inner.has('"') { value } else { inner }
+}
+
+fn read_lines(text: Str) -> Map<Setting, Line> {
+  var lines = Map<Setting, Line>()
+  for index, line in text.lines() {
+    number = index + 1
+    if line.is_blank() or line.trim().starts_with("#") { continue }
+    (key, some(value)) = line.cut('=') else fail mistake_at(number, "expected SETTING = VALUE")
+    setting = Setting.from_name(key.trim()) else {
+      choices = Setting.all.map(each => each.name).join(", ")
+      fail mistake_at(number, "{key.trim()} isn't a setting. The settings are {choices}")
+    }
+
+    if lines.has(setting) { fail mistake_at(number, "{setting.name} is set twice") }
+    lines[setting] = Line { number, value: unquote(value.trim()) }
+  }
+
+  lines
+}
+
+// The template has to have one of the `needed` fields, outside square brackets.
+fn read_template(line: Line, allowed: [Field], needed: [Field]) -> Template {
+  parsed = template.parse(line.value, allowed) catch e { fail mistake_at(line.number, e.message) }
+  if not needed.any(field => parsed.requires(field)) {
+    choices = needed.map(field => "\{{field.name}}").join(" or ")
+    fail mistake_at(line.number, "this needs {choices}, outside any optional part")
+  }
+
+  parsed
+}
+
+// Without a year or a label, the letters that tell works apart wouldn't be printed.
+fn work_template(lines: Map<Setting, Line>, setting: Setting, own_fields: List<Field>) -> Template {
+  line = lines.get(setting) else fail Mistake { message: "there's no line for {setting.name}" }
+  read_template(line, shared_fields + own_fields, [:year, :label])
+}
+
+fn read_flag(line: Line) -> Bool {
+  match line.value[..] {
+    "yes" => true
+    "no" => false
+    else => fail mistake_at(line.number, "expected yes or no")
+  }
+}
+
+pub fn parse(text: Str) -> Style {
+  lines = read_lines(text)
+  name = lines.get(:name) else Line { number: 0, value: `{surname}, {initials}` }
+  last_separator = lines.get(:last_separator)?.value else " and "
+  Style {
+    article: work_template(lines, :article, [:journal]),
+    book: work_template(lines, :book, [:publisher, :place, :edition]),
+    name: read_template(name, name_fields, [:surname]),
+    later_name: read_template(lines.get(:later_name) else name, name_fields, [:surname]),
+    separator: lines.get(:separator)?.value else ", ",
+    last_separator,
+    pair_separator: lines.get(:pair_separator)?.value else last_separator,
+    et_al: lines.get(:et_al)?.value else " et al.",
+    editor: lines.get(:editor)?.value else " (ed.)",
+    editors: lines.get(:editors)?.value else " (eds.)",
+    label_separator: lines.get(:label_separator)?.value else " and ",
+    dash: lines.get(:dash)?.value else "–",
+    skips_particles: lines.get(:sort_by_particles) is some(line) and not read_flag(line),
+  }
+}
