@@ -1,0 +1,55 @@
+import ./citation
+import ./words
+
+const harvard: Str = embed "../styles/harvard.style"
+const apa: Str = embed "../styles/apa.style"
+const vancouver: Str = embed "../styles/vancouver.style"
+
+fn restyled(entry: Str, style_text: Str) -> Written {
+  work = citation.read(words.split(entry))
+  house = style.parse(style_text)
+  write(work, labels.assign([work], house.label_separator)[0], house)
+}
+
+test "an article in each of the sample styles" {
+  entry = "Smith JA, van der Berg P, Roy J-P. Sleep in rats. Brain. 1998;12(3):451-9."
+  expect restyled(entry, harvard).text
+    == "[Smith et al. 1998] Smith, J. A., van der Berg, P. and Roy, J.-P. (1998) 'Sleep in rats', Brain, 12(3), pp. 451–459."
+  expect restyled(entry, apa).text
+    == "Smith, J. A., van der Berg, P., & Roy, J.-P. (1998). Sleep in rats. *Brain*, *12*(3), 451–459."
+  expect restyled(entry, vancouver) == Written { text: entry.replace("-9", "-459"), missing: [] }
+}
+
+test "editors, organizations and et al." {
+  expect restyled("King ML Jr, Lee B, editors. Sleep. 2nd ed. Leeds: Ash; 1998.", apa).text
+    == "King, M. L., Jr., & Lee, B. (Eds.). (1998). *Sleep* (2nd ed.). Ash."
+  expect restyled("Lee B, World Bank, et al. Sleep. Leeds: Ash; 1998.", apa).text
+    == "Lee, B., World Bank, et al. (1998). *Sleep*. Ash."
+}
+
+test "later authors can be written another way" {
+  chicago = [
+    `article = {year}`,
+    `book = {authors}. {year}.`,
+    `name = {surname}, {given}`,
+    `later_name = {given} {surname}`,
+    `pair_separator = ", and "`,
+  ].join("\n")
+
+  expect restyled("Lee, Ann; Berg, Piet van der (1998). Sleep. Penguin.", chicago).text
+    == "Lee, Ann, and Piet van der Berg. 1998."
+}
+
+test "a missing field is marked and listed" {
+  expect restyled("Lee B. Sleep in rats. Penguin.", vancouver) == Written {
+    text: "Lee B. Sleep in rats. [place?]: Penguin; [year?].",
+    missing: [:year, :place],
+  }
+}
+
+test "a field that every citation needs is listed even if the style doesn't print it" {
+  expect restyled(
+    "Lee B. Sleep in rats. 1998.",
+    "article = \{label}\nbook = \{label}[ \{publisher}]",
+  ) == Written { text: "Lee 1998", missing: [:publisher] }
+}
