@@ -1,0 +1,34 @@
+// Divides a typed bibliography into entries.
+import unicode
+import ./words { Word }
+
+// `line` is the number of the entry's first line.
+pub data Entry { line: Int, words: List<Word> } where not words.is_empty()
+
+// Returns true for a bullet, or the "12.", "12)" or "[12]" of a numbered list.
+fn is_list_mark(word: Word) -> Bool {
+  number = word.typed.trim_prefix("[").trim_end_chars(ascii_set(".)]"))
+  word.typed is "-" | "*" | "•" or (number != word.typed and number.parse_digits(10) is not none)
+}
+
+// Each line is an entry, unless it's indented further than the entry above and so continues it.
+pub fn split(text: Str) -> List<Entry> {
+  var texts = List<(Int, Text)>(), entry_indent: Int? = none
+  for index, line in text.replace("\r\n", "\n").replace("\r", "\n").lines() {
+    (space, rest) = unicode.split_prefix_where(line, c => c.is_space())
+    if rest.is_empty() {
+      entry_indent = none
+    } else if entry_indent is some(indent) and space.char_count() > indent {
+      texts[texts.size - 1].1.add(" {rest}")
+    } else {
+      texts.push((index + 1, rest))
+      entry_indent = space.char_count()
+    }
+  }
+
+  texts.map(((line, typed)) => {
+    var all = words.split(unicode.nfc(typed))
+    if all.size > 1 and is_list_mark(all[0]) { _ = all.remove(0) }
+    Entry { line, words: all }
+  })
+}
