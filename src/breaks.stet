@@ -56,14 +56,16 @@ fn is_break_after(words: [Word], at: Int, may_be_in_source: Bool) -> Bool {
     return false
   }
 
-  // An initial can end a title, as in "vitamin D.", but not in "E. coli" or "London: W. W. Norton".
-  if word.is_dotted_initials() {
-    return previous is some(other)
-      and other.trail is not "." | ":"
-      and not words[at + 1].is_lower_case()
-  }
+  if not word.is_dotted_initials() { return true }
 
-  true
+  // An initial can end a title, as in "vitamin D.", but not in "E. coli" or "London: W. W. Norton".
+  before = previous else return false
+  next = words[at + 1]
+  if next.is_lower_case() or before.trail == ":" or before.is_dotted_initials() { return false }
+
+  // Alone between stops, it numbers a part of the title, or else begins a name like "N. Engl. J.
+  // Med."
+  before.trail != "." or word.core is "I" | "V" | "X" or not next.has_stop()
 }
 
 // Returns the breaks that follow a full stop, a question mark or the like, in order.
@@ -106,6 +108,11 @@ pub fn find(words: [Word], uses_commas: Bool) -> List<Break> {
 
   var strong = at_sentences(words), weak = List<Int>()
   if after_quotation(words) is some(end) {
+    is_comma = words[end - 1].ends_with(",") or words[end - 1].core.contains(",")
+    if is_comma and words.get(end)?.is_lower_case() == false {
+      return [Break { at: end, is_weak: false }]
+    }
+
     // After a quoted title, the "Zool." of "Zool. Scr." isn't a subtitle.
     first_unabbreviated =
       end + (words[end..].find_where(word => not word.has_stop()) else words.size)

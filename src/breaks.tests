@@ -17,6 +17,7 @@ fn expect_breaks(marked: Str) {
 test "a title can end with any sentence" {
   expect_breaks("Does it work? | A trial. | Lancet")
   expect_breaks("Lack of vitamin D. | J. Nutr.")
+  expect_breaks("Social behaviour. | I. | J Theor Biol")
   expect_breaks("Fatigue in MS. | Brain")
   expect_breaks("Raging Bull. | Film Quarterly")
 }
@@ -29,7 +30,8 @@ test "the stop of an abbreviation is not a break" {
 }
 
 test "quotation marks and braces hold a title together" {
-  expect_breaks(`"Sleep. Part II," | Acarol. Scr.`)
+  expect_breaks(`"Sleep. Part II." | Acarol. Scr.`)
+  expect_breaks(`"Signals," | Bell Syst. Tech. J.`)
   expect_breaks("'The boys' club. A study', | Brain")
   expect_breaks(`{Sleep. Part II}. | Brain. Supplement`)
   expect_breaks(`"Who Am I?" | Identity in Teens. | Brain`)

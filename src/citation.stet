@@ -97,7 +97,10 @@ fn after_authors(openings: [Opening]) -> Int? {
 
 fn unreadable(words: [Word], openings: [Opening]) -> Doubt {
   if after_authors(openings) is some(start) {
-    return Doubt { reason: :unreadable_rest, spans: [between(start, words.size)] }
+    return Doubt {
+      reason: :unreadable_rest,
+      spans: [between(if start < words.size { start } else { 0 }, words.size)],
+    }
   }
 
   // The authors should have ended by the first year, or the first stop that isn't an initial's.

@@ -2,10 +2,10 @@
 import ./body { Body, Context }
 import ./breaks
 import ./names
-import ./numbers { Numbers }
+import ./numbers { Ending, Numbers }
 import ./opening { Opening }
 import ./words { Span, Word, join, word_set }
-import ./work { Work }
+import ./work { Work, Year }
 
 const identifier_names = word_set("doi pmid pmcid isbn issn epub")
 const link_leads = word_set("available retrieved accessed")
@@ -55,7 +55,7 @@ fn link_start(words: [Word]) -> Int {
 
 // Returns true if the middle of an entry holds a year or pages, as when two entries have run
 // together or the authors were misread. A title may end with a year, as in "Reply to Lee (1997)".
-fn has_stray_numbers(middle: [Word], title_size: Int, has_year: Bool) -> Bool {
+fn has_stray_numbers(middle: [Word], title_size: Int, year: Year?) -> Bool {
   if middle.first() is some(first) and first.core.starts_with("(") and first.has_digit() {
     return true
   }
@@ -65,7 +65,8 @@ fn has_stray_numbers(middle: [Word], title_size: Int, has_year: Bool) -> Bool {
     date = opening.date_at(middle, at) else continue
     is_set_off = date.is_bracketed or (at > 0 and not middle[at - 1].trail.is_empty())
     is_inside = date.span.end < title_size and middle[date.span.end - 1].trail == "."
-    if is_set_off and (is_inside or not has_year) { return true }
+    if is_set_off and (is_inside or year is none) { return true }
+    if at == 0 and is_inside and year?.text() == date.year.text() { return true }
   }
 
   false
@@ -107,20 +108,33 @@ fn assemble(start: Opening, middle: Body, numbers: Numbers, link: [Word]) -> Wor
   }
 }
 
+// Reads the numbers that end these words, or else the "in press" or "n.d." that is there instead.
+fn read_ending(words: [Word], has_year: Bool) -> Ending {
+  for start in max(words.size - 2, 1)..words.size {
+    date = opening.date_at(words, start) else continue
+    is_set_off = date.is_bracketed or not words[start - 1].trail.is_empty()
+    if is_set_off and date.span.end == words.size and date.year is :undated | :in_press {
+      return Ending { start, readings: [Numbers { year: date.year }] }
+    }
+  }
+
+  numbers.read(words, has_year)
+}
+
 // Returns the readings that begin with this opening.
 pub fn after(words: [Word], start: Opening) -> List<Reading> {
   end = max(link_start(words), start.end)
-  ending = numbers.read(words[start.end..end], start.date is not none)
+  ending = read_ending(words[start.end..end], start.date is not none)
   numbers_span = Span { start: start.end + ending.start, end }
   middle = words[start.end..numbers_span.start]
 
   var readings = List<Reading>()
   for found in ending.readings {
     has_volume = found.volume is not none or found.issue is not none
-    has_year = start.date is not none or found.year is not none
+    year = start.date?.year else found.year
     for divided in body.readings(middle, Context { has_volume, uses_commas: start.uses_commas }) {
       title = middle[..divided.source_start]
-      if not is_title(title, start) or has_stray_numbers(middle, title.size, has_year) { continue }
+      if not is_title(title, start) or has_stray_numbers(middle, title.size, year) { continue }
 
       readings.push(Reading {
         work: assemble(start, divided, found, words[end..]),
@@ -132,7 +146,14 @@ pub fn after(words: [Word], start: Opening) -> List<Reading> {
     }
   }
 
-  readings
+  readings.filter(each => is_citation(each.work))
+}
+
+// A heading, or a name and a year, isn't enough.
+fn is_citation(work: Work) -> Bool {
+  [not work.authors.names.is_empty(), work.title is not none, work.source is not none].count(
+    is_there => is_there
+  ) >= 2
 }
 
 // Counts the fields that every citation should have, and this reading lacks.

@@ -61,6 +61,18 @@ test "a missing field stays empty" {
     == "Smith|1998||Phys. Rev. Lett.|12||451"
 }
 
+test "a year that is given twice, or as words" {
+  expect shown("Jo Lee. 1978. Time and clocks. Commun. ACM 21, 7 (July 1978), 558-65.")
+    == "Lee|1978|Time and clocks|Commun. ACM|21|7|558-65"
+  expect shown("Lee BA. Sleep in rats. Brain J. In press.")
+    == "Lee|in press|Sleep in rats|Brain J|||"
+  expect shown("Lee, Jo. Sleep in rats. Leeds: Ash, n.d.") == "Lee|n.d.|Sleep in rats|Ash|||"
+}
+
+test "a heading or a label isn't a citation" {
+  expect shown(each("References", "Lee (1998).")) == ""
+}
+
 test "a link is kept apart" {
   link = each(
     "doi: 10.1000/x1. PMID: 123",
