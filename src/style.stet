@@ -18,6 +18,9 @@ pub data Style {
   editor: Text,
   editors: Text,
   label_separator: Text,
+  // These go before a single page and before a span, as "p. " and "pp. " do.
+  page_prefix: Text,
+  pages_prefix: Text,
   dash: Text,
   skips_particles: Bool,
 }
@@ -34,6 +37,8 @@ type Setting =
   | editor
   | editors
   | label_separator
+  | page_prefix
+  | pages_prefix
   | dash
   | sort_by_particles
 
@@ -108,6 +113,8 @@ pub fn parse(text: Str) -> Style {
     editor: lines.get(:editor)?.value else " (ed.)",
     editors: lines.get(:editors)?.value else " (eds.)",
     label_separator: lines.get(:label_separator)?.value else " and ",
+    page_prefix: lines.get(:page_prefix)?.value else "",
+    pages_prefix: lines.get(:pages_prefix)?.value else "",
     dash: lines.get(:dash)?.value else "–",
     skips_particles: lines.get(:sort_by_particles) is some(line) and not read_flag(line),
   }

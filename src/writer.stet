@@ -1,5 +1,6 @@
 // Writes a work in a house style.
 import ./labels { Label }
+import ./pages { Pages }
 import ./style { Style }
 import ./template { Field, Template }
 import ./work { Authors, Name, Work }
@@ -48,6 +49,11 @@ fn write_authors(authors: Authors, style: Style) -> Text {
   text
 }
 
+fn write_pages(pages: Pages, style: Style) -> Text {
+  prefix = if pages.last is none { style.page_prefix } else { style.pages_prefix }
+  "{prefix}{pages.joined_by(style.dash)}"
+}
+
 fn is_present(work: Work, field: Field) -> Bool {
   match field {
     :label => true
@@ -94,7 +100,7 @@ fn field_values(work: Work, label: Label, style: Style) -> Map<Field, Text> {
     (:publisher, work.source),
     (:volume, work.volume),
     (:issue, work.issue),
-    (:pages, work.pages?.joined_by(style.dash)),
+    (:pages, work.pages.map(pages => write_pages(pages, style))),
     (:place, work.place),
     (:edition, work.edition),
     (:link, work.link),

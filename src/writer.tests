@@ -20,6 +20,10 @@ test "an article in each of the sample styles" {
   expect restyled(entry, vancouver) == Written { text: entry.replace("-9", "-459"), missing: [] }
 }
 
+test "a single page has its own prefix" {
+  expect restyled("Lee BA. Sleep. Gut. 1998;4:184.", harvard).text.ends_with("Gut, 4, p. 184.")
+}
+
 test "editors, organizations and et al." {
   expect restyled("King ML Jr, Lee B, editors. Sleep. 2nd ed. Leeds: Ash; 1998.", apa).text
     == "King, M. L., Jr., & Lee, B. (Eds.). (1998). *Sleep* (2nd ed.). Ash."
