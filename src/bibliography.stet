@@ -1,4 +1,5 @@
 // Restyles a whole list: reads each entry, and then sorts, labels and writes those that are clear.
+import unicode
 import ./citation { Doubt }
 import ./entries { Entry }
 import ./labels
@@ -8,7 +9,11 @@ import ./template { Field }
 import ./work { Work }
 import ./writer
 
-pub type Finding = set_aside(Entry, Doubt) | missing(label: Text, fields: List<Field>)
+pub type Finding =
+  | set_aside(Entry, Doubt)
+  | missing(label: Text, fields: List<Field>)
+  | repeats(line: Int)
+  | resembles(line: Int)
 
 // Something that the editor has to look at, in the entry that begins on `line`.
 pub data Flag { line: Int, finding: Finding }
@@ -37,8 +42,35 @@ fn read_entries(entries: [Entry]) -> (List<Cited>, List<Flag>) {
   (read, flags)
 }
 
+// Two entries are one work only if they agree on everything but case and the old list's letter.
+fn identity(work: Work) -> Text {
+  unicode.name_key("{Work { ..work, year: none }} {work.year?.text() else ""}")
+}
+
+// Keeps the first of each work. Entries that differ in a detail may be different works, so both
+// stay, and the editor is asked to look.
+fn without_repeats(list: [Cited], edit flags: List<Flag>) -> List<Cited> {
+  var kept = List<Cited>(), identical = Map<Text, Int>(), similar = Map<Text, Int>()
+  for cited in list {
+    Cited { line, work } = cited
+    first_line = identical.get_or_insert(identity(work), line)
+    if first_line != line {
+      flags.push(Flag { line, finding: :repeats(first_line) })
+      continue
+    }
+
+    kept.push(cited)
+    if work.title is none { continue }
+    similar_line = similar.get_or_insert("{order.work_key(work, skips_particles: false)}", line)
+    if similar_line != line { flags.push(Flag { line, finding: :resembles(similar_line) }) }
+  }
+
+  kept
+}
+
 pub fn restyle(text: Str, style: Style) -> Restyled {
-  var (list, flags) = read_entries(entries.split(text))
+  var (read, flags) = read_entries(entries.split(text))
+  var list = without_repeats(read, edit flags)
   list.sort_by(
     cited => (order.work_key(cited.work, style.skips_particles), order.tie_key(cited.work))
   )

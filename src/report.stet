@@ -46,6 +46,8 @@ pub fn describe(flag: Flag) -> Text {
       lines: List<Text> = ["set aside: {doubt.reason.message}", doubt.mark(entry.words)]
       (lines + describe_choices(doubt.choices)).join("\n    ")
     }
+    :repeats(line) => "left out, since it repeats line {line}"
+    :resembles(line) => "kept, but it has the same authors, year and title as line {line}"
     :missing(label, fields) => "{label} has no {fields.map(field => field.name).join(", no ")}"
   }
 

@@ -1,0 +1,26 @@
+import ./report
+
+// Returns the references, and then the report's first line for each flag.
+fn restyled(lines: [Str]) -> List<Text> {
+  brief = style.parse("article = \{label}: \{title}\nbook = \{label}: \{title}")
+  result = restyle(lines.join("\n"), brief)
+  result.references + result.flags.map(flag => report.describe(flag).cut('\n').0)
+}
+
+test "a work that was typed twice is listed once" {
+  expect restyled(["Lee BA. Sleep. Gut. 1998;4:11-9.", "Lee, B. A. (1998). SLEEP. Gut, 4, 11-19."])
+    == ["Lee 1998: Sleep", "line 2: left out, since it repeats line 1"]
+}
+
+test "works that differ in any detail are both kept" {
+  other = each("Lee BA. Sleep. Gut. 1998;4:21-9.", "Lee BA. Sleep. Mind. 1998;4:11-9.")
+  expect restyled(["Lee BA. Sleep. Gut. 1998;4:11-9.", other]) == [
+    "Lee 1998a: Sleep",
+    "Lee 1998b: Sleep",
+    "line 2: kept, but it has the same authors, year and title as line 1",
+  ]
+  expect restyled([
+    "Lee BA. Using C. Leeds: Ash; 1998.",
+    "Lee BA. Using C++. Leeds: Ash; 1998.",
+  ])[..2] == ["Lee 1998a: Using C", "Lee 1998b: Using C++"]
+}
