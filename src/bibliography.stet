@@ -14,6 +14,8 @@ pub type Finding =
   | missing(label: Text, fields: List<Field>)
   | repeats(line: Int)
   | resembles(line: Int)
+  // The text may still cite the work by the letter that it was typed with.
+  | relettered(typed: Text, label: Text)
 
 // Something that the editor has to look at, in the entry that begins on `line`.
 pub data Flag { line: Int, finding: Finding }
@@ -80,6 +82,10 @@ pub fn restyle(text: Str, style: Style) -> Restyled {
     Cited { line, work } = list[at]
     written = writer.write(work, label, style)
     references.push(written.text)
+    if work.year is some(:dated(number, typed)) and not typed.is_empty() and typed != label.suffix {
+      flags.push(Flag { line, finding: :relettered("{number}{typed}", label.text()) })
+    }
+
     if not written.missing.is_empty() {
       flags.push(Flag { line, finding: :missing(label.text(), written.missing) })
     }

@@ -24,3 +24,15 @@ test "works that differ in any detail are both kept" {
     "Lee BA. Using C++. Leeds: Ash; 1998.",
   ])[..2] == ["Lee 1998a: Using C", "Lee 1998b: Using C++"]
 }
+
+test "the editor is told when a typed letter changes" {
+  typed = [
+    "Lee B (1998a) Bats. Gut 4:1",
+    "Lee B (1998b) Ants. Gut 4:2",
+    "Lee B (1998c) Cats. Gut 4:3",
+  ]
+  expect restyled(typed)[3..] == [
+    "line 1: typed as 1998a, and is now Lee 1998b",
+    "line 2: typed as 1998b, and is now Lee 1998a",
+  ]
+}
