@@ -6,7 +6,7 @@ import ./labels
 import ./order
 import ./style { Style }
 import ./template { Field }
-import ./work { Work }
+import ./work { Authors, Work }
 import ./writer
 
 pub type Finding =
@@ -31,13 +31,15 @@ fn read_entries(entries: [Entry]) -> (List<Cited>, List<Flag>) {
     result.0.any(cited => cited.line == entry.line) or result.1.any(flag => flag.line == entry.line)
   }
 
-  var read = List<Cited>(), flags = List<Flag>()
+  var read = List<Cited>(), flags = List<Flag>(), above = Authors {}
   for entry in entries {
-    work = citation.read(entry.words) catch doubt {
+    work = citation.read(entry.words, above) catch doubt {
+      above = Authors {}
       flags.push(Flag { line: entry.line, finding: :set_aside(entry, doubt) })
       continue
     }
 
+    above = work.authors
     read.push(Cited { line: entry.line, work })
   }
 

@@ -36,3 +36,26 @@ test "the editor is told when a typed letter changes" {
     "line 2: typed as 1998b, and is now Lee 1998a",
   ]
 }
+
+test "dashes stand for the authors of the entry above" {
+  typed = [
+    "Orr, Jo, and Bo Lee. 1998. Ants. Penguin.",
+    "———. 1999. Bats. Penguin.",
+    "---, ed. Cats. Penguin, 2000.",
+  ]
+  expect restyled(typed)
+    == ["Orr and Lee 1998: Ants", "Orr and Lee 1999: Bats", "Orr and Lee 2000: Cats"]
+}
+
+test "dashes never reach past an entry that was set aside" {
+  typed = [
+    "Orr, Jo. 1998. Ants. Penguin.",
+    "Lee, Bo. 1998. Bats. Nature.",
+    "———. 1999. Cats. Penguin.",
+  ]
+  expect restyled(typed) == [
+    "Orr 1998: Ants",
+    "line 2: set aside: this could be a journal or a publisher",
+    "line 3: set aside: the authors can't be read",
+  ]
+}

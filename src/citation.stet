@@ -5,7 +5,7 @@ import ./opening { Opening }
 import ./pages
 import ./reading { Reading, likeliest }
 import ./words { Span, Word }
-import ./work { Work }
+import ./work { Authors, Work }
 
 pub table Reason     | message: Str {
   authors_end        | "the authors could end in more than one place"
@@ -156,11 +156,12 @@ fn confirm(chosen: Reading) -> Work {
   Work { ..work, pages: expanded }
 }
 
-// Returns the work that an entry cites, or fails with a Doubt.
-pub fn read(words: [Word]) -> Work {
+// Returns the work that an entry cites, or fails with a Doubt. `above` has the authors of the entry
+// above, if they're known.
+pub fn read(words: [Word], above: Authors = Authors {}) -> Work {
   require not words.is_empty()
 
-  openings = opening.readings(words)
+  openings = opening.readings(words, above)
   title_start = after_authors(openings) else 0
   if collection_start(words[title_start..]) is some(at) {
     fail Doubt { reason: :chapter, spans: [between(title_start + at, words.size)] }

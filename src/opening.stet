@@ -103,8 +103,24 @@ fn after_authors(words: [Word], list: NameList, end: Int) -> List<Opening> {
   if date.is_bracketed { [dated] } else { [dated, undated] }
 }
 
-// Returns every plausible opening, including one that has no authors.
-pub fn readings(words: [Word]) -> List<Opening> {
+// Returns true for the "———" that stands for the authors of the entry above.
+pub fn is_ditto(word: Word) -> Bool {
+  not word.core.is_empty()
+    and word.core.char_list().all(c => c is '-' | '–' | '—' | '⸺' | '⸻' | '_')
+}
+
+fn after_ditto(words: [Word], above: Authors) -> List<Opening> {
+  are_editors = words.get(1) is some(word) and names.is_editor_mark(word)
+  end = if are_editors { 2 } else { 1 }
+  if above.names.is_empty() or names.continues_list(words[end..]) { return [] }
+  after_authors(words, NameList { authors: Authors { ..above, are_editors }, spans: [] }, end)
+}
+
+// Returns every plausible opening, including one that has no authors. `above` has the authors of
+// the entry above, if they're known.
+pub fn readings(words: [Word], above: Authors = Authors {}) -> List<Opening> {
+  if words.first() is some(first) and is_ditto(first) { return after_ditto(words, above) }
+
   var clear_ends = List<Int>(), comma_ends = List<Int>()
   for end in 1..=name_word_count(words) {
     if names.continues_list(words[end..]) { continue }
