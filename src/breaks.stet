@@ -33,6 +33,8 @@ pub fn unquoted(words: [Word]) -> Text? {
   text = join(words)
   inner = try (try text.strip_prefix(open)).strip_suffix(close)
 
+  if inner.is_blank() { return none }
+
   // This is two quotations: "Nature" and "Nurture". A single mark may be an apostrophe.
   (before, after) = inner.cut_text(close)
   is_nested = before.contains(open) or before.ends_with(" ")
@@ -61,11 +63,13 @@ fn is_break_after(words: [Word], at: Int, may_be_in_source: Bool) -> Bool {
   // An initial can end a title, as in "vitamin D.", but not in "E. coli" or "London: W. W. Norton".
   before = previous else return false
   next = words[at + 1]
-  if next.is_lower_case() or before.trail == ":" or before.is_dotted_initials() { return false }
+  if next.is_lower_case() or before.trail == ":" { return false }
 
   // Alone between stops, it numbers a part of the title, or else begins a name like "N. Engl. J.
   // Med."
-  before.trail != "." or word.core is "I" | "V" | "X" or not next.has_stop()
+  if word.core is "I" | "V" | "X" { return true }
+  is_alone = before.trail == "." or before.ends_sentence()
+  not before.is_dotted_initials() and not (is_alone and next.has_stop())
 }
 
 // Returns the breaks that follow a full stop, a question mark or the like, in order.

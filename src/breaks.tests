@@ -49,4 +49,5 @@ test "only a title's outer quotation marks are removed" {
   expect unquoted(split("'The boys' club',")) == "The boys' club"
   expect unquoted(split(`"Nature" and "Nurture"`)) is none
   expect unquoted(split(`"Nature" in Wordsworth`)) is none
+  expect unquoted(split("''")) is none
 }

@@ -273,9 +273,8 @@ pub fn continues_list(words: [Word]) -> Bool {
   if at is some(end) and is_lower_case_particle(words[end]) { return true }
 
   // "A. Sleep" begins with one more initial, but "E. coli" may not.
-  first.is_dotted_initials()
-    and first.initials()?.size == 1
-    and not (words.get(1)?.is_lower_case() == true)
+  if not first.is_dotted_initials() or first.initials()?.size != 1 { return false }
+  first.trail != "." or words.get(1)?.is_lower_case() != true or continues_list(words[1..])
 }
 
 // Returns true for a title such as "Jones, B. Sleep", which seems to have taken in an author.

@@ -63,13 +63,15 @@ fn name_word_count(words: [Word]) -> Int {
   words.size
 }
 
-fn is_clear_end(words: [Word], end: Int) -> Bool {
+// The colon of "Smith, J. Sleep: a history" is the title's, since the authors could have ended
+// before.
+fn is_clear_end(words: [Word], end: Int, has_earlier_end: Bool) -> Bool {
   next = words.get(end) else return true
   last = words[end - 1]
   last.ends_with(".")
-    or last.ends_with(":")
-    or date_at(words, end) is not none
+    or (last.ends_with(":") and (last.has_stop() or not has_earlier_end))
     or (last.ends_with(",") and breaks.opens_quote(next))
+    or date_at(words, end) is not none
 }
 
 // A comma ends the authors of "J. Smith, Sleep in rats". That takes names with initials, since
@@ -77,7 +79,7 @@ fn is_clear_end(words: [Word], end: Int) -> Bool {
 fn ended_by_comma(words: [Word], ends: [Int]) -> List<Opening> {
   for _, end in reverse ends.last_items(ends_to_try) {
     lists = names.readings(words[..end]).filter(list => {
-      list.authors.names.all(name => name.given.first() is some(given) and given.ends_with("."))
+      list.authors.names.all(name => not name.given.is_empty() and name.given == name.initials())
     })
 
     if not lists.is_empty() {
@@ -124,7 +126,7 @@ pub fn readings(words: [Word], above: Authors = Authors {}) -> List<Opening> {
   var clear_ends = List<Int>(), comma_ends = List<Int>()
   for end in 1..=name_word_count(words) {
     if names.continues_list(words[end..]) { continue }
-    if is_clear_end(words, end) {
+    if is_clear_end(words, end, has_earlier_end: not clear_ends.is_empty()) {
       clear_ends.push(end)
     } else if words[end - 1].ends_with(",") {
       comma_ends.push(end)
@@ -135,7 +137,7 @@ pub fn readings(words: [Word], above: Authors = Authors {}) -> List<Opening> {
   for end in clear_ends.last_items(ends_to_try) {
     for list in names.readings(words[..end]) {
       // Where the last name could only be a name, no comma before it ends the list.
-      if list.authors.names.last() is some(name) and name.given.all(given => given.ends_with(".")) {
+      if list.authors.names.last() is some(name) and name.given == name.initials() {
         last_clear_end = end
       }
 

@@ -22,6 +22,8 @@ test "the authors end at a year" {
 test "the authors end at a stop, a colon or a quotation" {
   expect shown("Smith JA, Lee B, et al. Sleep in rats") == "Smith+Lee|_|Sleep in rats"
   expect shown("Smith, J. A. Sleep in rats") == "Smith|_|Sleep in rats"
+  expect shown("Smith, J. Sleep: a history") == "Smith|_|Sleep: a history"
+  expect shown("Smith, J. A. and T. Le. Sleep in rats") == "Smith+Le|_|Sleep in rats"
   expect shown("Berg, P. van der. Sleep in rats") == "van der Berg|_|Sleep in rats"
   expect shown("Smith, J., Lee, B.: Sleep in rats") == "Smith+Lee|_|Sleep in rats"
   expect shown(`J. Smith and B. Lee, "Sleep"`) == `Smith+Lee|_|"Sleep"`

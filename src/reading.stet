@@ -28,9 +28,11 @@ fn is_link(words: [Word], at: Int) -> Bool {
     or (words[at].is_in(identifier_names) and words.get(at + 1)?.has_digit() == true)
 }
 
-// Returns true for "12(3):451-9" or "1998;12:451", but not for "1914-1918" or "3:16".
+// Returns true for "12(3)" or "1998;12:451", but not for "1914-1918", "3:16" or "25(OH)D".
 fn is_volume_and_pages(word: Word) -> Bool {
-  word.begins_with_digit() and word.core.has(':') and (word.core.has(';') or word.core.has('('))
+  word.begins_with_digit()
+    and (word.core.has(';') or word.core.has('('))
+    and (word.core.has(':') or not word.has_letter())
 }
 
 // Returns where the DOI, address or other identifiers that end the entry begin, or its size.

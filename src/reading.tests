@@ -88,6 +88,7 @@ test "a title never takes in an author or another entry" {
   expect shown("Smith, J. Jones, B. (1998). Sleep. Brain, 12, 451-9.") == ""
   expect shown("Smith JA. Jones B. Sleep in rats. Brain. 1998;12:451-9.") == ""
   expect shown("Smith J, Suharto. Sleep in rats. Brain. 1998;12:451-9.") == ""
+  expect shown("Le, T. 1984. Brain 12(3), 451–459 (998).") == ""
   expect shown("smith j, jones b. Sleep in rats. Brain. 1998;12:451-9.") == ""
   expect shown("Smith JA. Sleep. Brain. 1998;12:451-9. Lee B. Rest. Gut. 1999;1:2-3.") == ""
   expect shown("Smith JA. Sleep. Leeds: Ash, 1998. Lee B. Rest. Leeds: Ash, 1999.") == ""

@@ -1,0 +1,210 @@
+// Types known works in each style, by hand and with none of the program's code, and checks the
+// whole of what comes back. Then it damages them.
+import unicode
+import ./bibliography { Restyled, restyle }
+import ./report
+import ./style
+
+table Author | surname: Str   | initials: Str {
+  smith      | "Smith"        | "JA"
+  berg       | "van der Berg" | "P"
+  cruz       | "de la Cruz"   | "M"
+  neil       | "O'Neil"       | "KL"
+  le         | "Le"           | "T"
+  muller     | "Müller-Lyer"  | "É"
+}
+
+// An entry with a hard title may be set aside, but must never be misread.
+table Title | text: Str                   | is_hard: Bool {
+  plain     | "Sleep in rats"             | false
+  colon     | "Sleep: a history"          | false
+  commas    | "Ants, bees and wasps"      | false
+  question  | "Why do we sleep?"          | false
+  species   | "Growth of E. coli in milk" | false
+  year      | "Europe since 1945"         | false
+  letter    | "Lack of vitamin D"         | false
+  subtitle  | "Sleep in rats. A review"   | true
+  part      | "Sleep. Part II"            | true
+  initial   | "E. coli in milk"           | true
+  name      | "Quantum Mechanics"         | true
+  number    | "1984"                      | true
+}
+
+table Source | text: Str                      | is_journal: Bool {
+  word       | "Brain"                        | true
+  bare       | "J Biol Chem"                  | true
+  dotted     | "N. Engl. J. Med."             | true
+  long       | "Journal of the Royal Society" | true
+  imprint    | "New York: W. W. Norton"       | false
+  press      | "Cambridge, MA: MIT Press"     | false
+}
+
+type Typing = vancouver | apa | harvard | chicago | ieee | nature
+
+data Sample { first: Author, others: List<Author>, title: Title, source: Source, typing: Typing }
+
+fn Sample.authors(self) -> List<Author> { [@first].list() + @others }
+fn dotted(author: Author) -> Text { author.initials.char_list().map(c => "{c}.").join(" ") }
+
+fn closed(text: Str, mark: Str) -> Text {
+  if text.ends_with("?") or text.ends_with(mark) { text } else { "{text}{mark}" }
+}
+
+fn listed(names: List<Text>, last_separator: Str) -> Text {
+  if names.size == 1 { return names[0] }
+  "{names[..names.size - 1].join(", ")}{last_separator}{names[names.size - 1]}"
+}
+
+fn Sample.typed_authors(self) -> Text {
+  inverted = @authors().map(author => "{author.surname}, {dotted(author)}")
+  natural = @authors().map(author => "{dotted(author)} {author.surname}")
+  match @typing {
+    :vancouver => @authors().map(author => "{author.surname} {author.initials}").join(", ")
+    :apa => listed(inverted, ", & ")
+    :harvard => listed(inverted, " and ")
+    :chicago => listed(inverted[..1] + natural[1..], ", and ")
+    :ieee => listed(natural, " and ")
+    :nature => listed(inverted, " & ")
+  }
+}
+
+fn Sample.typed(self) -> Text {
+  authors = @typed_authors()
+  title = closed(@title.text, ".")
+  source = @source.text
+  if not @source.is_journal {
+    return match @typing {
+      :vancouver => "{authors}. {title} {source}; 1998."
+      :apa => "{authors} (1998). {title} {source}."
+      :harvard => "{authors} (1998) {title} {source}."
+      :chicago => "{closed(authors, ".")} {title} {source}, 1998."
+      :ieee => "{authors}, {title} {source}, 1998."
+      :nature => "{authors} {title} {source} (1998)."
+    }
+  }
+
+  match @typing {
+    :vancouver => "{authors}. {title} {closed(source, ".")} 1998;12(3):451-9."
+    :apa => "{authors} (1998). {title} {source}, 12(3), 451–459."
+    :harvard => "{authors} (1998) ‘{@title.text}’, {source}, 12(3), pp. 451-59."
+    :chicago => "{closed(authors, ".")} “{title}” {source} 12, no. 3 (1998): 451–59."
+    :ieee => "{authors}, \"{closed(@title.text, ",")}\" {source}, vol. 12, no. 3, pp. 451-9, 1998."
+    :nature => "{authors} {title} {source} 12(3), 451–459 (1998)."
+  }
+}
+
+fn Sample.expected(self) -> Text {
+  authors = @authors().map(author => "{author.surname} {author.initials}").join("+")
+  numbers = if @source.is_journal { "|12|3|451–459" } else { "" }
+  "{authors}|1998|{@title.text}|{@source.text}{numbers}"
+}
+
+const field_by_field = [
+  `article = {authors}|{year}|{title}|{journal}|{volume}|[{issue}]|{pages}`,
+  `book = {authors}|{year}|{title}|[{place}: ]{publisher}`,
+  `name = {surname} {bare_initials}`,
+  `separator = +`,
+  `last_separator = +`,
+].join("\n")
+
+fn run(text: Str) -> Restyled { restyle(text, style.parse(field_by_field)) }
+
+fn check_round_trip(sample: Sample) {
+  result = run(sample.typed())
+  if sample.title.is_hard and result.references.is_empty() {
+    expect result.flags.size == 1 and report.describe(result.flags[0]).contains(">>")
+  } else {
+    expect result.flags.map(flag => report.describe(flag)) == []
+    expect result.references == [sample.expected()]
+  }
+}
+
+test "every title and source comes back from every style" {
+  check_round_trip(Sample {
+    first: :smith,
+    others: [],
+    title: each(Title.all),
+    source: each(Source.all),
+    typing: each(Typing.all),
+  })
+}
+
+test "any authors come back in order, with their particles" (sample: Sample) {
+  check_round_trip(sample)
+}
+
+test "the list doesn't depend on the order in which it was typed" (samples: List<Sample>) {
+  lines = samples.map(sample => sample.typed())
+  expect run(lines.join("\n")).references == run(lines.reversed().join("\n")).references
+}
+
+type Damage = drop(u8) | double(u8) | cut(u8) | insert(u8, Scrap)
+
+table Scrap   | text: Str {
+  stop        | "."
+  comma       | ","
+  colon       | ":"
+  space       | " "
+  open        | "("
+  close       | ")"
+  quote       | "\""
+  brace       | " \{"
+  end_brace   | "} "
+  dash        | "-"
+  conjunction | " and "
+  suffix      | " Jr., "
+  editor      | " (Ed.) "
+  edition     | " 2nd ed. "
+  year        | " 2001. "
+  supplement  | " Suppl "
+  link        | " doi:1 "
+  collection  | ". In "
+}
+
+fn damaged(text: Str, damages: [Damage]) -> Text {
+  var chars = text.char_list().map(c => "{c}")
+  for damage in damages {
+    match damage {
+      :drop(at) => chars[Int(at) % chars.size] = ""
+      :double(at) => chars[Int(at) % chars.size] = chars[Int(at) % chars.size].repeat(2)
+      :cut(at) => chars.truncate(Int(at) % chars.size + 1)
+      :insert(at, scrap) => chars[Int(at) % chars.size].add(scrap.text)
+    }
+  }
+
+  chars.join("")
+}
+
+fn letters_and_digits(text: Str) -> Text {
+  text.char_list().filter(c => unicode.is_letter(c) or c.is_digit()).map(c => "{c}").join("")
+}
+
+test "a damaged entry is listed or set aside, and nothing in it is invented" (
+  sample: Sample,
+  damages: List<Damage>,
+) {
+  typed = damaged(sample.typed(), damages.first_items(6))
+  if typed.is_blank() { return }
+  result = run(typed)
+  set_aside = result.flags.filter(flag => flag.finding is :set_aside(_, _))
+  expect result.references.size + set_aside.size == 1
+  for flag in set_aside { expect report.describe(flag).contains(">>") }
+
+  for reference in result.references {
+    // The authors are rearranged and the pages are expanded. The rest has to be there as typed.
+    for field in reference.split('|').list()[1..].first_items(5) {
+      if field.ends_with("?]") {
+        expect result.flags.any(flag => flag.finding is :missing(_, _))
+      } else {
+        expect letters_and_digits(typed).contains(letters_and_digits(field))
+      }
+    }
+  }
+}
+
+test "each line of any text is listed or set aside" (text: Text) {
+  line = text.replace("\n", " ").replace("\r", " ")
+  result = run("x{line}")
+  expect result.references.size + result.flags.count(flag => flag.finding is :set_aside(_, _)) == 1
+  for flag in result.flags { expect report.describe(flag).starts_with("line 1: ") }
+}
