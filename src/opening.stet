@@ -125,12 +125,12 @@ pub fn readings(words: [Word], above: Authors = Authors {}) -> List<Opening> {
 
   var clear_ends = List<Int>(), comma_ends = List<Int>()
   for end in 1..=name_word_count(words) {
-    if names.continues_list(words[end..]) { continue }
-    if is_clear_end(words, end, has_earlier_end: not clear_ends.is_empty()) {
-      clear_ends.push(end)
-    } else if words[end - 1].ends_with(",") {
-      comma_ends.push(end)
+    is_clear = is_clear_end(words, end, has_earlier_end: not clear_ends.is_empty())
+    if not (is_clear or words[end - 1].ends_with(",")) or names.continues_list(words[end..]) {
+      continue
     }
+
+    if is_clear { clear_ends.push(end) } else { comma_ends.push(end) }
   }
 
   var openings = List<Opening>(), last_clear_end = 0

@@ -1,0 +1,30 @@
+#!/bin/sh
+# Runs the built program on a very long list, and on single entries of absurd length.
+set -eu
+
+cat > house <<'END'
+article = {label}|{title}|{pages}
+book = {label}|{title}
+END
+
+# Each of the 100 years has 500 works by the same authors, so their letters run to two places.
+awk 'BEGIN {
+  for (i = 0; i < 50000; i++)
+    printf "Smith JA, van der Berg P. Sleep in room %d. Brain. %d;12(3):451-9.\n", i, 1900 + i % 100
+}' > list
+"$PROGRAM" --style house list > out
+test "$(cut -d '|' -f 1 out | sort -u | wc -l)" -eq 50000
+test "$(tail -n 1 out)" = 'Smith and van der Berg 1999sf|Sleep in room 49999|451–459'
+
+repeat() { awk -v text="$1" 'BEGIN { for (i = 0; i < 20000; i++) printf "%s", text }'; }
+
+echo "$(repeat 'John A. Smith, ')and B. Lee. 1998. Sleep. Penguin." > list
+test "$("$PROGRAM" --style house list)" = 'Smith et al. 1998|Sleep'
+
+# None of these is a citation, and each has to be set aside without a long search.
+for text in 'Aa. ' 'A. ' 'van ' '{a ' '1998. '; do
+  code=0
+  repeat "$text" | "$PROGRAM" --style house > out 2> err || code=$?
+  test "$code" -eq 1
+  grep -q '^line 1: set aside' err
+done
