@@ -61,12 +61,12 @@ fn after_place(source: [Word]) -> Int? {
   is_place = source[..start].all(
     word => not word.has_digit() and not word.is_in(divisions) and not word.is_in(journal_words)
   )
+
+  // "Rats: A History" is a subtitle.
+  is_publisher =
+    source.get(start) is some(first) and first.typed is not "A" | "An" and is_proper_name(source)
   is_one_sentence = breaks.at_sentences(source).all(at => source[at - 1].is_dotted_initials())
-  if start < source.size and is_place and is_one_sentence and is_proper_name(source[..start]) {
-    start
-  } else {
-    none
-  }
+  if is_place and is_publisher and is_one_sentence { start } else { none }
 }
 
 fn could_be_source(source: [Word]) -> Bool {

@@ -31,6 +31,7 @@ test "a title and a publisher" {
     == "book Sleep: A History|Cambridge, MA|MIT Press"
   expect shown("Life of John F. Kennedy. New York: Alfred A. Knopf.")
     == "book Life of John F. Kennedy|New York|Alfred A. Knopf"
+  expect shown("Sleep. New York: A. A. Knopf.") == "book Sleep|New York|A. A. Knopf"
   expect shown("Sleep. Penguin.") == "book Sleep|_|Penguin"
   expect shown("Sleep, London: Penguin.") == "book Sleep|London|Penguin"
 }

@@ -27,6 +27,7 @@ test "an entry with two readings is set aside with the doubtful part marked" {
   expect_doubt(:numbers, "Smith, J. (1998). Sleep. Brain, >>12, 3.<<")
   expect_doubt(:title_end, "Smith JA. Sleep. >>Part II.<< Brain. 1998;12:451-9.")
   expect_doubt(:title_or_source, "Smith JA. >>Memory.<< 1998;12:451-9.")
+  expect_doubt(:kind, "Smith, J. (1998). Sleep. >>Rats: A History.<<")
   expect_doubt(:kind, "Smith, J. (1998). Sleep. >>Nature.<<")
 }
 
@@ -45,6 +46,8 @@ test "an entry that contradicts itself is set aside" {
 
 test "an entry that can't be read is set aside" {
   expect_doubt(:unreadable_authors, ">>Smith JA, Jones, B.<< (1998). Sleep. Brain, 12, 451-9.")
+  expect_doubt(:unreadable_rest, "Berg, P. >>v.d. Sleep in rats. Brain 12, 451-9 (1998).<<")
+  expect_doubt(:unreadable_rest, "Smith JA. >>Sleep. Brain. 1998;12:1,451-9.<<")
   expect_doubt(:unreadable_rest, "Smith JA. >>Sleep. Brain. 1998;12:451-9, 462.<<")
 }
 

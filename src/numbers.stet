@@ -43,6 +43,12 @@ fn fits(item: Item, slot: Slot, before: Numbers, after: [Item]) -> Bool {
     }
     :pages => {
       if item.is_bracketed { return false }
+
+      // With no volume before it, "1914-1918" is the end of a title.
+      if is_first and item.lead is not :colon and Year.parse(item.first) is not none {
+        return false
+      }
+
       is_range or item.lead is :colon or (not is_first and item.lead is :comma | :space)
     }
   }

@@ -54,6 +54,7 @@ test "a number that only looks like a year" {
 
 test "a number or a month in the text before them" {
   expect shown("Europe since 1945.") == "Europe since 1945. | _ _ _ _"
+  expect shown("The War, 1914-1918.") == "The War, 1914-1918. | _ _ _ _"
   expect shown("Census 2001. 2003.") == "Census 2001. | 2003 _ _ _"
   expect shown("October 12 (1980): 3-10.") == "October | 1980 12 _ 3-10"
 }

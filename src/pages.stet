@@ -1,4 +1,5 @@
 // Expands page spans that were typed short, such as 451-9.
+import unicode
 
 // No page number has more digits than this, and an Int can hold any that has as many.
 const max_digits = 18
@@ -28,10 +29,11 @@ fn last_page(first: Page, ending: Page, scale: Scale) -> Int? {
   if last > first { last } else { none }
 }
 
-// Splits "S45" into "S" and "45".
-fn split_prefix(page: Str) -> (Str, Str) {
-  at = page.bytes.find_where(byte => byte.is_digit()) else page.size
-  (page[..at], page[at..])
+// Splits "S45" or "45S" into its digits and the letters on each side of them.
+fn split_page(page: Str) -> (Str, Str, Str) {
+  (prefix, rest) = unicode.split_prefix_where(page, c => not c.is_digit())
+  (digits, suffix) = unicode.split_prefix_where(rest, c => c.is_digit())
+  (prefix, digits, suffix)
 }
 
 fn parse_page(digits: Str) -> Page? {
@@ -42,8 +44,8 @@ fn parse_page(digits: Str) -> Page? {
 // Returns the span in full, or none if it can't be expanded to one that runs forwards. Pages that
 // aren't numbered in one series, as in xi-xiv or A12-B3, are kept as they were typed.
 pub fn expand(first: Str, last: Str) -> Pages? {
-  (prefix, first_digits) = split_prefix(first)
-  (last_prefix, last_digits) = split_prefix(last)
+  (prefix, first_digits, first_suffix) = split_page(first)
+  (last_prefix, last_digits, suffix) = split_page(last)
   as_typed = Pages { first, last }
   if last_prefix != prefix and not last_prefix.is_empty() { return as_typed }
   start = parse_page(first_digits) else return as_typed
@@ -51,9 +53,10 @@ pub fn expand(first: Str, last: Str) -> Pages? {
 
   if last_digits.size >= first_digits.size {
     if ending < start { return none }
-    return Pages { first, last: if ending == start { none } else { "{prefix}{last_digits}" } }
+    is_one_page = ending == start and suffix == first_suffix
+    return Pages { first, last: if is_one_page { none } else { "{prefix}{last_digits}{suffix}" } }
   }
 
   end = try last_page(start, ending, Int(10).pow(last_digits.size))
-  Pages { first, last: "{prefix}{end.zero_pad(first_digits.size)}" }
+  Pages { first, last: "{prefix}{end.zero_pad(first_digits.size)}{suffix}" }
 }

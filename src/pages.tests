@@ -5,6 +5,7 @@ test "a short span is filled in from its first page" {
   expect expanded("451", "62") == "451-462"
   expect expanded("1101", "09") == "1101-1109"
   expect expanded("0451", "9") == "0451-0459"
+  expect expanded("451S", "9S") == "451S-459S"
   expect expanded("S45", "9") == "S45-S49"
   expect expanded("e1451", "e62") == "e1451-e1462"
 }

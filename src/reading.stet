@@ -86,6 +86,9 @@ fn is_title(title: [Word], start: Opening) -> Bool {
 
   if start.is_open_ended and sentences.any(at => title[at - 1].has_stop()) { return false }
 
+  // This may be a particle that we don't know, as in "Berg, P. v.d. Sleep".
+  if title is [first, _, ..] and first.is_lower_case() and first.has_stop() { return false }
+
   // A title in quotation marks or braces stands alone.
   not names.begins_with_name(title)
     and not sentences.any(

@@ -59,10 +59,12 @@ fn Token.is_number(self) -> Bool {
 // Returns none if the text has a character that numbers aren't typed with, or an unmatched bracket.
 fn scan(text: Str) -> List<Token>? {
   var tokens = List<Token>(), lead = Lead.space, is_joined = false, is_bracketed = false
-  var is_in_token = false
+  var is_in_token = false, previous = ' '
   for c in text.chars {
     is_token_char = c is '0'..='9' | 'a'..='z' | 'A'..='Z' | '/'
     if is_token_char {
+      // The 1 of "1,451-9" may be thousands, or a volume or an issue.
+      if previous == ',' and c.is_digit() and tokens.last()?.text.size == 1 { return none }
       if not is_in_token {
         tokens.push(Token { text: "", lead, is_joined, is_bracketed })
       }
@@ -85,6 +87,7 @@ fn scan(text: Str) -> List<Token>? {
     }
 
     is_in_token = is_token_char
+    previous = c
   }
 
   if is_bracketed or is_joined { none } else { tokens }
