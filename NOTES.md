@@ -15,3 +15,23 @@
 5. An entry with more than one plausible reading is set aside, with the doubtful part marked.
 6. A shortened page span is expanded to the pages that were meant, and never runs backwards.
 7. No entry vanishes: each one is in the list, or the report says why it isn't.
+
+## Other rules
+- A reading that leaves fewer of the authors, year, title and source empty beats one that leaves more.
+  Only a tie is a doubt.
+- An entry needs two of its authors, title and source to be listed at all, so a heading is set aside.
+- A missing author, year, title or source is reported even if the style doesn't print it.
+- An entry with a title but no source is taken for a book, unless it has a volume or an issue.
+- An entry with two different years is set aside, and so is a span such as 459-1 or 498-02.
+- A year is from 1400 to 2099, "n.d." or "in press". A month or a day beside it is dropped.
+- A letter that was typed, as in 1998b, is not kept. The report says if it has changed.
+- A label has one surname, two, or the first and "et al." Labels that differ only in case, accents or
+  punctuation count as alike. Letters go on from z to aa, and follow a hyphen in "n.d.-a".
+- Entries that agree on every field, apart from case, are one work. It's listed once, and reported.
+  If they only agree on authors, year and title, both are listed, and that's reported too.
+- The list is sorted by each author in turn, then by year, then by title. A work with no author is
+  filed under its title. Undated works come first, and those in press last.
+- A particle that was typed after the initials goes back in front of its surname.
+- One list of authors keeps to one layout. "Smith JA, Jones, B." is set aside.
+- Dashes in place of the authors stand for those of the entry above, unless that was set aside.
+- A list's numbers and bullets are dropped. Capitals and journal abbreviations are kept as typed.
