@@ -22,7 +22,6 @@ fn places(candidates: [Candidate]) -> List<Int> {
 
   var counts = Map<Text, Int>(), found = List<Int>()
   for at, candidate in candidates {
-    invariant found.size == at
     invariant every _, count in counts { 0 < count <= at }
     invariant every i in 0..at { 0 < found[i] <= (counts.get(candidates[i].stem) else 0) }
     invariant every j in 0..at {

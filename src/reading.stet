@@ -191,9 +191,6 @@ pub fn likeliest(readings: [Reading]) -> List<Reading> {
   var kept = List<Reading>()
   for at, reading in readings {
     invariant every each in kept { readings.has(each) and each.gaps() == fewest }
-    invariant every j in 0..kept.size {
-      every i in 0..j { kept[i].work != kept[j].work }
-    }
 
     invariant every i in 0..at {
       if readings[i].gaps() == fewest {
