@@ -76,11 +76,11 @@ Proved, for every input:
   their titles' sort keys. Making those keys and spelling the letters are only tested.
 - Of the readings that were found for an entry, one is accepted only if every other says the same or
   leaves more fields empty, and they're called doubtful only if two different ones tie. Finding the
-  readings and marking the doubtful part are only tested.
+  readings, counting their empty fields and marking the doubtful part are only tested.
 - A shortened span's last page is the nearest one after its first that ends with the typed digits,
   and is refused if that would take a carry. Reading and printing the digits are only tested.
-- A work's missing authors, year, title or source, and any other missing field that its template
-  requires, are listed as missing. Printing that list is only tested.
+- A work's authors, year, title and source are each listed as missing exactly when they are. The
+  other fields, and printing that list, are only tested.
 - Reading the entries gives a work or a flag for each. That it reaches the output is only tested.
 
 Checked on every run: no two works have the same label. The program stops before printing if they do.

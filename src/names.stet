@@ -202,6 +202,12 @@ fn next_name(words: [Word], chunks: [Chunk], layout: Layout, guess: Guess) -> (N
   first = words[chunks[0].span.start..chunks[0].span.end]
   if first.size > 1 and is_organization(first) { return (Name { surname: join(first) }, 1) }
 
+  // In "{Acme}, Lee, J." the initials show that Lee is a surname, and not Acme's given name.
+  is_before_person = chunks.get(2) is some(third)
+    and not third.follows_and
+    and words[third.span.start..third.span.end].all(word => word.initials() is not none)
+  if is_before_person and is_organization(first) { return (Name { surname: join(first) }, 1) }
+
   name = match layout {
     :inverted | :first_inverted => {
       if chunks.get(1) is some(second)

@@ -53,6 +53,7 @@ test "organizations and lone surnames" {
   expect shown("Food and Drug Administration.") == "Food and Drug Administration"
   expect shown("Smith J; ALLHAT Study Group") == "Smith/J. + ALLHAT Study Group"
   expect shown(`{Acme Widgets}`) == "Acme Widgets"
+  expect shown(`{Acme Widgets}, Lee, J.`) == "Acme Widgets + Lee/J."
   expect shown("OECD") == "OECD"
   expect shown("Smith, Jones and de Vries") == "Smith + Jones + de Vries"
 }
