@@ -70,3 +70,66 @@ test "a reader that goes away ends the tool with 141" with scenarios {
     expect process.wait_for_exit(1m) == 141
   })
 }
+
+const by_field = """
+  article = \{label} | \{authors} | \{title} | \{journal} | \{volume}[(\{issue})] | \{pages}
+  book = \{label} | \{authors} | \{title} | [\{place}: ]\{publisher}.
+  """
+
+// `reported` has a part of each message that is expected.
+fn expect_list(typed: [Str], listed: [Str], reported: [Str] = [], style_text: Str = by_field) {
+  with_tool(() => {
+    write_file("by_field", style_text)
+    result = run_command("--style by_field", input: typed.join("\n"))
+    expect result.stdout == "{listed.join("\n")}\n"
+    expect result.exit_code == if reported.is_empty() { 0 } else { 1 }
+    expect result.stderr.lines().count(line => line.starts_with("line ")) == reported.size
+    for part in reported { expect result.stderr.contains(part) }
+  })
+}
+
+test "particles after an initial go back to the surname, with their capitals" with scenarios {
+  expect_list(
+    typed: [
+      "Berg, P. Van der (1999). Sleep in rats. Gut, 12, 451-9.",
+      "Mises, L. Von (1949). Human Action. New Haven: Yale University Press.",
+      "Beauvoir, S. De, & Smith, J. (1953). Rest. Mind, 7(2), 21-8.",
+      "Berg, P. van der (1999). Awake. Gut, 12, 460-9.",
+    ],
+    listed: [
+      "De Beauvoir and Smith 1953 | De Beauvoir, S. and Smith, J. | Rest | Mind | 7(2) | 21–28",
+      "van der Berg 1999a | van der Berg, P. | Awake | Gut | 12 | 460–469",
+      "Van der Berg 1999b | Van der Berg, P. | Sleep in rats | Gut | 12 | 451–459",
+      "Von Mises 1949 | Von Mises, L. | Human Action | New Haven: Yale University Press.",
+    ],
+  )
+}
+
+test "a particle that could be a middle name is set aside" with scenarios {
+  expect_list(
+    typed: [
+      "Beauvoir, Simone De. The Second Sex. New York: Knopf, 1953.",
+      "Nguyen, Thi Van. Rice. London: Penguin, 2001.",
+      "Beethoven, Ludwig van. Letters. London: Penguin, 1961.",
+    ],
+    listed: ["van Beethoven 1961 | van Beethoven, L. | Letters | London: Penguin."],
+    reported: [">>Beauvoir, Simone De.<< The", ">>Nguyen, Thi Van.<< Rice"],
+  )
+}
+
+test "a settled name, a sole given name and a title keep their words" with scenarios {
+  expect_list(
+    typed: [
+      "De Beauvoir, Simone. The Second Sex. New York: Knopf, 1953.",
+      `Nguyen, Thi {Van}. Rice. London: Penguin, 2001.`,
+      "Morrison, Van. Lit Up Inside. London: Faber, 2014.",
+      "Gehlen, A. Der Mensch. Berlin: Springer, 1940.",
+    ],
+    listed: [
+      "De Beauvoir 1953 | De Beauvoir, S. | The Second Sex | New York: Knopf.",
+      "Gehlen 1940 | Gehlen, A. | Der Mensch | Berlin: Springer.",
+      "Morrison 2014 | Morrison, V. | Lit Up Inside | London: Faber.",
+      "Nguyen 2001 | Nguyen, T. V. | Rice | London: Penguin.",
+    ],
+  )
+}
