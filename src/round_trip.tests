@@ -4,6 +4,7 @@ import unicode
 import ./bibliography { Restyled, restyle }
 import ./report
 import ./style
+import ./vocabulary { particles }
 
 table Author | surname: Str   | initials: Str {
   smith      | "Smith"        | "JA"
@@ -136,6 +137,55 @@ test "any authors come back in order, with their particles" (sample: Sample) {
 test "the list doesn't depend on the order in which it was typed" (samples: List<Sample>) {
   lines = samples.map(sample => sample.typed())
   expect run(lines.join("\n")).references == run(lines.reversed().join("\n")).references
+}
+
+// Each way to go on from the last word of a name, with the authors that it adds.
+table Sequel | text: Str                         | authors: Str {
+  year       | " (1998). Sleep. Penguin."        | ""
+  bare_year  | ", 1998. Sleep. Penguin."         | ""
+  stop       | ". Sleep. Penguin, 1998."         | ""
+  comma      | ", Sleep. Penguin, 1998."         | ""
+  colon      | ": Sleep. Penguin, 1998."         | ""
+  quotation  | ", “Sleep,” Penguin, 1998."       | ""
+  coauthor   | " & Lee, B. Sleep. Penguin, 1998" | "+Lee B"
+  serial     | ", and Bo Lee. Sleep. Sage, 1998" | "+Lee B"
+  others     | " et al. Sleep. Penguin, 1998."   | " et al."
+  editor     | ", ed. Sleep. Penguin, 1998."     | " (ed.)"
+}
+
+test "particles after an initial come back in front, whatever follows them" {
+  typed = each("von", "Von", "VON", "Du", "Van der", "van Der", "De La")
+  (given, initials) = each(("P.", "P"), ("P.J.", "PJ"), ("Piet J.", "PJ"))
+  sequel = each(Sequel.all)
+  result = run("Berg, {given} {typed}{sequel.text}")
+  expect result.flags.map(flag => report.describe(flag)) == []
+  expect result.references[0].starts_with("{typed} Berg {initials}{sequel.authors}|1998|Sleep|")
+}
+
+// A name's first word may be a given name, as in Van Morrison, and so may Al, Ben and Bin.
+test "a particle anywhere else in a name is kept whole, or the name is marked" {
+  word = each(particles.keys().filter(each => each is not "al" | "ben" | "bin"))
+  capitalized = word.first_bytes(1).upper_ascii() + word.trim_prefix(word.first_bytes(1))
+  for particle in [word, capitalized] {
+    for shape in [
+      "Berg, P. _",
+      "Berg, Piet _",
+      "Berg, P. _ J.",
+      "Berg, Piet _ Jan",
+      "Berg, _ der",
+      "Berg P _",
+      "Piet _ Berg",
+      "Piet _ J. Berg",
+    ] {
+      name = shape.replace("_", particle)
+      result = run("{name} (1998). Sleep. Penguin.")
+      if result.references is [reference] {
+        expect reference.cut('|').0.words().has(particle)
+      } else {
+        expect report.describe(result.flags[0]).contains(">>{name}<<")
+      }
+    }
+  }
 }
 
 type Damage = drop(u8) | double(u8) | cut(u8) | insert(u8, Scrap)
