@@ -10,7 +10,8 @@
 ## Rules that must always hold
 1. Different works never share an author-year label.
 2. Letter suffixes follow title order.
-3. Authors keep their order and their name particles.
+3. Authors keep their order and their name particles. No particle is dropped or turned into an
+   initial.
 4. A missing field is flagged, and never invented.
 5. An entry with more than one plausible reading is set aside, with the doubtful part marked.
 6. A shortened page span is expanded to the pages that were meant, and never runs backwards.
@@ -31,7 +32,11 @@
   If they only agree on authors, year and title, both are listed, and that's reported too.
 - The list is sorted by each author in turn, then by year, then by title. A work with no author is
   filed under its title. Undated works come first, and those in press last.
-- A particle that was typed after the initials goes back in front of its surname.
+- Particles that end a name go back in front of its surname, with their capitals as typed, if they
+  come straight after an initial or begin in lower case. A particle with a capital anywhere else
+  among the given names sets the entry aside, unless it's the first of them, as in "Morrison, Van".
+- With a capital, Al, Ben and Bin are given names. "Mises L Von" is set aside, since Von could be the
+  surname, but in "Quoc V. Le" it's taken to be one, and so are Das, Do and Du.
 - One list of authors keeps to one layout. "Smith JA, Jones, B." is set aside.
 - Dashes in place of the authors stand for those of the entry above, unless that was set aside.
 - A list's numbers and bullets are dropped. Capitals and journal abbreviations are kept as typed.

@@ -35,6 +35,7 @@ label yet, so the letters are only final once there are none.
 |-|-|
 | Where a title begins or ends | Braces around it: `Lee BA. {Dreams. Part II}. Mind. 2001;7:21-8.` |
 | Which words are a surname | Braces around it: `Gabriel {García Márquez}` |
+| Particle or middle name, as in `Beauvoir, Simone De` or `Nguyen, Thi Van` | A particle in front, `De Beauvoir, Simone`, or braces around a middle name, `Nguyen, Thi {Van}` |
 | An organization, or an author with one name | Braces around it: `{Acme Widgets}` |
 | Journal or publisher | A book's place, as in `Leeds: Ash`, or quotation marks around an article's title |
 | Issue or page | `no. 3` or `p. 3` |

@@ -10,6 +10,7 @@ import ./work { Authors, Work }
 pub table Reason     | message: Str {
   authors_end        | "the authors could end in more than one place"
   names              | "the names can be read in more than one way"
+  particle           | "a word of the name could be a particle or a middle name"
   numbers            | "the numbers can be read in more than one way"
   title_end          | "the title could end in more than one place"
   title_or_source    | "this could be the title or the source"
@@ -138,6 +139,9 @@ fn is_credit(words: [Word], at: Int) -> Bool {
 // Returns the work, if its one reading is consistent.
 fn confirm(chosen: Reading) -> Work {
   Reading { work, numbers, numbers_span, source_start, .. } = chosen
+  doubtful = chosen.opening.list.doubtful
+  if not doubtful.is_empty() { fail Doubt { reason: :particle, spans: doubtful } }
+
   if chosen.opening.date is some(date)
       and numbers.year is some(year)
       and year.text() != date.year.text() {

@@ -39,6 +39,18 @@ test "braces settle a doubt" {
   expect work.authors.names[0].given == ["F.", "Scott"]
 }
 
+test "a particle is told from initials and from a title" {
+  expect_doubt(:particle, "Lee, Ann, and >>Maria Da C. Silva.<< 1998. Sleep. Leeds: Ash.")
+  expect_doubt(:particle, ">>S. DE BEAUVOIR<< (1998). Sleep. Leeds: Ash.")
+  expect read(split("Lee, John DE. 1998. Sleep. Leeds: Ash.")).authors.names[0].given
+    == ["John", "D.", "E."]
+
+  expect_doubt(:authors_end, "Lee, J. >>La,<< Ce and Nd in rocks. Nature 12, 451-9 (1998).")
+  for title in ["Ten", "De novo synthesis", "Van der Waals forces", "La Mer, Le Ciel"] {
+    expect read(split("Lee, J. {title}. London: Penguin, 1998.")).title == title
+  }
+}
+
 test "an entry that contradicts itself is set aside" {
   expect_doubt(:two_years, "Smith, J. >>(1998).<< Sleep. Brain. >>1999;12:451-9.<<")
   expect_doubt(:backward_pages, "Smith JA. Sleep. Brain. >>1998;12:459-1.<<")

@@ -10,8 +10,17 @@ const suffixes_like_initials = word_set("ii iv")
 const editor_marks = word_set("ed eds editor editors (ed) (eds) (ed.) (eds.) (editor) (editors)")
 const surname_links = word_set("y e i")  // As in Ortega y Gasset.
 
-// `spans` says where each name was typed.
-pub data NameList { authors: Authors, spans: List<Span> }
+// These are likelier to be a surname than a particle where either fits, as in "Quoc V. Le".
+const particles_like_surnames = word_set("das do du le")
+
+// These may begin a title even with punctuation after them, as in "St. Paul" or "La, Ce and Nd".
+const particles_like_titles = word_set("do la op st te ten")
+
+// `spans` says where each name was typed. Those in `doubtful` have a word that could be a particle
+// or a middle name.
+pub data NameList { authors: Authors, spans: List<Span>, doubtful: List<Span> = [] }
+
+data Author { name: Name, is_doubtful: Bool = false }
 
 type Layout =
   | inverted        // Smith, J. A., & Jones, B.
@@ -118,12 +127,44 @@ fn person(surname: [Word], given: [Word], guess: Guess) -> Name? {
   name
 }
 
+// Returns true if one of the first `given_count` words has a capital and may be a particle, so that
+// it mustn't be cut to an initial. The first may be a given name, unless it begins "Van der".
+fn has_doubtful_particle(words: [Word], given_count: Int) -> Bool {
+  for at, word in words[..given_count] {
+    if not is_particle(word) or word.is_lower_case() { continue }
+    is_doubtful = if at == 0 {
+      is_spelled_out(word) and words.get(1) is some(next) and is_lower_case_particle(next)
+    } else {
+      is_spelled_out(word) or words[at - 1].is_in_capitals()  // "John DE" has initials.
+    }
+
+    if is_doubtful { return true }
+  }
+
+  false
+}
+
+// Returns where the particles that end a name begin, or its size if there are none. One that has a
+// capital only counts after an initial.
+fn end_before_particles(words: [Word]) -> Int {
+  for at in 1 + (words.find_last_where(word => not is_particle(word)) else 0)..words.size {
+    if words[at].is_lower_case() or words[at - 1].initials() is not none { return at }
+  }
+
+  words.size
+}
+
+fn with_particles(take name: Name, typed: [Word]) -> Name {
+  if typed.is_empty() { name } else { Name { ..name, surname: "{join(typed)} {name.surname}" } }
+}
+
 // Reads "Smith, J. A.", or "Beethoven, Ludwig van", whose particle goes back to its surname.
-fn inverted_name(surname: [Word], rest: [Word], guess: Guess) -> Name? {
-  given_count = 1 + try rest.find_last_where(word => not is_lower_case_particle(word))
-  var name = try person(surname, rest[..given_count], guess)
-  if given_count < rest.size { name.surname = "{join(rest[given_count..])} {name.surname}" }
-  name
+fn inverted_name(surname: [Word], rest: [Word], guess: Guess) -> Author? {
+  end = end_before_particles(rest)
+  Author {
+    name: with_particles(try person(surname, rest[..end], guess), rest[end..]),
+    is_doubtful: has_doubtful_particle(rest, end),
+  }
 }
 
 // Reads "Smith JA" or "Smith J. A."
@@ -138,8 +179,19 @@ fn initials_last_name(words: [Word], guess: Guess) -> Name? {
   person(words[..start], words[start..], guess)
 }
 
+// Reads "Mises L von".
+fn particles_last_name(words: [Word], guess: Guess) -> Name? {
+  end = end_before_particles(words)
+  if end == words.size { return none }
+  if words[end..] is [only] and only.is_in(particles_like_surnames) and not only.is_lower_case() {
+    return none
+  }
+
+  with_particles(try initials_last_name(words[..end], guess), words[end..])
+}
+
 // Reads "J. A. Smith" or "Ludwig van Beethoven".
-fn given_first_name(words: [Word], guess: Guess) -> Name? {
+fn given_first_name(words: [Word], guess: Guess) -> Author? {
   if words.size < 2 { return none }
   last = words.size - 1
   if is_capital_run(words[last]) and not words[last - 1].is_dotted_initials() { return none }
@@ -155,8 +207,14 @@ fn given_first_name(words: [Word], guess: Guess) -> Name? {
 
   // Braces around a surname say where it begins.
   start = if guess is :shorter or words[last].is_braced { latest } else { earliest }
-  person(words[start..], words[..start], guess)
+  Author {
+    name: try person(words[start..], words[..start], guess),
+    is_doubtful: has_doubtful_particle(words, start),
+  }
 }
+
+// An organization, or a person with no given name.
+fn whole_name(words: [Word]) -> Author { Author { name: Name { surname: join(words) } } }
 
 fn ends_with_suffix(words: [Word]) -> Bool {
   last = words.last() else return false
@@ -198,17 +256,17 @@ fn split_chunks(words: [Word]) -> List<Chunk>? {
 }
 
 // Reads the name that begins with the first chunk, and returns it with the number of its chunks.
-fn next_name(words: [Word], chunks: [Chunk], layout: Layout, guess: Guess) -> (Name, Int)? {
+fn next_name(words: [Word], chunks: [Chunk], layout: Layout, guess: Guess) -> (Author, Int)? {
   first = words[chunks[0].span.start..chunks[0].span.end]
-  if first.size > 1 and is_organization(first) { return (Name { surname: join(first) }, 1) }
+  if first.size > 1 and is_organization(first) { return (whole_name(first), 1) }
 
   // In "{Acme}, Lee, J." the initials show that Lee is a surname, and not Acme's given name.
   is_before_person = chunks.get(2) is some(third)
     and not third.follows_and
     and words[third.span.start..third.span.end].all(word => word.initials() is not none)
-  if is_before_person and is_organization(first) { return (Name { surname: join(first) }, 1) }
+  if is_before_person and is_organization(first) { return (whole_name(first), 1) }
 
-  name = match layout {
+  author = match layout {
     :inverted | :first_inverted => {
       if chunks.get(1) is some(second)
           and not second.follows_and
@@ -220,12 +278,15 @@ fn next_name(words: [Word], chunks: [Chunk], layout: Layout, guess: Guess) -> (N
       none
     }
     :given_first => given_first_name(first, guess)
-    :initials_last => initials_last_name(first, guess)
-    :surnames_only => if is_one_word_surname(first) { Name { surname: join(first) } } else { none }
+    :initials_last => {
+      name = initials_last_name(first, guess) else particles_last_name(first, guess)
+      name.map(found => Author { name: found })
+    }
+    :surnames_only => if is_one_word_surname(first) { whole_name(first) } else { none }
   }
 
-  if name is some(found) { return (found, 1) }
-  if is_organization(first) { (Name { surname: join(first) }, 1) } else { none }
+  if author is some(found) { return (found, 1) }
+  if is_organization(first) { (whole_name(first), 1) } else { none }
 }
 
 fn read_layout(words: [Word], chunks: [Chunk], layout: Layout, guess: Guess) -> NameList? {
@@ -237,10 +298,12 @@ fn read_layout(words: [Word], chunks: [Chunk], layout: Layout, guess: Guess) -> 
   var list = NameList { authors: Authors {}, spans: [] }, at = 0
   while at < chunks.size {
     here: Layout = if layout is :first_inverted and at > 0 { :given_first } else { layout }
-    (name, count) = try next_name(words, chunks[at..], here, guess)
+    (author, count) = try next_name(words, chunks[at..], here, guess)
     last = chunks[at + count - 1]
-    list.authors.names.push(Name { ..name, suffix: last.suffix else chunks[at].suffix })
-    list.spans.push(Span { start: chunks[at].span.start, end: last.span.end })
+    list.authors.names.push(Name { ..author.name, suffix: last.suffix else chunks[at].suffix })
+    span = Span { start: chunks[at].span.start, end: last.span.end }
+    list.spans.push(span)
+    if author.is_doubtful { list.doubtful.push(span) }
     at += count
   }
 
@@ -265,14 +328,34 @@ fn read_names(words: [Word]) -> List<NameList> {
   lists
 }
 
+// Returns true if the words begin with something that only comes after a name, such as "et al."
+fn follows_name(words: [Word]) -> Bool {
+  first = words.first() else return false
+  ends_with_et_al(words.first_items(2))
+    or is_suffix(first)
+    or is_editor_mark(first)
+    or (is_conjunction(first) and first.core != "And")
+}
+
+// Returns true if the words, which come after an initial, begin with particles that end that name.
+// "Von, Human Action" and "Von and Lee" do, but "Der Mensch" doesn't.
+pub fn begins_with_particles(words: [Word]) -> Bool {
+  for at, word in words {
+    if not is_particle(word) { return at > 0 and follows_name(words[at..]) }
+    if at == 0 and word.is_in(particles_like_titles) and words.get(1)?.is_in(particles) != true {
+      return false
+    }
+
+    if not word.trail.is_empty() { return true }
+  }
+
+  false
+}
+
 // Returns true if the words begin as the rest of a list would, so that they can't begin a title.
 pub fn continues_list(words: [Word]) -> Bool {
   first = words.first() else return false
-  if ends_with_et_al(words.first_items(2)) or is_suffix(first) or is_editor_mark(first) {
-    return true
-  }
-
-  if is_conjunction(first) and first.core != "And" { return true }
+  if follows_name(words) { return true }
 
   // This is the "van der" of "Berg, P. van der."
   at = words.find_where(word => not is_lower_case_particle(word) or not word.trail.is_empty())

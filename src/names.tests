@@ -34,10 +34,17 @@ test "particles stay with the surname" {
   expect shown("DE LA CRUZ J, WANG XY") == "DE LA CRUZ/J. + WANG/X. Y."
 }
 
+test "particles after the initials of a name that has no comma" {
+  expect shown("Berg P Van der, Smith J") == "Van der Berg/P. + Smith/J."
+  expect shown("Mises L Von") == "Von/Mises L. or Von Mises/L."
+  expect shown("Quoc V. Le") == "Le/Quoc V."
+}
+
 test "a name that is also a particle or a keyword" {
   expect shown("Le T, Du DA, Bank ED") == "Le/T. + Du/D. A. + Bank/E. D."
   expect shown("Smith, Al, and Ben Jones") == "Smith/Al + Jones/Ben"
   expect shown("Smith, Ed") == "Smith/Ed"
+  expect shown("Smith, J. Ben") == "Smith/J. Ben"
   expect shown("John E. Smith") == "Smith/John E."
 }
 

@@ -74,6 +74,16 @@ fn is_clear_end(words: [Word], end: Int, has_earlier_end: Bool) -> Bool {
     or date_at(words, end) is not none
 }
 
+// Returns true if the word `end` seems to be a part of the authors, so that they can't end before
+// it.
+fn goes_on(words: [Word], end: Int) -> Bool {
+  last = words[end - 1]
+  names.continues_list(words[end..])
+    or (last.trail == "."
+      and last.is_dotted_initials()
+      and names.begins_with_particles(words[end..]))
+}
+
 // A comma ends the authors of "J. Smith, Sleep in rats". That takes names with initials, since
 // others look too much like a title.
 fn ended_by_comma(words: [Word], ends: [Int]) -> List<Opening> {
@@ -126,9 +136,7 @@ pub fn readings(words: [Word], above: Authors = Authors {}) -> List<Opening> {
   var clear_ends = List<Int>(), comma_ends = List<Int>()
   for end in 1..=name_word_count(words) {
     is_clear = is_clear_end(words, end, has_earlier_end: not clear_ends.is_empty())
-    if not (is_clear or words[end - 1].ends_with(",")) or names.continues_list(words[end..]) {
-      continue
-    }
+    if not (is_clear or words[end - 1].ends_with(",")) or goes_on(words, end) { continue }
 
     if is_clear { clear_ends.push(end) } else { comma_ends.push(end) }
   }

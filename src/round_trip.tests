@@ -158,6 +158,12 @@ test "particles after an initial come back in front, whatever follows them" {
   (given, initials) = each(("P.", "P"), ("P.J.", "PJ"), ("Piet J.", "PJ"))
   sequel = each(Sequel.all)
   result = run("Berg, {given} {typed}{sequel.text}")
+  if sequel is :comma and given == "Piet J." {
+    // A comma only ends names that have nothing but initials.
+    expect result.references.is_empty() and report.describe(result.flags[0]).contains(">>")
+    return
+  }
+
   expect result.flags.map(flag => report.describe(flag)) == []
   expect result.references[0].starts_with("{typed} Berg {initials}{sequel.authors}|1998|Sleep|")
 }
@@ -182,7 +188,9 @@ test "a particle anywhere else in a name is kept whole, or the name is marked" {
       if result.references is [reference] {
         expect reference.cut('|').0.words().has(particle)
       } else {
-        expect report.describe(result.flags[0]).contains(">>{name}<<")
+        // "Berg, van der" has no given name, so it can't be read at all.
+        is_name = shape != "Berg, _ der" or particle != word
+        expect report.describe(result.flags[0]).contains(if is_name { ">>{name}<<" } else { ">>" })
       }
     }
   }
