@@ -133,3 +133,32 @@ test "a settled name, a sole given name and a title keep their words" with scena
     ],
   )
 }
+
+const with_place = by_field.replace(`[{place}: ]`, `{place}: `)
+
+test "a place may follow the publisher" with scenarios {
+  expect_list(
+    typed: [
+      "Vapnik V (1995) The nature of statistical learning theory. Springer, New York",
+      "Mayr, E., 1963. Animal Species and Evolution. Harvard University Press, Cambridge, MA.",
+      "Cox, D. R. (1958). Planning of Experiments. John Wiley & Sons, Inc., New York.",
+      "Goffman, E. (1961). Asylums. Garden City, NY: Anchor Books, Doubleday.",
+    ],
+    listed: [
+      "Cox 1958 | Cox, D. R. | Planning of Experiments | New York: John Wiley & Sons, Inc.",
+      "Goffman 1961 | Goffman, E. | Asylums | Garden City, NY: Anchor Books, Doubleday.",
+      "Mayr 1963 | Mayr, E. | Animal Species and Evolution | Cambridge, MA: Harvard University Press.",
+      "Vapnik 1995 | Vapnik, V. | The nature of statistical learning theory | New York: Springer.",
+    ],
+    style_text: with_place,
+  )
+}
+
+test "the end of a publisher's name isn't a place" with scenarios {
+  expect_list(
+    typed: ["Yin, R. K. (2009). Case study research. Sage Publications, Inc."],
+    listed: ["Yin 2009 | Yin, R. K. | Case study research | [place?]: Sage Publications, Inc."],
+    reported: ["has no place"],
+    style_text: with_place,
+  )
+}
