@@ -12,7 +12,8 @@
 2. Letter suffixes follow title order.
 3. Authors keep their order and their name particles. No particle is dropped or turned into an
    initial.
-4. A missing field is flagged, and never invented.
+4. A missing field is flagged, and never invented. A place or a year that was typed in one of the
+   forms that README.md gives is never reported as missing.
 5. An entry with more than one plausible reading is set aside, with the doubtful part marked.
 6. A shortened page span is expanded to the pages that were meant, and never runs backwards.
 7. No entry vanishes: each one is in the list, or the report says why it isn't.
@@ -23,6 +24,7 @@
 - An entry needs two of its authors, title and source to be listed at all, so a heading is set aside.
 - A missing author, year, title or source is reported even if the style doesn't print it.
 - An entry with a title but no source is taken for a book, unless it has a volume or an issue.
+- What follows a publisher's comma isn't a place if it begins with "and" or "&".
 - An entry with two different years is set aside, and so is a span such as 459-1 or 498-02.
 - A year is from 1400 to 2099, "n.d." or "in press". A month or a day beside it is dropped.
 - A letter that was typed, as in 1998b, is not kept. The report says if it has changed.

@@ -1,5 +1,6 @@
 // Reads the middle of a citation, which is its title and its source: a journal or a publisher.
 import ./breaks { Break }
+import ./names
 import ./vocabulary { is_ordinary, is_proper_name, journal_words, publisher_words }
 import ./words { Word, join, split, word_set }
 import ./work { Kind }
@@ -69,6 +70,18 @@ fn after_place(source: [Word]) -> Int? {
   if is_place and is_publisher and is_one_sentence { start } else { none }
 }
 
+// Returns where the place begins in "Springer, New York". "In Rest, Springer, Berlin" is left
+// whole, since its first word is what shows that the entry is a chapter.
+fn after_publisher(source: [Word]) -> Int? {
+  [first, .., _] = source else return none
+  if first.core is "In" | "in" { return none }
+  start = 1 + try source[..source.size - 1].find_last_where(
+    word => word.ends_with(",") and word.is_in(publisher_words)
+  )
+
+  if names_publisher(source[start..]) or names.is_conjunction(source[start]) { none } else { start }
+}
+
 fn could_be_source(source: [Word]) -> Bool {
   if source.size > max_source_words or not source.any(word => word.has_letter()) { return false }
   last = source[source.size - 1]
@@ -104,14 +117,21 @@ fn kinds_of(source: [Word], is_title_quoted: Bool, context: Context) -> List<Kin
   [:article, :book]
 }
 
+// Returns the publisher and the place, which may be empty.
+fn publisher_and_place(source: [Word]) -> ([Word], [Word]) {
+  if after_place(source) is some(start) { return (source[start..], source[..start]) }
+  start = after_publisher(source) else source.size
+  (source[..start], source[start..])
+}
+
 fn with_source(title: [Word], source: [Word], kind: Kind) -> Body {
-  start = if kind is :book { after_place(source) else 0 } else { 0 }
+  (name, place) = if kind is :book { publisher_and_place(source) } else { (source, source[..0]) }
   Body {
     source_start: title.size,
     kind,
     title: if title.is_empty() { none } else { title_text(title) },
-    source: if source.is_empty() { none } else { field_text(source[start..]) },
-    place: if start == 0 { none } else { field_text(source[..start]) },
+    source: if name.is_empty() { none } else { field_text(name) },
+    place: if place.is_empty() { none } else { field_text(place) },
   }
 }
 
@@ -185,6 +205,22 @@ fn read_around_edition(words: [Word]) -> Body? {
   none
 }
 
+// Keeps the bodies that a place speaks for. "Leeds:" shows where a source begins, but the place in
+// "Springer, Cambridge, MA" only shows that none begins at its commas.
+fn settled_by_place(words: [Word], bodies: [Body]) -> List<Body> {
+  placed = bodies.filter(body => body.place is not none)
+  leading = placed.filter(body => after_place(words[body.source_start..]) is not none)
+  if not leading.is_empty() { return leading }
+
+  place_start = placed
+      .filter_map(body => body.source_start + try after_publisher(words[body.source_start..]))
+      .min()
+    else words.size
+  bodies.filter(
+    body => body.source_start < place_start or not words[body.source_start - 1].ends_with(",")
+  )
+}
+
 // Returns every plausible way to divide the words into a title and a source.
 pub fn readings(words: [Word], context: Context) -> List<Body> {
   if words.is_empty() {
@@ -195,13 +231,9 @@ pub fn readings(words: [Word], context: Context) -> List<Body> {
 
   found = breaks.find(words, context.uses_commas)
   bodies = found.flat_map(each => read_at(words, each, context))
-  if bodies.any(body => body.place is not none) {
-    return bodies.filter(body => body.place is not none)
-  }
-
   if bodies.is_empty() and found.all(each => each.is_weak) {
     read_whole(words, context)
   } else {
-    bodies
+    settled_by_place(words, bodies)
   }
 }

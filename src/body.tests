@@ -36,6 +36,21 @@ test "a title and a publisher" {
   expect shown("Sleep, London: Penguin.") == "book Sleep|London|Penguin"
 }
 
+test "a place after the publisher" {
+  expect shown("Sleep. Macmillan, Collier and Co., London.")
+    == "book Sleep|London|Macmillan, Collier and Co."
+  expect shown("Sleep, 2nd edn. Springer, Berlin") == "book Sleep|Berlin|Springer (2nd)"
+  expect shown("Sleep. Anchor Books, Vintage Classics.")
+    == "book Sleep|_|Anchor Books, Vintage Classics"
+  expect shown("Sleep. Prentice Hall, London.") == "book Sleep|_|Prentice Hall, London"
+  expect before_volume("Sleep. Books, Leeds") == "article Sleep|_|Books, Leeds"
+}
+
+test "a place after the publisher doesn't show where the title ends" {
+  expect shown("Sleep. Books, Dreams and Time. Ash.").contains(" or ")
+  expect shown("Men, Books, and Libraries, Ash,").contains(" or ")
+}
+
 test "editions" {
   expect shown("Sleep (2nd ed.). Ash.") == "book Sleep|_|Ash (2nd)"
   expect shown("Sleep. Third edition. Leeds: Ash;") == "book Sleep|Leeds|Ash (Third)"
