@@ -162,3 +162,16 @@ test "the end of a publisher's name isn't a place" with scenarios {
     style_text: with_place,
   )
 }
+
+test "a month or a season after the volume is dropped" with scenarios {
+  expect_list(
+    typed: [
+      `Satterfield, Susan. 2016. "Livy and the Pax Deum." Classical Philology 111, no. 2 (April): 165–76.`,
+      `Lee, Ann. 2001. "Dreams." Mind 7 (Spring): 21-8.`,
+    ],
+    listed: [
+      "Lee 2001 | Lee, A. | Dreams | Mind | 7 | 21–28",
+      "Satterfield 2016 | Satterfield, S. | Livy and the Pax Deum | Classical Philology | 111(2) | 165–176",
+    ],
+  )
+}
