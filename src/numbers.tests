@@ -28,6 +28,21 @@ test "each style's numbers" {
   expect shown("Brain {typed}") == "Brain | 1998 12 3 451-9"
 }
 
+test "a month or a season in brackets changes no number" {
+  (volume, numbers) = each(
+    ("12", "12 _"),
+    ("vol. 12", "12 _"),
+    ("12, no. 3", "12 3"),
+    ("12(3)", "12 3"),
+    ("12, nos. 3-4", "12 3-4"),
+  )
+
+  month = each("April", "Sept.", "spring", "May 4", "April–June", "Fall/Winter")
+  before_pages = each(": ", ", ", ", pp. ")
+  expect shown("Brain {volume} ({month}){before_pages}451-9.", has_year: true)
+    == "Brain | _ {numbers} 451-9"
+}
+
 test "what wasn't typed stays empty" {
   expect shown("Brain 12(3):451-9") == "Brain | _ 12 3 451-9"
   expect shown("Brain 12, 451 (1998).") == "Brain | 1998 12 _ 451"
