@@ -26,7 +26,8 @@
 - An entry with a title but no source is taken for a book, unless it has a volume or an issue.
 - What follows a publisher's comma isn't a place if it begins with "and" or "&".
 - An entry with two different years is set aside, and so is a span such as 459-1 or 498-02.
-- A year is from 1400 to 2099, "n.d." or "in press". A month or a day beside it is dropped.
+- A year is from 1400 to 2099, "n.d." or "in press". A month or a day beside it is dropped, and so
+  is a month or a season in brackets after the volume or issue.
 - A letter that was typed, as in 1998b, is not kept. The report says if it has changed.
 - A label has one surname, two, or the first and "et al." Labels that differ only in case, accents or
   punctuation count as alike. Letters go on from z to aa, and follow a hyphen in "n.d.-a".

@@ -72,6 +72,7 @@ test "a number or a month in the text before them" {
   expect shown("The War, 1914-1918.") == "The War, 1914-1918. | _ _ _ _"
   expect shown("Census 2001. 2003.") == "Census 2001. | 2003 _ _ _"
   expect shown("October 12 (1980): 3-10.") == "October | 1980 12 _ 3-10"
+  expect shown("Seasons (Spring), 1998.") == "Seasons (Spring), | 1998 _ _ _"
 }
 
 test "a small number after the volume may be an issue or a page" {

@@ -43,9 +43,11 @@ table label_of(word: Str) -> Slot? {
 }
 
 // A run of letters and digits. `is_joined` says that a hyphen ties it to the one before.
-data Token { text: Text, lead: Lead, is_joined: Bool, is_bracketed: Bool }
+data Token { text: Text, lead: Lead, is_joined: Bool, is_bracketed: Bool, opens_bracket: Bool }
 
-fn Token.is_month(self) -> Bool { months.has(@text.lower_ascii()) }
+// This includes "Fall/Winter".
+fn Token.is_month(self) -> Bool { @text.lower_ascii().split('/').all(part => months.has(part)) }
+
 fn Token.is_qualifier(self) -> Bool { qualifiers.has(@text.lower_ascii()) }
 fn Token.is_year(self) -> Bool { Year.parse(@text) is not none }
 fn Token.is_day(self) -> Bool { @text.parse_digits(10) is some(day) and 1 <= day <= 31 }
@@ -66,7 +68,13 @@ fn scan(text: Str) -> List<Token>? {
       // The 1 of "1,451-9" may be thousands, or a volume or an issue.
       if previous == ',' and c.is_digit() and tokens.last()?.text.size == 1 { return none }
       if not is_in_token {
-        tokens.push(Token { text: "", lead, is_joined, is_bracketed })
+        tokens.push(Token {
+          text: "",
+          lead,
+          is_joined,
+          is_bracketed,
+          opens_bracket: previous == '(',
+        })
       }
 
       tokens[tokens.size - 1].text.push_char(c)
@@ -117,7 +125,13 @@ fn end_of_date(tokens: [Token], start: Int) -> Int {
   if tokens[start..end].any(token => token.is_month()) { end } else { start }
 }
 
-// Leaves out the month and day beside a year.
+// Returns true if these tokens have a pair of brackets to themselves.
+fn fills_bracket(tokens: [Token], start: Int, end: Int) -> Bool {
+  goes_on = tokens.get(end) is some(next) and next.is_bracketed and not next.opens_bracket
+  tokens[start].opens_bracket and not goes_on
+}
+
+// Leaves out the month and day beside a year, or in brackets as in "12, no. 3 (April)".
 fn without_dates(tokens: [Token]) -> List<Token> {
   var kept = List<Token>(), at = 0
   while at < tokens.size {
@@ -132,6 +146,8 @@ fn without_dates(tokens: [Token]) -> List<Token> {
         and year.is_bracketed == token.is_bracketed {
       kept.push(Token { ..year, lead: token.lead })
       at = end + 1
+    } else if end > at and at > 0 and fills_bracket(tokens, at, end) {
+      at = end
     } else {
       kept.push(token)
       at += 1
@@ -146,7 +162,7 @@ pub fn items(words: [Word]) -> List<Item>? {
   tokens = without_dates(try scan(as_typed(words)))
   var items = List<Item>(), label: Slot? = none
   for at, token in tokens {
-    Token { text, lead, is_joined, is_bracketed } = token
+    Token { text, lead, is_joined, is_bracketed, opens_bracket: _ } = token
     follows_qualifier = at > 0 and tokens[at - 1].is_qualifier() and lead is :space | :stop
     starts_range = tokens.get(at + 1)?.is_joined == true
     if is_joined {
