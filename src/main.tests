@@ -175,3 +175,16 @@ test "a month or a season after the volume is dropped" with scenarios {
     ],
   )
 }
+
+test "a university press may be shortened as in MLA" with scenarios {
+  expect_list(
+    typed: [
+      "Smith, John. Sleep in Rats. Oxford UP, 1999.",
+      "Kuhn, Thomas. The Essential Tension. U of Chicago P, 1977.",
+    ],
+    listed: [
+      "Kuhn 1977 | Kuhn, T. | The Essential Tension | U of Chicago P.",
+      "Smith 1999 | Smith, J. | Sleep in Rats | Oxford UP.",
+    ],
+  )
+}
