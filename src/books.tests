@@ -8,6 +8,10 @@ table Publisher | text: Str {
   press         | "Harvard University Press"
   company       | "John Wiley & Sons, Inc."
   partners      | "Little, Brown Books"
+  short         | "Oxford UP"
+  short_first   | "UP of Kentucky"
+  short_around  | "U of Chicago P"
+  short_long    | "State U of New York P"
 }
 
 table Place | text: Str {
@@ -54,6 +58,18 @@ test "a publisher, a place and a year come back from every form" {
   (publisher, place) = (each(Publisher.all), each(Place.all))
   expect without_last_stop(read(typed(form, publisher, place)))
     == without_last_stop(book(publisher, place))
+}
+
+test "a publisher with no place is a book's, and is kept as typed" {
+  form = each(
+    "Lee, B. Sleep in Rats. PUBLISHER, 1998.",
+    "Lee, B. Sleep in Rats. PUBLISHER. 1998.",
+    "Lee, B. (1998). Sleep in Rats. PUBLISHER.",
+  )
+
+  publisher = each(Publisher.all)
+  expect without_last_stop(read(typed(form, publisher, :city)))
+    == without_last_stop(Work { ..book(publisher, :city), place: none })
 }
 
 // A publisher's own comma could end the title here.
