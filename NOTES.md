@@ -24,6 +24,7 @@
 - An entry needs two of its authors, title and source to be listed at all, so a heading is set aside.
 - A missing author, year, title or source is reported even if the style doesn't print it.
 - An entry with a title but no source is taken for a book, unless it has a volume or an issue.
+- "UP" in capitals is a publisher's word, and so is the P of "U of Chicago P". Both are kept as typed.
 - What follows a publisher's comma isn't a place if it begins with "and" or "&".
 - An entry with two different years is set aside, and so is a span such as 459-1 or 498-02.
 - A year is from 1400 to 2099, "n.d." or "in press". A month or a day beside it is dropped, and so

@@ -44,7 +44,7 @@ Punctuation can't show everything. An organization with no word such as "Institu
 looks like a person, and if an article's journal is missing, its subtitle may be taken for one.
 
 A book with no `Place:` may have its place after the publisher. That's found only at the last comma
-that comes straight after a publisher's word, such as Press, Books, Inc. or Springer, and only if
+that comes straight after a publisher's word, such as Press, Books, Inc., UP or Springer, and only if
 what follows has no such word. So `Harvard University Press, Cambridge, MA` has a place, but
 `Sage Publications, Inc.` and `Prentice Hall, London` have none, and the Row of `Harper, Row` is
 taken for one. To be sure, type `London: Prentice Hall`.

@@ -1,7 +1,7 @@
 // Reads the middle of a citation, which is its title and its source: a journal or a publisher.
 import ./breaks { Break }
 import ./names
-import ./vocabulary { is_ordinary, is_proper_name, journal_words, publisher_words }
+import ./vocabulary { is_ordinary, is_proper_name, is_publisher_word, journal_words }
 import ./words { Word, join, split, word_set }
 import ./work { Kind }
 
@@ -54,7 +54,13 @@ fn names_journal(source: [Word]) -> Bool {
   )
 }
 
-fn names_publisher(source: [Word]) -> Bool { source.any(word => word.is_in(publisher_words)) }
+fn names_publisher(source: [Word]) -> Bool {
+  for at in 0..source.size {
+    if is_publisher_word(source, at) { return true }
+  }
+
+  false
+}
 
 // Returns where the publisher begins in "London: Penguin".
 fn after_place(source: [Word]) -> Int? {
@@ -73,13 +79,14 @@ fn after_place(source: [Word]) -> Int? {
 // Returns where the place begins in "Springer, New York". "In Rest, Springer, Berlin" is left
 // whole, since its first word is what shows that the entry is a chapter.
 fn after_publisher(source: [Word]) -> Int? {
-  [first, .., _] = source else return none
-  if first.core is "In" | "in" { return none }
-  start = 1 + try source[..source.size - 1].find_last_where(
-    word => word.ends_with(",") and word.is_in(publisher_words)
-  )
+  if source.is_empty() or source[0].core is "In" | "in" { return none }
+  for start in reverse 1..source.size {
+    if not (source[start - 1].ends_with(",") and is_publisher_word(source, start - 1)) { continue }
+    is_place = not names_publisher(source[start..]) and not names.is_conjunction(source[start])
+    return if is_place { start } else { none }
+  }
 
-  if names_publisher(source[start..]) or names.is_conjunction(source[start]) { none } else { start }
+  none
 }
 
 fn could_be_source(source: [Word]) -> Bool {

@@ -33,6 +33,8 @@ test "a title and a publisher" {
     == "book Life of John F. Kennedy|New York|Alfred A. Knopf"
   expect shown("Sleep. New York: A. A. Knopf.") == "book Sleep|New York|A. A. Knopf"
   expect shown("Sleep. Penguin.") == "book Sleep|_|Penguin"
+  expect shown("Sleep. UP of Kentucky,") == "book Sleep|_|UP of Kentucky"
+  expect shown("Sleep. Lexington: UP of Kentucky,") == "book Sleep|Lexington|UP of Kentucky"
   expect shown("Sleep, London: Penguin.") == "book Sleep|London|Penguin"
 }
 
@@ -43,6 +45,7 @@ test "a place after the publisher" {
   expect shown("Sleep. Anchor Books, Vintage Classics.")
     == "book Sleep|_|Anchor Books, Vintage Classics"
   expect shown("Sleep. Prentice Hall, London.") == "book Sleep|_|Prentice Hall, London"
+  expect shown("Sleep. UP of Kentucky, Lexington.") == "book Sleep|_|UP of Kentucky, Lexington"
   expect before_volume("Sleep. Books, Leeds") == "article Sleep|_|Books, Leeds"
 }
 
@@ -70,6 +73,8 @@ test "more than one reading" {
   expect before_volume("Sleep. Part II. Brain.")
     == "article Sleep|_|Part II. Brain or article Sleep. Part II|_|Brain"
   expect before_volume("Memory.") == "article _|_|Memory or article Memory|_|_"
+  expect shown("Sleep. Growing Up.") == "article Sleep|_|Growing Up or book Sleep|_|Growing Up"
+  expect shown("Sleep. Series P.") == "article Sleep|_|Series P or book Sleep|_|Series P"
   expect shown("Sleep. Nature.") == "article Sleep|_|Nature or book Sleep|_|Nature"
 }
 

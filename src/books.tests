@@ -9,7 +9,6 @@ table Publisher | text: Str {
   company       | "John Wiley & Sons, Inc."
   partners      | "Little, Brown Books"
   short         | "Oxford UP"
-  short_first   | "UP of Kentucky"
   short_around  | "U of Chicago P"
   short_long    | "State U of New York P"
 }

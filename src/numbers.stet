@@ -107,6 +107,8 @@ pub fn read(words: [Word], has_year: Bool) -> Ending {
     // volume with more after it, as in "Brain 12:451".
     runs_on =
       start > 0 and words[start - 1].trail.is_empty() and not words[start - 1].ends_sentence()
+    if runs_on and words[start].core == "P" { continue }  // In "U of Chicago P" it isn't "page".
+
     first = items[0]
     if runs_on and not first.is_bracketed and first.label is none {
       if items.size == 1 or (first.year() is not none and items[1].year() is not none) { continue }

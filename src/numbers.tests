@@ -70,6 +70,8 @@ test "a number that only looks like a year" {
 test "a number or a month in the text before them" {
   expect shown("Europe since 1945.") == "Europe since 1945. | _ _ _ _"
   expect shown("The War, 1914-1918.") == "The War, 1914-1918. | _ _ _ _"
+  expect shown("MIT P, 1998.") == "MIT P, | 1998 _ _ _"
+  expect shown("Ash. P. 451.") == "Ash. | _ _ _ 451"
   expect shown("Census 2001. 2003.") == "Census 2001. | 2003 _ _ _"
   expect shown("October 12 (1980): 3-10.") == "October | 1980 12 _ 3-10"
   expect shown("Seasons (Spring), 1998.") == "Seasons (Spring), | 1998 _ _ _"

@@ -1,5 +1,5 @@
 // The words that help where punctuation and position aren't enough. All are in lower case.
-import ./words { Word, word_set }
+import ./words { Word, join, word_set }
 
 pub const particles = word_set("""
   van von der den de del della delle dello degli dei di da das do dos du des la le las los ter ten
@@ -21,13 +21,23 @@ pub const journal_words = word_set("""
   reviews revista revue transactions zeitschrift
   """)
 
-pub const publisher_words = word_set("""
+const publisher_words = word_set("""
   books editions éditions editorial press publications publisher publishers publishing verlag co inc
   ltd sons addison-wesley allen blackwell bloomsbury brill elsevier erlbaum faber freeman gallimard
   gruyter guilford harper harpercollins knopf longman macmillan mcgraw-hill methuen mosby norton
   o'reilly palgrave pearson penguin polity prentice prentice-hall routledge sage saunders scribner
   springer springer-verlag suhrkamp verso vintage wiley wiley-blackwell
   """)
+
+// Returns true if the word at `at` shows that the words name a publisher. MLA's "Oxford UP" and "U
+// of Chicago P" only count in capitals.
+pub fn is_publisher_word(words: [Word], at: Int) -> Bool {
+  word = words[at]
+  if word.is_braced { return false }
+  word.is_in(publisher_words)
+    or word.core == "UP"
+    or (word.core == "P" and " {join(words[..at])}".contains(" U of "))
+}
 
 // A stop after one of these is usually inside a journal's name.
 pub const journal_abbreviations = word_set("""
