@@ -188,3 +188,31 @@ test "a university press may be shortened as in MLA" with scenarios {
     ],
   )
 }
+
+test "a book may end with its publisher and year in brackets" with scenarios {
+  expect_list(
+    typed: [
+      "Peter Brown, The Body and Society (New York: Columbia University Press, 1988).",
+      "Zadie Smith, Swing Time (New York: Penguin Press, 2016).",
+      "B. Readings, The University in Ruins (Cambridge, MA: Harvard University Press, 1996).",
+      "Jones, R. A. L. Soft Machines: Nanotechnology and Life (Oxford Univ. Press, 2004).",
+    ],
+    listed: [
+      "Brown 1988 | Brown, P. | The Body and Society | New York: Columbia University Press.",
+      "Jones 2004 | Jones, R. A. L. | Soft Machines: Nanotechnology and Life | Oxford Univ. Press.",
+      "Readings 1996 | Readings, B. | The University in Ruins | Cambridge, MA: Harvard University Press.",
+      "Smith 2016 | Smith, Z. | Swing Time | New York: Penguin Press.",
+    ],
+  )
+}
+
+test "a bracket that names no publisher is set aside" with scenarios {
+  expect_list(
+    typed: [
+      "Brown, P., The Body and Society (New York, 1988).",
+      "Ginzburg, Carlo. The Cheese and the Worms (London: Routledge, 1980).",
+    ],
+    listed: ["Ginzburg 1980 | Ginzburg, C. | The Cheese and the Worms | London: Routledge."],
+    reported: [">>(New York, 1988).<<"],
+  )
+}
