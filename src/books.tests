@@ -52,6 +52,9 @@ test "a publisher, a place and a year come back from every form" {
     "Lee B (1998) Sleep in Rats. PUBLISHER, PLACE",
     "Lee, B., 1998. Sleep in Rats. PUBLISHER, PLACE.",
     "Lee, B. Sleep in Rats. PUBLISHER, PLACE (1998).",
+    "B. Lee, Sleep in Rats (PLACE: PUBLISHER, 1998).",
+    "Lee, B. Sleep in Rats (PUBLISHER, PLACE, 1998).",
+    "Lee, B. (1998). Sleep in Rats. (PLACE: PUBLISHER, 1998)",
   )
 
   (publisher, place) = (each(Publisher.all), each(Place.all))
@@ -64,6 +67,7 @@ test "a publisher with no place is a book's, and is kept as typed" {
     "Lee, B. Sleep in Rats. PUBLISHER, 1998.",
     "Lee, B. Sleep in Rats. PUBLISHER. 1998.",
     "Lee, B. (1998). Sleep in Rats. PUBLISHER.",
+    "Lee, B. Sleep in Rats (PUBLISHER, 1998).",
   )
 
   publisher = each(Publisher.all)
@@ -77,4 +81,71 @@ test "they come back when commas are all that separate them" {
   place = each(Place.all)
   expect read(typed("B. Lee, Sleep in Rats, PUBLISHER, PLACE, 1998.", publisher, place))
     == book(publisher, place)
+}
+
+table Byline | text: Str                                  | authors: Str {
+  full       | "Peter Brown,"                             | "Brown P."
+  full_stop  | "Peter Brown."                             | "Brown P."
+  initial    | "P. Brown,"                                | "Brown P."
+  middle     | "Thomas S. Kuhn,"                          | "Kuhn T.S."
+  particle   | "Simone de Beauvoir,"                      | "de Beauvoir S."
+  pair       | "Thomas S. Kuhn and Ann Lee,"              | "Kuhn T.S.+Lee A."
+  three      | "Peter Brown, John A. Smith, and Ann Lee," | "Brown P.+Smith J.A.+Lee A."
+  initialed  | "P. Brown, J. Smith and A. Lee,"           | "Brown P.+Smith J.+Lee A."
+  others     | "Peter Brown et al.,"                      | "Brown P."
+  editor     | "Peter Brown, ed.,"                        | "Brown P."
+  inverted   | "Brown, Peter."                            | "Brown P."
+  commas     | "Brown, Peter,"                            | "Brown P."
+  prefixed   | "De Beauvoir, Simone."                     | "De Beauvoir S."
+  moved      | "Mises, L. Von,"                           | "Von Mises L."
+  nature     | "Brown, P., Smith, J. & Lee, A."           | "Brown P.+Smith J.+Lee A."
+  harvard    | "Brown, P.,"                               | "Brown P."
+  vancouver  | "Brown P, Lee AB."                         | "Brown P.+Lee A.B."
+  body       | "World Bank,"                              | "World Bank "
+}
+
+// An entry with a hard title may be set aside, but must never be misread.
+table Title | text: Str                                   | is_hard: Bool {
+  plain     | "Sleep in rats"                             | false
+  name      | "Swing Time"                                | false
+  word      | "Beloved"                                   | false
+  society   | "The Body and Society: Men, Women, and Sex" | false
+  subtitle  | "Late Antiquity: A Guide"                   | false
+  serial    | "Guns, Germs, and Steel"                    | false
+  period    | "Modern Europe, 1789–1848"                  | false
+  number    | "1984"                                      | false
+  question  | "Why Do We Sleep?"                          | false
+  honorific | "Mrs. Dalloway"                             | false
+  nouns     | "Power, Truth, Strategy"                    | true
+  names     | "Soft Machines, Hard Facts"                 | true
+  joined    | "Ancient Rome and Modern Europe, A History" | true
+  civil     | "Civil Society, Past and Present"           | true
+  sentences | "Late Antiquity. A Guide"                   | true
+  life      | "John F. Kennedy"                           | true
+}
+
+fn authors_and_title(text: Str) -> Text? {
+  work = citation.read(split(text)) catch _ { return none }
+  expect work.kind is :book and work.year == :dated(1998, "")
+  expect work.place == "Oxford" and work.source == "Oxford Univ. Press"
+  authors = work.authors.names.map(name => "{name.surname} {name.initials().join("")}")
+  "{authors.join("+")}|{work.title else ""}"
+}
+
+test "before a bracket, no title is taken for an author, or an author for a title" {
+  (byline, title) = (each(Byline.all), each(Title.all))
+  expected = "{byline.authors}|{title.text}"
+  bracket = "(Oxford: Oxford Univ. Press, 1998)."
+  found = authors_and_title("{byline.text} {title.text} {bracket}")
+  if found is not none or not title.is_hard { expect found == expected }
+
+  // Braces around the title settle any doubt.
+  expect authors_and_title("{byline.text} \{{title.text}} {bracket}") == expected
+}
+
+test "a bracket that can't be read never ends up in a name" {
+  (byline, title) = (each(Byline.all), each(Title.all))
+  bracket = each("(Leeds: Ash, 1998), 45-50.", "(Cambridge, MA: MIT Press, 1998–99).")
+  work = citation.read(split("{byline.text} {title.text} {bracket}")) catch _ { return }
+  expect not work.authors.names.any(name => name.surname.has('(') or name.surname.has(':'))
 }
