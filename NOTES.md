@@ -17,6 +17,8 @@
 5. An entry with more than one plausible reading is set aside, with the doubtful part marked.
 6. A shortened page span is expanded to the pages that were meant, and never runs backwards.
 7. No entry vanishes: each one is in the list, or the report says why it isn't.
+8. No part of a title, publisher or place is listed as an author in Chicago's note form or Nature's
+   book form.
 
 ## Other rules
 - A reading that leaves fewer of the authors, year, title and source empty beats one that leaves more.
@@ -41,6 +43,9 @@
   among the given names sets the entry aside, unless it's the first of them, as in "Morrison, Van".
 - With a capital, Al, Ben and Bin are given names. "Mises L Von" is set aside, since Von could be the
   surname, but in "Quoc V. Le" it's taken to be one, and so are Das, Do and Du.
+- Before a publisher in brackets, a comma may end names that are spelled out. A lone surname only
+  counts if it's in capitals or braces, or the title is in braces or begins with "The". An entry is
+  set aside if it has no title, or pages after the bracket.
 - One list of authors keeps to one layout. "Smith JA, Jones, B." is set aside.
 - Dashes in place of the authors stand for those of the entry above, unless that was set aside.
 - A list's numbers and bullets are dropped. Capitals and journal abbreviations are kept as typed.

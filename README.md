@@ -27,6 +27,8 @@ used, and 3 if the output couldn't be written. With no file, it reads standard i
 ## The list
 It's UTF-8 text with an entry on each line. A line that is indented further continues the entry
 above. The usual forms of Vancouver, APA, Harvard, Chicago, MLA, IEEE and Nature style are read.
+A book may end with a bracket, as in `Peter Brown, The Body (New York: Knopf, 1988)`. With no colon,
+as in `(Oxford Univ. Press, 2004)`, the bracket needs a publisher's word, or the entry is set aside.
 
 To settle a doubt, mend the entry and run the command again. Entries that were set aside have no
 label yet, so the letters are only final once there are none.
@@ -38,10 +40,16 @@ label yet, so the letters are only final once there are none.
 | Particle or middle name, as in `Beauvoir, Simone De` or `Nguyen, Thi Van` | A particle in front, `De Beauvoir, Simone`, or braces around a middle name, `Nguyen, Thi {Van}` |
 | An organization, or an author with one name | Braces around it: `{Acme Widgets}` |
 | Journal or publisher | A book's place, as in `Leeds: Ash`, or quotation marks around an article's title |
+| Which words in a bracket are the publisher | The place and a colon: `(Leeds: Ash, 1998)` |
 | Issue or page | `no. 3` or `p. 3` |
 
 Punctuation can't show everything. An organization with no word such as "Institute" in its name
 looks like a person, and if an article's journal is missing, its subtitle may be taken for one.
+A particle that runs straight into the title, as in `Berg, P. Van der Sleep`, is read as the title's,
+like the Der of `Gehlen, A. Der Mensch`. Before a bracket, a title can be taken for names where the
+entry has the very shape of a note: `Smith J. Sleep, Dreams and Time` looks like
+`Edward W. Said, Culture and Imperialism`, and `Bo Lee, Holy Men, and Holy Women, A History` seems to
+have three authors. Braces around the title prevent that.
 
 A book with no `Place:` may have its place after the publisher. That's found only at the last comma
 that comes straight after a publisher's word, such as Press, Books, Inc., UP or Springer, and only if
@@ -93,5 +101,5 @@ Proved, for every input:
 Checked on every run: no two works have the same label. The program stops before printing if they do.
 
 Only tested: that authors keep their order and particles, that no field is invented, and the order of
-the list. Known works are typed in six styles and must come back exactly, and then are damaged at
+the list. Known works are typed in seven styles and must come back exactly, and then are damaged at
 random. A script runs a list of 50,000 entries, which takes a few seconds.

@@ -1,5 +1,6 @@
 // Reads the middle of a citation, which is its title and its source: a journal or a publisher.
 import ./breaks { Break }
+import ./imprint { Imprint }
 import ./names
 import ./vocabulary { is_ordinary, is_proper_name, is_publisher_word, journal_words }
 import ./words { Word, join, split, word_set }
@@ -43,7 +44,7 @@ fn field_text(words: [Word]) -> Text {
   if is_abbreviated { "{join(words)}." } else { join(words) }
 }
 
-fn title_text(words: [Word]) -> Text {
+pub fn title_text(words: [Word]) -> Text {
   inner = breaks.unquoted(words) else return field_text(words)
   field_text(split(inner))
 }
@@ -210,6 +211,25 @@ fn read_around_edition(words: [Word]) -> Body? {
   }
 
   none
+}
+
+// Returns the edition that comes just before a bracket, as in "Sleep 2nd edn (Ash Press, 1998)".
+pub fn closing_edition(words: [Word]) -> Text? {
+  [.., before, first, second] = words else return none
+  is_set_off = not before.trail.is_empty() or first.core.starts_with("(")
+  if is_set_off or first.begins_with_digit() { edition_of(first, second) } else { none }
+}
+
+// Returns none if the bracket doesn't show which of its words are the publisher.
+pub fn in_brackets(imprint: Imprint) -> Body? {
+  rest = imprint.rest
+  if not could_be_source(rest) { return none }
+  place = imprint.place else {
+    return if names_publisher(rest) { with_source([], rest, :book) } else { none }
+  }
+
+  if not place.any(word => word.has_letter()) or place.any(word => word.has_digit()) { return none }
+  Body { source_start: 0, kind: :book, source: field_text(rest), place: field_text(place) }
 }
 
 // Keeps the bodies that a place speaks for. "Leeds:" shows where a source begins, but the place in

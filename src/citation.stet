@@ -1,5 +1,8 @@
 // Decides whether an entry has one reading, and if it hasn't, which part of it is doubtful.
+import ./body { Body }
 import ./breaks
+import ./byline
+import ./imprint { Imprint }
 import ./names
 import ./opening { Opening }
 import ./pages
@@ -15,7 +18,9 @@ pub table Reason     | message: Str {
   title_end          | "the title could end in more than one place"
   title_or_source    | "this could be the title or the source"
   kind               | "this could be a journal or a publisher"
+  imprint            | "the brackets don't show which words are the publisher"
   unreadable_authors | "the authors can't be read"
+  unreadable_head    | "the authors and the title can't be told apart"
   unreadable_rest    | "the title, source and numbers can't be told apart"
   two_years          | "it has two different years"
   backward_pages     | "the pages run backwards"
@@ -160,10 +165,45 @@ fn confirm(chosen: Reading) -> Work {
   Work { ..work, pages: expanded }
 }
 
+// Returns where the book's own title begins in `"Sleep," in Rest` or "Sleep. In Rest", which come
+// before a publisher in brackets.
+fn container_start(title: [Word]) -> Int? {
+  for at, word in title {
+    ends_part = at > 0 and (title[at - 1].has_stop() or title[at - 1].ends_sentence())
+    if (word.typed == "In" and ends_part)
+        or (word.typed == "in" and (at == 0 or ends_part or title[at - 1].ends_with(","))) {
+      return at
+    }
+  }
+
+  end = try breaks.after_quotation(title)
+  if end < title.size { end } else { none }
+}
+
+fn read_with_imprint(words: [Word], bracket: Imprint, above: Authors) -> Work {
+  published = body.in_brackets(bracket) else fail Doubt { reason: :imprint, spans: [bracket.span] }
+  edition = body.closing_edition(words[..bracket.span.start])
+  head = words[..bracket.span.start - (if edition is none { 0 } else { 2 })]
+
+  openings = byline.readings(head, above, has_place: bracket.place is not none)
+  title_start = after_authors(openings) else 0
+  if (collection_start(head[title_start..]) else container_start(head[title_start..])) is some(at) {
+    fail Doubt { reason: :chapter, spans: [between(title_start + at, words.size)] }
+  }
+
+  chosen =
+    choose(reading.before_imprint(words, head, openings, bracket, Body { ..published, edition }))
+  confirm(chosen else fail Doubt { reason: :unreadable_head, spans: [between(0, head.size)] })
+}
+
 // Returns the work that an entry cites, or fails with a Doubt. `above` has the authors of the entry
 // above, if they're known.
 pub fn read(words: [Word], above: Authors = Authors {}) -> Work {
   require not words.is_empty()
+
+  if imprint.find(words[..reading.link_start(words)]) is some(bracket) {
+    return read_with_imprint(words, bracket, above)
+  }
 
   openings = opening.readings(words, above)
   title_start = after_authors(openings) else 0

@@ -105,6 +105,7 @@ fn is_organization(words: [Word]) -> Bool {
     and is_proper_name(words)
     and not has_initials
     and not first.ends_with(",")
+    and words.sum(word => word.core.count("(") - word.core.count(")")) == 0
 }
 
 fn is_acronym_inside(word: Word) -> Bool { is_capital_run(word) and word.trail.is_empty() }
@@ -371,6 +372,12 @@ pub fn begins_with_name(title: [Word]) -> Bool {
   at = title.find_where(word => word.initials() is not none and word.trail is "." | "," | ".,")
     else return false
   is_surname(title[..at]) and at <= 3 and title.get(at + 1) is some(next) and not is_ordinary(next)
+}
+
+// Returns true if the list, which was read from these words, has nothing but people's surnames.
+pub fn are_surnames(words: [Word], list: NameList) -> Bool {
+  list.authors.names.all(name => name.given.is_empty())
+    and list.spans.all(span => is_one_word_surname(words[span.start..span.end]))
 }
 
 fn ends_with_et_al(words: [Word]) -> Bool {

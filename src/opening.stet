@@ -7,7 +7,7 @@ import ./work { Authors, Year }
 
 // The authors end near where the words stop looking like names. Trying only the last few places
 // keeps a list of thousands of authors quick to read.
-const ends_to_try = 8
+pub const ends_to_try = 8
 
 pub data Date { year: Year, span: Span, is_bracketed: Bool }
 
@@ -23,7 +23,7 @@ pub data Opening {
 
 pub fn Opening.has_authors(self) -> Bool { not @list.authors.names.is_empty() }
 
-fn parse_year(text: Str) -> Year? {
+pub fn parse_year(text: Str) -> Year? {
   match text.lower_ascii()[..] {
     "n.d" | "n.d." | "no date" => :undated
     "in press" | "forthcoming" => :in_press
@@ -47,7 +47,7 @@ pub fn date_at(words: [Word], start: Int) -> Date? {
 }
 
 // Returns how many words at the start could be in a list of authors.
-fn name_word_count(words: [Word]) -> Int {
+pub fn name_word_count(words: [Word]) -> Int {
   for at, word in words {
     is_keyword = names.is_suffix(word) or names.is_editor_mark(word) or word.core is "al" | "others"
     if not is_keyword and (is_ordinary(word) or (word.has_digit() and not word.is_braced)) {
@@ -76,7 +76,7 @@ fn is_clear_end(words: [Word], end: Int, has_earlier_end: Bool) -> Bool {
 
 // Returns true if the word `end` seems to be a part of the authors, so that they can't end before
 // it.
-fn goes_on(words: [Word], end: Int) -> Bool {
+pub fn goes_on(words: [Word], end: Int) -> Bool {
   last = words[end - 1]
   names.continues_list(words[end..])
     or (last.trail == "."
@@ -88,10 +88,7 @@ fn goes_on(words: [Word], end: Int) -> Bool {
 // others look too much like a title.
 fn ended_by_comma(words: [Word], ends: [Int]) -> List<Opening> {
   for _, end in reverse ends.last_items(ends_to_try) {
-    lists = names.readings(words[..end]).filter(list => {
-      list.authors.names.all(name => not name.given.is_empty() and name.given == name.initials())
-    })
-
+    lists = names.readings(words[..end]).filter(list => list.authors.has_only_initials())
     if not lists.is_empty() {
       return lists.map(list => Opening { list, end, uses_commas: true, is_open_ended: true })
     }
@@ -101,7 +98,7 @@ fn ended_by_comma(words: [Word], ends: [Int]) -> List<Opening> {
 }
 
 // Returns the openings in which this list of authors is followed by the word `end`.
-fn after_authors(words: [Word], list: NameList, end: Int) -> List<Opening> {
+pub fn after_authors(words: [Word], list: NameList, end: Int) -> List<Opening> {
   undated = Opening { list, end, uses_commas: end > 0 and words[end - 1].ends_with(",") }
   date = date_at(words, end) else return [undated]
   dated = Opening {
@@ -113,6 +110,10 @@ fn after_authors(words: [Word], list: NameList, end: Int) -> List<Opening> {
 
   // Without brackets, "1984." may be a title.
   if date.is_bracketed { [dated] } else { [dated, undated] }
+}
+
+pub fn without_authors(words: [Word]) -> List<Opening> {
+  after_authors(words, NameList { authors: Authors {}, spans: [] }, 0)
 }
 
 // Returns true for the "———" that stands for the authors of the entry above.
@@ -155,5 +156,5 @@ pub fn readings(words: [Word], above: Authors = Authors {}) -> List<Opening> {
 
   openings
     + ended_by_comma(words, comma_ends.filter(end => end > last_clear_end))
-    + after_authors(words, NameList { authors: Authors {}, spans: [] }, 0)
+    + without_authors(words)
 }

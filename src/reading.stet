@@ -1,6 +1,7 @@
 // Puts the parts of a citation together, in every way that is plausible.
 import ./body { Body, Context }
 import ./breaks
+import ./imprint { Imprint }
 import ./names
 import ./numbers { Ending, Numbers }
 import ./opening { Opening }
@@ -36,7 +37,7 @@ fn is_volume_and_pages(word: Word) -> Bool {
 }
 
 // Returns where the DOI, address or other identifiers that end the entry begin, or its size.
-fn link_start(words: [Word]) -> Int {
+pub fn link_start(words: [Word]) -> Int {
   after_numbers = 1 + (words.find_last_where(word => is_volume_and_pages(word)) else 0)
   earliest = max(words.size - max_link_words, after_numbers)
   for at in earliest..words.size {
@@ -152,6 +153,41 @@ pub fn after(words: [Word], start: Opening) -> List<Reading> {
   }
 
   readings.filter(each => is_citation(each.work))
+}
+
+// Returns true for the "1988);" that comes between two works in one note.
+fn ends_note(word: Word) -> Bool {
+  word.trail == ";" and word.core.strip_suffix(")") is some(text) and Year.parse(text) is not none
+}
+
+// Returns the readings of a book whose `head`, which is its authors and its title, has these
+// openings. `published` has the fields that come after the head.
+pub fn before_imprint(
+  words: [Word],
+  head: [Word],
+  openings: [Opening],
+  imprint: Imprint,
+  published: Body,
+) -> List<Reading> {
+  numbers = Numbers { year: imprint.year }
+  Span { start: source_start, end } = imprint.span
+  readings = openings.filter_map(start => {
+    title = head[start.end..]
+    if title.is_empty() or has_stray_numbers(title, title.size, imprint.year) { return none }
+    if title.any(word => ends_note(word)) { return none }
+
+    middle = Body { ..published, title: body.title_text(title) }
+    Reading {
+      work: assemble(start, middle, numbers, words[end..]),
+      opening: start,
+      source_start,
+      numbers,
+      numbers_span: Span { start: end - 1, end },
+    }
+  })
+
+  // A title that looks like a name, such as "John F. Kennedy", still casts doubt on the others.
+  if readings.any(each => is_title(head[each.opening.end..], each.opening)) { readings } else { [] }
 }
 
 // A heading, or a name and a year, isn't enough.

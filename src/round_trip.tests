@@ -40,7 +40,7 @@ table Source | text: Str                      | is_journal: Bool {
   press      | "Cambridge, MA: MIT Press"     | false
 }
 
-type Typing = vancouver | apa | harvard | chicago | ieee | nature
+type Typing = vancouver | apa | harvard | chicago | ieee | nature | note
 
 data Sample { first: Author, others: List<Author>, title: Title, source: Source, typing: Typing }
 
@@ -65,6 +65,7 @@ fn Sample.typed_authors(self) -> Text {
     :harvard => listed(inverted, " and ")
     :chicago => listed(inverted[..1] + natural[1..], ", and ")
     :ieee => listed(natural, " and ")
+    :note => listed(natural, ", and ")
     :nature => listed(inverted, " & ")
   }
 }
@@ -81,6 +82,7 @@ fn Sample.typed(self) -> Text {
       :chicago => "{closed(authors, ".")} {title} {source}, 1998."
       :ieee => "{authors}, {title} {source}, 1998."
       :nature => "{authors} {title} {source} (1998)."
+      :note => "{authors}, {@title.text} ({source}, 1998)."
     }
   }
 
@@ -91,6 +93,7 @@ fn Sample.typed(self) -> Text {
     :chicago => "{closed(authors, ".")} “{title}” {source} 12, no. 3 (1998): 451–59."
     :ieee => "{authors}, \"{closed(@title.text, ",")}\" {source}, vol. 12, no. 3, pp. 451-9, 1998."
     :nature => "{authors} {title} {source} 12(3), 451–459 (1998)."
+    :note => "{authors}, “{closed(@title.text, ",")}” {source} 12, no. 3 (1998): 451–59."
   }
 }
 

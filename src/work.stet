@@ -27,6 +27,10 @@ pub data Authors {
   are_editors: Bool = false,
 }
 
+pub fn Authors.has_only_initials(self) -> Bool {
+  @names.all(name => not name.given.is_empty() and name.given == name.initials())
+}
+
 // `typed_suffix` is the letter of "1998b". It belongs to the old list, and isn't carried over.
 pub type Year = dated(number: Int, typed_suffix: Text) | undated | in_press
 

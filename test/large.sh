@@ -21,8 +21,11 @@ repeat() { awk -v text="$1" 'BEGIN { for (i = 0; i < 20000; i++) printf "%s", te
 echo "$(repeat 'John A. Smith, ')and B. Lee. 1998. Sleep. Penguin." > list
 test "$("$PROGRAM" --style house list)" = 'Smith et al. 1998|Sleep'
 
+echo "$(repeat 'John A. Smith, ')and Bo Lee, Sleep (London: Penguin, 1998)." > list
+test "$("$PROGRAM" --style house list)" = 'Smith et al. 1998|Sleep'
+
 # None of these is a citation, and each has to be set aside without a long search.
-for text in 'Aa. ' 'A. ' 'van ' '{a ' '1998. '; do
+for text in 'Aa. ' 'A. ' 'van ' '{a ' '1998. ' 'A. Van ' 'a) ' 'U of P, '; do
   code=0
   repeat "$text" | "$PROGRAM" --style house > out 2> err || code=$?
   test "$code" -eq 1
