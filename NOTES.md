@@ -1,11 +1,9 @@
 # Notes
 
 ## Open questions
-- **What is title order?** The spec doesn't say. We follow the common style guides: case, accents,
-  punctuation and a leading "A", "An" or "The" are ignored, and "Part 2" comes before "Part 10".
-- **Do J. Smith and K. Smith share letters?** Their labels would both be "Smith 1998", so they
-  become 1998a and 1998b by title, even if that puts b above a in the list.
-- **Is a chapter a book citation?** We take it not to be, and set it aside.
+- **Is `Smith J. Sleep, Dreams and Time (Leeds: Ash, 1998)` a note?** It has the same shape as
+  `Edward W. Said, Culture and Imperialism (…)`, so we read it as one, by a Smith J. Sleep. Setting it
+  aside would set aside every note by one author with a middle initial.
 
 ## Rules that must always hold
 1. Different works never share an author-year label.
@@ -21,6 +19,11 @@
    book form.
 
 ## Other rules
+- Title order ignores case, accents, punctuation and a leading "A", "An" or "The", and "Part 2" comes
+  before "Part 10".
+- J. Smith and K. Smith share letters. They become 1998a and 1998b by title, even if that puts b
+  above a in the list.
+- A chapter is set aside.
 - A reading that leaves fewer of the authors, year, title and source empty beats one that leaves more.
   Only a tie is a doubt.
 - An entry needs two of its authors, title and source to be listed at all, so a heading is set aside.

@@ -101,5 +101,6 @@ Proved, for every input:
 Checked on every run: no two works have the same label. The program stops before printing if they do.
 
 Only tested: that authors keep their order and particles, that no field is invented, and the order of
-the list. Known works are typed in seven styles and must come back exactly, and then are damaged at
-random. A script runs a list of 50,000 entries, which takes a few seconds.
+the list. So is telling authors, title, place and publisher apart. Known works are typed in seven
+styles and must come back exactly, and then are damaged at random. Every known particle is tried in
+each place in a name. A script runs a list of 50,000 entries, which takes a few seconds.
