@@ -269,3 +269,8 @@ test "each line of any text is listed or set aside" (text: Text) {
   expect result.references.size + result.flags.count(flag => flag.finding is :set_aside(_, _)) == 1
   for flag in result.flags { expect report.describe(flag).starts_with("line 1: ") }
 }
+
+test "a stray hyphen doesn't join numbers that a word comes between" {
+  numbers = each("12, no-. 3 (1998): 451-9", "vol. 12, no. 3, pp-451, 1998", "12 (May)-3 (1998): 4")
+  expect run("Lee, B. “Sleep.” Brain {numbers}.").references == []
+}
