@@ -274,3 +274,8 @@ test "a stray hyphen doesn't join numbers that a word comes between" {
   numbers = each("12, no-. 3 (1998): 451-9", "vol. 12, no. 3, pp-451, 1998", "12 (May)-3 (1998): 4")
   expect run("Lee, B. “Sleep.” Brain {numbers}.").references == []
 }
+
+test "a supplement doesn't join an issue that a label comes after" {
+  expect run("Lee, B. (1998) ‘Sleep’, Brain, 12(3), p Suppl p. 451-59.").references
+    .all(reference => not reference.contains("3 Suppl"))
+}

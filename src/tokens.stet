@@ -125,9 +125,10 @@ fn end_of_date(tokens: [Token], start: Int) -> Int {
   if tokens[start..end].any(token => token.is_month()) { end } else { start }
 }
 
-// Returns true if these tokens have a pair of brackets to themselves.
+// Returns true if these tokens have a pair of brackets to themselves, and no hyphen after it.
 fn fills_bracket(tokens: [Token], start: Int, end: Int) -> Bool {
-  goes_on = tokens.get(end) is some(next) and next.is_bracketed and not next.opens_bracket
+  goes_on = tokens.get(end) is some(next)
+    and (next.is_joined or (next.is_bracketed and not next.opens_bracket))
   tokens[start].opens_bracket and not goes_on
 }
 
@@ -166,11 +167,13 @@ pub fn items(words: [Word]) -> List<Item>? {
     follows_qualifier = at > 0 and tokens[at - 1].is_qualifier() and lead is :space | :stop
     starts_range = tokens.get(at + 1)?.is_joined == true
     if is_joined {
+      if label is not none { return none }  // "12, no-3" isn't 12-3.
       edit range = try items.last()
       if range.last is not none or not (token.is_number() or token.is_roman()) { return none }
       range.last = text
     } else if follows_qualifier
         or (token.is_qualifier() and items.size > 1 and items[items.size - 1].is_issue()) {
+      if label is not none { return none }  // Nor is "12(3), p. Suppl 2" issue 3 Suppl 2.
       edit issue = try items.last()
       issue = Item { ..issue, first: "{issue.text()} {text}", last: none }
     } else if token.is_qualifier() {
