@@ -1,6 +1,6 @@
 // Gives each work an author-year label, with a letter wherever two would otherwise be alike.
 import ./order { text_key, title_key }
-import ./work { Work }
+import ./work { Work, Year }
 
 // The suffix is empty, or else it's the "b" of "1998b" or the "-b" of "n.d.-b".
 pub data Label { authors: Text, year: Text, suffix: Text = "" }
@@ -11,6 +11,38 @@ pub fn Label.text(self) -> Text { "{@authors} {@dated()}" }
 // Works are alike if they have the same `stem`. `at` says which work this is.
 data Candidate { at: Int, stem: Text, title: Text }
 
+// Works that have the same title stay in the order in which they were given.
+spec fn is_no_later(a: Candidate, b: Candidate) -> Bool {
+  a.title < b.title or (a.title == b.title and a.at <= b.at)
+}
+
+spec fn count_alike(candidates: [Candidate], stem: Text) -> Int {
+  candidates.count(other => other.stem == stem)
+}
+
+// A work's place by title among those that are alike, from 1, or 0 if no other is like it.
+spec fn place_of(candidates: [Candidate], own: Candidate) -> Int {
+  if count_alike(candidates, own.stem) == 1 { return 0 }
+  candidates.count(other => other.stem == own.stem and is_no_later(other, own))
+}
+
+// The place that some letters stand for: 1 for a, 26 for z and 27 for aa.
+spec fn value_of_letters(text: [u8]) -> Int {
+  last = text.last() else return 0
+  26 * value_of_letters(text[..text.size - 1]) + (Int(last) - Int('a') + 1)
+}
+
+spec fn spells(text: [u8], place: Int) -> Bool {
+  value_of_letters(text) == place and every byte in text { byte is 'a'..='z' }
+}
+
+// A hyphen comes before the letters, unless the year is a number.
+spec fn is_suffix_for(suffix: [u8], year: Year?, place: Int) -> Bool {
+  if place == 0 { return suffix.size == 0 }
+  if year is some(:dated(_, _)) { return spells(suffix, place) }
+  suffix.size > 0 and suffix[0] == '-' and spells(suffix[1..], place)
+}
+
 // Returns each candidate's place among those that are alike, from 1, or 0 if no other is like it.
 fn places(candidates: [Candidate]) -> List<Int> {
   claim result.size == candidates.size
@@ -18,6 +50,15 @@ fn places(candidates: [Candidate]) -> List<Int> {
     every earlier in 0..later {
       if candidates[earlier].stem == candidates[later].stem { 0 < result[earlier] < result[later] }
     }
+  }
+
+  claim every at, own in candidates {
+    result[at]
+      == if count_alike(candidates, own.stem) == 1 {
+        0
+      } else {
+        count_alike(candidates[..at + 1], own.stem)
+      }
   }
 
   var counts = Map<Text, Int>(), found = List<Int>()
@@ -28,6 +69,14 @@ fn places(candidates: [Candidate]) -> List<Int> {
       every i in 0..j {
         if candidates[i].stem == candidates[j].stem { found[i] < found[j] }
       }
+    }
+
+    invariant every stem: Text {
+      (counts.get(stem) else 0) == count_alike(candidates[..at], stem)
+    }
+
+    invariant every i in 0..at {
+      found[i] == count_alike(candidates[..i + 1], candidates[i].stem)
     }
 
     place = (counts.get(candidate.stem) else 0) + 1
@@ -42,9 +91,33 @@ fn places(candidates: [Candidate]) -> List<Int> {
   })
 }
 
+// In a sorted list, the candidates that are no later than one are those up to it.
+proof fn place_in_sorted(candidates: [Candidate], at: Int) {
+  require 0 <= at < candidates.size
+  require every i, other in candidates { is_no_later(other, candidates[at]) == (i <= at) }
+
+  spec own = candidates[at]
+  claim candidates.count(other => other.stem == own.stem and is_no_later(other, own))
+    == count_alike(candidates[..at + 1], own.stem)
+
+  count_same(
+    candidates[..at + 1],
+    other => other.stem == own.stem and is_no_later(other, own),
+    other => other.stem == own.stem,
+  )
+  count_range(candidates[at + 1..], other => other.stem == own.stem and is_no_later(other, own))
+  count_join(
+    candidates[..at + 1],
+    candidates[at + 1..],
+    other => other.stem == own.stem and is_no_later(other, own),
+  )
+}
+
 // Sorts the candidates by title, keeping ties in order, and returns the place of each.
 fn rank(edit candidates: List<Candidate>) -> List<Int> {
+  proved require every at, candidate in candidates { candidate.at == at }
   claim is_permutation(candidates, old candidates) and result.size == candidates.size
+  claim every at, own in candidates { result[at] == place_of(old candidates, own) }
   claim every i in 0..candidates.size {
     every j in 0..candidates.size {
       if i != j and candidates[i].stem == candidates[j].stem {
@@ -56,18 +129,38 @@ fn rank(edit candidates: List<Candidate>) -> List<Int> {
   }
 
   candidates.sort_with((a, b) => a.title < b.title)
+  prove every j in 0..candidates.size {
+    every i in 0..j {
+      is_no_later(candidates[i], candidates[j]) and not is_no_later(candidates[j], candidates[i])
+    }
+  }
+
+  prove every at, own in candidates {
+    candidates.count(other => other.stem == own.stem and is_no_later(other, own))
+      == count_alike(candidates[..at + 1], own.stem)
+  } by {
+    place_in_sorted(candidates, at)
+  }
+
+  prove every own in candidates { place_of(candidates, own) == place_of(old candidates, own) }
   places(candidates)
 }
 
 // Counts a, b, … z, aa, ab and so on, from 1.
 fn letters(place: Int) -> Text {
-  var text = "", rest = place
-  while rest > 0 {
-    text = "{Char(u8(Int('a') + (rest - 1) % 26))}{text}"
-    rest = (rest - 1) / 26
-  }
+  require place >= 0
+  claim spells(result, place)
 
+  if place == 0 { return "" }
+  var text = letters((place - 1) / 26)
+  text.push(u8(Int('a') + (place - 1) % 26))
   text
+}
+
+fn suffix_for(year: Year?, place: Int) -> Text {
+  claim is_suffix_for(result, year, place)
+
+  if place == 0 or year is some(:dated(_, _)) { letters(place) } else { "-{letters(place)}" }
 }
 
 fn bare_label(work: Work, conjunction: Str) -> Label {
@@ -96,6 +189,22 @@ pub fn are_distinct(labels: [Label]) -> Bool {
   true
 }
 
+// "Müller" and "Muller" are alike too, since a reader couldn't be trusted to tell them apart.
+fn candidates_for(works: [Work], conjunction: Str) -> List<Candidate> {
+  claim result.size == works.size
+  claim every at, work in works {
+    result[at].at == at
+      and result[at].stem == text_key(bare_label(work, conjunction).text())
+      and result[at].title == title_key(work.title else "")
+  }
+
+  List.filled_by(works.size, at => Candidate {
+    at,
+    stem: text_key(bare_label(works[at], conjunction).text()),
+    title: title_key(works[at].title else ""),
+  })
+}
+
 // Returns a label for each work. `conjunction` goes between two surnames.
 pub fn assign(works: [Work], conjunction: Str) -> List<Label> {
   claim result.size == works.size
@@ -103,18 +212,21 @@ pub fn assign(works: [Work], conjunction: Str) -> List<Label> {
     every i in 0..j { result[i].text() != result[j].text() }
   }
 
+  // Each work has its own authors and year, and the letters of its own place in title order.
+  claim every at, work in works {
+    Label { ..result[at], suffix: "" } == bare_label(work, conjunction)
+  }
+
+  spec all = candidates_for(works, conjunction)
+  claim every at, work in works {
+    is_suffix_for(result[at].suffix, work.year, place_of(all, all[at]))
+  }
+
   var labels = works.map(work => bare_label(work, conjunction))
-
-  // "Müller" and "Muller" are alike too, since a reader couldn't be trusted to tell them apart.
-  var candidates = List.filled_by(works.size, at => {
-    Candidate { at, stem: text_key(labels[at].text()), title: title_key(works[at].title else "") }
-  })
-
+  var candidates = candidates_for(works, conjunction)
   for index, place in rank(edit candidates) {
-    if place == 0 { continue }
     at = candidates[index].at
-    hyphen = if works[at].year is some(:dated(_, _)) { "" } else { "-" }
-    labels[at].suffix = "{hyphen}{letters(place)}"
+    labels[at].suffix = suffix_for(works[at].year, place)
   }
 
   if not are_distinct(labels) { panic("two works were given the same label") }
