@@ -1,4 +1,6 @@
 // Gives each work an author-year label, with a letter wherever two would otherwise be alike.
+part proofs/labels
+
 import ./order { text_key, title_key }
 import ./work { Work, Year }
 
@@ -6,7 +8,15 @@ import ./work { Work, Year }
 pub data Label { authors: Text, year: Text, suffix: Text = "" }
 
 pub fn Label.dated(self) -> Text { "{@year}{@suffix}" }
-pub fn Label.text(self) -> Text { "{@authors} {@dated()}" }
+
+pub fn Label.text(self) -> Text {
+  claim result == full_text(self)
+
+  "{@authors} {@dated()}"
+}
+
+spec fn bare_text(label: Label) -> [u8] { label.authors.bytes + " " + label.year.bytes }
+pub spec fn full_text(label: Label) -> [u8] { bare_text(label) + label.suffix.bytes }
 
 // Works are alike if they have the same `stem`. `at` says which work this is.
 data Candidate { at: Int, stem: Text, title: Text }
@@ -91,28 +101,6 @@ fn places(candidates: [Candidate]) -> List<Int> {
   })
 }
 
-// In a sorted list, the candidates that are no later than one are those up to it.
-proof fn place_in_sorted(candidates: [Candidate], at: Int) {
-  require 0 <= at < candidates.size
-  require every i, other in candidates { is_no_later(other, candidates[at]) == (i <= at) }
-
-  spec own = candidates[at]
-  claim candidates.count(other => other.stem == own.stem and is_no_later(other, own))
-    == count_alike(candidates[..at + 1], own.stem)
-
-  count_same(
-    candidates[..at + 1],
-    other => other.stem == own.stem and is_no_later(other, own),
-    other => other.stem == own.stem,
-  )
-  count_range(candidates[at + 1..], other => other.stem == own.stem and is_no_later(other, own))
-  count_join(
-    candidates[..at + 1],
-    candidates[at + 1..],
-    other => other.stem == own.stem and is_no_later(other, own),
-  )
-}
-
 // Sorts the candidates by title, keeping ties in order, and returns the place of each.
 fn rank(edit candidates: List<Candidate>) -> List<Int> {
   proved require every at, candidate in candidates { candidate.at == at }
@@ -158,12 +146,25 @@ fn letters(place: Int) -> Text {
 }
 
 fn suffix_for(year: Year?, place: Int) -> Text {
+  require place >= 0
   claim is_suffix_for(result, year, place)
 
   if place == 0 or year is some(:dated(_, _)) { letters(place) } else { "-{letters(place)}" }
 }
 
+// Where a label's year ends can be told from its last bytes.
+spec fn ends_with_year(text: [u8], year: Year?) -> Bool {
+  last = text.last() else return false
+  match year {
+    some(:dated(_, _)) => last is '0'..='9'
+    some(:in_press) => appears_at(text, " press", text.size - 6)
+    some(:undated) | none => last is '.' | ']'
+  }
+}
+
 fn bare_label(work: Work, conjunction: Str) -> Label {
+  claim ends_with_year(result.year, work.year) and result.suffix.is_empty()
+
   authors = match work.authors.names[..] {
     [] => "[authors?]"
     [only] if not work.authors.has_more => only.surname
@@ -172,21 +173,6 @@ fn bare_label(work: Work, conjunction: Str) -> Label {
   }
 
   Label { authors, year: work.year?.text() else "[year?]" }
-}
-
-pub fn are_distinct(labels: [Label]) -> Bool {
-  claim if result {
-    every j in 0..labels.size {
-      every i in 0..j { labels[i].text() != labels[j].text() }
-    }
-  }
-
-  var seen = Set<Text>()
-  for label in labels {
-    if not seen.add(label.text()) { return false }
-  }
-
-  true
 }
 
 // "Müller" and "Muller" are alike too, since a reader couldn't be trusted to tell them apart.
@@ -205,11 +191,31 @@ fn candidates_for(works: [Work], conjunction: Str) -> List<Candidate> {
   })
 }
 
+fn add_suffixes(edit labels: List<Label>, works: [Work], take candidates: List<Candidate>) {
+  proved require labels.size == works.size == candidates.size
+  proved require every at, candidate in candidates { candidate.at == at }
+  claim labels.size == works.size
+  claim every at, work in works {
+    labels[at].authors == (old labels)[at].authors
+      and labels[at].year == (old labels)[at].year
+      and is_suffix_for(
+        labels[at].suffix,
+        work.year,
+        place_of(old candidates, (old candidates)[at]),
+      )
+  }
+
+  for index, place in rank(edit candidates) {
+    at = candidates[index].at
+    labels[at].suffix = suffix_for(works[at].year, place)
+  }
+}
+
 // Returns a label for each work. `conjunction` goes between two surnames.
 pub fn assign(works: [Work], conjunction: Str) -> List<Label> {
   claim result.size == works.size
   claim every j in 0..result.size {
-    every i in 0..j { result[i].text() != result[j].text() }
+    every i in 0..j { full_text(result[i]) != full_text(result[j]) }
   }
 
   // Each work has its own authors and year, and the letters of its own place in title order.
@@ -223,12 +229,7 @@ pub fn assign(works: [Work], conjunction: Str) -> List<Label> {
   }
 
   var labels = works.map(work => bare_label(work, conjunction))
-  var candidates = candidates_for(works, conjunction)
-  for index, place in rank(edit candidates) {
-    at = candidates[index].at
-    labels[at].suffix = suffix_for(works[at].year, place)
-  }
-
-  if not are_distinct(labels) { panic("two works were given the same label") }
+  add_suffixes(edit labels, works, candidates_for(works, conjunction))
+  proof labels_differ(labels, works, all)
   labels
 }

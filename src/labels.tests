@@ -68,3 +68,16 @@ test "labels match a plain count of the works that come first" (samples: List<Sa
       == "Lee{this.author} {1990 + this.year}{if alike == 1 { "" } else { suffixes[before] }}"
   }
 }
+
+test "a surname that ends like a year doesn't take another work's label" {
+  works = [
+    work(["Lee"], "X", :in_press),
+    work(["Lee"], "Y", :in_press),
+    work(["Lee in"], "X", :in_press),
+    work(["Lee 1998a"], "X"),
+    work(["[authors?]"], "X", none),
+    work([], "Y", none),
+  ]
+  expect shown(works[..4]) == "Lee in press-a; Lee in press-b; Lee in in press; Lee 1998a 1998"
+  expect shown(works[4..]) == "[authors?] [year?]-a; [authors?] [year?]-b"
+}
