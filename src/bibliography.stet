@@ -2,7 +2,7 @@
 import unicode
 import ./citation { Doubt }
 import ./entries { Entry }
-import ./labels
+import ./labels { Label }
 import ./order
 import ./style { Style }
 import ./template { Field }
@@ -20,15 +20,30 @@ pub type Finding =
 // Something that the editor has to look at, in the entry that begins on `line`.
 pub data Flag { line: Int, finding: Finding }
 
+// A work in the finished list, from the entry that begins on `line`.
+pub data Reference { line: Int, work: Work, label: Label, text: Text }
+
 // The flags are in order of their lines.
-pub data Restyled { references: List<Text>, flags: List<Flag> }
+pub data Restyled { references: List<Reference>, flags: List<Flag> }
+
+pub fn Restyled.texts(self) -> List<Text> { @references.map(reference => reference.text) }
 
 data Cited { line: Int, work: Work }
+
+spec fn is_set_aside(flags: [Flag], line: Int) -> Bool {
+  any flag in flags { flag.line == line and flag.finding is :set_aside(_, _) }
+}
+
+spec fn is_repeat_of(flags: [Flag], line: Int, first_line: Int) -> Bool {
+  any flag in flags {
+    flag.line == line and flag.finding is :repeats(other) and other == first_line
+  }
+}
 
 // Returns the entries that have one reading, and a flag for each of the others.
 fn read_entries(entries: [Entry]) -> (List<Cited>, List<Flag>) {
   claim every entry in entries {
-    result.0.any(cited => cited.line == entry.line) or result.1.any(flag => flag.line == entry.line)
+    result.0.any(cited => cited.line == entry.line) or is_set_aside(result.1, entry.line)
   }
 
   var read = List<Cited>(), flags = List<Flag>(), above = Authors {}
@@ -53,37 +68,64 @@ fn identity(work: Work) -> Text {
 
 // Keeps the first of each work. Entries that differ in a detail may be different works, so both
 // stay, and the editor is asked to look.
-fn without_repeats(list: [Cited], edit flags: List<Flag>) -> List<Cited> {
-  var kept = List<Cited>(), identical = Map<Text, Int>(), similar = Map<Text, Int>()
-  for cited in list {
+fn without_repeats(list: [Cited]) -> (List<Cited>, List<Flag>) {
+  claim every kept in result.0 { list.has(kept) }
+
+  // A work is only left out for one that is the same, and that one is kept.
+  claim every cited in list {
+    result.0.has(cited) or any kept in result.0 {
+      is_repeat_of(result.1, cited.line, kept.line) and identity(kept.work) == identity(cited.work)
+    }
+  }
+
+  claim every j in 0..result.0.size {
+    every i in 0..j { identity(result.0[i].work) != identity(result.0[j].work) }
+  }
+
+  var kept = List<Cited>(), flags = List<Flag>()
+  var identical = Map<Text, Int>(), similar = Map<Text, Int>()
+  for at, cited in list {
+    invariant every each in kept { list.has(each) and identical.has(identity(each.work)) }
+    invariant every known, first_line in identical {
+      any each in kept { each.line == first_line and identity(each.work) == known }
+    }
+
+    invariant every done in list[..at] {
+      kept.has(done) or any each in kept {
+        is_repeat_of(flags, done.line, each.line) and identity(each.work) == identity(done.work)
+      }
+    }
+
     Cited { line, work } = cited
-    first_line = identical.get_or_insert(identity(work), line)
-    if first_line != line {
+    key = identity(work)
+    if identical.get(key) is some(first_line) {
       flags.push(Flag { line, finding: :repeats(first_line) })
       continue
     }
 
+    identical[key] = line
     kept.push(cited)
     if work.title is none { continue }
     similar_line = similar.get_or_insert("{order.work_key(work, skips_particles: false)}", line)
     if similar_line != line { flags.push(Flag { line, finding: :resembles(similar_line) }) }
   }
 
-  kept
+  (kept, flags)
 }
 
-pub fn restyle(text: Str, style: Style) -> Restyled {
-  var (read, flags) = read_entries(entries.split(text))
-  var list = without_repeats(read, edit flags)
-  list.sort_by(
-    cited => (order.work_key(cited.work, style.skips_particles), order.tie_key(cited.work))
-  )
+// Labels and writes each work, and flags what it lacks or a letter that has changed.
+fn write_list(take list: List<Cited>, style: Style) -> (List<Reference>, List<Flag>) {
+  claim result.0.size == (old list).size
+  claim every at, cited in old list {
+    result.0[at].line == cited.line and result.0[at].work == cited.work
+  }
 
-  var references = List<Text>()
-  for at, label in labels.assign(list.map(cited => cited.work), style.label_separator) {
-    Cited { line, work } = list[at]
+  assigned = labels.assign(list.map(cited => cited.work), style.label_separator)
+  var references = List<Reference>(), flags = List<Flag>()
+  for at, cited in take list {
+    Cited { line, work } = take cited
+    label = assigned[at]
     written = writer.write(work, label, style)
-    references.push(written.text)
     if work.year is some(:dated(number, typed)) and not typed.is_empty() and typed != label.suffix {
       flags.push(Flag { line, finding: :relettered("{number}{typed}", label.text()) })
     }
@@ -91,8 +133,76 @@ pub fn restyle(text: Str, style: Style) -> Restyled {
     if not written.missing.is_empty() {
       flags.push(Flag { line, finding: :missing(label.text(), written.missing) })
     }
+
+    references.push(Reference { line, work, label, text: written.text })
+  }
+
+  (references, flags)
+}
+
+fn in_filing_order(take list: List<Cited>, style: Style) -> List<Cited> {
+  claim is_permutation(result, old list)
+
+  list.sort_by(
+    cited => (order.work_key(cited.work, style.skips_particles), order.tie_key(cited.work))
+  )
+  list
+}
+
+fn in_line_order(take flags: List<Flag>) -> List<Flag> {
+  claim is_permutation(result, old flags)
+  claim every line: Int { is_set_aside(result, line) == is_set_aside(old flags, line) }
+  claim every line: Int {
+    every first_line: Int {
+      is_repeat_of(result, line, first_line) == is_repeat_of(old flags, line, first_line)
+    }
   }
 
   flags.sort_by(flag => flag.line)
+  flags
+}
+
+pub fn restyle(text: Str, style: Style) -> Restyled {
+  // No entry vanishes. It's listed, or set aside, or reported to repeat one that is listed.
+  claim every entry in entries.split(text) {
+    is_set_aside(result.flags, entry.line) or any listed in result.references {
+      listed.line == entry.line or is_repeat_of(result.flags, entry.line, listed.line)
+    }
+  }
+
+  // What was read from an entry is in the list, under its own line or the one that it repeats.
+  claim every cited in read_entries(entries.split(text)).0 {
+    any listed in result.references {
+      (listed.line == cited.line and listed.work == cited.work)
+        or (is_repeat_of(result.flags, cited.line, listed.line)
+          and identity(listed.work) == identity(cited.work))
+    }
+  }
+
+  (read, doubts) = read_entries(entries.split(text))
+  (kept, repeats) = without_repeats(read)
+  spec (unsorted, set_aside, left_out) = (kept, doubts, repeats)
+  (references, gaps) = write_list(in_filing_order(kept, style), style)
+  flags = in_line_order(doubts + repeats + gaps)
+  prove every cited in unsorted {
+    any listed in references { listed.line == cited.line and listed.work == cited.work }
+  }
+
+  prove every line: Int {
+    if is_set_aside(set_aside, line) { is_set_aside(flags, line) }
+  }
+
+  prove every line: Int {
+    every first_line: Int {
+      if is_repeat_of(left_out, line, first_line) { is_repeat_of(flags, line, first_line) }
+    }
+  }
+
+  prove every cited in read {
+    any listed in references {
+      listed.line == cited.line or is_repeat_of(flags, cited.line, listed.line)
+    }
+  }
+
   Restyled { references, flags }
 }

@@ -4,7 +4,7 @@ import ./report
 fn restyled(lines: [Str]) -> List<Text> {
   brief = style.parse("article = \{label}: \{title}\nbook = \{label}: \{title}")
   result = restyle(lines.join("\n"), brief)
-  result.references + result.flags.map(flag => report.describe(flag).cut('\n').0)
+  result.texts() + result.flags.map(flag => report.describe(flag).cut('\n').0)
 }
 
 test "a work that was typed twice is listed once" {
@@ -58,4 +58,39 @@ test "dashes never reach past an entry that was set aside" {
     "line 2: set aside: this could be a journal or a publisher",
     "line 3: set aside: the authors can't be read",
   ]
+}
+
+// Lines that have the same `work` cite the same one. Those that have 0 cite none.
+table Line    | text: Str                                  | work: Int {
+  blank       | ""                                         | 0
+  doubtful    | "Lee BA. Sleep. Part II. Gut. 1998;4:11-9." | 0
+  plain       | "Lee BA. Sleep. Gut. 1998;4:11-9."         | 1
+  retyped     | "Lee, B. A. (1998). SLEEP. Gut, 4, 11-19." | 1
+  other_name  | "Lee BC. Sleep. Gut. 1998;4:11-9."         | 2
+  other_year  | "Lee BA. Sleep. Gut. 1999;4:11-9."         | 3
+  other_issue | "Lee BA. Sleep. Gut. 1998;4(2):11-9."      | 4
+  other_end   | "Lee BA. Sleep. Gut. 1998;4:11-8."         | 5
+  linked      | "Lee BA. Sleep. Gut. 1998;4:11-9. doi:10.1/a" | 6
+  book        | "Lee BA. Sleep. Leeds: Ash; 1998."         | 7
+  edition     | "Lee BA. Sleep. 2nd ed. Leeds: Ash; 1998." | 8
+}
+
+test "each line of a list is listed, set aside or reported as a repeat, once" (lines: List<Line>) {
+  result = restyle(
+    lines.map(line => line.text).join("\n"),
+    style.parse("article = \{label}\nbook = \{label}"),
+  )
+  for at, line in lines {
+    first = lines.find_where(other => other.work == line.work) else at
+    findings = result.flags.filter(flag => flag.line == at + 1).map(flag => flag.finding)
+    repeated = findings.filter_map(finding => if finding is :repeats(other) { other } else { none })
+    expect result.references.count(each => each.line == at + 1)
+      == Int(line.work > 0 and first == at)
+    expect findings.count(finding => finding is :set_aside(_, _)) == Int(line is :doubtful)
+    if line.work > 0 and first < at {
+      expect repeated == [first + 1]
+    } else {
+      expect repeated == []
+    }
+  }
 }

@@ -13,8 +13,18 @@ fn is_list_mark(word: Word) -> Bool {
 
 // Each line is an entry, unless it's indented further than the entry above and so continues it.
 pub fn split(text: Str) -> List<Entry> {
+  // An entry is known by its line, so no two may share one.
+  claim every j in 0..result.size {
+    every i in 0..j { result[i].line < result[j].line }
+  }
+
   var texts = List<(Int, Text)>(), entry_indent: Int? = none
   for index, line in text.replace("\r\n", "\n").replace("\r", "\n").lines() {
+    invariant every each in texts { each.0 <= index }
+    invariant every j in 0..texts.size {
+      every i in 0..j { texts[i].0 < texts[j].0 }
+    }
+
     (space, rest) = unicode.split_prefix_where(line, c => c.is_space())
     if rest.is_empty() {
       entry_indent = none

@@ -50,7 +50,7 @@ fn run(options: Options) -> Exit {
   house_style = read_style(options.style)
   restyled = bibliography.restyle(read_text(options.file), house_style)
   io.with_stdout(add => {
-    for reference in restyled.references { add("{reference}\n") }
+    for reference in restyled.references { add("{reference.text}\n") }
   }) catch e {
     fail Failure { exit: :lost_output, message: "the output is incomplete: {e.text()}" }
   }

@@ -119,7 +119,7 @@ fn check_round_trip(sample: Sample) {
     expect result.flags.size == 1 and report.describe(result.flags[0]).contains(">>")
   } else {
     expect result.flags.map(flag => report.describe(flag)) == []
-    expect result.references == [sample.expected()]
+    expect result.texts() == [sample.expected()]
   }
 }
 
@@ -139,7 +139,7 @@ test "any authors come back in order, with their particles" (sample: Sample) {
 
 test "the list doesn't depend on the order in which it was typed" (samples: List<Sample>) {
   lines = samples.map(sample => sample.typed())
-  expect run(lines.join("\n")).references == run(lines.reversed().join("\n")).references
+  expect run(lines.join("\n")).texts() == run(lines.reversed().join("\n")).texts()
 }
 
 // Each way to go on from the last word of a name, with the authors that it adds.
@@ -168,7 +168,7 @@ test "particles after an initial come back in front, whatever follows them" {
   }
 
   expect result.flags.map(flag => report.describe(flag)) == []
-  expect result.references[0].starts_with("{typed} Berg {initials}{sequel.authors}|1998|Sleep|")
+  expect result.texts()[0].starts_with("{typed} Berg {initials}{sequel.authors}|1998|Sleep|")
 }
 
 // A name's first word may be a given name, as in Van Morrison, and so may Al, Ben and Bin.
@@ -188,7 +188,7 @@ test "a particle anywhere else in a name is kept whole, or the name is marked" {
     ] {
       name = shape.replace("_", particle)
       result = run("{name} (1998). Sleep. Penguin.")
-      if result.references is [reference] {
+      if result.texts() is [reference] {
         expect reference.cut('|').0.words().has(particle)
       } else {
         // "Berg, van der" has no given name, so it can't be read at all.
@@ -251,7 +251,7 @@ test "a damaged entry is listed or set aside, and nothing in it is invented" (
   expect result.references.size + set_aside.size == 1
   for flag in set_aside { expect report.describe(flag).contains(">>") }
 
-  for reference in result.references {
+  for reference in result.texts() {
     // The authors are rearranged and the pages are expanded. The rest has to be there as typed.
     for field in reference.split('|').list()[1..].first_items(5) {
       if field.ends_with("?]") {
@@ -272,10 +272,11 @@ test "each line of any text is listed or set aside" (text: Text) {
 
 test "a stray hyphen doesn't join numbers that a word comes between" {
   numbers = each("12, no-. 3 (1998): 451-9", "vol. 12, no. 3, pp-451, 1998", "12 (May)-3 (1998): 4")
-  expect run("Lee, B. “Sleep.” Brain {numbers}.").references == []
+  expect run("Lee, B. “Sleep.” Brain {numbers}.").texts() == []
 }
 
 test "a supplement doesn't join an issue that a label comes after" {
-  expect run("Lee, B. (1998) ‘Sleep’, Brain, 12(3), p Suppl p. 451-59.").references
+  expect run("Lee, B. (1998) ‘Sleep’, Brain, 12(3), p Suppl p. 451-59.")
+    .texts()
     .all(reference => not reference.contains("3 Suppl"))
 }
