@@ -2,7 +2,7 @@
 import unicode
 import ./citation { Doubt }
 import ./entries { Entry }
-import ./labels { Label }
+import ./labels { Label, full_text }
 import ./order
 import ./style { Style }
 import ./template { Field }
@@ -37,6 +37,12 @@ spec fn is_set_aside(flags: [Flag], line: Int) -> Bool {
 spec fn is_repeat_of(flags: [Flag], line: Int, first_line: Int) -> Bool {
   any flag in flags {
     flag.line == line and flag.finding is :repeats(other) and other == first_line
+  }
+}
+
+spec fn is_reported_missing(flags: [Flag], line: Int, missing: [Field]) -> Bool {
+  any flag in flags {
+    flag.line == line and flag.finding is :missing(_, fields) and fields == missing
   }
 }
 
@@ -120,6 +126,16 @@ fn write_list(take list: List<Cited>, style: Style) -> (List<Reference>, List<Fl
     result.0[at].line == cited.line and result.0[at].work == cited.work
   }
 
+  claim result.0.map(listed => listed.label)
+    == labels.assign((old list).map(cited => cited.work), style.label_separator)
+  claim every listed in result.0 {
+    if writer.write(listed.work, listed.label, style) returns written {
+      listed.text == written.text
+        and (written.missing.is_empty()
+          or is_reported_missing(result.1, listed.line, written.missing))
+    }
+  }
+
   assigned = labels.assign(list.map(cited => cited.work), style.label_separator)
   var references = List<Reference>(), flags = List<Flag>()
   for at, cited in take list {
@@ -176,6 +192,24 @@ pub fn restyle(text: Str, style: Style) -> Restyled {
       (listed.line == cited.line and listed.work == cited.work)
         or (is_repeat_of(result.flags, cited.line, listed.line)
           and identity(listed.work) == identity(cited.work))
+    }
+  }
+
+  // Each work has the label that it was assigned, and no two have the same.
+  claim result.references.map(listed => listed.label)
+    == labels.assign(result.references.map(listed => listed.work), style.label_separator)
+  claim every j in 0..result.references.size {
+    every i in 0..j {
+      full_text(result.references[i].label) != full_text(result.references[j].label)
+    }
+  }
+
+  // It's written with that label, and what it lacks is reported.
+  claim every listed in result.references {
+    if writer.write(listed.work, listed.label, style) returns written {
+      listed.text == written.text
+        and (written.missing.is_empty()
+          or is_reported_missing(result.flags, listed.line, written.missing))
     }
   }
 

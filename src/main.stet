@@ -4,7 +4,7 @@
 import cli
 import io
 import system
-import ./bibliography
+import ./bibliography { Reference }
 import ./report
 import ./style { Style }
 
@@ -46,12 +46,18 @@ fn read_style(file: cli.File) -> Style {
   }
 }
 
+fn print_list(references: [Reference]) fails io.Error {
+  claim if succeeds {
+    io.printed() == references.flat_map(reference => "{reference.text}\n".bytes)
+  }
+
+  io.with_stdout(add => for reference in references { add("{reference.text}\n") })
+}
+
 fn run(options: Options) -> Exit {
   house_style = read_style(options.style)
   restyled = bibliography.restyle(read_text(options.file), house_style)
-  io.with_stdout(add => {
-    for reference in restyled.references { add("{reference.text}\n") }
-  }) catch e {
+  print_list(restyled.references) catch e {
     fail Failure { exit: :lost_output, message: "the output is incomplete: {e.text()}" }
   }
 

@@ -110,6 +110,9 @@ fn field_values(work: Work, label: Label, style: Style) -> Map<Field, Text> {
 }
 
 pub fn write(work: Work, label: Label, style: Style) -> Written {
+  claim result.missing
+    == missing_fields(work, if work.kind is :article { style.article } else { style.book })
+
   template = if work.kind is :article { style.article } else { style.book }
   Written {
     text: template.fill(field_values(work, label, style)),
