@@ -31,7 +31,10 @@
 - An entry with a title but no source is taken for a book, unless it has a volume or an issue.
 - "UP" in capitals is a publisher's word, and so is the P of "U of Chicago P". Both are kept as typed.
 - What follows a publisher's comma isn't a place if it begins with "and" or "&".
-- An entry with two different years is set aside, and so is a span such as 459-1 or 498-02.
+- An entry with two different years is set aside, and so is a span such as 459-1, 498-02, xxi-iv or
+  12b-12a. So is 1094a1-5, whose 5 could be a line or a page.
+- The letter before a page is the same in either case, so E451-e9 is E451–E459. Pages in two series,
+  as in A12-B3 or ix-12, are kept as typed, and so are those of more than 18 digits.
 - A year is from 1400 to 2099, "n.d." or "in press". A month or a day beside it is dropped, and so
   is a month or a season in brackets after the volume or issue.
 - A letter that was typed, as in 1998b, is not kept. The report says if it has changed.

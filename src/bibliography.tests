@@ -94,3 +94,14 @@ test "each line of a list is listed, set aside or reported as a repeat, once" (l
     }
   }
 }
+
+test "the editor is told why a span wasn't expanded" {
+  expect restyled([
+    "Lee B (1998) 'Ants', Gut, 4, pp. xxi-iv.",
+    "Lee B (1998) 'Bats', Gut, 4, pp. 1094a1-5.",
+  ])
+    == [
+      "line 1: set aside: the pages run backwards",
+      "line 2: set aside: the numbers can be read in more than one way",
+    ]
+}

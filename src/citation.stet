@@ -160,8 +160,11 @@ fn confirm(chosen: Reading) -> Work {
 
   typed = work.pages else return work
   last = typed.last else return work
-  expanded = pages.expand(typed.first, last)
-    else fail Doubt { reason: :backward_pages, spans: [numbers_span] }
+  expanded = pages.expand(typed.first, last) catch refusal {
+    reason: Reason = if refusal is :backwards { :backward_pages } else { :numbers }
+    fail Doubt { reason, spans: [numbers_span] }
+  }
+
   Work { ..work, pages: expanded }
 }
 

@@ -1,4 +1,6 @@
-fn expanded(first: Str, last: Str) -> Text { expand(first, last)?.joined_by("-") else "refused" }
+fn expanded(first: Str, last: Str) -> Text {
+  expand(first, last).joined_by("-") catch :backwards { "refused" }
+}
 
 test "a short span is filled in from its first page" {
   expect expanded("451", "9") == "451-459"
@@ -23,6 +25,33 @@ test "a span that would run backwards is refused" {
   expect expanded("451", "1") == "refused"
   expect expanded("498", "02") == "refused"
   expect expanded("459", "451") == "refused"
+}
+
+test "so is one in Roman numerals, or within a page" {
+  (first, last) = each(
+    ("xi", "xiv"),
+    ("iv", "xxi"),
+    ("IX", "X"),
+    ("xlix", "l"),
+    ("xcix", "ci"),
+    ("12a", "12b"),
+    ("12a", "12B"),
+    ("1094a9", "1094a10"),
+    ("1094a20", "1094b3"),
+  )
+  expect expanded(first, last) == "{first}-{last}"
+  expect expanded(last, first) == "refused"
+}
+
+test "a page's letter is the same in either case" {
+  expect expanded("E451", "e9") == "E451-E459"
+  expect expanded("s49", "S41") == "refused"
+}
+
+test "a short span isn't guessed if its first page has two numbers" {
+  expect expand(each("1094a1", "1094a18", "041301/1"), each("5", "22")) fails :ambiguous
+  expect expanded("1094a1", "5b3") == "1094a1-1095b3"
+  expect expanded("1094a1", "1095") == "1094a1-1095"
 }
 
 test "every way to shorten a span gives it back" (start: u16, length: u8) {
