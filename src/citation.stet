@@ -143,6 +143,16 @@ fn is_credit(words: [Word], at: Int) -> Bool {
 
 // Returns the work, if its one reading is consistent.
 fn confirm(chosen: Reading) -> Work {
+  // Every span is expanded, and nothing else changes.
+  claim if succeeds { result == Work { ..chosen.work, pages: result.pages } }
+  claim if succeeds {
+    if chosen.work.pages is some(span) and span.last is some(ending) {
+      result.pages == pages.expand(span.first, ending)
+    } else {
+      result.pages == chosen.work.pages
+    }
+  }
+
   Reading { work, numbers, numbers_span, source_start, .. } = chosen
   doubtful = chosen.opening.list.doubtful
   if not doubtful.is_empty() { fail Doubt { reason: :particle, spans: doubtful } }

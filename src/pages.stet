@@ -1,8 +1,9 @@
 // Expands page spans that were typed short, such as 451-9.
-import unicode
 
 // No page number has more digits than this, and an Int can hold any that has as many.
 const max_digits = 18
+
+const decimal_digits = ascii_set("0123456789")
 
 type Page = Int where 0 <= it < 1_000_000_000_000_000_000
 type Scale = Int where 1 <= it <= 1_000_000_000_000_000_000
@@ -33,14 +34,28 @@ fn has_digit(text: Str) -> Bool { text.bytes.any(byte => byte.is_digit()) }
 
 // Splits "S45" or "45S" into its digits and the letters on each side of them.
 fn split_page(page: Str) -> (Str, Str, Str) {
-  (prefix, rest) = unicode.split_prefix_where(page, c => not c.is_digit())
-  (digits, suffix) = unicode.split_prefix_where(rest, c => c.is_digit())
-  (prefix, digits, suffix)
+  claim result.0.bytes + result.1.bytes + result.2.bytes == page.bytes
+  claim not has_digit(result.0) and every byte in result.1.bytes { byte.is_digit() }
+  claim result.2.is_empty() or (not result.1.is_empty() and not result.2[0].is_digit())
+
+  start = page.bytes.find_in(decimal_digits) else page.size
+  end = page.bytes.skip(start, decimal_digits)
+  (page[..start], page[start..end], page[end..])
 }
 
 fn parse_page(digits: Str) -> Page? {
+  proved require every byte in digits.bytes { byte.is_digit() }
+  claim (result is not none) == (1 <= digits.size <= max_digits)
+  claim if result is some(page) { page == value_of_digits(digits, 10) }
+
   if digits.size > max_digits { return none }
+  proof fits_its_digits(digits)
   Page.of(try digits.parse_digits(10))
+}
+
+proof fn fits_its_digits(digits: [u8]) {
+  require every byte in digits { byte.is_digit() }
+  claim value_of_digits(digits, 10) < Int(10).power(digits.size)
 }
 
 table roman_digit(byte: u8) -> Int? {
@@ -71,9 +86,54 @@ fn part_key(suffix: Str) -> (Text, Int, Text) {
 
 pub type Refusal = backwards | ambiguous
 
+// Both pages have a number, and the last has the same letters before it as the first, or none.
+spec fn are_in_one_series(first: (Str, Str, Str), last: (Str, Str, Str)) -> Bool {
+  1 <= first.1.size <= max_digits
+    and 1 <= last.1.size <= max_digits
+    and (last.0.is_empty() or last.0.equals_no_case_ascii(first.0))
+}
+
 // Returns the span in full, or fails unless there's one way to expand it, which runs forwards.
 // Roman numerals, and pages that aren't in one series, as in A12-B3, are kept as they were typed.
 pub fn expand(first: Str, last: Str) -> Pages {
+  spec head = split_page(first)
+  spec tail = split_page(last)
+  spec begin = value_of_digits(head.1, 10)
+  spec typed = value_of_digits(tail.1, 10)
+  spec scale = Int(10).power(tail.1.size)
+  claim if succeeds { result.first == first }
+
+  // A short span ends on the nearest later page that ends with the typed digits. It's only refused
+  // if that takes a carry, or if the digits could belong to a second number in the first page.
+  claim if are_in_one_series(head, tail) and tail.1.size < head.1.size {
+    fails == (typed <= begin % scale or (has_digit(head.2) and not has_digit(tail.2)))
+      and if succeeds {
+        any page: Int {
+          result.last is some(printed)
+            and printed.bytes == head.0.bytes + zero_padded(page, head.1.size) + tail.2.bytes
+            and page % scale == typed
+            and begin < page < begin + scale
+        }
+      }
+  }
+
+  // A full span keeps its digits, and is refused just if it runs backwards.
+  claim if are_in_one_series(head, tail) and tail.1.size >= head.1.size {
+    fails == (typed < begin or (typed == begin and part_key(tail.2) < part_key(head.2)))
+      and if succeeds {
+        match result.last {
+          some(printed) => printed.bytes == head.0.bytes + tail.1.bytes + tail.2.bytes
+          none => typed == begin and tail.2 == head.2
+        }
+      }
+  }
+
+  // Any other is kept as it was typed, unless it runs backwards in Roman numerals.
+  claim if not are_in_one_series(head, tail) {
+    fails == (parse_roman(first) is some(a) and parse_roman(last) is some(b) and b < a)
+      and if succeeds { result.last == last }
+  }
+
   if parse_roman(first) is some(from) and parse_roman(last) is some(to) and to < from {
     fail Refusal.backwards
   }
