@@ -52,6 +52,11 @@
 - Before a publisher in brackets, a comma may end names that are spelled out. A lone surname only
   counts if it's in capitals or braces, or the title is in braces or begins with "The". An entry is
   set aside if it has no title, or pages after the bracket.
+- With no bracket or quotation after them, names that are spelled out aren't ended by a comma. If
+  they could be, the entry is set aside: `John A. Smith, Sleep. Leeds: Ash, 1998`, and so also
+  `Smith J. Sleep, Dreams and Time. Leeds: Ash, 1998`. A year straight after the authors settles it,
+  and so does Vancouver's semicolon.
+- "n.d." or "in press" among an article's volume and pages sets the entry aside.
 - One list of authors keeps to one layout. "Smith JA, Jones, B." is set aside.
 - Dashes in place of the authors stand for those of the entry above, unless that was set aside.
 - A list's numbers and bullets are dropped. Capitals and journal abbreviations are kept as typed.

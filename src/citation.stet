@@ -225,7 +225,12 @@ pub fn read(words: [Word], above: Authors = Authors {}) -> Work {
   }
 
   chosen = choose(openings.flat_map(start => reading.after(words, start)))
-  confirm(chosen else fail unreadable(words, openings))
+    else fail unreadable(words, openings)
+  rivals = opening.rivals(words, chosen.opening)
+    .flat_map(start => reading.after(words, start))
+    .filter(rival => rival.gaps() <= chosen.gaps())
+  if not rivals.is_empty() { fail doubt_between([chosen].list() + rivals) }
+  confirm(chosen)
 }
 
 // Returns the entry as it was typed, with >> and << around each doubtful part.

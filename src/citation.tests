@@ -119,3 +119,27 @@ test "a chapter with a bracket is set aside too" {
   expect_doubt(:chapter, "Lee, B. Sleep. >>In Rest 1-9 (Ash Press, 1998).<<")
   expect read(split("Truman Capote, In Cold Blood (Leeds: Ash, 1966).")).title == "In Cold Blood"
 }
+
+test "a comma could end names that are spelled out" {
+  expect_doubt(:authors_end, "John A. >>Smith,<< Sleep in rats. Leeds: Ash, 1998.")
+  expect_doubt(:authors_end, "Thanh Le, Kate L. >>O'Neil and Bo Lee,<< Sleep. Leeds: Ash, 1998.")
+  expect_doubt(:authors_end, "Piet van der Berg, >>Sleep:<< a history. Leeds: Ash, 1998.")
+  expect_doubt(
+    :authors_end,
+    "Bo Lee and Jo Orr, >>Quantum Mechanics.<< Cambridge, MA: MIT Press, 1998.",
+  )
+}
+
+test "a year, a semicolon, braces or an inverted name shows that such a comma is the title's" {
+  typed = each(
+    "Smith J. (1998) Sleep, Dreams and Time. Leeds: Ash.",
+    "Smith J. Sleep, Dreams and Time. Leeds: Ash; 1998.",
+    "Smith J. \{Sleep, Dreams and Time}. Leeds: Ash, 1998.",
+    "Smith, J. Sleep, Dreams and Time. Leeds: Ash, 1998.",
+  )
+  expect read(split(typed)).title == "Sleep, Dreams and Time"
+}
+
+test "numbers that can't be read aren't taken for the end of a journal's name" {
+  expect_doubt(:unreadable_rest, "Smith JA. >>Sleep in rats. J Biol Chem. in press;12(3):451-9.<<")
+}

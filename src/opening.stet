@@ -158,3 +158,41 @@ pub fn readings(words: [Word], above: Authors = Authors {}) -> List<Opening> {
     + ended_by_comma(words, comma_ends.filter(end => end > last_clear_end))
     + without_authors(words)
 }
+
+fn begins_with_given_name(words: [Word], list: NameList) -> Bool {
+  list.authors.names[0].given.first() == words[0].core
+}
+
+// Returns the openings that cast doubt on `chosen`, in which a comma ends names that are spelled
+// out, as in "John A. Smith, Sleep". Those look too much like a title to be listed.
+pub fn rivals(words: [Word], chosen: Opening) -> List<Opening> {
+  // A year settles where the authors end. A semicolon is Vancouver's, which spells out no names.
+  rest = words[chosen.end..]
+  if not chosen.has_authors()
+      or chosen.date is not none
+      or rest.is_empty()
+      or rest.any(word => word.typed.has(';')) {
+    return []
+  }
+
+  last = words[chosen.end - 1]
+  may_be_in_name = last.is_dotted_initials() and not rest[0].is_braced
+  may_be_in_title = (last.trail == ":" and not rest[0].is_braced) or rest[0].is_lower_case()
+  var ends = List<Int>(), is_after_and = false
+  for end in 1..=min(name_word_count(words), words.size - 1) {
+    if names.is_conjunction(words[end - 1]) { is_after_and = true }
+    if not words[end - 1].ends_with(",") or words[end].is_lower_case() or goes_on(words, end) {
+      continue
+    }
+
+    if (end > chosen.end and may_be_in_name)
+        or (end < chosen.end and (may_be_in_title or is_after_and)) {
+      ends.push(end)
+    }
+  }
+
+  ends.last_items(ends_to_try).flat_map(end => {
+    lists = names.readings(words[..end]).filter(list => begins_with_given_name(words, list))
+    lists.map(list => Opening { list, end, uses_commas: true })
+  })
+}
