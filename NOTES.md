@@ -56,7 +56,10 @@
   they could be, the entry is set aside: `John A. Smith, Sleep. Leeds: Ash, 1998`, and so also
   `Smith J. Sleep, Dreams and Time. Leeds: Ash, 1998`. A year straight after the authors settles it,
   and so does Vancouver's semicolon.
-- "n.d." or "in press" among an article's volume and pages sets the entry aside.
+- "n.d." or "in press" between an article's journal and its pages sets the entry aside.
+- A title that could be the start of its source sets the entry aside, as do the Cambridge of
+  `Cambridge, MA: MIT Press` and the N. Engl. of `N. Engl. J. Med.`
+- One word and a colon aren't an author if lower case follows, as in `Sleep: a history`.
 - One list of authors keeps to one layout. "Smith JA, Jones, B." is set aside.
 - Dashes in place of the authors stand for those of the entry above, unless that was set aside.
 - A list's numbers and bullets are dropped. Capitals and journal abbreviations are kept as typed.

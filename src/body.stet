@@ -96,9 +96,7 @@ fn could_be_source(source: [Word]) -> Bool {
 
   // These would be numbers that we couldn't read, and not a part of the name.
   if source[1..].any(word => word.begins_with_digit()) { return false }
-  if last.has_digit() and (last.ends_with(",") or last.core.has(';')) and not last.is_braced {
-    return false
-  }
+  if last.has_digit() and last.ends_with(",") and not last.is_braced { return false }
 
   // "A review" is a subtitle. So is a sentence that ends as prose does, and has more after it.
   if source is [first, second, ..] and first.core is "A" | "An" and is_ordinary(second) {

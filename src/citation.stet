@@ -7,8 +7,11 @@ import ./names
 import ./opening { Opening }
 import ./pages
 import ./reading { Reading, likeliest }
+import ./vocabulary { is_proper_name }
 import ./words { Span, Word }
 import ./work { Authors, Work }
+
+const max_town_words = 3  // As in Upper Saddle River.
 
 pub table Reason     | message: Str {
   authors_end        | "the authors could end in more than one place"
@@ -209,6 +212,39 @@ fn read_with_imprint(words: [Word], bracket: Imprint, above: Authors) -> Work {
   confirm(chosen else fail Doubt { reason: :unreadable_head, spans: [between(0, head.size)] })
 }
 
+// Returns true if the title could be the start of a source, in an entry that has no title: the
+// "N. Engl." of "N. Engl. J. Med.", or the "Cambridge," of "Cambridge, MA: MIT Press".
+fn may_begin_source(title: [Word], rest: [Word]) -> Bool {
+  ([.., last], [state, ..]) = (title, rest) else return false
+  if title.size > 1 and breaks.is_abbreviation(last) {
+    return title.all(word => word.is_dotted_initials() or breaks.is_abbreviation(word))
+  }
+
+  is_state = state.trail == ".:" or (state.trail == ":" and state.initials()?.size == 2)
+  is_state
+    and last.trail == ","
+    and not last.is_braced
+    and title.size <= max_town_words
+    and is_proper_name(title)
+}
+
+// Looks for a reading that we wouldn't list, but that is plausible enough to put `chosen` in doubt.
+fn second_thoughts(words: [Word], chosen: Reading) -> Doubt? {
+  rivals = opening.rivals(words, chosen.opening)
+    .flat_map(start => reading.after(words, start))
+    .filter(rival => rival.work != chosen.work)
+    .filter(
+      rival => rival.gaps() <= chosen.gaps()
+        or (rival.opening.end > chosen.opening.end
+          and breaks.after_quotation(words[rival.opening.end..]) is not none)
+    )
+  if not rivals.is_empty() { return doubt_between([chosen].list() + rivals) }
+
+  title = between(chosen.opening.end, chosen.source_start)
+  if not may_begin_source(words[title.start..title.end], words[title.end..]) { return none }
+  Doubt { reason: :title_or_source, spans: [title] }
+}
+
 // Returns the work that an entry cites, or fails with a Doubt. `above` has the authors of the entry
 // above, if they're known.
 pub fn read(words: [Word], above: Authors = Authors {}) -> Work {
@@ -226,10 +262,7 @@ pub fn read(words: [Word], above: Authors = Authors {}) -> Work {
 
   chosen = choose(openings.flat_map(start => reading.after(words, start)))
     else fail unreadable(words, openings)
-  rivals = opening.rivals(words, chosen.opening)
-    .flat_map(start => reading.after(words, start))
-    .filter(rival => rival.gaps() <= chosen.gaps())
-  if not rivals.is_empty() { fail doubt_between([chosen].list() + rivals) }
+  if second_thoughts(words, chosen) is some(doubt) { fail doubt }
   confirm(chosen)
 }
 

@@ -143,3 +143,33 @@ test "a year, a semicolon, braces or an inverted name shows that such a comma is
 test "numbers that can't be read aren't taken for the end of a journal's name" {
   expect_doubt(:unreadable_rest, "Smith JA. >>Sleep in rats. J Biol Chem. in press;12(3):451-9.<<")
 }
+
+test "a town isn't taken for a missing title" {
+  expect_doubt(:title_or_source, "Smith JA. >>Cambridge,<< {each("MA", "Mass.")}: MIT Press; 1998.")
+  for title in ["Sleep in rats", "\{Sleep}"] {
+    expect read(split("Smith, J. {title}, NY: Knopf, 1998.")).place == "NY"
+  }
+}
+
+test "the first word of a title isn't taken for a missing author" {
+  work = read(split("Sleep: a history. Brain. 1998;12(3):451-9."))
+  expect work.authors.names == [] and work.title == "Sleep: a history"
+}
+
+test "an initial before a date in lower case stays with its author" {
+  expect_doubt(:two_years, "Smith, J. A. >>(in press).<< Europe since >>1945. 12(3), 451–9.<<")
+}
+
+test "a second sentence could be the title's, even after a comma ended the authors" {
+  expect_doubt(:title_end, "J. A. Smith, Sleep. >>Part II.<< MIT Press, 1998.")
+}
+
+test "an author with a particle isn't taken for the start of a title" {
+  expect read(
+    split("T. Le, P. van der Berg, and Bo Lee, Sleep in rats. Leeds: Ash, 1998.")
+  ) fails Doubt { .. }
+  expect_doubt(
+    :unreadable_head,
+    ">>T. Le, P. van der Berg, and M. de la Cruz<< (Leeds: Ash, 1998).",
+  )
+}

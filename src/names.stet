@@ -364,7 +364,9 @@ pub fn continues_list(words: [Word]) -> Bool {
 
   // "A. Sleep" begins with one more initial, but "E. coli" may not.
   if not first.is_dotted_initials() or first.initials()?.size != 1 { return false }
-  first.trail != "." or words.get(1)?.is_lower_case() != true or continues_list(words[1..])
+  is_species =
+    words.get(1) is some(next) and next.is_lower_case() and not next.core.starts_with("(")
+  first.trail != "." or not is_species or continues_list(words[1..])
 }
 
 // Returns true for a title such as "Jones, B. Sleep", which seems to have taken in an author.

@@ -68,6 +68,10 @@ pub fn name_word_count(words: [Word]) -> Int {
 fn is_clear_end(words: [Word], end: Int, has_earlier_end: Bool) -> Bool {
   next = words.get(end) else return true
   last = words[end - 1]
+  if end == 1 and last.trail == ":" and not last.is_braced and next.is_lower_case() {
+    return false  // "Sleep: a history" has no author.
+  }
+
   last.ends_with(".")
     or (last.ends_with(":") and (last.has_stop() or not has_earlier_end))
     or (last.ends_with(",") and breaks.opens_quote(next))
@@ -163,9 +167,9 @@ fn begins_with_given_name(words: [Word], list: NameList) -> Bool {
   list.authors.names[0].given.first() == words[0].core
 }
 
-// Returns the openings that cast doubt on `chosen`, in which a comma ends names that are spelled
-// out, as in "John A. Smith, Sleep". Those look too much like a title to be listed.
-pub fn rivals(words: [Word], chosen: Opening) -> List<Opening> {
+// Returns the openings in which a comma ends names that are spelled out, as in "John A. Smith,
+// Sleep", if `chosen` may have misread those.
+fn spelled_out_rivals(words: [Word], chosen: Opening) -> List<Opening> {
   // A year settles where the authors end. A semicolon is Vancouver's, which spells out no names.
   rest = words[chosen.end..]
   if not chosen.has_authors()
@@ -195,4 +199,13 @@ pub fn rivals(words: [Word], chosen: Opening) -> List<Opening> {
     lists = names.readings(words[..end]).filter(list => begins_with_given_name(words, list))
     lists.map(list => Opening { list, end, uses_commas: true })
   })
+}
+
+// Returns the openings that are too weak to be listed, but that cast doubt on `chosen`.
+pub fn rivals(words: [Word], chosen: Opening) -> List<Opening> {
+  var found = spelled_out_rivals(words, chosen)
+
+  // After a comma we only accept a title of one sentence, but it may still have had two.
+  if chosen.is_open_ended { found.push(Opening { ..chosen, is_open_ended: false }) }
+  found
 }

@@ -36,6 +36,11 @@ fn is_volume_and_pages(word: Word) -> Bool {
     and (word.core.has(':') or not word.has_letter())
 }
 
+// Returns true for "n.d.;12(3)", whose numbers we can't read.
+fn is_date_and_volume(word: Word) -> Bool {
+  word.core.cut(';').1 is some(rest) and rest.bytes.any(byte => byte.is_digit())
+}
+
 // Returns where the DOI, address or other identifiers that end the entry begin, or its size.
 pub fn link_start(words: [Word]) -> Int {
   after_numbers = 1 + (words.find_last_where(word => is_volume_and_pages(word)) else 0)
@@ -64,7 +69,10 @@ fn has_stray_numbers(middle: [Word], title_size: Int, year: Year?) -> Bool {
   }
 
   for at, word in middle {
-    if not word.is_braced and is_volume_and_pages(word) { return true }
+    if not word.is_braced and (is_volume_and_pages(word) or is_date_and_volume(word)) {
+      return true
+    }
+
     date = opening.date_at(middle, at) else continue
     is_set_off = date.is_bracketed or (at > 0 and not middle[at - 1].trail.is_empty())
     is_inside = date.span.end < title_size and middle[date.span.end - 1].trail == "."
@@ -86,6 +94,15 @@ fn is_title(title: [Word], start: Opening) -> Bool {
   }
 
   if start.is_open_ended and sentences.any(at => title[at - 1].has_stop()) { return false }
+
+  // "P. van der Berg" is one more author, though it begins as "E. coli" does.
+  if start.uses_commas
+      and start.date is none
+      and title is [initial, next, ..]
+      and initial.is_dotted_initials()
+      and names.is_particle(next) {
+    return false
+  }
 
   // This may be a particle that we don't know, as in "Berg, P. v.d. Sleep".
   if title is [first, _, ..] and first.is_lower_case() and first.has_stop() { return false }
@@ -114,12 +131,21 @@ fn assemble(start: Opening, middle: Body, numbers: Numbers, link: [Word]) -> Wor
   }
 }
 
-// Reads the numbers that end these words, or else the "in press" or "n.d." that is there instead.
+// Reads the numbers that end these words, and any "in press" or "n.d." that comes last.
 fn read_ending(words: [Word], has_year: Bool) -> Ending {
   for start in max(words.size - 2, 1)..words.size {
     date = opening.date_at(words, start) else continue
     is_set_off = date.is_bracketed or not words[start - 1].trail.is_empty()
     if is_set_off and date.span.end == words.size and date.year is :undated | :in_press {
+      before = numbers.read(words[..start], has_year: true)
+      if before.readings.all(found => found.year is none)
+          and before.readings.any(found => found.pages is not none) {
+        return Ending {
+          ..before,
+          readings: before.readings.map(found => Numbers { ..found, year: date.year }),
+        }
+      }
+
       return Ending { start, readings: [Numbers { year: date.year }] }
     }
   }

@@ -40,7 +40,17 @@ table Source | text: Str                      | is_journal: Bool {
   press      | "Cambridge, MA: MIT Press"     | false
 }
 
-type Typing = vancouver | apa | harvard | chicago | ieee | nature | note
+// How each style types a work. Each capital stands for a field. If that's left out, so is the rest
+// of its part between bars.
+table Typing | book: Str          | article: Str {
+  vancouver  | `A. |T. |S; |Y`    | `A. |T. |S. |Y;|V|(I)|:P`
+  apa        | `A| (Y)|. |T. |S`  | `A| (Y)|. |T. |S, |V|(I)|, P`
+  harvard    | `A| (Y)| T.| S`    | `A| (Y)| |‘T’, |S, |V|(I)|, pp. P`
+  chicago    | `A. |T. |S, |Y`    | `A.| “T.”| S| V|, no. I| (Y)|: P`
+  ieee       | `A, |T. |S, |Y`    | `A, |"T," |S, |vol. V, |no. I, |pp. P, |Y`
+  nature     | `A. |T. |S |(Y)`   | `A. |T. |S |V|(I)|, P| (Y)`
+  note       | `A|, T| (|S, |Y|)` | `A,| “T,”| S| V|, no. I| (Y)|: P`
+}
 
 type Year = Int where 1400 <= it <= 2099
 type Date = dated(Year) | undated | in_press
@@ -51,6 +61,18 @@ type Page = Int where 1 <= it <= 99_999
 // A span of `length` more pages, which is typed without `dropped` of the digits that its ends
 // share.
 data Span { first: Page = 451, length: u8 = 8, dropped: u8 = 2, is_supplement: Bool = false }
+
+// A book's source includes its place, so the place has no letter of its own.
+table Field | letter: Str {
+  authors   | "A"
+  year      | "Y"
+  title     | "T"
+  source    | "S"
+  place     | ""
+  volume    | "V"
+  issue     | "I"
+  pages     | "P"
+}
 
 data Sample {
   first: Author = :smith,
@@ -63,6 +85,7 @@ data Sample {
   issue: Issue = 3,
   span: Span = Span {},
   typing: Typing,
+  gap: Field? = none,
 }
 
 fn Date.text(self) -> Text {
@@ -113,42 +136,61 @@ fn Sample.typed_authors(self) -> Text {
   }
 }
 
+fn Sample.typed_source(self) -> Text {
+  if @gap == :place and @source.text.cut(':').1 is some(publisher) {
+    publisher.trim()
+  } else {
+    @source.text
+  }
+}
+
+fn Sample.typed_field(self, field: Field) -> Text {
+  match field {
+    :authors => @typed_authors()
+    :year => @date.text()
+    :title => @title.text
+    :source | :place => @typed_source()
+    :volume => "{@volume}"
+    :issue => "{@issue}"
+    :pages => @span.text(if @typing is :vancouver | :harvard | :ieee { "-" } else { "–" })
+  }
+}
+
 fn Sample.typed(self) -> Text {
-  authors = @typed_authors()
-  year = @date.text()
-  title = closed(@title.text, ".")
-  source = @source.text
-  if not @source.is_journal {
-    return match @typing {
-      :vancouver => "{authors}. {title} {source}; {closed(year, ".")}"
-      :apa => "{authors} ({year}). {title} {source}."
-      :harvard => "{authors} ({year}) {title} {source}."
-      :chicago => "{closed(authors, ".")} {title} {source}, {closed(year, ".")}"
-      :ieee => "{authors}, {title} {source}, {closed(year, ".")}"
-      :nature => "{closed(authors, ".")} {title} {source} ({year})."
-      :note => "{authors}, {@title.text} ({source}, {year})."
+  var pattern: Text = if @source.is_journal { @typing.article } else { @typing.book }
+  if @gap == :year { pattern = pattern.replace("A| (Y)", "A.") }
+
+  var text = ""
+  for part in pattern.split('|') {
+    letters = part.char_list().map(c => "{c}")
+    if letters.any(letter => letter == @gap?.letter) { continue }
+    for letter in letters {
+      if Field.all.first_where(field => field.letter == letter) is some(field) {
+        text.add(@typed_field(field))
+      } else {
+        text = if letter is "." | "," { closed(text, letter) } else { text + letter }
+      }
     }
   }
 
-  (volume, issue) = (@volume, @issue)
-  pages = @span.text(if @typing is :vancouver | :harvard | :ieee { "-" } else { "–" })
-  match @typing {
-    :vancouver => "{authors}. {title} {closed(source, ".")} {year};{volume}({issue}):{pages}."
-    :apa => "{authors} ({year}). {title} {source}, {volume}({issue}), {pages}."
-    :harvard => "{authors} ({year}) ‘{@title.text}’, {source}, {volume}({issue}), pp. {pages}."
-    :chicago => "{closed(authors, ".")} “{title}” {source} {volume}, no. {issue} ({year}): {pages}."
-    :ieee => "{authors}, \"{closed(@title.text, ",")}\" {source}, vol. {volume}, no. {issue}, pp. {pages}, {closed(year, ".")}"
-    :nature => "{closed(authors, ".")} {title} {source} {volume}({issue}), {pages} ({year})."
-    :note =>
-      "{authors}, “{closed(@title.text, ",")}” {source} {volume}, no. {issue} ({year}): {pages}."
-  }
+  closed(text.replace(", )", ")").trim_chars(ascii_set(" ,;")), ".")
+}
+
+fn Sample.shown(self, field: Field, text: Str) -> Text {
+  if @gap == field { "[{field.name}?]" } else { text }
 }
 
 fn Sample.expected(self) -> Text {
   authors = @authors().map(author => "{author.surname} {author.initials}").join("+")
-  pages = Span { ..@span, dropped: 0 }.text("–")
-  numbers = if @source.is_journal { "|{@volume}|{@issue}|{pages}" } else { "" }
-  "{authors}|{@date.text()}|{@title.text}|{@source.text}{numbers}"
+  head = "{@shown(:authors, authors)}|{@shown(:year, @date.text())}|{@shown(:title, @title.text)}"
+  if not @source.is_journal {
+    return "{head}|{if @gap == :source { "[publisher?]" } else { @typed_source() }}"
+  }
+
+  journal = if @gap == :source { "[journal?]" } else { @source.text }
+  issue = if @gap == :issue { "" } else { "{@issue}" }
+  pages = @shown(:pages, Span { ..@span, dropped: 0 }.text("–"))
+  "{head}|{journal}|{@shown(:volume, "{@volume}")}|{issue}|{pages}"
 }
 
 const field_by_field = [
@@ -161,25 +203,23 @@ const field_by_field = [
 
 fn run(text: Str) -> Restyled { restyle(text, style.parse(field_by_field)) }
 
+// "John A." has the shape of "Smith J.", and "Bo Lee, Jo Orr, and" that of one inverted name.
+fn Sample.has_unclear_names(self) -> Bool {
+  if not @is_spelled_out { return false }
+  match @typing {
+    :ieee | :note => @others.size > 1 or @authors().any(author => author.given.ends_with("."))
+    :chicago => @others.size > 2 and @others[1..].any(author => author.given.ends_with("."))
+    else => false
+  }
+}
+
 // Returns true for the entries that may be set aside. They still mustn't be misread.
 fn Sample.is_hard(self) -> Bool {
-  // "John A." has the shape of "Smith J.", and "Bo Lee, Jo Orr, and" that of one inverted name.
-  could_be_inverted = @others.size > 1 or @authors().any(author => author.given.ends_with("."))
-  if @title.is_hard or (@is_spelled_out and could_be_inverted and @typing is :ieee | :note) {
-    return true
-  }
-
-  if @is_spelled_out
-      and @typing is :chicago
-      and @others.size > 2
-      and @others[1..].any(author => author.given.ends_with(".")) {
-    return true
-  }
-
+  if @title.is_hard or @has_unclear_names() { return true }
   if not @source.is_journal { return @is_spelled_out and @typing is :ieee }
 
-  // "n.d." isn't read among an article's numbers, and in "1998;1850(3)" either could be the year.
-  (@date is not :dated(_) and @typing is not :apa | :harvard)
+  // "n.d." isn't read before an article's pages, and in "1998;1850(3)" either could be the year.
+  (@date is not :dated(_) and @typing is :vancouver | :chicago | :note)
     or (@typing is :vancouver and Year.of(@volume) is not none)
 }
 
@@ -192,12 +232,67 @@ fn is_known_misreading(sample: Sample, result: Restyled) -> Bool {
 
   [listed] = result.references else return false
   names = sample.typed_authors()
-  if listed.work.title == "{names}, {sample.title.text}" {
+  if listed.work.title?.starts_with("{names}, ") == true {
     return result.flags.any(flag => report.describe(flag).contains("has no authors"))
   }
 
   // "Thanh Le, Sleep. Part II" has the very shape of "García Márquez, Gabriel. Part II".
   listed.work.title == "Part II" and listed.work.authors.names.map(name => name.surname) == [names]
+}
+
+fn Sample.has_second_year(self) -> Bool {
+  @title is :number
+    or (@source.is_journal
+      and [@volume, @issue, @span.first].any(number => Year.of(number) is not none))
+}
+
+// Returns true if another field has the very shape of the one that was left out, and may be taken
+// for it. "Sleep. Part II" is like "Aristotle. Poetics", and "1984." is like a list's number.
+fn Sample.has_stand_in(self) -> Bool {
+  match @gap {
+    some(:authors) => @title is :part | :name | :number
+    some(:year) => @has_second_year()
+    some(:title) => @has_unclear_names() or (@is_spelled_out and @typing is :ieee | :note)
+    some(:source) => @title is :part
+    some(:volume) => @typing is :vancouver and Year.of(@issue) is not none
+    else => false
+  }
+}
+
+// Returns true if the gap has to be flagged, but the fields beside it may be divided wrongly.
+fn Sample.blurs_fields(self) -> Bool {
+  match @gap {
+    some(:year) => @typing is :note and not @source.is_journal  // The bracket is known by its year.
+    some(:title) => @source is :dotted  // The N of "Le T. N. Engl. J. Med." could be an initial.
+    else => false
+  }
+}
+
+// The names of the fields that have to be reported. The style makes an issue and a place optional.
+fn Sample.missing(self) -> List<Text> {
+  match @gap {
+    none | some(:issue | :place) => []
+    some(:volume | :pages) if not @source.is_journal => []
+    some(:source) => [if @source.is_journal { "journal" } else { "publisher" }]
+    some(field) => [field.name]
+  }
+}
+
+fn check_gap(sample: Sample) {
+  result = run(sample.typed())
+  [listed] = result.references else {
+    expect result.flags.size == 1 and report.describe(result.flags[0]).contains(">>")
+    return
+  }
+
+  if sample.has_stand_in() or is_known_misreading(sample, result) { return }
+  reports = result.flags.map(flag => report.describe(flag))
+  if sample.blurs_fields() {
+    expect reports is [only] and only.contains("no {sample.missing()[0]}")
+  } else {
+    expect listed.text == sample.expected()
+    expect reports == sample.missing().map(name => "line 1: {listed.label.text()} has no {name}")
+  }
 }
 
 fn check_round_trip(sample: Sample) {
@@ -225,7 +320,35 @@ test "every title and source comes back from every style" {
 test "any authors come back in order with their particles, and so do any year and numbers" (
   sample: Sample,
 ) {
-  check_round_trip(sample)
+  check_round_trip(Sample { ..sample, gap: none })
+}
+
+test "a plain entry that lacks one field is listed, and the gap is flagged" {
+  sample = Sample {
+    source: each(Source.bare, :imprint),
+    typing: each(Typing.all),
+    gap: each(Field.all),
+  }
+
+  check_gap(sample)
+
+  // With no title, only a year between them keeps the source from looking like a part of the names.
+  if sample.gap == :title and sample.typing is not :apa | :harvard { return }
+  expect run(sample.typed()).references.size == 1
+}
+
+test "no title or source hides a gap" {
+  (typing, gap) = (each(Typing.all), each(Field.all))
+  for title in Title.all {
+    for source in Source.all { check_gap(Sample { title, source, typing, gap }) }
+  }
+}
+
+test "a field that's left out of any entry is flagged, or the entry is set aside" (
+  sample: Sample,
+  gap: Field,
+) {
+  check_gap(Sample { ..sample, gap })
 }
 
 test "a number that looks like a year or an issue stays in its own field" {
