@@ -1,9 +1,11 @@
 // Damages known works, and checks what is listed against what was typed.
 import unicode
 import ./report
-import ./samples { Sample, run }
+import ./samples { Sample, Source, Typing, run }
+import ./work { Name, Work }
 
-type Damage = drop(u8) | double(u8) | cut(u8) | insert(u8, Scrap)
+// Drawn numbers tend to be small, so a negative position counts from the end, where the pages are.
+type Damage = drop(i16) | double(i16) | cut(i16) | insert(i16, Scrap)
 
 table Scrap   | text: Str {
   stop        | "."
@@ -30,10 +32,11 @@ fn damaged(text: Str, damages: [Damage]) -> Text {
   var chars = text.char_list().map(c => "{c}")
   for damage in damages {
     match damage {
-      :drop(at) => chars[Int(at) % chars.size] = ""
-      :double(at) => chars[Int(at) % chars.size] = chars[Int(at) % chars.size].repeat(2)
-      :cut(at) => chars.truncate(Int(at) % chars.size + 1)
-      :insert(at, scrap) => chars[Int(at) % chars.size].add(scrap.text)
+      :drop(at) => chars[Int(at).floor_mod(chars.size)] = ""
+      :double(at) =>
+        chars[Int(at).floor_mod(chars.size)] = chars[Int(at).floor_mod(chars.size)].repeat(2)
+      :cut(at) => chars.truncate(Int(at).floor_mod(chars.size) + 1)
+      :insert(at, scrap) => chars[Int(at).floor_mod(chars.size)].add(scrap.text)
     }
   }
 
@@ -44,25 +47,212 @@ fn letters_and_digits(text: Str) -> Text {
   text.char_list().filter(c => unicode.is_letter(c) or c.is_digit()).map(c => "{c}").join("")
 }
 
-test "a damaged entry is listed or set aside, and nothing in it is invented" (
-  sample: Sample,
-  damages: List<Damage>,
-) {
-  typed = damaged(sample.typed(), damages.first_items(6))
+// Returns the runs of letters and digits in lower case, and a "-" wherever there are dashes between
+// them.
+fn pieces(text: Str) -> List<Text> {
+  spaced = text.char_list().map(c => if unicode.is_letter(c) or c.is_digit() {
+    "{c}"
+  } else if c is '-' | '–' {
+    " - "
+  } else {
+    " "
+  })
+
+  var all = List<Text>()
+  for piece in unicode.lower(spaced.join("")).words() {
+    if piece != "-" or all.last() != "-" { all.push(piece) }
+  }
+
+  all
+}
+
+// What may be typed and not printed.
+const fillers = ["-", "and", "ed", "vol", "no", "p", "pp"]
+
+// Returns how many pieces at the start of `typed` spell this name, in any layout.
+fn name_size(typed: [Text], name: Name) -> Int? {
+  given = letters_and_digits(name.given.join(""))
+  suffix = letters_and_digits(name.suffix else "")
+  parts = name.surname.words().map(word => letters_and_digits(word))
+  var layouts: List<Text> = [given + parts.join("") + suffix]
+  for at in 0..parts.size {
+    // Particles may have been typed last, as in "Berg, P. van der".
+    (particles, rest) = (parts[..at].join(""), parts[at..].join(""))
+    layouts.append([rest + given + particles + suffix, rest + suffix + given + particles])
+  }
+
+  var letters = ""
+  for at, piece in typed {
+    letters.add(letters_and_digits(piece))
+    if layouts.any(layout => unicode.lower(layout) == letters) { return at + 1 }
+  }
+
+  none
+}
+
+// Returns every way in which the pages could have been typed.
+fn page_spellings(first: Str, last: Str?) -> List<Text> {
+  (letter, start) = unicode.split_prefix_where(first, c => not c.is_digit())
+  end = last?.trim_prefix(letter) else return [
+    first,
+    "{first}-{start}",
+    "{first}-0{start}",
+    "{first}-{first}",
+    "{first}-{letter}0{start}",
+  ]
+
+  shared = if start.size == end.size { start.common_prefix(end).size } else { 0 }
+  List
+    .filled_by(shared + 1, dropped => end[dropped..])
+    .flat_map(ending => ["{first}-{ending}", "{first}-{letter}{ending}"].list())
+}
+
+fn runs_backwards(first: Str, last: Str) -> Bool {
+  (first.starts_with("S") or not last.starts_with("S"))
+    and first.trim_prefix("S").to_int() is some(start)
+    and last.trim_prefix("S").to_int() is some(end)
+    and end <= start
+}
+
+// Returns the ways in which each field after the authors could have been typed.
+fn spellings(work: Work) -> List<List<Text>> {
+  year = if work.year is some(:dated(number, letter)) {
+    some("{number}{letter}")
+  } else {
+    work.year?.text()
+  }
+
+  texts = [
+    year,
+    work.title,
+    work.edition,
+    work.place,
+    work.source,
+    work.volume,
+    work.issue,
+    work.link,
+  ]
+  var fields = texts.filter_map(text => [try text].list())
+  if year is some(typed) {
+    // Any word after the comma of "(1998, March)" is taken for a month.
+    fields[0].append(
+      Scrap.all.filter(scrap => scrap is not :year).map(scrap => "{typed},{scrap.text}")
+    )
+  }
+
+  if work.pages is some(pages) { fields.push(page_spellings(pages.first, pages.last)) }
+  fields
+}
+
+// Returns true if the pieces are these names in order, then each of these fields, and no more.
+fn accounts_for(typed: [Text], names: [Name], fields: [List<Text>]) -> Bool {
+  if typed.first() is some(first)
+      and fillers.has(first)
+      and accounts_for(typed[1..], names, fields) {
+    return true
+  }
+
+  if names.first() is some(name) {
+    return name_size(typed, name) is some(size) and accounts_for(typed[size..], names[1..], fields)
+  }
+
+  for at, field in fields {
+    for spelling in field {
+      own = pieces(spelling)
+      if typed.first_items(own.size) == own
+          and accounts_for(typed[own.size..], [], fields[..at] + fields[at + 1..]) {
+        return true
+      }
+    }
+  }
+
+  typed.is_empty() and fields.is_empty()
+}
+
+// Returns true if the work has all that was typed and nothing else, with its authors in order.
+fn is_faithful(typed: Str, work: Work) -> Bool {
+  (all, names, fields) = (pieces(typed), work.authors.names, spellings(work))
+
+  // A list's number is dropped, and a year may have been typed twice.
+  is_numbered = all[0].parse_digits(10) is not none
+  for start in 0..=Int(is_numbered) {
+    if accounts_for(all[start..], names, fields) { return true }
+    if work.year is not none and accounts_for(all[start..], names, fields + fields[..1]) {
+      return true
+    }
+  }
+
+  false
+}
+
+test "the check notices an author or a page that was invented, lost or moved" {
+  typed = "Smith JA, van der Berg P. Sleep. Brain. 1998;12(3):451-9."
+  expect is_faithful(typed, run(typed).references[0].work)
+
+  (right, wrong) = each(
+    ("Smith JA, van der Berg P", "van der Berg P, Smith JA"),
+    ("Smith JA, ", ""),
+    (", van der Berg P", ""),
+    ("Berg P", "Berg P, Le T"),
+    ("van der Berg P", "Berg P"),
+    ("van der Berg P", "Berg PVD"),
+    ("JA", "AJ"),
+    (":451-9", ""),
+    ("451-9", "451"),
+    ("451-9", "451-469"),
+    ("451-9", "4519"),
+    ("12(3)", "12-3"),
+  )
+  expect not is_faithful(typed, run(typed.replace(right, wrong)).references[0].work)
+}
+
+fn check_damaged(typed: Str) {
   if typed.is_blank() { return }
   result = run(typed)
   set_aside = result.flags.filter(flag => flag.finding is :set_aside(_, _))
   expect result.references.size + set_aside.size == 1
   for flag in set_aside { expect report.describe(flag).contains(">>") }
 
-  for reference in result.texts() {
+  for reference in result.references {
     // The authors are rearranged and the pages are expanded. The rest has to be there as typed.
-    for field in reference.split('|').list()[1..].first_items(5) {
+    for field in reference.text.split('|').list()[1..].first_items(5) {
       if field.ends_with("?]") {
         expect result.flags.any(flag => flag.finding is :missing(_, _))
       } else {
         expect letters_and_digits(typed).contains(letters_and_digits(field))
       }
+    }
+
+    expect is_faithful(typed, reference.work)
+    if reference.work.pages is some(pages) and pages.last is some(last) {
+      expect not runs_backwards(pages.first, last)
+    }
+  }
+}
+
+test "a damaged entry is listed or set aside, and nothing in it is invented, lost or reordered" (
+  sample: Sample,
+  damages: List<Damage>,
+) {
+  check_damaged(damaged(sample.typed(), damages.first_items(6)))
+}
+
+// A drawn damage seldom lands on the one spot where it matters, so this tries them all.
+test "so is an entry with any one damage, at any position" {
+  set_time_limit(120s)
+  typing = each(Typing.all)
+  typed = Sample {
+    others: [:berg, :le],
+    is_spelled_out: typing is :chicago,
+    source: each(Source.word, :imprint),
+    typing,
+  }.typed()
+
+  for index in 0..typed.char_count() {
+    at = i16(index)
+    damages: List<Damage> = [:drop(at), :double(at), :cut(at)]
+    for damage in damages + Scrap.all.map(scrap => Damage.insert(at, scrap)) {
+      check_damaged(damaged(typed, [damage]))
     }
   }
 }
@@ -83,4 +273,25 @@ test "a supplement doesn't join an issue that a label comes after" {
   expect run("Lee, B. (1998) ‘Sleep’, Brain, 12(3), p Suppl p. 451-59.")
     .texts()
     .all(reference => not reference.contains("3 Suppl"))
+}
+
+test "a stray mark after a comma doesn't join two authors" {
+  expect run("Smith, J. A.,. T. Le, and M. Cruz. Sleep. Leeds: Ash, 1998.").texts()
+    == ["Smith JA+Le T+Cruz M|1998|Sleep|Leeds: Ash"]
+}
+
+test "a stray suffix isn't dropped, or given to the author before" {
+  names = each("Smith, J., Jr., 2nd", "Smith Jr., J., 2nd", "Lee, B. and Jr., Smith, J.")
+  expect run("{names} (1998). Sleep. Leeds: Ash.").texts() == []
+}
+
+test "only a month is dropped after a year's comma" {
+  expect run("Lee, B. (1998, {each("March 4", "4. März", "Fall")}). Sleep. Leeds: Ash.").texts()
+    == ["Lee B|1998|Sleep|Leeds: Ash"]
+  expect run("Lee, B. (1998, {each("2001", "repr. 2001", "4")}). Sleep. Leeds: Ash.").texts() == []
+}
+
+test "a pp that runs into its span isn't a part of the pages" {
+  expect run("Lee, B. (1998) ‘Sleep’, Brain, 12(3), pp451-9.").texts()
+    == ["Lee B|1998|Sleep|Brain|12|3|451–459"]
 }

@@ -236,7 +236,7 @@ fn split_chunks(words: [Word]) -> List<Chunk>? {
     }
 
     is_last = at + 1 == words.size or is_conjunction(words[at + 1])
-    if not (is_last or word.ends_with(",") or word.ends_with(";")) { continue }
+    if not (is_last or word.trail.has(',') or word.trail.has(';')) { continue }
 
     has_suffix = ends_with_suffix(words[start..at + 1])
     end = if has_suffix { at } else { at + 1 }
@@ -246,6 +246,7 @@ fn split_chunks(words: [Word]) -> List<Chunk>? {
 
     if has_suffix {
       edit owner = try chunks.last()
+      if owner.suffix is not none or (start == end and follows_and) { return none }
       owner.suffix = if word.core is "Jr" | "Sr" { "{word.core}." } else { word.core }
     }
 
@@ -301,6 +302,7 @@ fn read_layout(words: [Word], chunks: [Chunk], layout: Layout, guess: Guess) -> 
     here: Layout = if layout is :first_inverted and at > 0 { :given_first } else { layout }
     (author, count) = try next_name(words, chunks[at..], here, guess)
     last = chunks[at + count - 1]
+    if count > 1 and last.suffix is not none and chunks[at].suffix is not none { return none }
     list.authors.names.push(Name { ..author.name, suffix: last.suffix else chunks[at].suffix })
     span = Span { start: chunks[at].span.start, end: last.span.end }
     list.spans.push(span)

@@ -1,4 +1,5 @@
 // Reads the start of a citation: its authors, and its year if that comes next.
+import unicode
 import ./breaks
 import ./names { NameList }
 import ./vocabulary { is_ordinary }
@@ -23,11 +24,20 @@ pub data Opening {
 
 pub fn Opening.has_authors(self) -> Bool { not @list.authors.names.is_empty() }
 
+// A month may be in any language, but has no number beside it that is longer than a day's.
+fn could_be_month(text: Str) -> Bool {
+  text.char_list().any(c => unicode.is_letter(c))
+    and text.bytes.split_where(byte => not byte.is_digit()).all(digits => digits.size <= 2)
+}
+
 pub fn parse_year(text: Str) -> Year? {
   match text.lower_ascii()[..] {
     "n.d" | "n.d." | "no date" => :undated
     "in press" | "forthcoming" => :in_press
-    else => Year.parse(text.cut(',').0)  // The month of "1998, March 4" is left out.
+    else => {
+      (year, rest) = text.cut(',')  // The month of "1998, March 4" is left out.
+      if rest is some(after) and not could_be_month(after) { none } else { Year.parse(year) }
+    }
   }
 }
 

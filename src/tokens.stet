@@ -67,7 +67,8 @@ fn scan(text: Str) -> List<Token>? {
     if is_token_char {
       // The 1 of "1,451-9" may be thousands, or a volume or an issue.
       if previous == ',' and c.is_digit() and tokens.last()?.text.size == 1 { return none }
-      if not is_in_token {
+      follows_label = c.is_digit() and tokens.last()?.text == "pp"  // As in "pp451-9".
+      if not is_in_token or follows_label {
         tokens.push(Token {
           text: "",
           lead,
