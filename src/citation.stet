@@ -230,15 +230,18 @@ fn may_begin_source(title: [Word], rest: [Word]) -> Bool {
 
 // Looks for a reading that we wouldn't list, but that is plausible enough to put `chosen` in doubt.
 fn second_thoughts(words: [Word], chosen: Reading) -> Doubt? {
-  rivals = opening.rivals(words, chosen.opening)
+  starts = opening.rivals(words, chosen.opening)
+  rivals = starts
     .flat_map(start => reading.after(words, start))
-    .filter(rival => rival.work != chosen.work)
-    .filter(
-      rival => rival.gaps() <= chosen.gaps()
-        or (rival.opening.end > chosen.opening.end
-          and breaks.after_quotation(words[rival.opening.end..]) is not none)
-    )
+    .filter(rival => rival.work != chosen.work and rival.gaps() <= chosen.gaps())
   if not rivals.is_empty() { return doubt_between([chosen].list() + rivals) }
+
+  // A quoted title after `John A. Smith,` is sign enough, even if the rest can't be read.
+  for start in starts {
+    if start.end > chosen.opening.end and breaks.after_quotation(words[start.end..]) is not none {
+      return Doubt { reason: :authors_end, spans: [between(chosen.opening.end, start.end)] }
+    }
+  }
 
   title = between(chosen.opening.end, chosen.source_start)
   if not may_begin_source(words[title.start..title.end], words[title.end..]) { return none }

@@ -1,7 +1,7 @@
 // Damages known works, and checks what is listed against what was typed.
 import unicode
 import ./report
-import ./samples { Sample, Source, Typing, run }
+import ./samples { Sample, Source, Span, Typing, run }
 import ./work { Name, Work }
 
 // Drawn numbers tend to be small, so a negative position counts from the end, where the pages are.
@@ -140,7 +140,11 @@ fn spellings(work: Work) -> List<List<Text>> {
     )
   }
 
-  if work.pages is some(pages) { fields.push(page_spellings(pages.first, pages.last)) }
+  if work.pages is some(pages) {
+    plain = page_spellings(pages.first, pages.last)
+    fields.push(plain + plain.map(spelling => "pp{spelling}"))
+  }
+
   fields
 }
 
@@ -206,7 +210,31 @@ test "the check notices an author or a page that was invented, lost or moved" {
   expect not is_faithful(typed, run(typed.replace(right, wrong)).references[0].work)
 }
 
-fn check_damaged(typed: Str) {
+// An author or a page that has moved into another field isn't lost by the check above. So where the
+// damage is well clear of them, they have to come back as they were, or be reported missing.
+const margin = 12
+
+fn keeps_intact_authors(sample: Sample, typed: Str, work: Work) -> Bool {
+  is_intact = sample.gap is none
+    and not sample.title.is_hard
+    and sample.typed().common_prefix(typed).size >= sample.typed_authors().size + margin
+  surnames = work.authors.names.map(name => name.surname)
+  not is_intact or surnames == [] or surnames == sample.authors().map(author => "{author.surname}")
+}
+
+fn keeps_intact_pages(sample: Sample, typed: Str, work: Work) -> Bool {
+  (_, some(numbers)) = sample.typed().cut_text(sample.source.text) else return true
+  if sample.gap is not none or not typed.ends_with(sample.source.text + numbers) { return true }
+  if work.link is not none { return true }  // A DOI takes in all that comes after it.
+  if not sample.source.is_journal { return work.pages is none }
+
+  // If the real year was damaged, a last page such as 1998 is taken for it.
+  (work.pages?.joined_by("-") else work.year?.text())
+    == Span { ..sample.span, dropped: 0 }.text("-")
+}
+
+fn check_damaged(sample: Sample, damages: [Damage]) {
+  typed = damaged(sample.typed(), damages)
   if typed.is_blank() { return }
   result = run(typed)
   set_aside = result.flags.filter(flag => flag.finding is :set_aside(_, _))
@@ -224,6 +252,8 @@ fn check_damaged(typed: Str) {
     }
 
     expect is_faithful(typed, reference.work)
+    expect keeps_intact_authors(sample, typed, reference.work)
+    expect keeps_intact_pages(sample, typed, reference.work)
     if reference.work.pages is some(pages) and pages.last is some(last) {
       expect not runs_backwards(pages.first, last)
     }
@@ -234,25 +264,25 @@ test "a damaged entry is listed or set aside, and nothing in it is invented, los
   sample: Sample,
   damages: List<Damage>,
 ) {
-  check_damaged(damaged(sample.typed(), damages.first_items(6)))
+  check_damaged(sample, damages.first_items(6))
 }
 
 // A drawn damage seldom lands on the one spot where it matters, so this tries them all.
 test "so is an entry with any one damage, at any position" {
   set_time_limit(120s)
   typing = each(Typing.all)
-  typed = Sample {
+  sample = Sample {
     others: [:berg, :le],
     is_spelled_out: typing is :chicago,
     source: each(Source.word, :imprint),
     typing,
-  }.typed()
+  }
 
-  for index in 0..typed.char_count() {
+  for index in 0..sample.typed().char_count() {
     at = i16(index)
     damages: List<Damage> = [:drop(at), :double(at), :cut(at)]
     for damage in damages + Scrap.all.map(scrap => Damage.insert(at, scrap)) {
-      check_damaged(damaged(typed, [damage]))
+      check_damaged(sample, [damage])
     }
   }
 }
@@ -294,4 +324,13 @@ test "only a month is dropped after a year's comma" {
 test "a pp that runs into its span isn't a part of the pages" {
   expect run("Lee, B. (1998) ‘Sleep’, Brain, 12(3), pp451-9.").texts()
     == ["Lee B|1998|Sleep|Brain|12|3|451–459"]
+}
+
+test "numbers that can't be read don't turn a given name into the surname" {
+  expect run(`John A. Smith, "Sleep," J Biol Chem, vol. 1, n. 1, pp. 451, 2001.`).texts() == []
+}
+
+test "a date that can't be read before a page doesn't turn the numbers into a title" {
+  expect run("B. Lee, “Quantum Mechanics,” Royal Society 1850, no. 1 (in press): 451.").texts()
+    == []
 }

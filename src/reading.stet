@@ -74,6 +74,9 @@ fn has_stray_numbers(middle: [Word], title_size: Int, year: Year?) -> Bool {
     }
 
     date = opening.date_at(middle, at) else continue
+
+    // This is the "(n.d.):" of "12, no. 3 (n.d.): 451".
+    if date.span.end == middle.size and middle[date.span.end - 1].trail == ":" { return true }
     is_set_off = date.is_bracketed or (at > 0 and not middle[at - 1].trail.is_empty())
     is_inside = date.span.end < title_size and middle[date.span.end - 1].trail == "."
     if is_set_off and (is_inside or year is none) { return true }
