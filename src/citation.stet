@@ -244,6 +244,12 @@ fn second_thoughts(words: [Word], chosen: Reading) -> Doubt? {
   }
 
   title = between(chosen.opening.end, chosen.source_start)
+  if chosen.opening.is_open_ended
+      and title.start < title.end
+      and names.readings(words[..title.end]).any(list => list.authors.has_only_initials()) {
+    return Doubt { reason: :authors_end, spans: [title] }
+  }
+
   if not may_begin_source(words[title.start..title.end], words[title.end..]) { return none }
   Doubt { reason: :title_or_source, spans: [title] }
 }

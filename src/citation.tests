@@ -173,3 +173,7 @@ test "an author with a particle isn't taken for the start of a title" {
     ">>T. Le, P. van der Berg, and M. de la Cruz<< (Leeds: Ash, 1998).",
   )
 }
+
+test "the last author isn't taken for a missing title" {
+  expect_doubt(:authors_end, "O'Neil KL, >>Smith JA.<< N. Engl. J. Med. 1998;12(3):451-9.")
+}

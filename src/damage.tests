@@ -334,3 +334,9 @@ test "a date that can't be read before a page doesn't turn the numbers into a ti
   expect run("B. Lee, “Quantum Mechanics,” Royal Society 1850, no. 1 (in press): 451.").texts()
     == []
 }
+
+test "a quoted title isn't taken for a part of an organization's name" {
+  expect run(
+    "B. Lee, and J. Orr, “Sleep,”Journal of the Royal Society 1850, no.. 1 (19998): 451."
+  ).references.all(reference => reference.work.authors.names.size == 2)
+}

@@ -105,6 +105,7 @@ fn is_organization(words: [Word]) -> Bool {
     and is_proper_name(words)
     and not has_initials
     and not first.ends_with(",")
+    and not words.any(word => not word.is_braced and word.core.has(','))  // A quoted title's end.
     and words.sum(word => word.core.count("(") - word.core.count(")")) == 0
 }
 
