@@ -57,7 +57,9 @@ fn later_is_right(words: [Word], earlier: Split, later: Split) -> Bool {
   is_braced_title(words, later.end)
     or earlier.may_be_surnames(words)
     or (later.is_comma and may_end_at_middle_initial(words, earlier))
-    or (later.is_complete_list(words) and not continues_title(words[later.end..]))
+    or (later.is_complete_list(words)
+      and not earlier.is_complete_list(words)
+      and not continues_title(words[later.end..]))
     or (earlier.is_comma
       and later.has_only_initials()
       and later.most_names() > earlier.most_names())

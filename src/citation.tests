@@ -177,3 +177,10 @@ test "an author with a particle isn't taken for the start of a title" {
 test "the last author isn't taken for a missing title" {
   expect_doubt(:authors_end, "O'Neil KL, >>Smith JA.<< N. Engl. J. Med. 1998;12(3):451-9.")
 }
+
+test "five authors and a title aren't taken for three inverted names" {
+  expect_doubt(
+    :authors_end,
+    "Bo Lee, Jo Orr, Ann Poe, Tom Sim, and Kim Tao, >>Sleep.<< Part II (Leeds: Ash, 1998).",
+  )
+}

@@ -4,6 +4,8 @@ import ./report
 import ./samples { Field, Sample, Source, Span, Title, Typing, Year, run }
 import ./vocabulary { particles }
 
+fn is_like_year(number: Int) -> Bool { Year.of(number) is not none }
+
 // "John A." has the shape of "Smith J.", and "Bo Lee, Jo Orr, and" that of one inverted name.
 fn Sample.has_unclear_names(self) -> Bool {
   if not @is_spelled_out { return false }
@@ -21,7 +23,7 @@ fn Sample.is_hard(self) -> Bool {
 
   // "n.d." isn't read before an article's pages, and in "1998;1850(3)" either could be the year.
   (@date is not :dated(_) and @typing is :vancouver | :chicago | :note)
-    or (@typing is :vancouver and Year.of(@volume) is not none)
+    or (is_like_year(@volume) and (@typing is :vancouver or is_like_year(@issue)))
 }
 
 // With no bracket or quotation, a comma doesn't end names that are spelled out. Returns true if the
@@ -43,8 +45,7 @@ fn is_known_misreading(sample: Sample, result: Restyled) -> Bool {
 
 fn Sample.has_second_year(self) -> Bool {
   @title is :number
-    or (@source.is_journal
-      and [@volume, @issue, @span.first].any(number => Year.of(number) is not none))
+    or (@source.is_journal and [@volume, @issue, @span.first].any(number => is_like_year(number)))
 }
 
 // Returns true if another field has the very shape of the one that was left out, and may be taken
@@ -53,9 +54,13 @@ fn Sample.has_stand_in(self) -> Bool {
   match @gap {
     some(:authors) => @title is :part | :name | :number
     some(:year) => @has_second_year()
-    some(:title) => @has_unclear_names() or (@is_spelled_out and @typing is :ieee | :note)
-    some(:source) => @title is :part
-    some(:volume) => @typing is :vancouver and Year.of(@issue) is not none
+    some(:title) => (is_like_year(@volume) and is_like_year(@issue))
+      or @has_unclear_names()
+      or (@is_spelled_out
+        and (@typing is :ieee | :note or (@typing is :chicago | :nature and @source is :dotted)))
+    some(:source) => @title is :part | :number or (@has_unclear_names() and @typing is :chicago)
+    some(:volume | :issue) if @title is :name and @typing is :nature => @has_second_year()
+    some(:volume) => @typing is :vancouver and is_like_year(@issue)
     else => false
   }
 }
@@ -64,7 +69,9 @@ fn Sample.has_stand_in(self) -> Bool {
 fn Sample.blurs_fields(self) -> Bool {
   match @gap {
     some(:year) => @typing is :note and not @source.is_journal  // The bracket is known by its year.
-    some(:title) => @source is :dotted  // The N of "Le T. N. Engl. J. Med." could be an initial.
+    // The N of "Le T. N. Engl. J. Med." could be an initial.
+    some(:title) => @source is :dotted
+    some(:volume) => @source.is_journal and is_like_year(@issue)
     else => false
   }
 }
