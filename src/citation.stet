@@ -230,7 +230,16 @@ fn may_begin_source(title: [Word], rest: [Word]) -> Bool {
 
 // Looks for a reading that we wouldn't list, but that is plausible enough to put `chosen` in doubt.
 fn second_thoughts(words: [Word], chosen: Reading) -> Doubt? {
-  starts = opening.rivals(words, chosen.opening)
+  var starts = opening.spelled_out_rivals(words, chosen.opening)
+
+  // After a comma we only accept a title of one sentence, but the source may begin with its second.
+  if chosen.opening.is_open_ended
+      and words[chosen.source_start..max(chosen.numbers_span.start - 1, chosen.source_start)].any(
+        word => word.has_stop() or word.ends_sentence()
+      ) {
+    starts.push(Opening { ..chosen.opening, is_open_ended: false })
+  }
+
   rivals = starts
     .flat_map(start => reading.after(words, start))
     .filter(rival => rival.work != chosen.work and rival.gaps() <= chosen.gaps())

@@ -184,3 +184,8 @@ test "five authors and a title aren't taken for three inverted names" {
     "Bo Lee, Jo Orr, Ann Poe, Tom Sim, and Kim Tao, >>Sleep.<< Part II (Leeds: Ash, 1998).",
   )
 }
+
+test "a semicolon between numbers may be the title's" {
+  expect read(split("Rowley JD. The t(9;22) translocation. Blood. 1973;243:290-3.")).title
+    == "The t(9;22) translocation"
+}

@@ -134,10 +134,10 @@ fn spellings(work: Work) -> List<List<Text>> {
   ]
   var fields = texts.filter_map(text => [try text].list())
   if year is some(typed) {
-    // Any word after the comma of "(1998, March)" is taken for a month.
-    fields[0].append(
-      Scrap.all.filter(scrap => scrap is not :year).map(scrap => "{typed},{scrap.text}")
-    )
+    // Any word or short number after the comma of "(1998, March)" is taken for a month.
+    months = Scrap.all.filter(scrap => scrap is not :year).map(scrap => "{scrap.text}")
+      + List.filled_by(10, digit => "{digit}")
+    fields[0].append(months.map(month => "{typed},{month}"))
   }
 
   if work.pages is some(pages) {
@@ -316,9 +316,10 @@ test "a stray suffix isn't dropped, or given to the author before" {
 }
 
 test "only a month is dropped after a year's comma" {
-  expect run("Lee, B. (1998, {each("March 4", "4. März", "Fall")}). Sleep. Leeds: Ash.").texts()
+  expect run("Lee, B. (1998, {each("March 4", "4. März", "Fall", "03")}). Sleep. Leeds: Ash.")
+      .texts()
     == ["Lee B|1998|Sleep|Leeds: Ash"]
-  expect run("Lee, B. (1998, {each("2001", "repr. 2001", "4")}). Sleep. Leeds: Ash.").texts() == []
+  expect run("Lee, B. (1998, {each("2001", "repr. 2001")}). Sleep. Leeds: Ash.").texts() == []
 }
 
 test "a pp that runs into its span isn't a part of the pages" {

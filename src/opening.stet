@@ -1,5 +1,4 @@
 // Reads the start of a citation: its authors, and its year if that comes next.
-import unicode
 import ./breaks
 import ./names { NameList }
 import ./vocabulary { is_ordinary }
@@ -24,10 +23,9 @@ pub data Opening {
 
 pub fn Opening.has_authors(self) -> Bool { not @list.authors.names.is_empty() }
 
-// A month may be in any language, but has no number beside it that is longer than a day's.
+// A month may be in any language or in figures, but has no number that is longer than a day's.
 fn could_be_month(text: Str) -> Bool {
-  text.char_list().any(c => unicode.is_letter(c))
-    and text.bytes.split_where(byte => not byte.is_digit()).all(digits => digits.size <= 2)
+  text.bytes.split_where(byte => not byte.is_digit()).all(digits => digits.size <= 2)
 }
 
 pub fn parse_year(text: Str) -> Year? {
@@ -179,7 +177,7 @@ fn begins_with_given_name(words: [Word], list: NameList) -> Bool {
 
 // Returns the openings in which a comma ends names that are spelled out, as in "John A. Smith,
 // Sleep", if `chosen` may have misread those.
-fn spelled_out_rivals(words: [Word], chosen: Opening) -> List<Opening> {
+pub fn spelled_out_rivals(words: [Word], chosen: Opening) -> List<Opening> {
   // A year settles where the authors end. A semicolon is Vancouver's, which spells out no names.
   rest = words[chosen.end..]
   if not chosen.has_authors()
@@ -209,13 +207,4 @@ fn spelled_out_rivals(words: [Word], chosen: Opening) -> List<Opening> {
     lists = names.readings(words[..end]).filter(list => begins_with_given_name(words, list))
     lists.map(list => Opening { list, end, uses_commas: true })
   })
-}
-
-// Returns the openings that are too weak to be listed, but that cast doubt on `chosen`.
-pub fn rivals(words: [Word], chosen: Opening) -> List<Opening> {
-  var found = spelled_out_rivals(words, chosen)
-
-  // After a comma we only accept a title of one sentence, but it may still have had two.
-  if chosen.is_open_ended { found.push(Opening { ..chosen, is_open_ended: false }) }
-  found
 }

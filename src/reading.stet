@@ -38,7 +38,7 @@ fn is_volume_and_pages(word: Word) -> Bool {
 
 // Returns true for "n.d.;12(3)", whose numbers we can't read.
 fn is_date_and_volume(word: Word) -> Bool {
-  word.core.cut(';').1 is some(rest) and rest.bytes.any(byte => byte.is_digit())
+  word.core.lower_ascii().cut(';') is ("n.d" | "n.d." | "press" | "forthcoming", some(_))
 }
 
 // Returns where the DOI, address or other identifiers that end the entry begin, or its size.
