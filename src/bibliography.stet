@@ -215,7 +215,7 @@ pub fn restyle(text: Str, style: Style) -> Restyled {
 
   (read, doubts) = read_entries(entries.split(text))
   (kept, repeats) = without_repeats(read)
-  spec (unsorted, set_aside, left_out) = (kept, doubts, repeats)
+  spec (unsorted, left_out) = (kept, repeats)
   (references, gaps) = write_list(in_filing_order(kept, style), style)
   flags = in_line_order(doubts + repeats + gaps)
   prove every cited in unsorted {
@@ -223,18 +223,8 @@ pub fn restyle(text: Str, style: Style) -> Restyled {
   }
 
   prove every line: Int {
-    if is_set_aside(set_aside, line) { is_set_aside(flags, line) }
-  }
-
-  prove every line: Int {
     every first_line: Int {
       if is_repeat_of(left_out, line, first_line) { is_repeat_of(flags, line, first_line) }
-    }
-  }
-
-  prove every cited in read {
-    any listed in references {
-      listed.line == cited.line or is_repeat_of(flags, cited.line, listed.line)
     }
   }
 

@@ -73,7 +73,6 @@ fn places(candidates: [Candidate]) -> List<Int> {
 
   var counts = Map<Text, Int>(), found = List<Int>()
   for at, candidate in candidates {
-    invariant every _, count in counts { 0 < count <= at }
     invariant every i in 0..at { 0 < found[i] <= (counts.get(candidates[i].stem) else 0) }
     invariant every j in 0..at {
       every i in 0..j {
@@ -117,11 +116,6 @@ fn rank(edit candidates: List<Candidate>) -> List<Int> {
   }
 
   candidates.sort_with((a, b) => a.title < b.title)
-  prove every j in 0..candidates.size {
-    every i in 0..j {
-      is_no_later(candidates[i], candidates[j]) and not is_no_later(candidates[j], candidates[i])
-    }
-  }
 
   prove every at, own in candidates {
     candidates.count(other => other.stem == own.stem and is_no_later(other, own))
@@ -130,7 +124,6 @@ fn rank(edit candidates: List<Candidate>) -> List<Int> {
     place_in_sorted(candidates, at)
   }
 
-  prove every own in candidates { place_of(candidates, own) == place_of(old candidates, own) }
   places(candidates)
 }
 

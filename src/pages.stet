@@ -49,13 +49,7 @@ fn parse_page(digits: Str) -> Page? {
   claim if result is some(page) { page == value_of_digits(digits, 10) }
 
   if digits.size > max_digits { return none }
-  proof fits_its_digits(digits)
   Page.of(try digits.parse_digits(10))
-}
-
-proof fn fits_its_digits(digits: [u8]) {
-  require every byte in digits { byte.is_digit() }
-  claim value_of_digits(digits, 10) < Int(10).power(digits.size)
 }
 
 table roman_digit(byte: u8) -> Int? {
