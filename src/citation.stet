@@ -254,7 +254,7 @@ fn second_thoughts(words: [Word], chosen: Reading) -> Doubt? {
 
   title = between(chosen.opening.end, chosen.source_start)
   if chosen.opening.is_open_ended
-      and title.start < title.end
+      and words[title.start..title.end].any(word => word.initials() is not none)
       and names.readings(words[..title.end]).any(list => list.authors.has_only_initials()) {
     return Doubt { reason: :authors_end, spans: [title] }
   }

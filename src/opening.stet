@@ -191,11 +191,9 @@ pub fn spelled_out_rivals(words: [Word], chosen: Opening) -> List<Opening> {
   may_be_in_name = last.is_dotted_initials() and not rest[0].is_braced
   may_be_in_title = (last.trail == ":" and not rest[0].is_braced) or rest[0].is_lower_case()
   var ends = List<Int>(), is_after_and = false
-  for end in 1..=min(name_word_count(words), words.size - 1) {
+  for end in 1..words.size {
     if names.is_conjunction(words[end - 1]) { is_after_and = true }
-    if not words[end - 1].ends_with(",") or words[end].is_lower_case() or goes_on(words, end) {
-      continue
-    }
+    if not words[end - 1].ends_with(",") { continue }
 
     if (end > chosen.end and may_be_in_name)
         or (end < chosen.end and (may_be_in_title or is_after_and)) {
@@ -203,6 +201,11 @@ pub fn spelled_out_rivals(words: [Word], chosen: Opening) -> List<Opening> {
     }
   }
 
+  if ends.is_empty() { return [] }
+  name_words = name_word_count(words)
+  ends.retain(
+    end => end <= name_words and not words[end].is_lower_case() and not goes_on(words, end)
+  )
   ends.last_items(ends_to_try).flat_map(end => {
     lists = names.readings(words[..end]).filter(list => begins_with_given_name(words, list))
     lists.map(list => Opening { list, end, uses_commas: true })
