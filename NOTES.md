@@ -4,6 +4,9 @@
 - **Is `Smith J. Sleep, Dreams and Time (Leeds: Ash, 1998)` a note?** It has the same shape as
   `Edward W. Said, Culture and Imperialism (…)`, so we read it as one, by a Smith J. Sleep. Setting it
   aside would set aside every note by one author with a middle initial.
+- **Should `Diamond J. Guns, Germs, and Steel. New York: Norton, 1997` be set aside?** It is, since it
+  has the shape of `John A. Smith, Sleep. Leeds: Ash, 1998`, which would otherwise be listed under
+  John.
 
 ## Rules that must always hold
 1. Different works never share an author-year label.

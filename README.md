@@ -36,6 +36,7 @@ label yet, so the letters are only final once there are none.
 | The doubt | What to type |
 |-|-|
 | Where a title begins or ends | Braces around it: `Lee BA. {Dreams. Part II}. Mind. 2001;7:21-8.` |
+| Where names end, as in `John A. Smith, Sleep. Leeds: Ash, 1998` | The surname first and a stop, `Smith, John A. Sleep`, or the year straight after the names |
 | Which words are a surname | Braces around it: `Gabriel {García Márquez}` |
 | Particle or middle name, as in `Beauvoir, Simone De` or `Nguyen, Thi Van` | A particle in front, `De Beauvoir, Simone`, or braces around a middle name, `Nguyen, Thi {Van}` |
 | An organization, or an author with one name | Braces around it: `{Acme Widgets}` |
@@ -50,6 +51,15 @@ like the Der of `Gehlen, A. Der Mensch`. Before a bracket, a title can be taken 
 entry has the very shape of a note: `Smith J. Sleep, Dreams and Time` looks like
 `Edward W. Said, Culture and Imperialism`, and `Bo Lee, Holy Men, and Holy Women, A History` seems to
 have three authors. Braces around the title prevent that.
+
+With no bracket or quotation after it, a comma doesn't end a name that is spelled out. So
+`Thanh Le, Sleep in rats. Leeds: Ash, 1998` is reported to have no authors, and
+`Thanh Le, Sleep. Part II` is read like `García Márquez, Gabriel. Part II`, with no flag.
+
+If a field is missing, another of the same shape may be taken for it, and then the gap isn't
+reported. With no author, `Sleep. Part II` or `Sleep: A History` seems to be by Sleep. With no title,
+names that are spelled out may be taken for one. With no year, so may a number from 1400 to 2099. The
+fields beside a gap that is reported may be divided wrongly too, so read the whole of that entry.
 
 A book with no `Place:` may have its place after the publisher. That's found only at the last comma
 that comes straight after a publisher's word, such as Press, Books, Inc., UP or Springer, and only if
@@ -86,21 +96,40 @@ field is printed like `[year?]`, and reported. Double a bracket or a brace to pr
 | `sort_by_particles` | `yes` | `no` files van der Berg under B |
 
 ## What's proved, and what's tested
-Proved, for every input:
-- Works whose labels would be alike get different places in the sequence of letters, in order of
-  their titles' sort keys. Making those keys and spelling the letters are only tested.
-- Of the readings that were found for an entry, one is accepted only if every other says the same or
-  leaves more fields empty, and they're called doubtful only if two different ones tie. Finding the
-  readings, counting their empty fields and marking the doubtful part are only tested.
-- A shortened span's last page is the nearest one after its first that ends with the typed digits,
-  and is refused if that would take a carry. Reading and printing the digits are only tested.
-- A work's authors, year, title and source are each listed as missing exactly when they are. The
-  other fields, and printing that list, are only tested.
-- Reading the entries gives a work or a flag for each. That it reaches the output is only tested.
+Proved, for every input on which the program finishes:
+- **Labels.** No two works in the list have the same label. A work that no other is like has no
+  letter. Any other has the letter of its own place among those that are alike, by title: a for the
+  first, b for the second, and so on with none skipped. "Alike" and "by title" go by sort keys. Making
+  those keys, and choosing the surnames for a label, are only tested.
+- **No entry vanishes.** Each entry is in the finished list, or is flagged as set aside, or is flagged
+  as a repeat of one that is in the list and is the same work. Dividing the text into entries, what
+  counts as the same work, and that a clear entry is read at all, are only tested.
+- **Pages.** The span of an accepted reading is always put through these rules. A shortened one ends
+  on the nearest later page that ends with the typed digits. It's refused just if that would take a
+  carry, or if the digits could belong to a second number, as in 1094a1-5. A full one keeps its
+  digits, and is refused just if it runs backwards. That covers pages of up to 18 digits in one series.
+  Any others are kept as typed, unless they're Roman numerals that run backwards. Finding the span in
+  an entry, the value of a Roman numeral, and the order of 12a and 12b are only tested.
+- **Doubts.** Of the readings that were found for an entry, one is chosen only if every other says
+  the same or leaves more fields empty, and that choice fails only if two different ones tie. Finding
+  the readings, counting their empty fields, the other reasons to set an entry aside, and marking the
+  doubtful part are only tested.
+- **Missing fields.** If the reading of a listed work lacks its authors, year, title or source, or a
+  field that the style requires, there's a flag for its line that names the field. That the reading
+  lacks just what wasn't typed is only tested.
 
-Checked on every run: no two works have the same label. The program stops before printing if they do.
+Each reference is proved to be written from its own work and label, and the function that prints the
+list is proved to print each reference once, in order. Filling in the style's template, wording and
+printing the report, and the exit code are only tested.
 
-Only tested: that authors keep their order and particles, that no field is invented, and the order of
-the list. So is telling authors, title, place and publisher apart. Known works are typed in seven
-styles and must come back exactly, and then are damaged at random. Every known particle is tried in
-each place in a name. A script runs a list of 50,000 entries, which takes a few seconds.
+Also only tested: that authors keep their order and particles, that no field is invented, the order of
+the list, and telling authors, title, place and publisher apart.
+- Known works are typed in seven styles, with drawn years, volumes, issues and spans, with initials or
+  given names, and with any one field left out. They must come back exactly, with the gap flagged.
+  Those with a gap, and some hard ones, may be set aside instead. src/round_trip.tests names those, and
+  the shapes that may be misread, which "The list" above warns of.
+- Those works are damaged at random, and 14 of them in each of 21 ways at every position. One that is
+  still listed must have every word and number that was typed and no other, apart from such words as
+  "and" and "pp.", with its authors in order and its span running forwards.
+- Every known particle is tried in each place in a name.
+- A script runs a list of 50,000 entries, which takes a few seconds.
