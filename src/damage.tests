@@ -246,6 +246,8 @@ fn check_damaged(sample: Sample, damages: [Damage]) {
     for field in reference.text.split('|').list()[1..].first_items(5) {
       if field.ends_with("?]") {
         expect result.flags.any(flag => flag.finding is :missing(_, _))
+      } else if field == "in press" {
+        expect letters_and_digits(typed).lower_ascii().contains("inpress")
       } else {
         expect letters_and_digits(typed).contains(letters_and_digits(field))
       }
@@ -340,4 +342,11 @@ test "a quoted title isn't taken for a part of an organization's name" {
   expect run(
     "B. Lee, and J. Orr, “Sleep,”Journal of the Royal Society 1850, no.. 1 (19998): 451."
   ).references.all(reference => reference.work.authors.names.size == 2)
+}
+
+test "a date of In press is printed in lower case" {
+  expect run("B. Lee, Sleep. Leeds: Ash. In press.").texts() == ["Lee B|in press|Sleep|Leeds: Ash"]
+  check_damaged(Sample { date: :in_press, source: :imprint, typing: :ieee }, [
+    :insert(-8, :collection),
+  ])
 }
