@@ -105,3 +105,13 @@ test "the editor is told why a span wasn't expanded" {
       "line 2: set aside: the numbers can be read in more than one way",
     ]
 }
+
+test "an entry that is indented by mistake doesn't vanish into the one above" {
+  (first, second) = each(
+    ("Lee, B. (1998) Sleep. London: Penguin.", "Orr, C. (1999) Rest. London: Penguin."),
+    ("Lee, B. (1998) Sleep. London: Penguin.", "(1999) Rest. London: Penguin."),
+    ("Lee B (1998) Sleep in rats. Brain 12:451-9", "Orr C (1999) Rest in bed. Gut 3:1-9"),
+    ("Lee, B. (1998). Sleep. Gut, 3, 1-9. doi:10.1/a", "Orr, C. (1999). Rest. Gut, 4, 1-9."),
+  )
+  expect restyled([first, " {second}"]) == ["line 1: set aside: it seems to be two entries"]
+}
