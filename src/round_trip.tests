@@ -231,3 +231,31 @@ test "a particle anywhere else in a name is kept whole, or the name is marked" {
     }
   }
 }
+
+// A stray indent joins two entries, and so does a lost line break.
+fn check_joined(first: Sample, link: Str, second: Sample) {
+  result = run("{first.typed().trim_suffix(".")}{link}\n {second.typed()}")
+  expect result.texts() == [] and report.describe(result.flags[0]).contains(">>")
+}
+
+test "two entries that have run together are never listed as one, in any pair of styles" {
+  (typing, next_typing) = (each(Typing.all), each(Typing.all))
+  for source in [Source.word, :imprint] {
+    for next_source in [Source.bare, :press] {
+      for link in ["", ".", ". https://doi.org/10.1/a"] {
+        for gap in [Field.issue, :year] {
+          check_joined(Sample { source, typing, gap }, link, Sample {
+            first: :berg,
+            source: next_source,
+            typing: next_typing,
+          })
+        }
+      }
+    }
+  }
+}
+
+test "nor are any two that would each be listed" (first: Sample, second: Sample) {
+  (one, other) = (Sample { ..first, gap: none }, Sample { ..second, gap: none })
+  if not one.is_hard() and not other.is_hard() { check_joined(one, ".", other) }
+}
