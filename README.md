@@ -26,7 +26,7 @@ used, and 3 if the output couldn't be written. With no file, it reads standard i
 
 ## The list
 It's UTF-8 text with an entry on each line. A line that is indented further continues the entry
-above. The usual forms of Vancouver, APA, Harvard, Chicago, MLA, IEEE and Nature style are read.
+above, and what then seems to be two entries is set aside. The usual forms of Vancouver, APA, Harvard, Chicago, MLA, IEEE and Nature style are read.
 A book may end with a bracket, as in `Peter Brown, The Body (New York: Knopf, 1988)`. With no colon,
 as in `(Oxford Univ. Press, 2004)`, the bracket needs a publisher's word, or the entry is set aside.
 
@@ -60,6 +60,9 @@ If a field is missing, another of the same shape may be taken for it, and then t
 reported. With no author, `Sleep. Part II` or `Sleep: A History` seems to be by Sleep. With no title,
 names that are spelled out may be taken for one. With no year, so may a number from 1400 to 2099. The
 fields beside a gap that is reported may be divided wrongly too, so read the whole of that entry.
+
+Two entries that have run together may be listed as one if either lacks its title or source, or if
+one has no year and there's no stop between them.
 
 A book with no `Place:` may have its place after the publisher. That's found only at the last comma
 that comes straight after a publisher's word, such as Press, Books, Inc., UP or Springer, and only if

@@ -7,11 +7,14 @@ import ./names
 import ./opening { Opening }
 import ./pages
 import ./reading { Reading, likeliest }
-import ./vocabulary { is_proper_name }
+import ./vocabulary { is_ordinary, is_proper_name }
 import ./words { Span, Word }
 import ./work { Authors, Work }
 
 const max_town_words = 3  // As in Upper Saddle River.
+
+// No entry has more words than this after its authors. The limit keeps a very long line quick.
+const max_words_after_authors = 100
 
 pub table Reason     | message: Str {
   authors_end        | "the authors could end in more than one place"
@@ -25,6 +28,7 @@ pub table Reason     | message: Str {
   unreadable_authors | "the authors can't be read"
   unreadable_head    | "the authors and the title can't be told apart"
   unreadable_rest    | "the title, source and numbers can't be told apart"
+  two_entries        | "it seems to be two entries"
   two_years          | "it has two different years"
   backward_pages     | "the pages run backwards"
   chapter            | "it seems to be a chapter or a paper in a collection"
@@ -196,7 +200,7 @@ fn container_start(title: [Word]) -> Int? {
   if end < title.size { end } else { none }
 }
 
-fn read_with_imprint(words: [Word], bracket: Imprint, above: Authors) -> Work {
+fn read_with_imprint(words: [Word], bracket: Imprint, above: Authors) -> Reading {
   published = body.in_brackets(bracket) else fail Doubt { reason: :imprint, spans: [bracket.span] }
   edition = body.closing_edition(words[..bracket.span.start])
   head = words[..bracket.span.start - (if edition is none { 0 } else { 2 })]
@@ -207,9 +211,8 @@ fn read_with_imprint(words: [Word], bracket: Imprint, above: Authors) -> Work {
     fail Doubt { reason: :chapter, spans: [between(title_start + at, words.size)] }
   }
 
-  chosen =
-    choose(reading.before_imprint(words, head, openings, bracket, Body { ..published, edition }))
-  confirm(chosen else fail Doubt { reason: :unreadable_head, spans: [between(0, head.size)] })
+  choose(reading.before_imprint(words, head, openings, bracket, Body { ..published, edition }))
+    else fail Doubt { reason: :unreadable_head, spans: [between(0, head.size)] }
 }
 
 // Returns true if the title could be the start of a source, in an entry that has no title: the
@@ -263,11 +266,8 @@ fn second_thoughts(words: [Word], chosen: Reading) -> Doubt? {
   Doubt { reason: :title_or_source, spans: [title] }
 }
 
-// Returns the work that an entry cites, or fails with a Doubt. `above` has the authors of the entry
-// above, if they're known.
-pub fn read(words: [Word], above: Authors = Authors {}) -> Work {
-  require not words.is_empty()
-
+// Returns the one reading of these words as a single entry, or fails with a Doubt.
+fn read_single(words: [Word], above: Authors) -> Reading {
   if imprint.find(words[..reading.link_start(words)]) is some(bracket) {
     return read_with_imprint(words, bracket, above)
   }
@@ -281,6 +281,64 @@ pub fn read(words: [Word], above: Authors = Authors {}) -> Work {
   chosen = choose(openings.flat_map(start => reading.after(words, start)))
     else fail unreadable(words, openings)
   if second_thoughts(words, chosen) is some(doubt) { fail doubt }
+  chosen
+}
+
+// Returns the works, each with a title and a source, that these words could cite by themselves.
+fn whole_works(words: [Word], above: Authors) -> List<Work> {
+  works = [read_single(words, above).work].list() catch doubt { doubt.choices }
+
+  // Some lists leave a blank for the authors of the entry above, and begin with the year.
+  begins_with_year = opening.date_at(words, 0)?.is_bracketed == true
+  works.filter(work => {
+    (begins_with_year or not work.authors.names.is_empty())
+      and work.title is not none
+      and work.source is not none
+  })
+}
+
+// Returns true if a second entry could begin at the word `at`, though `chosen` reads on past it.
+fn begins_second_entry(words: [Word], at: Int, chosen: Reading, above: Authors) -> Bool {
+  second = whole_works(words[at..], chosen.work.authors)
+  if second.is_empty() { return false }
+  if at > chosen.numbers_span.end { return true }  // A link took it in.
+  first = whole_works(words[..at], above)
+  if first.any(work => work.year is not none) and second.any(work => work.year is not none) {
+    return true
+  }
+
+  // Without two years it takes a clear break, and more than the "New York:" of a source after it.
+  last = words[at - 1]
+  is_after_break = (last.has_stop() and not last.is_dotted_initials()) or last.has_digit()
+  is_place = words[at..].first_items(max_town_words).any(word => word.ends_with(":"))
+  has_initials = second.any(work => work.authors.has_only_initials())
+  is_after_break and not is_place and (has_initials or not first.is_empty())
+}
+
+// Returns where a second entry could begin. The first needs a title and a source before that.
+fn second_entry_start(words: [Word], chosen: Reading, above: Authors) -> Int? {
+  title_start = chosen.opening.end
+  first_mark =
+    try words[title_start..].find_where(word => not word.trail.is_empty() or word.ends_sentence())
+  end = min(words.size - 2, title_start + max_words_after_authors)
+  for at in title_start + first_mark + 2..end {
+    if is_ordinary(words[at]) or words[at].begins_with_digit() { continue }
+    if begins_second_entry(words, at, chosen, above) { return at }
+  }
+
+  none
+}
+
+// Returns the work that an entry cites, or fails with a Doubt. `above` has the authors of the entry
+// above, if they're known.
+pub fn read(words: [Word], above: Authors = Authors {}) -> Work {
+  require not words.is_empty()
+
+  chosen = read_single(words, above)
+  if second_entry_start(words, chosen, above) is some(at) {
+    fail Doubt { reason: :two_entries, spans: [between(at, words.size)] }
+  }
+
   confirm(chosen)
 }
 

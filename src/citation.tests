@@ -189,3 +189,8 @@ test "a semicolon between numbers may be the title's" {
   expect read(split("Rowley JD. The t(9;22) translocation. Blood. 1973;243:290-3.")).title
     == "The t(9;22) translocation"
 }
+
+test "a name in a title doesn't begin a second entry" {
+  title = "Emma. Edited by {each("Fiona Stafford", "F. K. Stafford")}. Penguin Classics"
+  expect read(split("Austen, Jane. {title}. London: Penguin, 1996.")).title == title
+}

@@ -244,6 +244,8 @@ test "two entries that have run together are never listed as one, in any pair of
     for next_source in [Source.bare, :press] {
       for link in ["", ".", ". https://doi.org/10.1/a"] {
         for gap in [Field.issue, :year] {
+          // With no year and no stop, nothing shows where a publisher's name ends.
+          if link == "" and gap is :year and not source.is_journal { continue }
           check_joined(Sample { source, typing, gap }, link, Sample {
             first: :berg,
             source: next_source,
