@@ -93,3 +93,14 @@ test "a title never takes in an author or another entry" {
   expect shown("Smith JA. Sleep. Brain. 1998;12:451-9. Lee B. Rest. Gut. 1999;1:2-3.") == ""
   expect shown("Smith JA. Sleep. Leeds: Ash, 1998. Lee B. Rest. Leeds: Ash, 1999.") == ""
 }
+
+test "a link takes in no year, title or publisher, and gives up none of its own numbers" {
+  expect shown("Lee, B. Sleep. Nat. Commun. https://doi.org/10.1038/s41586 (2020).")
+    == "Lee|2020|Sleep|Nat. Commun.|||"
+  expect shown("Garrish, M. (2013). Accessible EPUB 3. Sebastopol: O'Reilly.")
+    == "Garrish|2013|Accessible EPUB 3|O'Reilly|||"
+  expect shown("Geertz, C. (2000). Available Light. Leeds: Ash. https://doi.org/10.1/a")
+    == "Geertz|2000|Available Light|Ash|||"
+  expect shown("Lee B. Sleep. Brain. 1998;12(3):451-9. doi: 10.1016/0006-8993(98)00123-4.")
+    == "Lee|1998|Sleep|Brain|12|3|451-9"
+}
