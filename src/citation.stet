@@ -3,6 +3,7 @@ import ./body { Body }
 import ./breaks
 import ./byline
 import ./imprint { Imprint }
+import ./links
 import ./names
 import ./opening { Opening }
 import ./pages
@@ -268,7 +269,7 @@ fn second_thoughts(words: [Word], chosen: Reading) -> Doubt? {
 
 // Returns the one reading of these words as a single entry, or fails with a Doubt.
 fn read_single(words: [Word], above: Authors) -> Reading {
-  if imprint.find(words[..reading.link_start(words)]) is some(bracket) {
+  if imprint.find(words[..links.start(words)]) is some(bracket) {
     return read_with_imprint(words, bracket, above)
   }
 

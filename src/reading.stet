@@ -2,17 +2,12 @@
 import ./body { Body, Context }
 import ./breaks
 import ./imprint { Imprint }
+import ./links { is_volume_and_pages }
 import ./names
 import ./numbers { Ending, Numbers }
 import ./opening { Opening }
-import ./words { Span, Word, join, word_set }
+import ./words { Span, Word, join }
 import ./work { Work, Year }
-
-const identifier_names = word_set("doi pmid pmcid isbn issn epub")
-const link_leads = word_set("available retrieved accessed")
-
-// No link takes more words than this, even with the date on which it was read.
-const max_link_words = 20
 
 // The positions say which words the work's fields came from.
 pub data Reading {
@@ -23,42 +18,9 @@ pub data Reading {
   numbers_span: Span,
 }
 
-fn is_link(words: [Word], at: Int) -> Bool {
-  text = words[at].core.lower_ascii().trim_prefix("<")
-  ["http://", "https://", "doi:"].any(prefix => text.starts_with(prefix))
-    or (words[at].is_in(identifier_names) and words.get(at + 1)?.has_digit() == true)
-}
-
-// Returns true for "12(3)" or "1998;12:451", but not for "1914-1918", "3:16" or "25(OH)D".
-fn is_volume_and_pages(word: Word) -> Bool {
-  word.begins_with_digit()
-    and (word.core.has(';') or word.core.has('('))
-    and (word.core.has(':') or not word.has_letter())
-}
-
 // Returns true for "n.d.;12(3)", whose numbers we can't read.
 fn is_date_and_volume(word: Word) -> Bool {
   word.core.lower_ascii().cut(';') is ("n.d" | "n.d." | "press" | "forthcoming", some(_))
-}
-
-// Returns where the DOI, address or other identifiers that end the entry begin, or its size.
-pub fn link_start(words: [Word]) -> Int {
-  after_numbers = 1 + (words.find_last_where(word => is_volume_and_pages(word)) else 0)
-  earliest = max(words.size - max_link_words, after_numbers)
-  for at in earliest..words.size {
-    if not is_link(words, at) { continue }
-
-    // Take in the "Retrieved 4 May 2020, from" that leads up to it.
-    lead =
-      words[earliest..at].find_where(word => word.is_in(link_leads) and not word.is_lower_case())
-    return if lead is some(offset) and words[earliest + offset - 1].ends_with(".") {
-      earliest + offset
-    } else {
-      at
-    }
-  }
-
-  words.size
 }
 
 // Returns true if the middle of an entry holds a year or pages, as when two entries have run
@@ -158,13 +120,22 @@ fn read_ending(words: [Word], has_year: Bool) -> Ending {
 
 // Returns the readings that begin with this opening.
 pub fn after(words: [Word], start: Opening) -> List<Reading> {
-  end = max(link_start(words), start.end)
+  end = max(links.start(words), start.end)
   ending = read_ending(words[start.end..end], start.date is not none)
   numbers_span = Span { start: start.end + ending.start, end }
   middle = words[start.end..numbers_span.start]
 
+  // A year after the link is the work's own, unless the numbers before it have one.
+  link_year = if ending.readings.all(found => found.year is none) {
+    links.closing_year(words[end..])
+  } else {
+    none
+  }
+
+  link = words[end..words.size - (if link_year is none { 0 } else { 1 })]
   var readings = List<Reading>()
-  for found in ending.readings {
+  for before_link in ending.readings {
+    found = Numbers { ..before_link, year: before_link.year else link_year }
     has_volume = found.volume is not none or found.issue is not none
     year = start.date?.year else found.year
     for divided in body.readings(middle, Context { has_volume, uses_commas: start.uses_commas }) {
@@ -172,7 +143,7 @@ pub fn after(words: [Word], start: Opening) -> List<Reading> {
       if not is_title(title, start) or has_stray_numbers(middle, title.size, year) { continue }
 
       readings.push(Reading {
-        work: assemble(start, divided, found, words[end..]),
+        work: assemble(start, divided, found, link),
         opening: start,
         source_start: start.end + title.size,
         numbers: found,
