@@ -194,3 +194,10 @@ test "a name in a title doesn't begin a second entry" {
   title = "Emma. Edited by {each("Fiona Stafford", "F. K. Stafford")}. Penguin Classics"
   expect read(split("Austen, Jane. {title}. London: Penguin, 1996.")).title == title
 }
+
+test "et al. and Eds. aren't authors, whatever their capitals" {
+  work = read(split("Smith, J. ET AL. (1998). Sleep. Brain, 12, 1-9."))
+  expect work.authors.names.map(name => name.surname) == ["Smith"] and work.authors.has_more
+  book = read(split("B. Lee and C. Orr, {each("Ed.", "Eds.")}, Sleep. New York: Viking, 1996."))
+  expect book.title == "Sleep" and book.authors.are_editors
+}
