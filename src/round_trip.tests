@@ -292,3 +292,37 @@ test "Nature's year may come after the link" (year: Year) {
   result = run(sample.typed().replace(" ({year}).", "; {links[0]} ({year})."))
   expect result.texts() == [sample.expected()] and result.references[0].work.link == links[0]
 }
+
+// Expects the entry to be listed like this with nothing to report, or else to be set aside.
+fn expect_right_or_marked(typed: Str, expected: Str) {
+  result = run(typed)
+  if result.references.is_empty() {
+    expect report.describe(result.flags[0]).contains(">>")
+  } else {
+    expect result.texts() == [expected] and result.flags.is_empty()
+  }
+}
+
+test "the words that end a list of authors never become a name or a title, in any capitals" {
+  (endings, shown) = each(
+    ([" et al.", ", Et al.", ", Et Al.", " ET AL.", ", ET AL.", ", and Others"].list(), " et al."),
+    ([", eds.", ", Eds.", ", Editors", " (Eds.)", " (EDS.)", ", EDITORS"].list(), " (eds.)"),
+  )
+  sample = Sample {
+    others: [:berg],
+    is_spelled_out: each(false, true),
+    source: :imprint,
+    typing: each(Typing.all),
+  }
+
+  if sample.is_hard() { return }
+  for ending in endings {
+    names = sample.typed_authors()
+    typed = sample.typed().replace("{names}.", names).cut_text(names).1 else panic("it has names")
+    stop = if typed.starts_with(",") or ending.ends_with(".") { "" } else { "." }
+    expect_right_or_marked(
+      "{names}{ending}{stop}{typed}",
+      sample.expected().replace("|1998", "{shown}|1998"),
+    )
+  }
+}
