@@ -65,6 +65,8 @@
 - A title that could be the start of its source sets the entry aside, as do the Cambridge of
   `Cambridge, MA: MIT Press` and the N. Engl. of `N. Engl. J. Med.`
 - One word and a colon aren't an author if lower case follows, as in `Sleep: a history`.
+- "Et al.", "and others" and "Eds." count whatever their capitals, except that ED and EDS are initials.
+  "Ed.," marks an editor after a whole name, and is a given name after a lone surname.
 - One list of authors keeps to one layout. "Smith JA, Jones, B." is set aside.
 - Dashes in place of the authors stand for those of the entry above, unless that was set aside.
 - A list's numbers and bullets are dropped. Capitals and journal abbreviations are kept as typed.

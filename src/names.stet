@@ -43,11 +43,17 @@ pub fn is_suffix(word: Word) -> Bool {
   word.is_in(suffixes) and word.core != "JR" and word.core != "SR"
 }
 
-// "ED" is two initials and "Ed" is a name, unless they're in brackets.
+// "ED" and "EDS" are initials and "Ed" is a name, unless they're in brackets.
 pub fn is_editor_mark(word: Word) -> Bool {
   word.is_in(editor_marks)
-    and (word.is_lower_case() or word.core.starts_with("(") or word.core.size > 3)
+    and (word.is_lower_case()
+      or word.core.starts_with("(")
+      or word.core.size > 3
+      or word.core == "Eds")
 }
+
+// Returns true for the "Ed.," of "B. Lee, Ed., Sleep", which is only a mark after a whole name.
+fn may_be_editor_mark(word: Word) -> Bool { word.is_in(editor_marks) and word.trail == ".," }
 
 // With a capital, a few particles are far likelier to be given names.
 pub fn is_particle(word: Word) -> Bool {
@@ -338,6 +344,7 @@ fn follows_name(words: [Word]) -> Bool {
   ends_with_et_al(words.first_items(2))
     or is_suffix(first)
     or is_editor_mark(first)
+    or may_be_editor_mark(first)
     or (is_conjunction(first) and first.core != "And")
 }
 
@@ -386,19 +393,29 @@ pub fn are_surnames(words: [Word], list: NameList) -> Bool {
 }
 
 fn ends_with_et_al(words: [Word]) -> Bool {
-  words is [.., first, second] and "{first.core} {second.core}" is "et al" | "and others"
+  [.., first, second] = words else return false
+  "{first.core} {second.core}".lower_ascii()[..] is "et al" | "and others"
 }
 
-// Returns every way to read all of these words as a list of authors.
-pub fn readings(words: [Word]) -> List<NameList> {
-  are_editors = words.last() is some(last) and is_editor_mark(last)
-  listed = if are_editors { words[..words.size - 1] } else { words }
-  has_more = ends_with_et_al(listed)
-  var lists = read_names(if has_more { listed[..listed.size - 2] } else { listed })
+fn read_authors(words: [Word], are_editors: Bool) -> List<NameList> {
+  has_more = ends_with_et_al(words)
+  var lists = read_names(if has_more { words[..words.size - 2] } else { words })
   for edit list in lists {
     list.authors.has_more = has_more
     list.authors.are_editors = are_editors
   }
 
   lists
+}
+
+// Returns every way to read all of these words as a list of authors.
+pub fn readings(words: [Word]) -> List<NameList> {
+  last = words.last() else return []
+  listed = words[..words.size - 1]
+  if is_editor_mark(last) { return read_authors(listed, are_editors: true) }
+
+  as_authors = read_authors(words, are_editors: false)
+  if not may_be_editor_mark(last) or listed.last()?.ends_with(",") != true { return as_authors }
+  as_authors
+    + read_authors(listed, are_editors: true).filter(list => not are_surnames(listed, list))
 }

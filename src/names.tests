@@ -83,3 +83,5 @@ test "other text isn't a list of names" {
     expect shown(typed) == ""
   }
 }
+
+test "Ed. after a lone surname is a given name" { expect shown("Meyer, Ed.,") == "Meyer/Ed" }
