@@ -201,3 +201,9 @@ test "et al. and Eds. aren't authors, whatever their capitals" {
   book = read(split("B. Lee and C. Orr, {each("Ed.", "Eds.")}, Sleep. New York: Viking, 1996."))
   expect book.title == "Sleep" and book.authors.are_editors
 }
+
+test "several authors aren't listed as one" {
+  expect_doubt(:names, ">>Barbara Bank and Peter Hall,<< Gender (New York: Garland, 1997).")
+  expect_doubt(:names, ">>van der Berg, Piet, and World Bank.<< 2013. Sleep. Leeds: Ash.")
+  expect read(split("J. Perez y A. Lee (1998). Sleep. Brain, 12, 1-9.")) fails Doubt { .. }
+}
