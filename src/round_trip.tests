@@ -1,7 +1,7 @@
 // Checks the whole of what comes back from known works, in each style.
 import ./bibliography { Restyled }
 import ./report
-import ./samples { Field, Sample, Source, Span, Title, Typing, Year, run }
+import ./samples { Author, Field, Sample, Source, Span, Title, Typing, Year, run }
 import ./vocabulary { particles }
 
 fn is_like_year(number: Int) -> Bool { Year.of(number) is not none }
@@ -325,4 +325,33 @@ test "the words that end a list of authors never become a name or a title, in an
       sample.expected().replace("|1998", "{shown}|1998"),
     )
   }
+}
+
+test "a person beside an organization stays an author of their own" {
+  (person, typing) = (each(Author.all), each(Typing.all))
+  sample = Sample { first: person, is_spelled_out: true, source: :word, typing }
+  (names, shown) = (sample.typed_authors(), "{person.surname} {person.initials}")
+  for body in ["World Bank", "Sleep Research Group"] {
+    for conjunction in [" and ", ", and ", ", & "] {
+      expect_right_or_marked(
+        sample.typed().replace(names, "{names}{conjunction}{body}"),
+        sample.expected().replace(shown, "{shown}+{body}"),
+      )
+      expect_right_or_marked(
+        sample.typed().replace(names, "{body}{conjunction}{names}"),
+        sample.expected().replace(shown, "{body}+{shown}"),
+      )
+    }
+  }
+}
+
+test "an organization with a conjunction of its own stays whole" {
+  body = each(
+    "U.S. Food and Drug Administration",
+    "Centers for Disease Control and Prevention",
+    "Institute of Child Health and Human Development",
+    "National Heart, Lung, and Blood Institute",
+    "Economic and Social Research Council",
+  )
+  expect run("{body}. (1998). Sleep. Leeds: Ash.").texts() == ["{body}|1998|Sleep|Leeds: Ash"]
 }
