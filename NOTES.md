@@ -67,6 +67,9 @@
 - One word and a colon aren't an author if lower case follows, as in `Sleep: a history`.
 - "Et al.", "and others" and "Eds." count whatever their capitals, except that ED and EDS are initials.
   "Ed.," marks an editor after a whole name, and is a given name after a lone surname.
+- Authors that could be one organization, or could include a person, are set aside, as in `Barbara
+  Bank and Peter Hall`. An "of", a "for" or a word such as National before the first comma or "and"
+  makes them one organization. Two organizations that "and" joins count as one.
 - One list of authors keeps to one layout. "Smith JA, Jones, B." is set aside.
 - Dashes in place of the authors stand for those of the entry above, unless that was set aside.
 - A list's numbers and bullets are dropped. Capitals and journal abbreviations are kept as typed.

@@ -10,6 +10,11 @@ const suffixes_like_initials = word_set("ii iv")
 const editor_marks = word_set("ed eds editor editors (ed) (eds) (ed.) (eds.) (editor) (editors)")
 const surname_links = word_set("y e i")  // As in Ortega y Gasset.
 
+// No person's name has these, so "Department of Health and Human Services" isn't a list.
+const organization_openers = word_set("""
+  of for on american british european federal international national royal united u.k u.s uk us
+  """)
+
 // These are likelier to be a surname than a particle where either fits, as in "Quoc V. Le".
 const particles_like_surnames = word_set("das do du le")
 
@@ -119,6 +124,10 @@ fn is_acronym_inside(word: Word) -> Bool { is_capital_run(word) and word.trail.i
 
 fn person(surname: [Word], given: [Word], guess: Guess) -> Name? {
   if not is_surname(surname) or given.is_empty() or is_link(given[0]) { return none }
+
+  // The y of "J. Perez y A. Lee" comes between two people.
+  if given[..given.size - 1].any(word => is_link(word) and not is_particle(word)) { return none }
+
   capitals_are_words = guess is :longer and surname.all(word => word.is_in_capitals())
   var name = Name { surname: join(surname) }
   for word in given {
@@ -320,19 +329,35 @@ fn read_layout(words: [Word], chunks: [Chunk], layout: Layout, guess: Guess) -> 
   list
 }
 
-fn read_names(words: [Word]) -> List<NameList> {
-  // An organization's name may have commas and conjunctions of its own.
-  if is_organization(words) {
-    authors = Authors { names: [Name { surname: join(words) }] }
-    return [NameList { authors, spans: [Span { start: 0, end: words.size }] }]
-  }
+// Returns true if the commas and conjunctions in an organization's name are sure to be its own, as
+// in "Institute of Child Health and Human Development" or "National Heart and Lung Institute".
+fn has_own_conjunctions(words: [Word], chunks: [Chunk]) -> Bool {
+  words[..chunks[0].span.end].any(word => word.is_in(organization_openers))
+}
 
-  chunks = split_chunks(words) else return []
+fn has_person(list: NameList) -> Bool { list.authors.names.any(name => not name.given.is_empty()) }
+
+fn read_layouts(words: [Word], chunks: [Chunk]) -> List<NameList> {
   var lists = List<NameList>()
   for layout in Layout.all {
     for guess in Guess.all {
       if read_layout(words, chunks, layout, guess) is some(list) { lists.push_unique(list) }
     }
+  }
+
+  lists
+}
+
+fn read_names(words: [Word]) -> List<NameList> {
+  chunks = split_chunks(words)
+  if not is_organization(words) { return read_layouts(words, chunks else return []) }
+
+  authors = Authors { names: [Name { surname: join(words) }] }
+  var lists: List<NameList> = [NameList { authors, spans: [Span { start: 0, end: words.size }] }]
+
+  // "Barbara Bank and Peter Hall" could be one organization, but it could also be two people.
+  if chunks is some(parts) and parts.size > 1 and not has_own_conjunctions(words, parts) {
+    lists.append(read_layouts(words, parts).filter(list => has_person(list)))
   }
 
   lists
