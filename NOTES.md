@@ -65,8 +65,9 @@
 - A title that could be the start of its source sets the entry aside, as do the Cambridge of
   `Cambridge, MA: MIT Press` and the N. Engl. of `N. Engl. J. Med.`
 - One word and a colon aren't an author if lower case follows, as in `Sleep: a history`.
-- "Et al.", "and others" and "Eds." count whatever their capitals, except that ED and EDS are initials.
-  "Ed.," marks an editor after a whole name, and is a given name after a lone surname.
+- "Et al." and "Eds." count whatever their capitals, except that ED and EDS are initials. "Ed.," marks
+  an editor after a whole name, and is a given name after a lone surname. "And Others" needs a comma
+  before it.
 - Authors that could be one organization, or could include a person, are set aside, as in `Barbara
   Bank and Peter Hall`. An "of", a "for" or a word such as National before the first comma or "and"
   makes them one organization. Two organizations that "and" joins count as one.

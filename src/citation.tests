@@ -207,3 +207,8 @@ test "several authors aren't listed as one" {
   expect_doubt(:names, ">>van der Berg, Piet, and World Bank.<< 2013. Sleep. Leeds: Ash.")
   expect read(split("J. Perez y A. Lee (1998). Sleep. Brain, 12, 1-9.")) fails Doubt { .. }
 }
+
+test "a title may end with Others" {
+  expect read(split("Hrdy, S. B. Mothers and Others. Cambridge, MA: Harvard UP, 2009.")).title
+    == "Mothers and Others"
+}

@@ -419,7 +419,12 @@ pub fn are_surnames(words: [Word], list: NameList) -> Bool {
 
 fn ends_with_et_al(words: [Word]) -> Bool {
   [.., first, second] = words else return false
-  "{first.core} {second.core}".lower_ascii()[..] is "et al" | "and others"
+  match "{first.core} {second.core}".lower_ascii()[..] {
+    "et al" => true
+    // Without a comma, a capital makes it the end of a title such as "Mothers and Others".
+    "and others" => second.core != "Others" or words.get(words.size - 3)?.ends_with(",") == true
+    else => false
+  }
 }
 
 fn read_authors(words: [Word], are_editors: Bool) -> List<NameList> {
