@@ -212,3 +212,12 @@ test "a title may end with Others" {
   expect read(split("Hrdy, S. B. Mothers and Others. Cambridge, MA: Harvard UP, 2009.")).title
     == "Mothers and Others"
 }
+
+test "a particle isn't cut to an initial, or left in the title" {
+  expect read(
+    split("Hoff, J. H. Van't (1884). Études. Amsterdam: Muller.")
+  ).authors.names[0].surname == "Van't Hoff"
+  expect_doubt(:particle, ">>Alembert, J. D'<< (1751). Discours. Paris: Briasson.")
+  expect read(split("B. Lee, L. dal Molin, Sleep in rats, Brain 12 (1998) 1-9.")).title
+    == "Sleep in rats"
+}
