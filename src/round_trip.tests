@@ -355,3 +355,25 @@ test "an organization with a conjunction of its own stays whole" {
   )
   expect run("{body}. (1998). Sleep. Leeds: Ash.").texts() == ["{body}|1998|Sleep|Leeds: Ash"]
 }
+
+// These are written out by hand, since the program's own list can't show what it lacks.
+test "a particle stays with its author, whether or not the program knows it" {
+  particle = each("van't", "van’t", "vander", "vanden", "dal", "dalla", "d'", "dell’", "al-", "el-")
+  capitalized = particle.first_bytes(1).upper_ascii() + particle[1..]
+  for typed in [particle[..], capitalized[..]] {
+    for name in ["Berg, P. {typed}", "Berg, Piet {typed}"] {
+      expect_right_or_marked("{name} (1998). Sleep. Penguin.", "{typed} Berg P|1998|Sleep|Penguin")
+    }
+  }
+
+  for word in [particle, "sem"] {
+    for typed in [
+      "B. Lee, P. {word} Berg, Sleep in rats, Brain 12 (1998) 1-9.",
+      "Lee, B., Berg, P. {word}. Sleep in rats. Brain 12, 1-9 (1998).",
+      "Lee, B., Berg, P. {word}. Sleep in Rats. Brain 12, 1-9 (1998).",
+    ] {
+      title = if typed.contains("Rats") { "Sleep in Rats" } else { "Sleep in rats" }
+      expect_right_or_marked(typed, "Lee B+{word} Berg P|1998|{title}|Brain|12||1–9")
+    }
+  }
+}
