@@ -47,7 +47,8 @@ label yet, so the letters are only final once there are none.
 Punctuation can't show everything. An organization with no word such as "Institute" in its name
 looks like a person, and if an article's journal is missing, its subtitle may be taken for one.
 A particle that runs straight into the title, as in `Berg, P. Van der Sleep`, is read as the title's,
-like the Der of `Gehlen, A. Der Mensch`. Before a bracket, a title can be taken for names where the
+like the Der of `Gehlen, A. Der Mensch`. A rare particle with a capital, which isn't in
+src/vocabulary.stet, looks like a middle name, so type it in front of its surname. Before a bracket, a title can be taken for names where the
 entry has the very shape of a note: `Smith J. Sleep, Dreams and Time` looks like
 `Edward W. Said, Culture and Imperialism`, and `Bo Lee, Holy Men, and Holy Women, A History` seems to
 have three authors. Braces around the title prevent that.

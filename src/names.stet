@@ -15,6 +15,8 @@ const organization_openers = word_set("""
   of for on american british european federal international national royal united u.k u.s uk us
   """)
 
+const elided_particles = word_set("d dall dell l o")  // As in d'Alembert.
+
 // These are likelier to be a surname than a particle where either fits, as in "Quoc V. Le".
 const particles_like_surnames = word_set("das do du le")
 
@@ -144,10 +146,20 @@ fn person(surname: [Word], given: [Word], guess: Guess) -> Name? {
   name
 }
 
+// Returns true for a "D'" or an "Al-" that was typed apart from the surname that it belongs to.
+fn is_detached_particle(word: Word) -> Bool {
+  ["'", "’", "-", "‐"].any(mark => {
+    not word.is_braced
+      and word.core.strip_suffix(mark) is some(stem)
+      and (elided_particles.has(stem.lower_ascii()) or particles.has(stem.lower_ascii()))
+  })
+}
+
 // Returns true if one of the first `given_count` words has a capital and may be a particle, so that
 // it mustn't be cut to an initial. The first may be a given name, unless it begins "Van der".
 fn has_doubtful_particle(words: [Word], given_count: Int) -> Bool {
   for at, word in words[..given_count] {
+    if is_detached_particle(word) { return true }
     if not is_particle(word) or word.is_lower_case() { continue }
     is_doubtful = if at == 0 {
       is_spelled_out(word) and words.get(1) is some(next) and is_lower_case_particle(next)

@@ -48,6 +48,15 @@ fn has_stray_numbers(middle: [Word], title_size: Int, year: Year?) -> Bool {
   false
 }
 
+// "P. van der Berg" is one more author, though it begins as "E. coli" does. So is one with a
+// particle that we don't know, if a comma follows the surname.
+fn begins_with_particle_name(title: [Word]) -> Bool {
+  [initial, next, ..] = title else return false
+  is_before_surname = title.size > 3 and title[2].ends_with(",") and not title[2].is_lower_case()
+  initial.is_dotted_initials()
+    and (names.is_particle(next) or (next.is_lower_case() and is_before_surname))
+}
+
 // Returns false for a title that seems to have taken in a part of the authors.
 fn is_title(title: [Word], start: Opening) -> Bool {
   sentences = breaks.at_sentences(title)
@@ -60,17 +69,15 @@ fn is_title(title: [Word], start: Opening) -> Bool {
 
   if start.is_open_ended and sentences.any(at => title[at - 1].has_stop()) { return false }
 
-  // "P. van der Berg" is one more author, though it begins as "E. coli" does.
-  if start.uses_commas
-      and start.date is none
-      and title is [initial, next, ..]
-      and initial.is_dotted_initials()
-      and names.is_particle(next) {
-    return false
-  }
+  if start.uses_commas and start.date is none and begins_with_particle_name(title) { return false }
 
   // This may be a particle that we don't know, as in "Berg, P. v.d. Sleep".
-  if title is [first, _, ..] and first.is_lower_case() and first.has_stop() { return false }
+  if title.first() is some(first)
+      and first.is_lower_case()
+      and first.has_stop()
+      and (title.size > 1 or start.date is none) {
+    return false
+  }
 
   // A title in quotation marks or braces stands alone.
   not names.begins_with_name(title)

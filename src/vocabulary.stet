@@ -3,7 +3,8 @@ import ./words { Word, join, word_set }
 
 pub const particles = word_set("""
   van von der den de del della delle dello degli dei di da das do dos du des la le las los ter ten
-  te op het 't ’t zu zum zur vom af av al el bin ibn ben st
+  te op het 't ’t zu zum zur vom af av al el bin ibn ben st dal dalla dalle dela delos vande vanden
+  vander van't van’t
   """)
 
 pub const organization_words = word_set("""
