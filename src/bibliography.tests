@@ -115,3 +115,12 @@ test "an entry that is indented by mistake doesn't vanish into the one above" {
   )
   expect restyled([first, " {second}"]) == ["line 1: set aside: it seems to be two entries"]
 }
+
+test "dashes don't give a work to the wrong authors, or become a part of its title" {
+  above = "Lee, Bo. Sleep. Leeds: Ash, 1998."
+  expect restyled([above, "— — —. Rest. Leeds: Ash, 1999."])
+    == ["Lee 1998: Sleep", "Lee 1999: Rest"]
+
+  typed = each("– Orr, Cy.", "———, Cy Orr, and Al Poe.", "Idem.")
+  expect restyled([above, "{typed} Rest. Leeds: Ash, 1999."])[1].starts_with("line 2: set aside")
+}
