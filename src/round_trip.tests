@@ -377,3 +377,31 @@ test "a particle stays with its author, whether or not the program knows it" {
     }
   }
 }
+
+fn expect_after_lee(typed: Str, expected: Str) {
+  listed =
+    run("Lee, B. (1950). Rest. Leeds: Ash.\n{typed}").references.filter(each => each.line == 2)
+  expect listed.all(reference => reference.text == expected)
+}
+
+test "a sign for the authors above stands for just those, or the entry is set aside" {
+  sample = Sample {
+    others: each<List<Author>>([], [:berg, :le]),
+    is_spelled_out: each(false, true),
+    source: each(Source.word, :imprint),
+    typing: each(Typing.all),
+  }
+
+  names = sample.expected().cut('|').0
+  for sign in ["–", "———", "— — —", "- - -", "___", "Idem", "Ibid"] {
+    expect_after_lee(
+      sample.typed().replace(sample.typed_authors().trim_suffix("."), sign),
+      sample.expected().replace(names, "Lee B"),
+    )
+  }
+
+  // Here the dash is a bullet, or stands for the first of the authors.
+  if sample.is_hard() { return }
+  expect_after_lee("– {sample.typed()}", sample.expected())
+  expect_after_lee("———, {sample.typed()}", "Lee B+{sample.expected()}")
+}
