@@ -73,4 +73,6 @@
   makes them one organization. Two organizations that "and" joins count as one.
 - One list of authors keeps to one layout. "Smith JA, Jones, B." is set aside.
 - Dashes in place of the authors stand for those of the entry above, unless that was set aside.
+  The entry is set aside if other authors could follow the dashes, or if it begins with "Idem" or
+  "Ibid."
 - A list's numbers and bullets are dropped. Capitals and journal abbreviations are kept as typed.

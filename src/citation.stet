@@ -9,16 +9,19 @@ import ./opening { Opening }
 import ./pages
 import ./reading { Reading, likeliest }
 import ./vocabulary { is_ordinary, is_proper_name }
-import ./words { Span, Word }
+import ./words { Span, Word, word_set }
 import ./work { Authors, Work }
 
 const max_town_words = 3  // As in Upper Saddle River.
+
+const idem_words = word_set("eadem ibid ibidem idem")
 
 // No entry has more words than this after its authors. The limit keeps a very long line quick.
 const max_words_after_authors = 100
 
 pub table Reason     | message: Str {
   authors_end        | "the authors could end in more than one place"
+  authors_above      | "this may or may not stand for the authors above"
   names              | "the names can be read in more than one way"
   particle           | "a word of the name could be a particle or a middle name"
   numbers            | "the numbers can be read in more than one way"
@@ -330,10 +333,28 @@ fn second_entry_start(words: [Word], chosen: Reading, above: Authors) -> Int? {
   none
 }
 
+// Dashes with no stop may be a bullet, or stand for just the first of the authors. Returns true if
+// what follows them could be an entry that has authors of its own.
+fn has_authors_after_dashes(words: [Word]) -> Bool {
+  size = opening.ditto_size(words)
+  0 < size < words.size
+    and not words[size - 1].has_stop()
+    and whole_works(words[size..], Authors {}).any(work => not work.authors.names.is_empty())
+}
+
+// "Idem" may stand for the authors above, or be a surname, as it is before an initial.
+fn begins_with_idem(words: [Word]) -> Bool {
+  words[0].is_in(idem_words) and words.get(1)?.initials() is none
+}
+
 // Returns the work that an entry cites, or fails with a Doubt. `above` has the authors of the entry
 // above, if they're known.
 pub fn read(words: [Word], above: Authors = Authors {}) -> Work {
   require not words.is_empty()
+
+  if has_authors_after_dashes(words) or begins_with_idem(words) {
+    fail Doubt { reason: :authors_above, spans: [between(0, max(opening.ditto_size(words), 1))] }
+  }
 
   chosen = read_single(words, above)
   if second_entry_start(words, chosen, above) is some(at) {

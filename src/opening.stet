@@ -134,9 +134,15 @@ pub fn is_ditto(word: Word) -> Bool {
     and word.core.char_list().all(c => c is '-' | '–' | '—' | '⸺' | '⸻' | '_')
 }
 
+// Returns how many words the dashes at the start take up, since they may be spaced.
+pub fn ditto_size(words: [Word]) -> Int {
+  words.find_where(word => not is_ditto(word)) else words.size
+}
+
 fn after_ditto(words: [Word], above: Authors) -> List<Opening> {
-  are_editors = words.get(1) is some(word) and names.is_editor_mark(word)
-  end = if are_editors { 2 } else { 1 }
+  size = ditto_size(words)
+  are_editors = words.get(size) is some(word) and names.is_editor_mark(word)
+  end = if are_editors { size + 1 } else { size }
   if above.names.is_empty() or names.continues_list(words[end..]) { return [] }
   after_authors(words, NameList { authors: Authors { ..above, are_editors }, spans: [] }, end)
 }
