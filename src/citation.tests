@@ -221,3 +221,13 @@ test "a particle isn't cut to an initial, or left in the title" {
   expect read(split("B. Lee, L. dal Molin, Sleep in rats, Brain 12 (1998) 1-9.")).title
     == "Sleep in rats"
 }
+
+test "a page or a count of pages isn't taken for an issue or a volume" {
+  typed = each(
+    "Lee B. Sleep. J Biol Chem. 1997;272:451, 459-62.",
+    "Lee B. Sleep. Am J Obstet Gynecol. 2010;202:45.e1-8.",
+    "Lee, B. (1997). Sleep. J Geophys Res, 102, 12,451-9.",
+    "Lee B. Sleep. Leeds: Ash Press; 1998. 320p.",
+  )
+  expect read(split(typed)) fails Doubt { .. }
+}
