@@ -1,7 +1,7 @@
 // Checks the whole of what comes back from known works, in each style.
 import ./bibliography { Restyled }
 import ./report
-import ./samples { Author, Field, Sample, Source, Span, Title, Typing, Year, run }
+import ./samples { Author, Field, Page, Sample, Source, Span, Title, Typing, Year, run }
 import ./vocabulary { particles }
 
 fn is_like_year(number: Int) -> Bool { Year.of(number) is not none }
@@ -404,4 +404,30 @@ test "a sign for the authors above stands for just those, or the entry is set as
   if sample.is_hard() { return }
   expect_after_lee("– {sample.typed()}", sample.expected())
   expect_after_lee("———, {sample.typed()}", "Lee B+{sample.expected()}")
+}
+
+test "however the pages are typed, no part of them becomes an issue" (page: Page, more: u8) {
+  usual = Sample { source: :bare, typing: :vancouver, gap: :issue }
+  (first, next) = (page, page + more + 1)
+  for typing in [Typing.vancouver, :chicago, :note] {
+    typed = Sample { ..usual, typing, span: Span { first: 7, length: 0 } }.typed()
+    for pages in ["{first}, {next}", "{first}, {next}-{next + 1}", "{first}.e1-8"] {
+      expect run(typed.replace("7.", "{pages}.")).references.all(each => each.work.issue is none)
+    }
+  }
+
+  for typing in Typing.all {
+    typed = Sample { ..usual, typing, span: Span { first: 7, length: 0 } }.typed()
+    expect run(typed.replace("7", (page + 1000).with_commas())).references
+      .all(each => each.work.issue is none)
+  }
+}
+
+test "a book's count of pages is never its volume" (count: Page) {
+  for typing in Typing.all {
+    typed = Sample { source: :press, typing }.typed()
+    for unit in ["p", "pp", " p", " pp", " pages"] {
+      expect run("{typed} {count}{unit}.").references.all(each => each.work.volume is none)
+    }
+  }
 }
