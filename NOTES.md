@@ -36,6 +36,8 @@
 - What follows a publisher's comma isn't a place if it begins with "and" or "&".
 - An entry with two different years is set aside, and so is a span such as 459-1, 498-02, xxi-iv or
   12b-12a. So is 1094a1-5, whose 5 could be a line or a page.
+- Pages in several parts, as in `1997;272:451, 459-62`, set the entry aside. So do a page with a
+  thousands comma, and a book's count of pages.
 - The letter before a page is the same in either case, so E451-e9 is E451–E459. Pages in two series,
   as in A12-B3 or ix-12, are kept as typed, and so are those of more than 18 digits.
 - A year is from 1400 to 2099, "n.d." or "in press". A month or a day beside it is dropped, and so

@@ -18,9 +18,20 @@ pub data Ending { start: Int, readings: List<Numbers> }
 // This is more than "vol. 12, no. 3, Suppl 2, 4 March 1998, pp. 451 - 459" has.
 const max_words = 20
 
-// Returns whether an item could be in a slot, given the items before and after it.
-fn fits(item: Item, slot: Slot, before: Numbers, after: [Item]) -> Bool {
+// Returns true if the item's colon brings in the pages, as in "1998;12:451" and "12 (1998): 451".
+// The first colon of "12:3, 451" or "1998;12:3:451" brings in an issue.
+fn is_after_page_colon(items: [Item], at: Int) -> Bool {
+  items[at].lead is :colon
+    and items.get(at + 1)?.lead != :colon
+    and items.get(at - 1) is some(previous)
+    and (previous.lead is :semicolon or previous.is_bracketed)
+}
+
+// Returns whether the item at `at` could be in a slot. `before` has the items that come before it.
+fn fits(items: [Item], at: Int, slot: Slot, before: Numbers) -> Bool {
+  (item, after) = (items[at], items[at + 1..])
   if item.label is some(label) { return slot == label }
+  if item.first.ends_with("p") and slot is not :pages { return false }  // "320pp" counts pages.
   is_first = before.volume is none and before.issue is none
   is_range = item.last is not none
   is_year = item.year() is not none
@@ -36,6 +47,7 @@ fn fits(item: Item, slot: Slot, before: Numbers, after: [Item]) -> Bool {
         return false
       }
 
+      if is_after_page_colon(items, at) { return false }
       if after.any(next => next.last is not none or next.label == :pages) { return true }
 
       // "12, 3" may end with an issue or a page, but "12, 451" and "1998;12:3" end with a page.
@@ -79,7 +91,7 @@ fn assignments(items: [Item]) -> List<Numbers> {
     var next = List<Numbers>()
     for before in found {
       for slot in Slot.all {
-        if fits(item, slot, before, items[at + 1..]) and placed(before, item, slot) is some(after) {
+        if fits(items, at, slot, before) and placed(before, item, slot) is some(after) {
           next.push(after)
         }
       }

@@ -58,6 +58,14 @@ fn Token.is_number(self) -> Bool {
   @text.bytes.find_where(byte => byte.is_digit()) is some(at) and (at <= 2 or @lead is :colon)
 }
 
+// The 1 of "1,451-9" may be thousands, or a volume or an issue. So may the 12 of "102, 12,451-9",
+// which comes after a volume.
+fn may_end_with_thousands(tokens: [Token]) -> Bool {
+  last = tokens.last() else return false
+  if last.text.size != 2 or last.is_bracketed { return last.text.size == 1 }
+  tokens[..tokens.size - 1].any(token => token.is_number() and not token.is_year())
+}
+
 // Returns none if the text has a character that numbers aren't typed with, or an unmatched bracket.
 fn scan(text: Str) -> List<Token>? {
   var tokens = List<Token>(), lead = Lead.space, is_joined = false, is_bracketed = false
@@ -65,8 +73,7 @@ fn scan(text: Str) -> List<Token>? {
   for c in text.chars {
     is_token_char = c is '0'..='9' | 'a'..='z' | 'A'..='Z' | '/'
     if is_token_char {
-      // The 1 of "1,451-9" may be thousands, or a volume or an issue.
-      if previous == ',' and c.is_digit() and tokens.last()?.text.size == 1 { return none }
+      if previous == ',' and c.is_digit() and may_end_with_thousands(tokens) { return none }
       follows_label = c.is_digit() and tokens.last()?.text == "pp"  // As in "pp451-9".
       if not is_in_token or follows_label {
         tokens.push(Token {
