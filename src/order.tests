@@ -39,3 +39,11 @@ test "initials" {
   name = Name { surname: "Silva", given: ["Jean-Paul", "É.", "da", "J.-P."] }
   expect name.initials() == ["J.-P.", "É.", "da", "J.-P."]
 }
+
+test "only a real article is skipped, and a number counts by its value wherever it is" {
+  titles = [
+    "5th wave", "21st wave", "A. thaliana roots", "Bats", "CD4 cells", "CD10 cells", "Thé vert",
+    "Up",
+  ]
+  expect titles.reversed().sorted_by(title => title_key(title)) == titles.list()
+}
