@@ -47,3 +47,38 @@ test "only a real article is skipped, and a number counts by its value wherever 
   ]
   expect titles.reversed().sorted_by(title => title_key(title)) == titles.list()
 }
+
+// These are in order, and none is an article.
+table Lead | text: Str {
+  genus    | "A."
+  grave    | "À"
+  level    | "A-level"
+  year     | "Ân"
+  bats     | "Bats"
+  tea      | "Thé"
+  zoo      | "“Zoo”"
+}
+
+table Article | text: Str {
+  absent      | ""
+  short       | "A "
+  long        | "an "
+  quoted      | "“The "
+}
+
+data Heading { article: Article, lead: Lead, number: u16, zeros: Bool }
+
+test "titles are in the order of their words and numbers, whatever article comes first" (
+  a: Heading,
+  b: Heading,
+  is_joined: Bool,
+) {
+  keys = [a, b].map(each => {
+    number = each.number.zero_pad(if each.zeros { 6 } else { 1 })
+    title_key("{each.article.text}{each.lead.text} CD{if is_joined { "" } else { " " }}{number}")
+  })
+
+  // "A." and "À" are the same but for an accent and a stop.
+  places = [a, b].map(each => (max(Int(each.lead), Int(Lead.grave)), each.number))
+  expect (keys[0] < keys[1]) == (places[0] < places[1])
+}
