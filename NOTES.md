@@ -22,8 +22,8 @@
    book form.
 
 ## Other rules
-- Title order ignores case, accents, punctuation and a leading "A", "An" or "The", and "Part 2" comes
-  before "Part 10".
+- Title order ignores case, accents, punctuation and a leading "A", "An" or "The", and a number counts
+  by its value, so "Part 2" comes before "Part 10" and "CD4" before "CD10".
 - J. Smith and K. Smith share letters. They become 1998a and 1998b by title, even if that puts b
   above a in the list.
 - A chapter is set aside.

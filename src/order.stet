@@ -4,23 +4,36 @@ import unicode
 import ./vocabulary { particles }
 import ./work { Name, Work, Year }
 
+// Puts its length before each number, so that "CD4" comes before "CD10".
+fn word_key(word: Str) -> Text {
+  var key = "", rest = word
+  while not rest.is_empty() {
+    (letters, from_number) = unicode.split_prefix_where(rest, c => not c.is_digit())
+    (digits, after) = unicode.split_prefix_where(from_number, c => c.is_digit())
+    number = digits.trim_start_chars("0")
+    key.add(if digits.is_empty() { letters } else { "{letters}{number.size.zero_pad(4)}{number}" })
+    rest = after
+  }
+
+  key
+}
+
 // Ignores case, accents and punctuation, and puts "Part 2" before "Part 10".
 pub fn text_key(text: Str) -> Text {
   folded = text_search.fold(text).replace("'", "")
   var parts = List<Text>()
   for part in unicode.split_where(folded, c => not unicode.is_letter(c) and not c.is_digit()) {
-    if part.is_empty() { continue }
-    is_number = part.bytes.all(byte => byte.is_digit())
-    parts.push(if is_number { "{part.size.zero_pad(4)}{part}" } else { part })
+    if not part.is_empty() { parts.push(word_key(part)) }
   }
 
   parts.join(" ")
 }
 
-// Also ignores a leading article. The A of "A-levels" isn't one.
+// Also ignores a leading article. The A of "A-levels" or "A. thaliana" isn't one, and nor is "Thé".
 pub fn title_key(title: Str) -> Text {
   (first, rest) = title.cut(' ')
-  if rest is some(text) and text_key(first) is "a" | "an" | "the" {
+  (_, word) = unicode.split_prefix_where(first, c => not unicode.is_letter(c) and not c.is_digit())
+  if rest is some(text) and word.lower_ascii()[..] is "a" | "an" | "the" {
     text_key(text)
   } else {
     text_key(title)
