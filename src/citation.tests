@@ -231,3 +231,12 @@ test "a page or a count of pages isn't taken for an issue or a volume" {
   )
   expect read(split(typed)) fails Doubt { .. }
 }
+
+test "a reprint's two years set it aside" {
+  typed = each(
+    "Lee, Bo. (1950) 1998. Sleep. London: Penguin.",
+    "Lee, B. (1998) [1950]. Sleep. London: Penguin.",
+    "Lee, Bo. Sleep. 1950. Reprint, London: Penguin, 1998.",
+  )
+  expect read(split(typed)) fails Doubt { .. }
+}
