@@ -431,3 +431,19 @@ test "a book's count of pages is never its volume" (count: Page) {
     }
   }
 }
+
+test "a second year that stands by itself never joins the title" (original: Year) {
+  for typing in Typing.all {
+    for source in [Source.word, :imprint] {
+      sample = Sample { source, typing }
+      typed = sample.typed()
+      for reprint in [
+        typed.replace("(1998).", "(1998)").replace("(1998)", "({original}) 1998."),
+        typed.replace("(1998)", "(1998) [{original}]"),
+        typed.replace("Sleep in rats. ", "Sleep in rats. {original}. "),
+      ] {
+        expect run(reprint).references.all(each => each.work.title == sample.title.text)
+      }
+    }
+  }
+}
