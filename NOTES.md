@@ -34,8 +34,8 @@
 - An entry with a title but no source is taken for a book, unless it has a volume or an issue.
 - "UP" in capitals is a publisher's word, and so is the P of "U of Chicago P". Both are kept as typed.
 - What follows a publisher's comma isn't a place if it begins with "and" or "&".
-- An entry with two different years is set aside, and so is a span such as 459-1, 498-02, xxi-iv or
-  12b-12a. So is 1094a1-5, whose 5 could be a line or a page.
+- An entry with two different years is set aside, as a reprint's `(1950) 1998` or `Sleep. 1950.` is. So
+  is a span such as 459-1, 498-02, xxi-iv or 12b-12a. So is 1094a1-5, whose 5 could be a line or a page.
 - Pages in several parts, as in `1997;272:451, 459-62`, set the entry aside. So do a page with a
   thousands comma, and a book's count of pages.
 - The letter before a page is the same in either case, so E451-e9 is E451–E459. Pages in two series,

@@ -98,6 +98,8 @@ fn could_be_source(source: [Word]) -> Bool {
   if source[1..].any(word => word.begins_with_digit()) { return false }
   if last.has_digit() and last.ends_with(",") and not last.is_braced { return false }
 
+  if breaks.after_quotation(source) is some(end) and end < source.size { return false }  // A title.
+
   // "A review" is a subtitle. So is a sentence that ends as prose does, and has more after it.
   if source is [first, second, ..] and first.core is "A" | "An" and is_ordinary(second) {
     return false

@@ -23,12 +23,17 @@ fn is_date_and_volume(word: Word) -> Bool {
   word.core.lower_ascii().cut(';') is ("n.d" | "n.d." | "press" | "forthcoming", some(_))
 }
 
+// Returns true for "(1998)" or "[1950]", but not for the "[3H]" of a chemical's name.
+fn is_bracketed_number(word: Word) -> Bool {
+  (word.core.starts_with("(") and word.has_digit())
+    or (word.core.strip_prefix("[")?.strip_suffix("]") is some(inner)
+      and Year.parse(inner) is not none)
+}
+
 // Returns true if the middle of an entry holds a year or pages, as when two entries have run
 // together or the authors were misread. A title may end with a year, as in "Reply to Lee (1997)".
 fn has_stray_numbers(middle: [Word], title_size: Int, year: Year?) -> Bool {
-  if middle.first() is some(first) and first.core.starts_with("(") and first.has_digit() {
-    return true
-  }
+  if middle.first() is some(first) and is_bracketed_number(first) { return true }
 
   for at, word in middle {
     if not word.is_braced and (is_volume_and_pages(word) or is_date_and_volume(word)) {
@@ -42,7 +47,14 @@ fn has_stray_numbers(middle: [Word], title_size: Int, year: Year?) -> Bool {
     is_set_off = date.is_bracketed or (at > 0 and not middle[at - 1].trail.is_empty())
     is_inside = date.span.end < title_size and middle[date.span.end - 1].trail == "."
     if is_set_off and (is_inside or year is none) { return true }
-    if at == 0 and is_inside and year?.text() == date.year.text() { return true }
+
+    // A year between stops is a reprint's other year, unless it's the whole title.
+    is_after_stop =
+      at == 0 or (middle[at - 1].trail == "." and not middle[at - 1].is_dotted_initials())
+    is_whole_title = at == 0 and date.span.end == title_size
+    if is_after_stop and not is_whole_title and middle[date.span.end - 1].trail == "." {
+      return true
+    }
   }
 
   false
