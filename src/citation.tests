@@ -240,3 +240,11 @@ test "a reprint's two years set it aside" {
   )
   expect read(split(typed)) fails Doubt { .. }
 }
+
+test "a quotation mark inside a title doesn't cut the title or lose its partner" {
+  expect read(split("Lee, B. (1998). 'Sleep' and 'rest'. Brain, 12, 1-9.")).title
+    == "'Sleep' and 'rest'"
+  expect read(
+    split("Lee, B. (1998) 'Parents', teachers' and pupils' views', Brain, 12, pp. 1-9.")
+  ).title == "Parents', teachers' and pupils' views"
+}
