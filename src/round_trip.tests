@@ -447,3 +447,25 @@ test "a second year that stands by itself never joins the title" (original: Year
     }
   }
 }
+
+test "a title keeps its apostrophes and its own quotations, in every style" {
+  sample = Sample { source: each(Source.word, :dotted, :imprint), typing: each(Typing.all) }
+  for straight in [
+    "Parents', teachers' and pupils' views",
+    "The Boys', Girls' and Men's Beds",
+    "The boys' club in the '60s",
+    "On 'Hamlet', again",
+    "'Sleep' and 'rest'",
+    "'Sleep' isn't rest",
+  ] {
+    curly = " {straight}".replace(" '", " ‘").replace("'", "’")
+    for title in [straight[..], curly[1..]] {
+      for typed in [sample.typed(), sample.typed().replace("‘", "'").replace("’", "'")] {
+        expect_right_or_marked(
+          typed.replace(sample.title.text, title),
+          sample.expected().replace(sample.title.text, title),
+        )
+      }
+    }
+  }
+}
