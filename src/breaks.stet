@@ -18,13 +18,32 @@ fn opening_quotes(word: Word) -> (Text, Text)? {
 
 pub fn opens_quote(word: Word) -> Bool { opening_quotes(word) is not none }
 
-// Returns the break after a quotation that begins the words. An apostrophe or a quoted phrase has
-// no punctuation beside it, and so doesn't end one.
+fn is_apostrophe(mark: Str) -> Bool { mark is "'" | "’" }
+
+// An apostrophe or a quoted phrase seldom has punctuation beside it, and so doesn't end a title.
+fn may_end_quotation(word: Word, close: Str) -> Bool {
+  word.core.ends_with(close) and (word.ends_sentence() or word.trail is "." | ",")
+}
+
+// Returns the break after a quotation that begins the words.
 pub fn after_quotation(words: [Word]) -> Int? {
   (_, close) = try opening_quotes(try words.first())
-  1 + try words.find_where(
-    word => word.core.ends_with(close) and (word.ends_sentence() or word.trail is "." | ",")
-  )
+
+  // The title 'Parents', teachers' and pupils' views', goes on to its last such mark.
+  if is_apostrophe(close) {
+    return 1 + try words.find_last_where(word => may_end_quotation(word, close))
+  }
+
+  1 + try words.find_where(word => may_end_quotation(word, close))
+}
+
+// Returns true for 'Sleep' and 'rest', whose last mark closes a quotation that isn't the first.
+fn ends_with_own_quotation(words: [Word], open: Str, close: Str) -> Bool {
+  start = words.find_last_where(word => word.core.starts_with(open)) else return false
+  words[..start].any(word => word.core.ends_with(close))
+    and not words[start..words.size - 1].any(word => word.core.ends_with(close))
+    and not words[words.size - 1].core.ends_with("{close}{close}")
+    and not words[start].has_digit()  // The mark of '60s is an apostrophe.
 }
 
 // Returns the text inside the quotation marks, if one pair holds all of the words.
@@ -38,7 +57,13 @@ pub fn unquoted(words: [Word]) -> Text? {
   // This is two quotations: "Nature" and "Nurture". A single mark may be an apostrophe.
   (before, after) = inner.cut_text(close)
   is_nested = before.contains(open) or before.ends_with(" ")
-  if after is not none and not is_nested and close is not "'" | "’" { return none }
+  is_two = if is_apostrophe(close) {
+    ends_with_own_quotation(words, open, close)
+  } else {
+    after is not none and not is_nested
+  }
+
+  if is_two { return none }
   inner.trim()
 }
 
