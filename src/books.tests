@@ -149,3 +149,11 @@ test "a bracket that can't be read never ends up in a name" {
   work = citation.read(split("{byline.text} {title.text} {bracket}")) catch _ { return }
   expect not work.authors.names.any(name => name.surname.has('(') or name.surname.has(':'))
 }
+
+test "an abbreviation or a volume doesn't cost a book its place" {
+  expect read("Lee, B. (1998). Sleep. Frankfurt a. M.: Suhrkamp.").place == "Frankfurt a. M"
+  expect read("Lee, B. (1998). Sleep. Ft. Worth: Harcourt.").place == "Ft. Worth"
+  expect read("Homer. The Odyssey. Trans. Robert Fagles. New York: Viking, 1996.").place
+    == "New York"
+  expect citation.read(split("Lee, Bo. Sleep. Leeds: Ash, 1998. Vol. 2.")) fails _
+}
