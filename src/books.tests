@@ -157,3 +157,28 @@ test "an abbreviation or a volume doesn't cost a book its place" {
     == "New York"
   expect citation.read(split("Lee, Bo. Sleep. Leeds: Ash, 1998. Vol. 2.")) fails _
 }
+
+test "a book with its place in front is listed as that book, or else set aside" {
+  title = each(
+    "Sleep",
+    "Sleep. Trans. Jo Orr",
+    "Sleep. Comp. Jo Orr",
+    "Sleep. Edited by F. J. Stafford",
+    "Sleep. Translated by Jo Orr. Penguin Classics",
+  )
+
+  place = each("Leeds", "Cambridge, MA", "Ft. Worth", "Frankfurt a. M", "Freiburg i. Br")
+  stop = if place is "Frankfurt a. M" | "Freiburg i. Br" { "." } else { "" }
+  for publisher in ["Ash", "MIT Press"] {
+    for volume in ["", ", vol. 2", ". Vol. 2"] {
+      typed = "Lee, Bo. {title}. {place}{stop}: {publisher}, 1998{volume}."
+      work = citation.read(split(typed)) catch _ {
+        expect volume != "" or title != "Sleep"
+        continue
+      }
+
+      expect work.kind is :book and work.title == title and work.source == publisher
+      expect work.place?.trim_suffix(".") == place
+    }
+  }
+}
