@@ -32,6 +32,8 @@
 - An entry needs two of its authors, title and source to be listed at all, so a heading is set aside.
 - A missing author, year, title or source is reported even if the style doesn't print it.
 - An entry with a title but no source is taken for a book, unless it has a volume or an issue.
+- A source that looks like a book's, before a volume with no issue or pages, is set aside unless it has
+  both a place and a publisher's word. With pages, it's then taken for a journal.
 - "UP" in capitals is a publisher's word, and so is the P of "U of Chicago P". Both are kept as typed.
 - What follows a publisher's comma isn't a place if it begins with "and" or "&".
 - An entry with two different years is set aside, as a reprint's `(1950) 1998` or `Sleep. 1950.` is. So

@@ -30,6 +30,8 @@ pub data Body {
 pub data Context {
   // There's a volume or an issue, as a journal has.
   has_volume: Bool = false,
+  // There's no issue or page beside the volume, so it could be a book's.
+  is_volume_alone: Bool = false,
   // A comma ended the authors, so one may end the title too.
   uses_commas: Bool = false,
 }
@@ -114,7 +116,10 @@ fn could_be_source(source: [Word]) -> Bool {
 fn kinds_of(source: [Word], is_title_quoted: Bool, context: Context) -> List<Kind> {
   has_place = after_place(source) is not none
   if context.has_volume {
-    return [if has_place and names_publisher(source) { :book } else { :article }]
+    if has_place and names_publisher(source) { return [:book] }
+    could_be_book = context.is_volume_alone
+      and (has_place or (names_publisher(source) and not names_journal(source)))
+    return if could_be_book { [:article, :book] } else { [:article] }
   }
 
   if has_place { return [:book] }
@@ -239,7 +244,9 @@ pub fn in_brackets(imprint: Imprint) -> Body? {
 fn settled_by_place(words: [Word], bodies: [Body]) -> List<Body> {
   placed = bodies.filter(body => body.place is not none)
   leading = placed.filter(body => after_place(words[body.source_start..]) is not none)
-  if not leading.is_empty() { return leading }
+  if not leading.is_empty() {
+    return bodies.filter(body => leading.any(other => other.source_start == body.source_start))
+  }
 
   place_start = placed
       .filter_map(body => body.source_start + try after_publisher(words[body.source_start..]))

@@ -69,12 +69,17 @@ pub fn unquoted(words: [Word]) -> Text? {
 
 pub fn is_abbreviation(word: Word) -> Bool { word.has_stop() and word.is_in(journal_abbreviations) }
 
+// Returns true for the "a." of "Frankfurt a. M." or the "i." of "Freiburg i. Br."
+fn is_inside_place(word: Word) -> Bool { word.typed is "a." | "i." }
+
 // `may_be_in_source` says that the title could have ended before this word.
 fn is_break_after(words: [Word], at: Int, may_be_in_source: Bool) -> Bool {
   word = words[at]
   if word.ends_sentence() and word.trail is "" | "," { return true }
   if word.trail != "." { return false }
   if word.is_in(short_forms) and not word.is_in_capitals() { return false }
+
+  if is_inside_place(word) and words[at + 1].trail == ".:" { return false }
 
   previous = words.get(at - 1)
   if is_abbreviation(word)
@@ -97,9 +102,18 @@ fn is_break_after(words: [Word], at: Int, may_be_in_source: Bool) -> Bool {
   not before.is_dotted_initials() and not (is_alone and next.has_stop())
 }
 
+// Returns true for the "York:" of "New York: Viking", but not for the "A:" of "J. Phys. A: Math."
+// or the "Res.:" of "J. Geophys. Res.: Atmos."
+fn may_end_place(word: Word) -> Bool {
+  word.ends_with(":") and word.core.char_count() > 1 and not is_abbreviation(word)
+}
+
 // Returns the breaks that follow a full stop, a question mark or the like, in order.
 pub fn at_sentences(words: [Word]) -> List<Int> {
-  start_of_name = 1 + (words.find_last_where(word => is_ordinary(word)) else -1)
+  start_of_name = 1
+    + (words.find_last_where(
+      word => is_ordinary(word) or may_end_place(word) or is_inside_place(word)
+    ) else -1)
   var breaks = List<Int>()
   var may_be_in_source = words.first() is some(first) and is_abbreviation(first)
   for at in 0..words.size - 1 {

@@ -155,9 +155,14 @@ pub fn after(words: [Word], start: Opening) -> List<Reading> {
   var readings = List<Reading>()
   for before_link in ending.readings {
     found = Numbers { ..before_link, year: before_link.year else link_year }
-    has_volume = found.volume is not none or found.issue is not none
+    context = Context {
+      has_volume: found.volume is not none or found.issue is not none,
+      is_volume_alone: found.issue is none and found.pages is none,
+      uses_commas: start.uses_commas,
+    }
+
     year = start.date?.year else found.year
-    for divided in body.readings(middle, Context { has_volume, uses_commas: start.uses_commas }) {
+    for divided in body.readings(middle, context) {
       title = middle[..divided.source_start]
       if not is_title(title, start) or has_stray_numbers(middle, title.size, year) { continue }
 
