@@ -57,3 +57,8 @@ test "a field that every citation needs is listed even if the style doesn't prin
     "article = \{label}\nbook = \{label}[ \{publisher}]",
   ) == Written { text: "Lee 1998", missing: [:publisher] }
 }
+
+test "the writer adds no second space or stop" {
+  expect restyled("Berg, Piet van der Jan (1997). The word “rest.” Gut, 3, 1-9.", vancouver).text
+    == "Berg P van der J. The word “rest.” Gut. 1997;3:1-9."
+}
