@@ -62,3 +62,12 @@ test "the writer adds no second space or stop" {
   expect restyled("Berg, Piet van der Jan (1997). The word “rest.” Gut, 3, 1-9.", vancouver).text
     == "Berg P van der J. The word “rest.” Gut. 1997;3:1-9."
 }
+
+test "nor does it in any sample style, for any such name and title" {
+  given = each("P.", "P. van J.", "Piet van der Jan", "Maria de la C. dos Anjos")
+  title = each("Sleep", "Why sleep?", "The word “rest.”", `Is it "rest?"`, "On ‘Help!’")
+  text =
+    restyled("Berg, {given} (1997). \{{title}}. Leeds: Ash.", each(harvard, apa, vancouver)).text
+  unquoted = text.char_list().filter(c => c is not '"' | '”' | '’').map(c => "{c}").join("")
+  expect not ["  ", "..", "?.", "!."].any(pair => unquoted.contains(pair))
+}
