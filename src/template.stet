@@ -1,5 +1,7 @@
 // A line of a style, such as "{title}. {journal} {volume}[({issue})]". Square brackets make a part
 // optional, and a doubled bracket or brace stands for itself.
+import unicode
+import ./words { is_closing_quote }
 
 pub type Field =
   | label
@@ -80,6 +82,11 @@ fn value_or_mark(field: Field, values: Map<Field, Text>) -> Text {
   values.get(field) else "[{field.name}?]"
 }
 
+// "J. A.", "Why sleep?" and "The word “rest.”" need no second stop.
+fn ends_with_stop(text: Str) -> Bool {
+  unicode.trim_where(text, c => is_closing_quote(c)).bytes.last() is some('.' | '?' | '!')
+}
+
 pub fn Template.fill(self, values: Map<Field, Text>) -> Text {
   var text = "", follows_field = false
   for part in @parts {
@@ -92,8 +99,7 @@ pub fn Template.fill(self, values: Map<Field, Text>) -> Text {
       match piece {
         :field(field) => text.add(value_or_mark(field, values))
         :literal(literal) => {
-          // "J. A." and "Why sleep?" need no second stop.
-          has_stop = follows_field and text.bytes.last() is some('.' | '?' | '!')
+          has_stop = follows_field and ends_with_stop(text)
           text.add(if has_stop { literal.trim_prefix(".") } else { literal })
         }
       }

@@ -20,6 +20,7 @@ fn write_name(name: Name, template: Template) -> Text {
       initials
         .map(each => if each.ends_with(".") { each.replace(".", "") } else { " {each} " })
         .join("")
+        .replace("  ", " ")
         .trim(),
     ),
   ])
