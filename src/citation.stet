@@ -352,6 +352,13 @@ fn begins_with_idem(words: [Word]) -> Bool {
 pub fn read(words: [Word], above: Authors = Authors {}) -> Work {
   require not words.is_empty()
 
+  // No work gets past the checks, or is changed after them.
+  claim if succeeds {
+    read_single(words, above) returns chosen
+      and confirm(chosen) returns confirmed
+      and result == confirmed
+  }
+
   if has_authors_after_dashes(words) or begins_with_idem(words) {
     fail Doubt { reason: :authors_above, spans: [between(0, max(opening.ditto_size(words), 1))] }
   }
