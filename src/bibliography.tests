@@ -124,3 +124,9 @@ test "dashes don't give a work to the wrong authors, or become a part of its tit
   typed = each("– Orr, Cy.", "———, Cy Orr, and Al Poe.", "Idem.")
   expect restyled([above, "{typed} Rest. Leeds: Ash, 1999."])[1].starts_with("line 2: set aside")
 }
+
+test "an entry with many authors doesn't vanish into the one above" {
+  second = " Cruz, M., {"P. van der Berg, ".repeat(30)}and Bo Lee. Rest. Leeds: Ash, n.d."
+  expect restyled(["Lee, B. (n.d.). Sleep. Leeds: Ash.", second])
+    == ["line 1: set aside: it seems to be two entries"]
+}

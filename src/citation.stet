@@ -19,6 +19,9 @@ const idem_words = word_set("eadem ibid ibidem idem")
 // No entry has more words than this after its authors. The limit keeps a very long line quick.
 const max_words_after_authors = 100
 
+// In a line of more words than this, a second entry is only looked for after a stop or a number.
+const max_words_to_search = 1000
+
 pub table Reason     | message: Str {
   authors_end        | "the authors could end in more than one place"
   authors_above      | "this may or may not stand for the authors above"
@@ -303,6 +306,10 @@ fn whole_works(words: [Word], above: Authors) -> List<Work> {
 
 // Returns true if a second entry could begin at the word `at`, though `chosen` reads on past it.
 fn begins_second_entry(words: [Word], at: Int, chosen: Reading, above: Authors) -> Bool {
+  last = words[at - 1]
+  is_after_break = (last.has_stop() and not last.is_dotted_initials()) or last.has_digit()
+  if not is_after_break and words.size > max_words_to_search { return false }
+
   second = whole_works(words[at..], chosen.work.authors)
   if second.is_empty() { return false }
   if at > chosen.numbers_span.end { return true }  // A link took it in.
@@ -312,8 +319,6 @@ fn begins_second_entry(words: [Word], at: Int, chosen: Reading, above: Authors) 
   }
 
   // Without two years it takes a clear break, and more than the "New York:" of a source after it.
-  last = words[at - 1]
-  is_after_break = (last.has_stop() and not last.is_dotted_initials()) or last.has_digit()
   is_place = words[at..].first_items(max_town_words).any(word => word.ends_with(":"))
   has_initials = second.any(work => work.authors.has_only_initials())
   is_after_break and not is_place and (has_initials or not first.is_empty())

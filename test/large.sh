@@ -24,6 +24,18 @@ test "$("$PROGRAM" --style house list)" = 'Smith et al. 1998|Sleep'
 echo "$(repeat 'John A. Smith, ')and Bo Lee, Sleep (London: Penguin, 1998)." > list
 test "$("$PROGRAM" --style house list)" = 'Smith et al. 1998|Sleep'
 
+# A title of absurd length is searched for a second entry without being read again at each word.
+echo "Lee, B. (1998). $(repeat 'Aa Bb, ')Sleep. Leeds: Ash." > list
+timeout 20 "$PROGRAM" --style house list > out
+grep -q '^Lee 1998|Aa Bb, ' out
+
+# A heading above an indented list makes one entry of it all.
+echo "References $(repeat 'Lee, B. (1998) Sleep. Leeds: Ash. ')" > list
+code=0
+"$PROGRAM" --style house list > out 2> err || code=$?
+test "$code" -eq 1
+grep -q '^line 1: set aside' err
+
 # None of these is a citation, and each has to be set aside without a long search.
 for text in 'Aa. ' 'A. ' 'van ' '{a ' '1998. ' 'A. Van ' 'a) ' 'U of P, '; do
   code=0
