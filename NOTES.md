@@ -7,6 +7,18 @@
 - **Should `Diamond J. Guns, Germs, and Steel. New York: Norton, 1997` be set aside?** It is, since it
   has the shape of `John A. Smith, Sleep. Leeds: Ash, 1998`, which would otherwise be listed under
   John.
+- **Should `John A. Smith, "Sleep," Brain 12, no. 3 (1998): 451-9` be read?** It's a common Chicago
+  note, but it's set aside, since "John A." has the shape of "Smith J." We could let the quotation
+  settle it.
+- **Should more entries be set aside, to stop the misreadings that README.md warns of?**
+  `Thanh Le, Sleep. Part II` and `Acme Widgets` are filed under Thanh Le and Widgets, the 1850 of
+  `Brain 12, 1850` is taken for a missing year, and `Harper, Row` is published in Row. None is
+  flagged. Each has the shape of a correct entry, so those would be set aside too.
+- **What should happen to a word that's broken across lines?** The lines are joined with a space,
+  which gives `Long- term`, or a DOI with a space in it. Closing the gap would be wrong for
+  `pre- and post-war` and `bib- liography`. We could report such an entry.
+- **Should a list of Chinese names, such as `王小明, 李四`, be set aside?** It's read as one surname and
+  one given name, since nothing in it looks like an initial.
 
 ## Rules that must always hold
 1. Different works never share an author-year label.
@@ -33,13 +45,15 @@
 - A missing author, year, title or source is reported even if the style doesn't print it.
 - An entry with a title but no source is taken for a book, unless it has a volume or an issue.
 - A source that looks like a book's, before a volume with no issue or pages, is set aside unless it has
-  both a place and a publisher's word. With pages, it's then taken for a journal.
+  both a place and a publisher's word. Without both, pages after the volume make it a journal.
 - "UP" in capitals is a publisher's word, and so is the P of "U of Chicago P". Both are kept as typed.
 - What follows a publisher's comma isn't a place if it begins with "and" or "&".
-- An entry with two different years is set aside, as a reprint's `(1950) 1998` or `Sleep. 1950.` is. So
-  is a span such as 459-1, 498-02, xxi-iv or 12b-12a. So is 1094a1-5, whose 5 could be a line or a page.
+- An entry with two different years is set aside, as a reprint's `(1950) 1998` or `Sleep. 1950.` is.
+  So is a span such as 459-1, 498-02, xxi-iv or 12b-12a. So is 1094a1-5, whose 5 could be a line or
+  a page.
 - Pages in several parts, as in `1997;272:451, 459-62`, set the entry aside. So do a page with a
   thousands comma, and a book's count of pages.
+- A year in brackets straight after a DOI or an address is the work's year, as in Nature.
 - The letter before a page is the same in either case, so E451-e9 is E451–E459. Pages in two series,
   as in A12-B3 or ix-12, are kept as typed, and so are those of more than 18 digits.
 - A year is from 1400 to 2099, "n.d." or "in press". A month or a day beside it is dropped, and so

@@ -26,9 +26,10 @@ used, and 3 if the output couldn't be written. With no file, it reads standard i
 
 ## The list
 It's UTF-8 text with an entry on each line. A line that is indented further continues the entry
-above, and what then seems to be two entries is set aside. The usual forms of Vancouver, APA, Harvard, Chicago, MLA, IEEE and Nature style are read.
-A book may end with a bracket, as in `Peter Brown, The Body (New York: Knopf, 1988)`. With no colon,
-as in `(Oxford Univ. Press, 2004)`, the bracket needs a publisher's word, or the entry is set aside.
+above, and what then seems to be two entries is set aside. The usual forms of Vancouver, APA,
+Harvard, Chicago, MLA, IEEE and Nature style are read. A book may end with a bracket, as in
+`Peter Brown, The Body (New York: Knopf, 1988)`. With no colon, as in `(Oxford Univ. Press, 2004)`,
+the bracket needs a publisher's word, or the entry is set aside.
 
 To settle a doubt, mend the entry and run the command again. Entries that were set aside have no
 label yet, so the letters are only final once there are none.
@@ -43,15 +44,18 @@ label yet, so the letters are only final once there are none.
 | Journal or publisher | A book's place, as in `Leeds: Ash`, or quotation marks around an article's title |
 | Which words in a bracket are the publisher | The place and a colon: `(Leeds: Ash, 1998)` |
 | Issue or page | `no. 3` or `p. 3` |
+| One entry or two | Begin the second on its own line with no indent, or put braces around the one title |
+| Dashes or `Idem` for the authors above | A stop after the dashes, or the names themselves |
 
 Punctuation can't show everything. An organization with no word such as "Institute" in its name
-looks like a person, and if an article's journal is missing, its subtitle may be taken for one.
-A particle that runs straight into the title, as in `Berg, P. Van der Sleep`, is read as the title's,
+looks like a person, and if an article's journal is missing, its subtitle may be taken for one. A
+particle that runs straight into the title, as in `Berg, P. Van der Sleep`, is read as the title's,
 like the Der of `Gehlen, A. Der Mensch`. A rare particle with a capital, which isn't in
-src/vocabulary.stet, looks like a middle name, so type it in front of its surname. Before a bracket, a title can be taken for names where the
-entry has the very shape of a note: `Smith J. Sleep, Dreams and Time` looks like
-`Edward W. Said, Culture and Imperialism`, and `Bo Lee, Holy Men, and Holy Women, A History` seems to
-have three authors. Braces around the title prevent that.
+src/vocabulary.stet, looks like a middle name, so type it in front of its surname. Before a bracket,
+a title can be taken for names where the entry has the very shape of a note:
+`Smith J. Sleep, Dreams and Time` looks like `Edward W. Said, Culture and Imperialism`, and
+`Bo Lee, Holy Men, and Holy Women, A History` seems to have three authors. Braces around the title
+prevent that.
 
 With no bracket or quotation after it, a comma doesn't end a name that is spelled out. So
 `Thanh Le, Sleep in rats. Leeds: Ash, 1998` is reported to have no authors, and
@@ -62,8 +66,13 @@ reported. With no author, `Sleep. Part II` or `Sleep: A History` seems to be by 
 names that are spelled out may be taken for one. With no year, so may a number from 1400 to 2099. The
 fields beside a gap that is reported may be divided wrongly too, so read the whole of that entry.
 
-Two entries that have run together may be listed as one if either lacks its title or source, or if
-one has no year and there's no stop between them.
+Two entries that have run together may be listed as one, with no flag, if either lacks its authors,
+title or source or couldn't be read by itself, or if one has no year and there's no stop between them.
+A heading joins an indented entry below it too, so leave a blank line after one. Lines are joined
+with a space, even in the middle of a DOI or after a hyphen.
+
+Pages in two parts, as in `Brain, 12, 451, 459-62`, look like an issue and its pages, unless the year
+comes just before the volume or the pages.
 
 A book with no `Place:` may have its place after the publisher. That's found only at the last comma
 that comes straight after a publisher's word, such as Press, Books, Inc., UP or Springer, and only if
@@ -106,8 +115,9 @@ Proved, for every input on which the program finishes:
   first, b for the second, and so on with none skipped. "Alike" and "by title" go by sort keys. Making
   those keys, and choosing the surnames for a label, are only tested.
 - **No entry vanishes.** Each entry is in the finished list, or is flagged as set aside, or is flagged
-  as a repeat of one that is in the list and is the same work. Dividing the text into entries, what
-  counts as the same work, and that a clear entry is read at all, are only tested.
+  as a repeat of one that is in the list and is the same work. Dividing the text into entries, noticing
+  two that have run together, what counts as the same work, and that a clear entry is read at all, are
+  only tested.
 - **Pages.** The span of an accepted reading is always put through these rules. A shortened one ends
   on the nearest later page that ends with the typed digits. It's refused just if that would take a
   carry, or if the digits could belong to a second number, as in 1094a1-5. A full one keeps its
@@ -115,9 +125,9 @@ Proved, for every input on which the program finishes:
   Any others are kept as typed, unless they're Roman numerals that run backwards. Finding the span in
   an entry, the value of a Roman numeral, and the order of 12a and 12b are only tested.
 - **Doubts.** Of the readings that were found for an entry, one is chosen only if every other says
-  the same or leaves more fields empty, and that choice fails only if two different ones tie. Finding
-  the readings, counting their empty fields, the other reasons to set an entry aside, and marking the
-  doubtful part are only tested.
+  the same or leaves more fields empty, and that choice fails only if two different ones tie.
+  Finding the readings, putting them all to that choice, counting their empty fields, the other
+  reasons to set an entry aside, and marking the doubtful part are only tested.
 - **Missing fields.** If the reading of a listed work lacks its authors, year, title or source, or a
   field that the style requires, there's a flag for its line that names the field. That the reading
   lacks just what wasn't typed is only tested.
@@ -135,5 +145,7 @@ the list, and telling authors, title, place and publisher apart.
 - Those works are damaged at random, and 14 of them in each of 21 ways at every position. One that is
   still listed must have every word and number that was typed and no other, apart from such words as
   "and" and "pp.", with its authors in order and its span running forwards.
+- They are run together in every pair of styles, and typed with links, dashes for their authors, an
+  organization as a co-author, a second year, and apostrophes in their titles.
 - Every known particle is tried in each place in a name.
 - A script runs a list of 50,000 entries, which takes a few seconds.
