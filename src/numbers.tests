@@ -80,3 +80,9 @@ test "a number or a month in the text before them" {
 test "a small number after the volume may be an issue or a page" {
   expect shown("Brain, 12, 3.") == "Brain, | _ 12 3 _ or _ 12 _ 3"
 }
+
+test "a day isn't taken for an issue, or an issue or a page for a day" {
+  expect shown("Brain 12 (4 March 1998): 451-9.") == "Brain | 1998 12 _ 451-9"
+  expect shown("Brain 12(3) March 1998, 451-9.") == "Brain | 1998 12 3 451-9"
+  expect shown("Brain 12, pp. 21-9 March 1998.") == "Brain | 1998 12 _ 21-9"
+}
