@@ -86,3 +86,42 @@ test "a day isn't taken for an issue, or an issue or a page for a day" {
   expect shown("Brain 12(3) March 1998, 451-9.") == "Brain | 1998 12 3 451-9"
   expect shown("Brain 12, pp. 21-9 March 1998.") == "Brain | 1998 12 _ 21-9"
 }
+
+type Small = Int where 1 <= it <= 30
+
+// Each of the numbers is small enough to be a day.
+test "a date changes no other number, wherever it stands" (issue: Small, page: Small, day: Small) {
+  pages = "{page}-{page + 1}"
+  for before_year in [
+    "March",
+    "Spring",
+    "Mar-Apr",
+    "{day} March",
+    "{day}th Mar.",
+    "{day}-{day + 1} March",
+    "March {day},",
+    "March {day}-{day + 1},",
+  ] {
+    date = "{before_year} 1998"
+    for (typed, shown_issue) in [
+      ("12", "_"),
+      ("12({issue})", "{issue}"),
+      ("12, no. {issue}", "{issue}"),
+      ("12, nos. {issue}-{issue + 1}", "{issue}-{issue + 1}"),
+      ("12 Suppl {issue}", "Suppl {issue}"),
+    ].list() {
+      expected = "Brain | 1998 12 {shown_issue} {pages}"
+      expect shown("Brain {typed} ({date}): {pages}.") == expected
+      expect shown("Brain {typed} (1998 March) {pages}.") == expected
+      expect shown("Brain {typed}, {pages} ({date}).") == expected
+      expect shown("Brain vol. {typed}, {date}, pp. {pages}.") == expected
+      expect shown("Brain vol. {typed} {date}, pp. {pages}.") == expected
+      expect shown("Brain vol. {typed}, pp. {pages} {date}.") == expected
+    }
+  }
+}
+
+test "a season or a run of months has no day, so the number before it is an issue" {
+  expect shown("Brain 12 (3 {each("Spring", "Mar-Apr", "March/April")} 1998): 451-9.")
+    == "Brain | 1998 12 3 451-9"
+}
