@@ -58,7 +58,8 @@
   as in A12-B3 or ix-12, are kept as typed, and so are those of more than 18 digits.
 - A year is from 1400 to 2099, "n.d." or "in press". A month or a day beside it is dropped, and so
   is a month or a season in brackets after the volume or issue. After the comma of "(1998, March)",
-  any word or number of up to two digits is taken for a month or a day.
+  any word or number of up to two digits is taken for a month or a day. The 4 of "12 (4 March 1998)"
+  is a day, but a number before a season, or in brackets of its own, is an issue.
 - "In press" and "forthcoming" are printed as "in press", in lower case.
 - A letter that was typed, as in 1998b, is not kept. The report says if it has changed.
 - A label has one surname, two, or the first and "et al." Labels that differ only in case, accents or

@@ -5,8 +5,10 @@ import ./work { Year }
 
 const months = word_set("""
   jan feb mar apr may jun jul aug sep sept oct nov dec january february march april june july august
-  september october november december spring summer autumn fall winter
+  september october november december
   """)
+
+const seasons = word_set("spring summer autumn fall winter")
 
 // These qualify a volume or an issue, as in "12 Suppl 2" and "12(3 Pt 1)".
 const qualifiers = word_set("suppl supplement pt")
@@ -46,11 +48,24 @@ table label_of(word: Str) -> Slot? {
 data Token { text: Text, lead: Lead, is_joined: Bool, is_bracketed: Bool, opens_bracket: Bool }
 
 // This includes "Fall/Winter".
-fn Token.is_month(self) -> Bool { @text.lower_ascii().split('/').all(part => months.has(part)) }
+fn Token.is_month(self) -> Bool {
+  @text.lower_ascii().split('/').all(part => months.has(part) or seasons.has(part))
+}
+
+// Reads "4" or "4th".
+fn Token.day(self) -> Int? {
+  digits = if @text.last_bytes(2) is "st" | "nd" | "rd" | "th" {
+    @text[..@text.size - 2]
+  } else {
+    @text[..]
+  }
+
+  day = try digits.parse_digits(10)
+  if 1 <= day <= 31 { day } else { none }
+}
 
 fn Token.is_qualifier(self) -> Bool { qualifiers.has(@text.lower_ascii()) }
 fn Token.is_year(self) -> Bool { Year.parse(@text) is not none }
-fn Token.is_day(self) -> Bool { @text.parse_digits(10) is some(day) and 1 <= day <= 31 }
 fn Token.is_roman(self) -> Bool { @text.bytes.all(byte => "ivxlcIVXLC".has(byte)) }
 
 // A number may have a few letters, as in S45, e1234 or 12A. A name such as "Web3D" has more.
@@ -109,21 +124,36 @@ fn scan(text: Str) -> List<Token>? {
   if is_bracketed or is_joined { none } else { tokens }
 }
 
+// Returns true if no bracket opens or closes between these neighbors.
+fn are_side_by_side(token: Token, next: Token) -> Bool {
+  token.is_bracketed == next.is_bracketed and not next.opens_bracket
+}
+
+// Returns true if the tokens begin with "4 March" or "4-11 March". A season has no day, and nor has
+// "Mar-Apr".
+fn begins_with_day(tokens: [Token]) -> Bool {
+  [first, second, ..] = tokens else return false
+  day = first.day() else return false
+  is_range = second.is_joined and second.day() is some(last) and last > day
+  [month, ..] = tokens[if is_range { 2 } else { 1 }..] else return false
+  not first.is_joined
+    and months.has(month.text.lower_ascii())
+    and are_side_by_side(first, month)
+    and (month.lead is :space or (month.lead is :stop and first.opens_bracket))
+    and tokens.get(if is_range { 3 } else { 2 })?.is_joined != true
+}
+
 // Returns the end of the months and days that begin at `start`, as in "Mar 4", "4 March" or
 // "Mar-Apr". That's `start` itself if they have no month.
 fn end_of_date(tokens: [Token], start: Int) -> Int {
   var end = start
   while tokens.get(end) is some(token) {
     follows_month = end > start and tokens[end - 1].is_month()
-    precedes_month = tokens.get(end + 1) is some(next)
-      and next.is_month()
-      and next.lead is :space
-      and not next.is_bracketed
-    is_day = token.is_day()
+    is_day = token.day() is not none
       and (if follows_month {
-        token.lead is :space | :stop
+        token.lead is :space | :stop and are_side_by_side(tokens[end - 1], token)
       } else {
-        precedes_month or (token.is_joined and end > start)
+        begins_with_day(tokens[end..]) or (token.is_joined and end > start)
       })
 
     if not (token.is_month() or is_day) { break }
@@ -145,7 +175,9 @@ fn without_dates(tokens: [Token]) -> List<Token> {
   var kept = List<Token>(), at = 0
   while at < tokens.size {
     token = tokens[at]
-    is_labeled = at > 0 and label_of(tokens[at - 1].text.lower_ascii()) is not none
+    is_labeled = tokens.get(at - 1) is some(previous)
+      and (label_of(previous.text.lower_ascii()) is not none
+        or (previous.is_qualifier() and not token.is_month()))
     end = if is_labeled { at } else { end_of_date(tokens, at) }
     if end > at and at > 0 and tokens[at - 1].is_year() {
       at = end
