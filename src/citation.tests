@@ -248,3 +248,9 @@ test "a quotation mark inside a title doesn't cut the title or lose its partner"
     split("Lee, B. (1998) 'Parents', teachers' and pupils' views', Brain, 12, pp. 1-9.")
   ).title == "Parents', teachers' and pupils' views"
 }
+
+test "a second year or a book's page isn't taken for a volume or an issue" {
+  expect_doubt(:numbers, "Lee, B. Sleep. London: Penguin, >>1950, 1998.<<")
+  expect_doubt(:numbers, "Lee, B. Sleep. London: Penguin, >>1998, 45.<<")
+  expect_doubt(:two_years, "Lee, B. (1998). Sleep. Brain >>12 (1997-98): 451-9.<<")
+}
