@@ -469,3 +469,31 @@ test "a title keeps its apostrophes and its own quotations, in every style" {
     }
   }
 }
+
+test "a number beside a book's year is only its volume if it says so" (number: Page) {
+  for typing in Typing.all {
+    typed = Sample { source: :press, typing }.typed()
+    for numbers in ["{number}, 1998", "1998, {number}", "{number} (1998)", "{number}/1998"] {
+      for entry in [typed.replace("1998", numbers), typed.replace("Press", "Press, {numbers}")] {
+        expect run(entry).references.all(each => each.work.volume is none)
+      }
+    }
+  }
+
+  [listed] = run("Lee, B. Sleep. London: Penguin, 1998, vol. {number}.").references
+    else panic("expected one work")
+  expect listed.work.volume == "{number}"
+}
+
+test "a span of years is never a volume or an issue" (year: Year) {
+  next = "{year + 1}"
+  for typing in Typing.all {
+    typed = Sample { source: :bare, typing, gap: :issue }.typed()
+    for years in ["{year}-{next[2..]}", "{year}–{next}", "{year}/{next[2..]}"] {
+      for entry in [typed.replace("1998", years), typed.replace("12", "12 ({years})")] {
+        expect run(entry).references
+          .all(each => each.work.issue is none and (each.work.volume else "12") == "12")
+      }
+    }
+  }
+}
