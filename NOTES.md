@@ -46,6 +46,8 @@
 - An entry with a title but no source is taken for a book, unless it has a volume or an issue.
 - A source that looks like a book's, before a volume with no issue or pages, is set aside unless it has
   both a place and a publisher's word. Without both, pages after the volume make it a journal.
+- A book's volume needs its "vol.", so `Penguin, 1998, 45` is set aside. So is an entry whose volume or
+  issue looks like a span of years, as in `12 (1997-98)`.
 - "UP" in capitals is a publisher's word, and so is the P of "U of Chicago P". Both are kept as typed.
 - What follows a publisher's comma isn't a place if it begins with "and" or "&".
 - An entry with two different years is set aside, as a reprint's `(1950) 1998` or `Sleep. 1950.` is.

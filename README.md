@@ -43,7 +43,7 @@ label yet, so the letters are only final once there are none.
 | An organization, or an author with one name | Braces around it: `{Acme Widgets}` |
 | Journal or publisher | A book's place, as in `Leeds: Ash`, or quotation marks around an article's title |
 | Which words in a bracket are the publisher | The place and a colon: `(Leeds: Ash, 1998)` |
-| Issue or page | `no. 3` or `p. 3` |
+| Volume, issue or page | `vol. 3`, `no. 3` or `p. 3` |
 | One entry or two | Begin the second on its own line with no indent, or put braces around the one title |
 | Dashes or `Idem` for the authors above | A stop after the dashes, or the names themselves |
 

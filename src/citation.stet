@@ -10,7 +10,7 @@ import ./pages
 import ./reading { Reading, likeliest }
 import ./vocabulary { is_ordinary, is_proper_name }
 import ./words { Span, Word, word_set }
-import ./work { Authors, Work }
+import ./work { Authors, Work, Year }
 
 const max_town_words = 3  // As in Upper Saddle River.
 
@@ -155,6 +155,12 @@ fn is_credit(words: [Word], at: Int) -> Bool {
   words[at].core.starts_with("(") or not words[at - 1].trail.is_empty()
 }
 
+// Returns true for "1997-98" or "1997/1998".
+fn is_span_of_years(number: Text?) -> Bool {
+  text = number else return false
+  text.get(4) is some('-' | '/') and Year.parse(text[..4]) is not none
+}
+
 // Returns the work, if its one reading is consistent.
 fn confirm(chosen: Reading) -> Work {
   // Every span is expanded, and nothing else changes.
@@ -175,6 +181,15 @@ fn confirm(chosen: Reading) -> Work {
       and numbers.year is some(year)
       and year.text() != date.year.text() {
     fail Doubt { reason: :two_years, spans: [date.span, numbers_span] }
+  }
+
+  if is_span_of_years(work.volume) or is_span_of_years(work.issue) {
+    fail Doubt { reason: :two_years, spans: [numbers_span] }
+  }
+
+  // After a publisher, a bare number could as well be a page or a first edition's year.
+  if work.kind is :book and work.volume is not none and not numbers.is_volume_labeled {
+    fail Doubt { reason: :numbers, spans: [numbers_span] }
   }
 
   named_first = work.place else work.source else ""

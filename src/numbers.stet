@@ -7,6 +7,8 @@ import ./work { Year }
 pub data Numbers {
   year: Year? = none,
   volume: Text? = none,
+  // The volume came with a word such as "vol."
+  is_volume_labeled: Bool = false,
   issue: Text? = none,
   // These are as typed, so the span may still be short.
   pages: Pages? = none,
@@ -74,6 +76,7 @@ fn placed(before: Numbers, item: Item, slot: Slot) -> Numbers? {
     :volume if before.volume is none and before.issue is none and not has_pages => Numbers {
       ..before,
       volume: item.text(),
+      is_volume_labeled: item.label is not none,
     }
     :issue if before.issue is none and not has_pages => Numbers { ..before, issue: item.text() }
     :pages if not has_pages => Numbers {
