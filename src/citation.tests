@@ -254,3 +254,9 @@ test "a second year or a book's page isn't taken for a volume or an issue" {
   expect_doubt(:numbers, "Lee, B. Sleep. London: Penguin, >>1998, 45.<<")
   expect_doubt(:two_years, "Lee, B. (1998). Sleep. Brain >>12 (1997-98): 451-9.<<")
 }
+
+test "a co-author isn't left in the title, whatever joins their name" {
+  expect_doubt(:authors_end, "Hall, P. >>und Lee,<< B. Sleep. London: Penguin, 1998.")
+  expect_doubt(:authors_end, "Hall, P. >>/ Lee,<< B. Sleep. London: Penguin, 1998.")
+  expect_doubt(:authors_end, "Peter Hall, >>with Bo Lee,<< Sleep (London: Penguin, 1998).")
+}
