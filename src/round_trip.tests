@@ -497,3 +497,34 @@ test "a span of years is never a volume or an issue" (year: Year) {
     }
   }
 }
+
+test "a co-author is never lost, whatever joins the names" {
+  alone = Sample {
+    first: each(Author.smith, :le),
+    is_spelled_out: each(false, true),
+    source: each(Source.word, :imprint),
+    typing: each(Typing.all),
+  }
+
+  names = alone.typed_authors()
+  for other in [Author.berg, :neil] {
+    other_names = Sample { ..alone, first: other }.typed_authors()
+    for joiner in [" with ", ", with ", " et ", " und ", " och ", " / ", " + ", " – ", " &"] {
+      result = run(alone.typed().replace(names, "{names}{joiner}{other_names}").replace("..", "."))
+      if result.flags.is_empty() {
+        expect result.texts() == [Sample { ..alone, others: [other] }.expected()]
+      }
+    }
+  }
+}
+
+// The author has one initial, since a second could begin such a title, as in "E. coli".
+test "a title may begin in lower case, or with a sign" {
+  sample = Sample { first: :cruz, source: :word, typing: each(Typing.all) }
+  for title in [
+    "p53 Mutations", "c-myc Expression", "mTOR Signals", "de novo synthesis", "« Sleep » now",
+  ] {
+    expect run(sample.typed().replace(sample.title.text, title)).texts()
+      == [sample.expected().replace(sample.title.text, title)]
+  }
+}
