@@ -92,6 +92,8 @@
 - Authors that could be one organization, or could include a person, are set aside, as in `Barbara
   Bank and Peter Hall`. An "of", a "for" or a word such as National before the first comma or "and"
   makes them one organization. Two organizations that "and" joins count as one.
+- Only "and" and "&" join names. If a co-author could follow "with", a slash, a dash or another
+  language's "and", as in `Hall, P. und Lee, B. Sleep`, the entry is set aside.
 - One list of authors keeps to one layout. "Smith JA, Jones, B." is set aside.
 - Dashes in place of the authors stand for those of the entry above, unless that was set aside.
   The entry is set aside if other authors could follow the dashes, or if it begins with "Idem" or

@@ -367,6 +367,28 @@ fn begins_with_idem(words: [Word]) -> Bool {
   words[0].is_in(idem_words) and words.get(1)?.initials() is none
 }
 
+// Returns the start of the title, if it may be a co-author whose name isn't joined by an "and".
+fn co_author_in_title(words: [Word], chosen: Reading) -> Span? {
+  if chosen.opening.date is not none { return none }
+  start = chosen.opening.end
+  title = words[start..chosen.source_start]
+  if names.begins_with_joined_name(title) {
+    last = title.find_where(word => not word.trail.is_empty()) else title.size - 1
+    return between(start, start + last + 1)
+  }
+
+  // "John A. Smith with Bo Lee," has the shape of "Smith J. Life with Bo Lee,". A semicolon is
+  // Vancouver's, which spells out no names.
+  after_surname = 1 + try title.find_where(word => not names.is_particle(word))
+  rest = title[after_surname..]
+  may_be_in_name = names.begins_with_joined_name(rest)
+    and words.get(start - 1)?.is_dotted_initials() == true
+    and not words[..start].any(word => word.ends_with(","))
+    and not words.any(word => word.typed.has(';'))
+  if not may_be_in_name { return none }
+  between(start, start + after_surname + 1 + try rest.find_where(word => word.ends_with(",")))
+}
+
 // Returns the work that an entry cites, or fails with a Doubt. `above` has the authors of the entry
 // above, if they're known.
 pub fn read(words: [Word], above: Authors = Authors {}) -> Work {
@@ -386,6 +408,10 @@ pub fn read(words: [Word], above: Authors = Authors {}) -> Work {
   chosen = read_single(words, above)
   if second_entry_start(words, chosen, above) is some(at) {
     fail Doubt { reason: :two_entries, spans: [between(at, words.size)] }
+  }
+
+  if co_author_in_title(words, chosen) is some(span) {
+    fail Doubt { reason: :authors_end, spans: [span] }
   }
 
   confirm(chosen)

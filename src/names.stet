@@ -5,6 +5,10 @@ import ./words { Span, Word, join, word_set }
 import ./work { Authors, Name }
 
 const conjunctions = word_set("and &")
+
+// These may stand for "and", but aren't sure enough to be read as it.
+const other_joiners = word_set("with avec con mit e en et i och og und y / | + - – —")
+
 const suffixes = word_set("jr sr iii 2nd 3rd 4th")
 const suffixes_like_initials = word_set("ii iv")
 const editor_marks = word_set("ed eds editor editors (ed) (eds) (ed.) (eds.) (editor) (editors)")
@@ -421,6 +425,14 @@ pub fn begins_with_name(title: [Word]) -> Bool {
   at = title.find_where(word => word.initials() is not none and word.trail is "." | "," | ".,")
     else return false
   is_surname(title[..at]) and at <= 3 and title.get(at + 1) is some(next) and not is_ordinary(next)
+}
+
+// Returns true if the words begin with what may be one more author, as "und Lee" and "with Bo Lee"
+// do.
+pub fn begins_with_joined_name(words: [Word]) -> Bool {
+  [first, next, ..] = words else return false
+  not first.is_braced
+    and (first.core.starts_with("&") or (other_joiners.has(first.typed) and not is_ordinary(next)))
 }
 
 // Returns true if the list, which was read from these words, has nothing but people's surnames.

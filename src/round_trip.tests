@@ -511,9 +511,8 @@ test "a co-author is never lost, whatever joins the names" {
     other_names = Sample { ..alone, first: other }.typed_authors()
     for joiner in [" with ", ", with ", " et ", " und ", " och ", " / ", " + ", " – ", " &"] {
       result = run(alone.typed().replace(names, "{names}{joiner}{other_names}").replace("..", "."))
-      if result.flags.is_empty() {
-        expect result.texts() == [Sample { ..alone, others: [other] }.expected()]
-      }
+      expect not result.flags.is_empty()
+        or result.texts() == [Sample { ..alone, others: [other] }.expected()]
     }
   }
 }
