@@ -260,3 +260,14 @@ test "a co-author isn't left in the title, whatever joins their name" {
   expect_doubt(:authors_end, "Hall, P. >>/ Lee,<< B. Sleep. London: Penguin, 1998.")
   expect_doubt(:authors_end, "Peter Hall, >>with Bo Lee,<< Sleep (London: Penguin, 1998).")
 }
+
+test "a title doesn't take in a part of its source, or give one up, at a quotation mark" {
+  expect_doubt(
+    :title_end,
+    "Lee, B. (1998) 'Sleep', >>Boys',<< Girls' and Men's Health, 12, pp. 1-9.",
+  )
+  expect read(split("Lee, B. (1998) 'Sleep', Annali 'Alcide Cervi', 12, pp. 1-9.")).source
+    == "Annali 'Alcide Cervi'"
+  expect read(split(`Lee, B. (1998). "Sleep," She Said. London: Penguin.`)).title
+    == `"Sleep," She Said`
+}
