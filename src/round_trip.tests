@@ -527,3 +527,30 @@ test "a title may begin in lower case, or with a sign" {
       == [sample.expected().replace(sample.title.text, title)]
   }
 }
+
+test "a source keeps its apostrophes and its own quotations, in every style" {
+  sample = Sample { source: each(Source.word, :imprint), typing: each(Typing.all) }
+  name = if sample.source.is_journal { "Brain" } else { "W. W. Norton" }
+  for straight in ["Boys', Girls' and Men's Health", "Annali 'Alcide Cervi'", "Criminalita'"] {
+    for source in [straight[..], straight.replace(" '", " ‘").replace("'", "’")[..]] {
+      for typed in [sample.typed(), sample.typed().replace("‘", "'").replace("’", "'")] {
+        expect_right_or_marked(typed.replace(name, source), sample.expected().replace(name, source))
+      }
+    }
+  }
+}
+
+test "a book's title may go on after a quotation" {
+  sample = Sample { source: each(Source.imprint, :press), typing: each(Typing.all) }
+  for title in [
+    `"Sleep," She Said`,
+    "“Sleep”, Rest and Time",
+    "'Sleep', She Said",
+    "‘Sleep?’ A Guide",
+  ] {
+    expect_right_or_marked(
+      sample.typed().replace(sample.title.text, title),
+      sample.expected().replace(sample.title.text, title),
+    )
+  }
+}
