@@ -265,7 +265,7 @@ pub fn readings(words: [Word], context: Context) -> List<Body> {
 
   if not context.has_volume and read_around_edition(words) is some(body) { return [body] }
 
-  found = breaks.find(words, context.uses_commas)
+  found = breaks.find(words, context.uses_commas, context.has_volume)
   bodies = found.flat_map(each => read_at(words, each, context))
   if bodies.is_empty() and found.all(each => each.is_weak) {
     read_whole(words, context)

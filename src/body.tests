@@ -23,6 +23,8 @@ test "a title and a journal" {
   expect before_volume("Does it work? A trial. eLife.") == "article Does it work? A trial|_|eLife"
   expect before_volume("Sleep in the U.S. J. Biol. Chem.")
     == "article Sleep in the U.S.|_|J. Biol. Chem."
+  expect before_volume(`"Sleep," IOP Conf. Ser.: Mater. Sci. Eng.,`)
+    == "article Sleep|_|IOP Conf. Ser.: Mater. Sci. Eng."
   expect before_volume("Sleep. J Exp Psychol: General.") == "article Sleep|_|J Exp Psychol: General"
 }
 

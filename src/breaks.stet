@@ -2,6 +2,8 @@
 import ./vocabulary { is_ordinary, is_proper_name, journal_abbreviations, short_forms }
 import ./words { Word, join }
 
+pub const max_town_words = 3  // As in Upper Saddle River.
+
 const quotes: List<(Text, Text)> = [
   ("\"", "\""),
   ("“", "”"),
@@ -140,27 +142,49 @@ fn at_commas(words: [Word]) -> List<Int> {
   breaks
 }
 
+// Returns the breaks at earlier marks than the one before `end`, which may be the source's own, as
+// in 'Sleep', Annali 'Alcide Cervi'.
+fn earlier_ends(words: [Word], end: Int) -> List<Int> {
+  (_, close) = opening_quotes(words[0]) else panic("the words begin with a quotation")
+  var ends = List<Int>()
+  for at in 1..end {
+    goes_on = words[at].is_lower_case() or opens_quote(words[at])
+    if may_end_quotation(words[at - 1], close) and not goes_on { ends.push(at) }
+  }
+
+  ends
+}
+
+// Returns the break after a quotation that ends at `end`, and those of the `sentences` at which the
+// title could end instead. Before a volume, a colon is more likely a journal's than a place's.
+fn from_quotation(words: [Word], end: Int, sentences: [Int], has_volume: Bool) -> List<Int> {
+  if end == words.size { return [] }
+  is_comma = words[end - 1].ends_with(",") or words[end - 1].core.contains(",")
+  begins_source = is_comma and not words[end].is_lower_case()
+
+  // After a quoted title, the "Zool." of "Zool. Scr." isn't a subtitle.
+  first_unabbreviated = end + (words[end..].find_where(word => not word.has_stop()) else words.size)
+  later = sentences.filter(at => {
+    is_before_place =
+      not has_volume and words[at..].first_items(max_town_words).any(word => may_end_place(word))
+    (at > end and is_before_place) or (at > first_unabbreviated and not begins_source)
+  })
+
+  [end].list() + later
+}
+
 pub data Break { at: Int, is_weak: Bool }
 
 // Returns every break that the punctuation allows. Titles and journals have commas of their own, so
 // a comma makes a weak break, which is only offered if there's a sign that commas separate the
 // fields.
-pub fn find(words: [Word], uses_commas: Bool) -> List<Break> {
+pub fn find(words: [Word], uses_commas: Bool, has_volume: Bool = false) -> List<Break> {
   [first, .., last] = words else return []
   if first.is_braced and first.trail is "." | "," { return [Break { at: 1, is_weak: false }] }
 
   var strong = at_sentences(words), weak = List<Int>()
   if after_quotation(words) is some(end) {
-    is_comma = words[end - 1].ends_with(",") or words[end - 1].core.contains(",")
-    if is_comma and words.get(end)?.is_lower_case() == false {
-      return [Break { at: end, is_weak: false }]
-    }
-
-    // After a quoted title, the "Zool." of "Zool. Scr." isn't a subtitle.
-    first_unabbreviated =
-      end + (words[end..].find_where(word => not word.has_stop()) else words.size)
-    strong.retain(at => at > first_unabbreviated)
-    if end < words.size { strong.insert(0, end) }
+    strong = earlier_ends(words, end) + from_quotation(words, end, strong, has_volume)
   } else if strong.last() is some(end) and is_proper_name(words[end..]) {
     // The source may have begun earlier, if its stop is that of an abbreviation that we don't know.
     if uses_commas or last.trail == ".," { weak = at_commas(words).filter(at => at < end) }

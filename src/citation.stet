@@ -1,6 +1,6 @@
 // Decides whether an entry has one reading, and if it hasn't, which part of it is doubtful.
 import ./body { Body }
-import ./breaks
+import ./breaks { max_town_words }
 import ./byline
 import ./imprint { Imprint }
 import ./links
@@ -11,8 +11,6 @@ import ./reading { Reading, likeliest }
 import ./vocabulary { is_ordinary, is_proper_name }
 import ./words { Span, Word, word_set }
 import ./work { Authors, Work, Year }
-
-const max_town_words = 3  // As in Upper Saddle River.
 
 const idem_words = word_set("eadem ibid ibidem idem")
 
