@@ -271,3 +271,8 @@ test "a title doesn't take in a part of its source, or give one up, at a quotati
   expect read(split(`Lee, B. (1998). "Sleep," She Said. London: Penguin.`)).title
     == `"Sleep," She Said`
 }
+
+test "people who follow a national body aren't made a part of its name" {
+  expect_doubt(:names, ">>National Trust, Peter Hall, and Bo Lee.<< 1998. Sleep. Leeds: Ash.")
+  expect_doubt(:names, ">>Peter Royal and Barbara Bank.<< 1998. Sleep. Leeds: Ash.")
+}
