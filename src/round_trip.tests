@@ -331,7 +331,13 @@ test "a person beside an organization stays an author of their own" {
   (person, typing) = (each(Author.all), each(Typing.all))
   sample = Sample { first: person, is_spelled_out: true, source: :word, typing }
   (names, shown) = (sample.typed_authors(), "{person.surname} {person.initials}")
-  for body in ["World Bank", "Sleep Research Group"] {
+  for body in [
+    "World Bank",
+    "Sleep Research Group",
+    "National Trust",
+    "British Medical Association",
+    "U.S. Census Bureau",
+  ] {
     for conjunction in [" and ", ", and ", ", & "] {
       expect_right_or_marked(
         sample.typed().replace(names, "{names}{conjunction}{body}"),
