@@ -90,8 +90,9 @@
   an editor after a whole name, and is a given name after a lone surname. "And Others" needs a comma
   before it.
 - Authors that could be one organization, or could include a person, are set aside, as in `Barbara
-  Bank and Peter Hall`. An "of", a "for" or a word such as National before the first comma or "and"
-  makes them one organization. Two organizations that "and" joins count as one.
+  Bank and Peter Hall`. An "of" or a "for" before the first comma or "and" makes them one
+  organization. So does a word such as National, unless a whole name ends there, as National Trust
+  does. Two organizations that "and" joins count as one.
 - Only "and" and "&" join names. If a co-author could follow "with", a slash, a dash or another
   language's "and", as in `Hall, P. und Lee, B. Sleep`, the entry is set aside.
 - One list of authors keeps to one layout. "Smith JA, Jones, B." is set aside.

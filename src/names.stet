@@ -15,8 +15,11 @@ const editor_marks = word_set("ed eds editor editors (ed) (eds) (ed.) (eds.) (ed
 const surname_links = word_set("y e i")  // As in Ortega y Gasset.
 
 // No person's name has these, so "Department of Health and Human Services" isn't a list.
+const organization_links = word_set("of for on")
+
+// Nor does one begin with these, so "National Heart and Lung Institute" isn't a list either.
 const organization_openers = word_set("""
-  of for on american british european federal international national royal united u.k u.s uk us
+  american british european federal international national royal united u.k u.s uk us
   """)
 
 const elided_particles = word_set("d dall dell l o")  // As in d'Alembert.
@@ -348,7 +351,11 @@ fn read_layout(words: [Word], chunks: [Chunk], layout: Layout, guess: Guess) -> 
 // Returns true if the commas and conjunctions in an organization's name are sure to be its own, as
 // in "Institute of Child Health and Human Development" or "National Heart and Lung Institute".
 fn has_own_conjunctions(words: [Word], chunks: [Chunk]) -> Bool {
-  words[..chunks[0].span.end].any(word => word.is_in(organization_openers))
+  first = words[..chunks[0].span.end]
+  is_opened = first[..first.size - 1].any(word => word.is_in(organization_openers))
+
+  // "National Trust" is a whole name already, so what follows it may be another.
+  first.any(word => word.is_in(organization_links)) or (is_opened and not is_organization(first))
 }
 
 fn has_person(list: NameList) -> Bool { list.authors.names.any(name => not name.given.is_empty()) }
