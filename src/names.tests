@@ -85,3 +85,9 @@ test "other text isn't a list of names" {
 }
 
 test "Ed. after a lone surname is a given name" { expect shown("Meyer, Ed.,") == "Meyer/Ed" }
+
+test "a surname that is also a particle doesn't take in its initials" {
+  expect shown("Vander AJ, Sherman JH") == "Vander/A. J. + Sherman/J. H."
+  expect shown("Du XY") == "Du/X. Y."
+  expect shown("Le GOFF, Jacques") == "Le GOFF/Jacques"
+}
