@@ -560,3 +560,12 @@ test "a book's title may go on after a quotation" {
     )
   }
 }
+
+test "any particle may be a surname in Vancouver's list of one or two" {
+  word = each(particles.keys().filter(each => each.is_ascii() and not each.has('\'')))
+  name = "{word.first_bytes(1).upper_ascii()}{word[1..]} XY"
+  for authors in [name[..], "{name}, Lee BA"[..], "Lee BA, {name}"[..]] {
+    expect run("{authors}. Sleep in rats. Brain. 1998;12(3):451-9.").texts()
+      == ["{authors.replace(", ", "+")}|1998|Sleep in rats|Brain|12|3|451–459"]
+  }
+}
