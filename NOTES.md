@@ -75,6 +75,8 @@
   among the given names sets the entry aside, unless it's the first of them, as in "Morrison, Van".
 - With a capital, Al, Ben and Bin are given names. "Mises L Von" is set aside, since Von could be the
   surname, but in "Quoc V. Le" it's taken to be one, and so are Das, Do and Du.
+- Two capitals after a particle that has one are initials, as in "Du XY". With three or four, as in
+  "Le TTH" or "De WIT", they may be a surname too, which can set the entry aside.
 - Before a publisher in brackets, a comma may end names that are spelled out. A lone surname only
   counts if it's in capitals or braces, or the title is in braces or begins with "The". An entry is
   set aside if it has no title, or pages after the bracket.

@@ -97,6 +97,15 @@ fn is_capital_run(word: Word) -> Bool {
 
 fn is_one_word_surname(words: [Word]) -> Bool {
   last = words.last() else return false
+
+  // "Le GOFF" is a surname, but "Du XY" has initials.
+  if words is [first, _]
+      and last.initials()?.size == 2
+      and not first.is_lower_case()
+      and not first.is_in_capitals() {
+    return false
+  }
+
   (is_spelled_out(last) or is_capital_run(last))
     and not is_lower_case_particle(last)
     and words[..words.size - 1].all(word => is_particle(word))
