@@ -182,3 +182,10 @@ test "a book with its place in front is listed as that book, or else set aside" 
     }
   }
 }
+
+test "the stop of Univ. or Sta. doesn't end a title" {
+  expect read("Lee, B. (1998). Sleep. Univ. Park: Penn State Press.").place == "Univ. Park"
+  expect read("Lee, B. (1998). Sleep. Sta. Barbara: Ash Press.").place == "Sta. Barbara"
+  expect read("B. Lee, Sleep. Cambridge, U.K.: Cambridge Univ. Press, 1998.").source
+    == "Cambridge Univ. Press"
+}
