@@ -3,14 +3,16 @@ import ./citation
 import ./words { split }
 import ./work { Authors, Name, Work }
 
-table Publisher | text: Str {
-  word          | "Springer"
-  press         | "Harvard University Press"
-  company       | "John Wiley & Sons, Inc."
-  partners      | "Little, Brown Books"
-  short         | "Oxford UP"
-  short_around  | "U of Chicago P"
-  short_long    | "State U of New York P"
+table Publisher     | text: Str {
+  word              | "Springer"
+  press             | "Harvard University Press"
+  company           | "John Wiley & Sons, Inc."
+  partners          | "Little, Brown Books"
+  short             | "Oxford UP"
+  short_around      | "U of Chicago P"
+  short_long        | "State U of New York P"
+  abbreviated       | "Cambridge Univ. Press"
+  abbreviated_first | "Univ. of Chicago Press"
 }
 
 table Place | text: Str {
@@ -18,6 +20,8 @@ table Place | text: Str {
   state     | "Cambridge, MA"
   saint     | "St. Louis"
   dotted    | "Washington, D.C."
+  santa     | "Sta. Barbara"
+  campus    | "Univ. Park"
 }
 
 // Fills in a form. A field that ends with a stop takes no second one.
