@@ -53,7 +53,7 @@ pub const journal_abbreviations = word_set("""
   """)
 
 // A stop after one of these never ends a title.
-pub const short_forms = word_set("cf dr e.g ft i.e mr mrs ms mt prof st v vs")
+pub const short_forms = word_set("cf dr e.g ft i.e mr mrs ms mt prof st sta ste univ v vs")
 
 // The small words that stay in lower case within a proper name.
 const linking_words = word_set("a an and at et for für in of on the to und upon y e i d' l'")
