@@ -125,3 +125,8 @@ test "a season or a run of months has no day, so the number before it is an issu
   expect shown("Brain 12 (3 {each("Spring", "Mar-Apr", "March/April")} 1998): 451-9.")
     == "Brain | 1998 12 3 451-9"
 }
+
+test "the year of a date is never a page" {
+  expect shown("Brain, 12, March 1998.", has_year: true) == "Brain, | 1998 12 _ _"
+  expect shown("Brain, 12(3):21-29 March 1998.") == "Brain, | 1998 12 3 21-29"
+}
