@@ -117,6 +117,10 @@ test "a date changes no other number, wherever it stands" (issue: Small, page: S
       expect shown("Brain vol. {typed}, {date}, pp. {pages}.") == expected
       expect shown("Brain vol. {typed} {date}, pp. {pages}.") == expected
       expect shown("Brain vol. {typed}, pp. {pages} {date}.") == expected
+      expect shown("Brain {typed}: {pages} {date}.") == expected
+
+      // The entry has no pages, and gave its year after the authors too.
+      expect shown("Brain {typed}, {date}.", has_year: true) == "Brain | 1998 12 {shown_issue} _"
     }
   }
 }
