@@ -45,7 +45,15 @@ table label_of(word: Str) -> Slot? {
 }
 
 // A run of letters and digits. `is_joined` says that a hyphen ties it to the one before.
-data Token { text: Text, lead: Lead, is_joined: Bool, is_bracketed: Bool, opens_bracket: Bool }
+data Token {
+  text: Text,
+  lead: Lead,
+  is_joined: Bool,
+  is_bracketed: Bool,
+  opens_bracket: Bool,
+  // It's a year whose month has been left out.
+  ends_date: Bool = false,
+}
 
 // This includes "Fall/Winter".
 fn Token.is_month(self) -> Bool {
@@ -130,13 +138,14 @@ fn are_side_by_side(token: Token, next: Token) -> Bool {
 }
 
 // Returns true if the tokens begin with "4 March" or "4-11 March". A season has no day, and nor has
-// "Mar-Apr".
+// "Mar-Apr". What follows a colon is a page.
 fn begins_with_day(tokens: [Token]) -> Bool {
   [first, second, ..] = tokens else return false
   day = first.day() else return false
   is_range = second.is_joined and second.day() is some(last) and last > day
   [month, ..] = tokens[if is_range { 2 } else { 1 }..] else return false
   not first.is_joined
+    and first.lead is not :colon
     and months.has(month.text.lower_ascii())
     and are_side_by_side(first, month)
     and (month.lead is :space or (month.lead is :stop and first.opens_bracket))
@@ -185,7 +194,7 @@ fn without_dates(tokens: [Token]) -> List<Token> {
         and tokens.get(end) is some(year)
         and year.is_year()
         and year.is_bracketed == token.is_bracketed {
-      kept.push(Token { ..year, lead: token.lead })
+      kept.push(Token { ..year, lead: token.lead, ends_date: true })
       at = end + 1
     } else if end > at and at > 0 and fills_bracket(tokens, at, end) {
       at = end
@@ -203,7 +212,7 @@ pub fn items(words: [Word]) -> List<Item>? {
   tokens = without_dates(try scan(as_typed(words)))
   var items = List<Item>(), label: Slot? = none
   for at, token in tokens {
-    Token { text, lead, is_joined, is_bracketed, opens_bracket: _ } = token
+    Token { text, lead, is_joined, is_bracketed, .. } = token
     follows_qualifier = at > 0 and tokens[at - 1].is_qualifier() and lead is :space | :stop
     starts_range = tokens.get(at + 1)?.is_joined == true
     if is_joined {
@@ -211,6 +220,8 @@ pub fn items(words: [Word]) -> List<Item>? {
       edit range = try items.last()
       if range.last is not none or not (token.is_number() or token.is_roman()) { return none }
       range.last = text
+    } else if token.ends_date {
+      items.push(Item { first: text, label: :year, lead, is_bracketed })
     } else if follows_qualifier
         or (token.is_qualifier() and items.size > 1 and items[items.size - 1].is_issue()) {
       if label is not none { return none }  // Nor is "12(3), p. Suppl 2" issue 3 Suppl 2.
