@@ -9,6 +9,9 @@ import ./opening { Opening }
 import ./words { Span, Word, join }
 import ./work { Work, Year }
 
+// No real title has more quotations than this. The limit keeps a very long line quick.
+const quotations_to_try = 8
+
 // The positions say which words the work's fields came from.
 pub data Reading {
   work: Work,
@@ -92,11 +95,11 @@ fn is_title(title: [Word], start: Opening) -> Bool {
   }
 
   // A title in quotation marks or braces stands alone.
+  after_stops = sentences.filter(at => title[at - 1].trail == ".")
+  quotations = after_stops.filter(at => breaks.opens_quote(title[at])).last_items(quotations_to_try)
   not names.begins_with_name(title)
-    and not sentences.any(
-      at => title[at - 1].trail == "."
-        and (title[at].is_braced or breaks.unquoted(title[at..]) is not none)
-    )
+    and not after_stops.any(at => title[at].is_braced)
+    and not quotations.any(at => breaks.unquoted(title[at..]) is not none)
 }
 
 fn assemble(start: Opening, middle: Body, numbers: Numbers, link: [Word]) -> Work {

@@ -29,6 +29,13 @@ echo "Lee, B. (1998). $(repeat 'Aa Bb, ')Sleep. Leeds: Ash." > list
 timeout 20 "$PROGRAM" --style house list > out
 grep -q '^Lee 1998|Aa Bb, ' out
 
+# Nor is one that could end at any of thousands of quotation marks.
+echo "Lee, B. 'Sleep', $(repeat "'Aa', Bb. ")Brain, 12, 1-9 (1998)." > list
+code=0
+timeout 20 "$PROGRAM" --style house list > out 2> err || code=$?
+test "$code" -eq 1
+grep -q '^line 1: set aside' err
+
 # A heading above an indented list makes one entry of it all.
 echo "References $(repeat 'Lee, B. (1998) Sleep. Leeds: Ash. ')" > list
 code=0
