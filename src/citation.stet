@@ -384,7 +384,9 @@ fn co_author_in_title(words: [Word], chosen: Reading) -> Span? {
     and not words[..start].any(word => word.ends_with(","))
     and not words.any(word => word.typed.has(';'))
   if not may_be_in_name { return none }
-  between(start, start + after_surname + 1 + try rest.find_where(word => word.ends_with(",")))
+  size = 1 + try rest.find_where(word => word.ends_with(","))
+  if rest.get(size)?.is_lower_case() == true { return none }  // No title begins there.
+  between(start, start + after_surname + size)
 }
 
 // Returns the work that an entry cites, or fails with a Doubt. `above` has the authors of the entry

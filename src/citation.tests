@@ -261,6 +261,11 @@ test "a co-author isn't left in the title, whatever joins their name" {
   expect_doubt(:authors_end, "Peter Hall, >>with Bo Lee,<< Sleep (London: Penguin, 1998).")
 }
 
+test "a title that goes on in lower case has no co-author in it" {
+  expect read(split("Lee B. Living with Cancer, a guide. Leeds: Ash, 1998.")).title
+    == "Living with Cancer, a guide"
+}
+
 test "a title doesn't take in a part of its source, or give one up, at a quotation mark" {
   expect_doubt(
     :title_end,
