@@ -10,10 +10,12 @@
 - **Should `John A. Smith, "Sleep," Brain 12, no. 3 (1998): 451-9` be read?** It's a common Chicago
   note, but it's set aside, since "John A." has the shape of "Smith J." We could let the quotation
   settle it.
-- **Should more entries be set aside, to stop the misreadings that README.md warns of?**
-  `Thanh Le, Sleep. Part II` and `Acme Widgets` are filed under Thanh Le and Widgets, the 1850 of
-  `Brain 12, 1850` is taken for a missing year, and `Harper, Row` is published in Row. None is
-  flagged. Each has the shape of a correct entry, so those would be set aside too.
+- **Should more entries be set aside, to stop the misreadings that README.md warns of?** `Thanh Le,
+  Sleep. Part II` and `Acme Widgets` are filed under Thanh Le and Widgets, the 1850 of `Brain 12,
+  1850` is taken for a missing year, and `Harper, Row` is published in Row. `Bank of England and Peter
+  Hall` is one author, like `Institute of Child Health and Human Development`. `Brown, P. T. S. Eliot`
+  is by a P. T. S. Brown, and `Leeds: Ash, 1998, 45, 51-9` is taken for a journal. None is flagged.
+  Each has the shape of a correct entry, so those would be set aside too.
 - **What should happen to a word that's broken across lines?** The lines are joined with a space,
   which gives `Long- term`, or a DOI with a space in it. Closing the gap would be wrong for
   `pre- and post-war` and `bib- liography`. We could report such an entry.
@@ -62,6 +64,7 @@
   is a month or a season in brackets after the volume or issue. After the comma of "(1998, March)",
   any word or number of up to two digits is taken for a month or a day. The 4 of "12 (4 March 1998)"
   is a day, but a number before a season, or in brackets of its own, is an issue.
+  In "12, 21-29 March 1998" the range is of days, and the entry has no pages.
 - "In press" and "forthcoming" are printed as "in press", in lower case.
 - A letter that was typed, as in 1998b, is not kept. The report says if it has changed.
 - A label has one surname, two, or the first and "et al." Labels that differ only in case, accents or

@@ -44,6 +44,7 @@ label yet, so the letters are only final once there are none.
 | Journal or publisher | A book's place, as in `Leeds: Ash`, or quotation marks around an article's title |
 | Which words in a bracket are the publisher | The place and a colon: `(Leeds: Ash, 1998)` |
 | Volume, issue or page | `vol. 3`, `no. 3` or `p. 3` |
+| A co-author after `with`, `und` or a slash | `and` or `&` |
 | One entry or two | Begin the second on its own line with no indent, or put braces around the one title |
 | Dashes or `Idem` for the authors above | A stop after the dashes, or the names themselves |
 
@@ -56,6 +57,12 @@ a title can be taken for names where the entry has the very shape of a note:
 `Smith J. Sleep, Dreams and Time` looks like `Edward W. Said, Culture and Imperialism`, and
 `Bo Lee, Holy Men, and Holy Women, A History` seems to have three authors. Braces around the title
 prevent that.
+
+Initials that begin a title are taken for the author's, as in `Brown, P. T. S. Eliot`. People who
+follow an organization with an "of" or a "for" may be taken for the rest of its name, as in
+`Bank of England and Peter Hall`. A title that goes on after a quotation and a comma, as in
+`"Sleep," She Said. Brain, 12`, is cut there unless a place follows. Braces prevent these too. A
+link takes in whatever comes after it, so type it last, and put braces around a title that has one.
 
 With no bracket or quotation after it, a comma doesn't end a name that is spelled out. So
 `Thanh Le, Sleep in rats. Leeds: Ash, 1998` is reported to have no authors, and
@@ -146,6 +153,8 @@ the list, and telling authors, title, place and publisher apart.
   still listed must have every word and number that was typed and no other, apart from such words as
   "and" and "pp.", with its authors in order and its span running forwards.
 - They are run together in every pair of styles, and typed with links, dashes for their authors, an
-  organization as a co-author, a second year, and apostrophes in their titles.
+  organization as a co-author, other words for "and", a second year or a span of years, and quotation
+  marks in their titles and sources.
+- Days and months are typed beside drawn issues and pages, and must change neither.
 - Every known particle is tried in each place in a name.
 - A script runs a list of 50,000 entries, which takes a few seconds.
