@@ -216,3 +216,26 @@ test "a bracket that names no publisher is set aside" with scenarios {
     reported: [">>(New York, 1988).<<"],
   )
 }
+
+const with_link = by_field.replace(`{pages}`, `{pages}[ | {link}]`)
+
+test "a word or a link that is broken across lines is reported" with scenarios {
+  expect_list(
+    typed: ["Lloyd-", "    Jones, J. (1998). Sleep in rats. Brain, 12, 451-9."],
+    listed: ["Lloyd- Jones 1998 | Lloyd- Jones, J. | Sleep in rats | Brain | 12 | 451–459"],
+    reported: [`line 1: may be broken across lines at "Lloyd- Jones"`],
+  )
+  expect_list(
+    typed: [
+      "Lee, B. (2001). Dreams. Mind, 7, 21-8.",
+      "Smith, J. (1998). Sleep in rats. Brain, 12, 451-9. https://doi.org/10.1037/",
+      "    ppm0000185",
+    ],
+    listed: [
+      "Lee 2001 | Lee, B. | Dreams | Mind | 7 | 21–28",
+      "Smith 1998 | Smith, J. | Sleep in rats | Brain | 12 | 451–459 | https://doi.org/10.1037/ ppm0000185",
+    ],
+    reported: [`line 2: may be broken across lines at "https://doi.org/10.1037/ ppm0000185"`],
+    style_text: with_link,
+  )
+}
