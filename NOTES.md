@@ -16,9 +16,6 @@
   Hall` is one author, like `Institute of Child Health and Human Development`. `Brown, P. T. S. Eliot`
   is by a P. T. S. Brown, and `Leeds: Ash, 1998, 45, 51-9` is taken for a journal. None is flagged.
   Each has the shape of a correct entry, so those would be set aside too.
-- **What should happen to a word that's broken across lines?** The lines are joined with a space,
-  which gives `Long- term`, or a DOI with a space in it. Closing the gap would be wrong for
-  `pre- and post-war` and `bib- liography`. We could report such an entry.
 - **Should a list of Chinese names, such as `王小明, 李四`, be set aside?** It's read as one surname and
   one given name, since nothing in it looks like an initial.
 
@@ -34,6 +31,7 @@
 7. No entry vanishes: each one is in the list, or the report says why it isn't.
 8. No part of a title, publisher or place is listed as an author in Chicago's note form or Nature's
    book form.
+9. A line break that may have put a space in a hyphenated word or a link is always reported.
 
 ## Other rules
 - Title order ignores case, accents, punctuation and a leading "A", "An" or "The", and a number counts
@@ -104,4 +102,6 @@
 - Dashes in place of the authors stand for those of the entry above, unless that was set aside.
   The entry is set aside if other authors could follow the dashes, or if it begins with "Idem" or
   "Ibid."
+- A break is also reported where a word's hyphen follows a number or a stop, as in "12-month", or
+  begins the next line. An entry that is set aside or left out has no report of its breaks.
 - A list's numbers and bullets are dropped. Capitals and journal abbreviations are kept as typed.

@@ -75,8 +75,15 @@ fields beside a gap that is reported may be divided wrongly too, so read the who
 
 Two entries that have run together may be listed as one, with no flag, if either lacks its authors,
 title or source or couldn't be read by itself, or if one has no year and there's no stop between them.
-A heading joins an indented entry below it too, so leave a blank line after one. Lines are joined
-with a space, even in the middle of a DOI or after a hyphen.
+A heading joins an indented entry below it too, so leave a blank line after one.
+
+Lines are always joined with a space. If that may have put one in a hyphenated word, a DOI or an
+address, the entry is listed as it is, and each such break is reported under the entry's first line:
+`line 1: may be broken across lines at "Lloyd- Jones"`. So is a break that does no harm, as after
+`pre-` in `pre- and post-war` or just after a whole link. Put the two words on one line to settle
+it. Not reported are a break between numbers, as in `451-` and `9` or an ISBN, one at a dash, one in
+a word that has no hyphen there, and one in an address with no `http://`, `https://`, `ftp://`,
+`www.` or `doi.org/`.
 
 Pages in two parts, as in `Brain, 12, 451, 459-62`, look like an issue and its pages, unless the year
 comes just before the volume or the pages.
@@ -155,6 +162,8 @@ the list, and telling authors, title, place and publisher apart.
 - They are run together in every pair of styles, and typed with links, dashes for their authors, an
   organization as a co-author, other words for "and", a second year or a span of years, and quotation
   marks in their titles and sources.
+- They are wrapped at every space, at hyphens and at every position in a link. Just the breaks in a
+  word or a link must be reported.
 - Days and months are typed beside drawn issues and pages, and must change neither.
 - Every known particle is tried in each place in a name.
 - A script runs a list of 50,000 entries, which takes a few seconds.

@@ -7,6 +7,7 @@ import ./order
 import ./style { Style }
 import ./template { Field }
 import ./work { Authors, Work }
+import ./wraps
 import ./writer
 
 pub type Finding =
@@ -14,6 +15,8 @@ pub type Finding =
   | missing(label: Text, fields: List<Field>)
   | repeats(line: Int)
   | resembles(line: Int)
+  // These two words may be one, which the end of a line has cut.
+  | broken(words: Text)
   // The text may still cite the work by the letter that it was typed with.
   | relettered(typed: Text, label: Text)
 
@@ -28,7 +31,8 @@ pub data Restyled { references: List<Reference>, flags: List<Flag> }
 
 pub fn Restyled.texts(self) -> List<Text> { @references.map(reference => reference.text) }
 
-data Cited { line: Int, work: Work }
+// `broken` has the words around each line break that may be inside a word or a link.
+data Cited { line: Int, work: Work, broken: List<Text> }
 
 spec fn is_set_aside(flags: [Flag], line: Int) -> Bool {
   any flag in flags { flag.line == line and flag.finding is :set_aside(_, _) }
@@ -61,7 +65,7 @@ fn read_entries(entries: [Entry]) -> (List<Cited>, List<Flag>) {
     }
 
     above = work.authors
-    read.push(Cited { line: entry.line, work })
+    read.push(Cited { line: entry.line, work, broken: wraps.find(entry.lines, work.pages) })
   }
 
   (read, flags)
@@ -102,7 +106,7 @@ fn without_repeats(list: [Cited]) -> (List<Cited>, List<Flag>) {
       }
     }
 
-    Cited { line, work } = cited
+    Cited { line, work, .. } = cited
     key = identity(work)
     if identical.get(key) is some(first_line) {
       flags.push(Flag { line, finding: :repeats(first_line) })
@@ -119,7 +123,7 @@ fn without_repeats(list: [Cited]) -> (List<Cited>, List<Flag>) {
   (kept, flags)
 }
 
-// Labels and writes each work, and flags what it lacks or a letter that has changed.
+// Labels and writes each work, and flags what it lacks, a broken word or a letter that has changed.
 fn write_list(take list: List<Cited>, style: Style) -> (List<Reference>, List<Flag>) {
   claim result.0.size == (old list).size
   claim every at, cited in old list {
@@ -139,9 +143,10 @@ fn write_list(take list: List<Cited>, style: Style) -> (List<Reference>, List<Fl
   assigned = labels.assign(list.map(cited => cited.work), style.label_separator)
   var references = List<Reference>(), flags = List<Flag>()
   for at, cited in take list {
-    Cited { line, work } = take cited
+    Cited { line, work, broken } = take cited
     label = assigned[at]
     written = writer.write(work, label, style)
+    flags.append(broken.map(words => Flag { line, finding: :broken(words) }))
     if work.year is some(:dated(number, typed)) and not typed.is_empty() and typed != label.suffix {
       flags.push(Flag { line, finding: :relettered("{number}{typed}", label.text()) })
     }

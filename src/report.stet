@@ -48,6 +48,7 @@ pub fn describe(flag: Flag) -> Text {
     }
     :repeats(line) => "left out, since it repeats line {line}"
     :resembles(line) => "kept, but it has the same authors, year and title as line {line}"
+    :broken(words) => "may be broken across lines at \"{words}\""
     :relettered(typed, label) => "typed as {typed}, and is now {label}"
     :missing(label, fields) => "{label} has no {fields.map(field => field.name).join(", no ")}"
   }
