@@ -239,3 +239,19 @@ test "a word or a link that is broken across lines is reported" with scenarios {
     style_text: with_link,
   )
 }
+
+test "Chinese, Japanese or Korean co-authors don't become given names" with scenarios {
+  expect_list(
+    typed: [
+      "王小明, 李四, 张三, 赵六 (1998). Sleep. Brain, 12, 451-9.",
+      "김철수, 이영희 (1999). Rest. Brain, 13, 21-8.",
+      "王小明 & 李四 (2001). Dreams. Mind, 7, 21-8.",
+      `{山田}, 太郎 (2002). Waking. Mind, 8, 31-8.`,
+    ],
+    listed: [
+      "山田 2002 | 山田, 太郎 | Waking | Mind | 8 | 31–38",
+      "王小明 and 李四 2001 | 王小明 and 李四 | Dreams | Mind | 7 | 21–28",
+    ],
+    reported: [">>王小明, 李四, 张三, 赵六<< (1998)", ">>김철수, 이영희<< (1999)"],
+  )
+}
