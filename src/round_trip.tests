@@ -569,3 +569,46 @@ test "any particle may be a surname in Vancouver's list of one or two" {
       == ["{authors.replace(", ", "+")}|1998|Sleep in rats|Brain|12|3|451–459"]
   }
 }
+
+table EastAsian | text: Str {
+  chinese       | "王小明"
+  rare          | "𠮷田"
+  hiragana      | "さくら"
+  katakana      | "ユーコ"
+  korean        | "이영희"
+}
+
+test "every author who is named in Chinese, Japanese or Korean is listed, or that is flagged" (
+  first: EastAsian,
+  others: List<(EastAsian, Bool)>,
+  typing: Typing,
+  is_article: Bool,
+) {
+  sample = Sample { source: if is_article { :word } else { :imprint }, typing }
+  var names = "{first.text}", surnames: List<Text> = [first.text]
+  for (other, is_semicolon) in others {
+    names.add("{if is_semicolon { ";" } else { "," }} {other.text}")
+    surnames.push(other.text)
+  }
+
+  result = run(sample.typed().replace(sample.typed_authors().trim_suffix("."), names))
+  for listed in result.references {
+    expect listed.work.authors.names.all(name => name.given.is_empty())
+    expect listed.work.authors.names.map(name => name.surname) == surnames
+      or not result.flags.is_empty()
+  }
+}
+
+test "just such names are marked, and an & or braces settle them" {
+  (a, b) = (each(EastAsian.all).text, each(EastAsian.all).text)
+  rest = "(1998). Sleep. Leeds: Ash."
+  for (before, names) in [("", "{a}, {b}"), ("", "Wang, {b}"), ("Lee, B., ", "{a}, \{{b}}")] {
+    result = run("{before}{names} {rest}")
+    expect report.describe(result.flags[0]).contains("{before}>>{names}<< {rest}")
+  }
+
+  expect run("{a} & {b} {rest}").texts() == ["{a}+{b}|1998|Sleep|Leeds: Ash"]
+  expect run("{a}, {b} & {a} {rest}").texts() == ["{a}+{b}+{a}|1998|Sleep|Leeds: Ash"]
+  expect run("\{{a}}, {b} {rest}").texts() == ["{a} {b}|1998|Sleep|Leeds: Ash"]
+  expect run("{a}, J. {rest}").texts() == ["{a} J|1998|Sleep|Leeds: Ash"]
+}
