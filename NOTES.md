@@ -16,8 +16,6 @@
   Hall` is one author, like `Institute of Child Health and Human Development`. `Brown, P. T. S. Eliot`
   is by a P. T. S. Brown, and `Leeds: Ash, 1998, 45, 51-9` is taken for a journal. None is flagged.
   Each has the shape of a correct entry, so those would be set aside too.
-- **Should a list of Chinese names, such as `王小明, 李四`, be set aside?** It's read as one surname and
-  one given name, since nothing in it looks like an initial.
 
 ## Rules that must always hold
 1. Different works never share an author-year label.
@@ -76,6 +74,8 @@
   among the given names sets the entry aside, unless it's the first of them, as in "Morrison, Van".
 - With a capital, Al, Ben and Bin are given names. "Mises L Von" is set aside, since Von could be the
   surname, but in "Quoc V. Le" it's taken to be one, and so are Das, Do and Du.
+- A given name in Chinese, Japanese or Korean script after a comma or a semicolon sets the entry
+  aside, unless its surname is in braces. So `Wang, 小明` and `山田, 太郎 & 鈴木, 花子` are set aside.
 - Two capitals after a particle that has one are initials, as in "Du XY". With three or four, as in
   "Le TTH" or "De WIT", they may be a surname too, which can set the entry aside.
 - Before a publisher in brackets, a comma may end names that are spelled out. A lone surname only

@@ -40,6 +40,7 @@ label yet, so the letters are only final once there are none.
 | Where names end, as in `John A. Smith, Sleep. Leeds: Ash, 1998` | The surname first and a stop, `Smith, John A. Sleep`, or the year straight after the names |
 | Which words are a surname | Braces around it: `Gabriel {García Márquez}` |
 | Particle or middle name, as in `Beauvoir, Simone De` or `Nguyen, Thi Van` | A particle in front, `De Beauvoir, Simone`, or braces around a middle name, `Nguyen, Thi {Van}` |
+| One person or two, in Chinese, Japanese or Korean script | `&` before the last of several, `王小明 & 李四`, or braces around one person's surname, `{山田}, 太郎` |
 | An organization, or an author with one name | Braces around it: `{Acme Widgets}` |
 | Journal or publisher | A book's place, as in `Leeds: Ash`, or quotation marks around an article's title |
 | Which words in a bracket are the publisher | The place and a colon: `(Leeds: Ash, 1998)` |
@@ -165,5 +166,6 @@ the list, and telling authors, title, place and publisher apart.
 - They are wrapped at every space, at hyphens and at every position in a link. Just the breaks in a
   word or a link must be reported.
 - Days and months are typed beside drawn issues and pages, and must change neither.
+- Drawn lists of names in Chinese, Japanese and Korean script are typed in each style.
 - Every known particle is tried in each place in a name.
 - A script runs a list of 50,000 entries, which takes a few seconds.

@@ -4,7 +4,7 @@ import ./breaks { max_town_words }
 import ./byline
 import ./imprint { Imprint }
 import ./links
-import ./names
+import ./names { NameList }
 import ./opening { Opening }
 import ./pages
 import ./reading { Reading, likeliest }
@@ -25,6 +25,7 @@ pub table Reason     | message: Str {
   authors_above      | "this may or may not stand for the authors above"
   names              | "the names can be read in more than one way"
   particle           | "a word of the name could be a particle or a middle name"
+  given_or_author    | "the name after a comma could be a given name or another author"
   numbers            | "the numbers can be read in more than one way"
   title_end          | "the title could end in more than one place"
   title_or_source    | "this could be the title or the source"
@@ -172,8 +173,9 @@ fn confirm(chosen: Reading) -> Work {
   }
 
   Reading { work, numbers, numbers_span, source_start, .. } = chosen
-  doubtful = chosen.opening.list.doubtful
+  NameList { doubtful, may_be_two, .. } = chosen.opening.list
   if not doubtful.is_empty() { fail Doubt { reason: :particle, spans: doubtful } }
+  if not may_be_two.is_empty() { fail Doubt { reason: :given_or_author, spans: may_be_two } }
 
   if chosen.opening.date is some(date)
       and numbers.year is some(year)

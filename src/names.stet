@@ -31,10 +31,15 @@ const particles_like_surnames = word_set("das do du le")
 const particles_like_titles = word_set("do la op st te ten")
 
 // `spans` says where each name was typed. Those in `doubtful` have a word that could be a particle
-// or a middle name.
-pub data NameList { authors: Authors, spans: List<Span>, doubtful: List<Span> = [] }
+// or a middle name, and those in `may_be_two` have a given name that could be a co-author.
+pub data NameList {
+  authors: Authors,
+  spans: List<Span>,
+  doubtful: List<Span> = [],
+  may_be_two: List<Span> = [],
+}
 
-data Author { name: Name, is_doubtful: Bool = false }
+data Author { name: Name, is_doubtful: Bool = false, may_be_two: Bool = false }
 
 type Layout =
   | inverted        // Smith, J. A., & Jones, B.
@@ -203,12 +208,18 @@ fn with_particles(take name: Name, typed: [Word]) -> Name {
   if typed.is_empty() { name } else { Name { ..name, surname: "{join(typed)} {name.surname}" } }
 }
 
+// In these scripts a whole name is typed as one word, and has no initials.
+fn is_east_asian(word: Word) -> Bool {
+  word.core.char_list().any(c => unicode.script(c) is :han | :hiragana | :katakana | :hangul)
+}
+
 // Reads "Smith, J. A.", or "Beethoven, Ludwig van", whose particle goes back to its surname.
 fn inverted_name(surname: [Word], rest: [Word], guess: Guess) -> Author? {
   end = end_before_particles(rest)
   Author {
     name: with_particles(try person(surname, rest[..end], guess), rest[end..]),
     is_doubtful: has_doubtful_particle(rest, end),
+    may_be_two: rest.any(word => is_east_asian(word)) and not surname.all(word => word.is_braced),
   }
 }
 
@@ -351,6 +362,7 @@ fn read_layout(words: [Word], chunks: [Chunk], layout: Layout, guess: Guess) -> 
     span = Span { start: chunks[at].span.start, end: last.span.end }
     list.spans.push(span)
     if author.is_doubtful { list.doubtful.push(span) }
+    if author.may_be_two { list.may_be_two.push(span) }
     at += count
   }
 
