@@ -255,3 +255,21 @@ test "Chinese, Japanese or Korean co-authors don't become given names" with scen
     reported: [">>王小明, 李四, 张三, 赵六<< (1998)", ">>김철수, 이영희<< (1999)"],
   )
 }
+
+const with_edition = by_field.replace(`{title} | [{place}`, `{title}[ | {edition}] | [{place}`)
+
+test "a publisher's initials don't begin a second entry" with scenarios {
+  expect_list(
+    typed: [
+      "Sutton RS, Barto AG (1998) Reinforcement learning: an introduction. MIT Press, Cambridge, MA",
+      "Sutton, R.S., Barto, A.G., 2018. Reinforcement Learning. 2nd ed. MIT Press, Cambridge, MA.",
+      "Orr C (2014) Sleep: a history. CRC Press, Boca Raton, FL",
+    ],
+    listed: [
+      "Orr 2014 | Orr, C. | Sleep: a history | Boca Raton, FL: CRC Press.",
+      "Sutton and Barto 1998 | Sutton, R. S. and Barto, A. G. | Reinforcement learning: an introduction | Cambridge, MA: MIT Press.",
+      "Sutton and Barto 2018 | Sutton, R. S. and Barto, A. G. | Reinforcement Learning | 2nd | Cambridge, MA: MIT Press.",
+    ],
+    style_text: with_edition,
+  )
+}
