@@ -13,6 +13,7 @@ table Publisher     | text: Str {
   short_long        | "State U of New York P"
   abbreviated       | "Cambridge Univ. Press"
   abbreviated_first | "Univ. of Chicago Press"
+  acronym           | "MIT Press"
 }
 
 table Place | text: Str {
@@ -192,4 +193,49 @@ test "the stop of Univ. or Sta. doesn't end a title" {
   expect read("Lee, B. (1998). Sleep. Sta. Barbara: Ash Press.").place == "Sta. Barbara"
   expect read("B. Lee, Sleep. Cambridge, U.K.: Cambridge Univ. Press, 1998.").source
     == "Cambridge Univ. Press"
+}
+
+test "a subtitle or an edition changes neither the publisher nor the place that follows it" {
+  form = each(
+    "Lee B (1998) TITLE. PUBLISHER, PLACE",
+    "Lee, B., 1998. TITLE. PUBLISHER, PLACE. https://doi.org/10.1/a",
+    "Lee, B.: TITLE. PUBLISHER, PLACE (1998)",
+    "B. Lee. TITLE. PUBLISHER, PLACE, 1998.",
+  )
+
+  (title, edition) = each(("Sleep: a history", ""), ("Sleep", ". 2nd ed"), ("Sleep", ", 2nd edn"))
+  with_state = ["Boca Raton, FL", "St. Louis, MO", "Cambridge, MA, USA", "Washington, D.C."].list()
+  others = ["Leeds", "Cambridge, Mass", "Boca Raton, Florida", "Delft, The Netherlands"].list()
+  for publisher in ["Springer", "MIT Press", "IEEE Press", "SAGE Publications", "W. H. Freeman"] {
+    // Without a state, "W. H. Freeman, Delft, The Netherlands" has the very shape of an entry.
+    for place in if publisher == "W. H. Freeman" { with_state } else { with_state + others } {
+      text = form.replace("TITLE", title + edition).replace("PUBLISHER", publisher)
+      work = read(text.replace("PLACE", place).replace("..", "."))
+      expect work.title == title and work.source == publisher and work.place == place
+    }
+  }
+}
+
+// None of these has a year, and some can't be read by themselves.
+const second_entries: List<Text> = [
+  "Orr C. Rest. Penguin",
+  "Orr C, Rest, Ash",
+  "J. Allen, Rest, Ash",
+  "JA Allen, Rest, Ash",
+  "W. H. Press, Rest, Ash",
+  "Homer, Iliad, Ash",
+  "Jo Orr, Rest, Ash",
+  "Orr, C. Rest. In: Naps. Ash",
+]
+
+test "such a publisher doesn't hide an entry that has run into its place or its link" {
+  ending = each("Cambridge", "Cambridge, MA", "Cambridge, MA.", "Cambridge, MA. doi:10.1/a")
+  typed = "Lee B (1998) Sleep: a history. MIT Press, {ending} {each(second_entries)}"
+  expect citation.read(split(typed)) fails _
+}
+
+test "an author who is named like a publisher still begins a second entry" {
+  first = each("Lee B (1998) Sleep: a history.", "Lee B (1998) Sleep. Penguin.")
+  author = each("J. Allen", "JA Allen", "W. H. Press")
+  expect citation.read(split("{first} {author}, Rest, Ash")) fails _
 }
