@@ -47,6 +47,9 @@
 - A book's volume needs its "vol.", so `Penguin, 1998, 45` is set aside. So is an entry whose volume or
   issue looks like a span of years, as in `12 (1997-98)`.
 - "UP" in capitals is a publisher's word, and so is the P of "U of Chicago P". Both are kept as typed.
+- A publisher that begins with capitals isn't taken for the author of a second entry if just a town
+  and a state of two capitals, or USA, follow it. After three or four capitals with no stops, as in
+  MIT Press, the state or country may be spelled out.
 - What follows a publisher's comma isn't a place if it begins with "and" or "&".
 - An entry with two different years is set aside, as a reprint's `(1950) 1998` or `Sleep. 1950.` is.
   So is a span such as 459-1, 498-02, xxi-iv or 12b-12a. So is 1094a1-5, whose 5 could be a line or

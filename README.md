@@ -93,7 +93,9 @@ A book with no `Place:` may have its place after the publisher. That's found onl
 that comes straight after a publisher's word, such as Press, Books, Inc., UP or Springer, and only if
 what follows has no such word. So `Harvard University Press, Cambridge, MA` has a place, but
 `Sage Publications, Inc.` and `Prentice Hall, London` have none, and the Row of `Harper, Row` is
-taken for one. To be sure, type `London: Prentice Hall`.
+taken for one. `W. H. Freeman, Oxford, England` can seem to be a second entry, as
+`W. H. Freeman, New York, NY` and `MIT Press, London, England` don't. To be sure, type
+`London: Prentice Hall`.
 
 ## The style
 A style has a `setting = value` on each line, and `#` begins a comment line. Put a value in double

@@ -81,7 +81,7 @@ fn after_place(source: [Word]) -> Int? {
 
 // Returns where the place begins in "Springer, New York". "In Rest, Springer, Berlin" is left
 // whole, since its first word is what shows that the entry is a chapter.
-fn after_publisher(source: [Word]) -> Int? {
+pub fn after_publisher(source: [Word]) -> Int? {
   if source.is_empty() or source[0].core is "In" | "in" { return none }
   for start in reverse 1..source.size {
     if not (source[start - 1].ends_with(",") and is_publisher_word(source, start - 1)) { continue }

@@ -7,8 +7,9 @@ import ./links
 import ./names { NameList }
 import ./opening { Opening }
 import ./pages
+import ./places
 import ./reading { Reading, likeliest }
-import ./vocabulary { is_ordinary, is_proper_name }
+import ./vocabulary { is_ordinary, is_proper_name, is_publisher_word }
 import ./words { Span, Word, word_set }
 import ./work { Authors, Work, Year }
 
@@ -319,6 +320,21 @@ fn whole_works(words: [Word], above: Authors) -> List<Work> {
   })
 }
 
+// Returns true if the words from `at` on are just the book's publisher and place. Those of "MIT
+// Press, Cambridge, MA" could also be a work called Cambridge, by an M. I. T. Press.
+fn is_publisher_and_place(words: [Word], at: Int, chosen: Reading) -> Bool {
+  if chosen.work.place is none or at >= chosen.numbers_span.start { return false }
+  source = words[at..chosen.numbers_span.start]
+  place_start = body.after_publisher(source) else return false
+  for index, word in source[..place_start] {
+    if word.initials() is none and not is_publisher_word(source, index) { return false }
+  }
+
+  is_acronym = not source[0].has_stop() and (source[0].initials()?.size else 0) > 2
+  places.is_unmistakable(source[place_start..], may_follow_person: not is_acronym)
+    and not links.may_hide_entry(words)
+}
+
 // Returns true if a second entry could begin at the word `at`, though `chosen` reads on past it.
 fn begins_second_entry(words: [Word], at: Int, chosen: Reading, above: Authors) -> Bool {
   last = words[at - 1]
@@ -336,7 +352,10 @@ fn begins_second_entry(words: [Word], at: Int, chosen: Reading, above: Authors) 
   // Without two years it takes a clear break, and more than the "New York:" of a source after it.
   is_place = words[at..].first_items(max_town_words).any(word => word.ends_with(":"))
   has_initials = second.any(work => work.authors.has_only_initials())
-  is_after_break and not is_place and (has_initials or not first.is_empty())
+  is_after_break
+    and not is_place
+    and (has_initials or not first.is_empty())
+    and not is_publisher_and_place(words, at, chosen)
 }
 
 // Returns where a second entry could begin. The first needs a title and a source before that.

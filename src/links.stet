@@ -1,5 +1,6 @@
 // Finds the DOI, address or other identifiers that end an entry.
 import ./opening
+import ./tokens { months }
 import ./words { Word, word_set }
 import ./work { Year }
 
@@ -69,6 +70,17 @@ pub fn start(words: [Word]) -> Int {
   }
 
   words.size
+}
+
+// A link takes in whatever comes after it. Returns true if that may be another entry, since it has
+// a capitalized word that no link needs.
+pub fn may_hide_entry(words: [Word]) -> Bool {
+  words[start(words)..].any(word => {
+    name = word.core.trim_prefix("(").lower_ascii()
+    is_keyword = identifier_names.has(name) or leads.has(name) or months.has(name)
+    word.has_letter()
+      and not (is_keyword or is_address(word) or word.has_digit() or word.is_lower_case())
+  })
 }
 
 // Returns the year that Nature puts after an address, as in "https://doi.org/10.1000/x (2020)".

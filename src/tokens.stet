@@ -3,7 +3,7 @@
 import ./words { Word, as_typed, word_set }
 import ./work { Year }
 
-const months = word_set("""
+pub const months = word_set("""
   jan feb mar apr may jun jul aug sep sept oct nov dec january february march april june july august
   september october november december
   """)

@@ -1,0 +1,39 @@
+// Knows the shape of a place that has commas, such as "Cambridge, MA, USA". Each of its parts could
+// also pass for a title or a source.
+import ./breaks { max_town_words }
+import ./vocabulary { is_proper_name, short_forms }
+import ./words { Word }
+
+// Returns true for "Upper Saddle River", "St. Louis" or "MA".
+fn is_name(words: [Word]) -> Bool {
+  words.size <= max_town_words
+    and is_proper_name(words)
+    and words.all(word => word.has_letter() and not word.has_digit() and not word.is_braced)
+    and words[..words.size - 1].all(word => word.trail.is_empty() or word.is_in(short_forms))
+}
+
+// Returns the town, and the one or two regions that follow it. That's none for any other shape.
+fn parts(place: [Word]) -> List<List<Word>>? {
+  var found = List<List<Word>>(), start = 0
+  for at, word in place {
+    if not word.ends_with(",") and at + 1 < place.size { continue }
+    if not is_name(place[start..at + 1]) { return none }
+    found.push(copy place[start..at + 1])
+    start = at + 1
+  }
+
+  if found.size is 2 | 3 { found } else { none }
+}
+
+// Returns true if the place that follows a publisher couldn't as well be a title and a source, or
+// hide the start of another entry. `may_follow_person` says that the publisher could be an author.
+pub fn is_unmistakable(place: [Word], may_follow_person: Bool) -> Bool {
+  found = parts(place) else return false
+  (town, regions) = (found[0], found[1..])
+
+  // A source may be in capitals too, as OUP is.
+  has_state =
+    regions.any(region => region is [word] and (word.initials()?.size == 2 or word.core == "USA"))
+  has_state
+    or (not may_follow_person and regions.size == 1 and town.all(word => word.initials() is none))
+}
