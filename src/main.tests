@@ -273,3 +273,20 @@ test "a publisher's initials don't begin a second entry" with scenarios {
     style_text: with_edition,
   )
 }
+
+test "Chicago's note of an article is read, whatever the shape of its names" with scenarios {
+  expect_list(
+    typed: [
+      `Mark S. Granovetter, "The Strength of Weak Ties," American Journal of Sociology 78, no. 6 (1973): 1360-80.`,
+      `Shao-Hsun Keng, Chun-Hung Lin, and Peter F. Orazem, "Expanding College Access in Taiwan," Journal of Human Capital 11, no. 1 (Spring 2017): 1-34.`,
+      "Michael C. Jensen and William H. Meckling, “Theory of the Firm,” Journal of Financial Economics 3, no. 4 (1976): 305–60.",
+      `Smith J. Pain, "the fifth vital sign". Brain. 1998;12:451-9.`,
+    ],
+    listed: [
+      "Granovetter 1973 | Granovetter, M. S. | The Strength of Weak Ties | American Journal of Sociology | 78(6) | 1360–1380",
+      "Jensen and Meckling 1976 | Jensen, M. C. and Meckling, W. H. | Theory of the Firm | Journal of Financial Economics | 3(4) | 305–360",
+      "Keng et al. 2017 | Keng, S.-H., Lin, C.-H. and Orazem, P. F. | Expanding College Access in Taiwan | Journal of Human Capital | 11(1) | 1–34",
+    ],
+    reported: ["line 4: set aside"],
+  )
+}
