@@ -239,3 +239,47 @@ test "an author who is named like a publisher still begins a second entry" {
   author = each("J. Allen", "JA Allen", "W. H. Press")
   expect citation.read(split("{first} {author}, Rest, Ash")) fails _
 }
+
+test "the names before a quoted title are read as in a book's note" {
+  byline = each(Byline.all.filter(each => each.text.ends_with(",")))
+  (quoted, title) = each(
+    (`"Swing Time,"`, "Swing Time"),
+    ("“Guns, and Steel,”", "Guns, and Steel"),
+    ("'Sleep. Part II',", "Sleep. Part II"),
+    ("“Why Sleep?”", "Why Sleep?"),
+  )
+
+  authors = read("{byline.text} Beloved (Leeds: Ash, 1998).").authors
+  for numbers in [
+    "12, no. 3 (1998): 451-9.",
+    "12 (Spring 1998):451-9, https://doi.org/10.1/a.",
+    "12 (March 4, 1998): pp. 451-9. Accessed May 4, 2020. http://a.example/b",
+  ] {
+    work = read("{byline.text} {quoted} Journal of Money, Credit and Banking {numbers}")
+    expect work.authors == authors and work.title == title and work.year == :dated(1998, "")
+    expect work.source == "Journal of Money, Credit and Banking"
+    expect work.pages?.joined_by("-") == "451-459"
+  }
+}
+
+test "a quotation settles no other doubt, and none in another form" {
+  typed = each(
+    `John A. Smith, "Sleep," Brain. 1998;12(1998):451-9.`,
+    `John A. Smith, "Sleep," Brain 12 (1998), 451-9.`,
+    `John A. Smith, "Sleep," Brain, 1998, 12(3): 451-9.`,
+    `John A. Smith, 'Sleep', Boys', Girls' and Men's Health 12 (1998): 451-9.`,
+    `John A. Smith, "Sleep," in Rest, ed. Bo Lee (1998): 451-9.`,
+    `Smith, J. Pain, "The Fifth Sign," Brain 12 (1998): 451-9.`,
+    `John Maynard Keynes, "Sleep," Brain 12 (1998): 451-9.`,
+    `Bo Lee, Jo Orr, "Sleep," Brain 12 (1998): 451-9.`,
+  )
+  expect citation.read(split(typed)) fails _
+}
+
+test "such a note doesn't hide an entry that has run into it, before or after" {
+  note = `John A. Smith, "Sleep," Brain 12 (1998): 451-9.`
+  other = each(second_entries)
+  for typed in ["{note} {other}", "{note} doi:10.1/a {other}", "{other}. {note}"] {
+    expect citation.read(split(typed)) fails _
+  }
+}

@@ -18,7 +18,8 @@ fn Sample.has_unclear_names(self) -> Bool {
 
 // Returns true for the entries that may be set aside. They still mustn't be misread.
 fn Sample.is_hard(self) -> Bool {
-  if @title.is_hard or @has_unclear_names() { return true }
+  is_article_note = @typing is :note and @source.is_journal
+  if @title.is_hard or (@has_unclear_names() and not is_article_note) { return true }
   if not @source.is_journal { return @is_spelled_out and @typing is :ieee }
 
   // "n.d." isn't read before an article's pages, and in "1998;1850(3)" either could be the year.
