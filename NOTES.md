@@ -7,9 +7,6 @@
 - **Should `Diamond J. Guns, Germs, and Steel. New York: Norton, 1997` be set aside?** It is, since it
   has the shape of `John A. Smith, Sleep. Leeds: Ash, 1998`, which would otherwise be listed under
   John.
-- **Should `John A. Smith, "Sleep," Brain 12, no. 3 (1998): 451-9` be read?** It's a common Chicago
-  note, but it's set aside, since "John A." has the shape of "Smith J." We could let the quotation
-  settle it.
 - **Should more entries be set aside, to stop the misreadings that README.md warns of?** `Thanh Le,
   Sleep. Part II` and `Acme Widgets` are filed under Thanh Le and Widgets, the 1850 of `Brain 12,
   1850` is taken for a missing year, and `Harper, Row` is published in Row. `Bank of England and Peter

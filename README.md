@@ -31,6 +31,13 @@ Harvard, Chicago, MLA, IEEE and Nature style are read. A book may end with a bra
 `Peter Brown, The Body (New York: Knopf, 1988)`. With no colon, as in `(Oxford Univ. Press, 2004)`,
 the bracket needs a publisher's word, or the entry is set aside.
 
+In Chicago's note of an article, `Mark S. Granovetter, "Ties," Brain 78 (1973): 1360-80`, names that
+would be in doubt are read as in a book's note. That takes a comma and a quoted title after the
+names, and a bracketed year and a colon before the pages. So `Smith J. Pain, "The Fifth Sign," Brain
+12 (1998): 451` is listed under Pain, with no flag. What a book's note leaves in doubt is still set
+aside, such as `John Maynard Keynes`, or `Bo Lee, Jo Orr and Ann Poe` with no comma before the "and".
+So is `Fitzgerald, F. Scott, "Sleep,"`, whose Scott could begin the title.
+
 To settle a doubt, mend the entry and run the command again. Entries that were set aside have no
 label yet, so the letters are only final once there are none.
 

@@ -247,6 +247,7 @@ test "the names before a quoted title are read as in a book's note" {
     ("“Guns, and Steel,”", "Guns, and Steel"),
     ("'Sleep. Part II',", "Sleep. Part II"),
     ("“Why Sleep?”", "Why Sleep?"),
+    ("“p53 in Sleep,”", "p53 in Sleep"),
   )
 
   authors = read("{byline.text} Beloved (Leeds: Ash, 1998).").authors

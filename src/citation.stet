@@ -2,6 +2,7 @@
 import ./body { Body }
 import ./breaks { max_town_words }
 import ./byline
+import ./forms
 import ./imprint { Imprint }
 import ./links
 import ./names { NameList }
@@ -307,7 +308,20 @@ fn read_single(words: [Word], above: Authors) -> Reading {
   chosen
 }
 
+// As `read_single`, but a usual form may settle a doubt between readings.
+fn read_settled(words: [Word], above: Authors) -> Reading {
+  read_single(words, above) catch doubt {
+    is_between_readings =
+      doubt.reason is :authors_end | :names | :title_end | :title_or_source | :kind
+    if not is_between_readings or links.may_hide_entry(words) { fail doubt }
+    settled = (choose(forms.readings(words)) catch _ { none }) else fail doubt
+    if second_thoughts(words, settled) is not none { fail doubt }
+    settled
+  }
+}
+
 // Returns the works, each with a title and a source, that these words could cite by themselves.
+// No form settles a doubt here, since any of its readings may be a sign of a second entry.
 fn whole_works(words: [Word], above: Authors) -> List<Work> {
   works = [read_single(words, above).work].list() catch doubt { doubt.choices }
 
@@ -417,7 +431,7 @@ pub fn read(words: [Word], above: Authors = Authors {}) -> Work {
 
   // No work gets past the checks, or is changed after them.
   claim if succeeds {
-    read_single(words, above) returns chosen
+    read_settled(words, above) returns chosen
       and confirm(chosen) returns confirmed
       and result == confirmed
   }
@@ -426,7 +440,7 @@ pub fn read(words: [Word], above: Authors = Authors {}) -> Work {
     fail Doubt { reason: :authors_above, spans: [between(0, max(opening.ditto_size(words), 1))] }
   }
 
-  chosen = read_single(words, above)
+  chosen = read_settled(words, above)
   if second_entry_start(words, chosen, above) is some(at) {
     fail Doubt { reason: :two_entries, spans: [between(at, words.size)] }
   }

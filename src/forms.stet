@@ -1,0 +1,51 @@
+// Knows the usual forms that have enough punctuation to settle where the authors end. They're only
+// asked about an entry that would otherwise be set aside.
+import ./breaks
+import ./byline
+import ./reading { Reading }
+import ./tokens
+import ./words { Word, as_typed, split }
+import ./work { Authors }
+
+// Returns true if the numbers end as "(1973): 1360-80" does.
+fn has_year_before_colon(words: [Word], found: Reading) -> Bool {
+  numbers = words[found.numbers_span.start..found.numbers_span.end]
+  items = tokens.items(numbers) else return false
+  [.., year, _] = items else return false
+  found.work.pages is not none
+    and year.is_bracketed
+    and year.year() is not none
+    and as_typed(numbers).replace(" :", ":").contains("):")
+    and not as_typed(numbers).has(';')  // Vancouver's "1998;12(1998):451" has an issue there.
+}
+
+// Returns the first word that opens a quotation after a comma.
+fn quotation_start(words: [Word]) -> Int? {
+  for at in 1..words.size {
+    if words[at - 1].ends_with(",") and breaks.opens_quote(words[at]) { return at }
+  }
+
+  none
+}
+
+// Returns the readings of Chicago's note of an article, whose names are read as in a book's note:
+// `Mark S. Granovetter, "Ties," Brain 78 (1973): 1360-80`.
+fn article_note(words: [Word]) -> List<Reading> {
+  title_start = quotation_start(words) else return []
+
+  // The quotation mark shows that a title begins, so its words have no say in where the names end.
+  head = words[..title_start] + split("Title")
+  openings = byline.readings(head, Authors {}, has_place: true)
+  if not openings.all(start => start.end == title_start) { return [] }
+
+  found = openings.flat_map(start => reading.after(words, start))
+  is_note = found.all(each => {
+    breaks.unquoted(words[title_start..each.source_start]) is not none
+      and has_year_before_colon(words, each)
+  })
+
+  if is_note { found } else { [] }
+}
+
+// Returns nothing unless the entry is in one of these forms.
+pub fn readings(words: [Word]) -> List<Reading> { article_note(words) }
