@@ -290,3 +290,20 @@ test "Chicago's note of an article is read, whatever the shape of its names" wit
     reported: ["line 4: set aside"],
   )
 }
+
+test "IEEE's book is read with its town, state and country" with scenarios {
+  expect_list(
+    typed: [
+      "I. Goodfellow, Y. Bengio, and A. Courville, Deep Learning. Cambridge, MA, USA: MIT Press, 2016.",
+      "C. M. Bishop, Pattern Recognition and Machine Learning. New York, NY, USA: Springer, 2006.",
+      "S. Boyd and L. Vandenberghe, Convex Optimization. Cambridge, U.K.: Cambridge Univ. Press, 2004.",
+      `R. S. Sutton and A. G. Barto, {Reinforcement Learning}. Cambridge, MA, USA: MIT Press, 1998.`,
+    ],
+    listed: [
+      "Bishop 2006 | Bishop, C. M. | Pattern Recognition and Machine Learning | New York, NY, USA: Springer.",
+      "Boyd and Vandenberghe 2004 | Boyd, S. and Vandenberghe, L. | Convex Optimization | Cambridge, U.K.: Cambridge Univ. Press.",
+      "Goodfellow et al. 2016 | Goodfellow, I., Bengio, Y. and Courville, A. | Deep Learning | Cambridge, MA, USA: MIT Press.",
+      "Sutton and Barto 1998 | Sutton, R. S. and Barto, A. G. | Reinforcement Learning | Cambridge, MA, USA: MIT Press.",
+    ],
+  )
+}
