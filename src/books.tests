@@ -284,3 +284,53 @@ test "such a note doesn't hide an entry that has run into it, before or after" {
     expect citation.read(split(typed)) fails _
   }
 }
+
+test "after initials, a title and a stop, a town and its state or country are one place" {
+  names = each("B. Lee", "B. Lee and J.-P. van der Berg", "B. A. Lee, C. Orr, and D. Poe")
+  (typed_title, title) = each(
+    ("Deep Learning", "Deep Learning"),
+    (`{Deep Learning}`, "Deep Learning"),
+    ("Deep Learning, 2nd ed", "Deep Learning"),
+    ("Sleep: A History", "Sleep: A History"),
+    ("Pattern Recognition and Machine Learning", "Pattern Recognition and Machine Learning"),
+    ("Neural Network Design", "Neural Network Design"),
+    ("Sleep in rats", "Sleep in rats"),
+  )
+
+  authors = read("{names} (1998). Sleep. Leeds: Ash.").authors
+  for town in ["Cambridge", "St. Louis", "Upper Saddle River"] {
+    for region in ["MA", "MA, USA", "U.K.", "D.C., U.S.A.", "NSW, AUSTRALIA"] {
+      for publisher in ["MIT Press", "Prentice-Hall"] {
+        place = "{town}, {region}"
+        expect read("{names}, {typed_title}. {place}: {publisher}, 1998.") == Work {
+          ..book(:word, :city),
+          authors,
+          title,
+          edition: if typed_title.ends_with(" ed") { "2nd" } else { none },
+          place,
+          source: publisher,
+        }
+      }
+    }
+  }
+}
+
+test "without the initials, the title, the stop or the capitals, a town could still be the title" {
+  typed = each(
+    "Lee, B. Deep Learning. Cambridge, MA, USA: MIT Press, 1998.",
+    "LI X, WANG Y. Cambridge, MA, USA: MIT Press, 1998.",
+    "B. Lee, C. Orr. Cambridge, MA, USA: MIT Press, 1998.",
+    "B. Lee and C. Orr. Cambridge, MA: MIT Press, 1998.",
+    "B. Lee, Deep Learning, Cambridge, MA, USA: MIT Press, 1998.",
+    "B. Lee, Deep Learning. Berlin, Germany: Springer, 1998.",
+  )
+  expect citation.read(split(typed)) fails _
+}
+
+test "such a book doesn't hide an entry that has run into it, before or after" {
+  first = "B. Lee, Deep Learning. Cambridge, MA, USA: MIT Press, 1998."
+  other = each(second_entries)
+  for typed in ["{first} {other}", "{first} doi:10.1/a {other}", "{other}. {first}"] {
+    expect citation.read(split(typed)) fails _
+  }
+}
