@@ -1,6 +1,10 @@
 # Notes
 
 ## Open questions
+- **May `B. Lee, {Deep Learning}. Boston, USA: Ash, 1998` change its fields?** It's listed with no flag
+  as "Boston", by Lee and Deep Learning. So is a title with an organization's word, such as `Neural
+  Network Design`, and with `London:` both are misread but flagged. The rule for IEEE's place would
+  mend the first two, but what was listed had to keep its fields, so that rule only settles doubts.
 - **Is `Smith J. Sleep, Dreams and Time (Leeds: Ash, 1998)` a note?** It has the same shape as
   `Edward W. Said, Culture and Imperialism (…)`, so we read it as one, by a Smith J. Sleep. Setting it
   aside would set aside every note by one author with a middle initial.

@@ -2,9 +2,12 @@
 // asked about an entry that would otherwise be set aside.
 import ./breaks
 import ./byline
+import ./links
+import ./opening { Opening }
+import ./places
 import ./reading { Reading }
 import ./tokens
-import ./words { Word, as_typed, split }
+import ./words { Word, as_typed, join, split }
 import ./work { Authors }
 
 // Returns true if the numbers end as "(1973): 1360-80" does.
@@ -47,5 +50,23 @@ fn article_note(words: [Word]) -> List<Reading> {
   if is_note { found } else { [] }
 }
 
+// The LI of "LI X" has the shape of initials too, but is read as a surname.
+fn begins_with_initials(words: [Word], start: Opening) -> Bool {
+  start.list.authors.names.first() is some(name)
+    and words[0].initials() is some(initials)
+    and name.given.first_items(initials.size) == initials
+}
+
+// Returns the readings of IEEE's book, in which no part of the place is the title:
+// "I. Goodfellow, Deep Learning. Cambridge, MA, USA: MIT Press, 2016".
+fn ieee_book(words: [Word]) -> List<Reading> {
+  span = places.before_colon(words[..links.start(words)]) else return []
+  place = join(words[span.start..span.end])
+  (opening.readings(words) + opening.before_title(words[..span.start]))
+    .filter(start => begins_with_initials(words, start))
+    .flat_map(start => reading.after(words, start))
+    .filter(each => each.work.title is not none and each.work.place?.trim_suffix(".") == place)
+}
+
 // Returns nothing unless the entry is in one of these forms.
-pub fn readings(words: [Word]) -> List<Reading> { article_note(words) }
+pub fn readings(words: [Word]) -> List<Reading> { article_note(words) + ieee_book(words) }

@@ -109,6 +109,16 @@ fn ended_by_comma(words: [Word], ends: [Int]) -> List<Opening> {
   []
 }
 
+// Returns the openings that a comma could end, even if the words after it could be one more author.
+pub fn before_title(words: [Word]) -> List<Opening> {
+  var ends = List<Int>()
+  for end in 1..=name_word_count(words) {
+    if words[end - 1].ends_with(",") and not goes_on(words, end) { ends.push(end) }
+  }
+
+  ended_by_comma(words, ends)
+}
+
 // Returns the openings in which this list of authors is followed by the word `end`.
 pub fn after_authors(words: [Word], list: NameList, end: Int) -> List<Opening> {
   undated = Opening { list, end, uses_commas: end > 0 and words[end - 1].ends_with(",") }

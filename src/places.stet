@@ -2,7 +2,9 @@
 // also pass for a title or a source.
 import ./breaks { max_town_words }
 import ./vocabulary { is_proper_name, short_forms }
-import ./words { Word }
+import ./words { Span, Word }
+
+const max_parts = 3  // A town, a state and a country.
 
 // Returns true for "Upper Saddle River", "St. Louis" or "MA".
 fn is_name(words: [Word]) -> Bool {
@@ -22,7 +24,22 @@ fn parts(place: [Word]) -> List<List<Word>>? {
     start = at + 1
   }
 
-  if found.size is 2 | 3 { found } else { none }
+  if 2 <= found.size <= max_parts { found } else { none }
+}
+
+// Returns the last place before a colon, if a stop comes before it and its state or country is in
+// capitals: "Sleep. Cambridge, MA, USA: MIT Press".
+pub fn before_colon(words: [Word]) -> Span? {
+  end = 1 + try words.find_last_where(word => word.ends_with(":"))
+  for start in max(end - max_parts * max_town_words, 1)..end {
+    if words[start - 1].has_stop()
+        and parts(words[start..end]) is some(found)
+        and found[1..].all(region => region.all(word => word.is_in_capitals())) {
+      return Span { start, end }
+    }
+  }
+
+  none
 }
 
 // Returns true if the place that follows a publisher couldn't as well be a title and a source, or
