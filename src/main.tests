@@ -307,3 +307,21 @@ test "IEEE's book is read with its town, state and country" with scenarios {
     ],
   )
 }
+
+test "a book with a span of years doesn't give its title to its author" with scenarios {
+  expect_list(
+    typed: [
+      "Smith, J. Sleep. London: Penguin, 1998-99.",
+      `Smith J. Pain, "the fifth vital sign". Brain. 1998;12:451-9.`,
+      "Lee B (1998) Sleep: a history. MIT Press, Cambridge, MA",
+      "  Orr C (1999) Rest: a history. MIT Press, Cambridge, MA",
+      "Smith, J. Europe at war, 1914-18. London: Penguin, 1998.",
+    ],
+    listed: ["Smith 1998 | Smith, J. | Europe at war, 1914-18 | London: Penguin."],
+    reported: [
+      "Smith, J. >>Sleep. London: Penguin, 1998-99.<<",
+      "line 2: set aside",
+      "line 3: set aside: it seems to be two entries",
+    ],
+  )
+}
