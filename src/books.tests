@@ -334,3 +334,24 @@ test "such a book doesn't hide an entry that has run into it, before or after" {
     expect citation.read(split(typed)) fails _
   }
 }
+
+test "a book with a span of years is set aside, or else keeps its authors and its title" {
+  (byline, title) = (each(Byline.all), each("Sleep", "Swing Time", "Sleep: A History"))
+  source = each("London: Penguin", "Leeds: Ash", "Cambridge, MA: MIT Press", "Oxford UP")
+  for years in [", 1998-99", "; 1998–1999", ", 1998-", " 1998-99", ", 1998-99, p. 4"] {
+    work = citation.read(split("{byline.text} {title}. {source}{years}.")) catch _ { continue }
+
+    // With no bracket, a comma doesn't end every byline. That's the same with one year.
+    usual = citation.read(split("{byline.text} {title}. {source}, 1998.")) catch _ { continue }
+    if usual.title == title { expect work.authors == usual.authors and work.title == title }
+  }
+}
+
+test "a title may end with a span of years, even if no source follows" {
+  title = each("Europe at war, 1914-18", "Europe, 1914-18", "Britain: War and Peace, 1914-18")
+  for rest in ["", " London: Penguin, 1998."] {
+    expect read("Smith, J. {title}.{rest}").title == title
+  }
+
+  expect read("Fitzgerald, F. Scott. Letters, 1914-18.").title == "Letters, 1914-18"
+}
