@@ -47,6 +47,9 @@
   both a place and a publisher's word. Without both, pages after the volume make it a journal.
 - A book's volume needs its "vol.", so `Penguin, 1998, 45` is set aside. So is an entry whose volume or
   issue looks like a span of years, as in `12 (1997-98)`.
+- A book whose year is a span, as in `Smith, J. Sleep. London: Penguin, 1998-99`, is set aside. With
+  neither a place nor a publisher's word, `Ash, 1998-99` may be taken for a title, like `Letters,
+  1914-18`, and the entry is then reported to have no publisher.
 - "UP" in capitals is a publisher's word, and so is the P of "U of Chicago P". Both are kept as typed.
 - A publisher that begins with capitals isn't taken for the author of a second entry if just a town
   and a state of two capitals, or USA, follow it. After three or four capitals with no stops, as in

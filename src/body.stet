@@ -92,6 +92,12 @@ pub fn after_publisher(source: [Word]) -> Int? {
   none
 }
 
+// Counts the signs that these words are a book's source: a place in front, and a publisher's word.
+pub fn signs_of_publisher(words: [Word]) -> Int {
+  if not is_proper_name(words) { return 0 }
+  Int(after_place(words) is not none) + Int(names_publisher(words))
+}
+
 fn could_be_source(source: [Word]) -> Bool {
   if source.size > max_source_words or not source.any(word => word.has_letter()) { return false }
   last = source[source.size - 1]

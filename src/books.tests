@@ -335,15 +335,16 @@ test "such a book doesn't hide an entry that has run into it, before or after" {
   }
 }
 
-test "a book with a span of years is set aside, or else keeps its authors and its title" {
+test "a book that is read with one year is set aside with a span of them" {
   (byline, title) = (each(Byline.all), each("Sleep", "Swing Time", "Sleep: A History"))
   source = each("London: Penguin", "Leeds: Ash", "Cambridge, MA: MIT Press", "Oxford UP")
-  for years in [", 1998-99", "; 1998–1999", ", 1998-", " 1998-99", ", 1998-99, p. 4"] {
-    work = citation.read(split("{byline.text} {title}. {source}{years}.")) catch _ { continue }
+  typed = "{byline.text} {title}. {source}"
 
-    // With no bracket, a comma doesn't end every byline. That's the same with one year.
-    usual = citation.read(split("{byline.text} {title}. {source}, 1998.")) catch _ { continue }
-    if usual.title == title { expect work.authors == usual.authors and work.title == title }
+  // With no bracket, a comma doesn't end every byline.
+  usual = citation.read(split("{typed}, 1998.")) catch _ { return }
+  if usual.title != title { return }
+  for years in [", 1998-99", "; 1998–1999", ", 1998-", " 1998-99", ", 1998-99, p. 4"] {
+    expect citation.read(split("{typed}{years}.")) fails _
   }
 }
 

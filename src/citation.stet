@@ -290,6 +290,19 @@ fn second_thoughts(words: [Word], chosen: Reading) -> Doubt? {
   Doubt { reason: :title_or_source, spans: [title] }
 }
 
+// No source takes in years that we can't read, so "London: Penguin, 1998-99" only passes for a
+// title. Returns true if that's how `chosen` came by its own.
+fn has_source_as_title(words: [Word], chosen: Reading, openings: [Opening]) -> Bool {
+  if chosen.work.source is not none or chosen.opening.date is not none { return false }
+  title = words[chosen.opening.end..chosen.source_start]
+  years =
+    title.find_where(word => Year.parse(word.core.first_bytes(4)) is not none) else return false
+
+  // One sign is enough if the real title could be among the authors.
+  could_end_earlier = openings.any(start => start.has_authors() and start.end < chosen.opening.end)
+  body.signs_of_publisher(title[..years]) >= if could_end_earlier { 1 } else { 2 }
+}
+
 // Returns the one reading of these words as a single entry, or fails with a Doubt.
 fn read_single(words: [Word], above: Authors) -> Reading {
   if imprint.find(words[..links.start(words)]) is some(bracket) {
@@ -305,6 +318,7 @@ fn read_single(words: [Word], above: Authors) -> Reading {
   chosen = choose(openings.flat_map(start => reading.after(words, start)))
     else fail unreadable(words, openings)
   if second_thoughts(words, chosen) is some(doubt) { fail doubt }
+  if has_source_as_title(words, chosen, openings) { fail unreadable(words, openings) }
   chosen
 }
 
