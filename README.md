@@ -151,6 +151,8 @@ Proved, for every input on which the program finishes:
   as a repeat of one that is in the list and is the same work. Dividing the text into entries, noticing
   two that have run together, what counts as the same work, and that a clear entry is read at all, are
   only tested.
+- **Order.** The key by which a work is sorted has a part for each of its authors, in turn, however
+  many there are. Making each part, and that the list is in the order of those keys, are only tested.
 - **Pages.** The span of an accepted reading is always put through these rules. A shortened one ends
   on the nearest later page that ends with the typed digits. It's refused just if that would take a
   carry, or if the digits could belong to a second number, as in 1094a1-5. A full one keeps its

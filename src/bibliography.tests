@@ -130,3 +130,15 @@ test "an entry with many authors doesn't vanish into the one above" {
   expect restyled(["Lee, B. (n.d.). Sleep. Leeds: Ash.", second])
     == ["line 1: set aside: it seems to be two entries"]
 }
+
+test "the first author who differs decides the order, however many come before" (shared: u8) {
+  names = "Lee A, ".repeat(Int(shared) + 1)
+  typed = [
+    "{names}Zed C. Ants. Gut. 1998;4:1-9.",
+    "{names}Poe D. Bats. Gut. 1999;4:1-9.",
+    "{names}Poe C, Abel E. Cats. Gut. 2000;4:1-9.",
+    "{names}Poe C. Dogs. Gut. 2001;4:1-9.",
+  ]
+  listed = restyle(typed.join("\n"), style.parse("article = \{label}\nbook = \{label}")).references
+  expect listed.map(reference => reference.line) == [4, 3, 2, 1]
+}

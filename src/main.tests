@@ -325,3 +325,24 @@ test "a book with a span of years doesn't give its title to its author" with sce
     ],
   )
 }
+
+test "the list is sorted by a third and a fourth author before the year" with scenarios {
+  expect_list(
+    typed: [
+      "Lee A, Orr B, Zed C. Ants. Gut. 1998;4:451-",
+      "    9.",
+      "Lee A, Orr B, Poe C, Roy E. Bats. Gut. 1999;5:1-9.",
+      "Lee A, Orr B, Poe C, Fox D. Cats.",
+      "    Gut. 2000;6:1-9.",
+      "Lee A, Orr B, Poe C. Dogs. Gut. 2001;7:1-9.",
+      "Lee A, Orr B. Eels. Gut. 2002;8:1-9.",
+    ],
+    listed: [
+      "Lee and Orr 2002 | Lee, A. and Orr, B. | Eels | Gut | 8 | 1–9",
+      "Lee et al. 2001 | Lee, A., Orr, B. and Poe, C. | Dogs | Gut | 7 | 1–9",
+      "Lee et al. 2000 | Lee, A., Orr, B., Poe, C. and Fox, D. | Cats | Gut | 6 | 1–9",
+      "Lee et al. 1999 | Lee, A., Orr, B., Poe, C. and Roy, E. | Bats | Gut | 5 | 1–9",
+      "Lee et al. 1998 | Lee, A., Orr, B. and Zed, C. | Ants | Gut | 4 | 451–459",
+    ],
+  )
+}

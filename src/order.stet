@@ -63,6 +63,12 @@ fn year_key(year: Year?) -> Int {
 // Orders works by their authors, then their year, then their title. One with no author is filed
 // under its title.
 pub fn work_key(work: Work, skips_particles: Bool) -> (List<List<Text>>, Int, Text) {
+  // Every author counts, in turn, however many there are.
+  claim if not work.authors.names.is_empty() {
+    result.0.size == work.authors.names.size
+      and every at, name in work.authors.names { result.0[at] == name_key(name, skips_particles) }
+  }
+
   title = title_key(work.title else "")
   var names = work.authors.names.map(name => name_key(name, skips_particles))
   if names.is_empty() { names.push([title]) }
