@@ -5,18 +5,6 @@
   as "Boston", by Lee and Deep Learning. So is a title with an organization's word, such as `Neural
   Network Design`, and with `London:` both are misread but flagged. The rule for IEEE's place would
   mend the first two, but what was listed had to keep its fields, so that rule only settles doubts.
-- **Is `Smith J. Sleep, Dreams and Time (Leeds: Ash, 1998)` a note?** It has the same shape as
-  `Edward W. Said, Culture and Imperialism (…)`, so we read it as one, by a Smith J. Sleep. Setting it
-  aside would set aside every note by one author with a middle initial.
-- **Should `Diamond J. Guns, Germs, and Steel. New York: Norton, 1997` be set aside?** It is, since it
-  has the shape of `John A. Smith, Sleep. Leeds: Ash, 1998`, which would otherwise be listed under
-  John.
-- **Should more entries be set aside, to stop the misreadings that README.md warns of?** `Thanh Le,
-  Sleep. Part II` and `Acme Widgets` are filed under Thanh Le and Widgets, the 1850 of `Brain 12,
-  1850` is taken for a missing year, and `Harper, Row` is published in Row. `Bank of England and Peter
-  Hall` is one author, like `Institute of Child Health and Human Development`. `Brown, P. T. S. Eliot`
-  is by a P. T. S. Brown, and `Leeds: Ash, 1998, 45, 51-9` is taken for a journal. None is flagged.
-  Each has the shape of a correct entry, so those would be set aside too.
 
 ## Rules that must always hold
 1. Different works never share an author-year label.
@@ -90,11 +78,15 @@
   set aside if it has no title, or pages after the bracket.
 - With no bracket or quotation after them, names that are spelled out aren't ended by a comma. If
   they could be, the entry is set aside: `John A. Smith, Sleep. Leeds: Ash, 1998`, and so also
-  `Smith J. Sleep, Dreams and Time. Leeds: Ash, 1998`. A year straight after the authors settles it,
-  and so does Vancouver's semicolon.
+  `Diamond J. Guns, Germs, and Steel. New York: Norton, 1997`. A year straight after the authors
+  settles it, and so does Vancouver's semicolon.
 - "n.d." or "in press" between an article's journal and its pages sets the entry aside.
 - A title that could be the start of its source sets the entry aside, as do the Cambridge of
-  `Cambridge, MA: MIT Press` and the N. Engl. of `N. Engl. J. Med.`
+  `Cambridge, MA: MIT Press` and the N. Engl. of `N. Engl. J. Med.` IEEE's book is the exception
+  that README.md gives.
+- The rules for Chicago's note of an article, IEEE's book and a publisher in capitals settle nothing
+  if a capitalized word, other than a month or one such as "Accessed", comes after the start of a
+  link. That could be a second entry.
 - One word and a colon aren't an author if lower case follows, as in `Sleep: a history`.
 - "Et al." and "Eds." count whatever their capitals, except that ED and EDS are initials. "Ed.," marks
   an editor after a whole name, and is a given name after a lone surname. "And Others" needs a comma

@@ -160,9 +160,10 @@ Proved, for every input on which the program finishes:
   Any others are kept as typed, unless they're Roman numerals that run backwards. Finding the span in
   an entry, the value of a Roman numeral, and the order of 12a and 12b are only tested.
 - **Doubts.** Of the readings that were found for an entry, one is chosen only if every other says
-  the same or leaves more fields empty, and that choice fails only if two different ones tie.
-  Finding the readings, putting them all to that choice, counting their empty fields, the other
-  reasons to set an entry aside, and marking the doubtful part are only tested.
+  the same or leaves more fields empty, and that choice fails only if two different ones tie. For
+  Chicago's note of an article or IEEE's book, a doubt leads to a second choice, among just the
+  readings that fit that form. Finding the readings, putting them to each choice, counting their
+  empty fields, the other reasons to set an entry aside, and marking the doubtful part are only tested.
 - **Missing fields.** If the reading of a listed work lacks its authors, year, title or source, or a
   field that the style requires, there's a flag for its line that names the field. That the reading
   lacks just what wasn't typed is only tested.
@@ -172,7 +173,7 @@ list is proved to print each reference once, in order. Filling in the style's te
 printing the report, and the exit code are only tested.
 
 Also only tested: that authors keep their order and particles, that no field is invented, the order of
-the list, and telling authors, title, place and publisher apart.
+the list, reporting line breaks, and telling authors, title, place and publisher apart.
 - Known works are typed in seven styles, with drawn years, volumes, issues and spans, with initials or
   given names, and with any one field left out. They must come back exactly, with the gap flagged.
   Those with a gap, and some hard ones, may be set aside instead. src/round_trip.tests names those, and
