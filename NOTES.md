@@ -41,7 +41,9 @@
 - "UP" in capitals is a publisher's word, and so is the P of "U of Chicago P". Both are kept as typed.
 - A publisher that begins with capitals isn't taken for the author of a second entry if just a town
   and a state of two capitals, or USA, follow it. After three or four capitals with no stops, as in
-  MIT Press, the state or country may be spelled out.
+  MIT Press, the state or country may be spelled out. The entry is still set aside if its title could
+  hide a second entry: if it has three sentences, or two with a comma or a quotation mark, or an
+  initial or a closing bracket just before a capital.
 - What follows a publisher's comma isn't a place if it begins with "and" or "&".
 - An entry with two different years is set aside, as a reprint's `(1950) 1998` or `Sleep. 1950.` is.
   So is a span such as 459-1, 498-02, xxi-iv or 12b-12a. So is 1094a1-5, whose 5 could be a line or

@@ -216,6 +216,11 @@ test "a subtitle or an edition changes neither the publisher nor the place that 
   }
 }
 
+test "nor does a subtitle after a stop, or a title with a bracket or a species" {
+  title = each("Sleep. A history", "Genes of E. coli: a guide", "Sleep (REM): a guide")
+  expect read("Lee B (1998) {title}. ASM Press, Washington, DC").title == title
+}
+
 // None of these has a year, and some can't be read by themselves.
 const second_entries: List<Text> = [
   "Orr C. Rest. Penguin",
@@ -232,6 +237,21 @@ test "such a publisher doesn't hide an entry that has run into its place or its 
   ending = each("Cambridge", "Cambridge, MA", "Cambridge, MA.", "Cambridge, MA. doi:10.1/a")
   typed = "Lee B (1998) Sleep: a history. MIT Press, {ending} {each(second_entries)}"
   expect citation.read(split(typed)) fails _
+}
+
+test "nor one that has run into its title" {
+  first = each(
+    "Lee, B. (1998) Sleep. London: Penguin",
+    "Lee, B. (1998) Sleep: a history. MIT Press, Cambridge, MA",
+    `Lee, Bo. "Sleep," Brain.`,
+    "Lee, Bo. Sleep in rats.",
+    "Lee, Bo. Sleep in rats (London: Penguin, 1998)",
+  )
+
+  names = each("Orr C.", "Orr, Cy.", "C. Orr,", "World Bank.", "Cy Orr,")
+  for title in ["Rest: a history", "Rest. 2nd ed"] {
+    expect citation.read(split("{first} {names} {title}. CRC Press, Boca Raton, FL")) fails _
+  }
 }
 
 test "an author who is named like a publisher still begins a second entry" {
@@ -283,6 +303,8 @@ test "such a note doesn't hide an entry that has run into it, before or after" {
   for typed in ["{note} {other}", "{note} doi:10.1/a {other}", "{other}. {note}"] {
     expect citation.read(split(typed)) fails _
   }
+
+  expect citation.read(split(note.replace("Brain", "Gut J. Orr, 'Rest', Brain"))) fails _
 }
 
 test "after initials, a title and a stop, a town and its state or country are one place" {
@@ -333,6 +355,8 @@ test "such a book doesn't hide an entry that has run into it, before or after" {
   for typed in ["{first} {other}", "{first} doi:10.1/a {other}", "{other}. {first}"] {
     expect citation.read(split(typed)) fails _
   }
+
+  expect citation.read(split(first.replace(", 1998.", " J. Orr, Rest, Ash, 1998."))) fails _
 }
 
 test "a book that is read with one year is set aside with a span of them" {

@@ -348,10 +348,27 @@ fn whole_works(words: [Word], above: Authors) -> List<Work> {
   })
 }
 
+// Returns true for a title of one sentence or two that has no sign of a name or a source. Any other
+// may have taken in the end of one entry and the start of the next.
+fn is_plain_title(title: [Word]) -> Bool {
+  for at, word in title[..max(title.size - 1, 0)] {
+    may_end_part = word.is_dotted_initials() or word.typed.ends_with(")")
+    if may_end_part and not title[at + 1].is_lower_case() { return false }
+  }
+
+  match breaks.at_sentences(title) {
+    [] => true
+    [at] => title[at - 1].initials() is none
+      and not title.any(word => word.ends_with(",") or breaks.opens_quote(word))
+    else => false
+  }
+}
+
 // Returns true if the words from `at` on are just the book's publisher and place. Those of "MIT
 // Press, Cambridge, MA" could also be a work called Cambridge, by an M. I. T. Press.
 fn is_publisher_and_place(words: [Word], at: Int, chosen: Reading) -> Bool {
-  if chosen.work.place is none or at >= chosen.numbers_span.start { return false }
+  edition_size = if chosen.work.edition is none { 0 } else { 2 }
+  if chosen.work.place is none or at != chosen.source_start + edition_size { return false }
   source = words[at..chosen.numbers_span.start]
   place_start = body.after_publisher(source) else return false
   for index, word in source[..place_start] {
@@ -360,6 +377,7 @@ fn is_publisher_and_place(words: [Word], at: Int, chosen: Reading) -> Bool {
 
   is_acronym = not source[0].has_stop() and (source[0].initials()?.size else 0) > 2
   places.is_unmistakable(source[place_start..], may_follow_person: not is_acronym)
+    and is_plain_title(words[chosen.opening.end..chosen.source_start])
     and not links.may_hide_entry(words)
 }
 

@@ -45,6 +45,8 @@ fn article_note(words: [Word]) -> List<Reading> {
   is_note = found.all(each => {
     breaks.unquoted(words[title_start..each.source_start]) is not none
       and has_year_before_colon(words, each)
+      // A second quoted title would be the next entry's.
+      and quotation_start(words[each.source_start..each.numbers_span.start]) is none
   })
 
   if is_note { found } else { [] }
@@ -57,6 +59,13 @@ fn begins_with_initials(words: [Word], start: Opening) -> Bool {
     and name.given.first_items(initials.size) == initials
 }
 
+// Returns true for the "Ash J. Orr, Rest, Penguin" of a book that has run into the next entry.
+fn has_author(publisher: [Word]) -> Bool {
+  start = publisher.find_where(word => word.initials() is none) else return false
+  initial = publisher[start..].find_where(word => word.is_dotted_initials()) else return false
+  publisher[start + initial..publisher.size - 1].any(word => word.ends_with(","))
+}
+
 // Returns the readings of IEEE's book, in which no part of the place is the title:
 // "I. Goodfellow, Deep Learning. Cambridge, MA, USA: MIT Press, 2016".
 fn ieee_book(words: [Word]) -> List<Reading> {
@@ -66,6 +75,7 @@ fn ieee_book(words: [Word]) -> List<Reading> {
     .filter(start => begins_with_initials(words, start))
     .flat_map(start => reading.after(words, start))
     .filter(each => each.work.title is not none and each.work.place?.trim_suffix(".") == place)
+    .filter(each => not has_author(words[span.end..max(each.numbers_span.start, span.end)]))
 }
 
 // Returns nothing unless the entry is in one of these forms.
