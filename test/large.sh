@@ -36,6 +36,19 @@ timeout 20 "$PROGRAM" --style house list > out 2> err || code=$?
 test "$code" -eq 1
 grep -q '^line 1: set aside' err
 
+# Each break is reported, in a link that goes on for thousands of lines.
+echo "Lee, B. (1998). {On https://a.example/$(repeat '\n b/')}. Leeds: Ash." > list
+code=0
+timeout 20 "$PROGRAM" --style house list > out 2> err || code=$?
+test "$code" -eq 1
+test "$(grep -c '^line 1: may be broken across lines' err)" -eq 20000
+
+# The forms that settle a doubt are as quick with thousands of authors.
+echo "$(repeat 'Bo Lee, ')and Jo Orr, \"Sleep,\" Brain 12 (1998): 451-9." > list
+test "$(timeout 20 "$PROGRAM" --style house list)" = 'Lee et al. 1998|Sleep|451–459'
+echo "$(repeat 'B. Lee, ')Deep Sleep. Boston, MA, USA: Ash, 1998." > list
+test "$(timeout 20 "$PROGRAM" --style house list)" = 'Lee et al. 1998|Deep Sleep'
+
 # A heading above an indented list makes one entry of it all.
 echo "References $(repeat 'Lee, B. (1998) Sleep. Leeds: Ash. ')" > list
 code=0
