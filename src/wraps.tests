@@ -59,7 +59,9 @@ fn check_cut_link(link: Link, cuts: [Int]) {
   wrapped = link.lead + pieces.join("\n ")
   expect reports("Lee, B. (1998). \{On {wrapped} and rats}. Brain, 12, 1-9.") == expected
   at_end = "Lee, B. (1998). Sleep. Brain, 12, 1-9. {wrapped}"
-  if not run(at_end).references.is_empty() { expect reports(at_end) == expected }
+  if not run(at_end).references.is_empty() {
+    expect reports(at_end) == expected + reports(at_end.replace("\n", ""))
+  }
 }
 
 test "a break at any position in a link is reported" {
@@ -69,6 +71,10 @@ test "a break at any position in a link is reported" {
 
 test "so is each break, if a link has several" (link: Link, cuts: List<u8>) {
   check_cut_link(link, cuts.map(cut => Int(cut) % link.text.size).sorted())
+}
+
+test "a link that its breaks have made unreadable is reported too" {
+  check_cut_link(:prefixed, [1, 21])
 }
 
 test "a break at a space or inside the pages changes nothing, and isn't reported" {
