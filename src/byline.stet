@@ -113,6 +113,12 @@ fn possible_ends(words: [Word], has_place: Bool) -> List<Int> {
 
 // One name before a comma may begin a title, as in "Eats, Shoots and Leaves", so it needs a sign.
 fn is_believable(words: [Word], split: Split) -> Bool {
+  // The "李四;" of "王小明, 李四; 张三, Sleep" is one more author, though no list can end there.
+  next = words[split.end]
+  if split.may_be_surnames(words) and names.is_east_asian(next) and next.trail == ";" {
+    return false
+  }
+
   not split.may_be_surnames(words)
     or split.lists.size > 1
     or words[split.end].typed == "The"

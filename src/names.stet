@@ -209,7 +209,7 @@ fn with_particles(take name: Name, typed: [Word]) -> Name {
 }
 
 // In these scripts a whole name is typed as one word, and has no initials.
-fn is_east_asian(word: Word) -> Bool {
+pub fn is_east_asian(word: Word) -> Bool {
   word.core.char_list().any(c => unicode.script(c) is :han | :hiragana | :katakana | :hangul)
 }
 

@@ -600,6 +600,11 @@ test "every author who is named in Chinese, Japanese or Korean is listed, or tha
   }
 }
 
+test "nor does a semicolon among such names give them to the title of a note" {
+  expect run("さくら, 王小明; 이영희, Sleep in rats (Leeds: Ash, 1998).").texts() == []
+  expect run("王小明, 睡眠 (Leeds: Ash, 1998).").texts() == ["王小明|1998|睡眠|Leeds: Ash"]
+}
+
 test "just such names are marked, and an & or braces settle them" {
   (a, b) = (each(EastAsian.all).text, each(EastAsian.all).text)
   rest = "(1998). Sleep. Leeds: Ash."
