@@ -5,6 +5,10 @@
   as "Boston", by Lee and Deep Learning. So is a title with an organization's word, such as `Neural
   Network Design`, and with `London:` both are misread but flagged. The rule for IEEE's place would
   mend the first two, but what was listed had to keep its fields, so that rule only settles doubts.
+- **Is it acceptable that `Smith J. Sleep, Penguin` can run into a book from `MIT Press, Cambridge,
+  MA` with no flag?** Only that ending used to set such a pair aside. If the first has no year and no
+  stop, or either isn't a whole entry, the pair can have the very shape of one book. It's then listed,
+  as it is with any other publisher. Setting it aside would set aside such books too.
 
 ## Rules that must always hold
 1. Different works never share an author-year label.
