@@ -1,14 +1,14 @@
 # Notes
 
 ## Open questions
-- **May `B. Lee, {Deep Learning}. Boston, USA: Ash, 1998` change its fields?** It's listed with no flag
-  as "Boston", by Lee and Deep Learning. So is a title with an organization's word, such as `Neural
-  Network Design`, and with `London:` both are misread but flagged. The rule for IEEE's place would
-  mend the first two, but what was listed had to keep its fields, so that rule only settles doubts.
-- **Is it acceptable that `Smith J. Sleep, Penguin` can run into a book from `MIT Press, Cambridge,
-  MA` with no flag?** Only that ending used to set such a pair aside. If the first has no year and no
-  stop, or either isn't a whole entry, the pair can have the very shape of one book. It's then listed,
-  as it is with any other publisher. Setting it aside would set aside such books too.
+- **May a chapter that used to be listed as a book become a chapter, if it names its editors?** The
+  ticket takes every chapter to have been set aside, and says that what was listed keeps its fields.
+  But some were listed as books, with the editors inside the title: IEEE's `"Sleep," in Rest, J.
+  Peters, Ed. Leeds: Ash, 1998`, MLA's or Harvard's with a `2nd ed.`, and one with no title of its own.
+  They're in the forms that the ticket asks for, so they're now read as chapters.
+- **Should a paper with a volume be set aside, as in `in Proc. CVPR, vol. 2, 2016, pp. 1-9`?** It has
+  neither editors nor a publisher, but it was listed as an article, and has the shape of one from
+  `In Vitro`. So it still is.
 
 ## Rules that must always hold
 1. Different works never share an author-year label.
@@ -23,17 +23,26 @@
 8. No part of a title, publisher or place is listed as an author in Chicago's note form or Nature's
    book form.
 9. A line break that may have put a space in a hyphenated word or a link is always reported.
+10. A book's editors never become a chapter's authors or enter its label. They keep their order and
+    their particles.
+11. Two whole entries that have run together are set aside when either is a chapter.
 
 ## Other rules
 - Title order ignores case, accents, punctuation and a leading "A", "An" or "The", and a number counts
   by its value, so "Part 2" comes before "Part 10" and "CD4" before "CD10".
 - J. Smith and K. Smith share letters. They become 1998a and 1998b by title, even if that puts b
   above a in the list.
-- A chapter is set aside.
-- A reading that leaves fewer of the authors, year, title and source empty beats one that leaves more.
-  Only a tie is a doubt.
+- A chapter is sorted and labelled by its own authors, year and title, and shares letters with
+  articles and books. Two chapters are one work only if their books' titles and editors agree too.
+- A chapter that names a translator is set aside, and so is a paper with neither editors nor a
+  publisher. So is a chapter whose own authors are marked as editors, since they may be the book's.
+- If the style has no `chapter` line, a chapter is set aside, with all of it marked. One that is in
+  doubt is reported for its doubt instead.
+- A reading that leaves fewer of the authors, year, title, source and a chapter's book title empty
+  beats one that leaves more. Only a tie is a doubt.
 - An entry needs two of its authors, title and source to be listed at all, so a heading is set aside.
-- A missing author, year, title or source is reported even if the style doesn't print it.
+- A missing author, year, title or source is reported even if the style doesn't print it. So is the
+  title of a chapter's book.
 - An entry with a title but no source is taken for a book, unless it has a volume or an issue.
 - A source that looks like a book's, before a volume with no issue or pages, is set aside unless it has
   both a place and a publisher's word. Without both, pages after the volume make it a journal.
@@ -89,7 +98,7 @@
 - "n.d." or "in press" between an article's journal and its pages sets the entry aside.
 - A title that could be the start of its source sets the entry aside, as do the Cambridge of
   `Cambridge, MA: MIT Press` and the N. Engl. of `N. Engl. J. Med.` IEEE's book is the exception
-  that README.md gives.
+  that README.md gives, whether or not the entry would be in doubt without it.
 - The rules for Chicago's note of an article, IEEE's book and a publisher in capitals settle nothing
   if a capitalized word, other than a month or one such as "Accessed", comes after the start of a
   link. That could be a second entry.
