@@ -38,14 +38,14 @@ names, and a bracketed year and a colon before the pages. So `Smith J. Pain, "Th
 aside, such as `John Maynard Keynes`, or `Bo Lee, Jo Orr and Ann Poe` with no comma before the "and".
 So is `Fitzgerald, F. Scott, "Sleep,"`, whose Scott could begin the title.
 
-In IEEE's book, `I. Goodfellow, Deep Learning. Cambridge, MA, USA: MIT Press, 2016`, a doubt is
-settled by taking the town and what follows it as one place. That takes names that begin with
+In IEEE's book, `I. Goodfellow, Deep Learning. Cambridge, MA, USA: MIT Press, 2016`, the town and
+what follows it are taken as one place. That takes names that begin with
 initials, a title and a stop, a town of up to three words, a state or a country in capitals, or both,
 and a colon. So the entry may still be set aside with `Berlin, Germany:` or `Goodfellow, I.` And if
 the title is missing, a last author who is spelled out is taken for it with no flag, as in
-`B. Lee, Jo Orr. Boston, MA: Ash, 1998`. An entry that is in no doubt isn't touched: with
-`London:` or `Boston, USA:`, a title in braces or one like `Neural Network Design` is still taken for
-one more author, and with `Boston, USA:` there's no flag. Type a stop after the names to prevent it.
+`B. Lee, Jo Orr. Boston, MA: Ash, 1998`. With a town alone, as in `London:`, a title in braces or
+one like `Neural Network Design` is still taken for one more author, and a gap is reported. Type a
+stop after the names to prevent it.
 
 To settle a doubt, mend the entry and run the command again. Entries that were set aside have no
 label yet, so the letters are only final once there are none.

@@ -321,7 +321,7 @@ test "after initials, a title and a stop, a town and its state or country are on
 
   authors = read("{names} (1998). Sleep. Leeds: Ash.").authors
   for town in ["Cambridge", "St. Louis", "Upper Saddle River"] {
-    for region in ["MA", "MA, USA", "U.K.", "D.C., U.S.A.", "NSW, AUSTRALIA"] {
+    for region in ["MA", "USA", "MA, USA", "U.K.", "D.C., U.S.A.", "NSW, AUSTRALIA"] {
       for publisher in ["MIT Press", "Prentice-Hall"] {
         place = "{town}, {region}"
         expect read("{names}, {typed_title}. {place}: {publisher}, 1998.") == Work {
@@ -335,6 +335,16 @@ test "after initials, a title and a stop, a town and its state or country are on
       }
     }
   }
+}
+
+test "it's one place with no year after it, too" {
+  work = read(`B. Lee, {Deep Learning}. Boston, USA: Ash.`)
+  expect work.authors.names.size == 1 and work.title == "Deep Learning" and work.source == "Ash"
+}
+
+test "IEEE's place doesn't make a title of an organization that has a title after it" {
+  work = read("B. Lee, {each(`{Acme}`, "World Bank")}. Sleep. Boston, USA: Ash, 1998.")
+  expect work.authors.names.size == 2 and work.title == "Sleep" and work.place == "Boston, USA"
 }
 
 test "without the initials, the title, the stop or the capitals, a town could still be the title" {

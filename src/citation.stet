@@ -322,16 +322,25 @@ fn read_single(words: [Word], above: Authors) -> Reading {
   chosen
 }
 
-// As `read_single`, but a usual form may settle a doubt between readings.
+// Returns the one reading among those of a usual form, unless anything puts it in doubt.
+fn settle(words: [Word], readings: [Reading]) -> Reading? {
+  settled = try (choose(readings) catch _ { none })
+  if links.may_hide_entry(words) or second_thoughts(words, settled) is not none { return none }
+  settled
+}
+
+// As `read_single`, but a usual form may settle a doubt between readings, and IEEE's place is kept
+// whole.
 fn read_settled(words: [Word], above: Authors) -> Reading {
-  read_single(words, above) catch doubt {
+  chosen = read_single(words, above) catch doubt {
     is_between_readings =
       doubt.reason is :authors_end | :names | :title_end | :title_or_source | :kind
-    if not is_between_readings or links.may_hide_entry(words) { fail doubt }
-    settled = (choose(forms.readings(words)) catch _ { none }) else fail doubt
-    if second_thoughts(words, settled) is not none { fail doubt }
-    settled
+    if not is_between_readings { fail doubt }
+    return settle(words, forms.readings(words)) else fail doubt
   }
+
+  if not forms.has_town_in_title(words, chosen) { return chosen }
+  settle(words, forms.ieee_book(words)) else chosen
 }
 
 // Returns the works, each with a title and a source, that these words could cite by themselves.

@@ -1,5 +1,5 @@
 // Knows the usual forms that have enough punctuation to settle where the authors end. They're only
-// asked about an entry that would otherwise be set aside.
+// asked about an entry that would otherwise be set aside, or have its town in its title.
 import ./breaks
 import ./byline
 import ./links
@@ -68,7 +68,7 @@ fn has_author(publisher: [Word]) -> Bool {
 
 // Returns the readings of IEEE's book, in which no part of the place is the title:
 // "I. Goodfellow, Deep Learning. Cambridge, MA, USA: MIT Press, 2016".
-fn ieee_book(words: [Word]) -> List<Reading> {
+pub fn ieee_book(words: [Word]) -> List<Reading> {
   span = places.before_colon(words[..links.start(words)]) else return []
   place = join(words[span.start..span.end])
   (opening.readings(words) + opening.before_title(words[..span.start]))
@@ -76,6 +76,13 @@ fn ieee_book(words: [Word]) -> List<Reading> {
     .flat_map(start => reading.after(words, start))
     .filter(each => each.work.title is not none and each.work.place?.trim_suffix(".") == place)
     .filter(each => not has_author(words[span.end..max(each.numbers_span.start, span.end)]))
+}
+
+// Returns true if `found` has the Boston of "Sleep. Boston, USA: Ash" in its title.
+pub fn has_town_in_title(words: [Word], found: Reading) -> Bool {
+  found.work.kind is :book
+    and places.before_colon(words[..links.start(words)]) is some(place)
+    and place.start < found.source_start
 }
 
 // Returns nothing unless the entry is in one of these forms.
