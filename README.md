@@ -127,13 +127,22 @@ quotes to keep the spaces at its ends. There are three to start from in styles/.
 `{edition}`. A part in square brackets is left out if a field in it is missing. Any other missing
 field is printed like `[year?]`, and reported. Double a bracket or a brace to print one.
 
+A style may also have a `chapter` line, with the fields and rules of `book`. Its `{title}` is the
+chapter's. It alone can use `{book_title}`, `{editors}` for just their names, and `{editor_mark}` for
+the `editor` or `editors` text. With no editors, the last two are missing. If a style has no such
+line, each chapter is set aside.
+
+    chapter = {authors} ({year}). {title}. In [{editors}{editor_mark}, ]{book_title}, {pages}. {publisher}.
+
 | Setting | Default | What it's for |
 |-|-|-|
 | `name` | `{surname}, {initials}` | An author. It can also use `{given}`, and `{bare_initials}` for JA |
 | `later_name` | as `name` | Every author but the first |
-| `separator` | `", "` | Between authors |
-| `last_separator` | `" and "` | Before the last author |
+| `editor_name` | as for authors | Each of a chapter's editors, with the fields of `name` |
+| `separator` | `", "` | Between authors, or editors |
+| `last_separator` | `" and "` | Before the last of them |
 | `pair_separator` | as `last_separator` | Between the authors, if there are just two |
+| `editor_pair_separator` | as `pair_separator` | Between a chapter's editors, if there are just two |
 | `et_al` | `" et al."` | After a list that was typed with "et al." |
 | `editor`, `editors` | `" (ed.)"`, `" (eds.)"` | After the editors of a book |
 | `label_separator` | `" and "` | Between two surnames in a label |

@@ -191,7 +191,7 @@ fn read_whole(words: [Word], context: Context) -> List<Body> {
   as_source = with_source([], words, kind)
   match kind {
     :article => if names_journal(words) { [as_source] } else { [as_source, as_title] }
-    :book => if after_place(words) is not none and names_publisher(words) {
+    :book | :chapter => if after_place(words) is not none and names_publisher(words) {
       [as_source]
     } else {
       [as_title]

@@ -1,19 +1,29 @@
 // Reads a house style, which has a "setting = value" on each line.
 import ./template { Field, Mistake, Template }
+import ./work { Kind }
 
 const shared_fields: List<Field> = [:label, :authors, :year, :title, :volume, :issue, :pages, :link]
+const book_fields: List<Field> = [:publisher, :place, :edition]
+const chapter_fields: List<Field> = [:book_title, :editors, :editor_mark]
 const name_fields: List<Field> = [:surname, :given, :initials, :bare_initials]
+
+// How to write a list of authors, or of a chapter's editors.
+pub data NameStyle {
+  name: Template,
+  // This is for every name but the first.
+  later_name: Template,
+  // This goes between the names if there are just two.
+  pair_separator: Text,
+}
 
 pub data Style {
   article: Template,
   book: Template,
-  name: Template,
-  // This is for every author but the first.
-  later_name: Template,
+  chapter: Template?,
+  author_names: NameStyle,
+  editor_names: NameStyle,
   separator: Text,
   last_separator: Text,
-  // This goes between the authors if there are just two.
-  pair_separator: Text,
   et_al: Text,
   editor: Text,
   editors: Text,
@@ -25,14 +35,26 @@ pub data Style {
   skips_particles: Bool,
 }
 
+// Returns none for a chapter, if the style has no line for one.
+pub fn Style.template_for(self, kind: Kind) -> read Template? {
+  match kind {
+    :article => @article
+    :book => @book
+    :chapter => if @chapter is some(chapter) { chapter } else { none }
+  }
+}
+
 type Setting =
   | article
   | book
+  | chapter
   | name
   | later_name
+  | editor_name
   | separator
   | last_separator
   | pair_separator
+  | editor_pair_separator
   | et_al
   | editor
   | editors
@@ -97,18 +119,38 @@ fn read_flag(line: Line) -> Bool {
   }
 }
 
+// Whatever isn't set for a chapter's editors is as it is for authors.
+fn read_editor_names(lines: Map<Setting, Line>, authors: NameStyle) -> NameStyle {
+  pair_separator = lines.get(:editor_pair_separator)?.value else authors.pair_separator
+  line = lines.get(:editor_name) else return NameStyle { ..authors, pair_separator }
+  name = read_template(line, name_fields, [:surname])
+  NameStyle { name, later_name: name, pair_separator }
+}
+
 pub fn parse(text: Str) -> Style {
   lines = read_lines(text)
   name = lines.get(:name) else Line { number: 0, value: `{surname}, {initials}` }
   last_separator = lines.get(:last_separator)?.value else " and "
-  Style {
-    article: work_template(lines, :article, [:journal]),
-    book: work_template(lines, :book, [:publisher, :place, :edition]),
+  article = work_template(lines, :article, [:journal])
+  book = work_template(lines, :book, book_fields)
+  author_names = NameStyle {
     name: read_template(name, name_fields, [:surname]),
     later_name: read_template(lines.get(:later_name) else name, name_fields, [:surname]),
+    pair_separator: lines.get(:pair_separator)?.value else last_separator,
+  }
+
+  Style {
+    article,
+    book,
+    chapter: if lines.has(:chapter) {
+      work_template(lines, :chapter, book_fields + chapter_fields)
+    } else {
+      none
+    },
+    author_names,
+    editor_names: read_editor_names(lines, author_names),
     separator: lines.get(:separator)?.value else ", ",
     last_separator,
-    pair_separator: lines.get(:pair_separator)?.value else last_separator,
     et_al: lines.get(:et_al)?.value else " et al.",
     editor: lines.get(:editor)?.value else " (ed.)",
     editors: lines.get(:editors)?.value else " (eds.)",

@@ -10,7 +10,7 @@ test "settings have defaults, and quotation marks keep spaces" {
     parse("# A comment\n\n{minimal}last_separator = \", & \"\ndash = --\nsort_by_particles = no")
   expect style.separator == ", "
     and style.last_separator == ", & "
-    and style.pair_separator == ", & "
+    and style.author_names.pair_separator == ", & "
   expect style.dash == "--" and style.skips_particles
   expect not parse(minimal).skips_particles
 }
@@ -29,4 +29,20 @@ test "a style can't leave out the surnames or the letters" {
     == `line 3: this needs {surname}, outside any optional part`
   expect mistake_in(`article = {title}[ {year}]`)
     == `line 1: this needs {year} or {label}, outside any optional part`
+}
+
+test "a chapter's three fields are allowed on its line alone" {
+  field = each(`{book_title}`, `{editors}`, `{editor_mark}`)
+  expect mistake_in("{minimal}chapter = \{year} \{place} \{edition} {field}") == "none"
+  expect mistake_in("article = {field}").starts_with("line 1: {field} isn't a field here")
+  expect mistake_in("article = \{year}\nbook = {field}")
+    .starts_with("line 2: {field} isn't a field")
+}
+
+test "a chapter's line has the rules of a book's, and an editor's name those of an author's" {
+  expect mistake_in("{minimal}chapter = \{title}")
+    == `line 3: this needs {year} or {label}, outside any optional part`
+  expect mistake_in("{minimal}chapter = \{journal}").starts_with(`line 3: {journal} isn't a field`)
+  expect mistake_in("{minimal}editor_name = \{initials}")
+    == `line 3: this needs {surname}, outside any optional part`
 }

@@ -8,6 +8,9 @@ pub type Field =
   | authors
   | year
   | title
+  | editors
+  | editor_mark
+  | book_title
   | journal
   | volume
   | issue

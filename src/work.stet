@@ -51,7 +51,7 @@ pub fn Year.text(self) -> Text {
   }
 }
 
-pub type Kind = article | book
+pub type Kind = article | book | chapter
 
 // A field that wasn't typed is none.
 pub data Work {
@@ -68,4 +68,7 @@ pub data Work {
   pages: Pages? = none,
   // A DOI, an address or the like.
   link: Text? = none,
+  // These two are of the book that a chapter is in. Its editors are never among the `authors`.
+  book_title: Text? = none,
+  editors: Authors = Authors {},
 }

@@ -1,7 +1,7 @@
 // Writes a work in a house style.
 import ./labels { Label }
 import ./pages { Pages }
-import ./style { Style }
+import ./style { NameStyle, Style }
 import ./template { Field, Template }
 import ./work { Authors, Name, Work }
 
@@ -29,25 +29,30 @@ fn write_name(name: Name, template: Template) -> Text {
   if name.suffix is some(suffix) { "{text}, {suffix}" } else { text }
 }
 
-fn separator_before(at: Int, authors: Authors, style: Style) -> Str {
+fn separator_before(at: Int, people: Authors, names: NameStyle, style: Style) -> Str {
   if at == 0 { return "" }
-  if at + 1 < authors.names.size or authors.has_more { return style.separator }
-  if at == 1 { style.pair_separator } else { style.last_separator }
+  if at + 1 < people.names.size or people.has_more { return style.separator }
+  if at == 1 { names.pair_separator } else { style.last_separator }
+}
+
+fn write_names(people: Authors, names: NameStyle, style: Style) -> Text {
+  var text = ""
+  for at, name in people.names {
+    text.add(separator_before(at, people, names, style))
+    text.add(write_name(name, if at == 0 { names.name } else { names.later_name }))
+  }
+
+  if people.has_more { text.add(style.et_al) }
+  text
+}
+
+fn editor_mark(editors: Authors, style: Style) -> Text {
+  if editors.names.size > 1 or editors.has_more { style.editors } else { style.editor }
 }
 
 fn write_authors(authors: Authors, style: Style) -> Text {
-  var text = ""
-  for at, name in authors.names {
-    text.add(separator_before(at, authors, style))
-    text.add(write_name(name, if at == 0 { style.name } else { style.later_name }))
-  }
-
-  if authors.has_more { text.add(style.et_al) }
-  if authors.are_editors {
-    text.add(if authors.names.size > 1 or authors.has_more { style.editors } else { style.editor })
-  }
-
-  text
+  text = write_names(authors, style.author_names, style)
+  if authors.are_editors { text + editor_mark(authors, style) } else { text }
 }
 
 fn write_pages(pages: Pages, style: Style) -> Text {
@@ -61,6 +66,8 @@ fn is_present(work: Work, field: Field) -> Bool {
     :authors => not work.authors.names.is_empty()
     :year => work.year is not none
     :title => work.title is not none
+    :editors | :editor_mark => not work.editors.names.is_empty()
+    :book_title => work.book_title is not none
     :journal | :publisher => work.source is not none
     :volume => work.volume is not none
     :issue => work.issue is not none
@@ -79,24 +86,34 @@ fn missing_fields(work: Work, template: Template) -> List<Field> {
   claim result.has(:year) == (work.year is none)
   claim result.has(:title) == (work.title is none)
   claim (result.has(:journal) or result.has(:publisher)) == (work.source is none)
+  claim if work.kind is :chapter { result.has(:book_title) == (work.book_title is none) }
   claim every field: Field {
     if template.requires(field) { result.has(field) == not is_present(work, field) }
   }
 
   source: Field = if work.kind is :article { :journal } else { :publisher }
   Field.all.filter(field => {
-    (field is :authors | :year | :title or field == source or template.requires(field))
-      and not is_present(work, field)
+    is_needed = field is :authors | :year | :title
+      or field == source
+      or (field is :book_title and work.kind is :chapter)
+    (is_needed or template.requires(field)) and not is_present(work, field)
   })
 }
 
 fn field_values(work: Work, label: Label, style: Style) -> Map<Field, Text> {
+  has_editors = is_present(work, :editors)
   fields: List<(Field, Text?)> = [
     (:label, label.text()),
     (:authors, if is_present(work, :authors) { write_authors(work.authors, style) } else { none }),
     // A missing year has its mark in the label, so that it can have a letter too.
     (:year, label.dated()),
     (:title, work.title),
+    (
+      :editors,
+      if has_editors { write_names(work.editors, style.editor_names, style) } else { none },
+    ),
+    (:editor_mark, if has_editors { editor_mark(work.editors, style) } else { none }),
+    (:book_title, work.book_title),
     (:journal, work.source),
     (:publisher, work.source),
     (:volume, work.volume),
@@ -111,10 +128,9 @@ fn field_values(work: Work, label: Label, style: Style) -> Map<Field, Text> {
 }
 
 pub fn write(work: Work, label: Label, style: Style) -> Written {
-  claim result.missing
-    == missing_fields(work, if work.kind is :article { style.article } else { style.book })
+  claim style.template_for(work.kind) is some(own) and result.missing == missing_fields(work, own)
 
-  template = if work.kind is :article { style.article } else { style.book }
+  template = style.template_for(work.kind) else panic("a work with no line is set aside")
   Written {
     text: template.fill(field_values(work, label, style)),
     missing: missing_fields(work, template),
