@@ -200,7 +200,7 @@ fn read_whole(words: [Word], context: Context) -> List<Body> {
 }
 
 // Returns the "2nd" of "2nd ed." or "(2nd edn)".
-fn edition_of(first: Word, second: Word) -> Text? {
+pub fn edition_of(first: Word, second: Word) -> Text? {
   is_bracketed = first.core.starts_with("(")
   if is_bracketed != second.core.ends_with(")") { return none }
   number = first.core.trim_prefix("(")

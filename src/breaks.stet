@@ -69,6 +69,14 @@ pub fn unquoted(words: [Word]) -> Text? {
   inner.trim()
 }
 
+// Returns true if punctuation or a bracket parts the word `at` from any that comes before it.
+pub fn is_set_off(words: [Word], at: Int) -> Bool {
+  at == 0
+    or not words[at - 1].trail.is_empty()
+    or words[at - 1].ends_sentence()
+    or words[at].typed.starts_with("(")
+}
+
 pub fn is_abbreviation(word: Word) -> Bool { word.has_stop() and word.is_in(journal_abbreviations) }
 
 // Returns true for the "a." of "Frankfurt a. M." or the "i." of "Freiburg i. Br."

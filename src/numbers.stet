@@ -18,7 +18,7 @@ pub data Numbers {
 pub data Ending { start: Int, readings: List<Numbers> }
 
 // This is more than "vol. 12, no. 3, Suppl 2, 4 March 1998, pp. 451 - 459" has.
-const max_words = 20
+pub const max_words = 20
 
 // Returns true if the item's colon brings in the pages, as in "1998;12:451" and "12 (1998): 451".
 // The first colon of "12:3, 451" or "1998;12:3:451" brings in an issue.

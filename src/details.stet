@@ -1,0 +1,153 @@
+// Reads the numbers of a chapter: its year, its pages, and its book's edition and volume. They may
+// be in several runs, as in "Rest, 2nd ed., edited by Bo Lee, 21-8. Leeds: Ash, 1998".
+import ./body
+import ./breaks
+import ./numbers
+import ./opening
+import ./pages { Pages }
+import ./tokens { Item }
+import ./words { Span, Word, as_typed, split }
+import ./work { Year }
+
+// The pages are as typed, so the span may still be short.
+pub data Details {
+  year: Year? = none,
+  edition: Text? = none,
+  volume: Text? = none,
+  pages: Pages? = none,
+}
+
+// Returns none if both have the same field.
+pub fn Details.joined(self, other: Details) -> Details? {
+  if (@year is not none and other.year is not none)
+      or (@edition is not none and other.edition is not none)
+      or (@volume is not none and other.volume is not none)
+      or (@pages is not none and other.pages is not none) {
+    return none
+  }
+
+  Details {
+    year: @year else other.year,
+    edition: @edition else other.edition,
+    volume: @volume else other.volume,
+    pages: @pages else other.pages,
+  }
+}
+
+// What comes before the numbers. That decides which of them are pages, if they have no label.
+pub type After =
+  // Here "45" may be a volume, and "1914-18" a span of years. Only here is there a year.
+  | publisher
+  // Those may be the end of a title too.
+  | title
+  // A title that Nature's span follows with no comma, as in "Rest 21-8 (Springer, 2004)".
+  | run_on_title
+  // Editors, or the bracket of a note. Here any number but a year is a page.
+  | credit
+
+// Returns none if the item can only be an issue, or could be anything.
+fn of_item(item: Item, after: After, follows_year: Bool) -> Details? {
+  if item.label == :volume { return Details { volume: item.text() } }
+  as_pages = Details { pages: Pages { first: item.first, last: item.last } }
+  if item.label == :pages or (item.lead is :colon and follows_year) { return as_pages }
+  if item.label == :issue or item.lead is :colon { return none }
+  if item.year() is some(year) {
+    return if after is :publisher { Details { year } } else { none }
+  }
+
+  is_pages = if item.last is none {
+    after is :credit and not item.is_bracketed and not item.first.ends_with("p")
+  } else {
+    after is :credit or follows_year or Year.parse(item.first) is none
+  }
+
+  if is_pages { as_pages } else { none }
+}
+
+// Reads the "2nd ed." or the "n.d." that begins the words, and returns it with its size.
+fn in_words(words: [Word]) -> (Details, Int)? {
+  if opening.date_at(words, 0) is some(date) and date.year is :undated | :in_press {
+    return (Details { year: date.year }, date.span.end)
+  }
+
+  [first, second, ..] = words else return none
+  edition = try body.edition_of(without_brackets(first), without_brackets(second))
+  (Details { edition }, 2)
+}
+
+pub fn without_brackets(word: Word) -> Word {
+  if word.is_braced { return word }
+  core = word.core.trim_prefix("(").trim_suffix(")")
+  Word {
+    ..word,
+    core: core.trim_suffix("."),
+    trail: if core.ends_with(".") { "." } else { word.trail },
+  }
+}
+
+// Returns none unless all of the words are details.
+pub fn read(words: [Word], after: After) -> Details? {
+  var found = Details {}, rest = "", at = 0
+  while at < words.size {
+    (worded, size) = in_words(words[at..]) else {
+      rest.add("{words[at].typed} ")
+      at += 1
+      continue
+    }
+
+    // A bracket that is shared with other numbers has to stay matched.
+    typed = as_typed(words[at..at + size])
+    if typed.has('(') != typed.has(')') {
+      rest.add(if typed.has('(') { "(" } else { ")" })
+    }
+
+    found = try found.joined(worded)
+    at += size
+  }
+
+  if found.year is not none and after is not :publisher { return none }
+  if rest.is_empty() { return found }
+  for item in try tokens.items(split(rest)) {
+    found = try found.joined(try of_item(item, after, follows_year: found.year is not none))
+  }
+
+  found
+}
+
+// Returns true if details could begin at the word `at`, and not be the end of the text before it.
+fn may_begin(words: [Word], at: Int, after: After) -> Bool {
+  word = words[at]
+  breaks.is_set_off(words, at)
+    or word.typed is "p." | "pp." | "pp" | "vol." | "Vol."
+    or (word.begins_with_digit()
+      and (in_words(words[at..]) is not none
+        or (after is :run_on_title and read([word], :title)?.pages is not none)))
+}
+
+// Some details, and the words that they were read from.
+pub data Run { details: Details, span: Span }
+
+// Returns the longest run of details that ends the words. It may be empty.
+pub fn at_end(words: [Word], after: After) -> Run {
+  for start in max(words.size - numbers.max_words, 0)..words.size {
+    if may_begin(words, start, after) and read(words[start..], after) is some(details) {
+      return Run { details, span: Span { start, end: words.size } }
+    }
+  }
+
+  Run { details: Details {}, span: Span { start: words.size, end: words.size } }
+}
+
+// Returns the longest run of details that begins at the word `start`. It may be empty.
+pub fn at(words: [Word], start: Int, after: After) -> Run {
+  if start < words.size and may_begin(words, start, after) {
+    for end in reverse start + 1..=min(start + numbers.max_words, words.size) {
+      may_end = end == words.size or breaks.is_set_off(words, end) or words[end - 1].core.has(')')
+      if may_end and read(words[start..end], after) is some(details) {
+        return Run { details, span: Span { start, end } }
+      }
+    }
+  }
+
+  Run { details: Details {}, span: Span { start, end: start } }
+}
