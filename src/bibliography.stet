@@ -6,6 +6,7 @@ import ./labels { Label, full_text }
 import ./order
 import ./style { Style }
 import ./template { Field }
+import ./words { between }
 import ./work { Authors, Work }
 import ./wraps
 import ./writer
@@ -50,15 +51,25 @@ spec fn is_reported_missing(flags: [Flag], line: Int, missing: [Field]) -> Bool 
   }
 }
 
-// Returns the entries that have one reading, and a flag for each of the others.
-fn read_entries(entries: [Entry]) -> (List<Cited>, List<Flag>) {
+// Fails with a Doubt unless the entry has one reading, and the style has a line for it.
+fn read_entry(entry: Entry, above: Authors, style: Style) -> Work {
+  work = citation.read(entry.words, above)
+  if style.template_for(work.kind) is none {
+    fail Doubt { reason: :no_chapter_line, spans: [between(0, entry.words.size)] }
+  }
+
+  work
+}
+
+// Returns the entries that can be listed, and a flag for each of the others.
+fn read_entries(entries: [Entry], style: Style) -> (List<Cited>, List<Flag>) {
   claim every entry in entries {
     result.0.any(cited => cited.line == entry.line) or is_set_aside(result.1, entry.line)
   }
 
   var read = List<Cited>(), flags = List<Flag>(), above = Authors {}
   for entry in entries {
-    work = citation.read(entry.words, above) catch doubt {
+    work = read_entry(entry, above, style) catch doubt {
       above = Authors {}
       flags.push(Flag { line: entry.line, finding: :set_aside(entry, doubt) })
       continue
@@ -192,7 +203,7 @@ pub fn restyle(text: Str, style: Style) -> Restyled {
   }
 
   // What was read from an entry is in the list, under its own line or the one that it repeats.
-  claim every cited in read_entries(entries.split(text)).0 {
+  claim every cited in read_entries(entries.split(text), style).0 {
     any listed in result.references {
       (listed.line == cited.line and listed.work == cited.work)
         or (is_repeat_of(result.flags, cited.line, listed.line)
@@ -218,7 +229,7 @@ pub fn restyle(text: Str, style: Style) -> Restyled {
     }
   }
 
-  (read, doubts) = read_entries(entries.split(text))
+  (read, doubts) = read_entries(entries.split(text), style)
   (kept, repeats) = without_repeats(read)
   spec (unsorted, left_out) = (kept, repeats)
   (references, gaps) = write_list(in_filing_order(kept, style), style)

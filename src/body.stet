@@ -7,7 +7,7 @@ import ./words { Word, join, split, word_set }
 import ./work { Kind }
 
 // No journal or publisher has a name this long.
-const max_source_words = 30
+pub const max_source_words = 30
 
 const edition_words = word_set("ed edn edition")
 
@@ -34,6 +34,8 @@ pub data Context {
   is_volume_alone: Bool = false,
   // A comma ended the authors, so one may end the title too.
   uses_commas: Bool = false,
+  // The words are the book that a chapter is in, so their source is never a journal.
+  is_chapter: Bool = false,
 }
 
 // The last stop is kept if it belongs to an abbreviation, as in "U.S." or "J. Biol. Chem."
@@ -120,6 +122,7 @@ fn could_be_source(source: [Word]) -> Bool {
 // Returns the kinds of work that a source could belong to. With no volume and no place, only its
 // name tells a journal from a publisher.
 fn kinds_of(source: [Word], is_title_quoted: Bool, context: Context) -> List<Kind> {
+  if context.is_chapter { return [:book] }
   has_place = after_place(source) is not none
   if context.has_volume {
     if has_place and names_publisher(source) { return [:book] }
@@ -243,6 +246,26 @@ pub fn in_brackets(imprint: Imprint) -> Body? {
 
   if not place.any(word => word.has_letter()) or place.any(word => word.has_digit()) { return none }
   Body { source_start: 0, kind: :book, source: field_text(rest), place: field_text(place) }
+}
+
+// Returns true if a place, a publisher's word or Vancouver's semicolon shows that these words are a
+// publisher.
+pub fn shows_publisher(source: [Word]) -> Bool { kinds_of(source, false, Context {}) == [:book] }
+
+// Reads words that come where a chapter's publisher does. Returns none if they're something else,
+// such as just a place, or have a place that can't be told from the name.
+pub fn as_publisher(source: [Word]) -> Body? {
+  [.., last] = source else return none
+  name = source[(after_place(source) else 0)..]
+  is_town_and_state = after_publisher(name) is none
+    and name is [.., town, _]
+    and town.ends_with(",")
+    and last.initials()?.size == 2
+  is_publisher = could_be_source(source)
+    and breaks.at_sentences(source).all(at => source[at - 1].is_dotted_initials())
+    and not name.any(word => word.ends_with(":"))
+    and not is_town_and_state
+  if is_publisher { with_source([], source, :book) } else { none }
 }
 
 // Keeps the bodies that a place speaks for. "Leeds:" shows where a source begins, but the place in

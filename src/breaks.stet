@@ -39,6 +39,15 @@ pub fn after_quotation(words: [Word]) -> Int? {
   1 + try words.find_where(word => may_end_quotation(word, close))
 }
 
+// Returns true if the words begin with a quotation mark that nothing closes.
+pub fn leaves_quotation_open(words: [Word]) -> Bool {
+  first = words.first() else return false
+  (open, close) = opening_quotes(first) else return false
+  not " {join(words).trim_prefix(open)} ".contains(
+    if is_apostrophe(close) { "{close} " } else { close }
+  )
+}
+
 // Returns true for 'Sleep' and 'rest', whose last mark closes a quotation that isn't the first.
 fn ends_with_own_quotation(words: [Word], open: Str, close: Str) -> Bool {
   start = words.find_last_where(word => word.core.starts_with(open)) else return false

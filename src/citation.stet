@@ -2,6 +2,8 @@
 import ./body { Body }
 import ./breaks { max_town_words }
 import ./byline
+import ./chapter
+import ./container { Container }
 import ./forms
 import ./imprint { Imprint }
 import ./links
@@ -11,7 +13,7 @@ import ./pages
 import ./places
 import ./reading { Reading, likeliest }
 import ./vocabulary { is_ordinary, is_proper_name, is_publisher_word }
-import ./words { Span, Word, word_set }
+import ./words { Span, Word, between, split, word_set }
 import ./work { Authors, Work, Year }
 
 const idem_words = word_set("eadem ibid ibidem idem")
@@ -31,6 +33,8 @@ pub table Reason     | message: Str {
   numbers            | "the numbers can be read in more than one way"
   title_end          | "the title could end in more than one place"
   title_or_source    | "this could be the title or the source"
+  editors            | "the editors can be read in more than one way"
+  book_title_end     | "the book's title could end in more than one place"
   kind               | "this could be a journal or a publisher"
   imprint            | "the brackets don't show which words are the publisher"
   unreadable_authors | "the authors can't be read"
@@ -39,13 +43,21 @@ pub table Reason     | message: Str {
   two_entries        | "it seems to be two entries"
   two_years          | "it has two different years"
   backward_pages     | "the pages run backwards"
-  chapter            | "it seems to be a chapter or a paper in a collection"
+  chapter            | "it seems to be a chapter or a paper in a collection, and can't be read"
+  no_chapter_line    | "the style has no chapter line"
 }
 
 // `choices` has the readings, if the doubt is which of them is right.
 pub data Doubt { reason: Reason, spans: List<Span>, choices: List<Work> = [] }
 
-fn between(a: Int, b: Int) -> Span { Span { start: min(a, b), end: max(a, b) } }
+// Finds the first part on which two readings of a chapter's book differ.
+fn difference_in_book(a: Container, b: Container) -> (Reason, List<Span>) {
+  if a.credit != b.credit {
+    return (:editors, [a.credit, b.credit].filter_map(credit => credit?.span))
+  }
+
+  (:book_title_end, [between(a.title.end, b.title.end)])
+}
 
 // Finds the first part on which two readings differ.
 fn difference(a: Reading, b: Reading) -> (Reason, List<Span>) {
@@ -63,6 +75,11 @@ fn difference(a: Reading, b: Reading) -> (Reason, List<Span>) {
     }
 
     return (:names, spans)
+  }
+
+  if a.container is some(ours) and b.container is some(theirs) {
+    if a.source_start == b.source_start { return difference_in_book(ours, theirs) }
+    return (:title_end, [between(a.source_start, b.source_start)])
   }
 
   if a.numbers != b.numbers { return (:numbers, [a.numbers_span]) }
@@ -178,6 +195,15 @@ fn confirm(chosen: Reading) -> Work {
   NameList { doubtful, may_be_two, .. } = chosen.opening.list
   if not doubtful.is_empty() { fail Doubt { reason: :particle, spans: doubtful } }
   if not may_be_two.is_empty() { fail Doubt { reason: :given_or_author, spans: may_be_two } }
+  if chosen.container?.credit is some(credit) {
+    if not credit.list.doubtful.is_empty() {
+      fail Doubt { reason: :particle, spans: [credit.span] }
+    }
+
+    if not credit.list.may_be_two.is_empty() {
+      fail Doubt { reason: :editors, spans: [credit.span] }
+    }
+  }
 
   if chosen.opening.date is some(date)
       and numbers.year is some(year)
@@ -203,7 +229,7 @@ fn confirm(chosen: Reading) -> Work {
   last = typed.last else return work
   expanded = pages.expand(typed.first, last) catch refusal {
     reason: Reason = if refusal is :backwards { :backward_pages } else { :numbers }
-    fail Doubt { reason, spans: [numbers_span] }
+    fail Doubt { reason, spans: [chosen.container?.pages else numbers_span] }
   }
 
   Work { ..work, pages: expanded }
@@ -343,10 +369,38 @@ fn read_settled(words: [Word], above: Authors) -> Reading {
   settle(words, forms.ieee_book(words)) else chosen
 }
 
+// Returns none unless the words can be read as a chapter.
+fn read_chapter(words: [Word], above: Authors) -> Reading? {
+  chosen = try choose(chapter.readings(words, above))
+  end = chosen.source_start
+
+  // The "In" shows that the title has ended, so it has no say in where the names could end.
+  plain = words[..end] + split("Title") + words[end + 1..]
+  if opening.spelled_out_rivals(plain, chosen.opening).first_where(rival => rival.end <= end)
+      is some(rival) {
+    fail Doubt { reason: :authors_end, spans: [between(chosen.opening.end, rival.end)] }
+  }
+
+  if chosen.container is some(book)
+      and may_begin_source(words[book.title.start..book.title.end], words[book.title.end..]) {
+    fail Doubt { reason: :title_or_source, spans: [book.title] }
+  }
+
+  chosen
+}
+
+// Returns the one reading of a chapter, an article or a book.
+fn read_any(words: [Word], above: Authors) -> Reading {
+  read_chapter(words, above) else read_settled(words, above)
+}
+
 // Returns the works, each with a title and a source, that these words could cite by themselves.
 // No form settles a doubt here, since any of its readings may be a sign of a second entry.
 fn whole_works(words: [Word], above: Authors) -> List<Work> {
-  works = [read_single(words, above).work].list() catch doubt { doubt.choices }
+  var works = chapter.readings(words, above).map(each => each.work)
+  if works.is_empty() {
+    works = [read_single(words, above).work].list() catch doubt { doubt.choices }
+  }
 
   // Some lists leave a blank for the authors of the entry above, and begin with the year.
   begins_with_year = opening.date_at(words, 0)?.is_bracketed == true
@@ -377,7 +431,8 @@ fn is_plain_title(title: [Word]) -> Bool {
 // Press, Cambridge, MA" could also be a work called Cambridge, by an M. I. T. Press.
 fn is_publisher_and_place(words: [Word], at: Int, chosen: Reading) -> Bool {
   edition_size = if chosen.work.edition is none { 0 } else { 2 }
-  if chosen.work.place is none or at != chosen.source_start + edition_size { return false }
+  source_start = chosen.container?.source.start else chosen.source_start + edition_size
+  if chosen.work.place is none or at != source_start { return false }
   source = words[at..chosen.numbers_span.start]
   place_start = body.after_publisher(source) else return false
   for index, word in source[..place_start] {
@@ -421,6 +476,9 @@ fn second_entry_start(words: [Word], chosen: Reading, above: Authors) -> Int? {
   end = min(words.size - 2, title_start + max_words_after_authors)
   for at in title_start + first_mark + 2..end {
     if is_ordinary(words[at]) or words[at].begins_with_digit() { continue }
+
+    // A chapter's book looks like an entry of its own, by its editors.
+    if chosen.container is some(book) and chosen.source_start <= at <= book.title.start { continue }
     if begins_second_entry(words, at, chosen, above) { return at }
   }
 
@@ -472,7 +530,7 @@ pub fn read(words: [Word], above: Authors = Authors {}) -> Work {
 
   // No work gets past the checks, or is changed after them.
   claim if succeeds {
-    read_settled(words, above) returns chosen
+    read_any(words, above) returns chosen
       and confirm(chosen) returns confirmed
       and result == confirmed
   }
@@ -481,7 +539,7 @@ pub fn read(words: [Word], above: Authors = Authors {}) -> Work {
     fail Doubt { reason: :authors_above, spans: [between(0, max(opening.ditto_size(words), 1))] }
   }
 
-  chosen = read_settled(words, above)
+  chosen = read_any(words, above)
   if second_entry_start(words, chosen, above) is some(at) {
     fail Doubt { reason: :two_entries, spans: [between(at, words.size)] }
   }

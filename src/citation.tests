@@ -63,9 +63,14 @@ test "an entry that can't be read is set aside" {
   expect_doubt(:unreadable_rest, "Smith JA. >>Sleep. Brain. 1998;12:451-9, 462.<<")
 }
 
+fn expect_chapter(typed: Str) {
+  work = read(split(typed))
+  expect work.kind is :chapter and work.book_title == "Rest"
+}
+
 test "a chapter isn't mistaken for a book or an article" {
-  expect_doubt(:chapter, "Smith JA. Sleep. >>In: Lee B, editor. Rest. Leeds: Ash; 1998. p. 1-9.<<")
-  expect_doubt(:chapter, "Smith, J. (1998). Sleep. >>In B. Lee (Ed.), Rest (pp. 1-9). Ash Press.<<")
+  expect_chapter("Smith JA. Sleep. In: Lee B, editor. Rest. Leeds: Ash; 1998. p. 1-9.")
+  expect_chapter("Smith, J. (1998). Sleep. In B. Lee (Ed.), Rest (pp. 1-9). Ash Press.")
   expect_doubt(:chapter, `Smith, Jo. "Sleep." >>Rest, edited by Bo Lee, Ash, 1998, pp. 1-9.<<`)
   expect_doubt(:chapter, `J. Smith, "Sleep," >>in Proc. Rest Conf.,<< 1998, pp. 1-9.`)
   expect_doubt(:chapter, "Smith, J. (1998). Sleep. >>In Rest, Springer, Berlin.<<")

@@ -346,3 +346,95 @@ test "the list is sorted by a third and a fourth author before the year" with sc
     ],
   )
 }
+
+const with_chapter = [
+  `article = {label} | {authors} | {title} | {journal} | {volume}[({issue})] | {pages}`,
+  `book = {label} | {authors} | {title} | [{place}: ]{publisher}`,
+  `chapter = {label} | {authors} | {title} | [{editors}{editor_mark} | ]{book_title}[ | {edition}][ | vol. {volume}] | [{place}: ]{publisher} | {pages}[ | {link}]`,
+].join("\n")
+
+test "chapters are read in Vancouver's, APA's, Harvard's and Springer's forms" with scenarios {
+  expect_list(
+    typed: [
+      "Meltzer PS, Kallioniemi A, Trent JM. Chromosome alterations in human solid tumors. In: Vogelstein B, Kinzler KW, editors. The genetic basis of human cancer. New York: McGraw-Hill; 2002. p. 93-113.",
+      "Aron, L., Botella, M., & Lubart, T. (2019). Culinary arts: Talent and their development. In R. F. Subotnik, P. Olszewski-Kubilius, & F. C. Worrell (Eds.), The psychology of high performance (pp. 345-59). American Psychological Association. https://doi.org/10.1037/0000120-016",
+      "Smith, J. (1998) 'Sleep in rats', in van der Berg, P. (ed.) The resting brain. 2nd edn. London: Penguin, pp. 451-9.",
+      "Orr C, Poe D (2006) Waking in mice. In: Lee B, de la Cruz M (eds) Handbook of sleep. Springer, Berlin, pp 1101-9",
+    ],
+    listed: [
+      "Aron et al. 2019 | Aron, L., Botella, M. and Lubart, T. | Culinary arts: Talent and their development | Subotnik, R. F., Olszewski-Kubilius, P. and Worrell, F. C. (eds.) | The psychology of high performance | American Psychological Association | 345–359 | https://doi.org/10.1037/0000120-016",
+      "Meltzer et al. 2002 | Meltzer, P. S., Kallioniemi, A. and Trent, J. M. | Chromosome alterations in human solid tumors | Vogelstein, B. and Kinzler, K. W. (eds.) | The genetic basis of human cancer | New York: McGraw-Hill | 93–113",
+      "Orr and Poe 2006 | Orr, C. and Poe, D. | Waking in mice | Lee, B. and de la Cruz, M. (eds.) | Handbook of sleep | Berlin: Springer | 1101–1109",
+      "Smith 1998 | Smith, J. | Sleep in rats | van der Berg, P. (ed.) | The resting brain | 2nd | London: Penguin | 451–459",
+    ],
+    style_text: with_chapter,
+  )
+}
+
+test "a chapter shares letters with other works, and is known by its book too" with scenarios {
+  expect_list(
+    typed: [
+      "Smith, J. (1998). Zinc and rest. Brain, 12, 451-9.",
+      "Smith, J. (1998). The middle of the night. In B. Lee (Ed.), Awake (pp. 21-8). London: Penguin.",
+      "———. (1998). Dreams. London: Penguin.",
+      "Lee, B. (Ed.). (1998). Awake. London: Penguin.",
+      "Smith J. The middle of the night. In: Lee B, editor. Awake. London: Penguin; 1998. p. 21-28.",
+      "Orr, C. (1998). Preface. In B. Lee (Ed.), Awake (pp. 1-4). London: Penguin.",
+      "Orr, C. (1998). Preface. In B. Lee (Ed.), Asleep (pp. 1-4). London: Penguin.",
+    ],
+    listed: [
+      "Lee 1998 | Awake | book",
+      "Orr 1998a | Preface | chapter",
+      "Orr 1998b | Preface | chapter",
+      "Smith 1998a | Dreams | book",
+      "Smith 1998b | The middle of the night | chapter",
+      "Smith 1998c | Zinc and rest | article",
+    ],
+    reported: [
+      "line 5: left out, since it repeats line 2",
+      "line 7: kept, but it has the same authors, year and title as line 6",
+    ],
+    style_text: [
+      `article = {label} | {title} | article`,
+      `book = {label} | {title} | book`,
+      `chapter = {label} | {title} | chapter`,
+    ].join("\n"),
+  )
+}
+
+test "a chapter is set aside if the style has no line for it" with scenarios {
+  expect_list(
+    typed: [
+      "Smith, J. (1998). Zinc and rest. Brain, 12, 451-9.",
+      "Smith J. Naps. In: Lee B, editor. Rest. Leeds: Ash; 1998. p. 1-9.",
+    ],
+    listed: ["Smith 1998 | Smith, J. | Zinc and rest | Brain | 12 | 451–459"],
+    reported: ["line 2: set aside: the style has no chapter line"],
+    style_text: [
+      `article = {label} | {authors} | {title} | {journal} | {volume}[({issue})] | {pages}`,
+      `book = {label} | {authors} | {title} | [{place}: ]{publisher}`,
+    ].join("\n"),
+  )
+}
+
+test "an article or a book isn't taken for a chapter" with scenarios {
+  expect_list(
+    typed: [
+      "Abel, N. (1998). Sleep. In Vitro, 12, 451-9.",
+      "Baum, A. (1998). Sleep. In search of rest. London: Penguin.",
+      `Cole, D. (1998). {Sleep. In Search of Rest}. London: Penguin, pp. 21-8.`,
+      "Dunn, E., & Orr, C. (Eds.). (1998). Rest. London: Penguin.",
+      "M. Hagan, Neural Network Design. Boston, USA: PWS, 1996.",
+      `B. Lee, {Deep Learning}. Boston, USA: Ash, 1998`,
+    ],
+    listed: [
+      "Abel 1998 | Abel, N. | Sleep | In Vitro | 12 | 451–459",
+      "Baum 1998 | Baum, A. | Sleep. In search of rest | London: Penguin",
+      "Cole 1998 | Cole, D. | Sleep. In Search of Rest | London: Penguin",
+      "Dunn and Orr 1998 | Dunn, E. and Orr, C. (eds.) | Rest | London: Penguin",
+      "Hagan 1996 | Hagan, M. | Neural Network Design | Boston, USA: PWS",
+      "Lee 1998 | Lee, B. | Deep Learning | Boston, USA: Ash",
+    ],
+    style_text: with_chapter,
+  )
+}

@@ -1,6 +1,7 @@
 // Puts the parts of a citation together, in every way that is plausible.
 import ./body { Body, Context }
 import ./breaks
+import ./container { Container }
 import ./imprint { Imprint }
 import ./links { is_volume_and_pages }
 import ./names
@@ -12,13 +13,15 @@ import ./work { Work, Year }
 // No real title has more quotations than this. The limit keeps a very long line quick.
 const quotations_to_try = 8
 
-// The positions say which words the work's fields came from.
+// The positions say which words the work's fields came from. In a chapter, the book that it's in
+// begins at `source_start`.
 pub data Reading {
   work: Work,
   opening: Opening,
   source_start: Int,
   numbers: Numbers,
   numbers_span: Span,
+  container: Container? = none,
 }
 
 // Returns true for "n.d.;12(3)", whose numbers we can't read.
@@ -35,7 +38,7 @@ fn is_bracketed_number(word: Word) -> Bool {
 
 // Returns true if the middle of an entry holds a year or pages, as when two entries have run
 // together or the authors were misread. A title may end with a year, as in "Reply to Lee (1997)".
-fn has_stray_numbers(middle: [Word], title_size: Int, year: Year?) -> Bool {
+pub fn has_stray_numbers(middle: [Word], title_size: Int, year: Year?) -> Bool {
   if middle.first() is some(first) and is_bracketed_number(first) { return true }
 
   for at, word in middle {
@@ -73,7 +76,7 @@ fn begins_with_particle_name(title: [Word]) -> Bool {
 }
 
 // Returns false for a title that seems to have taken in a part of the authors.
-fn is_title(title: [Word], start: Opening) -> Bool {
+pub fn is_title(title: [Word], start: Opening) -> Bool {
   sentences = breaks.at_sentences(title)
   if not start.has_authors() {
     // Here any sign of a name means that there were authors, and we couldn't read them.
@@ -102,7 +105,7 @@ fn is_title(title: [Word], start: Opening) -> Bool {
     and not quotations.any(at => breaks.unquoted(title[at..]) is not none)
 }
 
-fn assemble(start: Opening, middle: Body, numbers: Numbers, link: [Word]) -> Work {
+pub fn assemble(start: Opening, middle: Body, numbers: Numbers, link: [Word]) -> Work {
   Work {
     kind: middle.kind,
     authors: start.list.authors,
@@ -231,6 +234,7 @@ pub fn Reading.gaps(self) -> Int {
     @work.year is none,
     @work.title is none,
     @work.source is none,
+    @work.kind is :chapter and @work.book_title is none,
   ].count(is_missing => is_missing)
 }
 

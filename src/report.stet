@@ -1,6 +1,6 @@
 // Words the flags for the editor.
 import ./bibliography { Flag }
-import ./work { Name, Work }
+import ./work { Authors, Name, Work }
 
 // An entry that has more readings than this needs its punctuation mended, and not a longer report.
 const max_choices_shown = 4
@@ -9,12 +9,18 @@ fn describe_name(name: Name) -> Text {
   if name.given.is_empty() { name.surname } else { "{name.surname}, {name.given.join(" ")}" }
 }
 
+fn describe_names(people: Authors) -> Text? {
+  if people.names.is_empty() { return none }
+  people.names.map(name => describe_name(name)).join("; ")
+}
+
 fn describe_fields(work: Work) -> List<Text> {
-  names = work.authors.names.map(name => describe_name(name))
   fields: List<(Str, Text?)> = [
-    ("authors", if names.is_empty() { none } else { names.join("; ") }),
+    ("authors", describe_names(work.authors)),
     ("year", work.year?.text()),
     ("title", work.title),
+    ("editors", describe_names(work.editors)),
+    ("book", work.book_title),
     ("place", work.place),
     (if work.kind is :article { "journal" } else { "publisher" }, work.source),
     ("volume", work.volume),

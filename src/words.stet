@@ -6,6 +6,8 @@ pub const stops = ascii_set(".,;:")
 // The words from `start` up to, but not including, `end`.
 pub data Span { start: Int, end: Int }
 
+pub fn between(a: Int, b: Int) -> Span { Span { start: min(a, b), end: max(a, b) } }
+
 pub data Word {
   typed: Text,
   // The word without its braces, and without the punctuation that is in `trail`.

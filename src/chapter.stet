@@ -1,0 +1,91 @@
+// Puts the parts of a chapter together, in every way that is plausible.
+import ./body
+import ./breaks
+import ./container { Container }
+import ./links
+import ./numbers { Numbers }
+import ./opening { Opening }
+import ./reading { Reading }
+import ./words { Word }
+import ./work { Authors, Work }
+
+// Returns true if the word `at` is an "In" that a chapter's title could end before.
+fn is_in(words: [Word], at: Int) -> Bool {
+  words[at].typed is "In" | "in" | "In:" | "in:"
+    and (words[at - 1].ends_with(".")
+      or words[at - 1].ends_with(",")
+      or words[at - 1].ends_sentence())
+}
+
+// Returns false for a title that stops inside its quotation, or has taken in another field.
+fn is_own_title(title: [Word], start: Opening) -> Bool {
+  reading.is_title(title, start)
+    and not breaks.leaves_quotation_open(title)
+    and not container.has_other_fields(title)
+}
+
+// The chapter's own title ends before the word `end`.
+fn assemble(words: [Word], start: Opening, end: Int, book: Container) -> Reading? {
+  title = words[start.end..end]
+  book_title = words[book.title.start..book.title.end]
+  link_year = if book.details.year is none {
+    links.closing_year(words[book.ending.end..])
+  } else {
+    none
+  }
+
+  link = words[book.ending.end..words.size - (if link_year is none { 0 } else { 1 })]
+  numbers = Numbers {
+    year: book.details.year else link_year,
+    volume: book.details.volume,
+    pages: book.details.pages,
+  }
+
+  year = start.date?.year else numbers.year
+  if reading.has_stray_numbers(title, title.size, year)
+      or reading.has_stray_numbers(book_title, book_title.size, year) {
+    return none
+  }
+
+  work = Work {
+    ..reading.assemble(start, book.published, numbers, link),
+    kind: :chapter,
+    title: if title.is_empty() { none } else { body.title_text(title) },
+    edition: book.details.edition,
+    book_title: if book_title.is_empty() { none } else { body.title_text(book_title) },
+    editors: book.credit?.list.authors else Authors {},
+  }
+
+  Reading {
+    work,
+    opening: start,
+    source_start: end,
+    numbers,
+    numbers_span: book.ending,
+    container: book,
+  }
+}
+
+// Returns the readings in which the chapter's title ends before the word `end`.
+fn ending_at(words: [Word], end: Int, above: Authors) -> List<Reading> {
+  books = container.readings(words, end + 1)
+  if books.is_empty() { return [] }
+
+  // Editors in front would be the book's, and not the chapter's authors.
+  opening.readings(words[..end], above)
+    .filter(
+      start => not start.list.authors.are_editors and is_own_title(words[start.end..end], start)
+    )
+    .flat_map(start => books.filter_map(book => assemble(words, start, end, book)))
+}
+
+// Returns nothing unless the words are a chapter. `above` has the authors of the entry above, if
+// they're known.
+pub fn readings(words: [Word], above: Authors) -> List<Reading> {
+  var ends = List<Int>()
+  for at in 1..words.size {
+    if is_in(words, at) { ends.push(at) }
+  }
+
+  ends.last_items(opening.ends_to_try).flat_map(end => ending_at(words, end, above))
+}

@@ -1,0 +1,115 @@
+// Reads the book that a chapter is in: its editors, its title, its publisher and the numbers.
+import ./body { Body, Context }
+import ./breaks
+import ./credits { Credit }
+import ./details { Details, Run }
+import ./links
+import ./numbers
+import ./words { Span, Word, between }
+import ./work { Year }
+
+// The spans say which words the fields came from, and may be empty. `published` has no title.
+pub data Container {
+  credit: Credit?,
+  title: Span,
+  published: Body,
+  source: Span,
+  details: Details,
+  pages: Span,
+  // The numbers that come last, before any link.
+  ending: Span,
+}
+
+// Returns true for the "pp. 21-8" or the "21-8," of "Rest, 21-8,", but not for "Europe, 1914-18".
+fn begins_pages(words: [Word], at: Int) -> Bool {
+  word = words[at]
+  if word.typed.trim_prefix("(") is "p." | "pp." | "pp" {
+    return words.get(at + 1) is some(next) and (next.has_digit() or word.core.ends_with("pp"))
+  }
+
+  word.begins_with_digit()
+    and not word.is_braced
+    and not word.has_letter()
+    and Year.parse(word.core.first_bytes(4)) is none
+    and words.get(at - 1)?.ends_with(",") == true
+    and (not word.trail.is_empty() or at + 1 == words.size)
+}
+
+// Returns true if a title has taken in editors or pages, which we couldn't read.
+pub fn has_other_fields(title: [Word]) -> Bool {
+  if breaks.unquoted(title) is not none { return false }
+  for at in 0..title.size {
+    if begins_pages(title, at) { return true }
+  }
+
+  credits.has_credit(title)
+}
+
+// A book whose other fields are still to be checked. `runs` has its details, in order.
+data Draft { credit: Credit?, title: Span, source: Span, runs: List<Run> }
+
+// Divides the words from `start` on into a title and a publisher, with any details between them.
+fn divided(words: [Word], start: Int, credit: Credit?, ending: Run) -> List<Draft> {
+  end = words.size
+  for at in max(start, end - body.max_source_words - numbers.max_words)..end {
+    run = details.at(words, at, :title)
+    if run.span.end > at and body.as_publisher(words[run.span.end..]) is not none {
+      return [
+        Draft {
+          credit,
+          title: between(start, at),
+          source: between(run.span.end, end),
+          runs: [run],
+        },
+      ]
+    }
+  }
+
+  // APA's bracket comes straight after the title, so "Sleep. Part II (pp. 1-9)" has no publisher.
+  is_after_title =
+    ending.details.year is none and words.last()?.trail == "" and ending.details.pages is not none
+  var starts = List<Int>()
+  for found in body.readings(words[start..], Context { is_chapter: true }) {
+    at = start + found.source_start
+    if at == end or body.shows_publisher(words[at..]) {
+      starts.push(at)
+    } else if is_after_title {
+      starts.push(end)
+    } else if not words[at - 1].ends_with(",") {
+      starts.push(at)
+    }
+  }
+
+  starts.map(at => Draft { credit, title: between(start, at), source: between(at, end), runs: [] })
+}
+
+// Returns none if a field has taken in another, or was given twice.
+fn finish(words: [Word], draft: Draft, ending: Run) -> Container? {
+  Draft { credit, title, source, runs } = draft
+  publisher = words[source.start..source.end]
+  if has_other_fields(words[title.start..title.end]) or has_other_fields(publisher) { return none }
+  published = if publisher.is_empty() {
+    Body { source_start: 0, kind: :book }
+  } else {
+    try body.as_publisher(publisher)
+  }
+
+  var all = ending.details, pages = ending.span
+  for run in runs {
+    all = try all.joined(run.details)
+    if run.details.pages is not none { pages = run.span }
+  }
+
+  Container { credit, title, published, source, details: all, pages, ending: ending.span }
+}
+
+// Returns every plausible reading of the book that begins at the word `start`.
+pub fn readings(words: [Word], start: Int) -> List<Container> {
+  end = links.start(words)
+  if end <= start { return [] }
+  ending = details.at_end(words[..end], :publisher)
+  middle = words[..max(ending.span.start, start)]
+  credits.find(middle, start)
+    .flat_map(credit => divided(middle, credit.span.end, credit, ending))
+    .filter_map(draft => finish(words, draft, ending))
+}
