@@ -6,7 +6,7 @@ import ./links
 import ./numbers { Numbers }
 import ./opening { Opening }
 import ./reading { Reading }
-import ./words { Word }
+import ./words { Word, is_closing_quote }
 import ./work { Authors, Work }
 
 // Returns true if the word `at` is an "In" that a chapter's title could end before.
@@ -66,17 +66,53 @@ fn assemble(words: [Word], start: Opening, end: Int, book: Container) -> Reading
   }
 }
 
+// Returns true if the reading has too little of a chapter to tell it from a book with an editor,
+// such as "Capote, T. In Cold Blood, edited by Bo Lee" or "Sleep. In Beds. Edited by Bo Lee".
+fn may_be_book(words: [Word], found: Reading, book: Container) -> Bool {
+  credit = book.credit else return false
+  has_pages = found.work.pages is not none
+  if found.work.title is none and words[found.source_start].typed == "In" {
+    has_chapter_pages = has_pages and (book.pages != book.ending or found.work.source is none)
+    return not has_chapter_pages
+      and not (credit.is_leading and words[credit.span.end - 1].typed != "ed.")
+  }
+
+  is_own_sentence = words[credit.span.start].typed is "Edited" | "Ed."
+  not has_pages and not credit.is_leading and (is_own_sentence or found.work.book_title is none)
+}
+
+// Returns true if a quotation or a pair of braces could end before the word `at`, as MLA's title
+// does with no "In" after it.
+fn follows_closing_mark(words: [Word], at: Int) -> Bool {
+  last = words[at - 1]
+  (last.is_braced or last.core.char_list().last() is some(c) and is_closing_quote(c))
+    and breaks.is_set_off(words, at)
+    and not words[at].is_lower_case()
+}
+
+fn is_enclosed(title: [Word]) -> Bool {
+  (title is [only] and only.is_braced) or breaks.unquoted(title) is not none
+}
+
 // Returns the readings in which the chapter's title ends before the word `end`.
 fn ending_at(words: [Word], end: Int, above: Authors) -> List<Reading> {
-  books = container.readings(words, end + 1)
+  has_in = is_in(words, end)
+  books = container.readings(words, end + Int(has_in))
+    .filter(book => has_in or book.credit?.is_leading == false)
   if books.is_empty() { return [] }
 
   // Editors in front would be the book's, and not the chapter's authors.
   opening.readings(words[..end], above)
-    .filter(
-      start => not start.list.authors.are_editors and is_own_title(words[start.end..end], start)
-    )
-    .flat_map(start => books.filter_map(book => assemble(words, start, end, book)))
+    .filter(start => {
+      title = words[start.end..end]
+      not start.list.authors.are_editors
+        and is_own_title(title, start)
+        and (has_in or is_enclosed(title))
+    })
+    .flat_map(start => books.filter_map(book => {
+      found = try assemble(words, start, end, book)
+      if may_be_book(words, found, book) { none } else { found }
+    }))
 }
 
 // Returns nothing unless the words are a chapter. `above` has the authors of the entry above, if
@@ -84,7 +120,7 @@ fn ending_at(words: [Word], end: Int, above: Authors) -> List<Reading> {
 pub fn readings(words: [Word], above: Authors) -> List<Reading> {
   var ends = List<Int>()
   for at in 1..words.size {
-    if is_in(words, at) { ends.push(at) }
+    if is_in(words, at) or follows_closing_mark(words, at) { ends.push(at) }
   }
 
   ends.last_items(opening.ends_to_try).flat_map(end => ending_at(words, end, above))

@@ -374,7 +374,7 @@ fn read_chapter(words: [Word], above: Authors) -> Reading? {
   chosen = try choose(chapter.readings(words, above))
   end = chosen.source_start
 
-  // The "In" shows that the title has ended, so it has no say in where the names could end.
+  // An "in" shows that the title has ended, so it has no say in where the names could end.
   plain = words[..end] + split("Title") + words[end + 1..]
   if opening.spelled_out_rivals(plain, chosen.opening).first_where(rival => rival.end <= end)
       is some(rival) {

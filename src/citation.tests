@@ -71,7 +71,7 @@ fn expect_chapter(typed: Str) {
 test "a chapter isn't mistaken for a book or an article" {
   expect_chapter("Smith JA. Sleep. In: Lee B, editor. Rest. Leeds: Ash; 1998. p. 1-9.")
   expect_chapter("Smith, J. (1998). Sleep. In B. Lee (Ed.), Rest (pp. 1-9). Ash Press.")
-  expect_doubt(:chapter, `Smith, Jo. "Sleep." >>Rest, edited by Bo Lee, Ash, 1998, pp. 1-9.<<`)
+  expect_chapter(`Smith, Jo. "Sleep." Rest, edited by Bo Lee, Ash, 1998, pp. 1-9.`)
   expect_doubt(:chapter, `J. Smith, "Sleep," >>in Proc. Rest Conf.,<< 1998, pp. 1-9.`)
   expect_doubt(:chapter, "Smith, J. (1998). Sleep. >>In Rest, Springer, Berlin.<<")
   expect read(split("Capote, T. (1966). In Cold Blood (2nd ed.). Penguin.")).title

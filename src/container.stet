@@ -4,7 +4,9 @@ import ./breaks
 import ./credits { Credit }
 import ./details { Details, Run }
 import ./links
+import ./names
 import ./numbers
+import ./vocabulary { is_proper_name }
 import ./words { Span, Word, between }
 import ./work { Year }
 
@@ -83,6 +85,36 @@ fn divided(words: [Word], start: Int, credit: Credit?, ending: Run) -> List<Draf
   starts.map(at => Draft { credit, title: between(start, at), source: between(at, end), runs: [] })
 }
 
+// Returns false for words that go on as a list of people does, or as a sentence does.
+fn is_one_name(words: [Word]) -> Bool {
+  for at in 1..words.size {
+    if names.is_conjunction(words[at]) and words[at - 1].ends_with(",") { return false }
+  }
+
+  is_proper_name(words)
+}
+
+// Reads a book whose editors come between its title and its publisher.
+fn around(words: [Word], start: Int, credit: Credit) -> Draft? {
+  before = details.at_end(words[..credit.span.start], :title)
+  after = details.at(words, credit.span.end, :credit)
+
+  // After a mere comma, "Madonna, and Jo Orr, Ash" is the rest of a list that we couldn't read.
+  source = words[after.span.end..]
+  if words[after.span.end - 1].ends_with(",") and not is_one_name(source) { return none }
+  Draft {
+    credit,
+    title: between(start, max(before.span.start, start)),
+    source: between(after.span.end, words.size),
+    runs: [before, after],
+  }
+}
+
+fn drafts(words: [Word], start: Int, credit: Credit, ending: Run) -> List<Draft> {
+  if credit.is_leading { return divided(words, credit.span.end, credit, ending) }
+  [around(words, start, credit)].filter_map(draft => draft)
+}
+
 // Returns none if a field has taken in another, or was given twice.
 fn finish(words: [Word], draft: Draft, ending: Run) -> Container? {
   Draft { credit, title, source, runs } = draft
@@ -110,6 +142,6 @@ pub fn readings(words: [Word], start: Int) -> List<Container> {
   ending = details.at_end(words[..end], :publisher)
   middle = words[..max(ending.span.start, start)]
   credits.find(middle, start)
-    .flat_map(credit => divided(middle, credit.span.end, credit, ending))
+    .flat_map(credit => drafts(middle, start, credit, ending))
     .filter_map(draft => finish(words, draft, ending))
 }

@@ -3,12 +3,13 @@ import ./breaks
 import ./details { without_brackets }
 import ./names { NameList }
 import ./opening
-import ./words { Span, Word, word_set }
+import ./vocabulary { trade_words }
+import ./words { Span, Word, between, word_set }
 
 const marks = word_set("ed eds editor editors")
 
-// `span` has the names and their mark.
-pub data Credit { list: NameList, span: Span }
+// `span` has the names and their mark. `is_leading` says that they come before the book's title.
+pub data Credit { list: NameList, span: Span, is_leading: Bool = false }
 
 // Returns true for "(Eds.)" or the "editor." of "Lee B, editor.", but not for "2nd ed.", "letters
 // to the editor", "Authors, Editors, and Readers" or the initials ED.
@@ -20,10 +21,17 @@ fn is_mark(words: [Word], at: Int) -> Bool {
     or (word.has_stop() and word.core is not "ED" | "EDS")
 }
 
+fn is_edited_by(words: [Word], at: Int) -> Bool {
+  words[at].typed is "edited" | "Edited" | "ed." | "Ed."
+    and words.get(at + 1)?.typed == "by"
+    and breaks.is_set_off(words, at)
+}
+
 // Returns true if a title or a publisher has taken in somebody's credit.
 pub fn has_credit(words: [Word]) -> Bool {
   for at, word in words {
-    if is_mark(words, at) or word.typed is "ed." | "eds." | "ed.," | "eds.," { return true }
+    if is_mark(words, at) or is_edited_by(words, at) { return true }
+    if word.typed is "ed." | "eds." | "ed.," | "eds.," { return true }
   }
 
   false
@@ -35,12 +43,56 @@ fn lists(words: [Word]) -> List<NameList> {
   names.readings(words).filter(list => not list.authors.are_editors)
 }
 
+// Reads "In: Lee B, editor." or "In B. Lee (Ed.),".
+fn leading(words: [Word], start: Int, mark: Int) -> List<Credit> {
+  lists(words[start..mark])
+    .map(list => Credit { list, span: between(start, mark + 1), is_leading: true })
+}
+
+// Returns true for the Lee of "Lee, Bo" or the Farrar of "{Acme}, Farrar, Straus and Giroux".
+// Beside a comma, a word by itself is likelier to be a part of a name than a whole one.
+fn has_stray_surname(words: [Word], span: Span, list: NameList) -> Bool {
+  typed = words[span.start..span.end]
+  if not names.are_surnames(typed, list) or typed.all(word => word.is_braced) { return false }
+  comma = typed.find_where(word => word.ends_with(",")) else return false
+  comma + 1 < typed.size or (list.spans.size == 1 and words.get(span.end)?.has_digit() == false)
+}
+
+// Reads the names from `first` on, which follow the "edited by" or the "ed." at `mark`. A comma may
+// be all that's between them and a publisher.
+fn after_mark(words: [Word], mark: Int, first: Int) -> List<Credit> {
+  var ends = List<Int>()
+  for end in first + 1..=first + opening.name_word_count(words[first..]) {
+    last = words[end - 1]
+    is_inside_name = last.ends_with(":") or (last.trail == "." and last.is_dotted_initials())
+    if end == words.size
+        or (breaks.is_set_off(words, end)
+          and not is_inside_name
+          and not names.follows_name(words[end..])) {
+      ends.push(end)
+    }
+  }
+
+  var found = List<Credit>()
+  for end in ends.last_items(opening.ends_to_try) {
+    typed = words[first..end]
+    read = names.with_given_names_first(typed)
+      .filter(list => not has_stray_surname(words, between(first, end), list))
+      .map(list => Credit { list, span: between(mark, end) })
+    if read.any(credit => names.is_complete(typed, credit.list)) { return read }
+
+    // "Penguin Books" has the shape of one more editor.
+    if found.is_empty() or not typed.any(word => word.is_in(trade_words)) { found.append(read) }
+  }
+
+  found
+}
+
 // Returns every way to read the editors of a book that begins at the word `start`.
 pub fn find(words: [Word], start: Int) -> List<Credit> {
-  for mark in start..words.size {
-    if not is_mark(words, mark) { continue }
-    return lists(words[start..mark])
-      .map(list => Credit { list, span: Span { start, end: mark + 1 } })
+  for at in start..words.size {
+    if is_edited_by(words, at) { return after_mark(words, at, at + 2) }
+    if is_mark(words, at) { return leading(words, start, at) }
   }
 
   []

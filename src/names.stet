@@ -381,9 +381,9 @@ fn has_own_conjunctions(words: [Word], chunks: [Chunk]) -> Bool {
 
 fn has_person(list: NameList) -> Bool { list.authors.names.any(name => not name.given.is_empty()) }
 
-fn read_layouts(words: [Word], chunks: [Chunk]) -> List<NameList> {
+fn read_layouts(words: [Word], chunks: [Chunk], layouts: [Layout]) -> List<NameList> {
   var lists = List<NameList>()
-  for layout in Layout.all {
+  for layout in layouts {
     for guess in Guess.all {
       if read_layout(words, chunks, layout, guess) is some(list) { lists.push_unique(list) }
     }
@@ -392,23 +392,23 @@ fn read_layouts(words: [Word], chunks: [Chunk]) -> List<NameList> {
   lists
 }
 
-fn read_names(words: [Word]) -> List<NameList> {
+fn read_names(words: [Word], layouts: [Layout]) -> List<NameList> {
   chunks = split_chunks(words)
-  if not is_organization(words) { return read_layouts(words, chunks else return []) }
+  if not is_organization(words) { return read_layouts(words, chunks else return [], layouts) }
 
   authors = Authors { names: [Name { surname: join(words) }] }
   var lists: List<NameList> = [NameList { authors, spans: [Span { start: 0, end: words.size }] }]
 
   // "Barbara Bank and Peter Hall" could be one organization, but it could also be two people.
   if chunks is some(parts) and parts.size > 1 and not has_own_conjunctions(words, parts) {
-    lists.append(read_layouts(words, parts).filter(list => has_person(list)))
+    lists.append(read_layouts(words, parts, layouts).filter(list => has_person(list)))
   }
 
   lists
 }
 
 // Returns true if the words begin with something that only comes after a name, such as "et al."
-fn follows_name(words: [Word]) -> Bool {
+pub fn follows_name(words: [Word]) -> Bool {
   first = words.first() else return false
   ends_with_et_al(words.first_items(2))
     or is_suffix(first)
@@ -479,9 +479,13 @@ fn ends_with_et_al(words: [Word]) -> Bool {
   }
 }
 
-fn read_authors(words: [Word], are_editors: Bool) -> List<NameList> {
+fn read_authors(
+  words: [Word],
+  are_editors: Bool,
+  layouts: [Layout] = Layout.all,
+) -> List<NameList> {
   has_more = ends_with_et_al(words)
-  var lists = read_names(if has_more { words[..words.size - 2] } else { words })
+  var lists = read_names(if has_more { words[..words.size - 2] } else { words }, layouts)
   for edit list in lists {
     list.authors.has_more = has_more
     list.authors.are_editors = are_editors
@@ -500,4 +504,14 @@ pub fn readings(words: [Word]) -> List<NameList> {
   if not may_be_editor_mark(last) or listed.last()?.ends_with(",") != true { return as_authors }
   as_authors
     + read_authors(listed, are_editors: true).filter(list => not are_surnames(listed, list))
+}
+
+// Returns the readings in which no name is inverted, so that "Bo Lee, Jo Orr" is two people.
+pub fn with_given_names_first(words: [Word]) -> List<NameList> {
+  read_authors(words, are_editors: false, layouts: [:given_first, :surnames_only])
+}
+
+// Returns true for "A and B" or "A et al.", which no more names follow.
+pub fn is_complete(words: [Word], list: NameList) -> Bool {
+  list.authors.has_more or (list.spans is [_, .., last] and is_conjunction(words[last.start - 1]))
 }

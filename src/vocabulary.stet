@@ -22,9 +22,14 @@ pub const journal_words = word_set("""
   reviews revista revue transactions zeitschrift
   """)
 
-const publisher_words = word_set("""
+// These say what a publisher is. The other publisher's words are mostly people's names.
+pub const trade_words = word_set("""
   books editions éditions editorial press publications publisher publishers publishing verlag co inc
-  ltd sons addison-wesley allen blackwell bloomsbury brill elsevier erlbaum faber freeman gallimard
+  ltd sons
+  """)
+
+const publisher_names = word_set("""
+  addison-wesley allen blackwell bloomsbury brill elsevier erlbaum faber freeman gallimard
   gruyter guilford harper harpercollins knopf longman macmillan mcgraw-hill methuen mosby norton
   o'reilly palgrave pearson penguin polity prentice prentice-hall routledge sage saunders scribner
   springer springer-verlag suhrkamp verso vintage wiley wiley-blackwell
@@ -35,7 +40,8 @@ const publisher_words = word_set("""
 pub fn is_publisher_word(words: [Word], at: Int) -> Bool {
   word = words[at]
   if word.is_braced { return false }
-  word.is_in(publisher_words)
+  word.is_in(trade_words)
+    or word.is_in(publisher_names)
     or word.core == "UP"
     or (word.core == "P" and " {join(words[..at])}".contains(" U of "))
 }

@@ -1,0 +1,96 @@
+import ./citation
+import ./words { split }
+
+fn names_of(people: Authors) -> Text {
+  listed = people.names.map(
+    name => [name.surname, name.initials().join("")].filter(part => part != "").join(" ")
+  )
+  listed.join("+") + if people.has_more { " et al." } else { "" }
+}
+
+// Returns a chapter's title, editors, book, place and publisher, or else what the entry is instead.
+fn outcome(typed: Str) -> Text {
+  entry = split(typed)
+  work = citation.read(entry) catch doubt { return "{doubt.reason.name}: {doubt.mark(entry)}" }
+  if work.kind is not :chapter { return "{work.kind.name}: {work.title else ""}" }
+  [work.title, names_of(work.editors), work.book_title, work.place, work.source]
+    .map(field => field else "")
+    .join("|")
+}
+
+// Reads the text without its marks, and expects it to be set aside with them.
+fn expect_doubt(reason: Str, marked: Str) {
+  expect outcome(marked.replace(">>", "").replace("<<", "")) == "{reason}: {marked}"
+}
+
+test "after edited by, given names come first, and end where the publisher or the pages begin" {
+  (typed, editors) = each(
+    ("Bo Lee", "Lee B."),
+    ("Piet van der Berg and Jo Orr", "van der Berg P.+Orr J."),
+    ("Bo Lee, Jo Orr, and Sean T. Mitchell", "Lee B.+Orr J.+Mitchell S.T."),
+    ("Bo Lee, Jo Orr and William Press", "Lee B.+Orr J.+Press W."),
+    ("Lee and Orr", "Lee+Orr"),
+    ("Bo Lee et al.", "Lee B. et al."),
+    (`Gabriel {García Márquez}`, "García Márquez G."),
+    (`{Acme}`, "Acme"),
+  )
+  (source, expected) = each(
+    ("Heinemann", "|Heinemann"),
+    ("Random House", "|Random House"),
+    ("W. W. Norton", "|W. W. Norton"),
+    ("Annual Reviews", "|Annual Reviews"),
+    ("Farrar, Straus and Giroux", "|Farrar, Straus and Giroux"),
+    ("U of Chicago P", "|U of Chicago P"),
+    ("Penguin Books, London", "London|Penguin Books"),
+    ("New York: Knopf", "New York|Knopf"),
+  )
+  for rest in [
+    "Rest, edited by {typed}, {source}, 1998, pp. 21-8.",
+    "In Rest, edited by {typed}, 21-8. {source}, 1998.",
+  ] {
+    expect outcome("Abel, Nina. \"Naps.\" {rest}") == "Naps|{editors}|Rest|{expected}"
+  }
+}
+
+test "two names and a comma are two editors, and not one who is inverted" {
+  expect outcome(`Abel, N. "Naps." In Rest, edited by Bo Lee, Jo Orr, 21-8. Leeds: Ash, 1998.`)
+    == "Naps|Lee B.+Orr J.|Rest|Leeds|Ash"
+  expect outcome(`Abel, N. "Naps." Rest, edited by Lee, Bo, Ash, 1998.`).starts_with("chapter: ")
+}
+
+test "editors who can be read in more than one way are marked" {
+  expect_doubt(
+    "editors",
+    `Abel, N. "Naps." Rest, >>edited by Bo Lee, Jo Orr,<< Ash, 1998, pp. 1-9.`,
+  )
+  expect_doubt("editors", `Abel, N. "Naps." Rest, >>edited by John Maynard Keynes,<< Ash, 1998.`)
+  expect_doubt("editors", "Abel, N. (1998). Naps. In >>Bo Lee, Jo Orr (Eds.),<< Rest. Leeds: Ash.")
+  expect_doubt("editors", "Abel, N. (1998). Naps. In >>王小明, 李四 (Eds.),<< Rest. Leeds: Ash.")
+  expect_doubt(
+    "particle",
+    "Abel, N. (1998) Naps, in >>Beauvoir, Simone De (ed.)<< Rest. Leeds: Ash.",
+  )
+}
+
+test "an editor who can't be read isn't left in the publisher" {
+  expect_doubt(
+    "chapter",
+    `Abel, N. "Naps." >>Rest, edited by Bo Lee, Madonna, and Jo Orr, Ash, 1998.<<`,
+  )
+}
+
+test "a book's title that could end in two places is marked, and braces settle it" {
+  start = "Abel N (1998) Naps. In: Lee B (ed)"
+  expect_doubt("book_title_end", "{start} Rest, >>Sleep and Time,<< Springer, pp 1-9")
+  expect outcome("{start} \{Rest, Sleep and Time}, Springer, pp 1-9")
+    == "Naps|Lee B.|Rest, Sleep and Time||Springer"
+  expect_doubt("title_or_source", "{start} >>Cambridge,<< MA: MIT Press, pp 1-9")
+}
+
+test "a book with an editor stays a book" {
+  expect outcome("Capote, T. In Cold Blood, edited by Bo Lee. London: Penguin, 1998, pp. 1-9.")
+    == "book: In Cold Blood, edited by Bo Lee"
+  expect outcome("Abel, Nina. Naps. In Beds. Edited by Bo Lee. 2nd ed. London: Penguin, 1998.")
+    == "book: Naps. In Beds. Edited by Bo Lee"
+  expect outcome(`Abel, N. "Naps," edited by Bo Lee, 2nd ed., Penguin, 1998.`).starts_with("book: ")
+}
