@@ -2,6 +2,7 @@
 import ./body
 import ./breaks
 import ./container { Container }
+import ./forms
 import ./links
 import ./numbers { Numbers }
 import ./opening { Opening }
@@ -94,6 +95,18 @@ fn is_enclosed(title: [Word]) -> Bool {
   (title is [only] and only.is_braced) or breaks.unquoted(title) is not none
 }
 
+// Returns the plausible openings of a chapter whose title ends before the word `end`.
+fn openings(words: [Word], end: Int, above: Authors) -> List<Opening> {
+  head = words[..end]
+  if words[end].typed == "in" and not opening.is_ditto(words[0]) {
+    of_note = forms.before_quotation(head)
+      .filter(start => start.has_authors() and breaks.unquoted(head[start.end..]) is not none)
+    if not of_note.is_empty() { return of_note }
+  }
+
+  opening.readings(head, above)
+}
+
 // Returns the readings in which the chapter's title ends before the word `end`.
 fn ending_at(words: [Word], end: Int, above: Authors) -> List<Reading> {
   has_in = is_in(words, end)
@@ -102,7 +115,7 @@ fn ending_at(words: [Word], end: Int, above: Authors) -> List<Reading> {
   if books.is_empty() { return [] }
 
   // Editors in front would be the book's, and not the chapter's authors.
-  opening.readings(words[..end], above)
+  openings(words, end, above)
     .filter(start => {
       title = words[start.end..end]
       not start.list.authors.are_editors

@@ -94,3 +94,27 @@ test "a book with an editor stays a book" {
     == "book: Naps. In Beds. Edited by Bo Lee"
   expect outcome(`Abel, N. "Naps," edited by Bo Lee, 2nd ed., Penguin, 1998.`).starts_with("book: ")
 }
+
+test "in a note, a title that looks like a name isn't taken for the editor" {
+  (names, surname) = each(("Peter Brown", "Brown"), ("Mark S. Granovetter", "Granovetter"))
+  typed = "{names}, “Naps,” in Animal Sleep, ed. Bo Lee (Leeds: Ash, 1998), 45."
+  expect outcome(typed) == "Naps|Lee B.|Animal Sleep|Leeds|Ash"
+  work = citation.read(split(typed))
+  expect work.authors.names.map(name => name.surname) == [surname] and work.pages?.first == "45"
+}
+
+test "elsewhere, an ed. between two such names needs a sign of which is the editor" {
+  rest = "21-8. Leeds: Ash, 1998."
+  expect_doubt("editors", "Abel, Nina. Naps. In >>Animal Sleep, ed. Bo Lee,<< {rest}")
+  expect outcome("Abel, Nina. Naps. In Rest, ed. Bo Lee, {rest}") == "Naps|Lee B.|Rest|Leeds|Ash"
+  expect outcome("Abel N. Naps. {each("In: Lee B", "In B. Lee")}, ed. Animal Sleep, {rest}")
+    == "Naps|Lee B.|Animal Sleep|Leeds|Ash"
+}
+
+test "Nature's bracket may have any list of editors, but the last has to show its publisher" {
+  start = "Fox, D. Naps. in Rest"
+  expect outcome("{start} (eds van der Berg, P. et al.) 21-8 (Springer, Berlin, 2004).")
+    == "Naps|van der Berg P. et al.|Rest|Berlin|Springer"
+  expect outcome("{start} (ed. \{Acme}) 21-8 (2004).") == "Naps|Acme|Rest||"
+  expect_doubt("imprint", "{start} (ed. Lee, B.) 21-8 >>(New York, 2004).<<")
+}

@@ -117,10 +117,10 @@ test "before a bracket, an author may have one name or two surnames, or be missi
   expect read(split("The Body, A History (Leeds: Ash, 1998).")).authors.names.is_empty()
 }
 
-test "a chapter with a bracket is set aside too" {
+test "nor is a chapter with a bracket" {
   expect_doubt(:chapter, `Bo Lee, "Sleep," >>in Rest (Leeds: Ash, 1998).<<`)
   expect_doubt(:chapter, `Bo Lee, "Sleep," >>Rest (Leeds: Ash, 1998).<<`)
-  expect_doubt(:chapter, "Lee, B. >>in Rest (ed. Orr, C.) 1-9 (Ash Press, 1998).<<")
+  expect_chapter("Lee, B. in Rest (ed. Orr, C.) 1-9 (Ash Press, 1998).")
   expect_doubt(:chapter, "Lee, B. Sleep. >>In Rest 1-9 (Ash Press, 1998).<<")
   expect read(split("Truman Capote, In Cold Blood (Leeds: Ash, 1966).")).title == "In Cold Blood"
 }

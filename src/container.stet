@@ -3,6 +3,7 @@ import ./body { Body, Context }
 import ./breaks
 import ./credits { Credit }
 import ./details { Details, Run }
+import ./imprint
 import ./links
 import ./names
 import ./numbers
@@ -46,6 +47,9 @@ pub fn has_other_fields(title: [Word]) -> Bool {
 
   credits.has_credit(title)
 }
+
+// The numbers that end a chapter. They may begin with a bracket that has its publisher too.
+data Ending { run: Run, in_brackets: Body? = none }
 
 // A book whose other fields are still to be checked. `runs` has its details, in order.
 data Draft { credit: Credit?, title: Span, source: Span, runs: List<Run> }
@@ -110,38 +114,67 @@ fn around(words: [Word], start: Int, credit: Credit) -> Draft? {
   }
 }
 
-fn drafts(words: [Word], start: Int, credit: Credit, ending: Run) -> List<Draft> {
-  if credit.is_leading { return divided(words, credit.span.end, credit, ending) }
-  [around(words, start, credit)].filter_map(draft => draft)
+// Reads a book that ends with its title and details, since a bracket has its publisher.
+fn before_bracket(words: [Word], start: Int, credit: Credit?, ending: Run) -> Draft {
+  run = details.at_end(words, if ending.details.pages is none { :run_on_title } else { :title })
+  Draft {
+    credit,
+    title: between(start, max(run.span.start, start)),
+    source: between(words.size, words.size),
+    runs: [run],
+  }
+}
+
+fn drafts(words: [Word], start: Int, credit: Credit, ending: Ending) -> List<Draft> {
+  if not credit.is_leading {
+    return [around(words, start, credit)].filter_map(draft => draft)
+  }
+
+  if ending.in_brackets is none { return divided(words, credit.span.end, credit, ending.run) }
+  [before_bracket(words, credit.span.end, credit, ending.run)]
 }
 
 // Returns none if a field has taken in another, or was given twice.
-fn finish(words: [Word], draft: Draft, ending: Run) -> Container? {
+fn finish(words: [Word], draft: Draft, ending: Ending) -> Container? {
   Draft { credit, title, source, runs } = draft
   publisher = words[source.start..source.end]
   if has_other_fields(words[title.start..title.end]) or has_other_fields(publisher) { return none }
+  if ending.in_brackets is not none and not publisher.is_empty() { return none }
   published = if publisher.is_empty() {
-    Body { source_start: 0, kind: :book }
+    ending.in_brackets else Body { source_start: 0, kind: :book }
   } else {
     try body.as_publisher(publisher)
   }
 
-  var all = ending.details, pages = ending.span
+  var all = ending.run.details, pages = ending.run.span
   for run in runs {
     all = try all.joined(run.details)
     if run.details.pages is not none { pages = run.span }
   }
 
-  Container { credit, title, published, source, details: all, pages, ending: ending.span }
+  Container { credit, title, published, source, details: all, pages, ending: ending.run.span }
+}
+
+// Returns none if the words end with a bracket that doesn't show which of its words are the
+// publisher.
+fn read_ending(words: [Word]) -> Ending? {
+  pages = details.at_end(words, :credit)
+  bracket = imprint.find(words[..pages.span.start])
+    else return Ending { run: details.at_end(words, :publisher) }
+
+  all = try pages.details.joined(Details { year: bracket.year })
+  Ending {
+    run: Run { details: all, span: between(bracket.span.start, words.size) },
+    in_brackets: try body.in_brackets(bracket),
+  }
 }
 
 // Returns every plausible reading of the book that begins at the word `start`.
 pub fn readings(words: [Word], start: Int) -> List<Container> {
-  end = links.start(words)
-  if end <= start { return [] }
-  ending = details.at_end(words[..end], :publisher)
-  middle = words[..max(ending.span.start, start)]
-  credits.find(middle, start)
+  ending = read_ending(words[..links.start(words)]) else return []
+  if ending.run.span.start < start { return [] }
+  middle = words[..ending.run.span.start]
+  credits.find(middle, start, is_note: ending.in_brackets is not none)
     .flat_map(credit => drafts(middle, start, credit, ending))
     .filter_map(draft => finish(words, draft, ending))
 }

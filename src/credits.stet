@@ -4,7 +4,7 @@ import ./details { without_brackets }
 import ./names { NameList }
 import ./opening
 import ./vocabulary { trade_words }
-import ./words { Span, Word, between, word_set }
+import ./words { Span, Word, as_typed, between, split, stops, word_set }
 
 const marks = word_set("ed eds editor editors")
 
@@ -88,11 +88,36 @@ fn after_mark(words: [Word], mark: Int, first: Int) -> List<Credit> {
   found
 }
 
-// Returns every way to read the editors of a book that begins at the word `start`.
-pub fn find(words: [Word], start: Int) -> List<Credit> {
+// Reads Nature's "(eds Lee, B. & Orr, C.)", whose bracket opens at the word `mark`.
+fn in_brackets(words: [Word], mark: Int) -> List<Credit> {
+  size = 1 + (words[mark..].find_where(word => word.core.ends_with(")")) else return [])
+  inside = split(as_typed(words[mark + 1..mark + size]).trim_end_chars(stops).trim_suffix(")"))
+  lists(inside).map(list => Credit { list, span: between(mark, mark + size) })
+}
+
+// An "ed." may have the names on either side of it: "In: Lee B, ed. Rest" or "in Rest, ed. Bo Lee".
+fn beside_mark(words: [Word], start: Int, mark: Int, is_note: Bool) -> List<Credit> {
+  before = leading(words, start, mark)
+  may_introduce = words[mark].typed is "ed." | "eds." | "eds" | "Ed." | "Eds."
+    and not words[start - 1].ends_with(":")
+  if not may_introduce { return before }
+  after = after_mark(words, mark, mark + 1)
+  if after.is_empty() { return before }
+
+  // Many a title has the shape of a name. In a note, only initials make it likely to be one.
+  has_initials = before.any(credit => credit.list.authors.has_only_initials())
+  if has_initials and words[start..mark].any(word => word.is_dotted_initials()) { return before }
+  if not has_initials and (is_note or mark == start + 1) { after } else { before + after }
+}
+
+// Returns every way to read the editors of a book that begins at the word `start`. `is_note` says
+// that its publisher comes after these words, in brackets.
+pub fn find(words: [Word], start: Int, is_note: Bool) -> List<Credit> {
   for at in start..words.size {
     if is_edited_by(words, at) { return after_mark(words, at, at + 2) }
-    if is_mark(words, at) { return leading(words, start, at) }
+    if not is_mark(words, at) { continue }
+    is_open = words[at].typed.starts_with("(") and not words[at].core.ends_with(")")
+    return if is_open { in_brackets(words, at) } else { beside_mark(words, start, at, is_note) }
   }
 
   []

@@ -107,6 +107,7 @@ pub fn read(words: [Word], after: After) -> Details? {
 
   if found.year is not none and after is not :publisher { return none }
   if rest.is_empty() { return found }
+  if rest.contains("):") { return none }  // "(1998): 451-9" ends an article.
   for item in try tokens.items(split(rest)) {
     found = try found.joined(try of_item(item, after, follows_year: found.year is not none))
   }
@@ -118,6 +119,7 @@ pub fn read(words: [Word], after: After) -> Details? {
 fn may_begin(words: [Word], at: Int, after: After) -> Bool {
   word = words[at]
   breaks.is_set_off(words, at)
+    or (after is :credit and words[at - 1].core.ends_with(")"))
     or word.typed is "p." | "pp." | "pp" | "vol." | "Vol."
     or (word.begins_with_digit()
       and (in_words(words[at..]) is not none

@@ -31,19 +31,23 @@ fn quotation_start(words: [Word]) -> Int? {
   none
 }
 
-// Returns the readings of Chicago's note of an article, whose names are read as in a book's note:
-// `Mark S. Granovetter, "Ties," Brain 78 (1973): 1360-80`.
-fn article_note(words: [Word]) -> List<Reading> {
+// Returns the openings of a note whose title is quoted, and whose names are read as in a book's
+// note. That's nothing unless they all end at the quotation.
+pub fn before_quotation(words: [Word]) -> List<Opening> {
   title_start = quotation_start(words) else return []
 
   // The quotation mark shows that a title begins, so its words have no say in where the names end.
   head = words[..title_start] + split("Title")
   openings = byline.readings(head, Authors {}, has_place: true)
-  if not openings.all(start => start.end == title_start) { return [] }
+  if openings.all(start => start.end == title_start) { openings } else { [] }
+}
 
-  found = openings.flat_map(start => reading.after(words, start))
+// Returns the readings of Chicago's note of an article:
+// `Mark S. Granovetter, "Ties," Brain 78 (1973): 1360-80`.
+fn article_note(words: [Word]) -> List<Reading> {
+  found = before_quotation(words).flat_map(start => reading.after(words, start))
   is_note = found.all(each => {
-    breaks.unquoted(words[title_start..each.source_start]) is not none
+    breaks.unquoted(words[each.opening.end..each.source_start]) is not none
       and has_year_before_colon(words, each)
       // A second quoted title would be the next entry's.
       and quotation_start(words[each.source_start..each.numbers_span.start]) is none
