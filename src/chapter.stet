@@ -78,7 +78,7 @@ fn may_be_book(words: [Word], found: Reading, book: Container) -> Bool {
       and not (credit.is_leading and words[credit.span.end - 1].typed != "ed.")
   }
 
-  is_own_sentence = words[credit.span.start].typed is "Edited" | "Ed."
+  is_own_sentence = words[credit.span.start].typed is "Edited" | "Ed." | "Eds."
   not has_pages and not credit.is_leading and (is_own_sentence or found.work.book_title is none)
 }
 

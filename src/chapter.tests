@@ -118,3 +118,26 @@ test "Nature's bracket may have any list of editors, but the last has to show it
   expect outcome("{start} (ed. \{Acme}) 21-8 (2004).") == "Naps|Acme|Rest||"
   expect_doubt("imprint", "{start} (ed. Lee, B.) 21-8 >>(New York, 2004).<<")
 }
+
+test "IEEE's editors take no part of the book's title, and leave none of their own in it" {
+  (typed, editors) = each(
+    ("J. Peters, Ed.", "Peters J."),
+    ("J. Peters et al., Eds.,", "Peters J. et al."),
+    ("A. Lee, P. van der Berg, and C. Orr, Eds.", "Lee A.+van der Berg P.+Orr C."),
+  )
+  edition = each("", ", rev. ed., vol. 3")
+  for title in ["Plastics", "Animal Sleep", "Guns, Germs, and Steel"] {
+    for place in ["Leeds", "Berlin, Germany", "New York, NY, USA"] {
+      expect outcome(`G. Young, "Naps," in ` + "{title}{edition}, {typed} {place}: Ash, 1964.")
+        == "Naps|{editors}|{title}|{place}|Ash"
+    }
+  }
+}
+
+test "a title's end that looks like one of IEEE's editors is marked, unless there's just one" {
+  start = `G. Young, "Naps," in Sleep,`
+  expect outcome("{start} Deep Rest, J. Peters, Ed. Leeds: Ash, 1964.")
+    == "Naps|Peters J.|Sleep, Deep Rest|Leeds|Ash"
+  expect outcome("{start} Deep Rest, J. Peters and B. Lee, Eds. Leeds: Ash, 1964.")
+    .starts_with("editors: ")
+}

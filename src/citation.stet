@@ -478,7 +478,12 @@ fn second_entry_start(words: [Word], chosen: Reading, above: Authors) -> Int? {
     if is_ordinary(words[at]) or words[at].begins_with_digit() { continue }
 
     // A chapter's book looks like an entry of its own, by its editors.
-    if chosen.container is some(book) and chosen.source_start <= at <= book.title.start { continue }
+    if chosen.container is some(book)
+        and (chosen.source_start <= at <= book.title.start
+          or (book.credit?.span is some(span) and span.start <= at < span.end)) {
+      continue
+    }
+
     if begins_second_entry(words, at, chosen, above) { return at }
   }
 

@@ -169,12 +169,21 @@ fn read_ending(words: [Word]) -> Ending? {
   }
 }
 
+fn with_credits(words: [Word], start: Int, found: [Credit], ending: Ending) -> List<Container> {
+  found
+    .flat_map(credit => drafts(words, start, credit, ending))
+    .filter_map(draft => finish(words, draft, ending))
+}
+
 // Returns every plausible reading of the book that begins at the word `start`.
 pub fn readings(words: [Word], start: Int) -> List<Container> {
   ending = read_ending(words[..links.start(words)]) else return []
   if ending.run.span.start < start { return [] }
   middle = words[..ending.run.span.start]
-  credits.find(middle, start, is_note: ending.in_brackets is not none)
-    .flat_map(credit => drafts(middle, start, credit, ending))
-    .filter_map(draft => finish(words, draft, ending))
+  of_ieee = with_credits(middle, start, credits.trailing(middle, start), ending)
+
+  // In "in Plastics, J. Peters, Ed. Berlin, Germany: Ash", Plastics isn't a surname.
+  if of_ieee.any(book => book.credit?.list.authors.has_only_initials() == true) { return of_ieee }
+  others = credits.find(middle, start, is_note: ending.in_brackets is not none)
+  of_ieee + with_credits(middle, start, others, ending)
 }

@@ -1,4 +1,5 @@
 // Finds the editors of the book that a chapter is in.
+import ./body
 import ./breaks
 import ./details { without_brackets }
 import ./names { NameList }
@@ -7,15 +8,17 @@ import ./vocabulary { trade_words }
 import ./words { Span, Word, as_typed, between, split, stops, word_set }
 
 const marks = word_set("ed eds editor editors")
+const short_marks = word_set("ed eds")
 
 // `span` has the names and their mark. `is_leading` says that they come before the book's title.
 pub data Credit { list: NameList, span: Span, is_leading: Bool = false }
 
-// Returns true for "(Eds.)" or the "editor." of "Lee B, editor.", but not for "2nd ed.", "letters
+// Returns true for "(Eds.)" or the "editor." of "Lee B, editor.", but not for "rev. ed.", "letters
 // to the editor", "Authors, Editors, and Readers" or the initials ED.
 fn is_mark(words: [Word], at: Int) -> Bool {
   word = without_brackets(words[at])
   if not word.is_in(marks) or not breaks.is_set_off(words, at) { return false }
+  if at > 0 and body.edition_of(without_brackets(words[at - 1]), word) is not none { return false }
   words[at].typed.starts_with("(")
     or word.is_lower_case()
     or (word.has_stop() and word.core is not "ED" | "EDS")
@@ -27,14 +30,18 @@ fn is_edited_by(words: [Word], at: Int) -> Bool {
     and breaks.is_set_off(words, at)
 }
 
-// Returns true if a title or a publisher has taken in somebody's credit.
-pub fn has_credit(words: [Word]) -> Bool {
-  for at, word in words {
-    if is_mark(words, at) or is_edited_by(words, at) { return true }
-    if word.typed is "ed." | "eds." | "ed.," | "eds.," { return true }
+fn first_mark(words: [Word], start: Int) -> Int? {
+  for at in start..words.size {
+    if is_mark(words, at) or is_edited_by(words, at) { return at }
   }
 
-  false
+  none
+}
+
+// Returns true if a title or a publisher has taken in somebody's credit.
+pub fn has_credit(words: [Word]) -> Bool {
+  first_mark(words, 0) is not none
+    or words.any(word => word.typed is "ed." | "eds." | "ed.," | "eds.,")
 }
 
 // Returns every way to read all of these words as names. Their mark isn't among them.
@@ -110,15 +117,49 @@ fn beside_mark(words: [Word], start: Int, mark: Int, is_note: Bool) -> List<Cred
   if not has_initials and (is_note or mark == start + 1) { after } else { before + after }
 }
 
-// Returns every way to read the editors of a book that begins at the word `start`. `is_note` says
-// that its publisher comes after these words, in brackets.
-pub fn find(words: [Word], start: Int, is_note: Bool) -> List<Credit> {
-  for at in start..words.size {
-    if is_edited_by(words, at) { return after_mark(words, at, at + 2) }
-    if not is_mark(words, at) { continue }
-    is_open = words[at].typed.starts_with("(") and not words[at].core.ends_with(")")
-    return if is_open { in_brackets(words, at) } else { beside_mark(words, start, at, is_note) }
+// Returns the words at which the editors of "Rest, J. Peters and B. Lee, Eds." could begin. A title
+// doesn't go on past a comma and an initial.
+fn trailing_starts(words: [Word], start: Int, mark: Int) -> List<Int> {
+  var starts = List<Int>()
+  for at in start + 1..mark {
+    last = words[at - 1]
+    is_inside_name = last.trail == "." and last.is_dotted_initials()
+    if is_inside_name or not breaks.is_set_off(words, at) { continue }
+    starts.push(at)
+    if words[at].is_dotted_initials() { break }
   }
 
-  []
+  starts.last_items(opening.ends_to_try)
+}
+
+// Returns every way to read IEEE's editors, who come between the book's title and their "Ed."
+pub fn trailing(words: [Word], start: Int) -> List<Credit> {
+  mark = first_mark(words, start) else return []
+  if not words[mark].is_in(short_marks) or not words[mark - 1].ends_with(",") { return [] }
+  is_plural = words[mark].core.ends_with("s")
+  if words[start - 1].ends_with(":")
+      or (is_plural and lists(words[start..mark]).any(list => list.authors.has_only_initials())) {
+    return []
+  }
+
+  found = trailing_starts(words, start, mark).flat_map(at => {
+    typed = words[at..mark]
+    if opening.name_word_count(typed) < typed.size { return List<Credit>() }
+    names.with_given_names_first(typed)
+      .filter(list => not names.are_surnames(typed, list) or typed.all(word => word.is_braced))
+      .map(list => Credit { list, span: between(at, mark + 1) })
+  })
+
+  // The mark shows that the Deep Rest of "Sleep, Deep Rest, J. Peters, Ed." isn't an editor.
+  fitting = found.filter(credit => credit.list.authors.are_several() == is_plural)
+  if fitting.is_empty() { found } else { fitting }
+}
+
+// Returns every other way to read the editors of a book that begins at the word `start`. `is_note`
+// says that its publisher comes after these words, in brackets.
+pub fn find(words: [Word], start: Int, is_note: Bool) -> List<Credit> {
+  mark = first_mark(words, start) else return []
+  if is_edited_by(words, mark) { return after_mark(words, mark, mark + 2) }
+  is_open = words[mark].typed.starts_with("(") and not words[mark].core.ends_with(")")
+  if is_open { in_brackets(words, mark) } else { beside_mark(words, start, mark, is_note) }
 }

@@ -438,3 +438,49 @@ test "an article or a book isn't taken for a chapter" with scenarios {
     style_text: with_chapter,
   )
 }
+
+test "chapters are read in Chicago's, MLA's, IEEE's and Nature's forms" with scenarios {
+  expect_list(
+    typed: [
+      `Thoreau, Henry David. "Walking." In The Making of the American Essay, edited by John D'Agata, 167–95. Minneapolis: Graywolf Press, 2016.`,
+      `Kelly, John D. 2010. "Seeing Red." In Anthropology and Global Counterinsurgency, edited by Beatrice Jauregui, Sean T. Mitchell, and Jeremy Walton, 67-83. Chicago: University of Chicago Press.`,
+      "Peter Brown, “The Holy Man,” in Saints and Their Cults, ed. Bo Lee and Jo Orr (London: Faber, 1982), 103-52.",
+      `Harris, Muriel. "Talk to Me: Engaging Reluctant Writers." A Tutor's Guide: Helping Writers One to One, edited by Ben Rafoth, Heinemann, 2000, pp. 24-34.`,
+      `G. O. Young, "Synthetic structure of industrial plastics," in Plastics, 2nd ed., vol. 3, J. Peters, Ed. New York, NY, USA: McGraw-Hill, 1964, pp. 15-64.`,
+      "Fox, D. & Roy, E. Dreams of birds. in Animal Sleep (eds Lee, B. & Orr, C.) 21-8 (Springer, 2004).",
+    ],
+    listed: [
+      "Brown 1982 | Brown, P. | The Holy Man | Lee, B. and Orr, J. (eds.) | Saints and Their Cults | London: Faber | 103–152",
+      "Fox and Roy 2004 | Fox, D. and Roy, E. | Dreams of birds | Lee, B. and Orr, C. (eds.) | Animal Sleep | Springer | 21–28",
+      "Harris 2000 | Harris, M. | Talk to Me: Engaging Reluctant Writers | Rafoth, B. (ed.) | A Tutor's Guide: Helping Writers One to One | Heinemann | 24–34",
+      "Kelly 2010 | Kelly, J. D. | Seeing Red | Jauregui, B., Mitchell, S. T. and Walton, J. (eds.) | Anthropology and Global Counterinsurgency | Chicago: University of Chicago Press | 67–83",
+      "Thoreau 2016 | Thoreau, H. D. | Walking | D'Agata, J. (ed.) | The Making of the American Essay | Minneapolis: Graywolf Press | 167–195",
+      "Young 1964 | Young, G. O. | Synthetic structure of industrial plastics | Peters, J. (ed.) | Plastics | 2nd | vol. 3 | New York, NY, USA: McGraw-Hill | 15–64",
+    ],
+    style_text: with_chapter,
+  )
+}
+
+test "what a chapter lacks is reported" with scenarios {
+  expect_list(
+    typed: [
+      "Smith, J. (1998). Naps. In B. Lee (Ed.), Rest (pp. 1-9).",
+      `"Sleep." In Rest, edited by Bo Lee, 451-9. London: Penguin, 1998.`,
+      "Fox, D. in Animal Sleep (ed. Orr, C.) 21-8 (Springer, 2004).",
+      "Abel, N. (2001). Dreams. In B. Lee (Ed.), Night. London: Penguin.",
+    ],
+    listed: [
+      "Abel 2001 | Abel, N. | Dreams | Lee, B. (ed.) | Night | London: Penguin | [pages?]",
+      "Fox 2004 | Fox, D. | [title?] | Orr, C. (ed.) | Animal Sleep | Springer | 21–28",
+      "[authors?] 1998 | [authors?] | Sleep | Lee, B. (ed.) | Rest | London: Penguin | 451–459",
+      "Smith 1998 | Smith, J. | Naps | Lee, B. (ed.) | Rest | [publisher?] | 1–9",
+    ],
+    reported: [
+      "line 1: Smith 1998 has no publisher",
+      "line 2: [authors?] 1998 has no authors",
+      "line 3: Fox 2004 has no title",
+      "line 4: Abel 2001 has no pages",
+    ],
+    style_text: with_chapter,
+  )
+}

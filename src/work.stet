@@ -27,6 +27,8 @@ pub data Authors {
   are_editors: Bool = false,
 }
 
+pub fn Authors.are_several(self) -> Bool { @names.size > 1 or @has_more }
+
 pub fn Authors.has_only_initials(self) -> Bool {
   @names.all(name => not name.given.is_empty() and name.given == name.initials())
 }

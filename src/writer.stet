@@ -47,7 +47,7 @@ fn write_names(people: Authors, names: NameStyle, style: Style) -> Text {
 }
 
 fn editor_mark(editors: Authors, style: Style) -> Text {
-  if editors.names.size > 1 or editors.has_more { style.editors } else { style.editor }
+  if editors.are_several() { style.editors } else { style.editor }
 }
 
 fn write_authors(authors: Authors, style: Style) -> Text {
