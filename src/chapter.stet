@@ -2,6 +2,7 @@
 import ./body
 import ./breaks
 import ./container { Container }
+import ./credits
 import ./forms
 import ./links
 import ./numbers { Numbers }
@@ -15,7 +16,8 @@ fn is_in(words: [Word], at: Int) -> Bool {
   words[at].typed is "In" | "in" | "In:" | "in:"
     and (words[at - 1].ends_with(".")
       or words[at - 1].ends_with(",")
-      or words[at - 1].ends_sentence())
+      or words[at - 1].ends_sentence()
+      or opening.date_at(words, at - 1)?.span.end == at)
 }
 
 // Returns false for a title that stops inside its quotation, or has taken in another field.
@@ -67,17 +69,22 @@ fn assemble(words: [Word], start: Opening, end: Int, book: Container) -> Reading
   }
 }
 
-// Returns true if the reading has too little of a chapter to tell it from a book with an editor,
-// such as "Capote, T. In Cold Blood, edited by Bo Lee" or "Sleep. In Beds. Edited by Bo Lee".
-fn may_be_book(words: [Word], found: Reading, book: Container) -> Bool {
-  credit = book.credit else return false
-  has_pages = found.work.pages is not none
-  if found.work.title is none and words[found.source_start].typed == "In" {
-    has_chapter_pages = has_pages and (book.pages != book.ending or found.work.source is none)
-    return not has_chapter_pages
-      and not (credit.is_leading and words[credit.span.end - 1].typed != "ed.")
-  }
+// Returns true if the "In" could be the first word of a book's title, as in "Capote, T. In Cold
+// Blood". Pages before the publisher show that it isn't, and so do editors straight after it.
+fn may_begin_title(words: [Word], end: Int, book: Container) -> Bool {
+  has_own_pages =
+    book.details.pages is not none and (book.pages != book.ending or book.published.source is none)
+  has_own_editors =
+    book.credit is some(credit) and credit.is_leading and words[credit.span.end - 1].typed != "ed."
+  words[end].typed == "In" and not has_own_pages and not has_own_editors
+}
 
+// Returns true if the reading has too little of a chapter to tell it from a book, such as "Sleep.
+// In Beds. Edited by Bo Lee".
+fn may_be_book(words: [Word], found: Reading, book: Container) -> Bool {
+  credit = book.credit else return found.work.title is none
+  if found.work.title is none and may_begin_title(words, found.source_start, book) { return true }
+  has_pages = found.work.pages is not none
   is_own_sentence = words[credit.span.start].typed is "Edited" | "Ed." | "Eds."
   not has_pages and not credit.is_leading and (is_own_sentence or found.work.book_title is none)
 }
@@ -89,6 +96,17 @@ fn follows_closing_mark(words: [Word], at: Int) -> Bool {
   (last.is_braced or last.core.char_list().last() is some(c) and is_closing_quote(c))
     and breaks.is_set_off(words, at)
     and not words[at].is_lower_case()
+}
+
+// Returns the words from `start` on that a chapter's title could end before. Trying only the last
+// few keeps a very long line quick.
+fn title_ends(words: [Word], start: Int) -> List<Int> {
+  var ends = List<Int>()
+  for at in start..words.size {
+    if is_in(words, at) or follows_closing_mark(words, at) { ends.push(at) }
+  }
+
+  ends.last_items(opening.ends_to_try)
 }
 
 fn is_enclosed(title: [Word]) -> Bool {
@@ -115,26 +133,47 @@ fn ending_at(words: [Word], end: Int, above: Authors) -> List<Reading> {
   if books.is_empty() { return [] }
 
   // Editors in front would be the book's, and not the chapter's authors.
-  openings(words, end, above)
-    .filter(start => {
-      title = words[start.end..end]
-      not start.list.authors.are_editors
-        and is_own_title(title, start)
-        and (has_in or is_enclosed(title))
+  starts = openings(words, end, above).filter(start => {
+    title = words[start.end..end]
+    not start.list.authors.are_editors
+      and is_own_title(title, start)
+      and (has_in or is_enclosed(title))
+  })
+
+  books.flat_map(book => {
+    found = starts.filter_map(start => assemble(words, start, end, book))
+    kept = found.filter(each => not may_be_book(words, each, book))
+
+    // If all that comes before could be a book's authors, it takes more to find a title there.
+    is_rivaled = found.any(each => each.work.title is none and may_be_book(words, each, book))
+    kept.filter(each => {
+      not is_rivaled or (each.opening.has_authors() and not may_begin_title(words, end, book))
     })
-    .flat_map(start => books.filter_map(book => {
-      found = try assemble(words, start, end, book)
-      if may_be_book(words, found, book) { none } else { found }
-    }))
+  })
 }
 
 // Returns nothing unless the words are a chapter. `above` has the authors of the entry above, if
 // they're known.
 pub fn readings(words: [Word], above: Authors) -> List<Reading> {
-  var ends = List<Int>()
-  for at in 1..words.size {
-    if is_in(words, at) or follows_closing_mark(words, at) { ends.push(at) }
+  title_ends(words, 1).flat_map(end => ending_at(words, end, above))
+}
+
+// Returns where the book begins, if `chosen` takes a chapter that we couldn't read for a book.
+pub fn hidden_in(words: [Word], chosen: Reading) -> Int? {
+  if chosen.work.kind is not :book or chosen.work.source is none { return none }
+  for end in title_ends(words[..chosen.source_start], chosen.opening.end + 1) {
+    (title, rest) = (words[chosen.opening.end..end], words[end..chosen.source_start])
+    has_pages = chosen.work.pages is not none or container.has_pages(rest)
+    is_chapter = if not is_in(words, end) {
+      has_pages and is_enclosed(title) and credits.has_editors(rest)
+    } else if credits.has_editors(rest) {
+      has_pages or is_enclosed(title)
+    } else {
+      has_pages and words[end + 1].begins_with_capital()
+    }
+
+    if is_chapter and not breaks.leaves_quotation_open(title) { return end }
   }
 
-  ends.last_items(opening.ends_to_try).flat_map(end => ending_at(words, end, above))
+  none
 }

@@ -141,3 +141,71 @@ test "a title's end that looks like one of IEEE's editors is marked, unless ther
   expect outcome("{start} Deep Rest, J. Peters and B. Lee, Eds. Leeds: Ash, 1964.")
     .starts_with("editors: ")
 }
+
+test "with no editors, pages and a publisher make a chapter of what has In and a capital" {
+  typed = each(
+    "Abel N. Naps. In: Rest. Leeds: Ash; 1998. p. 21-8.",
+    "Abel, N. (1998). Naps. In Rest (2nd ed., pp. 21-8). Leeds: Ash.",
+    "Abel, N. (1998) 'Naps', in Rest. Leeds: Ash, pp. 21-8.",
+    `Abel, Nina. "Naps." In Rest, 21-8. Leeds: Ash, 1998.`,
+    `Nina Abel, "Naps," in Rest (Leeds: Ash, 1998), 21-8.`,
+    `N. Abel, "Naps," in Rest, vol. 2. Leeds: Ash, 1998, pp. 21-8.`,
+  )
+  expect outcome(typed) == "Naps||Rest|Leeds|Ash"
+  expect not outcome(typed.replace("Rest", "rest")).starts_with("Naps|")
+}
+
+test "with no place either, a publisher is known by its name, or by coming after the pages" {
+  expect outcome("Abel, N. (1998). Naps. In Rest (pp. 21-8). Ash.") == "Naps||Rest||Ash"
+  expect outcome("Abel N. Naps. In: Rest. Ash; 1998:21-8.") == "Naps||Rest||Ash"
+  expect outcome("Abel N (1998) Naps. In: Rest. Springer, Berlin, pp 21-8")
+    == "Naps||Rest|Berlin|Springer"
+}
+
+test "a book or an article with In in it stays what it is" {
+  (typed, expected) = each(
+    ("Abel, N. (1998). Naps. In Beds. Leeds: Ash.", "book: Naps. In Beds"),
+    ("Abel, N. (1998). Naps in Beds. Leeds: Ash, pp. 1-9.", "book: Naps in Beds"),
+    ("Abel, N. (1998). Naps: In Beds. Leeds: Ash, pp. 1-9.", "book: Naps: In Beds"),
+    ("Abel, N. (1998). Naps. In beds. Leeds: Ash, pp. 1-9.", "book: Naps. In beds"),
+    ("Abel, N. (1998). Naps. In War, 1914-18. Leeds: Ash.", "book: Naps. In War, 1914-18"),
+    (`Abel, N. (1998). {Naps. In Beds}. Leeds: Ash, pp. 1-9.`, "book: Naps. In Beds"),
+    (`Abel, N. (1998). "Naps. In Beds." Leeds: Ash, pp. 1-9.`, "book: Naps. In Beds"),
+    ("Truman Capote. In Cold Blood. Leeds: Ash, 1998, pp. 1-9.", "book: In Cold Blood"),
+    ("Abel, N. (1998). Naps. In Vitro, 12, 451-9.", "article: Naps"),
+    (`N. Abel, "Naps," In Vitro Cell. Dev. Biol., vol. 12, pp. 451-9, 1998.`, "article: Naps"),
+  )
+  expect outcome(typed) == expected
+}
+
+test "a paper with neither editors nor a publisher is set aside" {
+  paper = each(
+    `K. He, "Nets," in Proc. NeurIPS, 2017, pp. 1-9.`,
+    `K. He, "Nets," in Proc. IEEE Conf. CVPR, Las Vegas, NV, USA, 2016, pp. 1-9.`,
+    "He K. Nets. In: Proceedings of NeurIPS. Long Beach; 2017. p. 1-9.",
+    "He, K. (2017). Nets. In Proceedings of NeurIPS (pp. 1-9).",
+    "He, K. (2017). Nets. In Proceedings of NeurIPS (pp. 1-9). Paris, France.",
+    "He, K. (2017). Nets. In Advances in Nets (pp. 1-9). Long Beach, CA.",
+    "Kai He. Nets. In Proceedings of NeurIPS, pages 1-9, Barcelona, 2016.",
+  )
+  expect outcome(paper).contains(">>")
+}
+
+test "such a chapter is set aside, and not listed as a book, if it can't be read" {
+  start = "Abel, N. (1998). Naps."
+  expect_doubt("title_end", "{start} >>In Rats.<< In Mice (pp. 1-9). Leeds: Ash.")
+  expect_doubt(
+    "unreadable_rest",
+    "Abel, N. (1998). >>Naps. In B. Lee, Rest (pp. 1-9). Ash Press.<<",
+  )
+  expect_doubt("chapter", "{start} >>In Rest, by Bo Lee, 1-9. Leeds: Ash.<<")
+  expect_doubt("chapter", "{start} >>In Rest (pp. 451, 459-62). Leeds: Ash.<<")
+  expect_doubt("backward_pages", "{start} In Rest >>(pp. 459-1).<< Leeds: Ash.")
+  expect outcome("{start} In \{Rats. In Mice} (pp. 1-9). Leeds: Ash.")
+    == "Naps||Rats. In Mice|Leeds|Ash"
+}
+
+test "an edition after the editors isn't a suffix of the last one" {
+  work = citation.read(split(`Abel, N. "Naps." Rest, edited by Bo Lee, 2nd ed., Ash, 1998.`))
+  expect work.edition == "2nd" and work.editors.names[0].suffix is none and work.source == "Ash"
+}

@@ -391,7 +391,13 @@ fn read_chapter(words: [Word], above: Authors) -> Reading? {
 
 // Returns the one reading of a chapter, an article or a book.
 fn read_any(words: [Word], above: Authors) -> Reading {
-  read_chapter(words, above) else read_settled(words, above)
+  if read_chapter(words, above) is some(chosen) { return chosen }
+  chosen = read_settled(words, above)
+  if chapter.hidden_in(words, chosen) is some(at) {
+    fail Doubt { reason: :chapter, spans: [between(at, words.size)] }
+  }
+
+  chosen
 }
 
 // Returns the works, each with a title and a source, that these words could cite by themselves.
@@ -478,11 +484,7 @@ fn second_entry_start(words: [Word], chosen: Reading, above: Authors) -> Int? {
     if is_ordinary(words[at]) or words[at].begins_with_digit() { continue }
 
     // A chapter's book looks like an entry of its own, by its editors.
-    if chosen.container is some(book)
-        and (chosen.source_start <= at <= book.title.start
-          or (book.credit?.span is some(span) and span.start <= at < span.end)) {
-      continue
-    }
+    if at >= chosen.source_start and chosen.container?.may_hide_entry_at(at) == false { continue }
 
     if begins_second_entry(words, at, chosen, above) { return at }
   }

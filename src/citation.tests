@@ -121,7 +121,7 @@ test "nor is a chapter with a bracket" {
   expect_doubt(:chapter, `Bo Lee, "Sleep," >>in Rest (Leeds: Ash, 1998).<<`)
   expect_doubt(:chapter, `Bo Lee, "Sleep," >>Rest (Leeds: Ash, 1998).<<`)
   expect_chapter("Lee, B. in Rest (ed. Orr, C.) 1-9 (Ash Press, 1998).")
-  expect_doubt(:chapter, "Lee, B. Sleep. >>In Rest 1-9 (Ash Press, 1998).<<")
+  expect_chapter("Lee, B. Sleep. In Rest 1-9 (Ash Press, 1998).")
   expect read(split("Truman Capote, In Cold Blood (Leeds: Ash, 1966).")).title == "In Cold Blood"
 }
 

@@ -7,7 +7,8 @@ import ./imprint
 import ./links
 import ./names
 import ./numbers
-import ./vocabulary { is_proper_name }
+import ./opening
+import ./vocabulary { is_proper_name, meeting_words }
 import ./words { Span, Word, between }
 import ./work { Year }
 
@@ -21,6 +22,11 @@ pub data Container {
   pages: Span,
   // The numbers that come last, before any link.
   ending: Span,
+}
+
+// Only the title, the publisher and a link take in any text, and so may have taken in an entry.
+pub fn Container.may_hide_entry_at(self, at: Int) -> Bool {
+  @title.start < at < @title.end or @source.start <= at < @source.end or at >= @ending.end
 }
 
 // Returns true for the "pp. 21-8" or the "21-8," of "Rest, 21-8,", but not for "Europe, 1914-18".
@@ -38,14 +44,17 @@ fn begins_pages(words: [Word], at: Int) -> Bool {
     and (not word.trail.is_empty() or at + 1 == words.size)
 }
 
-// Returns true if a title has taken in editors or pages, which we couldn't read.
-pub fn has_other_fields(title: [Word]) -> Bool {
-  if breaks.unquoted(title) is not none { return false }
-  for at in 0..title.size {
-    if begins_pages(title, at) { return true }
+pub fn has_pages(words: [Word]) -> Bool {
+  for at in 0..words.size {
+    if begins_pages(words, at) { return true }
   }
 
-  credits.has_credit(title)
+  false
+}
+
+// Returns true if a title has taken in editors or pages, which we couldn't read.
+pub fn has_other_fields(title: [Word]) -> Bool {
+  breaks.unquoted(title) is none and (has_pages(title) or credits.has_credit(title))
 }
 
 // The numbers that end a chapter. They may begin with a bracket that has its publisher too.
@@ -125,13 +134,14 @@ fn before_bracket(words: [Word], start: Int, credit: Credit?, ending: Run) -> Dr
   }
 }
 
-fn drafts(words: [Word], start: Int, credit: Credit, ending: Ending) -> List<Draft> {
-  if not credit.is_leading {
-    return [around(words, start, credit)].filter_map(draft => draft)
+fn drafts(words: [Word], start: Int, credit: Credit?, ending: Ending) -> List<Draft> {
+  if credit is some(editors) and not editors.is_leading {
+    return [around(words, start, editors)].filter_map(draft => draft)
   }
 
-  if ending.in_brackets is none { return divided(words, credit.span.end, credit, ending.run) }
-  [before_bracket(words, credit.span.end, credit, ending.run)]
+  title_start = credit?.span.end else start
+  if ending.in_brackets is none { return divided(words, title_start, credit, ending.run) }
+  [before_bracket(words, title_start, credit, ending.run)]
 }
 
 // Returns none if a field has taken in another, or was given twice.
@@ -175,11 +185,45 @@ fn with_credits(words: [Word], start: Int, found: [Credit], ending: Ending) -> L
     .filter_map(draft => finish(words, draft, ending))
 }
 
+// With no editors to show that it's a book, it takes a sign that the source isn't a journal, or the
+// rest of "Proc. Int. Conf. Sleep, Paris, France".
+fn has_clear_publisher(words: [Word], book: Container, ending: Ending) -> Bool {
+  if ending.in_brackets is not none { return true }
+  source = words[book.source.start..book.source.end]
+  if source.is_empty() { return false }
+  signs = body.signs_of_publisher(source)
+  if ending.run.details.volume is not none { return signs == 2 }
+
+  is_meeting = words[book.title.start..book.title.end].any(word => word.is_in(meeting_words))
+  if body.shows_publisher(source) { return signs > 0 or not is_meeting }
+  has_comma = words[book.source.start - 1..book.source.end - 1].any(word => word.ends_with(","))
+  book.pages.end == book.source.start and is_proper_name(source) and not (is_meeting and has_comma)
+}
+
+// Returns true for "B. Lee, Rest" or "Lee B. Rest", whose names may be editors with no mark.
+fn begins_with_names(title: [Word]) -> Bool {
+  opening.readings(title).any(start => {
+    start.has_authors() and start.list.authors.has_only_initials() and start.end < title.size
+  })
+}
+
+// Such a book has to have pages and a publisher, and a title that begins with a capital.
+fn without_editors(words: [Word], start: Int, ending: Ending) -> List<Container> {
+  if words.get(start)?.begins_with_capital() != true { return [] }
+  books = drafts(words, start, none, ending)
+    .filter_map(draft => finish(words, draft, ending))
+    .filter(book => book.details.pages is not none and book.title.end > start)
+  is_clear = books.any(book => has_clear_publisher(words, book, ending))
+    and not books.any(book => begins_with_names(words[start..book.title.end]))
+  if is_clear { books } else { [] }
+}
+
 // Returns every plausible reading of the book that begins at the word `start`.
 pub fn readings(words: [Word], start: Int) -> List<Container> {
   ending = read_ending(words[..links.start(words)]) else return []
   if ending.run.span.start < start { return [] }
   middle = words[..ending.run.span.start]
+  if not credits.has_editors(middle[start..]) { return without_editors(middle, start, ending) }
   of_ieee = with_credits(middle, start, credits.trailing(middle, start), ending)
 
   // In "in Plastics, J. Peters, Ed. Berlin, Germany: Ash", Plastics isn't a surname.

@@ -13,12 +13,17 @@ const short_marks = word_set("ed eds")
 // `span` has the names and their mark. `is_leading` says that they come before the book's title.
 pub data Credit { list: NameList, span: Span, is_leading: Bool = false }
 
+fn ends_edition(words: [Word], at: Int) -> Bool {
+  0 < at < words.size
+    and body.edition_of(without_brackets(words[at - 1]), without_brackets(words[at])) is not none
+}
+
 // Returns true for "(Eds.)" or the "editor." of "Lee B, editor.", but not for "rev. ed.", "letters
 // to the editor", "Authors, Editors, and Readers" or the initials ED.
 fn is_mark(words: [Word], at: Int) -> Bool {
   word = without_brackets(words[at])
   if not word.is_in(marks) or not breaks.is_set_off(words, at) { return false }
-  if at > 0 and body.edition_of(without_brackets(words[at - 1]), word) is not none { return false }
+  if ends_edition(words, at) { return false }
   words[at].typed.starts_with("(")
     or word.is_lower_case()
     or (word.has_stop() and word.core is not "ED" | "EDS")
@@ -38,10 +43,23 @@ fn first_mark(words: [Word], start: Int) -> Int? {
   none
 }
 
+pub fn has_editors(words: [Word]) -> Bool { first_mark(words, 0) is not none }
+
 // Returns true if a title or a publisher has taken in somebody's credit.
 pub fn has_credit(words: [Word]) -> Bool {
-  first_mark(words, 0) is not none
-    or words.any(word => word.typed is "ed." | "eds." | "ed.," | "eds.,")
+  for at, word in words {
+    if is_mark(words, at) or is_edited_by(words, at) { return true }
+    if word.typed is "ed." | "eds." | "ed.," | "eds.," { return true }
+
+    // This is the "by Bo Lee" or the "compiled by Bo Lee" of a book's own author.
+    is_byline = word.typed == "by"
+      and words.get(at + 1)?.begins_with_capital() == true
+      and (breaks.is_set_off(words, at)
+        or (words[at - 1].is_lower_case() and breaks.is_set_off(words, at - 1)))
+    if is_byline { return true }
+  }
+
+  false
 }
 
 // Returns every way to read all of these words as names. Their mark isn't among them.
@@ -72,10 +90,10 @@ fn after_mark(words: [Word], mark: Int, first: Int) -> List<Credit> {
   for end in first + 1..=first + opening.name_word_count(words[first..]) {
     last = words[end - 1]
     is_inside_name = last.ends_with(":") or (last.trail == "." and last.is_dotted_initials())
-    if end == words.size
-        or (breaks.is_set_off(words, end)
-          and not is_inside_name
-          and not names.follows_name(words[end..])) {
+
+    // The "2nd" of an edition isn't a suffix.
+    goes_on = names.follows_name(words[end..]) and not ends_edition(words, end + 1)
+    if end == words.size or (breaks.is_set_off(words, end) and not is_inside_name and not goes_on) {
       ends.push(end)
     }
   }

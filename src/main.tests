@@ -484,3 +484,33 @@ test "what a chapter lacks is reported" with scenarios {
     style_text: with_chapter,
   )
 }
+
+test "a chapter's editors are written in a layout of their own" with scenarios {
+  expect_list(
+    typed: [
+      "Abel N, Fox D. Naps. In: van der Berg P, Orr C, editors. Rest. Leeds: Ash; 2001. p. 21-8.",
+      "Baum, A. (1998). Why do we sleep? In B. Lee (Ed.), Handbook of sleep (4th ed., Vol. 2, pp. 451-9). Guilford Press.",
+      "Cole D. Dreams. In: Zed C, Lee B, von Neumann J, editors. Rest. Leeds: Ash; 2001. p. 31-8.",
+      "Dunn E. Waking. In: Zed C, et al., editors. Night. Leeds: Ash; 2003. p. 5-12.",
+      "Kuhn, T. S. (1977). Objectivity. In The essential tension (pp. 320-39). Chicago: University of Chicago Press.",
+    ],
+    listed: [
+      "Abel, N., & Fox, D. (2001). Naps. In P. van der Berg & C. Orr (Eds.), *Rest* (pp. 21–28). Ash.",
+      "Baum, A. (1998). Why do we sleep? In B. Lee (Ed.), *Handbook of sleep* (4th ed., Vol. 2, pp. 451–459). Guilford Press.",
+      "Cole, D. (2001). Dreams. In C. Zed, B. Lee, & J. von Neumann (Eds.), *Rest* (pp. 31–38). Ash.",
+      "Dunn, E. (2003). Waking. In C. Zed et al. (Eds.), *Night* (pp. 5–12). Ash.",
+      "Kuhn, T. S. (1977). Objectivity. In *The essential tension* (pp. 320–339). University of Chicago Press.",
+    ],
+    style_text: [
+      `article = {authors} ({year}). {title}. *{journal}*, {volume}, {pages}.`,
+      `book = {authors} ({year}). *{title}*. {publisher}.`,
+      `chapter = {authors} ({year}). {title}. In [{editors}{editor_mark}, ]*{book_title}* ([{edition} ed., ][Vol. {volume}, ]{pages}). {publisher}.`,
+      `editor_name = {initials} {surname}`,
+      `last_separator = ", & "`,
+      `editor_pair_separator = " & "`,
+      `editor = " (Ed.)"`,
+      `editors = " (Eds.)"`,
+      `pages_prefix = "pp. "`,
+    ].join("\n"),
+  )
+}

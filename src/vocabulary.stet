@@ -46,6 +46,11 @@ pub fn is_publisher_word(words: [Word], at: Int) -> Bool {
     or (word.core == "P" and " {join(words[..at])}".contains(" U of "))
 }
 
+// These are in the titles of a meeting's proceedings, which often have a place and no publisher.
+pub const meeting_words = word_set("""
+  conf conference congress meeting proc proceedings symp symposium workshop
+  """)
+
 // A stop after one of these is usually inside a journal's name.
 pub const journal_abbreviations = word_set("""
   acad adv agric am amer anal anat anim ann annu anthropol appl arch assoc astron astrophys behav

@@ -68,6 +68,11 @@ pub fn join(words: [Word]) -> Text {
 pub fn Word.has_stop(self) -> Bool { @trail.starts_with(".") }
 pub fn Word.ends_with(self, mark: Str) -> Bool { @trail.ends_with(mark) }
 pub fn Word.begins_with_digit(self) -> Bool { @core.get(0) is some(byte) and byte.is_digit() }
+
+pub fn Word.begins_with_capital(self) -> Bool {
+  @core.char_list().first() is some(c) and unicode.is_upper(c)
+}
+
 pub fn Word.has_letter(self) -> Bool { @core.char_list().any(c => unicode.is_letter(c)) }
 pub fn Word.has_digit(self) -> Bool { @core.bytes.any(byte => byte.is_digit()) }
 
