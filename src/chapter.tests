@@ -209,3 +209,36 @@ test "an edition after the editors isn't a suffix of the last one" {
   work = citation.read(split(`Abel, N. "Naps." Rest, edited by Bo Lee, 2nd ed., Ash, 1998.`))
   expect work.edition == "2nd" and work.editors.names[0].suffix is none and work.source == "Ash"
 }
+
+test "a chapter that names a translator is set aside" {
+  marked = each(
+    `Dunn, Eve. "Sleep." In Rest, edited by Bo Lee, >>translated<< by Jo Orr, 21-8. Leeds: Ash, 1998.`,
+    `Dunn, Eve. "Sleep." In Rest, edited and >>translated<< by Bo Lee, 21-8. Leeds: Ash, 1998.`,
+    `Dunn, Eve. "Sleep." In Rest, >>translated<< and edited by Bo Lee, 21-8. Leeds: Ash, 1998.`,
+    `Dunn, Eve. "Sleep." >>Translated<< by Jo Orr. Rest, edited by Bo Lee, Ash, 1998, pp. 1-9.`,
+    `Dunn, Eve. "Sleep." Rest, edited by Bo Lee, >>Trans.<< Jo Orr, 2nd ed., Ash, 1998, pp. 1-9.`,
+    `Eve Dunn, "Sleep," in Rest, >>trans.<< Jo Orr (Leeds: Ash, 1998).`,
+    "Dunn, E. (1998). Sleep (J. Orr, >>Trans.).<< In B. Lee (Ed.), Rest (pp. 1-9). Ash.",
+    "Dunn, E. (1998). Sleep. In Rest (J. Orr, >>Trans.)<< (pp. 1-9). Leeds: Ash.",
+    "Dunn E. Sleep. In: Lee B, editor. Rest. Orr J, >>translator.<< Leeds: Ash; 1998. p. 1-9.",
+  )
+  expect_doubt("translator", marked)
+}
+
+test "so is one whose editor is its translator too" {
+  expect_doubt(
+    "unreadable_rest",
+    "Dunn, E. (1998). >>Sleep. In B. Lee (Ed. & Trans.), Rest (pp. 1-9). Ash.<<",
+  )
+}
+
+test "a title may speak of translators and editors" {
+  title = each(
+    "The Task of the Translator",
+    "Trans fats",
+    "Authors, Editors, and Readers",
+    "A letter to the editor",
+  )
+  expect outcome("Dunn, E. (1998). {title}. In B. Lee (Ed.), {title} (pp. 1-9). Ash.")
+    == "{title}|Lee B.|{title}||Ash"
+}

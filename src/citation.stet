@@ -4,6 +4,7 @@ import ./breaks { max_town_words }
 import ./byline
 import ./chapter
 import ./container { Container }
+import ./credits
 import ./forms
 import ./imprint { Imprint }
 import ./links
@@ -44,6 +45,7 @@ pub table Reason     | message: Str {
   two_years          | "it has two different years"
   backward_pages     | "the pages run backwards"
   chapter            | "it seems to be a chapter or a paper in a collection, and can't be read"
+  translator         | "it seems to be a chapter that names a translator"
   no_chapter_line    | "the style has no chapter line"
 }
 
@@ -149,6 +151,14 @@ fn unreadable(words: [Word], openings: [Opening]) -> Doubt {
   }
 
   Doubt { reason: :unreadable_authors, spans: [between(0, end)] }
+}
+
+// The chapter's book begins at the word `start`.
+fn unread_chapter(words: [Word], start: Int) -> Doubt {
+  at = credits.translator(words)
+    else return Doubt { reason: :chapter, spans: [between(start, words.size)] }
+
+  Doubt { reason: :translator, spans: [between(at, at + 1)] }
 }
 
 // Returns where the "In:", the "In A. Lee (Ed.)," or the "edited by" after a chapter's title is.
@@ -258,7 +268,7 @@ fn read_with_imprint(words: [Word], bracket: Imprint, above: Authors) -> Reading
   openings = byline.readings(head, above, has_place: bracket.place is not none)
   title_start = after_authors(openings) else 0
   if (collection_start(head[title_start..]) else container_start(head[title_start..])) is some(at) {
-    fail Doubt { reason: :chapter, spans: [between(title_start + at, words.size)] }
+    fail unread_chapter(words, title_start + at)
   }
 
   choose(reading.before_imprint(words, head, openings, bracket, Body { ..published, edition }))
@@ -338,7 +348,7 @@ fn read_single(words: [Word], above: Authors) -> Reading {
   openings = opening.readings(words, above)
   title_start = after_authors(openings) else 0
   if collection_start(words[title_start..]) is some(at) {
-    fail Doubt { reason: :chapter, spans: [between(title_start + at, words.size)] }
+    fail unread_chapter(words, title_start + at)
   }
 
   chosen = choose(openings.flat_map(start => reading.after(words, start)))
@@ -393,9 +403,7 @@ fn read_chapter(words: [Word], above: Authors) -> Reading? {
 fn read_any(words: [Word], above: Authors) -> Reading {
   if read_chapter(words, above) is some(chosen) { return chosen }
   chosen = read_settled(words, above)
-  if chapter.hidden_in(words, chosen) is some(at) {
-    fail Doubt { reason: :chapter, spans: [between(at, words.size)] }
-  }
+  if chapter.hidden_in(words, chosen) is some(at) { fail unread_chapter(words, at) }
 
   chosen
 }

@@ -8,6 +8,8 @@ import ./vocabulary { trade_words }
 import ./words { Span, Word, as_typed, between, split, stops, word_set }
 
 const marks = word_set("ed eds editor editors")
+const translator_marks = word_set("tr trans transl translator translators")
+const translation_words = word_set("translated translation")
 const short_marks = word_set("ed eds")
 
 // `span` has the names and their mark. `is_leading` says that they come before the book's title.
@@ -45,6 +47,31 @@ fn first_mark(words: [Word], start: Int) -> Int? {
 
 pub fn has_editors(words: [Word]) -> Bool { first_mark(words, 0) is not none }
 
+// Returns true for "translated by", "(J. Orr, Trans.)" or "Orr J, translator.", but not for "The
+// Task of the Translator" or "Trans fats".
+fn is_translator_mark(words: [Word], at: Int) -> Bool {
+  word = without_brackets(words[at])
+  is_set_off = breaks.is_set_off(words, at) or names.is_conjunction(words[at - 1])
+  if word.is_in(translator_marks) {
+    is_bracketed = word.core != words[at].core
+    return is_set_off
+      and (word.has_stop() or is_bracketed or (word.is_lower_case() and word.trail != ""))
+  }
+
+  word.is_in(translation_words)
+    and (is_set_off or word.core == "translated")
+    and words.get(at + 1) is some(next)
+    and (next.typed is "by" | "from" or names.is_conjunction(next))
+}
+
+pub fn translator(words: [Word]) -> Int? {
+  for at in 0..words.size {
+    if is_translator_mark(words, at) { return at }
+  }
+
+  none
+}
+
 // Returns true if a title or a publisher has taken in somebody's credit.
 pub fn has_credit(words: [Word]) -> Bool {
   for at, word in words {
@@ -59,7 +86,7 @@ pub fn has_credit(words: [Word]) -> Bool {
     if is_byline { return true }
   }
 
-  false
+  translator(words) is not none
 }
 
 // Returns every way to read all of these words as names. Their mark isn't among them.

@@ -514,3 +514,29 @@ test "a chapter's editors are written in a layout of their own" with scenarios {
     ].join("\n"),
   )
 }
+
+test "a chapter that is in doubt, or has run into another entry, is set aside" with scenarios {
+  expect_list(
+    typed: [
+      "Abel, N. (1998). Sleep. In Rats. In Mice (pp. 1-9). London: Penguin.",
+      `Baum, A. (1998). {Sleep. In Rats}. In Mice (pp. 1-9). London: Penguin.`,
+      "Cole, D. (1998). Sleep. In B. Lee (Ed.), Rest (pp. 459-1). London: Penguin.",
+      `Dunn, Eve. "Sleep." In Rest, edited by Bo Lee, translated by Jo Orr, 21-8. London: Penguin, 1998.`,
+      `A. Vaswani et al., "Attention is all you need," in Proc. NeurIPS, 2017, pp. 5998-6008.`,
+      "Fox D. Naps. In: Lee B, editor. Rest. Leeds: Ash; 1998. p. 1-9.",
+      "    Roy E. Dreams. Mind. 2001;7:21-8.",
+      "Gray, H. (1999). Waking. Gut, 4, 11-9.",
+      "    Hall, P. (1998). Naps. In B. Lee (Ed.), Rest (pp. 1-9). Leeds: Ash.",
+    ],
+    listed: ["Baum 1998 | Baum, A. | Sleep. In Rats | Mice | London: Penguin | 1–9"],
+    reported: [
+      "line 1: set aside: the title could end",
+      "line 3: set aside: the pages run backwards",
+      "line 4: set aside: it seems to be a chapter that names a translator",
+      "line 5: set aside",
+      "line 6: set aside",
+      "line 8: set aside",
+    ],
+    style_text: with_chapter,
+  )
+}
