@@ -255,12 +255,13 @@ pub fn shows_publisher(source: [Word]) -> Bool { kinds_of(source, false, Context
 // Reads words that come where a chapter's publisher does. Returns none if they're something else,
 // such as just a place, or have a place that can't be told from the name.
 pub fn as_publisher(source: [Word]) -> Body? {
-  [.., last] = source else return none
+  if source.is_empty() { return none }
   name = source[(after_place(source) else 0)..]
-  is_town_and_state = after_publisher(name) is none
-    and name is [.., town, _]
-    and town.ends_with(",")
-    and last.initials()?.size == 2
+  is_town_and_state = name.find_where(word => word.ends_with(",")) is some(comma)
+    and not is_publisher_word(name, comma)
+    and name.get(comma + 1) is some(state)
+    and state.initials()?.size == 2
+    and (comma + 2 == name.size or state.ends_with(","))
   is_publisher = could_be_source(source)
     and breaks.at_sentences(source).all(at => source[at - 1].is_dotted_initials())
     and not name.any(word => word.ends_with(":"))

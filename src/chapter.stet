@@ -8,6 +8,7 @@ import ./links
 import ./numbers { Numbers }
 import ./opening { Opening }
 import ./reading { Reading }
+import ./vocabulary { words_after_in }
 import ./words { Word, is_closing_quote }
 import ./work { Authors, Work }
 
@@ -125,23 +126,39 @@ fn openings(words: [Word], end: Int, above: Authors) -> List<Opening> {
   opening.readings(head, above)
 }
 
+// Returns the readings of MLA's book, which begins at the word `start` and has its editors after
+// it.
+fn without_in(words: [Word], start: Int) -> List<Container> {
+  container.readings(words, start).filter(book => book.credit?.is_leading == false)
+}
+
+// Returns the readings of the book after the "In" at `at`. Where MLA's comma comes before the
+// publisher, that word may be the book's own, as in "In Search of Rest".
+fn after_in(words: [Word], at: Int) -> List<Container> {
+  books = container.readings(words, at + 1)
+  next = words.get(at + 1) else return books
+  if words[at].typed != "In" or not (next.is_lower_case() or next.is_in(words_after_in)) {
+    return books
+  }
+
+  books + without_in(words, at).filter(book => words[book.source.start - 1].ends_with(","))
+}
+
 // Returns the readings in which the chapter's title ends before the word `end`.
 fn ending_at(words: [Word], end: Int, above: Authors) -> List<Reading> {
-  has_in = is_in(words, end)
-  books = container.readings(words, end + Int(has_in))
-    .filter(book => has_in or book.credit?.is_leading == false)
+  books = if is_in(words, end) { after_in(words, end) } else { without_in(words, end) }
   if books.is_empty() { return [] }
 
   // Editors in front would be the book's, and not the chapter's authors.
   starts = openings(words, end, above).filter(start => {
     title = words[start.end..end]
-    not start.list.authors.are_editors
-      and is_own_title(title, start)
-      and (has_in or is_enclosed(title))
+    not start.list.authors.are_editors and is_own_title(title, start)
   })
 
   books.flat_map(book => {
-    found = starts.filter_map(start => assemble(words, start, end, book))
+    found = starts
+      .filter(start => book.title.start > end or is_enclosed(words[start.end..end]))
+      .filter_map(start => assemble(words, start, end, book))
     kept = found.filter(each => not may_be_book(words, each, book))
 
     // If all that comes before could be a book's authors, it takes more to find a title there.

@@ -42,6 +42,8 @@ test "after edited by, given names come first, and end where the publisher or th
     ("Farrar, Straus and Giroux", "|Farrar, Straus and Giroux"),
     ("U of Chicago P", "|U of Chicago P"),
     ("Penguin Books, London", "London|Penguin Books"),
+    ("Cambridge Univ. Press", "|Cambridge Univ. Press"),
+    ("New York, NY: Knopf", "New York, NY|Knopf"),
     ("New York: Knopf", "New York|Knopf"),
   )
   for rest in [
@@ -81,7 +83,7 @@ test "an editor who can't be read isn't left in the publisher" {
 
 test "a book's title that could end in two places is marked, and braces settle it" {
   start = "Abel N (1998) Naps. In: Lee B (ed)"
-  expect_doubt("book_title_end", "{start} Rest, >>Sleep and Time,<< Springer, pp 1-9")
+  expect_doubt("book_title", "{start} Rest, >>Sleep and Time,<< Springer, pp 1-9")
   expect outcome("{start} \{Rest, Sleep and Time}, Springer, pp 1-9")
     == "Naps|Lee B.|Rest, Sleep and Time||Springer"
   expect_doubt("title_or_source", "{start} >>Cambridge,<< MA: MIT Press, pp 1-9")
@@ -122,11 +124,12 @@ test "Nature's bracket may have any list of editors, but the last has to show it
 test "IEEE's editors take no part of the book's title, and leave none of their own in it" {
   (typed, editors) = each(
     ("J. Peters, Ed.", "Peters J."),
+    ("T. Le and B. Lee, Eds.", "Le T.+Lee B."),
     ("J. Peters et al., Eds.,", "Peters J. et al."),
     ("A. Lee, P. van der Berg, and C. Orr, Eds.", "Lee A.+van der Berg P.+Orr C."),
   )
   edition = each("", ", rev. ed., vol. 3")
-  for title in ["Plastics", "Animal Sleep", "Guns, Germs, and Steel"] {
+  for title in ["Plastics", "Animal Sleep", "Guns, Germs, and Steel", "Rest: A Guide", "St. Paul"] {
     for place in ["Leeds", "Berlin, Germany", "New York, NY, USA"] {
       expect outcome(`G. Young, "Naps," in ` + "{title}{edition}, {typed} {place}: Ash, 1964.")
         == "Naps|{editors}|{title}|{place}|Ash"
@@ -241,4 +244,18 @@ test "a title may speak of translators and editors" {
   )
   expect outcome("Dunn, E. (1998). {title}. In B. Lee (Ed.), {title} (pp. 1-9). Ash.")
     == "{title}|Lee B.|{title}||Ash"
+}
+
+test "an ed. after a volume or a title's year isn't an edition" {
+  expect outcome("Fox, D. Naps. in Rest Vol. 3 (ed. Le, T.) 21-8 (Springer, 2004).")
+    == "Naps|Le T.|Rest||Springer"
+  expect outcome(`Dan Fox, "Naps," in Europe since 1945, ed. Bo Lee (Leeds: Ash, 2004), 21-8.`)
+    == "Naps|Lee B.|Europe since 1945|Leeds|Ash"
+}
+
+test "in MLA's form, an In that could begin the book's title is marked" {
+  (start, end) = (`Abel, Nina. "Naps."`, "edited by Bo Lee, Ash, 1998, pp. 1-9.")
+  expect_doubt("book_title", "{start} >>In<< {each("Search of Rest", "the Dark")}, {end}")
+  expect outcome("{start} \{In the Dark}, {end}") == "Naps|Lee B.|In the Dark||Ash"
+  expect outcome("{start} In Rest, {end}") == "Naps|Lee B.|Rest||Ash"
 }

@@ -35,7 +35,7 @@ pub table Reason     | message: Str {
   title_end          | "the title could end in more than one place"
   title_or_source    | "this could be the title or the source"
   editors            | "the editors can be read in more than one way"
-  book_title_end     | "the book's title could end in more than one place"
+  book_title         | "the book's title can be read in more than one way"
   kind               | "this could be a journal or a publisher"
   imprint            | "the brackets don't show which words are the publisher"
   unreadable_authors | "the authors can't be read"
@@ -58,7 +58,7 @@ fn difference_in_book(a: Container, b: Container) -> (Reason, List<Span>) {
     return (:editors, [a.credit, b.credit].filter_map(credit => credit?.span))
   }
 
-  (:book_title_end, [between(a.title.end, b.title.end)])
+  (:book_title, [between(a.title.start, b.title.start), between(a.title.end, b.title.end)])
 }
 
 // Finds the first part on which two readings differ.
@@ -492,7 +492,9 @@ fn second_entry_start(words: [Word], chosen: Reading, above: Authors) -> Int? {
     if is_ordinary(words[at]) or words[at].begins_with_digit() { continue }
 
     // A chapter's book looks like an entry of its own, by its editors.
-    if at >= chosen.source_start and chosen.container?.may_hide_entry_at(at) == false { continue }
+    if at >= chosen.source_start and chosen.container?.may_hide_entry_at(words, at) == false {
+      continue
+    }
 
     if begins_second_entry(words, at, chosen, above) { return at }
   }

@@ -8,7 +8,7 @@ import ./links
 import ./names
 import ./numbers
 import ./opening
-import ./vocabulary { is_proper_name, meeting_words }
+import ./vocabulary { is_proper_name, meeting_words, short_forms }
 import ./words { Span, Word, between }
 import ./work { Year }
 
@@ -25,8 +25,10 @@ pub data Container {
 }
 
 // Only the title, the publisher and a link take in any text, and so may have taken in an entry.
-pub fn Container.may_hide_entry_at(self, at: Int) -> Bool {
-  @title.start < at < @title.end or @source.start <= at < @source.end or at >= @ending.end
+pub fn Container.may_hide_entry_at(self, words: [Word], at: Int) -> Bool {
+  (@title.start < at < @title.end and not words[at - 1].is_in(short_forms))
+    or @source.start <= at < @source.end
+    or at >= @ending.end
 }
 
 // Returns true for the "pp. 21-8" or the "21-8," of "Rest, 21-8,", but not for "Europe, 1914-18".

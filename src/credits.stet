@@ -1,10 +1,10 @@
 // Finds the editors of the book that a chapter is in.
-import ./body
 import ./breaks
 import ./details { without_brackets }
 import ./names { NameList }
 import ./opening
-import ./vocabulary { trade_words }
+import ./places
+import ./vocabulary { short_forms, trade_words }
 import ./words { Span, Word, as_typed, between, split, stops, word_set }
 
 const marks = word_set("ed eds editor editors")
@@ -15,17 +15,12 @@ const short_marks = word_set("ed eds")
 // `span` has the names and their mark. `is_leading` says that they come before the book's title.
 pub data Credit { list: NameList, span: Span, is_leading: Bool = false }
 
-fn ends_edition(words: [Word], at: Int) -> Bool {
-  0 < at < words.size
-    and body.edition_of(without_brackets(words[at - 1]), without_brackets(words[at])) is not none
-}
-
 // Returns true for "(Eds.)" or the "editor." of "Lee B, editor.", but not for "rev. ed.", "letters
 // to the editor", "Authors, Editors, and Readers" or the initials ED.
 fn is_mark(words: [Word], at: Int) -> Bool {
   word = without_brackets(words[at])
   if not word.is_in(marks) or not breaks.is_set_off(words, at) { return false }
-  if ends_edition(words, at) { return false }
+  if at > 0 and details.edition(words[at - 1..]) is not none { return false }
   words[at].typed.starts_with("(")
     or word.is_lower_case()
     or (word.has_stop() and word.core is not "ED" | "EDS")
@@ -110,19 +105,27 @@ fn has_stray_surname(words: [Word], span: Span, list: NameList) -> Bool {
   comma + 1 < typed.size or (list.spans.size == 1 and words.get(span.end)?.has_digit() == false)
 }
 
+// Returns true if punctuation before the word `at` could part two fields, as that of an initial,
+// of "Univ." and of a place or a subtitle can't.
+fn is_between_fields(words: [Word], at: Int) -> Bool {
+  last = words[at - 1]
+  is_shortened = last.trail == "." and (last.is_dotted_initials() or last.is_in(short_forms))
+  breaks.is_set_off(words, at) and not is_shortened and not last.ends_with(":")
+}
+
+fn may_end_names(words: [Word], end: Int) -> Bool {
+  // The "2nd" of an edition isn't a suffix, and the New York of "New York, NY:" isn't a person.
+  goes_on = names.follows_name(words[end..]) and details.edition(words[end..]) is none
+  is_before_state = words[end - 1].ends_with(",") and places.begins_with_state(words[end..])
+  is_between_fields(words, end) and not goes_on and not is_before_state
+}
+
 // Reads the names from `first` on, which follow the "edited by" or the "ed." at `mark`. A comma may
 // be all that's between them and a publisher.
 fn after_mark(words: [Word], mark: Int, first: Int) -> List<Credit> {
   var ends = List<Int>()
   for end in first + 1..=first + opening.name_word_count(words[first..]) {
-    last = words[end - 1]
-    is_inside_name = last.ends_with(":") or (last.trail == "." and last.is_dotted_initials())
-
-    // The "2nd" of an edition isn't a suffix.
-    goes_on = names.follows_name(words[end..]) and not ends_edition(words, end + 1)
-    if end == words.size or (breaks.is_set_off(words, end) and not is_inside_name and not goes_on) {
-      ends.push(end)
-    }
+    if end == words.size or may_end_names(words, end) { ends.push(end) }
   }
 
   var found = List<Credit>()
@@ -167,9 +170,7 @@ fn beside_mark(words: [Word], start: Int, mark: Int, is_note: Bool) -> List<Cred
 fn trailing_starts(words: [Word], start: Int, mark: Int) -> List<Int> {
   var starts = List<Int>()
   for at in start + 1..mark {
-    last = words[at - 1]
-    is_inside_name = last.trail == "." and last.is_dotted_initials()
-    if is_inside_name or not breaks.is_set_off(words, at) { continue }
+    if not is_between_fields(words, at) { continue }
     starts.push(at)
     if words[at].is_dotted_initials() { break }
   }
@@ -180,12 +181,16 @@ fn trailing_starts(words: [Word], start: Int, mark: Int) -> List<Int> {
 // Returns every way to read IEEE's editors, who come between the book's title and their "Ed."
 pub fn trailing(words: [Word], start: Int) -> List<Credit> {
   mark = first_mark(words, start) else return []
-  if not words[mark].is_in(short_marks) or not words[mark - 1].ends_with(",") { return [] }
-  is_plural = words[mark].core.ends_with("s")
-  if words[start - 1].ends_with(":")
-      or (is_plural and lists(words[start..mark]).any(list => list.authors.has_only_initials())) {
+  if mark == start or not words[mark].is_in(short_marks) or not words[mark - 1].ends_with(",") {
     return []
   }
+
+  is_plural = words[mark].core.ends_with("s")
+  is_all_names = is_plural
+    and opening.name_word_count(words[start..mark]) == mark - start
+    and names.with_given_names_first(words[start..mark])
+      .any(list => list.authors.has_only_initials())
+  if is_all_names or words[start - 1].ends_with(":") { return [] }
 
   found = trailing_starts(words, start, mark).flat_map(at => {
     typed = words[at..mark]

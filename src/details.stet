@@ -70,9 +70,15 @@ fn in_words(words: [Word]) -> (Details, Int)? {
     return (Details { year: date.year }, date.span.end)
   }
 
+  (Details { edition: try edition(words) }, 2)
+}
+
+// Returns the edition that begins the words. The "ed." of "vol. 3, ed. Bo Lee" or "Vol. 3 (ed. Lee,
+// B.)" is an editor's.
+pub fn edition(words: [Word]) -> Text? {
   [first, second, ..] = words else return none
-  edition = try body.edition_of(without_brackets(first), without_brackets(second))
-  (Details { edition }, 2)
+  if first.ends_with(",") or second.typed.starts_with("(") { return none }
+  body.edition_of(without_brackets(first), without_brackets(second))
 }
 
 pub fn without_brackets(word: Word) -> Word {
@@ -122,7 +128,7 @@ fn may_begin(words: [Word], at: Int, after: After) -> Bool {
     or (after is :credit and words[at - 1].core.ends_with(")"))
     or word.typed is "p." | "pp." | "pp" | "vol." | "Vol."
     or (word.begins_with_digit()
-      and (in_words(words[at..]) is not none
+      and (edition(words[at..]) is not none
         or (after is :run_on_title and read([word], :title)?.pages is not none)))
 }
 

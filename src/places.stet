@@ -54,3 +54,11 @@ pub fn is_unmistakable(place: [Word], may_follow_person: Bool) -> Bool {
   has_state
     or (not may_follow_person and regions.size == 1 and town.all(word => word.initials() is none))
 }
+
+// Returns true for the "NY:" of "New York, NY: Knopf", or the "NY," of "New York, NY, USA: Knopf".
+pub fn begins_with_state(words: [Word]) -> Bool {
+  [first, ..] = words else return false
+  first.initials()?.size == 2
+    and first.trail is ":" | ".:" | "," | ".,"
+    and words.any(word => word.ends_with(":"))
+}

@@ -51,6 +51,11 @@ pub const meeting_words = word_set("""
   conf conference congress meeting proc proceedings symp symposium workshop
   """)
 
+// After an "In", these are likely to go on with a title that begins there, as "In Search of" does.
+pub const words_after_in = word_set("""
+  defence defense honor honour memory my our praise pursuit quest search their
+  """)
+
 // A stop after one of these is usually inside a journal's name.
 pub const journal_abbreviations = word_set("""
   acad adv agric am amer anal anat anim ann annu anthropol appl arch assoc astron astrophys behav
