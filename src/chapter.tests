@@ -44,6 +44,7 @@ test "after edited by, given names come first, and end where the publisher or th
     ("Penguin Books, London", "London|Penguin Books"),
     ("Cambridge Univ. Press", "|Cambridge Univ. Press"),
     ("New York, NY: Knopf", "New York, NY|Knopf"),
+    ("Boston: Little, Brown", "Boston|Little, Brown"),
     ("New York: Knopf", "New York|Knopf"),
   )
   for rest in [
@@ -158,7 +159,9 @@ test "with no editors, pages and a publisher make a chapter of what has In and a
   expect not outcome(typed.replace("Rest", "rest")).starts_with("Naps|")
 }
 
-test "with no place either, a publisher is known by its name, or by coming after the pages" {
+test "with no place either, a publisher is known by its name or by where it comes" {
+  expect outcome("Abel, N. (1998) 'Naps', in Rest. Annual Reviews, pp. 21-8.")
+    == "Naps||Rest||Annual Reviews"
   expect outcome("Abel, N. (1998). Naps. In Rest (pp. 21-8). Ash.") == "Naps||Rest||Ash"
   expect outcome("Abel N. Naps. In: Rest. Ash; 1998:21-8.") == "Naps||Rest||Ash"
   expect outcome("Abel N (1998) Naps. In: Rest. Springer, Berlin, pp 21-8")
@@ -185,6 +188,7 @@ test "a paper with neither editors nor a publisher is set aside" {
   paper = each(
     `K. He, "Nets," in Proc. NeurIPS, 2017, pp. 1-9.`,
     `K. He, "Nets," in Proc. IEEE Conf. CVPR, Las Vegas, NV, USA, 2016, pp. 1-9.`,
+    `K. He, "Nets," in Adv. Neural Inf. Process. Syst., 2017, pp. 1-9.`,
     "He K. Nets. In: Proceedings of NeurIPS. Long Beach; 2017. p. 1-9.",
     "He, K. (2017). Nets. In Proceedings of NeurIPS (pp. 1-9).",
     "He, K. (2017). Nets. In Proceedings of NeurIPS (pp. 1-9). Paris, France.",

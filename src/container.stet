@@ -196,10 +196,19 @@ fn has_clear_publisher(words: [Word], book: Container, ending: Ending) -> Bool {
   signs = body.signs_of_publisher(source)
   if ending.run.details.volume is not none { return signs == 2 }
 
-  is_meeting = words[book.title.start..book.title.end].any(word => word.is_in(meeting_words))
-  if body.shows_publisher(source) { return signs > 0 or not is_meeting }
-  has_comma = words[book.source.start - 1..book.source.end - 1].any(word => word.ends_with(","))
-  book.pages.end == book.source.start and is_proper_name(source) and not (is_meeting and has_comma)
+  title = words[book.title.start..book.title.end]
+  is_meeting = title.any(word => word.is_in(meeting_words) or breaks.is_abbreviation(word))
+  if body.shows_publisher(source) and (signs > 0 or not is_meeting) { return true }
+  if not is_proper_name(source) { return false }
+  if book.pages.end == book.source.start {
+    return not is_meeting
+      or not words[book.source.start - 1..book.source.end - 1].any(word => word.ends_with(","))
+  }
+
+  // A plain "In" may begin the subtitle of an article.
+  not is_meeting
+    and not source.any(word => breaks.is_abbreviation(word))
+    and (words[book.title.start - 1].typed != "In" or book.details.edition is not none)
 }
 
 // Returns true for "B. Lee, Rest" or "Lee B. Rest", whose names may be editors with no mark.

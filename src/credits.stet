@@ -125,6 +125,7 @@ fn may_end_names(words: [Word], end: Int) -> Bool {
 fn after_mark(words: [Word], mark: Int, first: Int) -> List<Credit> {
   var ends = List<Int>()
   for end in first + 1..=first + opening.name_word_count(words[first..]) {
+    if words[end - 1].ends_with(":") { break }
     if end == words.size or may_end_names(words, end) { ends.push(end) }
   }
 
