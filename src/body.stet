@@ -3,7 +3,7 @@ import ./breaks { Break }
 import ./imprint { Imprint }
 import ./names
 import ./vocabulary { is_ordinary, is_proper_name, is_publisher_word, journal_words }
-import ./words { Word, join, split, word_set }
+import ./words { Word, as_typed, join, split, stops, word_set }
 import ./work { Kind }
 
 // No journal or publisher has a name this long.
@@ -256,6 +256,10 @@ pub fn shows_publisher(source: [Word]) -> Bool { kinds_of(source, false, Context
 // such as just a place, or have a place that can't be told from the name.
 pub fn as_publisher(source: [Word]) -> Body? {
   if source.is_empty() { return none }
+  if as_typed(source).trim_end_chars(stops).strip_prefix("(")?.strip_suffix(")") is some(inside) {
+    return if inside.has('(') { none } else { as_publisher(split(inside)) }  // It has no year.
+  }
+
   name = source[(after_place(source) else 0)..]
   is_town_and_state = name.find_where(word => word.ends_with(",")) is some(comma)
     and not is_publisher_word(name, comma)

@@ -96,7 +96,7 @@ fn follows_closing_mark(words: [Word], at: Int) -> Bool {
   last = words[at - 1]
   (last.is_braced or last.core.char_list().last() is some(c) and is_closing_quote(c))
     and breaks.is_set_off(words, at)
-    and not words[at].is_lower_case()
+    and (not words[at].is_lower_case() or words[at].typed == "edited")
 }
 
 // Returns the words from `start` on that a chapter's title could end before. Trying only the last

@@ -263,3 +263,21 @@ test "in MLA's form, an In that could begin the book's title is marked" {
   expect outcome("{start} \{In the Dark}, {end}") == "Naps|Lee B.|In the Dark||Ash"
   expect outcome("{start} In Rest, {end}") == "Naps|Lee B.|Rest||Ash"
 }
+
+test "a field that is missing isn't made up from its neighbors" {
+  (typed, expected) = each(
+    ("Abel N. Naps. In: Lee B, editor. Leeds: Ash; 1998. p. 1-9.", "Naps|Lee B.||Leeds|Ash"),
+    ("Abel N (1998) Naps. In: Lee B (ed) vol 3. Ash, pp 1-9", "Naps|Lee B.|||Ash"),
+    (`Abel, Nina. "Naps." In edited by Bo Lee, 1-9. Leeds: Ash, 1998.`, "Naps|Lee B.||Leeds|Ash"),
+    (`Abel, Nina. "Naps," edited by Bo Lee, Ash, 1998, pp. 1-9.`, "Naps|Lee B.|||Ash"),
+    (`Nina Abel, "Naps," in Rest, ed. Bo Lee (Leeds: Ash), 1-9.`, "Naps|Lee B.|Rest|Leeds|Ash"),
+    (`Nina Abel, "Naps," in Deep Rest, ed. Bo A. Lee (1998), 1-9.`, "Naps|Lee B.A.|Deep Rest||"),
+    (
+      "Abel, N. (1998). Naps. In B. Lee (Ed.), Rest. Part Two (pp. 1-9).",
+      "Naps|Lee B.|Rest. Part Two||",
+    ),
+    ("Abel, N. (1998) in Lee, B. (ed.) Rest. Leeds: Ash, pp. 1-9.", "|Lee B.|Rest|Leeds|Ash"),
+  )
+  expect outcome(typed) == expected
+  expect_doubt("book_title", "Abel, N. (1998) 'Naps', in Lee, B. (ed.) >>Leeds: Ash,<< pp. 1-9.")
+}

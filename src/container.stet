@@ -88,7 +88,11 @@ fn divided(words: [Word], start: Int, credit: Credit?, ending: Run) -> List<Draf
   var starts = List<Int>()
   for found in body.readings(words[start..], Context { is_chapter: true }) {
     at = start + found.source_start
-    if at == end or body.shows_publisher(words[at..]) {
+    if at == end and at > start and not is_after_title and body.shows_publisher(words[start..]) {
+      // "Leeds: Ash" alone may be either. Only a publisher has Vancouver's semicolon.
+      starts.push(start)
+      if not words[end - 1].ends_with(";") { starts.push(end) }
+    } else if at == end or body.shows_publisher(words[at..]) {
       starts.push(at)
     } else if is_after_title {
       starts.push(end)
@@ -239,6 +243,7 @@ pub fn readings(words: [Word], start: Int) -> List<Container> {
 
   // In "in Plastics, J. Peters, Ed. Berlin, Germany: Ash", Plastics isn't a surname.
   if of_ieee.any(book => book.credit?.list.authors.has_only_initials() == true) { return of_ieee }
-  others = credits.find(middle, start, is_note: ending.in_brackets is not none)
+  is_note = words.get(middle.size)?.typed.starts_with("(") == true
+  others = credits.find(middle, start, is_note)
   of_ieee + with_credits(middle, start, others, ending)
 }

@@ -29,7 +29,7 @@ fn is_mark(words: [Word], at: Int) -> Bool {
 fn is_edited_by(words: [Word], at: Int) -> Bool {
   words[at].typed is "edited" | "Edited" | "ed." | "Ed."
     and words.get(at + 1)?.typed == "by"
-    and breaks.is_set_off(words, at)
+    and (breaks.is_set_off(words, at) or words[at - 1].typed is "In" | "in")
 }
 
 fn first_mark(words: [Word], start: Int) -> Int? {

@@ -125,7 +125,7 @@ pub fn read(words: [Word], after: After) -> Details? {
 fn may_begin(words: [Word], at: Int, after: After) -> Bool {
   word = words[at]
   breaks.is_set_off(words, at)
-    or (after is :credit and words[at - 1].core.ends_with(")"))
+    or words[at - 1].core.ends_with(")")
     or word.typed is "p." | "pp." | "pp" | "vol." | "Vol."
     or (word.begins_with_digit()
       and (edition(words[at..]) is not none
