@@ -179,7 +179,7 @@ pub fn readings(words: [Word], above: Authors) -> List<Reading> {
 pub fn hidden_in(words: [Word], chosen: Reading) -> Int? {
   if chosen.work.kind is not :book or chosen.work.source is none { return none }
   for end in title_ends(words[..chosen.source_start], chosen.opening.end + 1) {
-    (title, rest) = (words[chosen.opening.end..end], words[end..chosen.source_start])
+    (title, rest) = (words[chosen.opening.end..end], words[end..chosen.numbers_span.start])
     has_pages = chosen.work.pages is not none or container.has_pages(rest)
     is_chapter = if not is_in(words, end) {
       has_pages and is_enclosed(title) and credits.has_editors(rest)

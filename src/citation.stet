@@ -13,7 +13,7 @@ import ./opening { Opening }
 import ./pages
 import ./places
 import ./reading { Reading, likeliest }
-import ./vocabulary { is_ordinary, is_proper_name, is_publisher_word }
+import ./vocabulary { is_ordinary, is_proper_name, is_publisher_word, linking_words }
 import ./words { Span, Word, between, split, word_set }
 import ./work { Authors, Work, Year }
 
@@ -189,6 +189,12 @@ fn is_span_of_years(number: Text?) -> Bool {
   text.get(4) is some('-' | '/') and Year.parse(text[..4]) is not none
 }
 
+// Returns true if the work's source is "In Rest", and no volume shows that to be a journal.
+fn is_unread_chapter(work: Work) -> Bool {
+  named_first = work.place else work.source else ""
+  work.volume is none and (named_first.starts_with("In ") or named_first.starts_with("in "))
+}
+
 // Returns the work, if its one reading is consistent.
 fn confirm(chosen: Reading) -> Work {
   // Every span is expanded, and nothing else changes.
@@ -230,8 +236,7 @@ fn confirm(chosen: Reading) -> Work {
     fail Doubt { reason: :numbers, spans: [numbers_span] }
   }
 
-  named_first = work.place else work.source else ""
-  if work.volume is none and (named_first.starts_with("In ") or named_first.starts_with("in ")) {
+  if is_unread_chapter(work) {
     fail Doubt { reason: :chapter, spans: [between(source_start, numbers_span.start)] }
   }
 
@@ -459,6 +464,16 @@ fn is_publisher_and_place(words: [Word], at: Int, chosen: Reading) -> Bool {
     and not links.may_hide_entry(words)
 }
 
+// A chapter's two titles can take in much of another entry, so here it's enough that both halves
+// are whole, and the second has a person or an organization for its author.
+fn are_two_with_chapter(first: [Work], second: [Work]) -> Bool {
+  (first.any(work => work.kind is :chapter) or second.any(work => work.kind is :chapter))
+    and first.any(work => not is_unread_chapter(work))
+    and second.any(
+      work => work.authors.names.any(name => not name.given.is_empty() or name.surname.has(' '))
+    )
+}
+
 // Returns true if a second entry could begin at the word `at`, though `chosen` reads on past it.
 fn begins_second_entry(words: [Word], at: Int, chosen: Reading, above: Authors) -> Bool {
   last = words[at - 1]
@@ -472,6 +487,10 @@ fn begins_second_entry(words: [Word], at: Int, chosen: Reading, above: Authors) 
   if first.any(work => work.year is not none) and second.any(work => work.year is not none) {
     return true
   }
+
+  could_end_entry =
+    last.has_stop() or last.trail == ";" or (last.trail == "" and not last.is_in(linking_words))
+  if could_end_entry and are_two_with_chapter(first, second) { return true }
 
   // Without two years it takes a clear break, and more than the "New York:" of a source after it.
   is_place = words[at..].first_items(max_town_words).any(word => word.ends_with(":"))
@@ -488,7 +507,10 @@ fn second_entry_start(words: [Word], chosen: Reading, above: Authors) -> Int? {
   first_mark =
     try words[title_start..].find_where(word => not word.trail.is_empty() or word.ends_sentence())
   end = min(words.size - 2, title_start + max_words_after_authors)
-  for at in title_start + first_mark + 2..end {
+  is_quoted_chapter = chosen.container is not none
+    and breaks.unquoted(words[title_start..chosen.source_start]) is not none
+  first_try = if is_quoted_chapter { chosen.source_start } else { title_start + first_mark + 2 }
+  for at in first_try..end {
     if is_ordinary(words[at]) or words[at].begins_with_digit() { continue }
 
     // A chapter's book looks like an entry of its own, by its editors.

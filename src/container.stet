@@ -34,16 +34,13 @@ pub fn Container.may_hide_entry_at(self, words: [Word], at: Int) -> Bool {
 // Returns true for the "pp. 21-8" or the "21-8," of "Rest, 21-8,", but not for "Europe, 1914-18".
 fn begins_pages(words: [Word], at: Int) -> Bool {
   word = words[at]
-  if word.typed.trim_prefix("(") is "p." | "pp." | "pp" {
-    return words.get(at + 1) is some(next) and (next.has_digit() or word.core.ends_with("pp"))
-  }
+  if word.typed.trim_prefix("(") is "p." | "pp." | "pp" { return true }
 
-  word.begins_with_digit()
-    and not word.is_braced
-    and not word.has_letter()
-    and Year.parse(word.core.first_bytes(4)) is none
-    and words.get(at - 1)?.ends_with(",") == true
+  words.get(at - 1)?.ends_with(",") == true
     and (not word.trail.is_empty() or at + 1 == words.size)
+    and Year.parse(word.core.first_bytes(4)) is none
+    and not (word.has_digit() and word.has_letter())
+    and details.read([word], :credit)?.pages is not none
 }
 
 pub fn has_pages(words: [Word]) -> Bool {

@@ -72,7 +72,7 @@ pub const journal_abbreviations = word_set("""
 pub const short_forms = word_set("cf dr e.g ft i.e mr mrs ms mt prof st sta ste univ v vs")
 
 // The small words that stay in lower case within a proper name.
-const linking_words = word_set("a an and at et for für in of on the to und upon y e i d' l'")
+pub const linking_words = word_set("a an and at et for für in of on the to und upon y e i d' l'")
 
 // Returns true if the words are capitalized as a name is, as in "Journal of the Royal Society".
 pub fn is_proper_name(words: [Word]) -> Bool { not words.any(word => is_ordinary(word)) }

@@ -1,0 +1,230 @@
+// Types known chapters in each form, by hand, and checks the whole of what comes back.
+import ./bibliography { Restyled, restyle }
+import ./report
+import ./samples { Author, Sample, Source, Span, Title, Typing, Year }
+import ./style
+
+// Each capital after a $ stands for a field. If that's left out, so is the rest of its part between
+// bars. A $s is the plural of an editor's mark.
+table Form  | authors: Typing | editors: Typing | pattern: Str {
+  vancouver | :vancouver      | :vancouver      | `$A. |$T. |In: |$E, editor$s. |$B. |$N ed. |Vol. $V. |$L: |$S; |$Y. |p. $P.`
+  apa       | :apa            | :ieee           | `$A |($Y). |$T. |In |$E (Ed$s.), |$B |(|$N ed., |Vol. $V, |pp. $P|). |$L: |$S.`
+  harvard   | :harvard        | :harvard        | `$A |($Y) |‘$T’, |in |$E (ed$s.) |$B. |$N edn. |Vol. $V. |$L: |$S, |pp. $P.`
+  springer  | :vancouver      | :vancouver      | `$A| ($Y)|. |$T. |In: |$E (ed$s) |$B|, $N edn|, vol $V|. |$S, |$L, |pp $P`
+  chicago   | :chicago        | :note           | `$A. |“$T.” |In |$B, |$N ed., |vol. $V, |edited by $E, |$P|. |$L: |$S, |$Y.`
+  note      | :note           | :note           | `$A, |“$T,” |in |$B|, $N ed.|, vol. $V|, ed. $E| (|$L: |$S, |$Y|)|, $P|.`
+  mla       | :chicago        | :note           | `$A. |“$T.” |$B, |edited by $E, |$N ed., |vol. $V, |$L: |$S, |$Y, |pp. $P.`
+  ieee      | :ieee           | :ieee           | `$A, |"$T," |in |$B|, $N ed.|, vol. $V|, $E, Ed$s|. |$L: |$S, |$Y, |pp. $P.`
+  nature    | :nature         | :nature         | `$A |$T. |in |$B |$N edn |Vol. $V |(ed$s. $E) |$P |(|$S, |$L, |$Y|).`
+}
+
+table Part   | letter: Str | is_needed: Bool {
+  authors    | "$A"        | true
+  year       | "$Y"        | true
+  title      | "$T"        | true
+  editors    | "$E"        | false
+  book_title | "$B"        | true
+  edition    | "$N"        | false
+  volume     | "$V"        | false
+  place      | "$L"        | false
+  publisher  | "$S"        | true
+  pages      | "$P"        | false
+}
+
+table Publisher | text: Str {
+  word          | "Springer"
+  press         | "MIT Press"
+  person        | "W. W. Norton"
+  company       | "John Wiley & Sons"
+}
+
+data Chapter {
+  form: Form,
+  author: Author = :smith,
+  co_authors: List<Author> = [],
+  editor: Author = :berg,
+  co_editors: List<Author> = [:cruz],
+  year: Year = 1998,
+  title: Title = :plain,
+  book: Title = :colon,
+  publisher: Publisher = :word,
+  span: Span = Span {},
+  gaps: List<Part> = [],
+}
+
+fn people(first: Author, others: List<Author>, typing: Typing) -> Sample {
+  Sample { first, others, is_spelled_out: typing is :chicago | :note, source: :word, typing }
+}
+
+// In the style below, a list of names is written as an article's authors are in samples.tests.
+fn shown(sample: Sample) -> Text { sample.expected().cut('|').0 }
+
+// Returns a part as it's typed, and as it has to come back.
+fn Chapter.part(self, part: Part) -> (Text, Text) {
+  (authors, editors) =
+    (people(@author, @co_authors, @form.authors), people(@editor, @co_editors, @form.editors))
+  same = match part {
+    :authors => return (authors.typed_authors(), shown(authors))
+    :editors => return (editors.typed_authors(), shown(editors))
+    :pages => return (@span.text("-"), Span { ..@span, dropped: 0 }.text("–"))
+    :year => "{@year}"
+    :title => "{@title.text}"
+    :book_title => "{@book.text}"
+    :edition => "2nd"
+    :volume => "3"
+    :place => "New York"
+    :publisher => "{@publisher.text}"
+  }
+
+  (same, same)
+}
+
+const tidied: List<(Text, Text)> = [
+  ("..", "."),
+  ("in , ", "in "),
+  (") , ", ") "),
+  ("?.", "?"),
+  ("?,”", "?”"),
+  ("?,\"", "?\""),
+  (", )", ")"),
+  (" ()", ""),
+  (", .", "."),
+  ("). ", ") "),
+]
+
+fn Chapter.typed(self) -> Text {
+  var text = @form.pattern.split('|')
+    .filter(piece => not @gaps.any(gap => piece.contains(gap.letter)))
+    .join("")
+    .replace("$s", if @co_editors.is_empty() { "" } else { "s" })
+  for part in Part.all { text = text.replace(part.letter, @part(part).0) }
+  for (untidy, tidy) in tidied[..tidied.size - Int(@form is not :springer)] {
+    text = text.replace(untidy, tidy)
+  }
+
+  text.trim_chars(ascii_set(" ,"))
+}
+
+fn Chapter.expected(self) -> Text {
+  Part.all
+    .map(part => if not @gaps.has(part) {
+      @part(part).1
+    } else if part.is_needed {
+      "[{part.name}?]"
+    } else {
+      ""
+    })
+    .join("|")
+}
+
+const field_by_field = [
+  `article = {label}`,
+  `book = {label}`,
+  `chapter = {authors}|{year}|{title}|[{editors}]|{book_title}|[{edition}]|[{volume}]|[{place}]|{publisher}|[{pages}]`,
+  `name = {surname} {bare_initials}`,
+  `separator = +`,
+  `last_separator = +`,
+].join("\n")
+
+fn run(text: Str) -> Restyled { restyle(text, style.parse(field_by_field)) }
+
+// Expects the chapter to come back with just its gaps reported. One that `is_hard` may be set
+// aside.
+fn check(chapter: Chapter, is_hard: Bool) {
+  result = run(chapter.typed())
+  reports = result.flags.map(flag => report.describe(flag))
+  if is_hard and result.references.is_empty() {
+    expect reports is [only] and only.contains(">>")
+    return
+  }
+
+  needed = chapter.gaps.filter(gap => gap.is_needed)
+  expect (chapter.typed(), result.texts()) == (chapter.typed(), [chapter.expected()])
+  expect reports
+    == needed.map(gap => "line 1: {result.references[0].label.text()} has no {gap.name}")
+  if not chapter.gaps.has(:authors) {
+    expect result.references[0].label.authors.starts_with(chapter.author.surname)
+  }
+}
+
+test "every title comes back from every form, as the chapter's and as the book's" {
+  (form, title) = (each(Form.all), each(Title.all))
+  check(Chapter { form, title }, title.is_hard)
+  check(Chapter { form, book: title }, title.is_hard)
+}
+
+test "so does every publisher, with or without the fields that a chapter needn't have" {
+  (form, publisher) = (each(Form.all), each(Publisher.all))
+  for gap in [Part.editors, :edition, :volume, :place, :pages] {
+    if form is :mla and gap is :editors { continue }  // With no "In", that's a book.
+    check(Chapter { form, publisher, gaps: [gap] }, is_hard: false)
+    check(Chapter { form, publisher, gaps: [gap, :edition, :volume] }, is_hard: false)
+  }
+}
+
+test "any authors and editors come back apart, in order and with their particles" (
+  chapter: Chapter,
+) {
+  usual = Chapter { ..chapter, title: :plain, book: :colon, gaps: [] }
+
+  // A single page that could be a year is taken for one, unless it has its "p."
+  is_like_year = usual.span.length == 0 and Year.of(usual.span.first) is not none
+  check(usual, is_hard: is_like_year and usual.form is :chicago | :note | :nature)
+}
+
+test "a chapter that lacks a field it needs is reported, or set aside" {
+  (form, gap) = (each(Form.all), each(Part.all.filter(part => part.is_needed)))
+  if form is :mla and gap is :title { return }  // That's a book, with an editor.
+  gaps: List<Part> = if gap is :publisher { [gap, :place] } else { [gap] }
+
+  // The Smith of "John A. Smith, in Rest" could be a title.
+  check(Chapter { form, gaps }, is_hard: gap is :authors or (form is :note and gap is :title))
+}
+
+test "a link changes no other field of a chapter" {
+  chapter = Chapter { form: each(Form.all) }
+  result = run("{chapter.typed()} https://doi.org/10.1/a")
+  expect result.texts() == [chapter.expected()]
+  expect result.references[0].work.link == "https://doi.org/10.1/a"
+}
+
+fn check_joined(first: Str, second: Str) {
+  for link in ["", ".", ". https://doi.org/10.1/a"] {
+    typed = "{first.trim_suffix(".")}{link}\n {second}"
+    result = run(typed)
+    expect (typed, result.texts()) == (typed, [])
+      and report.describe(result.flags[0]).contains(">>")
+  }
+}
+
+// The fewer numbers a chapter has, the less there is to show where it ends.
+fn bare_chapter(form: Form) -> Text {
+  gaps = each<List<Part>>([], [:edition, :volume, :pages], [:editors])
+  Chapter {
+    form,
+    gaps: if form is :mla { gaps.filter(gap => gap is not :editors) } else { gaps },
+  }.typed()
+}
+
+test "a chapter that has run into an article or a book is set aside, before it or after" {
+  set_time_limit(120s)
+  chapter = bare_chapter(each(Form.all))
+  for typing in Typing.all {
+    for source in [Source.word, :imprint] {
+      other = Sample { first: :neil, source, typing }
+      check_joined(chapter, other.typed())
+      check_joined(other.typed(), chapter)
+      if typing is not :note {
+        check_joined(Sample { ..other, gap: :year }.typed(), chapter)
+      }
+    }
+  }
+}
+
+test "so is one that has run into another chapter" {
+  set_time_limit(120s)
+  chapter = bare_chapter(each(Form.all))
+  for form in Form.all {
+    check_joined(chapter, Chapter { form, author: :neil }.typed())
+  }
+}
