@@ -266,10 +266,8 @@ pub fn as_publisher(source: [Word]) -> Body? {
     and name.get(comma + 1) is some(state)
     and state.initials()?.size == 2
     and (comma + 2 == name.size or state.ends_with(","))
-  is_publisher = could_be_source(source)
-    and breaks.at_sentences(source).all(at => source[at - 1].is_dotted_initials())
-    and not name.any(word => word.ends_with(":"))
-    and not is_town_and_state
+  is_publisher =
+    could_be_source(source) and not name.any(word => word.ends_with(":")) and not is_town_and_state
   if is_publisher { with_source([], source, :book) } else { none }
 }
 

@@ -1,10 +1,12 @@
 // Puts the parts of a chapter together, in every way that is plausible.
 import ./body
 import ./breaks
+import ./byline
 import ./container { Container }
 import ./credits
 import ./forms
 import ./links
+import ./names
 import ./numbers { Numbers }
 import ./opening { Opening }
 import ./reading { Reading }
@@ -118,8 +120,13 @@ fn is_enclosed(title: [Word]) -> Bool {
 fn openings(words: [Word], end: Int, above: Authors) -> List<Opening> {
   head = words[..end]
   if words[end].typed == "in" and not opening.is_ditto(words[0]) {
-    of_note = forms.before_quotation(head)
-      .filter(start => start.has_authors() and breaks.unquoted(head[start.end..]) is not none)
+    found = if head[end - 1].is_braced {
+      byline.readings(head, above, has_place: true)
+    } else {
+      forms.before_quotation(head)
+    }
+
+    of_note = found.filter(start => start.has_authors() and is_enclosed(head[start.end..]))
     if not of_note.is_empty() { return of_note }
   }
 
@@ -150,9 +157,17 @@ fn ending_at(words: [Word], end: Int, above: Authors) -> List<Reading> {
   if books.is_empty() { return [] }
 
   // Editors in front would be the book's, and not the chapter's authors.
-  starts = openings(words, end, above).filter(start => {
+  all = openings(words, end, above).filter(start => not start.list.authors.are_editors)
+  if not all.any(start => is_own_title(words[start.end..end], start)) { return [] }
+
+  // A title that looks like a name, such as "Reading John F. Kennedy", still casts doubt on others.
+  starts = all.filter(start => {
     title = words[start.end..end]
-    not start.list.authors.are_editors and is_own_title(title, start)
+    is_own_title(title, start)
+      or (start.has_authors()
+        and not start.is_open_ended
+        and names.begins_with_name(title)
+        and not container.has_other_fields(title))
   })
 
   books.flat_map(book => {

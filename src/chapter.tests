@@ -45,6 +45,7 @@ test "after edited by, given names come first, and end where the publisher or th
     ("Cambridge Univ. Press", "|Cambridge Univ. Press"),
     ("New York, NY: Knopf", "New York, NY|Knopf"),
     ("Boston: Little, Brown", "Boston|Little, Brown"),
+    ("Bedford/St. Martin's", "|Bedford/St. Martin's"),
     ("New York: Knopf", "New York|Knopf"),
   )
   for rest in [
@@ -87,6 +88,7 @@ test "a book's title that could end in two places is marked, and braces settle i
   expect_doubt("book_title", "{start} Rest, >>Sleep and Time,<< Springer, pp 1-9")
   expect outcome("{start} \{Rest, Sleep and Time}, Springer, pp 1-9")
     == "Naps|Lee B.|Rest, Sleep and Time||Springer"
+  expect_doubt("book_title", "{start} Rest. >>Wm.<< Morrow, pp 1-9")
   expect_doubt("title_or_source", "{start} >>Cambridge,<< MA: MIT Press, pp 1-9")
 }
 
@@ -280,4 +282,27 @@ test "a field that is missing isn't made up from its neighbors" {
   )
   expect outcome(typed) == expected
   expect_doubt("book_title", "Abel, N. (1998) 'Naps', in Lee, B. (ed.) >>Leeds: Ash,<< pp. 1-9.")
+}
+
+test "a title with a name in it isn't given to the author or the editor" {
+  expect_doubt(
+    "authors_end",
+    "Le, T. >>Reading John F.<< Kennedy. in Rest (ed. Lee, B.) 1-9 (Wiley, 2004).",
+  )
+  expect_doubt("editors", `Jo Orr, "Naps," in >>T. S. Eliot, ed. Bo Lee<< (Leeds: Ash, 1998), 45.`)
+}
+
+test "a title in braces after a comma isn't one more author" {
+  expect outcome(
+    "{each("J. Orr", "Jo Orr")}, \{Naps}, in \{T. S. Eliot}, ed. Bo Lee (Leeds: Ash, 1998), 45."
+  ) == "Naps|Lee B.|T. S. Eliot|Leeds|Ash"
+}
+
+test "a book's editors in front of a chapter aren't taken for its authors" {
+  typed = each(
+    "Lee, B. (Ed.). (1998). Naps. In Rest (pp. 1-9). Leeds: Ash.",
+    `Lee, Bo, ed. "Naps." In Rest, 1-9. Leeds: Ash, 1998.`,
+    "In B. Lee (Ed.), Rest (pp. 1-9). Leeds: Ash.",
+  )
+  expect outcome(typed).contains(">>")
 }

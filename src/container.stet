@@ -62,12 +62,19 @@ data Ending { run: Run, in_brackets: Body? = none }
 // A book whose other fields are still to be checked. `runs` has its details, in order.
 data Draft { credit: Credit?, title: Span, source: Span, runs: List<Run> }
 
+// The stops of "W. W. Norton" and "Bedford/St. Martin's" don't count.
+fn is_one_sentence(source: [Word]) -> Bool {
+  breaks.at_sentences(source)
+    .all(at => source[at - 1].is_dotted_initials() or source[at - 1].core.ends_with("/St"))
+}
+
 // Divides the words from `start` on into a title and a publisher, with any details between them.
 fn divided(words: [Word], start: Int, credit: Credit?, ending: Run) -> List<Draft> {
   end = words.size
   for at in max(start, end - body.max_source_words - numbers.max_words)..end {
     run = details.at(words, at, :title)
-    if run.span.end > at and body.as_publisher(words[run.span.end..]) is not none {
+    source = words[run.span.end..]
+    if run.span.end > at and is_one_sentence(source) and body.as_publisher(source) is not none {
       return [
         Draft {
           credit,
@@ -118,6 +125,7 @@ fn around(words: [Word], start: Int, credit: Credit) -> Draft? {
   // After a mere comma, "Madonna, and Jo Orr, Ash" is the rest of a list that we couldn't read.
   source = words[after.span.end..]
   if words[after.span.end - 1].ends_with(",") and not is_one_name(source) { return none }
+  if not is_one_sentence(source) { return none }
   Draft {
     credit,
     title: between(start, max(before.span.start, start)),

@@ -160,9 +160,10 @@ fn beside_mark(words: [Word], start: Int, mark: Int, is_note: Bool) -> List<Cred
   after = after_mark(words, mark, mark + 1)
   if after.is_empty() { return before }
 
-  // Many a title has the shape of a name. In a note, only initials make it likely to be one.
+  // Many a title has the shape of a name. In a note it takes initials to cast doubt on one.
   has_initials = before.any(credit => credit.list.authors.has_only_initials())
-  if has_initials and words[start..mark].any(word => word.is_dotted_initials()) { return before }
+  is_dotted = words[start..mark].any(word => word.is_dotted_initials())
+  if has_initials and is_dotted and not is_note { return before }
   if not has_initials and (is_note or mark == start + 1) { after } else { before + after }
 }
 
