@@ -142,3 +142,31 @@ test "the first author who differs decides the order, however many come before" 
   listed = restyle(typed.join("\n"), style.parse("article = \{label}\nbook = \{label}")).references
   expect listed.map(reference => reference.line) == [4, 3, 2, 1]
 }
+
+fn with_chapters(lines: [Str]) -> List<Text> {
+  brief = style.parse("article = \{label}\nbook = \{label}\nchapter = \{label}")
+  restyle(lines.join("\n"), brief).texts()
+}
+
+test "dashes below a chapter stand for its authors, unless the style sets it aside" {
+  typed = [
+    "Orr C. Naps. In: Lee B, editor. Rest. Leeds: Ash; 1998.",
+    "———. Bats. Leeds: Ash, 1999.",
+  ]
+  expect with_chapters(typed) == ["Orr 1998", "Orr 1999"]
+  expect restyled(typed) == [
+    "line 1: set aside: the style has no chapter line",
+    "line 2: set aside: the authors can't be read",
+  ]
+}
+
+test "a chapter is another work if its editors or its book differ, and so is the book itself" {
+  first = "Orr C. Rest. In: Lee B, editor. Rest. Leeds: Ash; 1998."
+  other = each(
+    "Orr C. Rest. In: Poe B, editor. Rest. Leeds: Ash; 1998.",
+    "Orr C. Rest. In: Lee B, et al., editors. Rest. Leeds: Ash; 1998.",
+    "Orr C. Rest. In: Lee B, editor. Naps. Leeds: Ash; 1998.",
+    "Orr C. Rest. Leeds: Ash; 1998.",
+  )
+  expect with_chapters([first, other]) == ["Orr 1998a", "Orr 1998b"]
+}
