@@ -3,6 +3,7 @@ import ./bibliography { Restyled, restyle }
 import ./report
 import ./samples { Author, Sample, Source, Span, Title, Typing, Year }
 import ./style
+import ./work { Work }
 
 // Each capital after a $ stands for a field. If that's left out, so is the rest of its part between
 // bars. A $s is the plural of an editor's mark.
@@ -226,5 +227,34 @@ test "so is one that has run into another chapter" {
   chapter = bare_chapter(each(Form.all))
   for form in Form.all {
     check_joined(chapter, Chapter { form, author: :neil }.typed())
+  }
+}
+
+// Returns the words and numbers of a text, without their punctuation.
+fn plain_words(text: Str) -> List<Text> {
+  text.split_in(ascii_set(" .,;:()\"-"))
+    .list()
+    .map(word => word.replace("“", "").replace("”", "").replace("‘", "").replace("’", ""))
+    .filter(word => word != "")
+}
+
+test "a chapter that loses any word or mark invents nothing, and has no editor for an author" {
+  typed = Chapter { form: each(Form.all) }.typed()
+  words = typed.words().list()
+  for at, word in words {
+    for rest in ["", word.trim_end_chars(ascii_set(".,;:)"))] {
+      damaged = "{words[..at].join(" ")} {rest} {words[at + 1..].join(" ")}"
+      result = run(damaged)
+      for flag in result.flags { expect report.describe(flag).starts_with("line 1: ") }
+      [listed] = result.references else continue
+      if listed.work.kind is not :chapter { continue }
+
+      Work { authors, title, book_title, place, source, .. } = listed.work
+      surnames = authors.names.map(name => name.surname).join(" ")
+      expect (damaged, surnames.contains("Berg") or surnames.contains("Cruz")) == (damaged, false)
+      for field in [title, book_title, place, source] {
+        expect plain_words(field else "").all(each => plain_words(damaged).has(each))
+      }
+    }
   }
 }

@@ -5,6 +5,7 @@ set -eu
 cat > house <<'END'
 article = {label}|{title}|{pages}
 book = {label}|{title}
+chapter = {label}|{title}|{book_title}|{pages}
 END
 
 # Each of the 100 years has 500 works by the same authors, so their letters run to two places.
@@ -48,6 +49,23 @@ echo "$(repeat 'Bo Lee, ')and Jo Orr, \"Sleep,\" Brain 12 (1998): 451-9." > list
 test "$(timeout 20 "$PROGRAM" --style house list)" = 'Lee et al. 1998|Sleep|451–459'
 echo "$(repeat 'B. Lee, ')Deep Sleep. Boston, MA, USA: Ash, 1998." > list
 test "$(timeout 20 "$PROGRAM" --style house list)" = 'Lee et al. 1998|Deep Sleep'
+
+# So are a chapter's editors, wherever they come.
+for book in \
+  "In: $(repeat 'Lee B, ')editors. Rest. Leeds: Ash; 1998. p. 451-9." \
+  "In Rest, edited by $(repeat 'Bo Lee, ')and Al Poe, 451-9. Leeds: Ash, 1998." \
+  "in Rest, $(repeat 'B. Lee, ')and A. Poe, Eds. Leeds: Ash, 1998, pp. 451-9." \
+  "in Rest (eds $(repeat 'Lee, B., ')& Poe, A.) 451-9 (Springer, 1998)."; do
+  echo "Orr, Jo. \"Naps.\" $book" > list
+  test "$(timeout 20 "$PROGRAM" --style house list)" = 'Orr 1998|Naps|Rest|451–459'
+done
+
+# A chapter whose title could end at any of thousands of words is set aside.
+echo "Orr, J. (1998). $(repeat 'Aa. In ')Rest (pp. 1-9). Leeds: Ash." > list
+code=0
+timeout 20 "$PROGRAM" --style house list > out 2> err || code=$?
+test "$code" -eq 1
+grep -q '^line 1: set aside' err
 
 # A heading above an indented list makes one entry of it all.
 echo "References $(repeat 'Lee, B. (1998) Sleep. Leeds: Ash. ')" > list
