@@ -136,6 +136,7 @@ fn openings(words: [Word], end: Int, above: Authors) -> List<Opening> {
 // Returns the readings of MLA's book, which begins at the word `start` and has its editors after
 // it.
 fn without_in(words: [Word], start: Int) -> List<Container> {
+  if not credits.has_editors(words[start..]) { return [] }
   container.readings(words, start).filter(book => book.credit?.is_leading == false)
 }
 

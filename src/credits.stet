@@ -18,6 +18,7 @@ pub data Credit { list: NameList, span: Span, is_leading: Bool = false }
 // Returns true for "(Eds.)" or the "editor." of "Lee B, editor.", but not for "rev. ed.", "letters
 // to the editor", "Authors, Editors, and Readers" or the initials ED.
 fn is_mark(words: [Word], at: Int) -> Bool {
+  if not words[at].core.trim_prefix("(").first_bytes(2).equals_no_case_ascii("ed") { return false }
   word = without_brackets(words[at])
   if not word.is_in(marks) or not breaks.is_set_off(words, at) { return false }
   if at > 0 and details.edition(words[at - 1..]) is not none { return false }
