@@ -11,7 +11,7 @@ import ./numbers { Numbers }
 import ./opening { Opening }
 import ./reading { Reading }
 import ./vocabulary { words_after_in }
-import ./words { Word, is_closing_quote }
+import ./words { Word }
 import ./work { Authors, Work }
 
 // Returns true if the word `at` is an "In" that a chapter's title could end before.
@@ -96,7 +96,7 @@ fn may_be_book(words: [Word], found: Reading, book: Container) -> Bool {
 // does with no "In" after it.
 fn follows_closing_mark(words: [Word], at: Int) -> Bool {
   last = words[at - 1]
-  (last.is_braced or last.core.char_list().last() is some(c) and is_closing_quote(c))
+  (last.is_braced or last.ends_with_quote())
     and breaks.is_set_off(words, at)
     and (not words[at].is_lower_case() or words[at].typed == "edited")
 }
@@ -136,8 +136,7 @@ fn openings(words: [Word], end: Int, above: Authors) -> List<Opening> {
 // Returns the readings of MLA's book, which begins at the word `start` and has its editors after
 // it.
 fn without_in(words: [Word], start: Int) -> List<Container> {
-  if not credits.has_editors(words[start..]) { return [] }
-  container.readings(words, start).filter(book => book.credit?.is_leading == false)
+  if credits.has_edited_by(words[start..]) { container.readings(words, start) } else { [] }
 }
 
 // Returns the readings of the book after the "In" at `at`. Where MLA's comma comes before the
@@ -198,7 +197,7 @@ pub fn hidden_in(words: [Word], chosen: Reading) -> Int? {
     (title, rest) = (words[chosen.opening.end..end], words[end..chosen.numbers_span.start])
     has_pages = chosen.work.pages is not none or container.has_pages(rest)
     is_chapter = if not is_in(words, end) {
-      has_pages and is_enclosed(title) and credits.has_editors(rest)
+      has_pages and is_enclosed(title) and credits.has_edited_by(rest)
     } else if credits.has_editors(rest) {
       has_pages or is_enclosed(title)
     } else {

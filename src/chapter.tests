@@ -180,6 +180,7 @@ test "a book or an article with In in it stays what it is" {
     (`Abel, N. (1998). {Naps. In Beds}. Leeds: Ash, pp. 1-9.`, "book: Naps. In Beds"),
     (`Abel, N. (1998). "Naps. In Beds." Leeds: Ash, pp. 1-9.`, "book: Naps. In Beds"),
     ("Truman Capote. In Cold Blood. Leeds: Ash, 1998, pp. 1-9.", "book: In Cold Blood"),
+    ("Abel, N. (1998). Naps, in Brief. Br Med J, 1-9.", "article: Naps, in Brief"),
     ("Abel, N. (1998). Naps. In Vitro, 12, 451-9.", "article: Naps"),
     (`N. Abel, "Naps," In Vitro Cell. Dev. Biol., vol. 12, pp. 451-9, 1998.`, "article: Naps"),
   )
@@ -305,4 +306,15 @@ test "a book's editors in front of a chapter aren't taken for its authors" {
     "In B. Lee (Ed.), Rest (pp. 1-9). Leeds: Ash.",
   )
   expect outcome(typed).contains(">>")
+}
+
+test "the Ed. of a journal's name isn't an editor" {
+  journal =
+    each("Angew. Chem. Int. Ed. Engl.", "J. Chem. Ed.", "Sleep, Polymer Ed.", "Res. Ed. Sci.")
+  for title in [`"Naps,"`, `"Naps, in Brief,"`, "Naps, in Brief."] {
+    typed = "Abel, N. (1998). {title} {journal}, vol. 12, pp. 1-9."
+    expect not outcome(typed).contains("|")
+  }
+
+  expect outcome(`N. Abel, "Naps," Int. Ed. Engl., vol. 12, pp. 1-9, 1998.`) == "article: Naps"
 }

@@ -214,10 +214,12 @@ fn has_clear_publisher(words: [Word], book: Container, ending: Ending) -> Bool {
       or not words[book.source.start - 1..book.source.end - 1].any(word => word.ends_with(","))
   }
 
-  // A plain "In" may begin the subtitle of an article.
+  // With no colon or quotation mark beside it, the "In" may be inside the title of an article.
+  is_after_title =
+    words[book.title.start - 1].ends_with(":") or words[book.title.start - 2].ends_with_quote()
   not is_meeting
     and not source.any(word => breaks.is_abbreviation(word))
-    and (words[book.title.start - 1].typed != "In" or book.details.edition is not none)
+    and (is_after_title or book.details.edition is not none)
 }
 
 // Returns true for "B. Lee, Rest" or "Lee B. Rest", whose names may be editors with no mark.

@@ -22,6 +22,15 @@ fn is_mark(words: [Word], at: Int) -> Bool {
   word = without_brackets(words[at])
   if not word.is_in(marks) or not breaks.is_set_off(words, at) { return false }
   if at > 0 and details.edition(words[at - 1..]) is not none { return false }
+
+  // Nor is the "Ed." of "Angew. Chem. Int. Ed." a mark.
+  if at > 0
+      and breaks.is_abbreviation(words[at - 1])
+      and words[at - 1].initials() is none
+      and words[at].core == "Ed" {
+    return false
+  }
+
   words[at].typed.starts_with("(")
     or word.is_lower_case()
     or (word.has_stop() and word.core is not "ED" | "EDS")
@@ -42,6 +51,11 @@ fn first_mark(words: [Word], start: Int) -> Int? {
 }
 
 pub fn has_editors(words: [Word]) -> Bool { first_mark(words, 0) is not none }
+
+// Returns true if the first editors come after an "edited by".
+pub fn has_edited_by(words: [Word]) -> Bool {
+  first_mark(words, 0) is some(mark) and is_edited_by(words, mark)
+}
 
 // Returns true for "translated by", "(J. Orr, Trans.)" or "Orr J, translator.", but not for "The
 // Task of the Translator" or "Trans fats".

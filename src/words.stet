@@ -83,6 +83,10 @@ pub fn Word.ends_sentence(self) -> Bool {
   not @is_braced and inner.bytes.last() is some('?' | '!' | '.' | ',')
 }
 
+pub fn Word.ends_with_quote(self) -> Bool {
+  @core.char_list().last() is some(c) and is_closing_quote(c)
+}
+
 pub fn is_closing_quote(c: Char) -> Bool { c is '"' | '\'' | '”' | '’' | '»' | '“' }
 
 // Tests the word against a list in lower case. A word in braces is never taken for a keyword.
