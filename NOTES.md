@@ -5,7 +5,8 @@
   ticket takes every chapter to have been set aside, and says that what was listed keeps its fields.
   But some were listed as books, with the editors inside the title: IEEE's `"Sleep," in Rest, J.
   Peters, Ed. Leeds: Ash, 1998`, MLA's or Harvard's with a `2nd ed.`, and one with no title of its own.
-  They're in the forms that the ticket asks for, so they're now read as chapters.
+  They're in the forms that the ticket asks for, so they're now read as chapters, or set aside if they
+  can't be.
 - **Should a paper with a volume be set aside, as in `in Proc. CVPR, vol. 2, 2016, pp. 1-9`?** It has
   neither editors nor a publisher, but it was listed as an article, and has the shape of one from
   `In Vitro`. So it still is.
@@ -36,8 +37,13 @@
   articles and books. Two chapters are one work only if their books' titles and editors agree too.
 - A chapter that names a translator is set aside, and so is a paper with neither editors nor a
   publisher. So is a chapter whose own authors are marked as editors, since they may be the book's.
-- If the style has no `chapter` line, a chapter is set aside, with all of it marked. One that is in
-  doubt is reported for its doubt instead.
+- If the style has no `chapter` line, a chapter is set aside, with all of it marked, so dashes below
+  it stand for nobody. One that is in doubt is reported for its doubt instead.
+- A chapter's lone page needs its "p.", unless it comes straight after the editors, a note's bracket
+  or a year and a colon. In the first two places, one from 1400 to 2099 needs it too.
+- Editors who follow "edited by" end with the name after their "and". IEEE's "Ed." has one editor and
+  its "Eds." several, if that settles where they begin.
+- With no pages, "Edited by" after a stop doesn't make a chapter, since a book has it too.
 - A reading that leaves fewer of the authors, year, title, source and a chapter's book title empty
   beats one that leaves more. Only a tie is a doubt.
 - An entry needs two of its authors, title and source to be listed at all, so a heading is set aside.

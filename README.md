@@ -1,8 +1,8 @@
 # Reference List Restyler
 
-Reads a bibliography of journal articles and books that was typed in a mix of styles. It expands
-the page spans, sorts the entries, gives each an author-year label and writes them in your house
-style. An entry that could be read in more than one way is set aside for you to settle.
+Reads a bibliography of journal articles, books and chapters that was typed in a mix of styles. It
+expands the page spans, sorts the entries, gives each an author-year label and writes them in your
+house style. An entry that could be read in more than one way is set aside for you to settle.
 
     stet build
     tmp/main --style styles/harvard.style sample.txt
@@ -54,6 +54,8 @@ label yet, so the letters are only final once there are none.
 |-|-|
 | Where a title begins or ends | Braces around it: `Lee BA. {Dreams. Part II}. Mind. 2001;7:21-8.` |
 | Where names end, as in `John A. Smith, Sleep. Leeds: Ash, 1998` | The surname first and a stop, `Smith, John A. Sleep`, or the year straight after the names |
+| Where the title of a chapter's book begins or ends | Braces around it: `In {Rest. Part II}` |
+| Where a chapter's editors begin or end | `and` before the last of them, and braces around the book's title |
 | Which words are a surname | Braces around it: `Gabriel {García Márquez}` |
 | Particle or middle name, as in `Beauvoir, Simone De` or `Nguyen, Thi Van` | A particle in front, `De Beauvoir, Simone`, or braces around a middle name, `Nguyen, Thi {Van}` |
 | One person or two, in Chinese, Japanese or Korean script | `&` before the last of several, `王小明 & 李四`, or braces around one person's surname, `{山田}, 太郎` |
@@ -113,6 +115,52 @@ taken for one. `W. H. Freeman, Oxford, England` can seem to be a second entry, a
 `W. H. Freeman, New York, NY` and `MIT Press, London, England` don't. To be sure, type
 `London: Prentice Hall`.
 
+## Chapters
+A chapter has authors, a year, a title, its book's title and a publisher. It may have editors, a place,
+an edition, a volume, pages and a link. These forms are read:
+
+    Abel N. Naps. In: Lee B, editor. Rest. 2nd ed. Leeds: Ash; 1998. p. 21-8.
+    Abel, N. (1998). Naps. In B. Lee (Ed.), Rest (2nd ed., Vol. 3, pp. 21-8). Ash.
+    Abel, N. (1998) 'Naps', in Lee, B. (ed.) Rest. Leeds: Ash, pp. 21-8.
+    Abel N (1998) Naps. In: Lee B (ed) Rest. Springer, Berlin, pp 21-8
+    Abel, Nina. "Naps." In Rest, edited by Bo Lee, 21-8. Leeds: Ash, 1998.
+    Nina Abel, "Naps," in Rest, ed. Bo Lee (Leeds: Ash, 1998), 21-8.
+    Abel, Nina. "Naps." Rest, edited by Bo Lee, Ash, 1998, pp. 21-8.
+    N. Abel, "Naps," in Rest, B. Lee, Ed. Leeds: Ash, 1998, pp. 21-8.
+    Abel, N. Naps. in Rest (ed. Lee, B.) 21-8 (Springer, 1998).
+
+Editors are read as authors are, but given names come first after "edited by". A publisher in
+brackets, or before its place, needs a publisher's word, as a book's does. The "In" needs a stop, a
+comma or a question mark before it, so `'Naps' in Lee, B. (ed.) Rest` is taken for a book's title.
+
+**With no editors,** an entry is a chapter if it has pages and a publisher, and its title is followed
+by "In", "in" or "In:" and a capital. So `Sleep. In Search of Rest. Leeds: Ash, pp. 21-8` is one,
+unless you put braces around the whole title. These stay books, with all of it for their title: one
+with no pages, one with nothing before the "In", and `In 1984`. So does one whose pages could be
+years, as in `In Rest, 1501-20. Leeds: Ash`, so type `pp.` there.
+
+Such a publisher is known by a `Place:` or a publisher's word. Any other name counts after the pages or
+an edition, or before Vancouver's semicolon. It also counts after a stop, if the chapter's title is
+quoted or the "In" has a colon. But if the book's title has an abbreviation or a word such as
+"Proceedings", the name only counts straight after the pages, and with no comma. A volume after the
+source makes that a journal, unless it has both a place and a publisher's word. So
+`In Vitro, vol. 12, pp. 1-9` is an article, and so is `in Proc. CVPR, vol. 2, pp. 1-9`. A paper with
+no volume, editors or publisher is set aside, but its town or the last sentence of its title can be
+taken for a publisher, as in `(pp. 1-9). Barcelona`.
+
+**A chapter is set aside** if its editors, either title or its publisher can be read in more than one
+way. That includes `Sleep. In Rats. In Mice`, `edited by Bo Lee, Jo Orr, Ash` and, outside a note,
+`In Animal Sleep, ed. Bo Lee`. It's also set aside if it names a translator, by "translated by",
+"trans." or "translator", or if it names the book's own author or has a `ch. 3` among its numbers. A
+title of several sentences can seem to hold a second entry. Braces around it prevent that.
+
+Some doubts can't be seen. In MLA's form, an "In" that begins the book's title is dropped, unless a
+word in lower case or one such as Search or Praise follows, which sets the entry aside. With no title
+of its own, MLA's chapter is a book, and so is `Capote, T. In Cold Blood, edited by Bo Lee` unless
+pages come before its publisher. If the publisher is missing, the book's subtitle may be taken for
+it, or the last editor of a list with no "and". If the book's title is missing, so may the Berlin of
+`Berlin, Germany: Ash`. The name of a series stays in the book's title.
+
 ## The style
 A style has a `setting = value` on each line, and `#` begins a comment line. Put a value in double
 quotes to keep the spaces at its ends. There are three to start from in styles/.
@@ -171,11 +219,15 @@ Proved, for every input on which the program finishes:
 - **Doubts.** Of the readings that were found for an entry, one is chosen only if every other says
   the same or leaves more fields empty, and that choice fails only if two different ones tie. For
   Chicago's note of an article or IEEE's book, a doubt leads to a second choice, among just the
-  readings that fit that form. Finding the readings, putting them to each choice, counting their
+  readings that fit that form, and so does IEEE's town in a title. An entry that has readings as a
+  chapter is chosen among just those. Finding the readings, putting them to each choice, counting their
   empty fields, the other reasons to set an entry aside, and marking the doubtful part are only tested.
-- **Missing fields.** If the reading of a listed work lacks its authors, year, title or source, or a
-  field that the style requires, there's a flag for its line that names the field. That the reading
-  lacks just what wasn't typed is only tested.
+- **Missing fields.** If the reading of a listed work lacks its authors, year, title or source, a
+  chapter's book title, or a field that the style requires, there's a flag for its line that names the
+  field. That the reading lacks just what wasn't typed is only tested.
+- **Chapters.** These rules cover chapters too. The check of a clear entry against the style refuses it
+  just if it's a chapter and the style has no line for one. Telling a chapter from a book, keeping its
+  editors out of its authors, and which two chapters are one work, are only tested.
 
 Each reference is proved to be written from its own work and label, and the function that prints the
 list is proved to print each reference once, in order. Filling in the style's template, wording and
@@ -195,6 +247,9 @@ the list, reporting line breaks, and telling authors, title, place and publisher
   marks in their titles and sources.
 - They are wrapped at every space, at hyphens and at every position in a link. Just the breaks in a
   word or a link must be reported.
+- Known chapters are typed in nine forms, with drawn authors, editors and spans, and with any one field
+  left out. They lose each word in turn, and are run into articles, books and other chapters.
+  src/chapter_trip.tests names those that may be set aside.
 - Days and months are typed beside drawn issues and pages, and must change neither.
 - Drawn lists of names in Chinese, Japanese and Korean script are typed in each style.
 - Every known particle is tried in each place in a name.

@@ -53,6 +53,11 @@ spec fn is_reported_missing(flags: [Flag], line: Int, missing: [Field]) -> Bool 
 
 // Fails with a Doubt unless the entry has one reading, and the style has a line for it.
 fn read_entry(entry: Entry, above: Authors, style: Style) -> Work {
+  // A clear entry is refused just if it's a chapter, and the style has no line for one.
+  claim if citation.read(entry.words, above) returns clear {
+    fails == (clear.kind is :chapter and style.chapter is none) and if succeeds { result == clear }
+  }
+
   work = citation.read(entry.words, above)
   if style.template_for(work.kind) is none {
     fail Doubt { reason: :no_chapter_line, spans: [between(0, entry.words.size)] }
