@@ -160,11 +160,14 @@ fn ending_at(words: [Word], end: Int, above: Authors) -> List<Reading> {
   all = openings(words, end, above).filter(start => not start.list.authors.are_editors)
   if not all.any(start => is_own_title(words[start.end..end], start)) { return [] }
 
-  // A title that looks like a name, such as "Reading John F. Kennedy", still casts doubt on others.
+  // A title that looks like a name, such as "Reading John F. Kennedy", still casts doubt on one
+  // that has no quotation marks or braces.
+  is_settled = all.any(start => is_enclosed(words[start.end..end]))
   starts = all.filter(start => {
     title = words[start.end..end]
     is_own_title(title, start)
       or (start.has_authors()
+        and not is_settled
         and not start.is_open_ended
         and names.begins_with_name(title)
         and not container.has_other_fields(title))

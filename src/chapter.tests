@@ -318,3 +318,9 @@ test "the Ed. of a journal's name isn't an editor" {
 
   expect outcome(`N. Abel, "Naps," Int. Ed. Engl., vol. 12, pp. 1-9, 1998.`) == "article: Naps"
 }
+
+test "a middle initial among many authors casts no doubt on a quoted title" {
+  names = "Lee, Bo, Jo Orr, Kate L. O'Neil, John A. Smith, and Ann Poe."
+  expect outcome("{names} \"Naps.\" In Rest, edited by Bo Lee, 1-9. Leeds: Ash, 1998.")
+    == "Naps|Lee B.|Rest|Leeds|Ash"
+}
