@@ -1,16 +1,5 @@
 # Notes
 
-## Open questions
-- **May a chapter that used to be listed as a book become a chapter, if it names its editors?** The
-  ticket takes every chapter to have been set aside, and says that what was listed keeps its fields.
-  But some were listed as books, with the editors inside the title: IEEE's `"Sleep," in Rest, J.
-  Peters, Ed. Leeds: Ash, 1998`, MLA's or Harvard's with a `2nd ed.`, and one with no title of its own.
-  They're in the forms that the ticket asks for, so they're now read as chapters, or set aside if they
-  can't be.
-- **Should a paper with a volume be set aside, as in `in Proc. CVPR, vol. 2, 2016, pp. 1-9`?** It has
-  neither editors nor a publisher, but it was listed as an article, and has the shape of one from
-  `In Vitro`. So it still is.
-
 ## Rules that must always hold
 1. Different works never share an author-year label.
 2. Letter suffixes follow title order.
