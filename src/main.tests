@@ -540,3 +540,48 @@ test "a chapter that is in doubt, or has run into another entry, is set aside" w
     style_text: with_chapter,
   )
 }
+
+const with_kinds = [
+  `article = A | {label} | {authors} | {title} | {journal} | {volume}[({issue})] | {pages}`,
+  `book = B | {label} | {authors} | {title}[ | {edition}] | [{place}: ]{publisher}[ | {pages}]`,
+  `chapter = C | {label} | {authors} | {title} | [{editors}{editor_mark} | ]{book_title}[ | {edition}][ | vol. {volume}] | [{place}: ]{publisher} | {pages}`,
+].join("\n")
+
+test "a title in quotation marks or braces needs no comma before the in of an edited book"
+    with scenarios {
+  expect_list(
+    typed: [
+      "Bourdieu, P. (1986) 'The forms of capital' in Richardson, J. (ed.) Handbook of Theory. New York: Greenwood, pp. 241-58.",
+      "Hall, S. (1996) ‘Identity in question’ In: S. Hall and P. du Gay (eds) Cultural Identity. London: Sage, pp. 1-17.",
+      "Abel, Nina. 1998. “Naps” in Animal Sleep, edited by Bo Lee and Jo Orr, 121–28. Leeds: Ash.",
+      `Orr, C. (2001) {Sleep in rats} in Lee, B. (ed.) Rest. 2nd edn. London: Penguin, pp. 451-9.`,
+    ],
+    listed: [
+      "C | Abel 1998 | Abel, N. | Naps | Lee, B. and Orr, J. (eds.) | Animal Sleep | Leeds: Ash | 121–128",
+      "C | Bourdieu 1986 | Bourdieu, P. | The forms of capital | Richardson, J. (ed.) | Handbook of Theory | New York: Greenwood | 241–258",
+      "C | Hall 1996 | Hall, S. | Identity in question | Hall, S. and du Gay, P. (eds.) | Cultural Identity | London: Sage | 1–17",
+      "C | Orr 2001 | Orr, C. | Sleep in rats | Lee, B. (ed.) | Rest | 2nd | London: Penguin | 451–459",
+    ],
+    style_text: with_kinds,
+  )
+}
+
+test "with no comma before its in, a book stays one, and an unquoted chapter is set aside"
+    with scenarios {
+  expect_list(
+    typed: [
+      "Abel, N. (1998) 'Hamlet' in Performance. London: Penguin, pp. 1-9.",
+      "Baum, A. (1998) Sleep in Rats (2nd ed.). London: Penguin.",
+      "Cole, D. (1986) The forms of capital in Richardson, J. (ed.) Handbook of Theory. New York: Greenwood, pp. 241-58.",
+      "Dunn E. The forms of capital In: Richardson J, editor. Handbook of theory. New York: Greenwood; 1986. p. 241-58.",
+      "Eve, F. (1998) Sleep in North America, edited by Bo Lee. London: Penguin.",
+    ],
+    listed: [
+      "B | Abel 1998 | Abel, N. | 'Hamlet' in Performance | London: Penguin | 1–9",
+      "B | Baum 1998 | Baum, A. | Sleep in Rats | 2nd | London: Penguin",
+      "B | Eve 1998 | Eve, F. | Sleep in North America, edited by Bo Lee | London: Penguin",
+    ],
+    reported: ["line 3: set aside", "line 4: set aside"],
+    style_text: with_kinds,
+  )
+}
