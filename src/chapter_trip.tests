@@ -93,9 +93,12 @@ const tidied: List<(Text, Text)> = [
   ("). ", ") "),
 ]
 
-fn Chapter.typed(self) -> Text {
+// `joint` takes the place of the form's own title and "In".
+fn Chapter.typed(self, joint: Str? = none) -> Text {
   var text = @form.pattern.split('|')
     .filter(piece => not @gaps.any(gap => piece.contains(gap.letter)))
+    .filter(piece => joint is none or piece is not "In " | "In: " | "in ")
+    .map(piece => if piece.contains("$T") { joint else piece } else { piece })
     .join("")
     .replace("$s", if @co_editors.is_empty() { "" } else { "s" })
   for part in Part.all { text = text.replace(part.letter, @part(part).0) }
@@ -255,6 +258,36 @@ test "a chapter that loses any word or mark invents nothing, and has no editor f
       for field in [title, book_title, place, source] {
         expect plain_words(field else "").all(each => plain_words(damaged).has(each))
       }
+    }
+  }
+}
+
+// Returns what the list has for an entry, which is nothing if it's set aside.
+fn listed(typed: Str) -> List<Text> {
+  result = run(typed)
+  if result.references.is_empty() { expect report.describe(result.flags[0]).contains(">>") }
+  result.texts()
+}
+
+test "the comma between an enclosed title and an edited book changes nothing" {
+  set_time_limit(120s)
+  (form, word) = (each(Form.all), each("in", "In", "In:"))
+  chapters = Title.all.map(title => Chapter { form, title, book: title })
+    + Part.all.filter(gap => gap is not :editors | :title).map(gap => Chapter { form, gaps: [gap] })
+  for at, chapter in chapters {
+    title = ["'$T'", "‘$T’", `"$T"`, "“$T”", `{$T}`][at % 5]
+    typed = chapter.typed("{title} {word} ")
+    expect (typed, listed(typed)) == (typed, listed(chapter.typed("{title}, {word} ")))
+  }
+}
+
+test "a bare title that runs on into editors with initials is set aside" (chapter: Chapter) {
+  if chapter.title is :question { return }  // Its mark ends it.
+  gaps = chapter.gaps.filter(gap => gap is not :editors | :title)
+  for form in [Form.vancouver, :apa, :harvard, :springer] {
+    for joint in ["$T in ", "$T In: "] {
+      typed = Chapter { ..chapter, form, gaps }.typed(joint)
+      expect (typed, listed(typed)) == (typed, [])
     }
   }
 }
