@@ -130,8 +130,14 @@ an edition, a volume, pages and a link. These forms are read:
     Abel, N. Naps. in Rest (ed. Lee, B.) 21-8 (Springer, 1998).
 
 Editors are read as authors are, but given names come first after "edited by". A publisher in
-brackets, or before its place, needs a publisher's word, as a book's does. The "In" needs a stop, a
-comma or a question mark before it, so `'Naps' in Lee, B. (ed.) Rest` is taken for a book's title.
+brackets, or before its place, needs a publisher's word, as a book's does.
+
+**With no stop or comma before "in",** a title in quotation marks or braces is read as if the comma
+were there, so long as editors follow: `'Naps' in Lee, B. (ed.) Rest`. So `'Hamlet' in Performance` is
+a book, but `'Hamlet' in Performance, edited by Bo Lee` is a chapter unless you put braces around the
+whole title. Any other title sets the entry aside if its "in" is followed by names with initials and
+a mark, as in `Naps in Lee, B. (ed.) Rest`. But `Naps in Bo Lee (ed.) Rest` and `Naps in Rest, edited
+by Bo Lee` are taken for a book's title, with no flag.
 
 **With no editors,** an entry is a chapter if it has pages and a publisher, and its title is followed
 by "In", "in" or "In:" and a capital. So `Sleep. In Search of Rest. Leeds: Ash, pp. 21-8` is one,

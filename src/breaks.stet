@@ -48,6 +48,14 @@ pub fn leaves_quotation_open(words: [Word]) -> Bool {
   )
 }
 
+// Returns true for `'On 'Hamlet'`, whose last mark only closes the inner quotation. The mark of
+// '60s is an apostrophe.
+pub fn opens_more_than_it_closes(words: [Word]) -> Bool {
+  (open, close) = opening_quotes(words[0]) else return false
+  opened = words.count(word => word.core.starts_with(open) and not word.has_digit())
+  opened > words.sum(word => word.core.trim_prefix(open).count(close))
+}
+
 // Returns true for 'Sleep' and 'rest', whose last mark closes a quotation that isn't the first.
 fn ends_with_own_quotation(words: [Word], open: Str, close: Str) -> Bool {
   start = words.find_last_where(word => word.core.starts_with(open)) else return false

@@ -14,9 +14,11 @@ import ./vocabulary { words_after_in }
 import ./words { Word }
 import ./work { Authors, Work }
 
+fn says_in(word: Word) -> Bool { word.typed is "In" | "in" | "In:" | "in:" }
+
 // Returns true if the word `at` is an "In" that a chapter's title could end before.
 fn is_in(words: [Word], at: Int) -> Bool {
-  words[at].typed is "In" | "in" | "In:" | "in:"
+  says_in(words[at])
     and (words[at - 1].ends_with(".")
       or words[at - 1].ends_with(",")
       or words[at - 1].ends_sentence()
@@ -187,14 +189,72 @@ fn ending_at(words: [Word], end: Int, above: Authors) -> List<Reading> {
   })
 }
 
+// Returns the last few words that say "in", and have no stop or comma before them.
+fn run_on_ins(words: [Word]) -> List<Int> {
+  var found = List<Int>()
+  for at in 1..words.size {
+    if says_in(words[at]) and not is_in(words, at) { found.push(at) }
+  }
+
+  found.last_items(opening.ends_to_try)
+}
+
+// Returns true for the "in" of `'Naps' in Lee, B. (ed.) Rest`, which needs no comma before it. With
+// no editors, `'Hamlet' in Performance` is a book.
+fn needs_no_comma(words: [Word], at: Int, above: Authors) -> Bool {
+  last = words[at - 1]
+  if not (last.is_braced or last.ends_with_quote()) or not credits.names_editors(words, at + 1) {
+    return false
+  }
+
+  if last.is_braced and words.get(at - 2)?.ends_with(",") == true { return true }
+  openings(words, at, above).any(start => {
+    is_enclosed(words[start.end..at]) and not breaks.opens_more_than_it_closes(words[start.end..at])
+  })
+}
+
+// Returns the readings that there would be with a comma before the word `end`.
+fn as_with_comma(words: [Word], end: Int, above: Authors) -> List<Reading> {
+  var mended = copy words
+  mended[end - 1].trail = ","
+  found = ending_at(mended, end, above).filter(each => not each.work.editors.names.is_empty())
+
+  // The comma mustn't make a co-author of the title, as it could in `N. Abel, {Naps}, In`.
+  keeps_title = reading.likeliest(found).any(each => is_enclosed(words[each.opening.end..end]))
+  if keeps_title { found } else { [] }
+}
+
 // Returns nothing unless the words are a chapter. `above` has the authors of the entry above, if
 // they're known.
 pub fn readings(words: [Word], above: Authors) -> List<Reading> {
-  title_ends(words, 1).flat_map(end => ending_at(words, end, above))
+  found = title_ends(words, 1).flat_map(end => ending_at(words, end, above))
+
+  // The first "in" of `'Hamlet' in Performance. In Rest, edited by Bo Lee` is the title's own.
+  if not found.is_empty() { return found }
+  run_on_ins(words)
+    .filter(at => needs_no_comma(words, at, above))
+    .flat_map(end => as_with_comma(words, end, above))
 }
 
-// Returns where the book begins, if `chosen` takes a chapter that we couldn't read for a book.
-pub fn hidden_in(words: [Word], chosen: Reading) -> Int? {
+// Returns where the words show that they're a chapter, whatever kind of work `chosen` takes them
+// for. A title that is enclosed may say anything.
+fn sure_sign(words: [Word], chosen: Reading, above: Authors) -> Int? {
+  start = if is_enclosed(words[chosen.opening.end..chosen.source_start]) {
+    chosen.source_start
+  } else {
+    0
+  }
+
+  run_on_ins(words).first_where(at => {
+    needs_no_comma(words, at, above)
+      or (at >= start and credits.begins_with_initialed_editors(words, at + 1))
+  })
+}
+
+// Returns where the book begins, if `chosen` takes a chapter that we couldn't read for another kind
+// of work.
+pub fn hidden_in(words: [Word], chosen: Reading, above: Authors) -> Int? {
+  if sure_sign(words, chosen, above) is some(at) { return at }
   if chosen.work.kind is not :book or chosen.work.source is none { return none }
   for end in title_ends(words[..chosen.source_start], chosen.opening.end + 1) {
     (title, rest) = (words[chosen.opening.end..end], words[end..chosen.numbers_span.start])

@@ -324,3 +324,41 @@ test "a middle initial among many authors casts no doubt on a quoted title" {
   expect outcome("{names} \"Naps.\" In Rest, edited by Bo Lee, 1-9. Leeds: Ash, 1998.")
     == "Naps|Lee B.|Rest|Leeds|Ash"
 }
+
+test "with no comma, an in is the title's own unless editors follow it" {
+  (typed, expected) = each(
+    ("'Hamlet' In: Performance. Leeds: Ash, pp. 1-9.", "book: 'Hamlet' In: Performance"),
+    ("'Hamlet' in Art, rev. and enl. ed. Leeds: Ash.", "book: 'Hamlet' in Art, rev. and enl. ed"),
+    (
+      "On 'Hamlet' in Art, edited by Bo Lee. Leeds: Ash.",
+      "book: On 'Hamlet' in Art, edited by Bo Lee",
+    ),
+    (
+      "Naps in North America, J. Peters, Ed. Leeds: Ash.",
+      "book: Naps in North America, J. Peters, Ed",
+    ),
+    (`"Naps in Lee, B. (ed.) Rest." Gut, 12, 1-9.`, "article: Naps in Lee, B. (ed.) Rest"),
+    (
+      "'Hamlet' in Art. In Rest, edited by Bo Lee, 1-9. Leeds: Ash.",
+      "'Hamlet' in Art|Lee B.|Rest|Leeds|Ash",
+    ),
+    (
+      "'On 'Hamlet' in Art' in Rest, edited by Bo Lee. Leeds: Ash.",
+      "On 'Hamlet' in Art|Lee B.|Rest|Leeds|Ash",
+    ),
+  )
+  expect outcome("Abel, N. (1998) {typed}") == expected
+  expect outcome("Lee, B. (ed.) (1998) 'Hamlet' in Art. Leeds: Ash.") == "book: 'Hamlet' in Art"
+}
+
+test "a chapter with no comma before its in isn't listed as anything else" {
+  start = "Abel, N. (1998)"
+  expect_doubt("chapter", "{start} 'Naps' >>in Lee, B. (ed.) Rest, 12, 1-9.<<")
+  expect_doubt("chapter", "{start} 'Naps' >>in Rest. Ed. Bo Lee. Leeds: Ash.<<")
+  expect_doubt("chapter", "{start} Naps >>in Smith, John A. (ed.) Rest. Leeds: Ash.<<")
+  expect_doubt(
+    "translator",
+    "{start} 'Naps' in Rest, edited and >>translated<< by Bo Lee. Leeds: Ash.",
+  )
+  expect outcome(`N. Abel, {Naps} In Rest, edited by Bo Lee. Leeds: Ash, 1998.`).contains(">>")
+}

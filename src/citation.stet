@@ -408,7 +408,7 @@ fn read_chapter(words: [Word], above: Authors) -> Reading? {
 fn read_any(words: [Word], above: Authors) -> Reading {
   if read_chapter(words, above) is some(chosen) { return chosen }
   chosen = read_settled(words, above)
-  if chapter.hidden_in(words, chosen) is some(at) { fail unread_chapter(words, at) }
+  if chapter.hidden_in(words, chosen, above) is some(at) { fail unread_chapter(words, at) }
 
   chosen
 }

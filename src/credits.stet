@@ -230,3 +230,32 @@ pub fn find(words: [Word], start: Int, is_note: Bool) -> List<Credit> {
   is_open = words[mark].typed.starts_with("(") and not words[mark].core.ends_with(")")
   if is_open { in_brackets(words, mark) } else { beside_mark(words, start, mark, is_note) }
 }
+
+// Returns true for "edited and translated by" or "translated and edited by".
+fn is_edited_and_more(words: [Word]) -> Bool {
+  at = words.find_where(word => word.typed is "edited" | "Edited") else return false
+  words[max(at - 1, 0)..].first_items(3).any(word => names.is_conjunction(word))
+    and words[at..].any(word => word.typed == "by")
+}
+
+// Returns true if there are editors from the word `start` on, even if they can't be read. The mark
+// in "enl. ed." or "Engl. Lang. Ed." needs names beside it.
+pub fn names_editors(words: [Word], start: Int) -> Bool {
+  mark = first_mark(words, start) else return is_edited_and_more(words[start..])
+  may_end_phrase = words[mark].is_in(short_marks)
+    and not is_edited_by(words, mark)
+    and not words[mark - 1].ends_with(",")
+    and words[mark - 1].initials() is none
+  not may_end_phrase
+    or not (leading(words, start, mark) + after_mark(words, mark, mark + 1)).is_empty()
+}
+
+// Returns true if "Lee, B. (ed.)" or "John A. Smith, editor" begins at the word `start`, but not
+// for IEEE's "North America, J. Peters, Ed."
+pub fn begins_with_initialed_editors(words: [Word], start: Int) -> Bool {
+  find(words, start, is_note: false).any(credit => {
+    credit.is_leading
+      and credit.list.authors.names.first_where(name => not name.given.is_empty()) is some(person)
+      and person.given.last() == person.initials().last()
+  })
+}
