@@ -362,3 +362,10 @@ test "a chapter with no comma before its in isn't listed as anything else" {
   )
   expect outcome(`N. Abel, {Naps} In Rest, edited by Bo Lee. Leeds: Ash, 1998.`).contains(">>")
 }
+
+test "single quotation marks don't make one title of two chapters that have run together" {
+  (word, title) = (each("', in", "' in"), each("Parents' views", "1984"))
+  book = "Lee, B. (ed.) Rest. Leeds: Ash, pp. 1-9."
+  typed = "Abel, N. (1998) 'Naps{word} {book} Orr, J. (2001) '{title}{word} {book}"
+  expect outcome(typed).contains(">>")
+}
