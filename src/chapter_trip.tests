@@ -291,3 +291,16 @@ test "a bare title that runs on into editors with initials is set aside" (chapte
     }
   }
 }
+
+test "entries that have run together are set aside whatever marks their titles have" {
+  set_time_limit(120s)
+  (form, marks) = (each(Form.all), each("'$T', in ", "‘$T’ in ", `"$T," in `, "“$T” in "))
+  first = Chapter { form }.typed(marks)
+  article = Sample { source: :word, typing: :harvard }.typed()
+  for title in ["Parents' views", "Parents’ views", "1984", "On 'Hamlet'", "On “Hamlet” now"] {
+    second = Chapter { form, author: :neil }.typed(marks.replace("$T", title))
+    for typed in ["{first} {second}", "{second} {first}", "{article} {second}"] {
+      expect (typed, listed(typed)) == (typed, [])
+    }
+  }
+}
