@@ -56,6 +56,13 @@ pub fn opens_more_than_it_closes(words: [Word]) -> Bool {
   opened > words.sum(word => word.core.trim_prefix(open).count(close))
 }
 
+// Returns true if the quotation that begins the words could end before another begins.
+pub fn may_be_two_quotations(words: [Word]) -> Bool {
+  (open, close) = opening_quotes(words[0]) else return false
+  start = words.find_last_where(word => word.core.starts_with(open)) else return false
+  words[..start].any(word => word.core.ends_with(close))
+}
+
 // Returns true for 'Sleep' and 'rest', whose last mark closes a quotation that isn't the first.
 fn ends_with_own_quotation(words: [Word], open: Str, close: Str) -> Bool {
   start = words.find_last_where(word => word.core.starts_with(open)) else return false

@@ -507,8 +507,10 @@ fn second_entry_start(words: [Word], chosen: Reading, above: Authors) -> Int? {
   first_mark =
     try words[title_start..].find_where(word => not word.trail.is_empty() or word.ends_sentence())
   end = min(words.size - 2, title_start + max_words_after_authors)
+  title = words[title_start..chosen.source_start]
   is_quoted_chapter = chosen.container is not none
-    and breaks.unquoted(words[title_start..chosen.source_start]) is not none
+    and breaks.unquoted(title) is not none
+    and not breaks.may_be_two_quotations(title)
   first_try = if is_quoted_chapter { chosen.source_start } else { title_start + first_mark + 2 }
   for at in first_try..end {
     if is_ordinary(words[at]) or words[at].begins_with_digit() { continue }
