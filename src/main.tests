@@ -585,3 +585,34 @@ test "with no comma before its in, a book stays one, and an unquoted chapter is 
     style_text: with_kinds,
   )
 }
+
+test "the pages of a chapter may come before its in" with scenarios {
+  expect_list(
+    typed: [
+      `Granovetter, Mark. 1992. "Economic Action." Pp. 53-81 in The Sociology of Economic Life, edited by M. Granovetter and R. Swedberg. Boulder, CO: Westview.`,
+      "Geertz, Clifford. 1973. “Thick Description.” Pp. 3–30 in The Interpretation of Cultures. New York: Basic Books.",
+      "Abel, N. 1998. Naps. Pages 121-8 in B. Lee and A. van der Berg, editors. Rest. Ash Press, Leeds.",
+      "Smith, J. (1998) 'Sleep', pp. 1101-9 in B. Lee (ed.) Rest. Leeds: Ash.",
+    ],
+    listed: [
+      "C | Abel 1998 | Abel, N. | Naps | Lee, B. and van der Berg, A. (eds.) | Rest | Leeds: Ash Press | 121–128",
+      "C | Geertz 1973 | Geertz, C. | Thick Description | The Interpretation of Cultures | New York: Basic Books | 3–30",
+      "C | Granovetter 1992 | Granovetter, M. | Economic Action | Granovetter, M. and Swedberg, R. (eds.) | The Sociology of Economic Life | Boulder, CO: Westview | 53–81",
+      "C | Smith 1998 | Smith, J. | Sleep | Lee, B. (ed.) | Rest | Leeds: Ash | 1101–1109",
+    ],
+    style_text: with_kinds,
+  )
+}
+
+test "such pages are expanded or refused as others are, and must be the only ones" with scenarios {
+  expect_list(
+    typed: [
+      `Abel, N. 1998. "Naps." Pp. 459-1 in Rest, edited by B. Lee. Leeds: Ash.`,
+      `Baum, A. 1998. "Naps." Pp. 21-8 in Rest, edited by B. Lee. Leeds: Ash, pp. 30-5.`,
+      "Cole, D. 1998. Naps. Pp. 451-9 in Rest, edited by B. Lee. Leeds: Ash.",
+    ],
+    listed: ["C | Cole 1998 | Cole, D. | Naps | Lee, B. (ed.) | Rest | Leeds: Ash | 451–459"],
+    reported: ["line 1: set aside: the pages run backwards", "line 2: set aside"],
+    style_text: with_kinds,
+  )
+}
