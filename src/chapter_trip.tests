@@ -17,6 +17,8 @@ table Form  | authors: Typing | editors: Typing | pattern: Str {
   mla       | :chicago        | :note           | `$A. |“$T.” |$B, |edited by $E, |$N ed., |vol. $V, |$L: |$S, |$Y, |pp. $P.`
   ieee      | :ieee           | :ieee           | `$A, |"$T," |in |$B|, $N ed.|, vol. $V|, $E, Ed$s|. |$L: |$S, |$Y, |pp. $P.`
   nature    | :nature         | :nature         | `$A |$T. |in |$B |$N edn |Vol. $V |(ed$s. $E) |$P |(|$S, |$L, |$Y|).`
+  sociology | :chicago        | :note           | `$A. |$Y. |“$T.” |Pp. $P |in |$B|, $N ed.|, vol. $V|, edited by $E|. |$L: |$S.`
+  ecology   | :chicago        | :ieee           | `$A. |$Y. |$T. |Pages $P |in |$E, editor$s. |$B. |$N edition. |Volume $V. |$S|, $L|.`
 }
 
 table Part   | letter: Str | is_needed: Bool {
@@ -83,6 +85,8 @@ fn Chapter.part(self, part: Part) -> (Text, Text) {
 const tidied: List<(Text, Text)> = [
   ("..", "."),
   ("in , ", "in "),
+  ("In , ", "In "),
+  ("In: , ", "In: "),
   (") , ", ") "),
   ("?.", "?"),
   ("?,”", "?”"),
@@ -97,7 +101,7 @@ const tidied: List<(Text, Text)> = [
 fn Chapter.typed(self, joint: Str? = none) -> Text {
   var text = @form.pattern.split('|')
     .filter(piece => not @gaps.any(gap => piece.contains(gap.letter)))
-    .filter(piece => joint is none or piece is not "In " | "In: " | "in ")
+    .filter(piece => joint is none or piece is not "In " | "In: " | "in " | "Pp. $P " | "Pages $P ")
     .map(piece => if piece.contains("$T") { joint else piece } else { piece })
     .join("")
     .replace("$s", if @co_editors.is_empty() { "" } else { "s" })
@@ -301,6 +305,19 @@ test "entries that have run together are set aside whatever marks their titles h
     second = Chapter { form, author: :neil }.typed(marks.replace("$T", title))
     for typed in ["{first} {second}", "{second} {first}", "{article} {second}"] {
       expect (typed, listed(typed)) == (typed, [])
+    }
+  }
+}
+
+test "in any form, pages before the in are read as they are in their own place, and not twice" (
+  span: Span,
+) {
+  for form in Form.all {
+    for joint in ["“$T.” Pp. $P in ", "‘$T’, pp. $P in ", `{$T}. Pages $P in `] {
+      chapter = Chapter { form, span }
+      typed = Chapter { ..chapter, gaps: [:pages] }.typed(joint.replace("$P", span.text("-")))
+      expect (typed, listed(typed)) == (typed, [chapter.expected()])
+      if form is not :sociology | :ecology { expect listed(chapter.typed(joint)).is_empty() }
     }
   }
 }
