@@ -128,6 +128,7 @@ an edition, a volume, pages and a link. These forms are read:
     Abel, Nina. "Naps." Rest, edited by Bo Lee, Ash, 1998, pp. 21-8.
     N. Abel, "Naps," in Rest, B. Lee, Ed. Leeds: Ash, 1998, pp. 21-8.
     Abel, N. Naps. in Rest (ed. Lee, B.) 21-8 (Springer, 1998).
+    Abel, Nina. 1998. "Naps." Pp. 21-8 in Rest, edited by B. Lee. Leeds: Ash.
 
 Editors are read as authors are, but given names come first after "edited by". A publisher in
 brackets, or before its place, needs a publisher's word, as a book's does.
@@ -138,6 +139,11 @@ a book, but `'Hamlet' in Performance, edited by Bo Lee` is a chapter unless you 
 whole title. Any other title sets the entry aside if its "in" is followed by names with initials and
 a mark, as in `Naps in Lee, B. (ed.) Rest`. But `Naps in Bo Lee (ed.) Rest` and `Naps in Rest, edited
 by Bo Lee` are taken for a book's title, with no flag.
+
+**Pages before "in"** need a stop or a comma after the title, then `Pp.`, `pp.` or `Pages`, and nothing
+between the span and the "in". What follows is read as it is after "In", with editors or without. The
+entry is set aside if that can't be read, or has pages too. Other shapes, such as `P. 21 in`,
+`pages 21-8 in` or `Pp. 21-8, in`, may be left in a title.
 
 **With no editors,** an entry is a chapter if it has pages and a publisher, and its title is followed
 by "In", "in" or "In:" and a capital. So `Sleep. In Search of Rest. Leeds: Ash, pp. 21-8` is one,

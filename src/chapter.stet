@@ -4,6 +4,7 @@ import ./breaks
 import ./byline
 import ./container { Container }
 import ./credits
+import ./details { Run }
 import ./forms
 import ./links
 import ./names
@@ -11,18 +12,22 @@ import ./numbers { Numbers }
 import ./opening { Opening }
 import ./reading { Reading }
 import ./vocabulary { words_after_in }
-import ./words { Word }
+import ./words { Word, between }
 import ./work { Authors, Work }
 
-fn says_in(word: Word) -> Bool { word.typed is "In" | "in" | "In:" | "in:" }
+fn follows_stop(words: [Word], at: Int) -> Bool {
+  words[at - 1].ends_with(".")
+    or words[at - 1].ends_with(",")
+    or words[at - 1].ends_sentence()
+    or opening.date_at(words, at - 1)?.span.end == at
+}
 
 // Returns true if the word `at` is an "In" that a chapter's title could end before.
-fn is_in(words: [Word], at: Int) -> Bool {
-  says_in(words[at])
-    and (words[at - 1].ends_with(".")
-      or words[at - 1].ends_with(",")
-      or words[at - 1].ends_sentence()
-      or opening.date_at(words, at - 1)?.span.end == at)
+fn is_in(words: [Word], at: Int) -> Bool { words[at].says_in() and follows_stop(words, at) }
+
+// The same for "Pp. 21-8 in".
+fn is_pages_in(words: [Word], at: Int) -> Bool {
+  details.in_after_pages(words, at) is not none and follows_stop(words, at)
 }
 
 // Returns false for a title that stops inside its quotation, or has taken in another field.
@@ -108,7 +113,9 @@ fn follows_closing_mark(words: [Word], at: Int) -> Bool {
 fn title_ends(words: [Word], start: Int) -> List<Int> {
   var ends = List<Int>()
   for at in start..words.size {
-    if is_in(words, at) or follows_closing_mark(words, at) { ends.push(at) }
+    if is_in(words, at) or is_pages_in(words, at) or follows_closing_mark(words, at) {
+      ends.push(at)
+    }
   }
 
   ends.last_items(opening.ends_to_try)
@@ -121,7 +128,7 @@ fn is_enclosed(title: [Word]) -> Bool {
 // Returns the plausible openings of a chapter whose title ends before the word `end`.
 fn openings(words: [Word], end: Int, above: Authors) -> List<Opening> {
   head = words[..end]
-  if words[end].typed == "in" and not opening.is_ditto(words[0]) {
+  if (words[end].typed == "in" or is_pages_in(words, end)) and not opening.is_ditto(words[0]) {
     found = if head[end - 1].is_braced {
       byline.readings(head, above, has_place: true)
     } else {
@@ -153,9 +160,17 @@ fn after_in(words: [Word], at: Int) -> List<Container> {
   books + without_in(words, at).filter(book => words[book.source.start - 1].ends_with(","))
 }
 
+// Returns the readings of the book, if the chapter's title ends before the word `end`.
+fn books_after(words: [Word], end: Int) -> List<Container> {
+  if is_in(words, end) { return after_in(words, end) }
+  at = details.in_after_pages(words, end) else return without_in(words, end)
+  pages = details.read(words[end..at], :title) else return []
+  container.readings(words, at + 1, early_pages: Run { details: pages, span: between(end, at) })
+}
+
 // Returns the readings in which the chapter's title ends before the word `end`.
 fn ending_at(words: [Word], end: Int, above: Authors) -> List<Reading> {
-  books = if is_in(words, end) { after_in(words, end) } else { without_in(words, end) }
+  books = books_after(words, end)
   if books.is_empty() { return [] }
 
   // Editors in front would be the book's, and not the chapter's authors.
@@ -193,7 +208,7 @@ fn ending_at(words: [Word], end: Int, above: Authors) -> List<Reading> {
 fn run_on_ins(words: [Word]) -> List<Int> {
   var found = List<Int>()
   for at in 1..words.size {
-    if says_in(words[at]) and not is_in(words, at) { found.push(at) }
+    if words[at].says_in() and not follows_stop(words, at) { found.push(at) }
   }
 
   found.last_items(opening.ends_to_try)
@@ -243,6 +258,10 @@ fn sure_sign(words: [Word], chosen: Reading, above: Authors) -> Int? {
     chosen.source_start
   } else {
     0
+  }
+
+  for at in max(start, 1)..words.size {
+    if is_pages_in(words, at) { return at }
   }
 
   run_on_ins(words).first_where(at => {

@@ -369,3 +369,28 @@ test "single quotation marks don't make one title of two chapters that have run 
   typed = "Abel, N. (1998) 'Naps{word} {book} Orr, J. (2001) '{title}{word} {book}"
   expect outcome(typed).contains(">>")
 }
+
+test "a chapter with pages before its in is set aside if they or its book can't be read" {
+  start = `Abel, N. 1998. "Naps."`
+  expect_doubt("backward_pages", "{start} >>Pp. 459-1<< in Rest. Leeds: Ash.")
+  rest = each(
+    "Pp. 1-9, 21-8 in Rest, edited by Bo Lee. Leeds: Ash.",
+    "Pp. 1-9 and 21-8 in Rest, edited by Bo Lee. Leeds: Ash.",
+    "Pp. 1-9 in Rest, edited by Bo Lee, 1-9. Leeds: Ash.",
+    "Pp. 1-9 in Rest, edited by Bo Lee, translated by Jo Orr. Leeds: Ash.",
+    "Pp. 1-9 in Proceedings of NeurIPS. Barcelona.",
+    "Pages 1-9 in Rest.",
+  )
+  expect outcome("{start} {rest}").contains(">>")
+  expect outcome("Abel, N. 1998. Naps. {rest}").contains(">>")
+}
+
+test "pages and an in may be a title's own, or end an article" {
+  (typed, expected) = each(
+    ("(1998) Naps. Pages in History. Leeds: Ash.", "book: Naps. Pages in History"),
+    (`"Naps. Pp. 1-9 in Kant." Gut, 12, 1-9.`, "article: Naps. Pp. 1-9 in Kant"),
+    (`"Naps," Gut, vol. 12, pp. 1-9, in press.`, "article: Naps"),
+    ("Naps. Pp. xi - xx in Ages 12-18 (Springer, 1998).", "Naps||Ages 12-18||Springer"),
+  )
+  expect outcome("Abel, N. {typed}") == expected
+}

@@ -182,11 +182,13 @@ test "any authors and editors come back apart, in order and with their particles
 
 test "a chapter that lacks a field it needs is reported, or set aside" {
   (form, gap) = (each(Form.all), each(Part.all.filter(part => part.is_needed)))
-  if form is :mla and gap is :title { return }  // That's a book, with an editor.
+  if form is :mla and gap is :title { return }                     // That's a book, with an editor.
+  if form is :sociology | :ecology and gap is :authors { return }  // "1998." numbers a list.
   gaps: List<Part> = if gap is :publisher { [gap, :place] } else { [gap] }
 
-  // The Smith of "John A. Smith, in Rest" could be a title.
-  check(Chapter { form, gaps }, is_hard: gap is :authors or (form is :note and gap is :title))
+  // The Smith of "John A. Smith, in Rest" could be a title, and so could a year with no brackets.
+  may_fill_title = gap is :title and form is :note | :sociology | :ecology
+  check(Chapter { form, gaps }, is_hard: gap is :authors or may_fill_title)
 }
 
 test "a link changes no other field of a chapter" {

@@ -35,6 +35,7 @@ pub fn Container.may_hide_entry_at(self, words: [Word], at: Int) -> Bool {
 fn begins_pages(words: [Word], at: Int) -> Bool {
   word = words[at]
   if word.typed.trim_prefix("(") is "p." | "pp." | "pp" { return true }
+  if details.in_after_pages(words, at) is not none { return true }
 
   words.get(at - 1)?.ends_with(",") == true
     and (not word.trail.is_empty() or at + 1 == words.size)
@@ -57,7 +58,8 @@ pub fn has_other_fields(title: [Word]) -> Bool {
 }
 
 // The numbers that end a chapter. They may begin with a bracket that has its publisher too.
-data Ending { run: Run, in_brackets: Body? = none }
+// `early_pages` are those that came before the book instead, as in "Pp. 21-8 in Rest".
+data Ending { run: Run, in_brackets: Body? = none, early_pages: Run? = none }
 
 // A book whose other fields are still to be checked. `runs` has its details, in order.
 data Draft { credit: Credit?, title: Span, source: Span, runs: List<Run> }
@@ -135,8 +137,9 @@ fn around(words: [Word], start: Int, credit: Credit) -> Draft? {
 }
 
 // Reads a book that ends with its title and details, since a bracket has its publisher.
-fn before_bracket(words: [Word], start: Int, credit: Credit?, ending: Run) -> Draft {
-  run = details.at_end(words, if ending.details.pages is none { :run_on_title } else { :title })
+fn before_bracket(words: [Word], start: Int, credit: Credit?, ending: Ending) -> Draft {
+  has_pages_apart = ending.run.details.pages is not none or ending.early_pages is not none
+  run = details.at_end(words, if has_pages_apart { :title } else { :run_on_title })
   Draft {
     credit,
     title: between(start, max(run.span.start, start)),
@@ -152,7 +155,7 @@ fn drafts(words: [Word], start: Int, credit: Credit?, ending: Ending) -> List<Dr
 
   title_start = credit?.span.end else start
   if ending.in_brackets is none { return divided(words, title_start, credit, ending.run) }
-  [before_bracket(words, title_start, credit, ending.run)]
+  [before_bracket(words, title_start, credit, ending)]
 }
 
 // Returns none if a field has taken in another, or was given twice.
@@ -168,7 +171,7 @@ fn finish(words: [Word], draft: Draft, ending: Ending) -> Container? {
   }
 
   var all = ending.run.details, pages = ending.run.span
-  for run in runs {
+  for run in runs + [ending.early_pages].filter_map(early => early) {
     all = try all.joined(run.details)
     if run.details.pages is not none { pages = run.span }
   }
@@ -214,9 +217,10 @@ fn has_clear_publisher(words: [Word], book: Container, ending: Ending) -> Bool {
       or not words[book.source.start - 1..book.source.end - 1].any(word => word.ends_with(","))
   }
 
-  // With no colon or quotation mark beside it, the "In" may be inside the title of an article.
-  is_after_title =
-    words[book.title.start - 1].ends_with(":") or words[book.title.start - 2].ends_with_quote()
+  // With no pages, colon or quotation mark beside it, the "In" may be inside an article's title.
+  is_after_title = ending.early_pages is not none
+    or words[book.title.start - 1].ends_with(":")
+    or words[book.title.start - 2].ends_with_quote()
   not is_meeting
     and not source.any(word => breaks.is_abbreviation(word))
     and (is_after_title or book.details.edition is not none)
@@ -241,8 +245,8 @@ fn without_editors(words: [Word], start: Int, ending: Ending) -> List<Container>
 }
 
 // Returns every plausible reading of the book that begins at the word `start`.
-pub fn readings(words: [Word], start: Int) -> List<Container> {
-  ending = read_ending(words[..links.start(words)]) else return []
+pub fn readings(words: [Word], start: Int, early_pages: Run? = none) -> List<Container> {
+  ending = Ending { ..(read_ending(words[..links.start(words)]) else return []), early_pages }
   if ending.run.span.start < start { return [] }
   middle = words[..ending.run.span.start]
   if not credits.has_editors(middle[start..]) { return without_editors(middle, start, ending) }

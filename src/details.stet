@@ -2,6 +2,7 @@
 // be in several runs, as in "Rest, 2nd ed., edited by Bo Lee, 21-8. Leeds: Ash, 1998".
 import ./body
 import ./breaks
+import ./names
 import ./numbers
 import ./opening
 import ./pages { Pages }
@@ -130,6 +131,18 @@ fn may_begin(words: [Word], at: Int, after: After) -> Bool {
     or (word.begins_with_digit()
       and (edition(words[at..]) is not none
         or (after is :run_on_title and read([word], :title)?.pages is not none)))
+}
+
+// Returns where the "in" of "Pp. 53-81 in" is, if such words begin at `start`. The pages may be
+// ones that we can't read. An article may end with "pp. 1-9 in press".
+pub fn in_after_pages(words: [Word], start: Int) -> Int? {
+  if words[start].typed is not "Pp." | "pp." | "Pages" { return none }
+  end = start + try words[start..].first_items(numbers.max_words).find_where(word => word.says_in())
+  typed = words[start + 1..end]
+  are_pages = typed.last()?.trail == ""
+    and (tokens.items(words[start..end]) is not none
+      or typed.all(word => word.has_digit() or names.is_conjunction(word)))
+  if are_pages and words.get(end + 1)?.core != "press" { end } else { none }
 }
 
 // Some details, and the words that they were read from.

@@ -67,6 +67,7 @@ pub fn join(words: [Word]) -> Text {
 
 pub fn Word.has_stop(self) -> Bool { @trail.starts_with(".") }
 pub fn Word.ends_with(self, mark: Str) -> Bool { @trail.ends_with(mark) }
+pub fn Word.says_in(self) -> Bool { @typed is "In" | "in" | "In:" | "in:" }
 pub fn Word.begins_with_digit(self) -> Bool { @core.get(0) is some(byte) and byte.is_digit() }
 
 pub fn Word.begins_with_capital(self) -> Bool {
