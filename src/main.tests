@@ -616,3 +616,59 @@ test "such pages are expanded or refused as others are, and must be the only one
     style_text: with_kinds,
   )
 }
+
+test "MLA's chapter needs neither an In nor editors" with scenarios {
+  expect_list(
+    typed: [
+      `Poe, Edgar Allan. "The Raven." The Complete Poems, Penguin Books, 1998, pp. 21-28.`,
+      "Kincaid, Jamaica. “Girl.” At the Bottom of the River, Vintage, 1983, pp. 3-5.",
+      `Abel, Nina. "Naps." Collected Essays, 2nd ed., Oxford UP, 1998, pp. 121-28.`,
+      `Orr, Jo. "Dreams." {Poems, Tales, and Essays}, U of Chicago P, 2001, pp. 451-9.`,
+    ],
+    listed: [
+      "C | Abel 1998 | Abel, N. | Naps | Collected Essays | 2nd | Oxford UP | 121–128",
+      "C | Kincaid 1983 | Kincaid, J. | Girl | At the Bottom of the River | Vintage | 3–5",
+      "C | Orr 2001 | Orr, J. | Dreams | Poems, Tales, and Essays | U of Chicago P | 451–459",
+      "C | Poe 1998 | Poe, E. A. | The Raven | The Complete Poems | Penguin Books | 21–28",
+    ],
+    style_text: with_kinds,
+  )
+}
+
+test "a quoted title and one publisher is still a book, and an article is still one"
+    with scenarios {
+  expect_list(
+    typed: [
+      `Abel, Nina. "Naps." Ash Press, Leeds, 1998, pp. 21-28.`,
+      `Baum, Ann. "Naps." Sage Publications, Inc., 1998, pp. 21-28.`,
+      `Cole, Dan. "Naps." Media, Culture & Society, vol. 12, no. 3, 1998, pp. 21-28.`,
+      `Dunn, Eve. "Naps." Poems, Tales, and Essays, Oxford UP, 1998, pp. 21-28.`,
+    ],
+    listed: [
+      "B | Abel 1998 | Abel, N. | Naps | Leeds: Ash Press | 21–28",
+      "B | Baum 1998 | Baum, A. | Naps | Sage Publications, Inc. | 21–28",
+      "A | Cole 1998 | Cole, D. | Naps | Media, Culture & Society | 12(3) | 21–28",
+    ],
+    reported: ["line 4: set aside"],
+    style_text: with_kinds,
+  )
+}
+
+test "a chapter is the same work in each of its forms, and shares letters with others"
+    with scenarios {
+  expect_list(
+    typed: [
+      "Smith, J. (1998) 'Waking' in Lee, B. (ed.) Rest. Leeds: Ash, pp. 21-8.",
+      "Smith, J. (1998). Sleep. Gut, 12, 451-9.",
+      `Smith, J. 1998. "Waking." Pp. 21-28 in Rest, edited by B. Lee. Leeds: Ash.`,
+      `Smith, J. "Dreams." Collected Essays, Penguin, 1998, pp. 1-9.`,
+    ],
+    listed: [
+      "C | Smith 1998a | Smith, J. | Dreams | Collected Essays | Penguin | 1–9",
+      "A | Smith 1998b | Smith, J. | Sleep | Gut | 12 | 451–459",
+      "C | Smith 1998c | Smith, J. | Waking | Lee, B. (ed.) | Rest | Leeds: Ash | 21–28",
+    ],
+    reported: ["line 3: left out, since it repeats line 1"],
+    style_text: with_kinds,
+  )
+}
