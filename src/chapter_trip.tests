@@ -164,7 +164,6 @@ test "every title comes back from every form, as the chapter's and as the book's
 test "so does every publisher, with or without the fields that a chapter needn't have" {
   (form, publisher) = (each(Form.all), each(Publisher.all))
   for gap in [Part.editors, :edition, :volume, :place, :pages] {
-    if form is :mla and gap is :editors { continue }  // With no "In", that's a book.
     check(Chapter { form, publisher, gaps: [gap] }, is_hard: false)
     check(Chapter { form, publisher, gaps: [gap, :edition, :volume] }, is_hard: false)
   }
@@ -210,10 +209,7 @@ fn check_joined(first: Str, second: Str) {
 // The fewer numbers a chapter has, the less there is to show where it ends.
 fn bare_chapter(form: Form) -> Text {
   gaps = each<List<Part>>([], [:edition, :volume, :pages], [:editors])
-  Chapter {
-    form,
-    gaps: if form is :mla { gaps.filter(gap => gap is not :editors) } else { gaps },
-  }.typed()
+  Chapter { form, gaps }.typed()
 }
 
 test "a chapter that has run into an article or a book is set aside, before it or after" {
@@ -320,6 +316,33 @@ test "in any form, pages before the in are read as they are in their own place, 
       typed = Chapter { ..chapter, gaps: [:pages] }.typed(joint.replace("$P", span.text("-")))
       expect (typed, listed(typed)) == (typed, [chapter.expected()])
       if form is not :sociology | :ecology { expect listed(chapter.typed(joint)).is_empty() }
+    }
+  }
+}
+
+test "MLA's chapter with no editors is read as it is with an In, doubts included" (
+  chapter: Chapter,
+) {
+  optional = chapter.gaps.filter(gap => gap is :edition | :volume)
+  for gaps in [optional, [Part.edition, :volume].list()] {
+    for book in Title.all {
+      bare = Chapter { ..chapter, form: :mla, book, gaps: gaps + [Part.editors, :place] }
+      typed = bare.typed()
+      with_in = listed(bare.typed("“$T.” In "))
+
+      // With an In, "In 1984" is the end of a book's title.
+      expect (typed, listed(typed)) == (typed, if book is :number { [] } else { with_in })
+    }
+  }
+}
+
+test "a quoted title and just one publisher is never taken for a chapter" {
+  place = each("", "Leeds: ", "Boston, MA: ", "Berlin, Germany: ", "Sudbury: ", "New York, ")
+  for publisher in Publisher.all.map(known => known.text)
+      + ["Little, Brown and Co.", "Harper & Row"] {
+    for rest in ["", ", Inc.", ", Publishers", ", Leeds", ", Cambridge, MA"] {
+      typed = "Abel, Nina. “Naps.” {place}{publisher}{rest}, 1998, pp. 21-8."
+      expect (typed, listed(typed).all(text => text == "Abel 1998")) == (typed, true)
     }
   }
 }
