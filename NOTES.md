@@ -1,5 +1,10 @@
 # Notes
 
+## Open questions
+- **May `"Naps." In Poems, W. W. Norton, 1998, pp. 1-9` be mended?** It's listed with the book
+  `Poems, W` and the publisher `W. Norton`, and what is listed today has to keep its fields. MLA's form
+  with no "In" has to agree with it or be set aside, so it's set aside. Mending one would list both.
+
 ## Rules that must always hold
 1. Different works never share an author-year label.
 2. Letter suffixes follow title order.
@@ -16,6 +21,8 @@
 10. A book's editors never become a chapter's authors or enter its label. They keep their order and
     their particles.
 11. Two whole entries that have run together are set aside when either is a chapter.
+12. A chapter with no comma before "in", with its pages before "in", or in MLA's form with no editors
+    has the same fields as in its usual form, or is set aside.
 
 ## Other rules
 - Title order ignores case, accents, punctuation and a leading "A", "An" or "The", and a number counts
@@ -32,6 +39,11 @@
   or a year and a colon. In the first two places, one from 1400 to 2099 needs it too.
 - Editors who follow "edited by" end with the name after their "and". IEEE's "Ed." has one editor and
   its "Eds." several, if that settles where they begin.
+- If an entry can be read as a chapter at a later "In", an "in" with no comma is the title's own, as in
+  `'Hamlet' in Art. In Rest, edited by Bo Lee`. Editors in front of the title don't make it a chapter.
+- After a quoted title, `Sudbury, Foo: Ash Press` is a book's place if it has a known town first, a known
+  state or country next, or one in capitals or with a stop. If not, a name of up to three words with no
+  "The" or "A" sets the entry aside, and anything else is the title of a chapter's book.
 - With no pages, "Edited by" after a stop doesn't make a chapter, since a book has it too.
 - A reading that leaves fewer of the authors, year, title, source and a chapter's book title empty
   beats one that leaves more. Only a tie is a doubt.

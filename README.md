@@ -128,6 +128,7 @@ an edition, a volume, pages and a link. These forms are read:
     Abel, Nina. "Naps." Rest, edited by Bo Lee, Ash, 1998, pp. 21-8.
     N. Abel, "Naps," in Rest, B. Lee, Ed. Leeds: Ash, 1998, pp. 21-8.
     Abel, N. Naps. in Rest (ed. Lee, B.) 21-8 (Springer, 1998).
+    Abel, Nina. "Naps." Rest, 2nd ed., Ash Press, 1998, pp. 21-8.
     Abel, Nina. 1998. "Naps." Pp. 21-8 in Rest, edited by B. Lee. Leeds: Ash.
 
 Editors are read as authors are, but given names come first after "edited by". A publisher in
@@ -159,6 +160,21 @@ source makes that a journal, unless it has both a place and a publisher's word. 
 `In Vitro, vol. 12, pp. 1-9` is an article, and so is `in Proc. CVPR, vol. 2, pp. 1-9`. A paper with
 no volume, editors or publisher is set aside, but its town or the last sentence of its title can be
 taken for a publisher, as in `(pp. 1-9). Barcelona`.
+
+**With neither "In" nor editors,** MLA's form is a quoted title, the book's title, any edition or
+volume, a comma, a publisher that has a publisher's word, and then the year and pages. It's read as it
+is with "In". These aren't read as chapters, so their book is left in the source: one with no pages,
+with its year after the authors or its title in braces, with a month or an issue, or with a publisher
+such as Random House. One publisher stays a book, as in `Ash Press, Leeds`, `Sage Publications, Inc.`
+or `Cambridge, MA: MIT Press`.
+
+The entry is set aside if the book's title could be a publisher, as in `Clarendon Press, Oxford UP` or
+`Little, Brown and Co.`, a place, as in `London, Penguin` or `Poems, London: Penguin`, or a journal.
+Put braces around it if it's a title. If it isn't, type the source as `Boston: Little, Brown and Co.`
+Braces also settle `Poems, W. W. Norton` and `Rest. Part II, Penguin`, which with "In" are cut at the
+wrong stop, with no flag. Only the towns in src/vocabulary.stet are known, so `Sudbury, Ash Press` is
+taken for a book called Sudbury. So is the first part of a name such as `Ash, Beech Books`, and a
+journal with no word such as "Journal" in its name.
 
 **A chapter is set aside** if its editors, either title or its publisher can be read in more than one
 way. That includes `Sleep. In Rats. In Mice`, `edited by Bo Lee, Jo Orr, Ash` and, outside a note,
@@ -259,9 +275,10 @@ the list, reporting line breaks, and telling authors, title, place and publisher
   marks in their titles and sources.
 - They are wrapped at every space, at hyphens and at every position in a link. Just the breaks in a
   word or a link must be reported.
-- Known chapters are typed in nine forms, with drawn authors, editors and spans, and with any one field
+- Known chapters are typed in eleven forms, with drawn authors, editors and spans, and with any one field
   left out. They lose each word in turn, and are run into articles, books and other chapters.
-  src/chapter_trip.tests names those that may be set aside.
+  src/chapter_trip.tests names those that may be set aside. They must give the same list with no comma
+  before "in" and with their pages before it. MLA's must do so with no "In", or be set aside.
 - Days and months are typed beside drawn issues and pages, and must change neither.
 - Drawn lists of names in Chinese, Japanese and Korean script are typed in each style.
 - Every known particle is tried in each place in a name.

@@ -53,13 +53,13 @@ pub fn title_text(words: [Word]) -> Text {
   field_text(split(inner))
 }
 
-fn names_journal(source: [Word]) -> Bool {
+pub fn names_journal(source: [Word]) -> Bool {
   source.any(
     word => word.is_in(journal_words) or (breaks.is_abbreviation(word) and source.size > 1)
   )
 }
 
-fn names_publisher(source: [Word]) -> Bool {
+pub fn names_publisher(source: [Word]) -> Bool {
   for at in 0..source.size {
     if is_publisher_word(source, at) { return true }
   }

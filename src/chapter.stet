@@ -1,4 +1,5 @@
 // Puts the parts of a chapter together, in every way that is plausible.
+import ./anthology { Anthology }
 import ./body
 import ./breaks
 import ./byline
@@ -142,10 +143,18 @@ fn openings(words: [Word], end: Int, above: Authors) -> List<Opening> {
   opening.readings(head, above)
 }
 
-// Returns the readings of MLA's book, which begins at the word `start` and has its editors after
-// it.
+// Returns the readings of MLA's book, which begins at the word `start`.
 fn without_in(words: [Word], start: Int) -> List<Container> {
-  if credits.has_edited_by(words[start..]) { container.readings(words, start) } else { [] }
+  if credits.has_edited_by(words[start..]) { return container.readings(words, start) }
+  if anthology.find(words, start)?.is_clear != true { return [] }
+
+  // A stop may have outranked the comma, and cut "Poems, W. W. Norton" at its first initial.
+  books = container.readings(words, start)
+  ends_at_comma = books.any(
+    book => book.title.end < book.source.start or words[book.source.start - 1].ends_with(",")
+  )
+
+  if ends_at_comma { books } else { [] }
 }
 
 // Returns the readings of the book after the "In" at `at`. Where MLA's comma comes before the
@@ -157,7 +166,11 @@ fn after_in(words: [Word], at: Int) -> List<Container> {
     return books
   }
 
-  books + without_in(words, at).filter(book => words[book.source.start - 1].ends_with(","))
+  // With no editors, it only casts doubt on the others.
+  books + without_in(words, at).filter(book => {
+    words[book.source.start - 1].ends_with(",")
+      and (book.credit is not none or not books.is_empty())
+  })
 }
 
 // Returns the readings of the book, if the chapter's title ends before the word `end`.
@@ -191,8 +204,11 @@ fn ending_at(words: [Word], end: Int, above: Authors) -> List<Reading> {
   })
 
   books.flat_map(book => {
+    // MLA's book with no editors is read as if it had an "In", with the same doubts.
+    has_in = book.title.start > end
+      or (book.credit is none and starts.any(start => is_enclosed(words[start.end..end])))
     found = starts
-      .filter(start => book.title.start > end or is_enclosed(words[start.end..end]))
+      .filter(start => has_in or is_enclosed(words[start.end..end]))
       .filter_map(start => assemble(words, start, end, book))
     kept = found.filter(each => not may_be_book(words, each, book))
 
@@ -287,6 +303,17 @@ pub fn hidden_in(words: [Word], chosen: Reading, above: Authors) -> Int? {
     }
 
     if is_chapter and not breaks.leaves_quotation_open(title) { return end }
+  }
+
+  none
+}
+
+// Returns the book of MLA's chapter with no editors, if the words could be one.
+pub fn anthology_in(words: [Word], above: Authors) -> Anthology? {
+  for end in title_ends(words, 1) {
+    if not follows_closing_mark(words, end) or is_in(words, end) { continue }
+    book = anthology.find(words, end) else continue
+    if openings(words, end, above).any(start => is_enclosed(words[start.end..end])) { return book }
   }
 
   none

@@ -394,3 +394,64 @@ test "pages and an in may be a title's own, or end an article" {
   )
   expect outcome("Abel, N. {typed}") == expected
 }
+
+fn after_naps(middle: Str) -> Text { outcome("Abel, Nina. \"Naps.\" {middle}, 1998, pp. 1-9.") }
+
+test "with no In and no editors, a title before a publisher's word is the book's" {
+  (middle, expected) = each(
+    ("The Norton Reader, Norton", "The Norton Reader||Norton"),
+    ("Handbook of sleep, Penguin, London", "Handbook of sleep|London|Penguin"),
+    ("Selected Letters, John Wiley & Sons", "Selected Letters||John Wiley & Sons"),
+    ("The Poems, London: Penguin", "The Poems|London|Penguin"),
+    ("Great Books, 2nd ed., Little, Brown and Co.", "Great Books||Little, Brown and Co."),
+    (`{Freedom of the Press}, W. W. Norton`, "Freedom of the Press||W. W. Norton"),
+  )
+  expect after_naps(middle) == "Naps||{expected}"
+}
+
+test "one publisher with its place stays a book, whatever commas they have" {
+  source = each(
+    "Harper & Row, Publishers, Inc.",
+    "Boston: Little, Brown and Co.",
+    "Sudbury, Mass.: Ash Press",
+    "Upper Saddle River, New Jersey: Prentice Hall",
+    "Berlin, Heidelberg: Springer",
+    "2nd ed., Ash Press, Leeds",
+  )
+  expect after_naps(source) == "book: Naps"
+}
+
+test "a book's title that could be a publisher, a place or a journal is marked" {
+  middle = each(
+    ">>Clarendon Press,<< Oxford UP",
+    ">>Little,<< Brown and Co.",
+    ">>London and New York,<< Routledge",
+    ">>Poems,<< Sudbury: Ash Press",
+    ">>Journal of Sleep,<< vol. 2, Sage",
+  )
+  expect_doubt("book_or_source", "Abel, Nina. \"Naps.\" {middle}, 1998, pp. 1-9.")
+}
+
+test "such a chapter isn't listed as anything else if it can't be read" {
+  middle = each(
+    "50 Essays, Penguin",
+    "Poems, W. W. Norton",
+    "Poems, translated by Jo Orr, Penguin",
+    "In Our Time, Scribner",
+    "In the Dark, Scribner",
+  )
+  expect after_naps(middle).contains(">>")
+}
+
+test "without its quotation, its year or its pages, or with an article's numbers, it's no chapter" {
+  (typed, expected) = each(
+    (`"Naps." Poems, Penguin, 1998.`, "book: Naps"),
+    (`(1998) "Naps." Poems, Penguin, pp. 1-9.`, "book: Naps"),
+    (`{Naps}. Poems, Penguin, 1998, pp. 1-9.`, "book: Naps"),
+    (`"Naps." Wired, Ash Publications, Mar. 1998, pp. 1-9.`, "book: Naps"),
+    (`"Naps." Sleep, Sage Open, 12(3), 1998, pp. 1-9.`, "article: Naps"),
+    (`"Naps." Sleep, Sage Open, vol. 12, 1998, pp. 1-9.`, "article: Naps"),
+    (`"Naps." Journal of sleep, Sage, 1998, pp. 1-9.`, "article: Naps"),
+  )
+  expect outcome("Abel, Nina. {typed}") == expected
+}

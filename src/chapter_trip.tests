@@ -330,8 +330,8 @@ test "MLA's chapter with no editors is read as it is with an In, doubts included
       typed = bare.typed()
       with_in = listed(bare.typed("“$T.” In "))
 
-      // With an In, "In 1984" is the end of a book's title.
-      expect (typed, listed(typed)) == (typed, if book is :number { [] } else { with_in })
+      // What is misread with an In has to be set aside.
+      expect (typed, listed(typed)) == (typed, with_in.filter(text => text == bare.expected()))
     }
   }
 }

@@ -36,6 +36,7 @@ pub table Reason     | message: Str {
   title_or_source    | "this could be the title or the source"
   editors            | "the editors can be read in more than one way"
   book_title         | "the book's title can be read in more than one way"
+  book_or_source     | "this could be the title of a chapter's book, or a part of the source"
   kind               | "this could be a journal or a publisher"
   imprint            | "the brackets don't show which words are the publisher"
   unreadable_authors | "the authors can't be read"
@@ -409,6 +410,10 @@ fn read_any(words: [Word], above: Authors) -> Reading {
   if read_chapter(words, above) is some(chosen) { return chosen }
   chosen = read_settled(words, above)
   if chapter.hidden_in(words, chosen, above) is some(at) { fail unread_chapter(words, at) }
+  if chapter.anthology_in(words, above) is some(book) {
+    if book.is_clear { fail unread_chapter(words, book.title.start) }
+    if chosen.work.kind is :book { fail Doubt { reason: :book_or_source, spans: [book.title] } }
+  }
 
   chosen
 }

@@ -65,7 +65,7 @@ data Ending { run: Run, in_brackets: Body? = none, early_pages: Run? = none }
 data Draft { credit: Credit?, title: Span, source: Span, runs: List<Run> }
 
 // The stops of "W. W. Norton" and "Bedford/St. Martin's" don't count.
-fn is_one_sentence(source: [Word]) -> Bool {
+pub fn is_one_sentence(source: [Word]) -> Bool {
   breaks.at_sentences(source)
     .all(at => source[at - 1].is_dotted_initials() or source[at - 1].core.ends_with("/St"))
 }
@@ -220,7 +220,7 @@ fn has_clear_publisher(words: [Word], book: Container, ending: Ending) -> Bool {
   // With no pages, colon or quotation mark beside it, the "In" may be inside an article's title.
   is_after_title = ending.early_pages is not none
     or words[book.title.start - 1].ends_with(":")
-    or words[book.title.start - 2].ends_with_quote()
+    or words[..book.title.start].last_items(2).any(word => word.ends_with_quote())
   not is_meeting
     and not source.any(word => breaks.is_abbreviation(word))
     and (is_after_title or book.details.edition is not none)

@@ -1,8 +1,8 @@
 // Knows the shape of a place that has commas, such as "Cambridge, MA, USA". Each of its parts could
 // also pass for a title or a source.
 import ./breaks { max_town_words }
-import ./vocabulary { is_proper_name, short_forms }
-import ./words { Span, Word }
+import ./vocabulary { is_proper_name, regions, short_forms, towns }
+import ./words { Span, Word, join }
 
 const max_parts = 3  // A town, a state and a country.
 
@@ -46,13 +46,13 @@ pub fn before_colon(words: [Word]) -> Span? {
 // hide the start of another entry. `may_follow_person` says that the publisher could be an author.
 pub fn is_unmistakable(place: [Word], may_follow_person: Bool) -> Bool {
   found = parts(place) else return false
-  (town, regions) = (found[0], found[1..])
+  (town, later) = (found[0], found[1..])
 
   // A source may be in capitals too, as OUP is.
   has_state =
-    regions.any(region => region is [word] and (word.initials()?.size == 2 or word.core == "USA"))
+    later.any(region => region is [word] and (word.initials()?.size == 2 or word.core == "USA"))
   has_state
-    or (not may_follow_person and regions.size == 1 and town.all(word => word.initials() is none))
+    or (not may_follow_person and later.size == 1 and town.all(word => word.initials() is none))
 }
 
 // Returns true for the "NY:" of "New York, NY: Knopf", or the "NY," of "New York, NY, USA: Knopf".
@@ -61,4 +61,18 @@ pub fn begins_with_state(words: [Word]) -> Bool {
   first.initials()?.size == 2
     and first.trail is ":" | ".:" | "," | ".,"
     and words.any(word => word.ends_with(":"))
+}
+
+fn key(name: Str) -> Text { name.lower_ascii().replace(" ", "-") }
+
+// Returns true for "Leeds" or "London and New York".
+pub fn is_known_town(words: [Word]) -> Bool {
+  named = join(words).replace(" and ", "/").replace(" & ", "/")
+  not words.any(word => word.is_braced) and named.split('/').all(name => towns.has(key(name)))
+}
+
+// Returns true for the "MA, USA:", "Mass.:" or "New Jersey:" that follows a town.
+pub fn are_regions(words: [Word]) -> Bool {
+  words.all(word => word.is_in_capitals() or word.has_stop())
+    or regions.has(key(join(words).cut(',').0))
 }

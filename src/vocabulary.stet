@@ -28,6 +28,9 @@ pub const trade_words = word_set("""
   ltd sons
   """)
 
+// These end the name of a firm, whose partners may have commas between them.
+pub const firm_words = word_set("co inc ltd sons")
+
 const publisher_names = word_set("""
   addison-wesley allen blackwell bloomsbury brill elsevier erlbaum faber freeman gallimard
   gruyter guilford harper harpercollins knopf longman macmillan mcgraw-hill methuen mosby norton
@@ -45,6 +48,30 @@ pub fn is_publisher_word(words: [Word], at: Int) -> Bool {
     or word.core == "UP"
     or (word.core == "P" and " {join(words[..at])}".contains(" U of "))
 }
+
+// Towns in which many books are published. A hyphen stands for a space.
+pub const towns = word_set("""
+  abingdon albany amsterdam ann-arbor athens austin baltimore barcelona basel basingstoke beijing
+  berkeley berlin bloomington boca-raton boston boulder bristol brussels buenos-aires cambridge cham
+  chapel-hill chicago chichester copenhagen delhi dordrecht dublin durham edinburgh englewood-cliffs
+  frankfurt garden-city geneva glasgow hamburg harlow harmondsworth heidelberg hoboken hong-kong
+  indianapolis ithaca leeds leiden leipzig liverpool london los-angeles madison madrid manchester
+  melbourne milan minneapolis montreal moscow munich new-delhi new-haven new-york oslo oxford paris
+  philadelphia princeton rome san-diego san-francisco seattle singapore stanford stockholm stuttgart
+  sydney the-hague thousand-oaks tokyo toronto vienna washington zurich
+  """)
+
+// The states, counties and countries that often follow a town. New York is likelier to be the town.
+pub const regions = word_set("""
+  alabama arizona australia austria belgium brazil california canada china colorado connecticut
+  denmark england essex finland florida france georgia germany hampshire illinois india indiana iowa
+  ireland israel italy japan kansas kent kentucky louisiana maine maryland massachusetts mexico
+  michigan middlesex minnesota missouri nebraska netherlands new-hampshire new-jersey new-mexico
+  new-zealand north-carolina norway ohio oklahoma ontario oregon oxon pennsylvania poland portugal
+  rhode-island russia scotland south-africa south-carolina spain suffolk surrey sussex sweden
+  switzerland tennessee texas the-netherlands united-kingdom united-states utah vermont virginia
+  wales wisconsin
+  """)
 
 // These are in the titles of a meeting's proceedings, which often have a place and no publisher.
 pub const meeting_words = word_set("""
