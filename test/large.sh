@@ -60,12 +60,25 @@ for book in \
   test "$(timeout 20 "$PROGRAM" --style house list)" = 'Orr 1998|Naps|Rest|451–459'
 done
 
-# A chapter whose title could end at any of thousands of words is set aside.
-echo "Orr, J. (1998). $(repeat 'Aa. In ')Rest (pp. 1-9). Leeds: Ash." > list
-code=0
-timeout 20 "$PROGRAM" --style house list > out 2> err || code=$?
-test "$code" -eq 1
-grep -q '^line 1: set aside' err
+for book in \
+  "in $(repeat 'Lee, B., ')and Poe, A. (eds.) Rest. Leeds: Ash, 1998, pp. 451-9." \
+  ", pp. 451-9 in Rest, edited by $(repeat 'Bo Lee, ')and Al Poe. Leeds: Ash, 1998."; do
+  echo "Orr, Jo. \"Naps\" $book" > list
+  test "$(timeout 20 "$PROGRAM" --style house list)" = 'Orr 1998|Naps|Rest|451–459'
+done
+
+# A chapter whose title or book could end at any of thousands of words is set aside.
+for rest in \
+  "$(repeat 'Aa. In ')Rest (pp. 1-9). Leeds: Ash." \
+  "$(repeat 'Aa in ')Lee, B. (ed.) Rest. Leeds: Ash." \
+  "$(repeat 'Aa. Pp. 1-9 in ')Rest. Leeds: Ash." \
+  "\"Naps.\" $(repeat 'Ash Press, ')Penguin, 1998, pp. 1-9."; do
+  echo "Orr, J. (1998). $rest" > list
+  code=0
+  timeout 20 "$PROGRAM" --style house list > out 2> err || code=$?
+  test "$code" -eq 1
+  grep -q '^line 1: set aside' err
+done
 
 # A heading above an indented list makes one entry of it all.
 echo "References $(repeat 'Lee, B. (1998) Sleep. Leeds: Ash. ')" > list
