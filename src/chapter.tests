@@ -355,6 +355,8 @@ test "a chapter with no comma before its in isn't listed as anything else" {
   start = "Abel, N. (1998)"
   expect_doubt("chapter", "{start} 'Naps' >>in Lee, B. (ed.) Rest, 12, 1-9.<<")
   expect_doubt("chapter", "{start} 'Naps' >>in Rest. Ed. Bo Lee. Leeds: Ash.<<")
+  expect_doubt("chapter", "{start} Naps >>in Lee, B. and Orr J. (eds) Rest. Leeds: Ash.<<")
+  expect_doubt("translator", "{start} Naps in Lee, B. (ed. and >>trans.)<< Rest. Leeds: Ash.")
   expect_doubt("chapter", "{start} Naps >>in Smith, John A. (ed.) Rest. Leeds: Ash.<<")
   expect_doubt(
     "translator",

@@ -253,6 +253,16 @@ pub fn names_editors(words: [Word], start: Int) -> Bool {
 // Returns true if "Lee, B. (ed.)" or "John A. Smith, editor" begins at the word `start`, but not
 // for IEEE's "North America, J. Peters, Ed."
 pub fn begins_with_initialed_editors(words: [Word], start: Int) -> Bool {
+  mark = first_mark(words, start) else return false
+
+  // Before a bracket, the names needn't be ones that we can read.
+  ends_with_initial = words[mark].typed.starts_with("(") and words[mark - 1].is_dotted_initials()
+  if ends_with_initial
+      and words[start].begins_with_capital()
+      and opening.name_word_count(words[start..mark]) == mark - start {
+    return true
+  }
+
   find(words, start, is_note: false).any(credit => {
     credit.is_leading
       and credit.list.authors.names.first_where(name => not name.given.is_empty()) is some(person)
