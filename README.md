@@ -55,6 +55,7 @@ label yet, so the letters are only final once there are none.
 | Where a title begins or ends | Braces around it: `Lee BA. {Dreams. Part II}. Mind. 2001;7:21-8.` |
 | Where names end, as in `John A. Smith, Sleep. Leeds: Ash, 1998` | The surname first and a stop, `Smith, John A. Sleep`, or the year straight after the names |
 | Where the title of a chapter's book begins or ends | Braces around it: `In {Rest. Part II}` |
+| A chapter's book or a part of the source, as in `"Naps." London, Penguin` | Braces around the book's title, or a colon after the place: `London: Penguin` |
 | Where a chapter's editors begin or end | `and` before the last of them, and braces around the book's title |
 | Which words are a surname | Braces around it: `Gabriel {García Márquez}` |
 | Particle or middle name, as in `Beauvoir, Simone De` or `Nguyen, Thi Van` | A particle in front, `De Beauvoir, Simone`, or braces around a middle name, `Nguyen, Thi {Van}` |

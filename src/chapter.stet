@@ -26,7 +26,7 @@ fn follows_stop(words: [Word], at: Int) -> Bool {
 // Returns true if the word `at` is an "In" that a chapter's title could end before.
 fn is_in(words: [Word], at: Int) -> Bool { words[at].says_in() and follows_stop(words, at) }
 
-// The same for "Pp. 21-8 in".
+// Returns true if a "Pp. 21-8 in" begins at `at`, where a chapter's title could end.
 fn is_pages_in(words: [Word], at: Int) -> Bool {
   details.in_after_pages(words, at) is not none and follows_stop(words, at)
 }
@@ -166,7 +166,7 @@ fn after_in(words: [Word], at: Int) -> List<Container> {
     return books
   }
 
-  // With no editors, it only casts doubt on the others.
+  // With no editors, a title that begins with the "In" only casts doubt on the other readings.
   books + without_in(words, at).filter(book => {
     words[book.source.start - 1].ends_with(",")
       and (book.credit is not none or not books.is_empty())

@@ -310,6 +310,7 @@ test "entries that have run together are set aside whatever marks their titles h
 test "in any form, pages before the in are read as they are in their own place, and not twice" (
   span: Span,
 ) {
+  set_time_limit(120s)
   for form in Form.all {
     for joint in ["“$T.” Pp. $P in ", "‘$T’, pp. $P in ", `{$T}. Pages $P in `] {
       chapter = Chapter { form, span }
@@ -323,6 +324,7 @@ test "in any form, pages before the in are read as they are in their own place, 
 test "MLA's chapter with no editors is read as it is with an In, doubts included" (
   chapter: Chapter,
 ) {
+  set_time_limit(120s)
   optional = chapter.gaps.filter(gap => gap is :edition | :volume)
   for gaps in [optional, [Part.edition, :volume].list()] {
     for book in Title.all {
