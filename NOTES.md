@@ -1,10 +1,5 @@
 # Notes
 
-## Open questions
-- **May `"Naps." In Poems, W. W. Norton, 1998, pp. 1-9` be mended?** It's listed with the book
-  `Poems, W` and the publisher `W. Norton`, and what is listed today has to keep its fields. MLA's form
-  with no "In" has to agree with it or be set aside, so it's set aside. Mending one would list both.
-
 ## Rules that must always hold
 1. Different works never share an author-year label.
 2. Letter suffixes follow title order.
@@ -23,6 +18,10 @@
 11. Two whole entries that have run together are set aside when either is a chapter.
 12. A chapter with no comma before "in", with its pages before "in", or in MLA's form with no editors
     has the same fields as in its usual form, or is set aside.
+13. A span that is printed short stands for the same pages as the full one. So only digits that its
+    first page has in the same places are dropped, whatever `page_digits` says.
+14. `page_digits` changes only how spans are printed. The labels, the order, the report and the exit
+    code are the same with each of its values.
 
 ## Other rules
 - Title order ignores case, accents, punctuation and a leading "A", "An" or "The", and a number counts
@@ -73,6 +72,9 @@
 - A year in brackets straight after a DOI or an address is the work's year, as in Nature.
 - The letter before a page is the same in either case, so E451-e9 is E451–E459. Pages in two series,
   as in A12-B3 or ix-12, are kept as typed, and so are those of more than 18 digits.
+  `page_digits` cuts neither.
+- A last page is only cut if it has as many digits as the first, so 12–112 and 10–100 stay in full.
+  A letter after the digits of either page, as in 451a–459, keeps both in full.
 - A year is from 1400 to 2099, "n.d." or "in press". A month or a day beside it is dropped, and so
   is a month or a season in brackets after the volume or issue. After the comma of "(1998, March)",
   any word or number of up to two digits is taken for a month or a day. The 4 of "12 (4 March 1998)"
