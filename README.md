@@ -225,7 +225,13 @@ line, each chapter is set aside.
 | `label_separator` | `" and "` | Between two surnames in a label |
 | `page_prefix`, `pages_prefix` | nothing | Before a page, and before a span |
 | `dash` | `–` | Inside a span |
+| `page_digits` | `all` | The fewest digits that a span's last page is cut down to: `2` prints 451–59, and `1` prints 451–9 |
 | `sort_by_particles` | `yes` | `no` files van der Berg under B |
+
+`page_digits` only drops digits that the first page has in the same places, so with `1`, 451–462 is
+451–62, and 498–502 and 99–102 stay in full. A zero counts, so with `2`, 101–108 is 101–08. A page that
+is cut loses its letter, as in e451–9. Roman numerals, pages with a letter after their digits and pages
+in two series, as in A12–B13, are never cut.
 
 ## What's proved, and what's tested
 Proved, for every input on which the program finishes:

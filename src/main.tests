@@ -672,3 +672,104 @@ test "a chapter is the same work in each of its forms, and shares letters with o
     style_text: with_kinds,
   )
 }
+
+fn with_page_digits(value: Str, other_lines: Str = "") -> Text {
+  lines: List<Text> = [
+    `article = {authors}. {title}. {journal}. {year};{volume}[({issue})]:{pages}.`,
+    `book = {authors}. {title}. {place}: {publisher}; {year}.[ {pages}.]`,
+    `chapter = {authors}. {title}. In: {book_title}. {place}: {publisher}; {year}. {pages}.`,
+    `name = {surname} {bare_initials}`,
+    "page_digits = {value}",
+    other_lines,
+  ]
+
+  lines.join("\n")
+}
+
+test "a style may print spans short, however they were typed" with scenarios {
+  (style_text, naps, sleep, dreams) = each(
+    (with_page_digits("1", "dash = -"), "21-8", "451-9", "1101-8"),
+    (with_page_digits("2"), "21–28", "451–59", "1101–08"),
+    (with_page_digits("all"), "21–28", "451–459", "1101–1108"),
+  )
+  expect_list(
+    typed: [
+      "Orr, J. (2001). Dreams. Mind, 7, 1101-1108.",
+      "Lee B. Sleep in rats. Brain Res. 1998;12(3):451-9.",
+      "Abel, N. (1999) 'Naps', Gut, 4, pp. 21-8.",
+    ],
+    listed: [
+      "Abel N. Naps. Gut. 1999;4:{naps}.",
+      "Lee B. Sleep in rats. Brain Res. 1998;12(3):{sleep}.",
+      "Orr J. Dreams. Mind. 2001;7:{dreams}.",
+    ],
+    style_text: style_text,
+  )
+}
+
+test "so it may in books and chapters, after the usual prefix" with scenarios {
+  expect_list(
+    typed: [
+      "Abel, N. (1998) 'Naps', in Lee, B. (ed.) Rest. Leeds: Ash, pp. 241-258.",
+      "Lee, B. (1999) Sleep. London: Penguin, pp. 312-8.",
+      "Orr, J. (2001) 'Dreams', Mind, 7, p. 451.",
+      "Poe, A. (2002) 'Waking', Mind, 8, pp. 3-9.",
+    ],
+    listed: [
+      "Abel N. Naps. In: Rest. Leeds: Ash; 1998. pp. 241–58.",
+      "Lee B. Sleep. London: Penguin; 1999. pp. 312–18.",
+      "Orr J. Dreams. Mind. 2001;7:p. 451.",
+      "Poe A. Waking. Mind. 2002;8:pp. 3–9.",
+    ],
+    style_text: with_page_digits("2", "page_prefix = \"p. \"\npages_prefix = \"pp. \""),
+  )
+}
+
+test "a cut page loses the letter before it, and one with a letter after it isn't cut"
+    with scenarios {
+  (value, naps, sleep) = each(("1", "e451–9", "S12–9"), ("2", "e451–59", "S12–S19"))
+  expect_list(
+    typed: [
+      "Abel N. Naps. Gut. 1999;4:e451-9.",
+      "Lee B. Sleep. Gut. 1998;12:S12-S19.",
+      "Orr J. Dreams. Mind. 2001;7:xxi-xxiv.",
+      "Poe A. Waking. Mind. 2002;8:451a-459b.",
+    ],
+    listed: [
+      "Abel N. Naps. Gut. 1999;4:{naps}.",
+      "Lee B. Sleep. Gut. 1998;12:{sleep}.",
+      "Orr J. Dreams. Mind. 2001;7:xxi–xxiv.",
+      "Poe A. Waking. Mind. 2002;8:451a–459b.",
+    ],
+    style_text: with_page_digits(value),
+  )
+}
+
+test "a style with any other page_digits can't be used" with scenarios {
+  with_tool(() => {
+    write_file("three", with_page_digits("3"))
+    expect run_command("-s three list") == refusal("three: line 5: expected all, 2 or 1")
+  })
+}
+
+test "page_digits leaves the labels, the order, the report and the exit code alone" with scenarios {
+  // In full, 451-459 comes before 451-462, but 451-9 would come after 451-62.
+  input = """
+    Lee B. Sleep. Gut. 1998;4:451-62.
+    Lee B. Sleep. Gut. 1998;4:451-9.
+    Lee, B. (1998). Sleep. Gut, 4, 451-459.
+    Orr J. Dreams. Gut. 1998;4:459-1.
+    Poe, A. (1998). Waking. Gut, 451, 451-459 (1999).
+    Roy E. Rest in bed. Gut, 4, 498-502.
+    """
+
+  (value, ending) = each(("2", "59"), ("1", "9"))
+  with_tool(() => {
+    write_file("full", house)
+    write_file("short", "{house}\npage_digits = {value}")
+    full = run_command("-s full", input: input)
+    expect full.exit_code == 1 and full.stdout.lines().size == 3
+    stdout = full.stdout.replace("–459", "–{ending}").replace("–462", "–62")
+    expect run_command("-s short", input: input) == CommandResult { ..full, stdout }
+  })
+}

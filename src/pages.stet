@@ -1,4 +1,4 @@
-// Expands page spans that were typed short, such as 451-9.
+// Expands page spans that were typed short, such as 451-9, and cuts them short again for printing.
 
 // No page number has more digits than this, and an Int can hold any that has as many.
 const max_digits = 18
@@ -7,6 +7,7 @@ const decimal_digits = ascii_set("0123456789")
 
 type Page = Int where 0 <= it < 1_000_000_000_000_000_000
 type Scale = Int where 1 <= it <= 1_000_000_000_000_000_000
+pub type DigitCount = Int where it >= 1
 
 // A single page has no `last`.
 pub data Pages { first: Text, last: Text? = none }
@@ -152,4 +153,21 @@ pub fn expand(first: Str, last: Str) -> Pages {
   if has_digit(first_suffix) and not has_digit(suffix) { fail Refusal.ambiguous }
   end = last_page(start, ending, Int(10).pow(last_digits.size)) else fail Refusal.backwards
   Pages { first, last: "{prefix}{end.zero_pad(first_digits.size)}{suffix}" }
+}
+
+// Returns the last page of a full span as it's printed short. Only digits that the first page has
+// in the same places are dropped, so 498-502 stays whole, and at least `fewest` are left.
+fn cut_last_page(first: Str, last: Str, fewest: DigitCount) -> Str {
+  (prefix, first_digits, first_suffix) = split_page(first)
+  (last_prefix, last_digits, suffix) = split_page(last)
+  if last_prefix != prefix or not first_suffix.is_empty() or not suffix.is_empty() { return last }
+  if last_digits.size != first_digits.size or last_digits.size > max_digits { return last }
+
+  dropped = min(first_digits.common_prefix(last_digits).size, last_digits.size - fewest)
+  if dropped > 0 { last_digits[dropped..] } else { last }
+}
+
+pub fn Pages.shortened(self, fewest: DigitCount) -> Pages {
+  last = @last else return self
+  Pages { first: @first, last: cut_last_page(@first, last, fewest) }
 }

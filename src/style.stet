@@ -1,4 +1,5 @@
 // Reads a house style, which has a "setting = value" on each line.
+import ./pages { DigitCount }
 import ./template { Field, Mistake, Template }
 import ./work { Kind }
 
@@ -32,6 +33,8 @@ pub data Style {
   page_prefix: Text,
   pages_prefix: Text,
   dash: Text,
+  // The fewest digits that a span's last page is cut down to, or none to print it in full.
+  page_digits: DigitCount?,
   skips_particles: Bool,
 }
 
@@ -62,6 +65,7 @@ type Setting =
   | page_prefix
   | pages_prefix
   | dash
+  | page_digits
   | sort_by_particles
 
 data Line { number: Int, value: Text }
@@ -119,6 +123,15 @@ fn read_flag(line: Line) -> Bool {
   }
 }
 
+fn read_page_digits(line: Line) -> DigitCount? {
+  match line.value[..] {
+    "all" => none
+    "2" => 2
+    "1" => 1
+    else => fail mistake_at(line.number, "expected all, 2 or 1")
+  }
+}
+
 // Whatever isn't set for a chapter's editors is as it is for authors.
 fn read_editor_names(lines: Map<Setting, Line>, authors: NameStyle) -> NameStyle {
   pair_separator = lines.get(:editor_pair_separator)?.value else authors.pair_separator
@@ -158,6 +171,7 @@ pub fn parse(text: Str) -> Style {
     page_prefix: lines.get(:page_prefix)?.value else "",
     pages_prefix: lines.get(:pages_prefix)?.value else "",
     dash: lines.get(:dash)?.value else "–",
+    page_digits: if lines.get(:page_digits) is some(line) { read_page_digits(line) } else { none },
     skips_particles: lines.get(:sort_by_particles) is some(line) and not read_flag(line),
   }
 }

@@ -46,3 +46,13 @@ test "a chapter's line has the rules of a book's, and an editor's name those of 
   expect mistake_in("{minimal}editor_name = \{initials}")
     == `line 3: this needs {surname}, outside any optional part`
 }
+
+test "page_digits is all, 2 or 1" {
+  expect parse(minimal).page_digits is none
+  expect parse("{minimal}page_digits = all").page_digits is none
+  expect parse("{minimal}page_digits = 2").page_digits == 2
+  expect parse("{minimal}page_digits = 1").page_digits == 1
+
+  value = each("0", "3", "-1", "+1", "01", "1.0", "All", "one", "")
+  expect mistake_in("{minimal}page_digits = {value}") == "line 3: expected all, 2 or 1"
+}

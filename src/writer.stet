@@ -57,7 +57,8 @@ fn write_authors(authors: Authors, style: Style) -> Text {
 
 fn write_pages(pages: Pages, style: Style) -> Text {
   prefix = if pages.last is none { style.page_prefix } else { style.pages_prefix }
-  "{prefix}{pages.joined_by(style.dash)}"
+  printed = if style.page_digits is some(fewest) { pages.shortened(fewest) } else { pages }
+  "{prefix}{printed.joined_by(style.dash)}"
 }
 
 fn is_present(work: Work, field: Field) -> Bool {
