@@ -20,7 +20,7 @@ test "an article in each of the sample styles" {
     == "[Smith et al. 1998] Smith, J. A., van der Berg, P. and Roy, J.-P. (1998) 'Sleep in rats', Brain, 12(3), pp. 451–459."
   expect restyled(entry, apa).text
     == "Smith, J. A., van der Berg, P., & Roy, J.-P. (1998). Sleep in rats. *Brain*, *12*(3), 451–459."
-  expect restyled(entry, vancouver) == Written { text: entry.replace("-9", "-459"), missing: [] }
+  expect restyled(entry, vancouver) == Written { text: entry, missing: [] }
 }
 
 test "a single page has its own prefix" {
@@ -90,7 +90,7 @@ test "a chapter in each of the sample styles" {
   expect written(work, apa).text
     == "Abel, N., & Fox, D. (2001). Naps. In P. van der Berg & C. Orr (Eds.), *Rest* (2nd ed., pp. 21–28). Ash."
   expect written(work, vancouver).text
-    == "Abel N, Fox D. Naps. In: van der Berg P, Orr C, editors. Rest. 2nd ed. Leeds: Ash; 2001. p. 21-28."
+    == "Abel N, Fox D. Naps. In: van der Berg P, Orr C, editors. Rest. 2nd ed. Leeds: Ash; 2001. p. 21-8."
 }
 
 test "editors are written as authors are, apart from what is set for them" {

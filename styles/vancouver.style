@@ -8,3 +8,4 @@ et_al = ", et al."
 editor = ", editor"
 editors = ", editors"
 dash = -
+page_digits = 1
