@@ -251,6 +251,12 @@ Proved, for every input on which the program finishes:
   digits, and is refused just if it runs backwards. That covers pages of up to 18 digits in one series.
   Any others are kept as typed, unless they're Roman numerals that run backwards. Finding the span in
   an entry, the value of a Roman numeral, and the order of 12a and 12b are only tested.
+- **Short spans.** Cutting a span leaves its first page, and a single page, as they are. The last page
+  becomes the shortest ending that has the digits asked for and every digit from the first that differs.
+  That takes two pages with as many digits, up to 18, the same letters before them and none after, and
+  any other stays whole. If the span runs forwards, its last page is the nearest after its first that
+  has that ending. Reading `page_digits`, applying it to `{pages}`, and that it changes nothing else
+  are only tested.
 - **Doubts.** Of the readings that were found for an entry, one is chosen only if every other says
   the same or leaves more fields empty, and that choice fails only if two different ones tie. For
   Chicago's note of an article or IEEE's book, a doubt leads to a second choice, among just the
@@ -286,6 +292,7 @@ the list, reporting line breaks, and telling authors, title, place and publisher
   left out. They lose each word in turn, and are run into articles, books and other chapters.
   src/chapter_trip.tests names those that may be set aside. They must give the same list with no comma
   before "in" and with their pages before it. MLA's must do so with no "In", or be set aside.
+- Drawn spans are cut short, compared with an answer found by arithmetic, and read back.
 - Days and months are typed beside drawn issues and pages, and must change neither.
 - Drawn lists of names in Chinese, Japanese and Korean script are typed in each style.
 - Every known particle is tried in each place in a name.

@@ -155,9 +155,56 @@ pub fn expand(first: Str, last: Str) -> Pages {
   Pages { first, last: "{prefix}{end.zero_pad(first_digits.size)}{suffix}" }
 }
 
+// The pages differ in nothing but their last `size` digits, and both have more digits than that.
+spec fn can_be_cut_to(first: (Str, Str, Str), last: (Str, Str, Str), size: Int) -> Bool {
+  first.0 == last.0
+    and first.2.is_empty()
+    and last.2.is_empty()
+    and 1 <= size < last.1.size <= max_digits
+    and first.1.size == last.1.size
+    and first.1.bytes[..first.1.size - size] == last.1.bytes[..last.1.size - size]
+}
+
+// A number is its last `size` digits, and those before them at their own scale.
+proof fn split_value(digits: [u8], size: Int) {
+  require 0 <= size <= digits.size, every byte in digits { byte.is_digit() }
+
+  spec front = value_of_digits(digits[..digits.size - size], 10)
+  spec ending = value_of_digits(digits[digits.size - size..], 10)
+  claim value_of_digits(digits, 10) == front * Int(10).power(size) + ending
+  claim ending < Int(10).power(size)
+
+  if size > 0 { split_value(digits[..digits.size - 1], size - 1) }
+}
+
 // Returns the last page of a full span as it's printed short. Only digits that the first page has
 // in the same places are dropped, so 498-502 stays whole, and at least `fewest` are left.
 fn cut_last_page(first: Str, last: Str, fewest: DigitCount) -> Str {
+  spec head = split_page(first)
+  spec tail = split_page(last)
+
+  // It's left whole just if no ending could stand for it, and is otherwise the shortest that can.
+  claim if result == last {
+    every size in fewest..tail.1.size { not can_be_cut_to(head, tail, size) }
+  } else {
+    result.size >= fewest
+      and can_be_cut_to(head, tail, result.size)
+      and result.bytes == tail.1.bytes[tail.1.size - result.size..]
+      and every size in fewest..result.size { not can_be_cut_to(head, tail, size) }
+  }
+
+  // No reader is sent to another page. The last is the nearest after the first that has this
+  // ending.
+  spec begin = value_of_digits(head.1, 10)
+  spec end = value_of_digits(tail.1, 10)
+  claim if result != last and begin < end {
+    end % Int(10).power(result.size) == value_of_digits(result, 10)
+      and end < begin + Int(10).power(result.size)
+  } by {
+    split_value(head.1, result.size)
+    split_value(tail.1, result.size)
+  }
+
   (prefix, first_digits, first_suffix) = split_page(first)
   (last_prefix, last_digits, suffix) = split_page(last)
   if last_prefix != prefix or not first_suffix.is_empty() or not suffix.is_empty() { return last }
@@ -168,6 +215,12 @@ fn cut_last_page(first: Str, last: Str, fewest: DigitCount) -> Str {
 }
 
 pub fn Pages.shortened(self, fewest: DigitCount) -> Pages {
+  claim result.first == @first
+  claim match @last {
+    some(last) => result.last == cut_last_page(@first, last, fewest)
+    none => result.last is none
+  }
+
   last = @last else return self
   Pages { first: @first, last: cut_last_page(@first, last, fewest) }
 }
