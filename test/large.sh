@@ -17,6 +17,11 @@ awk 'BEGIN {
 test "$(cut -d '|' -f 1 out | sort -u | wc -l)" -eq 50000
 test "$(tail -n 1 out)" = 'Smith and van der Berg 1999sf|Sleep in room 49999|451–459'
 
+# With short spans, it's the same list.
+{ cat house; echo 'page_digits = 1'; } > short
+"$PROGRAM" --style short list > short_out
+sed 's/451–459$/451–9/' out | cmp - short_out
+
 repeat() { awk -v text="$1" 'BEGIN { for (i = 0; i < 20000; i++) printf "%s", text }'; }
 
 echo "$(repeat 'John A. Smith, ')and B. Lee. 1998. Sleep. Penguin." > list
