@@ -234,45 +234,42 @@ is cut loses its letter, as in e451–9. Roman numerals, pages with a letter aft
 in two series, as in A12–B13, are never cut.
 
 ## What's proved, and what's tested
-Proved, for every input on which the program finishes:
-- **Labels.** No two works in the list have the same label. A work that no other is like has no
-  letter. Any other has the letter of its own place among those that are alike, by title: a for the
-  first, b for the second, and so on with none skipped. "Alike" and "by title" go by sort keys. Making
-  those keys, and choosing the surnames for a label, are only tested.
-- **No entry vanishes.** Each entry is in the finished list, or is flagged as set aside, or is flagged
-  as a repeat of one that is in the list and is the same work. Dividing the text into entries, noticing
-  two that have run together, what counts as the same work, and that a clear entry is read at all, are
-  only tested.
-- **Order.** The key by which a work is sorted has a part for each of its authors, in turn, however
-  many there are. Making each part, and that the list is in the order of those keys, are only tested.
-- **Pages.** The span of an accepted reading is always put through these rules. A shortened one ends
-  on the nearest later page that ends with the typed digits. It's refused just if that would take a
-  carry, or if the digits could belong to a second number, as in 1094a1-5. A full one keeps its
-  digits, and is refused just if it runs backwards. That covers pages of up to 18 digits in one series.
-  Any others are kept as typed, unless they're Roman numerals that run backwards. Finding the span in
-  an entry, the value of a Roman numeral, and the order of 12a and 12b are only tested.
-- **Short spans.** Cutting a span leaves its first page, and a single page, as they are. The last page
-  becomes the shortest ending that has the digits asked for and every digit from the first that differs.
-  That takes two pages with as many digits, up to 18, the same letters before them and none after, and
-  any other stays whole. If the span runs forwards, its last page is the nearest after its first that
-  has that ending. Reading `page_digits`, applying it to `{pages}`, and that it changes nothing else
-  are only tested.
-- **Doubts.** Of the readings that were found for an entry, one is chosen only if every other says
-  the same or leaves more fields empty, and that choice fails only if two different ones tie. For
-  Chicago's note of an article or IEEE's book, a doubt leads to a second choice, among just the
-  readings that fit that form, and so does IEEE's town in a title. An entry that has readings as a
-  chapter is chosen among just those. Finding the readings, putting them to each choice, counting their
-  empty fields, the other reasons to set an entry aside, and marking the doubtful part are only tested.
-- **Missing fields.** If the reading of a listed work lacks its authors, year, title or source, a
-  chapter's book title, or a field that the style requires, there's a flag for its line that names the
-  field. That the reading lacks just what wasn't typed is only tested.
-- **Chapters.** These rules cover chapters too. The check of a clear entry against the style refuses it
-  just if it's a chapter and the style has no line for one. Telling a chapter from a book, keeping its
-  editors out of its authors, and which two chapters are one work, are only tested.
+The proofs don't show that an entry is read correctly. Dividing the text into entries, finding the ways
+to read each one, and passing the chosen reading on to the list unchanged are only tested. So an entry
+can be misread with no flag, and REVIEWS.md has examples. Filling in the style's template, wording and
+printing the report, and the exit code are only tested too.
 
-Each reference is proved to be written from its own work and label, and the function that prints the
-list is proved to print each reference once, in order. Filling in the style's template, wording and
-printing the report, and the exit code are only tested.
+These rules are proved for articles, books and chapters, on every input on which the program finishes:
+- **Labels.** No two works in the list have the same label. Works whose labels would be alike get a, b
+  and so on in title order, with none skipped, and any other work gets no letter. Choosing a label's
+  surnames and year, which labels count as alike, and which title comes first are only tested.
+- **No entry vanishes.** Each entry is in the list, or is flagged as set aside, or is flagged as a repeat
+  of the same work in the list. Each reference is written from its own work and label, and the code that
+  prints the list prints each once, in order. What counts as the same work, noticing two entries that
+  have run together, and that a clear entry isn't set aside are only tested.
+- **Order.** The key for sorting a work takes in every author, in turn, however many there are. How names
+  are compared, and that the list is sorted by that key, are only tested.
+- **Pages.** A short span, such as 451-9, ends on the nearest later page that ends with the typed digits.
+  It's refused just if that would change an earlier digit, as in 498-02, or if the digits could be a line
+  number, as in 1094a1-5. A full span keeps its digits, and is refused just if it runs backwards. Pages of
+  more than 18 digits or in two series are kept as typed, and so are Roman numerals unless they run
+  backwards. Every span in an accepted reading goes through these rules. The value of a Roman numeral, and
+  the order of 12a and 12b, are only tested.
+- **Short spans.** Cutting a span never changes its first page, or a single page. The last page is cut as
+  far as `page_digits` allows, dropping only digits that the first page has in the same places. If the span
+  runs forwards, it still names the same last page. It stays whole unless both pages have the same number
+  of digits, up to 18, the same letters before them and none after. Reading `page_digits`, applying it to
+  `{pages}`, and that it changes nothing else are only tested.
+- **Doubts.** When readings are compared, one wins only if every other says the same or leaves more fields
+  empty. There's no winner just if two different ones tie for the fewest, or there are none. Which readings
+  are compared, counting their empty fields, and what happens after a tie are only tested: the entry is
+  set aside with its doubtful part marked, unless Chicago's note or IEEE's book settles it. The other
+  reasons to set an entry aside are only tested too.
+- **Missing fields.** If a listed work was read with no authors, year, title or source, or a chapter with
+  no book title, its line has a flag that names the field. So does any other field that is found to be
+  required by the style and missing. Finding those, such as a volume or pages, is only tested.
+- **Chapters.** The style turns away a clear entry just if it's a chapter and the style has no `chapter`
+  line. Telling a chapter from a book, and keeping its editors out of its authors, are only tested.
 
 Also only tested: that authors keep their order and particles, that no field is invented, the order of
 the list, reporting line breaks, and telling authors, title, place and publisher apart.
