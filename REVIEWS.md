@@ -116,3 +116,140 @@ aside, though more good entries would be set aside with them?
 One more follows from the use of braces, and README.md doesn't warn of it: a title's own braces are
 dropped, so the crystal plane in `Twinning on {10-12} planes` is printed as 10-12. Should braces inside
 a title be kept?
+
+## 2027-01-07, a second review, of c0ebd9f
+
+The code is the same, so the bugs above stand and aren't repeated. Tried through the built program:
+about 600 more entries, mostly odd initials and particles, abbreviated journals, dates in titles and
+entries with no volume; sorting, letters and repeats; each sample style's output read back in; list
+marks, invisible characters, UTF-16, a CRLF style and a full disk; and more of README.md's gaps. Nothing
+panicked. Chapters with 5,000 authors and 5,000 editors, and 5,000 entries run together, took under 1 s.
+
+### Bugs, worst first
+The style is styles/harvard.style, and the program reported nothing and exited with 0, unless it says
+otherwise. For a misread entry, setting it aside would be a right answer too.
+
+**9. A name with an initial of two letters loses its surname or its co-author.**
+
+    A. Yu. Kitaev, "Anyons," Ann. Phys., vol. 303, pp. 2-30, 2003.
+    → [Yu 2003] Yu, A. (2003) 'Kitaev, "Anyons,"', Ann. Phys., 303, pp. 2–30.
+    Ivanov, A. Yu. & Lee, B. Sleep in rats. Brain 12, 451-459 (1998).
+    → [Ivanov 1998] Ivanov, A. (1998) 'Yu. & Lee, B. Sleep in rats', Brain, 12, pp. 451–459.
+    Wm. James, Psychology (New York: Holt, 1890).
+    → [Wm 1890] Wm (1890) James, Psychology. New York: Holt.
+    Ovchinnikov YuA, Abdulaev NG. Sleep in rats. Brain. 1998;12:451-9.
+    → [Ovchinnikov YuA 1998] Ovchinnikov YuA, A. N. G. (1998) 'Sleep in rats', Brain, 12, pp. 451–459.
+
+The labels should be Kitaev 2003, Ivanov and Lee 1998, James 1890, and Ovchinnikov and Abdulaev 1998
+(rule 3). Yu., Ya. and Th. are usual in physics, and YuA is PubMed's form. `Wang X-m, Lee B.` becomes
+one person too, and `Wang X-m.`, which the sample Vancouver style itself prints, gets the label X-m.
+
+**10. An abbreviated journal after a comma is cut at its first stop.**
+
+    Smith, J. (2003) Sleep in rats, J. Biol. Chem. 303, 2-30.
+    → [Smith 2003] Smith, J. (2003) 'Sleep in rats, J', Biol. Chem., 303, pp. 2–30.
+    Smith, J., 2003. Sleep in rats, Phys. Rev. Lett. 303, 2-30.
+    → [Smith 2003] Smith, J. (2003) 'Sleep in rats, Phys', Rev. Lett., 303, pp. 2–30.
+
+The title is "Sleep in rats", and the journals are J. Biol. Chem. and Phys. Rev. Lett. Unlike in bug 1,
+the title needs no stop of its own. With `Lett.,` the second is rightly set aside.
+
+**11. An article with no volume yet is listed as a book, if its journal has a colon.** With
+styles/apa.style, which prints no place, half of the journal's name is lost:
+
+    Lee, B. (in press). Sleep in rats. Circulation: Heart Failure.
+    → Lee, B. (in press). *Sleep in rats*. Heart Failure.
+
+The journal is "Circulation: Heart Failure", and its volume and pages should be flagged as missing
+(rule 4). It has no known town or publisher's word, so it's at least in doubt (rule 5). The same happens
+with a quoted title and "forthcoming", or with a year and a DOI, as APA cites an article that is online
+early. `Journal of Experimental Psychology: General` is read rightly.
+
+**12. Dates at the end of a book's title become its chapter's pages.**
+
+    Abel, N. (1998) 'Naps', in Lee, B. (ed.) Europe, 1000-1300. London: Penguin.
+    → [Abel 1998] Abel, N. (1998) 'Naps', in Lee, B. (ed.) Europe. London: Penguin, pp. 1000–1300.
+
+The book is "Europe, 1000-1300", and the missing pages should be flagged, not invented (rule 4).
+README.md says that pages which could be years need their `pp.`, but that only holds from 1400 on. APA's
+and Chicago's forms do the same. `Wickham, C. (2005). Kings and Queens, in England, 400-800. Oxford:
+Oxford University Press.` is a book, and becomes a chapter of "England".
+
+**13. A co-author with particles that aren't all known goes into the title.**
+
+    J. Smith, M. aan het Rot, "Sleep in rats," Brain, vol. 12, pp. 451-459, 1998.
+    → [Smith 1998] Smith, J. (1998) 'M. aan het Rot, "Sleep in rats,"', Brain, 12, pp. 451–459.
+
+It should be by Smith and aan het Rot (rule 3). README.md only warns of a rare particle with a capital.
+`Smith, J., aan het Rot, M., Sleep in rats, Brain 12, 451-459 (1998).` does the same.
+
+**14. A short surname in capitals is spelled out as initials.**
+
+    Karl MARX, Das Kapital (Paris: Gallimard, 1998).
+    → [Karl 1998] Karl, M. A. R. X. (1998) Das Kapital. Paris: Gallimard.
+    WANG Wei, LI Na. Sleep in rats. Brain, 1998, 12(3): 451-459.
+    → [Wei and Na 1998] Wei, W. A. N. G. and Na, L. I. (1998) 'Sleep in rats', Brain, 12(3), pp. 451–459.
+
+The capitals mark the surnames, as French and Chinese lists do, so the labels should be MARX 1998 and
+WANG and LI 1998. `Max WEBER` is read rightly.
+
+**15. A different work is left out as a repeat.** These two lines are one list:
+
+    Smith, John. 1998a. "Editorial." Brain 12 (Spring): 1-2.
+    Smith, John. 1998b. "Editorial." Brain 12 (Fall): 1-2.
+
+They're in different issues and were typed with different letters, so both should be listed. Only the
+first is, as Smith 1998, and the report says "line 2: left out, since it repeats line 1", with exit code
+1. So two works share a label (rule 1). Two newspaper columns with one title and page go the same way.
+It follows from two lines of NOTES.md: a month is dropped, and entries whose fields agree are one work.
+
+**16. A title is cut inside "U. S.", and others run into their source.**
+
+    Smith, J. (1998). Sleep in the U. S. American Economic Review, 12, 451-9.
+    → [Smith 1998] Smith, J. (1998) 'Sleep in the U', S. American Economic Review, 12, pp. 451–459.
+    Smith, J. (1968). Sleep in rats. J. comp. physiol. Psychol. 12, 451-459.
+    → [Smith 1968] Smith, J. (1968) 'Sleep in rats. J. comp. physiol.', Psychol, 12, pp. 451–459.
+
+The titles are "Sleep in the U. S." and "Sleep in rats". With styles/apa.style, `Lee, B. (1963). Sleep.
+Cambridge, Mass. and London: Harvard University Press.` gets the title *Sleep. Cambridge, Mass*.
+
+**17. A book whose edition comes last is reported to have no publisher.**
+
+    Knuth, D. E. (1994). Concrete Mathematics. Reading, MA: Addison-Wesley, 2nd edn.
+    → [Knuth 1994] Knuth, D. E. (1994) Concrete Mathematics. Reading, MA: Addison-Wesley. 2nd edn. [publisher?].
+
+The place and the publisher were typed (rule 4), and are put in the title. The exit code is 1. BibTeX's
+usual `Addison-Wesley, Reading, MA, 2nd edition, 1994` does the same. Likewise `Smith, J. (in press-a).`,
+which the program itself prints, is reported to have no year, and "(in press-a)" begins its title.
+
+**18. The list is out of order.** NOTES.md sorts by each author in turn, and only then by year.
+- `Smith, J. et al. (1990)` is filed between Smith's own works of 1980 and 1998. It should follow both,
+  as `Smith, J. and Lee, B. (1970)` does.
+- With `name = {surname}, {given}`, the list goes "Smith, John. 1980", "Smith, Jane. 1990", "Smith,
+  John. 2001". Jane should come first.
+- "10,000 nights" gets the letter a and "20 nights" gets b, though a number counts by its value.
+
+**19. An abbreviation loses its last stop.** NOTES.md says that a journal's are kept as typed, but `Smith,
+J. Sleep in rats. J. Clin. Invest. 12, 451-459 (1998).` gets the journal "J. Clin. Invest". And
+`Cambridge, Mass.: Harvard University Press` is printed with "Mass:".
+
+### For the owner to decide
+These gaps are named in README.md, and aren't in the table above. Each gave a wrong entry with no flag.
+
+| Typed | Listed with |
+|-|-|
+| `Amnesty International (1998). Sleep. London: Penguin.` | the author "International, A." |
+| `References`, with `Smith, J. (1998). Sleep in rats. Brain, 12, 451-9.` indented below | the label References Smith 1998 |
+| `Smith J. Sleep, Dreams and Time (London: Penguin, 1998).` | the author "Sleep, S. J." |
+| `Bo Lee, Holy Men, and Holy Women, A History (London: Penguin, 1998).` | three authors |
+| `Smith, J. (1998). "Sleep," She Said. Brain, 12, 451-9.` | the journal "She Said. Brain" |
+| `Smith, J. (1998). Sleep. A New History, 12, 451-9.` | the subtitle as its journal |
+| `Abel, Nina. "Naps." In Cold Blood, edited by Bo Lee, Penguin, 1998, pp. 21-8.` | the book Cold Blood |
+| `Abel, Nina. "Naps." In Rest, edited by Bo Lee, Jo Orr, 1998, pp. 21-8.` | the publisher Jo Orr |
+
+Three more aren't named anywhere:
+- Should "Id." and "Ders." set an entry aside, as "Idem" does? `Id. (1999) Rest. London: Penguin.` is
+  listed under an author called Id.
+- Should a Roman numeral in a title count by its value? "Part IX" gets an earlier letter than "Part V".
+- Should a journal whose name ends with a number be in doubt? `boundary 2, 25, 451-9` is listed as the
+  journal "boundary", 2(25).
