@@ -773,3 +773,46 @@ test "page_digits leaves the labels, the order, the report and the exit code alo
     expect run_command("-s short", input: input) == CommandResult { ..full, stdout }
   })
 }
+
+const with_volumes = [
+  `article = {label} | {authors} | {title} | {journal} | {volume}[({issue})] | {pages}`,
+  `book = {label} | {authors} | {title} | [{edition} ed. | ][volume {volume} | ][{place} | ]{publisher}`,
+  `page_prefix = "p. "`,
+  `pages_prefix = "pp. "`,
+].join("\n")
+
+test "a title with a stop in it runs to the comma before a known town" with scenarios {
+  expect_list(
+    typed: [
+      "Smith, J. (1998) John F. Kennedy and Europe, London: Penguin.",
+      "Dahl, R. (1961) Who Governs? Democracy and Power in an American City, New Haven: Yale University Press.",
+      "Orr, C. (2001) The U.S. Army in Europe, Cambridge, MA: MIT Press.",
+      "Smith, J. (1998) John F. Dulles and the Cold War, New York: Holt.",
+    ],
+    listed: [
+      "Dahl 1961 | Dahl, R. | Who Governs? Democracy and Power in an American City | New Haven | Yale University Press",
+      "Orr 2001 | Orr, C. | The U.S. Army in Europe | Cambridge, MA | MIT Press",
+      "Smith 1998a | Smith, J. | John F. Dulles and the Cold War | New York | Holt",
+      "Smith 1998b | Smith, J. | John F. Kennedy and Europe | London | Penguin",
+    ],
+    style_text: with_volumes,
+  )
+}
+
+test "words that could be a town or the end of a title set a book aside" with scenarios {
+  expect_list(
+    typed: [
+      "Abel, N. (1998). Sleep. Armonk, New York: Sharpe.",
+      `Baum, A. (1998). {Sleep}. Armonk, New York: Sharpe.`,
+      "Cole, D. (1998). Sleep. Garden City, New York: Doubleday.",
+      "Dunn, E. (1998). Who Sleeps? Armonk, NY: Sharpe.",
+    ],
+    listed: [
+      "Baum 1998 | Baum, A. | Sleep | Armonk, New York | Sharpe",
+      "Cole 1998 | Cole, D. | Sleep | Garden City, New York | Doubleday",
+      "Dunn 1998 | Dunn, E. | Who Sleeps? | Armonk, NY | Sharpe",
+    ],
+    reported: ["Sleep. >>Armonk,<< New York"],
+    style_text: with_volumes,
+  )
+}
