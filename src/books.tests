@@ -390,3 +390,84 @@ test "a title may end with a span of years, even if no source follows" {
 
   expect read("Fitzgerald, F. Scott. Letters, 1914-18.").title == "Letters, 1914-18"
 }
+
+// Each has a stop or a question mark inside it. The end of a hard one has the shape of a town.
+table LongTitle | text: Str                                      | is_hard: Bool {
+  initial       | "John F. Kennedy and Europe"                   | false
+  dotted        | "The U.S. Army in Europe"                      | false
+  question      | "Who Governs? Democracy in an American City"   | false
+  lower_case    | "Who governs? Democracy and power"             | false
+  serial        | "Who Governs? Money, Votes and Power"          | false
+  number        | "Who Governs? Power in 1961"                   | false
+  subtitle      | "Sleep. A History"                             | false
+  part          | "Sleep. Part II"                               | false
+  colon         | "John F. Kennedy: A Life"                      | false
+  long_colon    | "John F. Kennedy and Europe: Friends and Foes" | false
+  quotation     | "'Who Sleeps?' Rats and Their Beds"            | false
+  surname       | "John F. Kennedy"                              | true
+  word          | "Who Sleeps? Essays"                           | true
+  words         | "Sleep. Myth, Fact"                            | true
+  short_colon   | "John F. Kennedy: Friends and Foes"            | true
+}
+
+// Returns the title of the book, its place and its publisher, or none if it's set aside.
+fn book_fields(text: Str) -> List<Text?>? {
+  work = citation.read(split(text)) catch _ { return none }
+  [work.book_title else work.title, work.place, work.source].list()
+}
+
+test "no part of a title goes into the place that a comma parts it from" {
+  form = each(
+    "Lee, B. (1998) BOOK.",
+    "Lee, Bo. 1998. BOOK, pp. 1-9.",
+    "Abel, N. (1998) 'Naps', in Lee, B. (ed.) BOOK, pp. 21-8.",
+  )
+
+  title = each(LongTitle.all)
+  for place in ["Leeds", "Cambridge, MA", "London and New York", "Garden City, New York"] {
+    for publisher in ["Ash", "MIT Press", "Alfred A. Knopf"] {
+      expected: List<Text?> = [title.text, place, publisher]
+      found = book_fields(form.replace("BOOK", "{title.text}, {place}: {publisher}"))
+      expect found == if title.is_hard { none } else { expected }
+
+      // Braces around the title settle any doubt.
+      expect book_fields(form.replace("BOOK", "\{{title.text}}, {place}: {publisher}")) == expected
+    }
+  }
+}
+
+test "nor does a town go into the title, and it's only in doubt if nothing shows it to be one" {
+  form = each("Lee, B. (1998) BOOK: Ash.", "B. Lee, BOOK: Ash, 1998.")
+  (typed, braced, title) = each(
+    ("Sleep in rats.", `{Sleep in rats}.`, "Sleep in rats"),
+    ("Who Sleeps?", `{Who Sleeps?}`, "Who Sleeps?"),
+  )
+
+  (place, is_shown) = each(
+    ("Garden City, New York", true),
+    ("Berlin, Göttingen, Heidelberg", true),
+    ("Cambridge, Mass., London", true),
+    ("Armonk, NY, London", true),
+    ("Oxford, UK; Malden, MA, London", true),
+    ("Armonk, New York", false),
+    ("Cold Spring Harbor, New York", false),
+    ("Croton on Hudson, New York", false),
+    ("The Bronx, New York", false),
+    ("London and Armonk, New York", false),
+    ("Milton Park, Abingdon, Oxon", false),
+  )
+
+  expected: List<Text?> = [title, place, "Ash"]
+  expect book_fields(form.replace("BOOK", "{typed} {place}"))
+    == if is_shown { expected } else { none }
+  expect book_fields(form.replace("BOOK", "{braced} {place}")) == expected
+}
+
+test "a town before a known one is never given to a title that has a stop or a comma too" {
+  title = each("John F. Kennedy and Europe", "Sleep in Rats")
+  expect book_fields("Lee, B. (1998) {title}, Armonk, New York: Ash Press.") is none
+}
+
+test "a book with two publishers keeps its title" {
+  expect read("Lee, B. (1998) Sleep. London: Penguin, New York: Viking.").title == "Sleep"
+}
