@@ -63,6 +63,11 @@
   MIT Press, the state or country may be spelled out. The entry is still set aside if its title could
   hide a second entry: if it has three sentences, or two with a comma or a quotation mark, or an
   initial or a closing bracket just before a capital.
+- Before a comma and a known town, words could be a town too if they are up to three, with capitals and
+  no number. They may have an "on" or an "upon", but no "in" or "of", and "The" needs just one word after
+  it. An "and" needs a known town beside it. A quotation that a comma closes is the whole title.
+- A title with no stop, which could itself be a town or comes before two known ones, isn't settled by
+  them. So `Sleep, Cambridge, MA: MIT Press` is still set aside.
 - What follows a publisher's comma isn't a place if it begins with "and" or "&".
 - An entry with two different years is set aside, as a reprint's `(1950) 1998` or `Sleep. 1950.` is.
   So is a span such as 459-1, 498-02, xxi-iv or 12b-12a. So is 1094a1-5, whose 5 could be a line or

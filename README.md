@@ -108,6 +108,14 @@ a word that has no hyphen there, and one in an address with no `http://`, `https
 Pages in two parts, as in `Brain, 12, 451, 459-62`, look like an issue and its pages, unless the year
 comes just before the volume or the pages.
 
+A book's title runs to a comma that a known town and a colon follow, even past a stop, as in
+`John F. Kennedy and Europe, London: Penguin`. If the words before that comma could be a town too, as in
+`Sleep. Armonk, New York: Sharpe` or `John F. Kennedy, London: Penguin`, the entry is set aside, and
+braces around the title settle it. `Garden City, New York` and `Armonk, NY` are places, since one begins
+with a known town and the other has a state. Only the towns in src/vocabulary.stet are known. So
+`John F. Kennedy and Europe, Sudbury: Ash` is cut at its stop, with no flag, and the Berlin of
+`The U.S. Army in Paris, Berlin, London: Penguin` is taken for a part of the place. Braces prevent both.
+
 A book with no `Place:` may have its place after the publisher. That's found only at the last comma
 that comes straight after a publisher's word, such as Press, Books, Inc., UP or Springer, and only if
 what follows has no such word. So `Harvard University Press, Cambridge, MA` has a place, but
@@ -164,7 +172,7 @@ taken for a publisher, as in `(pp. 1-9). Barcelona`.
 
 **With neither "In" nor editors,** MLA's form is a quoted title, the book's title, any edition or
 volume, a comma, a publisher that has a publisher's word, and then the year and pages. It's read as it
-is with "In". These aren't read as chapters, so their book is left in the source: one with no pages,
+is with "In". These aren't read as chapters, so their book is left in the source or the title: one with no pages,
 with its year after the authors or its title in braces, with a month or an issue, or with a publisher
 such as Random House. One publisher stays a book, as in `Ash Press, Leeds`, `Sage Publications, Inc.`
 or `Cambridge, MA: MIT Press`.

@@ -2,6 +2,7 @@
 import ./breaks { Break }
 import ./imprint { Imprint }
 import ./names
+import ./town
 import ./vocabulary { is_ordinary, is_proper_name, is_publisher_word, journal_words }
 import ./words { Word, as_typed, join, split, stops, word_set }
 import ./work { Kind }
@@ -13,8 +14,6 @@ const edition_words = word_set("ed edn edition")
 
 const edition_names =
   word_set("first second third fourth fifth sixth seventh eighth ninth tenth rev revised")
-
-const divisions = word_set("book part vol volume")
 
 // The source begins at the word `source_start`.
 pub data Body {
@@ -70,9 +69,7 @@ pub fn names_publisher(source: [Word]) -> Bool {
 // Returns where the publisher begins in "London: Penguin".
 fn after_place(source: [Word]) -> Int? {
   start = 1 + try source.find_where(word => word.ends_with(":"))
-  is_place = source[..start].all(
-    word => not word.has_digit() and not word.is_in(divisions) and not word.is_in(journal_words)
-  )
+  is_place = source[..start].all(word => town.may_be_in_place(word))
 
   // "Rats: A History" is a subtitle.
   is_publisher =
@@ -289,6 +286,51 @@ fn settled_by_place(words: [Word], bodies: [Body]) -> List<Body> {
   )
 }
 
+// Returns the first known town that comes after a comma, and begins a place and a publisher.
+pub fn town_after_comma(words: [Word]) -> Int? {
+  for at in max(words.size - max_source_words, 1)..words.size {
+    if words[at - 1].ends_with(",")
+        and town.is_known_at_start(words[at..])
+        and town.judge(words[at..]) is :place
+        and after_place(words[at..]) is not none {
+      return at
+    }
+  }
+
+  none
+}
+
+// Returns where the place could begin in a book that has a comma and a known town before its colon,
+// as "John F. Kennedy and Europe, London: Penguin" does. That's nothing for any other words.
+pub fn place_starts(words: [Word]) -> List<Int> {
+  known = town_after_comma(words) else return []
+  if words[0].is_braced and words[0].trail is "." | "," { return [] }
+  is_braced = breaks.is_braced_question(words[0])
+  stops_before = breaks.at_sentences(words).filter(at => at < known)
+
+  // With no stop before it, a town may begin a book that has no title, or end a list in a title.
+  if stops_before.is_empty()
+      and not is_braced
+      and (town.judge(words) is not :title or town_after_comma(words[known..]) is not none) {
+    return []
+  }
+
+  enclosed_end = if is_braced { 1 } else { breaks.after_quotation(words) else 0 }
+  if enclosed_end > known { return [] }
+  var starts = List<Int>()
+  for at in max(words.size - max_source_words, max(enclosed_end, 1))..known {
+    follows_comma = words[at - 1].ends_with(",") or words[at - 1].core.contains(",")
+    if not (follows_comma or at == enclosed_end or stops_before.has(at)) { continue }
+    verdict = town.judge(words[at..])
+    if verdict is :title { continue }
+
+    starts.push(at)
+    if verdict is :place or (at == enclosed_end and (follows_comma or is_braced)) { return starts }
+  }
+
+  starts + [known].list()
+}
+
 // Returns every plausible way to divide the words into a title and a source.
 pub fn readings(words: [Word], context: Context) -> List<Body> {
   if words.is_empty() {
@@ -296,6 +338,10 @@ pub fn readings(words: [Word], context: Context) -> List<Body> {
   }
 
   if not context.has_volume and read_around_edition(words) is some(body) { return [body] }
+
+  at_town =
+    place_starts(words).flat_map(at => read_at(words, Break { at, is_weak: false }, context))
+  if at_town.any(body => body.kind is :book) { return at_town }
 
   found = breaks.find(words, context.uses_commas, context.has_volume)
   bodies = found.flat_map(each => read_at(words, each, context))

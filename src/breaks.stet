@@ -101,6 +101,11 @@ pub fn is_set_off(words: [Word], at: Int) -> Bool {
     or words[at].typed.starts_with("(")
 }
 
+// Returns true for `{Who Sleeps?}`, which may be a whole title though no stop follows it.
+pub fn is_braced_question(word: Word) -> Bool {
+  word.is_braced and word.trail.is_empty() and word.core.bytes.last() is some('?' | '!')
+}
+
 pub fn is_abbreviation(word: Word) -> Bool { word.has_stop() and word.is_in(journal_abbreviations) }
 
 // Returns true for the "a." of "Frankfurt a. M." or the "i." of "Freiburg i. Br."

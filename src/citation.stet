@@ -13,6 +13,7 @@ import ./opening { Opening }
 import ./pages
 import ./places
 import ./reading { Reading, likeliest }
+import ./town
 import ./vocabulary { is_ordinary, is_proper_name, is_publisher_word, linking_words }
 import ./words { Span, Word, between, split, word_set }
 import ./work { Authors, Work, Year }
@@ -297,6 +298,26 @@ fn may_begin_source(title: [Word], rest: [Word]) -> Bool {
     and is_proper_name(title)
 }
 
+// Returns the words before a comma and a known town, if they could be a title's or a place's. Only
+// one of those may be a reading, since a title such as "John F. Kennedy" looks like an author.
+fn town_in_doubt(words: [Word], chosen: Reading) -> Span? {
+  if chosen.work.place is none or chosen.work.edition is not none { return none }
+  start = chosen.opening.end
+  middle = words[start..chosen.numbers_span.start]
+
+  // The braces of `B. Lee, {Sleep}. Armonk, New York:` were taken for an author's.
+  if words[..start] is [.., name, braced]
+      and name.ends_with(",")
+      and braced.is_braced
+      and body.town_after_comma(middle) is some(known)
+      and town.judge(middle) is not :title {
+    return between(start, start + known)
+  }
+
+  [first, .., last] = body.place_starts(middle) else return none
+  between(start + first, start + last)
+}
+
 // Looks for a reading that we wouldn't list, but that is plausible enough to put `chosen` in doubt.
 fn second_thoughts(words: [Word], chosen: Reading) -> Doubt? {
   var starts = opening.spelled_out_rivals(words, chosen.opening)
@@ -319,6 +340,10 @@ fn second_thoughts(words: [Word], chosen: Reading) -> Doubt? {
     if start.end > chosen.opening.end and breaks.after_quotation(words[start.end..]) is not none {
       return Doubt { reason: :authors_end, spans: [between(chosen.opening.end, start.end)] }
     }
+  }
+
+  if town_in_doubt(words, chosen) is some(span) {
+    return Doubt { reason: :title_end, spans: [span] }
   }
 
   title = between(chosen.opening.end, chosen.source_start)

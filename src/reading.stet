@@ -75,8 +75,17 @@ fn begins_with_particle_name(title: [Word]) -> Bool {
     and (names.is_particle(next) or (next.is_lower_case() and is_before_surname))
 }
 
+// Returns true for the title of "(1998) John F. Kennedy and Europe, London: Penguin". Its "John F."
+// isn't one more author, since a year or a name that is spelled out has ended the list.
+fn may_be_about_person(title: [Word], start: Opening) -> Bool {
+  at = title.find_where(word => word.is_dotted_initials()) else return false
+  title[title.size - 1].ends_with(",")
+    and title[..at].all(word => word.trail.is_empty())
+    and (start.date is not none or not start.list.authors.has_only_initials())
+}
+
 // Returns false for a title that seems to have taken in a part of the authors.
-pub fn is_title(title: [Word], start: Opening) -> Bool {
+pub fn is_title(title: [Word], start: Opening, is_before_place: Bool = false) -> Bool {
   sentences = breaks.at_sentences(title)
   if not start.has_authors() {
     // Here any sign of a name means that there were authors, and we couldn't read them.
@@ -100,7 +109,7 @@ pub fn is_title(title: [Word], start: Opening) -> Bool {
   // A title in quotation marks or braces stands alone.
   after_stops = sentences.filter(at => title[at - 1].trail == ".")
   quotations = after_stops.filter(at => breaks.opens_quote(title[at])).last_items(quotations_to_try)
-  not names.begins_with_name(title)
+  (not names.begins_with_name(title) or (is_before_place and may_be_about_person(title, start)))
     and not after_stops.any(at => title[at].is_braced)
     and not quotations.any(at => breaks.unquoted(title[at..]) is not none)
 }
@@ -170,7 +179,10 @@ pub fn after(words: [Word], start: Opening) -> List<Reading> {
     year = start.date?.year else found.year
     for divided in body.readings(middle, context) {
       title = middle[..divided.source_start]
-      if not is_title(title, start) or has_stray_numbers(middle, title.size, year) { continue }
+      if not is_title(title, start, is_before_place: divided.place is not none)
+          or has_stray_numbers(middle, title.size, year) {
+        continue
+      }
 
       readings.push(Reading {
         work: assemble(start, divided, found, link),

@@ -22,6 +22,9 @@ pub const journal_words = word_set("""
   reviews revista revue transactions zeitschrift
   """)
 
+// These number a part of a work, so no place has one.
+pub const divisions = word_set("book part vol volume")
+
 // These say what a publisher is. The other publisher's words are mostly people's names.
 pub const trade_words = word_set("""
   books editions éditions editorial press publications publisher publishers publishing verlag co inc
