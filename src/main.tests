@@ -816,3 +816,39 @@ test "words that could be a town or the end of a title set a book aside" with sc
     style_text: with_volumes,
   )
 }
+
+test "a title whose last sentence could begin its journal is set aside" with scenarios {
+  expect_list(
+    typed: [
+      "Abel, N. (1998). Sleep in rats. Nature reviews. Neuroscience, 12(3), 451-459.",
+      "Baum, A. (1998). Who sleeps? Journal of experimental psychology. General, 12(3), 451-459.",
+      "Cole, D. (1998). Sleep in rats. American journal of physiology. Renal physiology, 12(3), 451-459.",
+      "Dunn, E. (1998). Sleep in rats. A review. Neuroscience, 12(3), 451-459.",
+      "Fox, D. (1998). Sleep in rats. Journal of experimental psychology, 12(3), 451-459.",
+      "Gray, H. (1998). Peer reviews of sleep research. Brain, 12(3), 451-459.",
+    ],
+    listed: [
+      "Dunn 1998 | Dunn, E. | Sleep in rats. A review | Neuroscience | 12(3) | pp. 451–459",
+      "Fox 1998 | Fox, D. | Sleep in rats | Journal of experimental psychology | 12(3) | pp. 451–459",
+      "Gray 1998 | Gray, H. | Peer reviews of sleep research | Brain | 12(3) | pp. 451–459",
+    ],
+    reported: [">>Nature reviews.<<", "line 2: set aside", "line 3: set aside"],
+    style_text: with_volumes,
+  )
+}
+
+test "braces around such a title settle it either way" with scenarios {
+  expect_list(
+    typed: [
+      `Abel, N. (1998). {Sleep in rats}. Nature reviews. Neuroscience, 12(3), 451-459.`,
+      `Baum, A. (1998). {Sleep in rats. Two reviews}. Neuroscience, 12(3), 451-459.`,
+      `Cole, D. (1998). {Sleep in rats}. Physical review. E, 12(3), 451-459.`,
+    ],
+    listed: [
+      "Abel 1998 | Abel, N. | Sleep in rats | Nature reviews. Neuroscience | 12(3) | pp. 451–459",
+      "Baum 1998 | Baum, A. | Sleep in rats. Two reviews | Neuroscience | 12(3) | pp. 451–459",
+      "Cole 1998 | Cole, D. | Sleep in rats | Physical review. E | 12(3) | pp. 451–459",
+    ],
+    style_text: with_volumes,
+  )
+}
