@@ -618,3 +618,58 @@ test "just such names are marked, and an & or braces settle them" {
   expect run("\{{a}}, {b} {rest}").texts() == ["{a} {b}|1998|Sleep|Leeds: Ash"]
   expect run("{a}, J. {rest}").texts() == ["{a} J|1998|Sleep|Leeds: Ash"]
 }
+
+// PubMed writes these with a stop. Only those with "journal", "journals" or "reviews" are noticed.
+table Sectioned | text: Str                      | is_noticed: Bool {
+  reviews       | "Nature reviews. Neuroscience" | true
+  capitals      | "NATURE REVIEWS. Neuroscience" | true
+  first         | "Journal of experimental psychology. Learning, memory" | true
+  inside        | "American journal of physiology. Renal physiology" | true
+  plural        | "The journals of gerontology. Series A, Social sciences" | true
+  review        | "Physical review. E"           | false
+}
+
+test "a journal with a stop in its name is kept whole, or else set aside until its title is braced" {
+  (journal, title) = (each(Sectioned.all), each(Title.plain, :question, :letter, :subtitle))
+  for typing in Typing.all {
+    sample = Sample { first: :cruz, title, source: :word, typing }
+    typed = sample.typed().replace("Brain", journal.text)
+    expected = sample.expected().replace("Brain", journal.text)
+    if journal.is_noticed { expect_right_or_marked(typed, expected) }
+
+    // The braces take the place of any quotation marks.
+    braced = ["‘T’,", "“T.”", "“T,”", "\"T,\"", "“T”", "\"T\"", "T"]
+        .map(shape => shape.replace("T", title.text))
+        .first_where(shape => typed.contains(shape))
+      else panic("it has a title")
+    mark = if braced == title.text { "" } else if braced.contains(".”") { "." } else { "," }
+    result = run(typed.replace(braced, "\{{title.text}}{mark}"))
+    expect result.texts() == [expected] and result.flags.is_empty()
+  }
+}
+
+test "a title that ends with such a word is set aside just if it has several sentences" {
+  word = each("journal", "Journals", "REVIEWS", "(reviews)", "review", "journalism")
+  sample = Sample { source: each(Source.bare, :imprint), typing: each(Typing.apa, :vancouver) }
+  for first in ["Sleep in rats. ", "Who sleeps? ", "Sleep in rats: "] {
+    for end in ["", "?"] {
+      title = "{first}On {word} of rest{end}"
+      around = sample.typed().replace("rats.", if end == "" { "rats." } else { "rats" })
+      expected = [sample.expected().replace(sample.title.text, title)].list()
+      is_in_doubt = not first.has(':') and word is not "review" | "journalism"
+      expect run(around.replace(sample.title.text, title)).texts()
+        == if is_in_doubt { [] } else { expected }
+      expect run(around.replace(sample.title.text, "\{{title}}")).texts() == expected
+    }
+  }
+}
+
+test "an author in braces doesn't become the title of such a journal" {
+  (names, shown) = each(
+    (`Lee B, {Acme}`, "Lee B+Acme"),
+    (`John A. {García Márquez}`, "García Márquez JA"),
+    (`{Acme}`, "Acme"),
+  )
+  expect run("{names}. Sleep in rats. Brain. 1998;12(3):451-9.").texts()
+    == ["{shown}|1998|Sleep in rats|Brain|12|3|451–459"]
+}
