@@ -1,5 +1,10 @@
 # Notes
 
+## Open questions
+- Should a book, a chapter or a quoted title be set aside when its title's last sentence has "journal",
+  "journals" or "reviews"? The one rule that was asked for names no exception, so they are, though
+  `Sleep. The Early Journals. London: Penguin` has no journal to mistake.
+
 ## Rules that must always hold
 1. Different works never share an author-year label.
 2. Letter suffixes follow title order.
@@ -68,6 +73,10 @@
   it. An "and" needs a known town beside it. A quotation that a comma closes is the whole title.
 - A title with no stop, which could itself be a town or comes before two known ones, isn't settled by
   them. So `Sleep, Cambridge, MA: MIT Press` is still set aside.
+- The stop of an initial only ends a title's sentence, for the rule about "journal", in an article whose
+  title has no quotation marks. The title of a chapter's book isn't looked at.
+- Braces that end with their own question mark or stop need no stop after them, if a journal or a source
+  with no punctuation follows.
 - What follows a publisher's comma isn't a place if it begins with "and" or "&".
 - An entry with two different years is set aside, as a reprint's `(1950) 1998` or `Sleep. 1950.` is.
   So is a span such as 459-1, 498-02, xxi-iv or 12b-12a. So is 1094a1-5, whose 5 could be a line or

@@ -105,6 +105,12 @@ it. Not reported are a break between numbers, as in `451-` and `9` or an ISBN, o
 a word that has no hyphen there, and one in an address with no `http://`, `https://`, `ftp://`,
 `www.` or `doi.org/`.
 
+If a title has several sentences, and its last has the word "journal", "journals" or "reviews", the entry
+is set aside, since PubMed puts stops in names such as `Nature reviews. Neuroscience`. Braces around the
+title settle it either way: `{Sleep}. Nature reviews. Neuroscience` or `{Sleep. Two reviews}. Brain`. Type
+them in place of any quotation marks. A name with none of those words isn't noticed, so
+`Sleep. Physical review. E` is listed in the journal E, with no flag, unless its title is in braces.
+
 Pages in two parts, as in `Brain, 12, 451, 459-62`, look like an issue and its pages, unless the year
 comes just before the volume or the pages.
 

@@ -35,6 +35,8 @@ pub data Context {
   uses_commas: Bool = false,
   // The words are the book that a chapter is in, so their source is never a journal.
   is_chapter: Bool = false,
+  // Braces hold the title, and not a name, so a journal's own stops may follow.
+  is_title_braced: Bool = false,
 }
 
 // The last stop is kept if it belongs to an abbreviation, as in "U.S." or "J. Biol. Chem."
@@ -97,7 +99,8 @@ pub fn signs_of_publisher(words: [Word]) -> Int {
   Int(after_place(words) is not none) + Int(names_publisher(words))
 }
 
-fn could_be_source(source: [Word]) -> Bool {
+// `may_have_stops` allows PubMed's "Nature reviews. Neuroscience".
+fn could_be_source(source: [Word], may_have_stops: Bool = false) -> Bool {
   if source.size > max_source_words or not source.any(word => word.has_letter()) { return false }
   last = source[source.size - 1]
 
@@ -112,8 +115,9 @@ fn could_be_source(source: [Word]) -> Bool {
     return false
   }
 
-  breaks.at_sentences(source)
-    .all(at => not is_ordinary(source[at - 1]) and not source[at - 1].ends_sentence())
+  may_have_stops
+    or breaks.at_sentences(source)
+      .all(at => not is_ordinary(source[at - 1]) and not source[at - 1].ends_sentence())
 }
 
 // Returns the kinds of work that a source could belong to. With no volume and no place, only its
@@ -169,7 +173,11 @@ fn could_follow_comma(source: [Word], context: Context) -> Bool {
 fn read_at(words: [Word], found: Break, context: Context) -> List<Body> {
   title = words[..found.at]
   source = words[found.at..]
-  if not could_be_source(source) or (found.is_weak and not could_follow_comma(source, context)) {
+  is_journal = context.is_title_braced
+    and not names_publisher(source)
+    and (context.has_volume or breaks.begins_with_journal(source))
+  if not could_be_source(source, may_have_stops: is_journal)
+      or (found.is_weak and not could_follow_comma(source, context)) {
     return []
   }
 
@@ -305,7 +313,7 @@ pub fn town_after_comma(words: [Word]) -> Int? {
 pub fn place_starts(words: [Word]) -> List<Int> {
   known = town_after_comma(words) else return []
   if words[0].is_braced and words[0].trail is "." | "," { return [] }
-  is_braced = breaks.is_braced_question(words[0])
+  is_braced = breaks.is_braced_sentence(words[0])
   stops_before = breaks.at_sentences(words).filter(at => at < known)
 
   // With no stop before it, a town may begin a book that has no title, or end a list in a title.

@@ -1,6 +1,9 @@
 // Finds the places where a title could end. A break is the position of the word that follows it.
-import ./vocabulary { is_ordinary, is_proper_name, journal_abbreviations, short_forms }
-import ./words { Word, join }
+import ./vocabulary {
+  has_journal_opener, is_ordinary, is_proper_name, journal_abbreviations, journal_words,
+  short_forms,
+}
+import ./words { Word, join, split }
 
 pub const max_town_words = 3  // As in Upper Saddle River.
 
@@ -101,9 +104,13 @@ pub fn is_set_off(words: [Word], at: Int) -> Bool {
     or words[at].typed.starts_with("(")
 }
 
-// Returns true for `{Who Sleeps?}`, which may be a whole title though no stop follows it.
-pub fn is_braced_question(word: Word) -> Bool {
-  word.is_braced and word.trail.is_empty() and word.core.bytes.last() is some('?' | '!')
+// Returns true for `{Who Sleeps?}` or `{Sleep.}`, which may be a whole title though no stop follows
+// it.
+pub fn is_braced_sentence(word: Word) -> Bool {
+  if not word.is_braced or not word.trail.is_empty() { return false }
+  last = split(word.core).last() else return false
+  last.ends_sentence()
+    or (last.trail == "." and not last.is_dotted_initials() and not last.is_in(short_forms))
 }
 
 pub fn is_abbreviation(word: Word) -> Bool { word.has_stop() and word.is_in(journal_abbreviations) }
@@ -210,14 +217,31 @@ fn from_quotation(words: [Word], end: Int, sentences: [Int], has_volume: Bool) -
   [end].list() + later
 }
 
+// Returns true if the first sentence is like "Nature reviews" or "Physical review".
+pub fn begins_with_journal(words: [Word]) -> Bool {
+  sentence = words[..at_sentences(words).first() else words.size]
+  has_journal_opener(sentence)
+    or (sentence is [first, last] and first.core != "A" and last.is_in(journal_words))
+}
+
+// Returns true if the braces that begin the words hold all of the title.
+pub fn begins_with_braced_title(words: [Word]) -> Bool {
+  [first, next, ..] = words else return false
+  if first.is_braced and first.trail is "." | "," { return true }
+  is_braced_sentence(first)
+    and not next.is_lower_case()
+    and (begins_with_journal(words[1..])
+      or (at_sentences(words).is_empty() and at_commas(words).is_empty()))
+}
+
 pub data Break { at: Int, is_weak: Bool }
 
 // Returns every break that the punctuation allows. Titles and journals have commas of their own, so
 // a comma makes a weak break, which is only offered if there's a sign that commas separate the
 // fields.
 pub fn find(words: [Word], uses_commas: Bool, has_volume: Bool = false) -> List<Break> {
-  [first, .., last] = words else return []
-  if first.is_braced and first.trail is "." | "," { return [Break { at: 1, is_weak: false }] }
+  [_, .., last] = words else return []
+  if begins_with_braced_title(words) { return [Break { at: 1, is_weak: false }] }
 
   var strong = at_sentences(words), weak = List<Int>()
   if after_quotation(words) is some(end) {

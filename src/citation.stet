@@ -14,7 +14,9 @@ import ./pages
 import ./places
 import ./reading { Reading, likeliest }
 import ./town
-import ./vocabulary { is_ordinary, is_proper_name, is_publisher_word, linking_words }
+import ./vocabulary {
+  has_journal_opener, is_ordinary, is_proper_name, is_publisher_word, linking_words,
+}
 import ./words { Span, Word, between, split, word_set }
 import ./work { Authors, Work, Year }
 
@@ -34,6 +36,7 @@ pub table Reason     | message: Str {
   given_or_author    | "the name after a comma could be a given name or another author"
   numbers            | "the numbers can be read in more than one way"
   title_end          | "the title could end in more than one place"
+  journal_in_title   | "the title's last sentence could be the start of a journal's name"
   title_or_source    | "this could be the title or the source"
   editors            | "the editors can be read in more than one way"
   book_title         | "the book's title can be read in more than one way"
@@ -370,6 +373,18 @@ fn has_source_as_title(words: [Word], chosen: Reading, openings: [Opening]) -> B
   body.signs_of_publisher(title[..years]) >= if could_end_earlier { 1 } else { 2 }
 }
 
+// Drops the readings of `Lee B. {Sleep}. Nature reviews. Neuroscience` that take its title for a
+// name.
+fn settled_by_braces(words: [Word], readings: [Reading]) -> List<Reading> {
+  article = readings.first_where(each => {
+    each.work.kind is :article
+      and not each.opening.is_open_ended
+      and reading.has_braced_title(words, each.opening, each.numbers_span.start)
+  })
+
+  readings.filter(each => each.opening.end != article?.source_start)
+}
+
 // Returns the one reading of these words as a single entry, or fails with a Doubt.
 fn read_single(words: [Word], above: Authors) -> Reading {
   if imprint.find(words[..links.start(words)]) is some(bracket) {
@@ -382,7 +397,7 @@ fn read_single(words: [Word], above: Authors) -> Reading {
     fail unread_chapter(words, title_start + at)
   }
 
-  chosen = choose(openings.flat_map(start => reading.after(words, start)))
+  chosen = choose(settled_by_braces(words, openings.flat_map(start => reading.after(words, start))))
     else fail unreadable(words, openings)
   if second_thoughts(words, chosen) is some(doubt) { fail doubt }
   if has_source_as_title(words, chosen, openings) { fail unreadable(words, openings) }
@@ -594,6 +609,21 @@ fn co_author_in_title(words: [Word], chosen: Reading) -> Span? {
   between(start, start + after_surname + size)
 }
 
+// Returns the last of a title's sentences, if it could begin a journal's name instead, as in
+// "Sleep. Nature reviews. Neuroscience".
+fn journal_in_title(words: [Word], chosen: Reading) -> Span? {
+  typed = words[chosen.opening.end..chosen.source_start]
+  quoted = breaks.unquoted(typed)
+  title = if quoted is some(inner) { split(inner) } else { copy typed }
+
+  // The stop of an initial only counts where a title could end at it.
+  may_end_early = chosen.work.kind is :article and quoted is none
+  start = try breaks.at_sentences(title)
+    .last_where(at => may_end_early or not title[at - 1].is_dotted_initials())
+  if not has_journal_opener(title[start..]) { return none }
+  between(max(chosen.source_start - (title.size - start), chosen.opening.end), chosen.source_start)
+}
+
 // Returns the work that an entry cites, or fails with a Doubt. `above` has the authors of the entry
 // above, if they're known.
 pub fn read(words: [Word], above: Authors = Authors {}) -> Work {
@@ -617,6 +647,10 @@ pub fn read(words: [Word], above: Authors = Authors {}) -> Work {
 
   if co_author_in_title(words, chosen) is some(span) {
     fail Doubt { reason: :authors_end, spans: [span] }
+  }
+
+  if journal_in_title(words, chosen) is some(span) {
+    fail Doubt { reason: :journal_in_title, spans: [span] }
   }
 
   confirm(chosen)

@@ -7,7 +7,8 @@ import ./links { is_volume_and_pages }
 import ./names
 import ./numbers { Ending, Numbers }
 import ./opening { Opening }
-import ./words { Span, Word, join }
+import ./vocabulary { is_proper_name }
+import ./words { Span, Word, join, split }
 import ./work { Work, Year }
 
 // No real title has more quotations than this. The limit keeps a very long line quick.
@@ -152,6 +153,22 @@ fn read_ending(words: [Word], has_year: Bool) -> Ending {
   numbers.read(words, has_year)
 }
 
+// Returns true if braces hold the title after this opening, and the numbers begin at the word
+// `end`. Those of `Lee B, {Acme}.` or `John A. {García Márquez}.` may hold a name instead.
+pub fn has_braced_title(words: [Word], start: Opening, end: Int) -> Bool {
+  middle = words[start.end..end]
+  if not start.has_authors() or not breaks.begins_with_braced_title(middle) { return false }
+  if start.is_open_ended { return middle[0].trail != "." }
+  if start.date is not none or not words[start.end - 1].is_dotted_initials() { return true }
+
+  // After an initial, it takes Vancouver's semicolon or an inverted name, and one more sign.
+  is_surname_first = words[end..].any(word => word.typed.has(';'))
+    or (start.list.spans.last() is some(name)
+      and words[name.start..name.end].any(word => word.ends_with(",")))
+  is_surname_first
+    and (not is_proper_name(split(middle[0].core)) or breaks.begins_with_journal(middle[1..]))
+}
+
 // Returns the readings that begin with this opening.
 pub fn after(words: [Word], start: Opening) -> List<Reading> {
   end = max(links.start(words), start.end)
@@ -174,6 +191,7 @@ pub fn after(words: [Word], start: Opening) -> List<Reading> {
       has_volume: found.volume is not none or found.issue is not none,
       is_volume_alone: found.issue is none and found.pages is none,
       uses_commas: start.uses_commas,
+      is_title_braced: has_braced_title(words, start, numbers_span.start),
     }
 
     year = start.date?.year else found.year

@@ -673,3 +673,9 @@ test "an author in braces doesn't become the title of such a journal" {
   expect run("{names}. Sleep in rats. Brain. 1998;12(3):451-9.").texts()
     == ["{shown}|1998|Sleep in rats|Brain|12|3|451–459"]
 }
+
+test "nor does a surname in braces, though it or the title has a sign of one" {
+  (surname, title) = (each("García Márquez", "aan het Rot"), each("Sleep in rats", "Peer reviews"))
+  expect run("John A. \{{surname}}. {title}. Brain, 12(3):451-9, 1998.").texts()
+    == ["{surname} JA|1998|{title}|Brain|12|3|451–459"]
+}

@@ -1,4 +1,5 @@
 // The words that help where punctuation and position aren't enough. All are in lower case.
+import unicode
 import ./words { Word, join, word_set }
 
 pub const particles = word_set("""
@@ -21,6 +22,16 @@ pub const journal_words = word_set("""
   acta annals archives bulletin gazette j journal letters magazine proceedings quarterly review
   reviews revista revue transactions zeitschrift
   """)
+
+// A sentence that has one of these could begin a journal's name, as "Nature reviews." does.
+const journal_openers = word_set("journal journals reviews")
+
+pub fn has_journal_opener(words: [Word]) -> Bool {
+  words.any(word => {
+    letters = unicode.trim_where(word.core, c => not unicode.is_letter(c))
+    not word.is_braced and journal_openers.has(letters.lower_ascii())
+  })
+}
 
 // These number a part of a work, so no place has one.
 pub const divisions = word_set("book part vol volume")
