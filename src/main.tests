@@ -852,3 +852,25 @@ test "braces around such a title settle it either way" with scenarios {
     style_text: with_volumes,
   )
 }
+
+test "an initial of two letters is set aside, and an author called Yu isn't" with scenarios {
+  expect_list(
+    typed: [
+      `A. Yu. Kitaev, "Anyons," Ann. Phys., vol. 303, pp. 2-30, 2003.`,
+      "Ivanov, A. Yu. & Lee, B. Sleep in rats. Brain 12, 451-459 (1998).",
+      "Wm. James, Psychology (New York: Holt, 1890).",
+      "Ovchinnikov YuA, Abdulaev NG. Sleep in rats. Brain. 1998;12:451-9.",
+      "Wang X-m. Sleep in rats. Brain. 1998;12:451-9.",
+      `A. Yu, "Anyons," Brain, vol. 303, pp. 2-30, 2003.`,
+      "J. Smith and B. Yu. Sleep in rats. Brain, 12(3):451-9, 1998.",
+      "Kitaev, A. Yu. (2003). Anyons. Annals of Physics, 303, 2-30.",
+    ],
+    listed: [
+      "Kitaev 2003 | Kitaev, A. Y. | Anyons | Annals of Physics | 303 | pp. 2–30",
+      "Smith and Yu 1998 | Smith, J. and Yu, B. | Sleep in rats | Brain | 12(3) | pp. 451–459",
+      "Yu 2003 | Yu, A. | Anyons | Brain | 303 | pp. 2–30",
+    ],
+    reported: [">>Yu.<< Kitaev", ">>Yu.<< & Lee", ">>Wm.<<", ">>YuA,<<", ">>X-m.<<"],
+    style_text: with_volumes,
+  )
+}
