@@ -109,6 +109,8 @@
   surname, but in "Quoc V. Le" it's taken to be one, and so are Das, Do and Du.
 - A given name in Chinese, Japanese or Korean script after a comma or a semicolon sets the entry
   aside, unless its surname is in braces. So `Wang, 小明` and `山田, 太郎 & 鈴木, 花子` are set aside.
+- A surname that shows Yu to be an initial has five letters or more, and ends as Ivanov, Kitaeva,
+  Belinsky, Fomenko or Zeldovich does. An initial of two letters among a chapter's editors sets it aside too.
 - Two capitals after a particle that has one are initials, as in "Du XY". With three or four, as in
   "Le TTH" or "De WIT", they may be a surname too, which can set the entry aside.
 - Before a publisher in brackets, a comma may end names that are spelled out. A lone surname only

@@ -60,6 +60,7 @@ label yet, so the letters are only final once there are none.
 | Which words are a surname | Braces around it: `Gabriel {García Márquez}` |
 | Particle or middle name, as in `Beauvoir, Simone De` or `Nguyen, Thi Van` | A particle in front, `De Beauvoir, Simone`, or braces around a middle name, `Nguyen, Thi {Van}` |
 | One person or two, in Chinese, Japanese or Korean script | `&` before the last of several, `王小明 & 李四`, or braces around one person's surname, `{山田}, 太郎` |
+| An initial of two letters, as in `A. Yu. Kitaev`, `Wm. James`, `Ovchinnikov YuA` or `Wang X-m` | Capitals alone: `A. Y. Kitaev`, `W. James`, `Ovchinnikov YA`, `Wang X-M`. If it's a surname, braces: `A. {Yu}` |
 | An organization, or an author with one name | Braces around it: `{Acme Widgets}` |
 | Journal or publisher | A book's place, as in `Leeds: Ash`, or quotation marks around an article's title |
 | Which words in a bracket are the publisher | The place and a colon: `(Leeds: Ash, 1998)` |
@@ -77,6 +78,13 @@ a title can be taken for names where the entry has the very shape of a note:
 `Smith J. Sleep, Dreams and Time` looks like `Edward W. Said, Culture and Imperialism`, and
 `Bo Lee, Holy Men, and Holy Women, A History` seems to have three authors. Braces around the title
 prevent that.
+
+An initial of two letters is read in an inverted name before a year, as in `Kitaev, A. Yu. (2003)`, and is
+printed as one. Where it would cost a surname or a co-author, the entry is set aside. Only those in
+src/vocabulary.stet are known, so `Chas. Darwin, Origin (London: Murray, 1859)` is listed under Chas, with
+no flag. Yu, Ya, Ye, Yo, Ju and Ja are surnames too, and are taken for one unless there's a sign: a
+surname such as Kitaev beside them, or a word after them that a quoted title, another author or "et al."
+follows. So `A. Yu. Smith, Anyons. Leeds: Ash` and `Manin Yu. Anyons` are listed under Yu, with no flag.
 
 Initials that begin a title are taken for the author's, as in `Brown, P. T. S. Eliot`. People who
 follow an organization with an "of" or a "for" may be taken for the rest of its name, as in

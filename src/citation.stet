@@ -7,6 +7,7 @@ import ./container { Container }
 import ./credits
 import ./forms
 import ./imprint { Imprint }
+import ./initials
 import ./links
 import ./names { NameList }
 import ./opening { Opening }
@@ -33,6 +34,7 @@ pub table Reason     | message: Str {
   authors_above      | "this may or may not stand for the authors above"
   names              | "the names can be read in more than one way"
   particle           | "a word of the name could be a particle or a middle name"
+  long_initial       | "a word could be an initial of two letters"
   given_or_author    | "the name after a comma could be a given name or another author"
   numbers            | "the numbers can be read in more than one way"
   title_end          | "the title could end in more than one place"
@@ -609,6 +611,33 @@ fn co_author_in_title(words: [Word], chosen: Reading) -> Span? {
   between(start, start + after_surname + size)
 }
 
+// Returns an initial of two letters that has cost an author or an editor their surname or their
+// place.
+fn long_initial(words: [Word], chosen: Reading) -> Int? {
+  Opening { list, date, end, uses_commas, .. } = chosen.opening
+  names_span = between(0, date?.span.start else end)
+  title_end = if date is none { chosen.source_start } else { names_span.end }
+  if initials.in_surname(words, names_span, list, title_end) is some(at) { return at }
+  if date is none
+      and chosen.opening.has_authors()
+      and initials.in_title(
+        words[end..],
+        may_be_name: uses_commas and list.authors.has_only_initials(),
+      ) is some(at) {
+    return end + at
+  }
+
+  book = try chosen.container
+  credit = try book.credit
+  source_end = if book.source.start == credit.span.end { book.source.end } else { credit.span.end }
+  initials.in_surname(words, credit.span, credit.list, source_end)
+    else if words[credit.span.start].is_dotted_initials() {
+      initials.ending(words[..credit.span.start])
+    } else {
+      none
+    }
+}
+
 // Returns the last of a title's sentences, if it could begin a journal's name instead, as in
 // "Sleep. Nature reviews. Neuroscience".
 fn journal_in_title(words: [Word], chosen: Reading) -> Span? {
@@ -643,6 +672,10 @@ pub fn read(words: [Word], above: Authors = Authors {}) -> Work {
   chosen = read_any(words, above)
   if second_entry_start(words, chosen, above) is some(at) {
     fail Doubt { reason: :two_entries, spans: [between(at, words.size)] }
+  }
+
+  if long_initial(words, chosen) is some(at) {
+    fail Doubt { reason: :long_initial, spans: [between(at, at + 1)] }
   }
 
   if co_author_in_title(words, chosen) is some(span) {

@@ -88,6 +88,7 @@ test "an author called Yu or Ye is read just as one called Poe is" {
     "Sleep: A History",
     "Sleep. A review",
     "Markov chains",
+    "Stress, E. coli and growth",
   )
 
   for given in ["A.", "Kevin"] {
@@ -101,4 +102,16 @@ test "an author called Yu or Ye is read just as one called Poe is" {
       }
     }
   }
+}
+
+test "one capital settles such an initial, and braces settle such a surname" {
+  (text, surnames) = each(
+    (`A. Y. Kitaev, "Anyons," Brain, vol. 3, pp. 2-30, 2003.`, "Kitaev"),
+    ("Manin Y, Wang X-M. Anyons. Brain. 2003;12:451-9.", "Manin+Wang"),
+    (`A. {Th}, "Anyons," Brain, vol. 3, pp. 2-30, 2003.`, "Th"),
+    ("Wang, X-m. (2003). Anyons. Brain, 12, 1-9.", "Wang"),
+    ("PhD Research Group (2003). Anyons. Brain, 12, 1-9.", "PhD Research Group"),
+  )
+  expect shown(text) == "{surnames}|Anyons|Rest"
+  expect shown("Manin Yu, Lee B. Anyons. Brain. 2003;12:451-9.") is none
 }

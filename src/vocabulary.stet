@@ -1,4 +1,4 @@
-// The words that help where punctuation and position aren't enough. All are in lower case.
+// The words that help where punctuation and position aren't enough. Most are in lower case.
 import unicode
 import ./words { Word, join, word_set }
 
@@ -7,6 +7,18 @@ pub const particles = word_set("""
   te op het 't ’t zu zum zur vom af av al el bin ibn ben st dal dalla dalle dela delos vande vanden
   vander van't van’t
   """)
+
+// These stand for one given name. They have their capitals, since TH is two initials.
+pub const long_initials = word_set("""
+  Ch Cs Dj Dm Dz Fr Gh Gy Ia Iu Ja Ju Kh Lj Nj Ph Sh Sz Th Ts Vl Wm Ya Ye Yo Yu Zh Zs
+  """)
+
+pub const surnames_like_initials = word_set("Ja Ju Ya Ye Yo Yu")
+
+// An initial such as Yu. mostly goes with a surname that ends in one of these.
+pub const russian_endings = [
+  "ov", "ova", "ev", "eva", "sky", "skii", "skiy", "skaya", "enko", "vich",
+]
 
 pub const organization_words = word_set("""
   academy administration agency alliance association authority bank board bureau center centers
