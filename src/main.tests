@@ -874,3 +874,23 @@ test "an initial of two letters is set aside, and an author called Yu isn't" wit
     style_text: with_volumes,
   )
 }
+
+test "an article's number is printed as typed, as one page" with scenarios {
+  expect_list(
+    typed: [
+      "Abel, N. (2020). Sleep in rats. mBio, 11(3), Article e00512-20.",
+      "Baum A. Sleep in rats. J Clin Microbiol. 2018;56(3):e01405-17.",
+      "Cole D. Sleep in rats. mBio. 2020;11(3):e00534-20.",
+      "Dunn, E. (2020). Sleep in rats. Brain, 11(3), Article 512-20.",
+      "Fox D. Sleep in rats. Pediatrics. 2020;11(3):e512-20.",
+    ],
+    listed: [
+      "Abel 2020 | Abel, N. | Sleep in rats | mBio | 11(3) | p. e00512-20",
+      "Baum 2018 | Baum, A. | Sleep in rats | J Clin Microbiol | 56(3) | p. e01405-17",
+      "Cole 2020 | Cole, D. | Sleep in rats | mBio | 11(3) | p. e00534-20",
+      "Dunn 2020 | Dunn, E. | Sleep in rats | Brain | 11(3) | p. 512-20",
+      "Fox 2020 | Fox, D. | Sleep in rats | Pediatrics | 11(3) | pp. e512–20",
+    ],
+    style_text: "{with_volumes}\npage_digits = 1",
+  )
+}
