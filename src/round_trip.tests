@@ -2,6 +2,7 @@
 import ./bibliography { Restyled }
 import ./report
 import ./samples { Author, Field, Page, Sample, Source, Span, Title, Typing, Year, run }
+import ./style
 import ./vocabulary { particles }
 
 fn is_like_year(number: Int) -> Bool { Year.of(number) is not none }
@@ -678,4 +679,52 @@ test "nor does a surname in braces, though it or the title has a sign of one" {
   (surname, title) = (each("García Márquez", "aan het Rot"), each("Sleep in rats", "Peer reviews"))
   expect run("John A. \{{surname}}. {title}. Brain, 12(3):451-9, 1998.").texts()
     == ["{surname} JA|1998|{title}|Brain|12|3|451–459"]
+}
+
+type FourDigits = Int where 0 <= it <= 9999
+type TwoDigits = Int where 0 <= it <= 99
+
+// Returns the entry with these words in place of its pages and any "pp."
+fn with_pages(typing: Typing, pages: Str) -> Text {
+  sample = Sample { source: :word, typing, span: Span { first: 7, length: 0 } }
+  sample.typed().replace("pp. 7", "7").replace("7", pages)
+}
+
+test "an article number comes back as typed from every form, whatever the style says of spans" (
+  serial: FourDigits,
+  year: TwoDigits,
+  first: Page,
+) {
+  coded = "e0{serial.zero_pad(4)}-{year.zero_pad(2)}"
+  for (label, number) in [
+    ("", coded),
+    ("", coded.replace("-", "–")),
+    ("pp. ", coded),
+    ("Article ", coded),
+    ("Article ", "{first}-{year}"),
+    ("article ", "{year}-{first}-{serial}"),
+  ].list() {
+    for digits in ["all", "2", "1"] {
+      house = style.parse(
+        "article = \{year} \{pages}\nbook = \{year}\ndash = +\npage_prefix = p\npages_prefix = pp\npage_digits = {digits}"
+      )
+      for typing in Typing.all {
+        result = bibliography.restyle(with_pages(typing, "{label}{number}"), house)
+        expect result.texts() == ["1998 p{number}"] and result.flags.is_empty()
+      }
+    }
+  }
+}
+
+test "a span that only looks like one is still expanded" {
+  (typed, full) = each(
+    ("e512-20", "e512–e520"),
+    ("e0512-20", "e0512–e0520"),
+    ("e10512-20", "e10512–e10520"),
+    ("e000512-20", "e000512–e000520"),
+    ("e00512-9", "e00512–e00519"),
+    ("e00512-520", "e00512–e00520"),
+    ("S00512-20", "S00512–S00520"),
+  )
+  expect run(with_pages(each(Typing.all), typed)).texts()[0].ends_with("|12|3|{full}")
 }
