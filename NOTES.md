@@ -27,6 +27,7 @@
     first page has in the same places are dropped, whatever `page_digits` says.
 14. `page_digits` changes only how spans are printed. The labels, the order, the report and the exit
     code are the same with each of its values.
+15. An article number is never expanded or cut, whatever the style says.
 
 ## Other rules
 - Title order ignores case, accents, punctuation and a leading "A", "An" or "The", and a number counts
@@ -87,6 +88,8 @@
 - The letter before a page is the same in either case, so E451-e9 is E451–E459. Pages in two series,
   as in A12-B3 or ix-12, are kept as typed, and so are those of more than 18 digits.
   `page_digits` cuts neither.
+- An article number may have a capital E, or a dash for its hyphen. Both are kept as typed, but a space
+  beside the hyphen is dropped. "Article no." and "Art." aren't read, so they set the entry aside.
 - A last page is only cut if it has as many digits as the first, so 12–112 and 10–100 stay in full.
   A letter after the digits of either page, as in 451a–459, keeps both in full.
 - A year is from 1400 to 2099, "n.d." or "in press". A month or a day beside it is dropped, and so

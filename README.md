@@ -119,6 +119,10 @@ title settle it either way: `{Sleep}. Nature reviews. Neuroscience` or `{Sleep. 
 them in place of any quotation marks. A name with none of those words isn't noticed, so
 `Sleep. Physical review. E` is listed in the journal E, with no flag, unless its title is in braces.
 
+A number with a hyphen is one article number if `Article` comes before it. So is an e, five digits that
+begin with 0, a hyphen and two digits, as in `e00512-20`. It's printed as typed, with the prefix of a
+single page. Any other is a span, as `e512-20` is.
+
 Pages in two parts, as in `Brain, 12, 451, 459-62`, look like an issue and its pages, unless the year
 comes just before the volume or the pages.
 

@@ -18,7 +18,7 @@ pub type Slot = year | volume | issue | pages
 // What comes just before an item.
 pub type Lead = nothing | space | stop | comma | semicolon | colon
 
-// A number, or a range if it has a `last`.
+// A number, or a range if it has a `last`. An article's number is all in `first`, hyphens and all.
 pub data Item {
   first: Text,
   last: Text? = none,
@@ -44,16 +44,18 @@ table label_of(word: Str) -> Slot? {
   else                        => none
 }
 
-// A run of letters and digits. `is_joined` says that a hyphen ties it to the one before.
+// A run of letters and digits. `hyphen` has any that ties it to the one before, as it was typed.
 data Token {
   text: Text,
   lead: Lead,
-  is_joined: Bool,
+  hyphen: Text,
   is_bracketed: Bool,
   opens_bracket: Bool,
   // It's a year whose month has been left out.
   ends_date: Bool = false,
 }
+
+fn Token.is_joined(self) -> Bool { not @hyphen.is_empty() }
 
 // This includes "Fall/Winter".
 fn Token.is_month(self) -> Bool {
@@ -91,7 +93,7 @@ fn may_end_with_thousands(tokens: [Token]) -> Bool {
 
 // Returns none if the text has a character that numbers aren't typed with, or an unmatched bracket.
 fn scan(text: Str) -> List<Token>? {
-  var tokens = List<Token>(), lead = Lead.space, is_joined = false, is_bracketed = false
+  var tokens = List<Token>(), lead = Lead.space, hyphen = "", is_bracketed = false
   var is_in_token = false, previous = ' '
   for c in text.chars {
     is_token_char = c is '0'..='9' | 'a'..='z' | 'A'..='Z' | '/'
@@ -99,18 +101,12 @@ fn scan(text: Str) -> List<Token>? {
       if previous == ',' and c.is_digit() and may_end_with_thousands(tokens) { return none }
       follows_label = c.is_digit() and tokens.last()?.text == "pp"  // As in "pp451-9".
       if not is_in_token or follows_label {
-        tokens.push(Token {
-          text: "",
-          lead,
-          is_joined,
-          is_bracketed,
-          opens_bracket: previous == '(',
-        })
+        tokens.push(Token { text: "", lead, hyphen, is_bracketed, opens_bracket: previous == '(' })
       }
 
       tokens[tokens.size - 1].text.push_char(c)
       lead = :nothing
-      is_joined = false
+      hyphen = ""
     } else {
       match c {
         ' ' => if lead is :nothing { lead = :space }
@@ -118,7 +114,7 @@ fn scan(text: Str) -> List<Token>? {
         ',' => lead = :comma
         ';' => lead = :semicolon
         ':' => lead = :colon
-        '-' | '‐' | '‑' | '‒' | '–' | '—' | '−' => is_joined = true
+        '-' | '‐' | '‑' | '‒' | '–' | '—' | '−' => hyphen.push_char(c)
         '(' if not is_bracketed => is_bracketed = true
         ')' if is_bracketed => is_bracketed = false
         else => return none
@@ -129,7 +125,7 @@ fn scan(text: Str) -> List<Token>? {
     previous = c
   }
 
-  if is_bracketed or is_joined { none } else { tokens }
+  if is_bracketed or not hyphen.is_empty() { none } else { tokens }
 }
 
 // Returns true if no bracket opens or closes between these neighbors.
@@ -142,14 +138,14 @@ fn are_side_by_side(token: Token, next: Token) -> Bool {
 fn begins_with_day(tokens: [Token]) -> Bool {
   [first, second, ..] = tokens else return false
   day = first.day() else return false
-  is_range = second.is_joined and second.day() is some(last) and last > day
+  is_range = second.is_joined() and second.day() is some(last) and last > day
   [month, ..] = tokens[if is_range { 2 } else { 1 }..] else return false
-  not first.is_joined
+  not first.is_joined()
     and first.lead is not :colon
     and months.has(month.text.lower_ascii())
     and are_side_by_side(first, month)
     and (month.lead is :space or (month.lead is :stop and first.opens_bracket))
-    and tokens.get(if is_range { 3 } else { 2 })?.is_joined != true
+    and tokens.get(if is_range { 3 } else { 2 })?.is_joined() != true
 }
 
 // Returns the end of the months and days that begin at `start`, as in "Mar 4", "4 March" or
@@ -162,7 +158,7 @@ fn end_of_date(tokens: [Token], start: Int) -> Int {
       and (if follows_month {
         token.lead is :space | :stop and are_side_by_side(tokens[end - 1], token)
       } else {
-        begins_with_day(tokens[end..]) or (token.is_joined and end > start)
+        begins_with_day(tokens[end..]) or (token.is_joined() and end > start)
       })
 
     if not (token.is_month() or is_day) { break }
@@ -175,7 +171,7 @@ fn end_of_date(tokens: [Token], start: Int) -> Int {
 // Returns true if these tokens have a pair of brackets to themselves, and no hyphen after it.
 fn fills_bracket(tokens: [Token], start: Int, end: Int) -> Bool {
   goes_on = tokens.get(end) is some(next)
-    and (next.is_joined or (next.is_bracketed and not next.opens_bracket))
+    and (next.is_joined() or (next.is_bracketed and not next.opens_bracket))
   tokens[start].opens_bracket and not goes_on
 }
 
@@ -207,19 +203,36 @@ fn without_dates(tokens: [Token]) -> List<Token> {
   kept
 }
 
+// Returns true for the two parts of "e00512-20", which ends with its year and isn't a span.
+fn is_article_number(head: Item, tail: Str) -> Bool {
+  (head.label == :pages or (head.label is none and not head.is_bracketed))
+    and head.first.size == 6
+    and head.first.lower_ascii().strip_prefix("e0")?.parse_digits(10) is not none
+    and tail.size == 2
+    and tail.parse_digits(10) is not none
+}
+
 // Returns none unless all of the words are numbers, with their labels and dates.
 pub fn items(words: [Word]) -> List<Item>? {
   tokens = without_dates(try scan(as_typed(words)))
-  var items = List<Item>(), label: Slot? = none
+  var items = List<Item>(), label: Slot? = none, follows_article = false
   for at, token in tokens {
-    Token { text, lead, is_joined, is_bracketed, .. } = token
+    Token { text, lead, is_bracketed, .. } = token
     follows_qualifier = at > 0 and tokens[at - 1].is_qualifier() and lead is :space | :stop
-    starts_range = tokens.get(at + 1)?.is_joined == true
-    if is_joined {
+    starts_range = tokens.get(at + 1)?.is_joined() == true
+    if not token.is_joined() {
+      follows_article = at > 0 and tokens[at - 1].text.equals_no_case_ascii("article")
+    }
+
+    if token.is_joined() {
       if label is not none { return none }  // "12, no-3" isn't 12-3.
       edit range = try items.last()
       if range.last is not none or not (token.is_number() or token.is_roman()) { return none }
-      range.last = text
+      if follows_article or is_article_number(range, text) {
+        range = Item { ..range, first: "{range.first}{token.hyphen}{text}", label: :pages }
+      } else {
+        range.last = text
+      }
     } else if token.ends_date {
       items.push(Item { first: text, label: :year, lead, is_bracketed })
     } else if follows_qualifier
