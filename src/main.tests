@@ -894,3 +894,38 @@ test "an article's number is printed as typed, as one page" with scenarios {
     style_text: "{with_volumes}\npage_digits = 1",
   )
 }
+
+test "a book's volume before its publisher is a field of its own" with scenarios {
+  expect_list(
+    typed: [
+      "Rampersad, Arnold. The Life of Langston Hughes. 2nd ed., vol. 2, Oxford UP, 2002.",
+      "Wellek, René. A History of Modern Criticism. Vol. 5, Yale UP, 1986.",
+      "Bowlby, J. (1969) Attachment and Loss, vol. 1, Hogarth Press, London.",
+      "Bowlby, J. (1973) Attachment and Loss, vol. 2, London: Hogarth Press.",
+    ],
+    listed: [
+      "Bowlby 1969 | Bowlby, J. | Attachment and Loss | volume 1 | London | Hogarth Press",
+      "Bowlby 1973 | Bowlby, J. | Attachment and Loss | volume 2 | London | Hogarth Press",
+      "Rampersad 2002 | Rampersad, A. | The Life of Langston Hughes | 2nd ed. | volume 2 | Oxford UP",
+      "Wellek 1986 | Wellek, R. | A History of Modern Criticism | volume 5 | Yale UP",
+    ],
+    style_text: with_volumes,
+  )
+}
+
+test "a volume at the end leaves the edition alone, and one with a stop stays in the title"
+    with scenarios {
+  expect_list(
+    typed: [
+      "Smith J. Sleep. 2nd ed. London: Penguin; 1998. Vol. 2.",
+      "Wellek, René. A History of Modern Criticism. Vol. 5. New Haven: Yale University Press, 1986.",
+      `Abel, Nina. "Naps." Brain, vol. 2, no. 3, 1998, pp. 21-8.`,
+    ],
+    listed: [
+      "Abel 1998 | Abel, N. | Naps | Brain | 2(3) | pp. 21–28",
+      "Smith 1998 | Smith, J. | Sleep | 2nd ed. | volume 2 | London | Penguin",
+      "Wellek 1986 | Wellek, R. | A History of Modern Criticism. Vol. 5 | New Haven | Yale University Press",
+    ],
+    style_text: with_volumes,
+  )
+}
