@@ -487,3 +487,65 @@ test "a town before a known one is never given to a title that has a stop or a c
 test "a book with two publishers keeps its title" {
   expect read("Lee, B. (1998) Sleep. London: Penguin, New York: Viking.").title == "Sleep"
 }
+
+type VolumeNumber = Int where 1 <= it <= 400
+
+test "an edition and a volume come back from before the publisher, and from the end" (
+  number: VolumeNumber,
+) {
+  for (typed_source, place, source) in [
+    ("Oxford UP", none, "Oxford UP"),
+    ("Random House", none, "Random House"),
+    ("Leeds: Ash", some("Leeds"), "Ash"),
+    ("Cambridge, MA: MIT Press", some("Cambridge, MA"), "MIT Press"),
+    ("MIT Press, Cambridge, MA", some("Cambridge, MA"), "MIT Press"),
+    ("W. W. Norton", none, "W. W. Norton"),
+  ].list() {
+    for volume in ["{number}", "II", "{number}-{number + 1}"] {
+      usual = Work { ..book(:word, :city), place: place.map(text => "{text}"), source, volume }
+      for (details, edition) in [
+        (". Vol. {volume},", false),
+        (", vol. {volume},", false),
+        (". Volume {volume},", false),
+        (". 2nd ed., vol. {volume},", true),
+        (", 2nd edn, vol. {volume},", true),
+      ].list() {
+        expected = Work { ..usual, edition: if edition { "2nd" } else { none } }
+        expect read("Lee, B. (1998) Sleep in Rats{details} {typed_source}.") == expected
+        expect read("Lee, B. Sleep in Rats{details} {typed_source}, 1998.") == expected
+      }
+
+      if place is none { continue }
+      expect read("Lee B. Sleep in Rats. 2nd ed. {typed_source}; 1998. Vol. {volume}.")
+        == Work { ..usual, edition: "2nd" }
+    }
+  }
+}
+
+test "however a volume is typed, no part of it is listed in a publisher or a place" {
+  form = each(
+    "Lee, Bo. Sleep. VOLUME Oxford UP, 1998.",
+    "Lee, Bo. Sleep. 2nd ed., VOLUME Oxford UP, 1998.",
+    "Lee, B. (1998) Sleep, VOLUME London: Penguin.",
+    "Lee, B. (1998) Sleep. VOLUME Rest, Hogarth Press, London.",
+    "Lee, B. (1998) Sleep. Hogarth Press, VOLUME London.",
+    "Lee, B. (1998) Sleep. London: Penguin, VOLUME Classics.",
+    "B. Lee, Sleep, VOLUME London: Penguin, 1998.",
+    "Bo Lee, Sleep (VOLUME London: Penguin, 1998).",
+    "Lee, B. Sleep (VOLUME Ash Press, 1998).",
+    `Lee, Bo. "Naps." Sleep, VOLUME Oxford UP, 1998.`,
+    `Lee, Bo. "Naps." Sleep, edited by Jo Orr, VOLUME Oxford UP, 1998, pp. 1-9.`,
+  )
+
+  for label in ["vol. ", "Vol. ", "vol.", "vol ", "Volume ", "vols. "] {
+    for number in ["7", "XIV", "Seven"] {
+      for mark in [",", ".", ";", ":", ""] {
+        work = citation.read(split(form.replace("VOLUME", label + number + mark))) catch _ {
+          continue
+        }
+
+        expect not "{work.source else ""} {work.place else ""}".contains(number)
+      }
+    }
+  }
+}
