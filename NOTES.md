@@ -28,6 +28,7 @@
 14. `page_digits` changes only how spans are printed. The labels, the order, the report and the exit
     code are the same with each of its values.
 15. An article number is never expanded or cut, whatever the style says.
+16. A volume's number is never listed as part of a publisher.
 
 ## Other rules
 - Title order ignores case, accents, punctuation and a leading "A", "An" or "The", and a number counts
@@ -57,9 +58,12 @@
   title of a chapter's book.
 - An entry with a title but no source is taken for a book, unless it has a volume or an issue.
 - A source that looks like a book's, before a volume with no issue or pages, is set aside unless it has
-  both a place and a publisher's word. Without both, pages after the volume make it a journal.
+  an edition, or both a place and a publisher's word. Without both, pages after the volume make it a journal.
 - A book's volume needs its "vol.", so `Penguin, 1998, 45` is set aside. So is an entry whose volume or
   issue looks like a span of years, as in `12 (1997-98)`.
+- Before a publisher, "Volume 2," or "vol 2," is only the volume after a stop or an edition, and is
+  otherwise the title's. A name with no sign of a publisher is taken for one there after an edition, or
+  if the title is one sentence and there are no pages.
 - A book whose year is a span, as in `Smith, J. Sleep. London: Penguin, 1998-99`, is set aside. With
   neither a place nor a publisher's word, `Ash, 1998-99` may be taken for a title, like `Letters,
   1914-18`, and the entry is then reported to have no publisher.

@@ -134,6 +134,11 @@ with a known town and the other has a state. Only the towns in src/vocabulary.st
 `John F. Kennedy and Europe, Sudbury: Ash` is cut at its stop, with no flag, and the Berlin of
 `The U.S. Army in Paris, Berlin, London: Penguin` is taken for a part of the place. Braces prevent both.
 
+A book's volume may come last, or between its title and its publisher with a comma after its number, as
+in `Sleep. 2nd ed., vol. 2, Oxford UP`. With a stop after its number or a title of its own, as in
+`Vol. 5. New Haven:` or `Vol. 2, Rest. Leeds: Ash`, it stays in the title, and so does an edition before
+it. One that can't be kept out of the publisher sets the entry aside.
+
 A book with no `Place:` may have its place after the publisher. That's found only at the last comma
 that comes straight after a publisher's word, such as Press, Books, Inc., UP or Springer, and only if
 what follows has no such word. So `Harvard University Press, Cambridge, MA` has a place, but

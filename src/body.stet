@@ -3,7 +3,8 @@ import ./breaks { Break }
 import ./imprint { Imprint }
 import ./names
 import ./town
-import ./vocabulary { is_ordinary, is_proper_name, is_publisher_word, journal_words }
+import ./vocabulary { firm_words, is_ordinary, is_proper_name, is_publisher_word, journal_words }
+import ./volumes
 import ./words { Word, as_typed, join, split, stops, word_set }
 import ./work { Kind }
 
@@ -15,14 +16,17 @@ const edition_words = word_set("ed edn edition")
 const edition_names =
   word_set("first second third fourth fifth sixth seventh eighth ninth tenth rev revised")
 
-// The source begins at the word `source_start`.
+// The title ends before the word `source_start`. The source comes after `details_size` more words,
+// which are a book's edition and volume.
 pub data Body {
   source_start: Int,
+  details_size: Int = 0,
   kind: Kind,
   title: Text? = none,
   source: Text? = none,
   place: Text? = none,
   edition: Text? = none,
+  volume: Text? = none,
 }
 
 // What the rest of the entry says about its middle.
@@ -105,7 +109,14 @@ fn could_be_source(source: [Word], may_have_stops: Bool = false) -> Bool {
   last = source[source.size - 1]
 
   // These would be numbers that we couldn't read, and not a part of the name.
-  if source[1..].any(word => word.begins_with_digit()) { return false }
+  if source[1..].any(word => word.begins_with_digit()) or volumes.are_among(source) { return false }
+  if source[0].trail == ","
+      and source[0].has_digit()
+      and not source[0].has_letter()
+      and not source[0].is_braced {
+    return false
+  }
+
   if last.has_digit() and last.ends_with(",") and not last.is_braced { return false }
 
   if breaks.after_quotation(source) is some(end) and end < source.size { return false }  // A title.
@@ -218,16 +229,82 @@ pub fn edition_of(first: Word, second: Word) -> Text? {
   if is_number and is_edition { number } else { none }
 }
 
-// An edition shows that the work is a book, and where its title ends.
-fn read_around_edition(words: [Word]) -> Body? {
+// Returns the edition that begins at the word `at`, if it's set off from the title before it.
+fn edition_at(words: [Word], at: Int) -> Text? {
+  if at < 1 or not breaks.is_set_off(words, at) { return none }
+  edition_of(words[at], words[at + 1])
+}
+
+// An edition shows that the work is a book, and where its title ends. Before a volume it takes a
+// source that could be a publisher, since a journal's review of a book may name its edition too.
+fn read_around_edition(words: [Word], context: Context) -> Body? {
   for at in reverse 1..max(words.size - 1, 1) {
-    edition = edition_of(words[at], words[at + 1]) else continue
+    edition = edition_at(words, at) else continue
     source = words[at + 2..]
-    is_set_off = words[at].core.starts_with("(")
-      or not words[at - 1].trail.is_empty()
-      or words[at - 1].ends_sentence()
-    if is_set_off and (source.is_empty() or (could_be_source(source) and is_proper_name(source))) {
-      return Body { ..with_source(words[..at], source, :book), edition }
+    is_source = if source.is_empty() {
+      not context.has_volume
+    } else {
+      could_be_source(source)
+        and is_proper_name(source)
+        and (not context.has_volume
+          or kinds_of(source, false, context).has(:book)
+          or (context.is_volume_alone and shows_publisher(source)))
+    }
+
+    if is_source {
+      return Body { ..with_source(words[..at], source, :book), details_size: 2, edition }
+    }
+  }
+
+  none
+}
+
+// Returns true if the words after a volume could begin with its own title, as "Loss. Leeds: Ash",
+// "Loss, Leeds: Ash" and "Loss, Ash Press" could.
+fn may_begin_with_title(source: [Word]) -> Bool {
+  sentences = breaks.at_sentences(source)
+  if after_place(source) is some(start) {
+    verdict = town.judge(source)
+    return sentences.any(at => at < start)
+      or verdict is :title
+      or (verdict is :either and town_after_comma(source) is not none)
+  }
+
+  first_size = 1 + (source.find_where(word => word.ends_with(",")) else source.size - 1)
+  sentences.any(at => not source[at - 1].is_dotted_initials())
+    or (not names_publisher(source[..first_size])
+      and names_publisher(source[first_size..].filter(word => not word.is_in(firm_words))))
+}
+
+// Reads "Sleep. 2nd ed., vol. 2, Oxford UP", whose volume has a comma and a publisher after it.
+fn read_around_volume(words: [Word], context: Context) -> Body? {
+  if context.has_volume or context.is_chapter { return none }
+  for at in reverse max(words.size - max_source_words, 1)..words.size {
+    volume = volumes.read(words[at..]) else continue
+    edition = edition_at(words, at - 2)
+    title = words[..if edition is none { at } else { at - 2 }]
+    source = words[at + volume.size..]
+
+    // With no stop in it or before it, the "Volume 2" of "Sleep, Volume 2, Penguin" is the title's.
+    is_apart = words[at].has_stop() or words[at - 1].trail == "." or words[at - 1].ends_sentence()
+    is_book = (is_apart or edition is not none)
+      and words[at + volume.size - 1].trail == ","
+      and could_be_source(source)
+      and is_proper_name(source)
+      and not may_begin_with_title(source)
+      and (breaks.after_quotation(title) else title.size) == title.size
+    if not is_book { return none }
+
+    // A name with no sign of a publisher could be the "Special Issue" of "Sleep. Brain, vol. 2,".
+    is_plain = context.is_volume_alone
+      and breaks.at_sentences(title).is_empty()
+      and not names_journal(source)
+    if edition is none and not is_plain and not shows_publisher(source) { return none }
+    return Body {
+      ..with_source(title, source, :book),
+      details_size: words.size - title.size - source.size,
+      edition,
+      volume: volume.number,
     }
   }
 
@@ -249,6 +326,7 @@ pub fn in_brackets(imprint: Imprint) -> Body? {
     return if names_publisher(rest) { with_source([], rest, :book) } else { none }
   }
 
+  if volumes.are_among(place) { return none }
   if not place.any(word => word.has_letter()) or place.any(word => word.has_digit()) { return none }
   Body { source_start: 0, kind: :book, source: field_text(rest), place: field_text(place) }
 }
@@ -345,7 +423,9 @@ pub fn readings(words: [Word], context: Context) -> List<Body> {
     return [with_source([], [], if context.has_volume { :article } else { :book })]
   }
 
-  if not context.has_volume and read_around_edition(words) is some(body) { return [body] }
+  if (read_around_edition(words, context) else read_around_volume(words, context)) is some(body) {
+    return [body]
+  }
 
   at_town =
     place_starts(words).flat_map(at => read_at(words, Break { at, is_weak: false }, context))

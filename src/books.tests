@@ -549,3 +549,15 @@ test "however a volume is typed, no part of it is listed in a publisher or a pla
     }
   }
 }
+
+test "a volume's own title isn't taken for a place or a publisher" {
+  rest = each("Rest. London: Penguin", "Rest, London: Penguin", "The Age of Reason, Oxford UP")
+  if book_fields("Lee, Bo. Sleep. Vol. 2, {rest}, 1998.") is some(fields) {
+    expect fields[0] == "Sleep. Vol. 2, Rest"
+  }
+}
+
+test "an edition in the title of a review doesn't make a book of its journal" {
+  work = read("Lee, B. (1998). Review of Sleep, 2nd ed. Brain, {each("12, 1-9", "vol. 12")}.")
+  expect work.kind is :article and work.source == "Brain"
+}

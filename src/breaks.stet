@@ -3,6 +3,7 @@ import ./vocabulary {
   has_journal_opener, is_ordinary, is_proper_name, journal_abbreviations, journal_words,
   short_forms,
 }
+import ./volumes
 import ./words { Word, join, split }
 
 pub const max_town_words = 3  // As in Upper Saddle River.
@@ -125,6 +126,7 @@ fn is_break_after(words: [Word], at: Int, may_be_in_source: Bool) -> Bool {
   if word.trail != "." { return false }
   if word.is_in(short_forms) and not word.is_in_capitals() { return false }
 
+  if volumes.read(words[at..])?.size == 2 { return false }
   if is_inside_place(word) and words[at + 1].trail == ".:" { return false }
 
   previous = words.get(at - 1)

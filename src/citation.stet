@@ -18,6 +18,7 @@ import ./town
 import ./vocabulary {
   has_journal_opener, is_ordinary, is_proper_name, is_publisher_word, linking_words,
 }
+import ./volumes
 import ./words { Span, Word, between, split, word_set }
 import ./work { Authors, Work, Year }
 
@@ -306,7 +307,10 @@ fn may_begin_source(title: [Word], rest: [Word]) -> Bool {
 // Returns the words before a comma and a known town, if they could be a title's or a place's. Only
 // one of those may be a reading, since a title such as "John F. Kennedy" looks like an author.
 fn town_in_doubt(words: [Word], chosen: Reading) -> Span? {
-  if chosen.work.place is none or chosen.work.edition is not none { return none }
+  if chosen.work.place is none or chosen.work.edition is not none or chosen.details_size > 0 {
+    return none
+  }
+
   start = chosen.opening.end
   middle = words[start..chosen.numbers_span.start]
 
@@ -450,7 +454,18 @@ fn read_chapter(words: [Word], above: Authors) -> Reading? {
 // Returns the one reading of a chapter, an article or a book.
 fn read_any(words: [Word], above: Authors) -> Reading {
   if read_chapter(words, above) is some(chosen) { return chosen }
-  chosen = read_settled(words, above)
+  chosen = read_settled(words, above) catch doubt {
+    // The volume of `"Naps." Letters, vol. 2, Penguin` leaves it no other reading.
+    if doubt.reason is :unreadable_rest
+        and volumes.are_among(words)
+        and chapter.anthology_in(words, above) is some(book)
+        and not book.is_clear {
+      fail Doubt { reason: :book_or_source, spans: [book.title] }
+    }
+
+    fail doubt
+  }
+
   if chapter.hidden_in(words, chosen, above) is some(at) { fail unread_chapter(words, at) }
   if chapter.anthology_in(words, above) is some(book) {
     if book.is_clear { fail unread_chapter(words, book.title.start) }
@@ -496,8 +511,7 @@ fn is_plain_title(title: [Word]) -> Bool {
 // Returns true if the words from `at` on are just the book's publisher and place. Those of "MIT
 // Press, Cambridge, MA" could also be a work called Cambridge, by an M. I. T. Press.
 fn is_publisher_and_place(words: [Word], at: Int, chosen: Reading) -> Bool {
-  edition_size = if chosen.work.edition is none { 0 } else { 2 }
-  source_start = chosen.container?.source.start else chosen.source_start + edition_size
+  source_start = chosen.container?.source.start else chosen.source_start + chosen.details_size
   if chosen.work.place is none or at != source_start { return false }
   source = words[at..chosen.numbers_span.start]
   place_start = body.after_publisher(source) else return false

@@ -20,6 +20,8 @@ pub data Reading {
   work: Work,
   opening: Opening,
   source_start: Int,
+  // A book's edition and volume take up this many words from `source_start` on.
+  details_size: Int = 0,
   numbers: Numbers,
   numbers_span: Span,
   container: Container? = none,
@@ -202,11 +204,18 @@ pub fn after(words: [Word], start: Opening) -> List<Reading> {
         continue
       }
 
+      all = if divided.volume is none {
+        found
+      } else {
+        Numbers { ..found, volume: divided.volume, is_volume_labeled: true }
+      }
+
       readings.push(Reading {
-        work: assemble(start, divided, found, link),
+        work: assemble(start, divided, all, link),
         opening: start,
         source_start: start.end + title.size,
-        numbers: found,
+        details_size: divided.details_size,
+        numbers: all,
         numbers_span,
       })
     }
