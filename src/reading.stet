@@ -167,8 +167,8 @@ pub fn has_braced_title(words: [Word], start: Opening, end: Int) -> Bool {
   is_surname_first = words[end..].any(word => word.typed.has(';'))
     or (start.list.spans.last() is some(name)
       and words[name.start..name.end].any(word => word.ends_with(",")))
-  is_surname_first
-    and (not is_proper_name(split(middle[0].core)) or breaks.begins_with_journal(middle[1..]))
+  is_prose = middle[0].begins_with_capital() and not is_proper_name(split(middle[0].core))
+  is_surname_first and (is_prose or breaks.begins_with_journal(middle[1..]))
 }
 
 // Returns the readings that begin with this opening.

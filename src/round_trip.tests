@@ -681,6 +681,12 @@ test "nor does a surname in braces, though it or the title has a sign of one" {
     == ["{surname} JA|1998|{title}|Brain|12|3|451–459"]
 }
 
+test "nor does a particle in braces" {
+  [listed] = run(`Rot, M. {aan het}. Sleep in rats. Brain 12, 1-9 (1998).`).references
+    else panic("expected one work")
+  expect listed.work.title == "Sleep in rats" and listed.work.source == "Brain"
+}
+
 type FourDigits = Int where 0 <= it <= 9999
 type TwoDigits = Int where 0 <= it <= 99
 
