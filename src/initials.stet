@@ -61,10 +61,16 @@ fn begins_with_surname(rest: [Word], size: Int, is_alone: Bool) -> Bool {
 // Returns the word in `span` that the list has in a surname, if it could be an initial. The field
 // that comes next may have the real surname, and ends before the word `next_end`.
 pub fn in_surname(words: [Word], span: Span, list: NameList, next_end: Int) -> Int? {
+  // Each word of a surname, and the last name that has it.
+  var owners = Map<Text, Int>()
+  for index, name in list.authors.names {
+    for part in name.surname.words() { owners[part] = index }
+  }
+
   for at in span.start..span.end {
     word = words[at]
     if not has_long_initial(word) { continue }
-    name = list.authors.names.last_where(each => each.surname.words().has(word.core)) else continue
+    name = list.authors.names[owners.get(word.core) else continue]
     is_alone = name.given.is_empty()
     if is_alone and name.surname != word.core { continue }  // It's an organization.
     if not surnames_like_initials.has(word.core) { return at }

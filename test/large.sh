@@ -99,3 +99,17 @@ for text in 'Aa. ' 'A. ' 'van ' '{a ' '1998. ' 'A. Van ' 'a) ' 'U of P, '; do
   test "$code" -eq 1
   grep -q '^line 1: set aside' err
 done
+
+# Nor is there one for a town, a volume, a journal's word or a long initial among thousands.
+for text in 'Aa, London: ' 'Aa. London, ' 'Aa. Vol. 2, ' 'Aa. Reviews of sleep. '; do
+  echo "Lee, B. (1998). $(repeat "$text")Two reviews, London: Ash." > list
+  code=0
+  timeout 20 "$PROGRAM" --style house list > out 2> err || code=$?
+  test "$code" -le 1
+  test "$(cat out err | grep -c -e '^Lee 1998|' -e '^line 1: set aside')" -eq 1
+done
+
+echo "$(repeat 'Wang, X-m., ')& Yu, B. (1998). Sleep. Penguin." > list
+test "$(timeout 20 "$PROGRAM" --style house list)" = 'Wang et al. 1998|Sleep'
+echo "$(repeat 'B. Yu, ')and A. Yu. Sleep in rats. Penguin, 1998." > list
+test "$(timeout 20 "$PROGRAM" --style house list)" = 'Yu et al. 1998|Sleep in rats'
