@@ -376,8 +376,7 @@ fn settled_by_place(words: [Word], bodies: [Body]) -> List<Body> {
 pub fn town_after_comma(words: [Word]) -> Int? {
   for at in max(words.size - max_source_words, 1)..words.size {
     if words[at - 1].ends_with(",")
-        and town.is_known_at_start(words[at..])
-        and town.judge(words[at..]) is :place
+        and town.begins_with_known(words[at..])
         and after_place(words[at..]) is not none {
       return at
     }

@@ -561,3 +561,17 @@ test "an edition in the title of a review doesn't make a book of its journal" {
   work = read("Lee, B. (1998). Review of Sleep, 2nd ed. Brain, {each("12, 1-9", "vol. 12")}.")
   expect work.kind is :article and work.source == "Brain"
 }
+
+test "a known town may have an unknown one beside it" {
+  expect read("Lee, B. (1998) Who Sleeps? Rats and Mice, Oxford and Malden, MA: Blackwell.").title
+    == "Who Sleeps? Rats and Mice"
+}
+
+test "the start of such a title isn't given to an author who has initials" {
+  title = each(LongTitle.all)
+  for names in ["Lee, B.", "Lee B.", "B. Lee.", "B. Lee,", "Lee, Bo."] {
+    if book_fields("{names} {title.text}, London: Penguin, 1998.") is some(fields) {
+      expect fields[0] == title.text
+    }
+  }
+}

@@ -78,13 +78,11 @@ fn begins_with_particle_name(title: [Word]) -> Bool {
     and (names.is_particle(next) or (next.is_lower_case() and is_before_surname))
 }
 
-// Returns true for the title of "(1998) John F. Kennedy and Europe, London: Penguin". Its "John F."
-// isn't one more author, since a year or a name that is spelled out has ended the list.
-fn may_be_about_person(title: [Word], start: Opening) -> Bool {
+// Returns true for the "John F. Kennedy and Europe," that comes before a place. It begins as
+// Vancouver's "Jones B." does, but that style has no comma there.
+fn may_be_about_person(title: [Word]) -> Bool {
   at = title.find_where(word => word.is_dotted_initials()) else return false
-  title[title.size - 1].ends_with(",")
-    and title[..at].all(word => word.trail.is_empty())
-    and (start.date is not none or not start.list.authors.has_only_initials())
+  title[title.size - 1].ends_with(",") and title[..at].all(word => word.trail.is_empty())
 }
 
 // Returns false for a title that seems to have taken in a part of the authors.
@@ -112,7 +110,7 @@ pub fn is_title(title: [Word], start: Opening, is_before_place: Bool = false) ->
   // A title in quotation marks or braces stands alone.
   after_stops = sentences.filter(at => title[at - 1].trail == ".")
   quotations = after_stops.filter(at => breaks.opens_quote(title[at])).last_items(quotations_to_try)
-  (not names.begins_with_name(title) or (is_before_place and may_be_about_person(title, start)))
+  (not names.begins_with_name(title) or (is_before_place and may_be_about_person(title)))
     and not after_stops.any(at => title[at].is_braced)
     and not quotations.any(at => breaks.unquoted(title[at..]) is not none)
 }

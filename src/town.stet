@@ -41,9 +41,11 @@ fn has_town_shape(words: [Word]) -> Bool {
     )
 }
 
+fn is_and(word: Word) -> Bool { word.typed is "and" | "&" }
+
 // An "and" only joins two places if one is a known town or a state, as in "London and Armonk".
 fn could_be_place(words: [Word]) -> Bool {
-  at = words.find_where(word => word.typed is "and" | "&") else return has_town_shape(words)
+  at = words.find_where(word => is_and(word)) else return has_town_shape(words)
   sides = [words[..at], words[at + 1..]]
   sides.all(side => has_town_shape(side))
     and sides.any(
@@ -51,9 +53,11 @@ fn could_be_place(words: [Word]) -> Bool {
     )
 }
 
-// Returns true if the words before the first comma or colon are a known town.
-pub fn is_known_at_start(words: [Word]) -> Bool {
-  places.is_known_town(parted_by(words, [",", ";", ":"])[0])
+// Returns true if the words up to the first colon could be a place, and begin with a known town.
+pub fn begins_with_known(words: [Word]) -> Bool {
+  parts = parted_by(parted_by(words, [":"])[0], [",", ";"])
+  first = parts[0][..parts[0].find_where(word => is_and(word)) else parts[0].size]
+  places.is_known_town(first) and parts.all(part => could_be_place(part))
 }
 
 // Judges the words up to the first colon.
