@@ -4,6 +4,8 @@
 - Should a book, a chapter or a quoted title be set aside when its title's last sentence has "journal",
   "journals" or "reviews"? The one rule that was asked for names no exception, so they are, though
   `Sleep. The Early Journals. London: Penguin` has no journal to mistake.
+- Should `page_digits` leave a real span such as e00512–e00520 whole? It's still cut to e00512–20, after
+  the prefix of a span, and that would now be read back as an article number.
 
 ## Rules that must always hold
 1. Different works never share an author-year label.

@@ -123,6 +123,12 @@ A number with a hyphen is one article number if `Article` comes before it. So is
 begin with 0, a hyphen and two digits, as in `e00512-20`. It's printed as typed, with the prefix of a
 single page. Any other is a span, as `e512-20` is.
 
+A title's own braces are dropped, so `Twinning on {10-12} planes` is printed with 10-12. `Id.` and `Ders.`
+aren't known as `Idem` is, so they're listed as authors. A Roman numeral in a title is sorted as a word, so
+"Part IX" gets an earlier letter than "Part V". A number that ends a journal's name is taken for its volume,
+so `boundary 2, 25, 451-9` is listed as boundary, 2(25). Type `{boundary 2}` to prevent that. None of these
+is flagged.
+
 Pages in two parts, as in `Brain, 12, 451, 459-62`, look like an issue and its pages, unless the year
 comes just before the volume or the pages.
 
@@ -320,6 +326,10 @@ the list, reporting line breaks, and telling authors, title, place and publisher
   left out. They lose each word in turn, and are run into articles, books and other chapters.
   src/chapter_trip.tests names those that may be set aside. They must give the same list with no comma
   before "in" and with their pages before it. MLA's must do so with no "In", or be set aside.
+- Titles with stops are typed before places with commas, and journals with stops in each style. Initials of
+  two letters are typed in seventeen forms. Each must come back whole, or be set aside.
+- Drawn article numbers must come back as typed with each `page_digits`, and a book's volume must stay out
+  of its publisher. Telling an article number from a span is only tested.
 - Drawn spans are cut short, compared with an answer found by arithmetic, and read back.
 - Days and months are typed beside drawn issues and pages, and must change neither.
 - Drawn lists of names in Chinese, Japanese and Korean script are typed in each style.

@@ -1,5 +1,9 @@
 # Reviews
 
+Bugs 1, 3, 4, 6 and 9 have been mended since, within the limits that README.md gives. The article at the
+end of bug 1 is still cut. The owner has decided that the gaps in both tables stay, and so do those in
+the questions after them.
+
 ## 2027-01-07, of 1a1d604
 
 Tried through the built program: about 500 entries typed by hand in the usual styles, with odd names,
