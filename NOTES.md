@@ -78,8 +78,8 @@
 - Before a comma and a known town, words could be a town too if they are up to three, with capitals and
   no number. They may have an "on" or an "upon", but no "in" or "of", and "The" needs just one word after
   it. An "and" needs a known town beside it. A quotation that a comma closes is the whole title.
-- A title with no stop, which could itself be a town or comes before two known ones, isn't settled by
-  them. So `Sleep, Cambridge, MA: MIT Press` is still set aside.
+- If neither title nor source has a stop, a known town doesn't settle a title that could itself be a town,
+  or that comes before two known ones. So `Sleep, Cambridge, MA: MIT Press` is still set aside.
 - The stop of an initial only ends a title's sentence, for the rule about "journal", in an article whose
   title has no quotation marks. The title of a chapter's book isn't looked at.
 - Braces that end with their own question mark or stop need no stop after them, if a journal or a source

@@ -276,39 +276,52 @@ fn may_begin_with_title(source: [Word]) -> Bool {
       and names_publisher(source[first_size..].filter(word => not word.is_in(firm_words))))
 }
 
+// Returns true for `"Sleep." Brain,`, which has a quoted title and more.
+fn may_end_with_journal(words: [Word]) -> Bool {
+  breaks.after_quotation(words) is some(end)
+    and end < words.size
+    and words[words.size - 1].ends_with(",")
+}
+
 // Reads "Sleep. 2nd ed., vol. 2, Oxford UP", whose volume has a comma and a publisher after it.
-fn read_around_volume(words: [Word], context: Context) -> Body? {
-  if context.has_volume or context.is_chapter { return none }
-  for at in reverse max(words.size - max_source_words, 1)..words.size {
+fn read_around_volume(words: [Word], context: Context) -> List<Body> {
+  if context.has_volume or context.is_chapter { return [] }
+  for at in reverse max(words.size - max_source_words, 0)..words.size {
     volume = volumes.read(words[at..]) else continue
     edition = edition_at(words, at - 2)
     title = words[..if edition is none { at } else { at - 2 }]
     source = words[at + volume.size..]
 
     // With no stop in it or before it, the "Volume 2" of "Sleep, Volume 2, Penguin" is the title's.
-    is_apart = words[at].has_stop() or words[at - 1].trail == "." or words[at - 1].ends_sentence()
+    is_apart = words[at].has_stop()
+      or (words.get(at - 1) is some(last) and (last.trail == "." or last.ends_sentence()))
     is_book = (is_apart or edition is not none)
       and words[at + volume.size - 1].trail == ","
       and could_be_source(source)
       and is_proper_name(source)
       and not may_begin_with_title(source)
-      and (breaks.after_quotation(title) else title.size) == title.size
-    if not is_book { return none }
+      and not may_end_with_journal(title)
+    if not is_book { return [] }
 
-    // A name with no sign of a publisher could be the "Special Issue" of "Sleep. Brain, vol. 2,".
+    // A name with no sign of a publisher could be the "Supplement" of "Sleep. Brain, vol. 2,".
     is_plain = context.is_volume_alone
       and breaks.at_sentences(title).is_empty()
       and not names_journal(source)
-    if edition is none and not is_plain and not shows_publisher(source) { return none }
-    return Body {
-      ..with_source(title, source, :book),
+    kinds: List<Kind> = if edition is not none or is_plain or shows_publisher(source) {
+      [:book]
+    } else {
+      [:article, :book]
+    }
+
+    return kinds.map(kind => Body {
+      ..with_source(title, source, kind),
       details_size: words.size - title.size - source.size,
       edition,
       volume: volume.number,
-    }
+    })
   }
 
-  none
+  []
 }
 
 // Returns the edition that comes just before a bracket, as in "Sleep 2nd edn (Ash Press, 1998)".
@@ -391,10 +404,10 @@ pub fn place_starts(words: [Word]) -> List<Int> {
   known = town_after_comma(words) else return []
   if words[0].is_braced and words[0].trail is "." | "," { return [] }
   is_braced = breaks.is_braced_sentence(words[0])
-  stops_before = breaks.at_sentences(words).filter(at => at < known)
+  sentences = breaks.at_sentences(words)
 
-  // With no stop before it, a town may begin a book that has no title, or end a list in a title.
-  if stops_before.is_empty()
+  // With no stop in the words, a town may begin a book that has no title, or end a list in a title.
+  if sentences.is_empty()
       and not is_braced
       and (town.judge(words) is not :title or town_after_comma(words[known..]) is not none) {
     return []
@@ -405,7 +418,7 @@ pub fn place_starts(words: [Word]) -> List<Int> {
   var starts = List<Int>()
   for at in max(words.size - max_source_words, max(enclosed_end, 1))..known {
     follows_comma = words[at - 1].ends_with(",") or words[at - 1].core.contains(",")
-    if not (follows_comma or at == enclosed_end or stops_before.has(at)) { continue }
+    if not (follows_comma or at == enclosed_end or sentences.has(at)) { continue }
     verdict = town.judge(words[at..])
     if verdict is :title { continue }
 
@@ -422,9 +435,9 @@ pub fn readings(words: [Word], context: Context) -> List<Body> {
     return [with_source([], [], if context.has_volume { :article } else { :book })]
   }
 
-  if (read_around_edition(words, context) else read_around_volume(words, context)) is some(body) {
-    return [body]
-  }
+  if read_around_edition(words, context) is some(body) { return [body] }
+  around_volume = read_around_volume(words, context)
+  if not around_volume.is_empty() { return around_volume }
 
   at_town =
     place_starts(words).flat_map(at => read_at(words, Break { at, is_weak: false }, context))

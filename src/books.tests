@@ -570,8 +570,15 @@ test "a known town may have an unknown one beside it" {
 test "the start of such a title isn't given to an author who has initials" {
   title = each(LongTitle.all)
   for names in ["Lee, B.", "Lee B.", "B. Lee.", "B. Lee,", "Lee, Bo."] {
-    if book_fields("{names} {title.text}, London: Penguin, 1998.") is some(fields) {
-      expect fields[0] == title.text
+    for source in [", London: Penguin", ". Vol. 2, Leeds: Ash", ", vol. 2, Random House"] {
+      // With its title missing, the entry is flagged.
+      if book_fields("{names} {title.text}{source}, 1998.") is some([some(found), ..]) {
+        expect found == title.text
+      }
     }
   }
+}
+
+test "a short title doesn't run on to an initial in its publisher" {
+  expect read("Lee, B. (1998) Sleep, New York: Alfred A. Knopf.").title == "Sleep"
 }

@@ -78,15 +78,16 @@ fn begins_with_particle_name(title: [Word]) -> Bool {
     and (names.is_particle(next) or (next.is_lower_case() and is_before_surname))
 }
 
-// Returns true for the "John F. Kennedy and Europe," that comes before a place. It begins as
-// Vancouver's "Jones B." does, but that style has no comma there.
-fn may_be_about_person(title: [Word]) -> Bool {
+// Returns true for the "John F. Kennedy" that comes before ", London:" or a book's volume. It
+// begins as Vancouver's "Jones B." does, but that style has neither of those there.
+fn may_be_about_person(title: [Word], middle: Body) -> Bool {
   at = title.find_where(word => word.is_dotted_initials()) else return false
-  title[title.size - 1].ends_with(",") and title[..at].all(word => word.trail.is_empty())
+  is_before_place = middle.place is not none and title[title.size - 1].ends_with(",")
+  (is_before_place or middle.volume is not none) and title[..at].all(word => word.trail.is_empty())
 }
 
 // Returns false for a title that seems to have taken in a part of the authors.
-pub fn is_title(title: [Word], start: Opening, is_before_place: Bool = false) -> Bool {
+pub fn is_title(title: [Word], start: Opening, may_be_name: Bool = false) -> Bool {
   sentences = breaks.at_sentences(title)
   if not start.has_authors() {
     // Here any sign of a name means that there were authors, and we couldn't read them.
@@ -110,7 +111,7 @@ pub fn is_title(title: [Word], start: Opening, is_before_place: Bool = false) ->
   // A title in quotation marks or braces stands alone.
   after_stops = sentences.filter(at => title[at - 1].trail == ".")
   quotations = after_stops.filter(at => breaks.opens_quote(title[at])).last_items(quotations_to_try)
-  (not names.begins_with_name(title) or (is_before_place and may_be_about_person(title)))
+  (may_be_name or not names.begins_with_name(title))
     and not after_stops.any(at => title[at].is_braced)
     and not quotations.any(at => breaks.unquoted(title[at..]) is not none)
 }
@@ -197,7 +198,7 @@ pub fn after(words: [Word], start: Opening) -> List<Reading> {
     year = start.date?.year else found.year
     for divided in body.readings(middle, context) {
       title = middle[..divided.source_start]
-      if not is_title(title, start, is_before_place: divided.place is not none)
+      if not is_title(title, start, may_be_name: may_be_about_person(title, divided))
           or has_stray_numbers(middle, title.size, year) {
         continue
       }
