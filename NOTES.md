@@ -60,7 +60,8 @@
   title of a chapter's book.
 - An entry with a title but no source is taken for a book, unless it has a volume or an issue.
 - A source that looks like a book's, before a volume with no issue or pages, is set aside unless it has
-  an edition, or both a place and a publisher's word. Without both, pages after the volume make it a journal.
+  an edition, or both a place and a publisher's word. Without both, pages after the volume make it a
+  journal.
 - A book's volume needs its "vol.", so `Penguin, 1998, 45` is set aside. So is an entry whose volume or
   issue looks like a span of years, as in `12 (1997-98)`.
 - Before a publisher, "Volume 2," or "vol 2," is only the volume after a stop or an edition, and is
@@ -119,7 +120,8 @@
 - A given name in Chinese, Japanese or Korean script after a comma or a semicolon sets the entry
   aside, unless its surname is in braces. So `Wang, 小明` and `山田, 太郎 & 鈴木, 花子` are set aside.
 - A surname that shows Yu to be an initial has five letters or more, and ends as Ivanov, Kitaeva,
-  Belinsky, Fomenko or Zeldovich does. An initial of two letters among a chapter's editors sets it aside too.
+  Belinsky, Fomenko or Zeldovich does. An initial of two letters among a chapter's editors sets it
+  aside too.
 - Two capitals after a particle that has one are initials, as in "Du XY". With three or four, as in
   "Le TTH" or "De WIT", they may be a surname too, which can set the entry aside.
 - Before a publisher in brackets, a comma may end names that are spelled out. A lone surname only

@@ -201,10 +201,10 @@ taken for a publisher, as in `(pp. 1-9). Barcelona`.
 
 **With neither "In" nor editors,** MLA's form is a quoted title, the book's title, any edition or
 volume, a comma, a publisher that has a publisher's word, and then the year and pages. It's read as it
-is with "In". These aren't read as chapters, so their book is left in the source or the title: one with no pages,
-with its year after the authors or its title in braces, with a month or an issue, or with a publisher
-such as Random House. One publisher stays a book, as in `Ash Press, Leeds`, `Sage Publications, Inc.`
-or `Cambridge, MA: MIT Press`.
+is with "In". These aren't read as chapters, so their book is left in the source or the title: one with
+no pages, with its year after the authors or its title in braces, with a month or an issue, or with a
+publisher such as Random House. One publisher stays a book, as in `Ash Press, Leeds`,
+`Sage Publications, Inc.` or `Cambridge, MA: MIT Press`.
 
 The entry is set aside if the book's title could be a publisher, as in `Clarendon Press, Oxford UP` or
 `Little, Brown and Co.`, a place, as in `London, Penguin` or `Poems, London: Penguin`, or a journal.

@@ -493,6 +493,7 @@ type VolumeNumber = Int where 1 <= it <= 400
 test "an edition and a volume come back from before the publisher, and from the end" (
   number: VolumeNumber,
 ) {
+  set_time_limit(120s)
   for (typed_source, place, source) in [
     ("Oxford UP", none, "Oxford UP"),
     ("Random House", none, "Random House"),

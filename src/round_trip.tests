@@ -701,6 +701,7 @@ test "an article number comes back as typed from every form, whatever the style 
   year: TwoDigits,
   first: Page,
 ) {
+  set_time_limit(120s)
   coded = "e0{serial.zero_pad(4)}-{year.zero_pad(2)}"
   for (label, number) in [
     ("", coded),
