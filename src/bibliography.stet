@@ -1,6 +1,7 @@
 // Restyles a whole list: reads each entry, and then sorts, labels and writes those that are clear.
 import unicode
-import ./citation { Doubt }
+import ./citation
+import ./doubt { Doubt }
 import ./entries { Entry }
 import ./labels { Label, full_text }
 import ./order

@@ -3,8 +3,9 @@ import ./body { Body }
 import ./breaks { max_town_words }
 import ./byline
 import ./chapter
-import ./container { Container }
+import ./choice { choose, doubt_between }
 import ./credits
+import ./doubt { Doubt, Reason }
 import ./forms
 import ./imprint { Imprint }
 import ./initials
@@ -13,7 +14,7 @@ import ./names { NameList }
 import ./opening { Opening }
 import ./pages
 import ./places
-import ./reading { Reading, likeliest }
+import ./reading { Reading }
 import ./town
 import ./vocabulary {
   has_journal_opener, is_ordinary, is_proper_name, is_publisher_word, linking_words,
@@ -29,111 +30,6 @@ const max_words_after_authors = 100
 
 // In a line of more words than this, a second entry is only looked for after a stop or a number.
 const max_words_to_search = 1000
-
-pub table Reason     | message: Str {
-  authors_end        | "the authors could end in more than one place"
-  authors_above      | "this may or may not stand for the authors above"
-  names              | "the names can be read in more than one way"
-  particle           | "a word of the name could be a particle or a middle name"
-  long_initial       | "a word could be an initial of two letters"
-  given_or_author    | "the name after a comma could be a given name or another author"
-  numbers            | "the numbers can be read in more than one way"
-  title_end          | "the title could end in more than one place"
-  journal_in_title   | "the title's last sentence could be the start of a journal's name"
-  title_or_source    | "this could be the title or the source"
-  editors            | "the editors can be read in more than one way"
-  book_title         | "the book's title can be read in more than one way"
-  book_or_source     | "this could be the title of a chapter's book, or a part of the source"
-  kind               | "this could be a journal or a publisher"
-  imprint            | "the brackets don't show which words are the publisher"
-  unreadable_authors | "the authors can't be read"
-  unreadable_head    | "the authors and the title can't be told apart"
-  unreadable_rest    | "the title, source and numbers can't be told apart"
-  two_entries        | "it seems to be two entries"
-  two_years          | "it has two different years"
-  backward_pages     | "the pages run backwards"
-  chapter            | "it seems to be a chapter or a paper in a collection, and can't be read"
-  translator         | "it seems to be a chapter that names a translator"
-  no_chapter_line    | "the style has no chapter line"
-}
-
-// `choices` has the readings, if the doubt is which of them is right.
-pub data Doubt { reason: Reason, spans: List<Span>, choices: List<Work> = [] }
-
-// Finds the first part on which two readings of a chapter's book differ.
-fn difference_in_book(a: Container, b: Container) -> (Reason, List<Span>) {
-  if a.credit != b.credit {
-    return (:editors, [a.credit, b.credit].filter_map(credit => credit?.span))
-  }
-
-  (:book_title, [between(a.title.start, b.title.start), between(a.title.end, b.title.end)])
-}
-
-// Finds the first part on which two readings differ.
-fn difference(a: Reading, b: Reading) -> (Reason, List<Span>) {
-  if a.opening.end != b.opening.end {
-    return (:authors_end, [between(a.opening.end, b.opening.end)])
-  }
-
-  if a.work.authors != b.work.authors {
-    (ours, theirs) = (a.opening.list, b.opening.list)
-    var spans = List<Span>()
-    for at, span in ours.spans {
-      is_agreed =
-        theirs.spans.get(at) == span and theirs.authors.names[at] == ours.authors.names[at]
-      if not is_agreed { spans.push(span) }
-    }
-
-    return (:names, spans)
-  }
-
-  if a.container is some(ours) and b.container is some(theirs) {
-    if a.source_start == b.source_start { return difference_in_book(ours, theirs) }
-    return (:title_end, [between(a.source_start, b.source_start)])
-  }
-
-  if a.numbers != b.numbers { return (:numbers, [a.numbers_span]) }
-  if a.source_start == b.source_start {
-    return (:kind, [between(a.source_start, a.numbers_span.start)])
-  }
-
-  is_either = a.work.title is none or b.work.title is none
-  (if is_either { :title_or_source } else { :title_end }, [between(a.source_start, b.source_start)])
-}
-
-fn doubt_between(choices: [Reading]) -> Doubt {
-  differences = choices[1..].map(other => difference(choices[0], other))
-  Doubt {
-    reason: differences[0].0,
-    spans: differences.flat_map(found => found.1),
-    choices: choices.map(choice => choice.work),
-  }
-}
-
-// Returns none if there are no readings.
-fn choose(readings: [Reading]) -> Reading? {
-  // A reading is accepted only if every other one says the same, or leaves more fields empty.
-  claim if succeeds and result is some(chosen) {
-    readings.has(chosen)
-      and every other in readings { other.work == chosen.work or chosen.gaps() < other.gaps() }
-  }
-
-  claim if succeeds { (result is none) == readings.is_empty() }
-
-  // It's in doubt only if two different readings tie for the fewest gaps.
-  claim if fails {
-    any a in readings {
-      any b in readings {
-        a.work != b.work
-          and every other in readings { a.gaps() <= other.gaps() and b.gaps() <= other.gaps() }
-      }
-    }
-  }
-
-  choices = likeliest(readings)
-  if choices.size > 1 { fail doubt_between(choices) }
-  choices.first()
-}
 
 // Returns where the title begins, by the shortest list of authors. That's none if there's no list.
 fn after_authors(openings: [Opening]) -> Int? {
@@ -701,19 +597,4 @@ pub fn read(words: [Word], above: Authors = Authors {}) -> Work {
   }
 
   confirm(chosen)
-}
-
-// Returns the entry as it was typed, with >> and << around each doubtful part.
-pub fn Doubt.mark(self, words: [Word]) -> Text {
-  var is_doubtful = List.filled(words.size, false)
-  for span in @spans { is_doubtful[span.start..span.end].fill(true) }
-
-  var marked = List<Text>()
-  for at, word in words {
-    open = if is_doubtful[at] and is_doubtful.get(at - 1) != true { ">>" } else { "" }
-    close = if is_doubtful[at] and is_doubtful.get(at + 1) != true { "<<" } else { "" }
-    marked.push("{open}{word.typed}{close}")
-  }
-
-  marked.join(" ")
 }

@@ -1,3 +1,4 @@
+import ./doubt { Reason }
 import ./words { split }
 
 // Reads the text without its marks, and expects it to be set aside with them.
