@@ -13,23 +13,15 @@ import ./links
 import ./names { NameList }
 import ./opening { Opening }
 import ./pages
-import ./places
 import ./reading { Reading }
+import ./second_entry
 import ./town
-import ./vocabulary {
-  has_journal_opener, is_ordinary, is_proper_name, is_publisher_word, linking_words,
-}
+import ./vocabulary { has_journal_opener, is_proper_name }
 import ./volumes
 import ./words { Span, Word, between, split, word_set }
 import ./work { Authors, Work, Year }
 
 const idem_words = word_set("eadem ibid ibidem idem")
-
-// No entry has more words than this after its authors. The limit keeps a very long line quick.
-const max_words_after_authors = 100
-
-// In a line of more words than this, a second entry is only looked for after a stop or a number.
-const max_words_to_search = 1000
 
 // Returns where the title begins, by the shortest list of authors. That's none if there's no list.
 fn after_authors(openings: [Opening]) -> Int? {
@@ -93,12 +85,6 @@ fn is_span_of_years(number: Text?) -> Bool {
   text.get(4) is some('-' | '/') and Year.parse(text[..4]) is not none
 }
 
-// Returns true if the work's source is "In Rest", and no volume shows that to be a journal.
-fn is_unread_chapter(work: Work) -> Bool {
-  named_first = work.place else work.source else ""
-  work.volume is none and (named_first.starts_with("In ") or named_first.starts_with("in "))
-}
-
 // Returns the work, if its one reading is consistent.
 fn confirm(chosen: Reading) -> Work {
   // Every span is expanded, and nothing else changes.
@@ -140,7 +126,7 @@ fn confirm(chosen: Reading) -> Work {
     fail Doubt { reason: :numbers, spans: [numbers_span] }
   }
 
-  if is_unread_chapter(work) {
+  if work.has_in_before_source() {
     fail Doubt { reason: :chapter, spans: [between(source_start, numbers_span.start)] }
   }
 
@@ -169,7 +155,7 @@ fn container_start(title: [Word]) -> Int? {
   if end < title.size { end } else { none }
 }
 
-fn read_with_imprint(words: [Word], bracket: Imprint, above: Authors) -> Reading {
+fn read_before_bracket(words: [Word], bracket: Imprint, above: Authors) -> Reading {
   published = body.in_brackets(bracket) else fail Doubt { reason: :imprint, spans: [bracket.span] }
   edition = body.closing_edition(words[..bracket.span.start])
   head = words[..bracket.span.start - (if edition is none { 0 } else { 2 })]
@@ -287,10 +273,10 @@ fn settled_by_braces(words: [Word], readings: [Reading]) -> List<Reading> {
   readings.filter(each => each.opening.end != article?.source_start)
 }
 
-// Returns the one reading of these words as a single entry, or fails with a Doubt.
-fn read_single(words: [Word], above: Authors) -> Reading {
+// Returns the one reading of an article or a book that its punctuation and position allow.
+pub fn read_by_punctuation(words: [Word], above: Authors) -> Reading {
   if imprint.find(words[..links.start(words)]) is some(bracket) {
-    return read_with_imprint(words, bracket, above)
+    return read_before_bracket(words, bracket, above)
   }
 
   openings = opening.readings(words, above)
@@ -307,24 +293,24 @@ fn read_single(words: [Word], above: Authors) -> Reading {
 }
 
 // Returns the one reading among those of a usual form, unless anything puts it in doubt.
-fn settle(words: [Word], readings: [Reading]) -> Reading? {
+fn read_usual_form(words: [Word], readings: [Reading]) -> Reading? {
   settled = try (choose(readings) catch _ { none })
   if links.may_hide_entry(words) or second_thoughts(words, settled) is not none { return none }
   settled
 }
 
-// As `read_single`, but a usual form may settle a doubt between readings, and IEEE's place is kept
-// whole.
-fn read_settled(words: [Word], above: Authors) -> Reading {
-  chosen = read_single(words, above) catch doubt {
+// As `read_by_punctuation`, but a usual form may settle a doubt between readings, and IEEE's place
+// is kept whole.
+fn read_with_usual_forms(words: [Word], above: Authors) -> Reading {
+  chosen = read_by_punctuation(words, above) catch doubt {
     is_between_readings =
       doubt.reason is :authors_end | :names | :title_end | :title_or_source | :kind
     if not is_between_readings { fail doubt }
-    return settle(words, forms.readings(words)) else fail doubt
+    return read_usual_form(words, forms.readings(words)) else fail doubt
   }
 
   if not forms.has_town_in_title(words, chosen) { return chosen }
-  settle(words, forms.ieee_book(words)) else chosen
+  read_usual_form(words, forms.ieee_book(words)) else chosen
 }
 
 // Returns none unless the words can be read as a chapter.
@@ -348,9 +334,9 @@ fn read_chapter(words: [Word], above: Authors) -> Reading? {
 }
 
 // Returns the one reading of a chapter, an article or a book.
-fn read_any(words: [Word], above: Authors) -> Reading {
+fn choose_reading(words: [Word], above: Authors) -> Reading {
   if read_chapter(words, above) is some(chosen) { return chosen }
-  chosen = read_settled(words, above) catch doubt {
+  chosen = read_with_usual_forms(words, above) catch doubt {
     // The volume of `"Naps." Letters, vol. 2, Penguin` leaves it no other reading.
     if doubt.reason is :unreadable_rest
         and volumes.are_among(words)
@@ -371,125 +357,14 @@ fn read_any(words: [Word], above: Authors) -> Reading {
   chosen
 }
 
-// Returns the works, each with a title and a source, that these words could cite by themselves.
-// No form settles a doubt here, since any of its readings may be a sign of a second entry.
-fn whole_works(words: [Word], above: Authors) -> List<Work> {
-  var works = chapter.readings(words, above).map(each => each.work)
-  if works.is_empty() {
-    works = [read_single(words, above).work].list() catch doubt { doubt.choices }
-  }
-
-  // Some lists leave a blank for the authors of the entry above, and begin with the year.
-  begins_with_year = opening.date_at(words, 0)?.is_bracketed == true
-  works.filter(work => {
-    (begins_with_year or not work.authors.names.is_empty())
-      and work.title is not none
-      and work.source is not none
-  })
-}
-
-// Returns true for a title of one sentence or two that has no sign of a name or a source. Any other
-// may have taken in the end of one entry and the start of the next.
-fn is_plain_title(title: [Word]) -> Bool {
-  for at, word in title[..max(title.size - 1, 0)] {
-    may_end_part = word.is_dotted_initials() or word.typed.ends_with(")")
-    if may_end_part and not title[at + 1].is_lower_case() { return false }
-  }
-
-  match breaks.at_sentences(title) {
-    [] => true
-    [at] => title[at - 1].initials() is none
-      and not title.any(word => word.ends_with(",") or breaks.opens_quote(word))
-    else => false
-  }
-}
-
-// Returns true if the words from `at` on are just the book's publisher and place. Those of "MIT
-// Press, Cambridge, MA" could also be a work called Cambridge, by an M. I. T. Press.
-fn is_publisher_and_place(words: [Word], at: Int, chosen: Reading) -> Bool {
-  source_start = chosen.container?.source.start else chosen.source_start + chosen.details_size
-  if chosen.work.place is none or at != source_start { return false }
-  source = words[at..chosen.numbers_span.start]
-  place_start = body.after_publisher(source) else return false
-  for index, word in source[..place_start] {
-    if word.initials() is none and not is_publisher_word(source, index) { return false }
-  }
-
-  is_acronym = not source[0].has_stop() and (source[0].initials()?.size else 0) > 2
-  places.is_unmistakable(source[place_start..], may_follow_person: not is_acronym)
-    and is_plain_title(words[chosen.opening.end..chosen.source_start])
-    and not links.may_hide_entry(words)
-}
-
-// A chapter's two titles can take in much of another entry, so here it's enough that both halves
-// are whole, and the second has a person or an organization for its author.
-fn are_two_with_chapter(first: [Work], second: [Work]) -> Bool {
-  (first.any(work => work.kind is :chapter) or second.any(work => work.kind is :chapter))
-    and first.any(work => not is_unread_chapter(work))
-    and second.any(
-      work => work.authors.names.any(name => not name.given.is_empty() or name.surname.has(' '))
-    )
-}
-
-// Returns true if a second entry could begin at the word `at`, though `chosen` reads on past it.
-fn begins_second_entry(words: [Word], at: Int, chosen: Reading, above: Authors) -> Bool {
-  last = words[at - 1]
-  is_after_break = (last.has_stop() and not last.is_dotted_initials()) or last.has_digit()
-  if not is_after_break and words.size > max_words_to_search { return false }
-
-  second = whole_works(words[at..], chosen.work.authors)
-  if second.is_empty() { return false }
-  if at > chosen.numbers_span.end { return true }  // A link took it in.
-  first = whole_works(words[..at], above)
-  if first.any(work => work.year is not none) and second.any(work => work.year is not none) {
-    return true
-  }
-
-  could_end_entry =
-    last.has_stop() or last.trail == ";" or (last.trail == "" and not last.is_in(linking_words))
-  if could_end_entry and are_two_with_chapter(first, second) { return true }
-
-  // Without two years it takes a clear break, and more than the "New York:" of a source after it.
-  is_place = words[at..].first_items(max_town_words).any(word => word.ends_with(":"))
-  has_initials = second.any(work => work.authors.has_only_initials())
-  is_after_break
-    and not is_place
-    and (has_initials or not first.is_empty())
-    and not is_publisher_and_place(words, at, chosen)
-}
-
-// Returns where a second entry could begin. The first needs a title and a source before that.
-fn second_entry_start(words: [Word], chosen: Reading, above: Authors) -> Int? {
-  title_start = chosen.opening.end
-  first_mark =
-    try words[title_start..].find_where(word => not word.trail.is_empty() or word.ends_sentence())
-  end = min(words.size - 2, title_start + max_words_after_authors)
-  title = words[title_start..chosen.source_start]
-  is_quoted_chapter = chosen.container is not none
-    and breaks.unquoted(title) is not none
-    and not breaks.may_be_two_quotations(title)
-  first_try = if is_quoted_chapter { chosen.source_start } else { title_start + first_mark + 2 }
-  for at in first_try..end {
-    if is_ordinary(words[at]) or words[at].begins_with_digit() { continue }
-
-    // A chapter's book looks like an entry of its own, by its editors.
-    if at >= chosen.source_start and chosen.container?.may_hide_entry_at(words, at) == false {
-      continue
-    }
-
-    if begins_second_entry(words, at, chosen, above) { return at }
-  }
-
-  none
-}
-
 // Dashes with no stop may be a bullet, or stand for just the first of the authors. Returns true if
 // what follows them could be an entry that has authors of its own.
 fn has_authors_after_dashes(words: [Word]) -> Bool {
   size = opening.ditto_size(words)
   0 < size < words.size
     and not words[size - 1].has_stop()
-    and whole_works(words[size..], Authors {}).any(work => not work.authors.names.is_empty())
+    and second_entry.whole_works(words[size..], Authors {})
+      .any(work => not work.authors.names.is_empty())
 }
 
 // "Idem" may stand for the authors above, or be a surname, as it is before an initial.
@@ -570,7 +445,7 @@ pub fn read(words: [Word], above: Authors = Authors {}) -> Work {
 
   // No work gets past the checks, or is changed after them.
   claim if succeeds {
-    read_any(words, above) returns chosen
+    choose_reading(words, above) returns chosen
       and confirm(chosen) returns confirmed
       and result == confirmed
   }
@@ -579,8 +454,8 @@ pub fn read(words: [Word], above: Authors = Authors {}) -> Work {
     fail Doubt { reason: :authors_above, spans: [between(0, max(opening.ditto_size(words), 1))] }
   }
 
-  chosen = read_any(words, above)
-  if second_entry_start(words, chosen, above) is some(at) {
+  chosen = choose_reading(words, above)
+  if second_entry.start(words, chosen, above) is some(at) {
     fail Doubt { reason: :two_entries, spans: [between(at, words.size)] }
   }
 

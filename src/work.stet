@@ -74,3 +74,10 @@ pub data Work {
   book_title: Text? = none,
   editors: Authors = Authors {},
 }
+
+// Returns true if the source is like "In Rest", and no volume shows that to be a journal. Such a
+// work is a chapter that couldn't be read as one.
+pub fn Work.has_in_before_source(self) -> Bool {
+  named_first = @place else @source else ""
+  @volume is none and (named_first.starts_with("In ") or named_first.starts_with("in "))
+}
