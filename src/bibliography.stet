@@ -61,7 +61,7 @@ fn read_entry(entry: Entry, above: Authors, style: Style) -> Work {
 
   work = citation.read(entry.words, above)
   if style.template_for(work.kind) is none {
-    fail Doubt { reason: :no_chapter_line, spans: [between(0, entry.words.size)] }
+    fail Doubt.at(:no_chapter_line, between(0, entry.words.size))
   }
 
   work

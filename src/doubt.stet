@@ -1,5 +1,6 @@
 // Says why an entry is set aside, and marks the doubtful part of it.
-import ./words { Span, Word }
+import ./opening { Opening }
+import ./words { Span, Word, between }
 import ./work { Work }
 
 pub table Reason     | message: Str {
@@ -31,6 +32,27 @@ pub table Reason     | message: Str {
 
 // `choices` has the readings, if the doubt is which of them is right.
 pub data Doubt { reason: Reason, spans: List<Span>, choices: List<Work> = [] }
+
+pub fn Doubt.at(reason: Reason, span: Span) -> Doubt { Doubt { reason, spans: [span] } }
+
+// Marks the part of an entry that keeps it from having any reading.
+pub fn unreadable(words: [Word], openings: [Opening]) -> Doubt {
+  if opening.earliest_title_start(openings) is some(start) {
+    return Doubt.at(
+      :unreadable_rest,
+      between(if start < words.size { start } else { 0 }, words.size),
+    )
+  }
+
+  // The authors should have ended by the first year, or the first stop that isn't an initial's.
+  var end = 1
+  while end < words.size and opening.date_at(words, end) is none {
+    if words[end - 1].trail == "." and not words[end - 1].is_dotted_initials() { break }
+    end += 1
+  }
+
+  Doubt.at(:unreadable_authors, between(0, end))
+}
 
 // Returns the entry as it was typed, with >> and << around each doubtful part.
 pub fn Doubt.mark(self, words: [Word]) -> Text {

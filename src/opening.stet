@@ -23,6 +23,14 @@ pub data Opening {
 
 pub fn Opening.has_authors(self) -> Bool { not @list.authors.names.is_empty() }
 
+// Returns where the title begins, by the shortest list of authors. That's none if there's no list.
+pub fn earliest_title_start(openings: [Opening]) -> Int? {
+  openings
+    .filter(start => start.has_authors() and not start.is_open_ended)
+    .map(start => start.end)
+    .min()
+}
+
 // A month may be in any language or in figures, but has no number that is longer than a day's.
 fn could_be_month(text: Str) -> Bool {
   text.bytes.split_where(byte => not byte.is_digit()).all(digits => digits.size <= 2)

@@ -3,12 +3,13 @@ import ./body
 import ./breaks { max_town_words }
 import ./chapter
 import ./citation
+import ./doubt { Doubt }
 import ./links
 import ./opening
 import ./places
 import ./reading { Reading }
 import ./vocabulary { is_ordinary, is_publisher_word, linking_words }
-import ./words { Word }
+import ./words { Word, between }
 import ./work { Authors, Work }
 
 // No entry has more words than this after its authors. The limit keeps a very long line quick.
@@ -104,8 +105,8 @@ fn begins_second_entry(words: [Word], at: Int, chosen: Reading, above: Authors) 
     and not is_publisher_and_place(words, at, chosen)
 }
 
-// Returns where a second entry could begin. The first needs a title and a source before that.
-pub fn start(words: [Word], chosen: Reading, above: Authors) -> Int? {
+// Marks a second entry, if one could begin. The first needs a title and a source before that.
+pub fn find(words: [Word], chosen: Reading, above: Authors) -> Doubt? {
   title_start = chosen.opening.end
   first_mark =
     try words[title_start..].find_where(word => not word.trail.is_empty() or word.ends_sentence())
@@ -123,7 +124,9 @@ pub fn start(words: [Word], chosen: Reading, above: Authors) -> Int? {
       continue
     }
 
-    if begins_second_entry(words, at, chosen, above) { return at }
+    if begins_second_entry(words, at, chosen, above) {
+      return Doubt.at(:two_entries, between(at, words.size))
+    }
   }
 
   none
