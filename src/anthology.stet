@@ -11,7 +11,7 @@ import ./numbers
 import ./places
 import ./tokens { months }
 import ./vocabulary { firm_words, is_proper_name, is_publisher_word, trade_words }
-import ./words { Span, Word, between }
+import ./words { Span, Word, between, first_part }
 
 // The words in `title` could be the book's. Unless `is_clear`, they could also be a part of its
 // publisher, a place or a journal.
@@ -19,18 +19,13 @@ pub data Anthology { title: Span, is_clear: Bool }
 
 type Verdict = chapter | book | either
 
-// Returns the words up to and including the first that ends with this mark.
-fn through(words: [Word], mark: Str) -> [Word] {
-  words.first_items(1 + (words.find_where(word => word.ends_with(mark)) else words.size))
-}
-
 // Returns the last word that follows a comma and begins a publisher, or the edition before one. The
 // "Inc." of "Sage, Inc." doesn't.
 fn last_publisher(words: [Word]) -> Int? {
   for at in reverse max(words.size - body.max_source_words, 1)..words.size {
     if not words[at - 1].ends_with(",") { continue }
     source = words[details.at(words, at, :title).span.end..]
-    has_name = through(source, ",")
+    has_name = first_part(source, ",")
       .any(word => not word.is_in(trade_words) and not names.is_conjunction(word))
     if has_name and body.names_publisher(source) and container.is_one_sentence(source) { return at }
   }
@@ -57,16 +52,16 @@ fn may_begin_publisher(title: [Word], source: [Word]) -> Bool {
 
 // Judges the words before the colon of "Cambridge, MA: MIT Press" or "Poems, London: Penguin".
 fn of_place(place: [Word]) -> Verdict {
-  first = through(place, ",")
+  first = first_part(place, ",")
   if places.is_known_town(first) or places.are_regions(place[first.size..]) { return :book }
   if is_short_name(first) { :either } else { :chapter }
 }
 
 // Judges a title that just a comma parts from the source.
 fn of_neighbors(title: [Word], source: [Word]) -> Verdict {
-  if source.any(word => word.ends_with(":")) { return of_place(title + through(source, ":")) }
-  place = if title.any(word => word.ends_with(":")) { through(title, ":") } else { title[..0] }
-  has_town = places.is_known_town(through(through(title, ":"), ","))
+  if source.any(word => word.ends_with(":")) { return of_place(title + first_part(source, ":")) }
+  place = if title.any(word => word.ends_with(":")) { first_part(title, ":") } else { title[..0] }
+  has_town = places.is_known_town(first_part(first_part(title, ":"), ","))
   if may_begin_publisher(title[place.size..], source) {
     return if has_town and not place.is_empty() { :book } else { :either }
   }

@@ -2,10 +2,11 @@
 import ./breaks { Break }
 import ./imprint { Imprint }
 import ./names
+import ./places
 import ./town
 import ./vocabulary { firm_words, is_ordinary, is_proper_name, is_publisher_word, journal_words }
 import ./volumes
-import ./words { Word, as_typed, join, split, stops, word_set }
+import ./words { Word, as_typed, first_part, join, split, stops, word_set }
 import ./work { Kind }
 
 // No journal or publisher has a name this long.
@@ -270,7 +271,7 @@ fn may_begin_with_title(source: [Word]) -> Bool {
       or (verdict is :either and town_after_comma(source) is not none)
   }
 
-  first_size = 1 + (source.find_where(word => word.ends_with(",")) else source.size - 1)
+  first_size = first_part(source, ",").size
   sentences.any(at => not source[at - 1].is_dotted_initials())
     or (not names_publisher(source[..first_size])
       and names_publisher(source[first_size..].filter(word => not word.is_in(firm_words))))
@@ -360,7 +361,7 @@ pub fn as_publisher(source: [Word]) -> Body? {
   is_town_and_state = name.find_where(word => word.ends_with(",")) is some(comma)
     and not is_publisher_word(name, comma)
     and name.get(comma + 1) is some(state)
-    and state.initials()?.size == 2
+    and places.is_state(state)
     and (comma + 2 == name.size or state.ends_with(","))
   is_publisher =
     could_be_source(source) and not name.any(word => word.ends_with(":")) and not is_town_and_state

@@ -15,6 +15,7 @@ import ./doubt { Doubt, unreadable }
 import ./initials
 import ./names { NameList }
 import ./opening { Opening }
+import ./places
 import ./reading { Reading }
 import ./second_entry
 import ./town

@@ -2,9 +2,12 @@
 // also pass for a title or a source.
 import ./breaks { max_town_words }
 import ./vocabulary { is_proper_name, regions, short_forms, towns }
-import ./words { Span, Word, join }
+import ./words { Span, Word, join, parts }
 
 const max_parts = 3  // A town, a state and a country.
+
+// Returns true for "MA", "N.Y." or "UK".
+pub fn is_state(word: Word) -> Bool { word.initials()?.size == 2 }
 
 // Returns true for "Upper Saddle River", "St. Louis" or "MA".
 fn is_name(words: [Word]) -> Bool {
@@ -14,17 +17,9 @@ fn is_name(words: [Word]) -> Bool {
     and words[..words.size - 1].all(word => word.trail.is_empty() or word.is_in(short_forms))
 }
 
-// Returns the town, and the one or two regions that follow it. That's none for any other shape.
-fn parts(place: [Word]) -> List<List<Word>>? {
-  var found = List<List<Word>>(), start = 0
-  for at, word in place {
-    if not word.ends_with(",") and at + 1 < place.size { continue }
-    if not is_name(place[start..at + 1]) { return none }
-    found.push(copy place[start..at + 1])
-    start = at + 1
-  }
-
-  if 2 <= found.size <= max_parts { found } else { none }
+// Returns true for a town, and the one or two regions that follow it.
+fn are_town_and_regions(names: [[Word]]) -> Bool {
+  2 <= names.size <= max_parts and names.all(name => is_name(name))
 }
 
 // Returns the last place before a colon, if a stop comes before it and its state or country is in
@@ -32,9 +27,10 @@ fn parts(place: [Word]) -> List<List<Word>>? {
 pub fn before_colon(words: [Word]) -> Span? {
   end = 1 + try words.find_last_where(word => word.ends_with(":"))
   for start in max(end - max_parts * max_town_words, 1)..end {
-    if words[start - 1].has_stop()
-        and parts(words[start..end]) is some(found)
-        and found[1..].all(region => region.all(word => word.is_in_capitals())) {
+    if not words[start - 1].has_stop() { continue }
+    names = parts(words[start..end], ",")
+    if are_town_and_regions(names)
+        and names[1..].all(region => region.all(word => word.is_in_capitals())) {
       return Span { start, end }
     }
   }
@@ -45,12 +41,12 @@ pub fn before_colon(words: [Word]) -> Span? {
 // Returns true if the place that follows a publisher couldn't as well be a title and a source, or
 // hide the start of another entry. `may_follow_person` says that the publisher could be an author.
 pub fn is_unmistakable(place: [Word], may_follow_person: Bool) -> Bool {
-  found = parts(place) else return false
-  (town, later) = (found[0], found[1..])
+  names = parts(place, ",")
+  if not are_town_and_regions(names) { return false }
+  (town, later) = (names[0], names[1..])
 
   // A source may be in capitals too, as OUP is.
-  has_state =
-    later.any(region => region is [word] and (word.initials()?.size == 2 or word.core == "USA"))
+  has_state = later.any(region => region is [word] and (is_state(word) or word.core == "USA"))
   has_state
     or (not may_follow_person and later.size == 1 and town.all(word => word.initials() is none))
 }
@@ -58,7 +54,7 @@ pub fn is_unmistakable(place: [Word], may_follow_person: Bool) -> Bool {
 // Returns true for the "NY:" of "New York, NY: Knopf", or the "NY," of "New York, NY, USA: Knopf".
 pub fn begins_with_state(words: [Word]) -> Bool {
   [first, ..] = words else return false
-  first.initials()?.size == 2
+  is_state(first)
     and first.trail is ":" | ".:" | "," | ".,"
     and words.any(word => word.ends_with(":"))
 }

@@ -3,25 +3,14 @@
 import ./breaks { max_town_words }
 import ./places
 import ./vocabulary { divisions, is_ordinary, journal_words, linking_words, short_forms }
-import ./words { Word, word_set }
+import ./words { Word, first_part, parts, word_set }
 
 // These are in the names of towns, as in Newcastle upon Tyne. "In" and "of" are likelier a title's.
 const town_links = word_set("am im on sur upon")
 
+const separators = ascii_set(",;")
+
 pub type Verdict = place | title | either
-
-// Divides the words after each of these marks.
-fn parted_by(words: [Word], marks: [Str]) -> List<List<Word>> {
-  var parts = List<List<Word>>(), start = 0
-  for at, word in words {
-    if at + 1 == words.size or marks.any(mark => word.ends_with(mark)) {
-      parts.push(copy words[start..at + 1])
-      start = at + 1
-    }
-  }
-
-  parts
-}
 
 pub fn may_be_in_place(word: Word) -> Bool {
   not word.has_digit() and not word.is_in(divisions) and not word.is_in(journal_words)
@@ -49,28 +38,28 @@ fn could_be_place(words: [Word]) -> Bool {
   sides = [words[..at], words[at + 1..]]
   sides.all(side => has_town_shape(side))
     and sides.any(
-      side => places.is_known_town(side) or (side is [state] and state.initials()?.size == 2)
+      side => places.is_known_town(side) or (side is [state] and places.is_state(state))
     )
 }
 
 // Returns true if the words up to the first colon could be a place, and begin with a known town.
 pub fn begins_with_known(words: [Word]) -> Bool {
-  parts = parted_by(parted_by(words, [":"])[0], [",", ";"])
-  first = parts[0][..parts[0].find_where(word => is_and(word)) else parts[0].size]
-  places.is_known_town(first) and parts.all(part => could_be_place(part))
+  names = parts(first_part(words, ":"), separators)
+  first = names[0][..names[0].find_where(word => is_and(word)) else names[0].size]
+  places.is_known_town(first) and names.all(name => could_be_place(name))
 }
 
 // Judges the words up to the first colon.
 pub fn judge(words: [Word]) -> Verdict {
-  place = parted_by(words, [":"])[0]
+  place = first_part(words, ":")
   if words.get(place.size)?.typed is some("A" | "An") { return :title }  // "Kennedy: A Life"
-  parts = parted_by(place, [",", ";"])
-  could_be = parts.all(part => could_be_place(part))
-  if places.is_known_town(parts[0]) {
+  names = parts(place, separators)
+  could_be = names.all(name => could_be_place(name))
+  if places.is_known_town(names[0]) {
     return if could_be { :place } else { :either }
   }
 
   if not could_be { return :title }
-  has_state = parts is [_, next, ..] and places.are_regions(next) and not places.is_known_town(next)
+  has_state = names is [_, next, ..] and places.are_regions(next) and not places.is_known_town(next)
   if has_state { :place } else { :either }
 }

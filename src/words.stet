@@ -65,6 +65,24 @@ pub fn join(words: [Word]) -> Text {
   text
 }
 
+// Returns the words up to and including the first that ends with one of these marks, or else all.
+pub fn first_part(words: [Word], marks: AsciiSet) -> [Word] {
+  last = words.find_where(word => word.trail.bytes.last() is some(mark) and marks.has(mark))
+  words.first_items(1 + (last else words.size))
+}
+
+// Divides the words after each that ends with one of these marks.
+pub fn parts(words: [Word], marks: AsciiSet) -> List<[Word]> {
+  var found = List<[Word]>(), start = 0
+  while start < words.size {
+    part = first_part(words[start..], marks)
+    found.push(part)
+    start += part.size
+  }
+
+  found
+}
+
 pub fn Word.has_stop(self) -> Bool { @trail.starts_with(".") }
 pub fn Word.ends_with(self, mark: Str) -> Bool { @trail.ends_with(mark) }
 pub fn Word.says_in(self) -> Bool { @typed is "In" | "in" | "In:" | "in:" }

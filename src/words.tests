@@ -27,3 +27,11 @@ test "initials are read however they're punctuated" {
 test "splitting loses nothing but spaces" (text: Text) {
   expect as_typed(split(text)) == unicode.words(text).join(" ")
 }
+
+test "words are cut after each of the marks, and at no other punctuation" {
+  typed = split("Oxford, U.K.; St. Louis, MO: Ash")
+  expect parts(typed, ascii_set(",;")).map(part => as_typed(part))
+    == ["Oxford,", "U.K.;", "St. Louis,", "MO: Ash"]
+  expect as_typed(first_part(typed, ":")) == "Oxford, U.K.; St. Louis, MO:"
+  expect first_part(typed[..3], ":").size == 3 and parts([], ",").is_empty()
+}

@@ -9,7 +9,7 @@ fn may_begin_source(title: [Word], rest: [Word]) -> Bool {
     return title.all(word => word.is_dotted_initials() or breaks.is_abbreviation(word))
   }
 
-  is_state = state.trail == ".:" or (state.trail == ":" and state.initials()?.size == 2)
+  is_state = state.trail == ".:" or (state.trail == ":" and places.is_state(state))
   is_state
     and last.trail == ","
     and not last.is_braced
