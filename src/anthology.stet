@@ -1,72 +1,59 @@
 // Tells MLA's chapter with no editors, `"Naps." Poems, Penguin, 1998, pp. 1-9`, from a book whose
 // title is quoted, `"Naps." Penguin, London, 1998, pp. 1-9`. It has no "In" to show which it is.
 import ./body
-import ./breaks { max_town_words }
 import ./container
 import ./credits
 import ./details { Details, Run }
 import ./links
 import ./names
 import ./numbers
-import ./places
+import ./places { Verdict }
 import ./tokens { months }
-import ./vocabulary { firm_words, is_proper_name, is_publisher_word, trade_words }
+import ./vocabulary {
+  firm_words, is_proper_name, is_publisher_word, max_source_words, names_publisher, trade_words,
+}
 import ./words { Span, Word, between, first_part }
 
 // The words in `title` could be the book's. Unless `is_clear`, they could also be a part of its
 // publisher, a place or a journal.
 pub data Anthology { title: Span, is_clear: Bool }
 
-type Verdict = chapter | book | either
-
 // Returns the last word that follows a comma and begins a publisher, or the edition before one. The
 // "Inc." of "Sage, Inc." doesn't.
 fn last_publisher(words: [Word]) -> Int? {
-  for at in reverse max(words.size - body.max_source_words, 1)..words.size {
+  for at in reverse max(words.size - max_source_words, 1)..words.size {
     if not words[at - 1].ends_with(",") { continue }
     source = words[details.at(words, at, :title).span.end..]
     has_name = first_part(source, ",")
       .any(word => not word.is_in(trade_words) and not names.is_conjunction(word))
-    if has_name and body.names_publisher(source) and container.is_one_sentence(source) { return at }
+    if has_name and names_publisher(source) and container.is_one_sentence(source) { return at }
   }
 
   none
 }
 
-// Returns true for "Leeds" or "Little", but not for "The Poems" or "Songs of Our Time".
-fn is_short_name(words: [Word]) -> Bool {
-  words.size <= max_town_words
-    and is_proper_name(words)
-    and words[0].typed is not "The" | "A"
-    and not words.any(word => word.is_braced or word.has_digit())
-}
-
 // Returns true for the "Ash Press," of "Ash Press, Penguin", and for the "Little," of "Little,
-// Brown and Co."
+// Brown and Co.", which has the shape of a town.
 fn may_begin_publisher(title: [Word], source: [Word]) -> Bool {
   if is_publisher_word(title, title.size - 1) and is_proper_name(title) { return true }
-  is_short_name(title)
-    and (body.names_publisher(title)
-      or not body.names_publisher(source.filter(word => not word.is_in(firm_words))))
+  places.has_town_shape(title, :after_quotation)
+    and (names_publisher(title)
+      or not names_publisher(source.filter(word => not word.is_in(firm_words))))
 }
 
-// Judges the words before the colon of "Cambridge, MA: MIT Press" or "Poems, London: Penguin".
-fn of_place(place: [Word]) -> Verdict {
-  first = first_part(place, ",")
-  if places.is_known_town(first) or places.are_regions(place[first.size..]) { return :book }
-  if is_short_name(first) { :either } else { :chapter }
-}
+// Judges a title that just a comma parts from the source. If it's a place, the entry is a book.
+fn judge_before_comma(title: [Word], source: [Word]) -> Verdict {
+  if source.any(word => word.ends_with(":")) {
+    return places.judge_after_quotation(title + first_part(source, ":"))
+  }
 
-// Judges a title that just a comma parts from the source.
-fn of_neighbors(title: [Word], source: [Word]) -> Verdict {
-  if source.any(word => word.ends_with(":")) { return of_place(title + first_part(source, ":")) }
   place = if title.any(word => word.ends_with(":")) { first_part(title, ":") } else { title[..0] }
   has_town = places.is_known_town(first_part(first_part(title, ":"), ","))
   if may_begin_publisher(title[place.size..], source) {
-    return if has_town and not place.is_empty() { :book } else { :either }
+    return if has_town and not place.is_empty() { :place } else { :either }
   }
 
-  if has_town { :either } else { :chapter }
+  if has_town { :either } else { :title }
 }
 
 // Many a book is called "Letters", but one with a volume may as well be a journal.
@@ -100,7 +87,7 @@ fn is_article(words: [Word], publisher: Int, ending: Span) -> Bool {
 // Returns none unless the words from `start` on have the form of such a chapter's book. A quotation
 // ends before them.
 pub fn find(words: [Word], start: Int) -> Anthology? {
-  if words[start - 1].is_braced or not body.names_publisher(words[start..]) { return none }
+  if words[start - 1].is_braced or not names_publisher(words[start..]) { return none }
   rest = words[start..max(links.start(words), start)]
   ending = details.at_end(rest, :publisher)
   if ending.details is not Details { year: some(_), pages: some(_), edition: none, .. } {
@@ -117,11 +104,11 @@ pub fn find(words: [Word], start: Int) -> Anthology? {
   verdict: Verdict = if may_be_journal(title, run.details) {
     :either
   } else if run.span.end == title.size {
-    of_neighbors(title, middle[publisher..])
+    judge_before_comma(title, middle[publisher..])
   } else {
-    :chapter
+    :title
   }
 
-  if verdict is :book { return none }
-  Anthology { title: between(start, start + title.size), is_clear: verdict is :chapter }
+  if verdict is :place { return none }
+  Anthology { title: between(start, start + title.size), is_clear: verdict is :title }
 }

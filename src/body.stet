@@ -1,16 +1,13 @@
 // Reads the middle of a citation, which is its title and its source: a journal or a publisher.
 import ./breaks { Break }
 import ./imprint { Imprint }
-import ./names
 import ./places
-import ./town
-import ./vocabulary { firm_words, is_ordinary, is_proper_name, is_publisher_word, journal_words }
+import ./vocabulary {
+  firm_words, is_ordinary, is_proper_name, journal_words, max_source_words, names_publisher,
+}
 import ./volumes
 import ./words { Word, as_typed, first_part, join, split, stops, word_set }
 import ./work { Kind }
-
-// No journal or publisher has a name this long.
-pub const max_source_words = 30
 
 const edition_words = word_set("ed edn edition")
 
@@ -65,43 +62,10 @@ pub fn names_journal(source: [Word]) -> Bool {
   )
 }
 
-pub fn names_publisher(source: [Word]) -> Bool {
-  for at in 0..source.size {
-    if is_publisher_word(source, at) { return true }
-  }
-
-  false
-}
-
-// Returns where the publisher begins in "London: Penguin".
-fn after_place(source: [Word]) -> Int? {
-  start = 1 + try source.find_where(word => word.ends_with(":"))
-  is_place = source[..start].all(word => town.may_be_in_place(word))
-
-  // "Rats: A History" is a subtitle.
-  is_publisher =
-    source.get(start) is some(first) and first.typed is not "A" | "An" and is_proper_name(source)
-  is_one_sentence = breaks.at_sentences(source).all(at => source[at - 1].is_dotted_initials())
-  if is_place and is_publisher and is_one_sentence { start } else { none }
-}
-
-// Returns where the place begins in "Springer, New York". "In Rest, Springer, Berlin" is left
-// whole, since its first word is what shows that the entry is a chapter.
-pub fn after_publisher(source: [Word]) -> Int? {
-  if source.is_empty() or source[0].core is "In" | "in" { return none }
-  for start in reverse 1..source.size {
-    if not (source[start - 1].ends_with(",") and is_publisher_word(source, start - 1)) { continue }
-    is_place = not names_publisher(source[start..]) and not names.is_conjunction(source[start])
-    return if is_place { start } else { none }
-  }
-
-  none
-}
-
 // Counts the signs that these words are a book's source: a place in front, and a publisher's word.
 pub fn signs_of_publisher(words: [Word]) -> Int {
   if not is_proper_name(words) { return 0 }
-  Int(after_place(words) is not none) + Int(names_publisher(words))
+  Int(places.after_place(words) is not none) + Int(names_publisher(words))
 }
 
 // `may_have_stops` allows PubMed's "Nature reviews. Neuroscience".
@@ -136,7 +100,7 @@ fn could_be_source(source: [Word], may_have_stops: Bool = false) -> Bool {
 // name tells a journal from a publisher.
 fn kinds_of(source: [Word], is_title_quoted: Bool, context: Context) -> List<Kind> {
   if context.is_chapter { return [:book] }
-  has_place = after_place(source) is not none
+  has_place = places.after_place(source) is not none
   if context.has_volume {
     if has_place and names_publisher(source) { return [:book] }
     could_be_book = context.is_volume_alone
@@ -156,8 +120,8 @@ fn kinds_of(source: [Word], is_title_quoted: Bool, context: Context) -> List<Kin
 
 // Returns the publisher and the place, which may be empty.
 fn publisher_and_place(source: [Word]) -> ([Word], [Word]) {
-  if after_place(source) is some(start) { return (source[start..], source[..start]) }
-  start = after_publisher(source) else source.size
+  if places.after_place(source) is some(start) { return (source[start..], source[..start]) }
+  start = places.after_publisher(source) else source.size
   (source[..start], source[start..])
 }
 
@@ -211,7 +175,7 @@ fn read_whole(words: [Word], context: Context) -> List<Body> {
   as_source = with_source([], words, kind)
   match kind {
     :article => if names_journal(words) { [as_source] } else { [as_source, as_title] }
-    :book | :chapter => if after_place(words) is not none and names_publisher(words) {
+    :book | :chapter => if places.after_place(words) is not none and names_publisher(words) {
       [as_source]
     } else {
       [as_title]
@@ -264,11 +228,11 @@ fn read_around_edition(words: [Word], context: Context) -> Body? {
 // "Loss, Leeds: Ash" and "Loss, Ash Press" could.
 fn may_begin_with_title(source: [Word]) -> Bool {
   sentences = breaks.at_sentences(source)
-  if after_place(source) is some(start) {
-    verdict = town.judge(source)
+  if places.after_place(source) is some(start) {
+    verdict = places.judge_after_title(source)
     return sentences.any(at => at < start)
       or verdict is :title
-      or (verdict is :either and town_after_comma(source) is not none)
+      or (verdict is :either and places.town_after_comma(source) is not none)
   }
 
   first_size = first_part(source, ",").size
@@ -357,14 +321,10 @@ pub fn as_publisher(source: [Word]) -> Body? {
     return if inside.has('(') { none } else { as_publisher(split(inside)) }  // It has no year.
   }
 
-  name = source[(after_place(source) else 0)..]
-  is_town_and_state = name.find_where(word => word.ends_with(",")) is some(comma)
-    and not is_publisher_word(name, comma)
-    and name.get(comma + 1) is some(state)
-    and places.is_state(state)
-    and (comma + 2 == name.size or state.ends_with(","))
-  is_publisher =
-    could_be_source(source) and not name.any(word => word.ends_with(":")) and not is_town_and_state
+  name = source[(places.after_place(source) else 0)..]
+  is_publisher = could_be_source(source)
+    and not name.any(word => word.ends_with(":"))
+    and not places.is_town_and_state(name)
   if is_publisher { with_source([], source, :book) } else { none }
 }
 
@@ -372,62 +332,20 @@ pub fn as_publisher(source: [Word]) -> Body? {
 // "Springer, Cambridge, MA" only shows that none begins at its commas.
 fn settled_by_place(words: [Word], bodies: [Body]) -> List<Body> {
   placed = bodies.filter(body => body.place is not none)
-  leading = placed.filter(body => after_place(words[body.source_start..]) is not none)
+  leading = placed.filter(body => places.after_place(words[body.source_start..]) is not none)
   if not leading.is_empty() {
     return bodies.filter(body => leading.any(other => other.source_start == body.source_start))
   }
 
   place_start = placed
-      .filter_map(body => body.source_start + try after_publisher(words[body.source_start..]))
+      .filter_map(
+        body => body.source_start + try places.after_publisher(words[body.source_start..])
+      )
       .min()
     else words.size
   bodies.filter(
     body => body.source_start < place_start or not words[body.source_start - 1].ends_with(",")
   )
-}
-
-// Returns the first known town that comes after a comma, and begins a place and a publisher.
-pub fn town_after_comma(words: [Word]) -> Int? {
-  for at in max(words.size - max_source_words, 1)..words.size {
-    if words[at - 1].ends_with(",")
-        and town.begins_with_known(words[at..])
-        and after_place(words[at..]) is not none {
-      return at
-    }
-  }
-
-  none
-}
-
-// Returns where the place could begin in a book that has a comma and a known town before its colon,
-// as "John F. Kennedy and Europe, London: Penguin" does. That's nothing for any other words.
-pub fn place_starts(words: [Word]) -> List<Int> {
-  known = town_after_comma(words) else return []
-  if words[0].is_braced and words[0].trail is "." | "," { return [] }
-  is_braced = breaks.is_braced_sentence(words[0])
-  sentences = breaks.at_sentences(words)
-
-  // With no stop in the words, a town may begin a book that has no title, or end a list in a title.
-  if sentences.is_empty()
-      and not is_braced
-      and (town.judge(words) is not :title or town_after_comma(words[known..]) is not none) {
-    return []
-  }
-
-  enclosed_end = if is_braced { 1 } else { breaks.after_quotation(words) else 0 }
-  if enclosed_end > known { return [] }
-  var starts = List<Int>()
-  for at in max(words.size - max_source_words, max(enclosed_end, 1))..known {
-    follows_comma = words[at - 1].ends_with(",") or words[at - 1].core.contains(",")
-    if not (follows_comma or at == enclosed_end or sentences.has(at)) { continue }
-    verdict = town.judge(words[at..])
-    if verdict is :title { continue }
-
-    starts.push(at)
-    if verdict is :place or (at == enclosed_end and (follows_comma or is_braced)) { return starts }
-  }
-
-  starts + [known].list()
 }
 
 // Returns every plausible way to divide the words into a title and a source.
@@ -440,8 +358,8 @@ pub fn readings(words: [Word], context: Context) -> List<Body> {
   around_volume = read_around_volume(words, context)
   if not around_volume.is_empty() { return around_volume }
 
-  at_town =
-    place_starts(words).flat_map(at => read_at(words, Break { at, is_weak: false }, context))
+  at_town = places.possible_starts(words)
+    .flat_map(at => read_at(words, Break { at, is_weak: false }, context))
   if at_town.any(body => body.kind is :book) { return at_town }
 
   found = breaks.find(words, context.uses_commas, context.has_volume)

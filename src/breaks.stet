@@ -1,12 +1,10 @@
 // Finds the places where a title could end. A break is the position of the word that follows it.
 import ./vocabulary {
   has_journal_opener, is_ordinary, is_proper_name, journal_abbreviations, journal_words,
-  short_forms,
+  max_town_words, short_forms,
 }
 import ./volumes
 import ./words { Word, join, split }
-
-pub const max_town_words = 3  // As in Upper Saddle River.
 
 const quotes: List<(Text, Text)> = [
   ("\"", "\""),

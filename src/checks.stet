@@ -7,7 +7,7 @@
 part checks/authors, checks/chapters, checks/numbers, checks/titles
 
 import ./body
-import ./breaks { max_town_words }
+import ./breaks
 import ./chapter
 import ./choice { doubt_between }
 import ./credits
@@ -18,8 +18,7 @@ import ./opening { Opening }
 import ./places
 import ./reading { Reading }
 import ./second_entry
-import ./town
-import ./vocabulary { has_journal_opener, is_proper_name }
+import ./vocabulary { has_journal_opener }
 import ./volumes
 import ./words { Span, Word, between, split, word_set }
 import ./work { Authors, Year }

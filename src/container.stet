@@ -8,7 +8,7 @@ import ./links
 import ./names
 import ./numbers
 import ./opening
-import ./vocabulary { is_proper_name, meeting_words, short_forms }
+import ./vocabulary { is_proper_name, max_source_words, meeting_words, short_forms }
 import ./words { Span, Word, between }
 import ./work { Year }
 
@@ -73,7 +73,7 @@ pub fn is_one_sentence(source: [Word]) -> Bool {
 // Divides the words from `start` on into a title and a publisher, with any details between them.
 fn divided(words: [Word], start: Int, credit: Credit?, ending: Run) -> List<Draft> {
   end = words.size
-  for at in max(start, end - body.max_source_words - numbers.max_words)..end {
+  for at in max(start, end - max_source_words - numbers.max_words)..end {
     run = details.at(words, at, :title)
     source = words[run.span.end..]
     if run.span.end > at and is_one_sentence(source) and body.as_publisher(source) is not none {

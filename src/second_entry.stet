@@ -1,6 +1,5 @@
 // Notices two entries that have run together, by reading the words on each side of a break alone.
-import ./body
-import ./breaks { max_town_words }
+import ./breaks
 import ./chapter
 import ./citation
 import ./doubt { Doubt }
@@ -8,7 +7,7 @@ import ./links
 import ./opening
 import ./places
 import ./reading { Reading }
-import ./vocabulary { is_ordinary, is_publisher_word, linking_words }
+import ./vocabulary { is_ordinary, is_publisher_word, linking_words, max_town_words }
 import ./words { Word, between }
 import ./work { Authors, Work }
 
@@ -57,7 +56,7 @@ fn is_publisher_and_place(words: [Word], at: Int, chosen: Reading) -> Bool {
   source_start = chosen.container?.source.start else chosen.source_start + chosen.details_size
   if chosen.work.place is none or at != source_start { return false }
   source = words[at..chosen.numbers_span.start]
-  place_start = body.after_publisher(source) else return false
+  place_start = places.after_publisher(source) else return false
   for index, word in source[..place_start] {
     if word.initials() is none and not is_publisher_word(source, index) { return false }
   }

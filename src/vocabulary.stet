@@ -48,6 +48,9 @@ pub fn has_journal_opener(words: [Word]) -> Bool {
 // These number a part of a work, so no place has one.
 pub const divisions = word_set("book part vol volume")
 
+// No journal or publisher has a name this long.
+pub const max_source_words = 30
+
 // These say what a publisher is. The other publisher's words are mostly people's names.
 pub const trade_words = word_set("""
   books editions éditions editorial press publications publisher publishers publishing verlag co inc
@@ -74,6 +77,16 @@ pub fn is_publisher_word(words: [Word], at: Int) -> Bool {
     or word.core == "UP"
     or (word.core == "P" and " {join(words[..at])}".contains(" U of "))
 }
+
+pub fn names_publisher(source: [Word]) -> Bool {
+  for at in 0..source.size {
+    if is_publisher_word(source, at) { return true }
+  }
+
+  false
+}
+
+pub const max_town_words = 3  // As in Upper Saddle River.
 
 // Towns in which many books are published. A hyphen stands for a space.
 pub const towns = word_set("""

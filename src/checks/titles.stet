@@ -4,17 +4,12 @@ part of checks
 // Returns true if the title could be the start of a source, in an entry that has no title: the
 // "N. Engl." of "N. Engl. J. Med.", or the "Cambridge," of "Cambridge, MA: MIT Press".
 fn may_begin_source(title: [Word], rest: [Word]) -> Bool {
-  ([.., last], [state, ..]) = (title, rest) else return false
+  ([.., last], [next, ..]) = (title, rest) else return false
   if title.size > 1 and breaks.is_abbreviation(last) {
     return title.all(word => word.is_dotted_initials() or breaks.is_abbreviation(word))
   }
 
-  is_state = state.trail == ".:" or (state.trail == ":" and places.is_state(state))
-  is_state
-    and last.trail == ","
-    and not last.is_braced
-    and title.size <= max_town_words
-    and is_proper_name(title)
+  places.may_be_town_before_state(title, next)
 }
 
 // The `title` is the work's own, or that of a chapter's book.
@@ -37,12 +32,12 @@ fn title_or_town(words: [Word], chosen: Reading) -> Doubt? {
   if words[..start] is [.., name, braced]
       and name.ends_with(",")
       and braced.is_braced
-      and body.town_after_comma(middle) is some(known)
-      and town.judge(middle) is not :title {
+      and places.town_after_comma(middle) is some(known)
+      and places.judge_after_title(middle) is not :title {
     return Doubt.at(:title_end, between(start, start + known))
   }
 
-  [first, .., last] = body.place_starts(middle) else return none
+  [first, .., last] = places.possible_starts(middle) else return none
   Doubt.at(:title_end, between(start + first, start + last))
 }
 
