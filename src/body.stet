@@ -14,11 +14,11 @@ const edition_words = word_set("ed edn edition")
 const edition_names =
   word_set("first second third fourth fifth sixth seventh eighth ninth tenth rev revised")
 
-// The title ends before the word `source_start`. The source comes after `details_size` more words,
-// which are a book's edition and volume.
+// The title ends before the word `title_end`, and the source begins at `source_start`. Any words
+// between them are a book's edition and volume.
 pub data Body {
-  source_start: Int,
-  details_size: Int = 0,
+  title_end: Int = 0,
+  source_start: Int = 0,
   kind: Kind,
   title: Text? = none,
   source: Text? = none,
@@ -128,6 +128,7 @@ fn publisher_and_place(source: [Word]) -> ([Word], [Word]) {
 fn with_source(title: [Word], source: [Word], kind: Kind) -> Body {
   (name, place) = if kind is :book { publisher_and_place(source) } else { (source, source[..0]) }
   Body {
+    title_end: title.size,
     source_start: title.size,
     kind,
     title: if title.is_empty() { none } else { title_text(title) },
@@ -217,7 +218,7 @@ fn read_around_edition(words: [Word], context: Context) -> Body? {
     }
 
     if is_source {
-      return Body { ..with_source(words[..at], source, :book), details_size: 2, edition }
+      return Body { ..with_source(words[..at], source, :book), source_start: at + 2, edition }
     }
   }
 
@@ -280,7 +281,7 @@ fn read_around_volume(words: [Word], context: Context) -> List<Body> {
 
     return kinds.map(kind => Body {
       ..with_source(title, source, kind),
-      details_size: words.size - title.size - source.size,
+      source_start: at + volume.size,
       edition,
       volume: volume.number,
     })
@@ -306,7 +307,7 @@ pub fn in_brackets(imprint: Imprint) -> Body? {
 
   if volumes.are_among(place) { return none }
   if not place.any(word => word.has_letter()) or place.any(word => word.has_digit()) { return none }
-  Body { source_start: 0, kind: :book, source: field_text(rest), place: field_text(place) }
+  Body { kind: :book, source: field_text(rest), place: field_text(place) }
 }
 
 // Returns true if a place, a publisher's word or Vancouver's semicolon shows that these words are a

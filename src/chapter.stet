@@ -73,7 +73,8 @@ fn assemble(words: [Word], start: Opening, end: Int, book: Container) -> Reading
   Reading {
     work,
     opening: start,
-    source_start: end,
+    title_end: end,
+    source_start: book.source.start,
     numbers,
     numbers_span: book.ending,
     container: book,
@@ -94,7 +95,7 @@ fn may_begin_title(words: [Word], end: Int, book: Container) -> Bool {
 // In Beds. Edited by Bo Lee".
 fn may_be_book(words: [Word], found: Reading, book: Container) -> Bool {
   credit = book.credit else return found.work.title is none
-  if found.work.title is none and may_begin_title(words, found.source_start, book) { return true }
+  if found.work.title is none and may_begin_title(words, found.title_end, book) { return true }
   has_pages = found.work.pages is not none
   is_own_sentence = words[credit.span.start].typed is "Edited" | "Ed." | "Eds."
   not has_pages and not credit.is_leading and (is_own_sentence or found.work.book_title is none)
@@ -270,8 +271,8 @@ pub fn readings(words: [Word], above: Authors) -> List<Reading> {
 // Returns where the words show that they're a chapter, whatever kind of work `chosen` takes them
 // for. A title that is enclosed may say anything.
 fn sure_sign(words: [Word], chosen: Reading, above: Authors) -> Int? {
-  start = if is_enclosed(words[chosen.opening.end..chosen.source_start]) {
-    chosen.source_start
+  start = if is_enclosed(words[chosen.opening.end..chosen.title_end]) {
+    chosen.title_end
   } else {
     0
   }
@@ -291,7 +292,7 @@ fn sure_sign(words: [Word], chosen: Reading, above: Authors) -> Int? {
 pub fn hidden_in(words: [Word], chosen: Reading, above: Authors) -> Int? {
   if sure_sign(words, chosen, above) is some(at) { return at }
   if chosen.work.kind is not :book or chosen.work.source is none { return none }
-  for end in title_ends(words[..chosen.source_start], chosen.opening.end + 1) {
+  for end in title_ends(words[..chosen.title_end], chosen.opening.end + 1) {
     (title, rest) = (words[chosen.opening.end..end], words[end..chosen.numbers_span.start])
     has_pages = chosen.work.pages is not none or container.has_pages(rest)
     is_chapter = if not is_in(words, end) {

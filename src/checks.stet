@@ -50,7 +50,7 @@ pub fn of_field_ends(words: [Word], chosen: Reading) -> Doubt? {
   rival_opening(words, chosen)
     else title_or_town(words, chosen)
     else last_author_as_title(words, chosen)
-    else title_or_source(words, between(chosen.opening.end, chosen.source_start))
+    else title_or_source(words, between(chosen.opening.end, chosen.title_end))
 }
 
 // Step 4 has one more check if the reading was chosen by punctuation, among these openings.

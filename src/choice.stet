@@ -32,17 +32,15 @@ fn difference(a: Reading, b: Reading) -> (Reason, List<Span>) {
   }
 
   if a.container is some(ours) and b.container is some(theirs) {
-    if a.source_start == b.source_start { return difference_in_book(ours, theirs) }
-    return (:title_end, [between(a.source_start, b.source_start)])
+    if a.title_end == b.title_end { return difference_in_book(ours, theirs) }
+    return (:title_end, [between(a.title_end, b.title_end)])
   }
 
   if a.numbers != b.numbers { return (:numbers, [a.numbers_span]) }
-  if a.source_start == b.source_start {
-    return (:kind, [between(a.source_start, a.numbers_span.start)])
-  }
+  if a.title_end == b.title_end { return (:kind, [between(a.title_end, a.numbers_span.start)]) }
 
   is_either = a.work.title is none or b.work.title is none
-  (if is_either { :title_or_source } else { :title_end }, [between(a.source_start, b.source_start)])
+  (if is_either { :title_or_source } else { :title_end }, [between(a.title_end, b.title_end)])
 }
 
 pub fn doubt_between(choices: [Reading]) -> Doubt {

@@ -36,7 +36,7 @@ fn settled_by_braces(words: [Word], readings: [Reading]) -> List<Reading> {
       and reading.has_braced_title(words, each.opening, each.numbers_span.start)
   })
 
-  readings.filter(each => each.opening.end != article?.source_start)
+  readings.filter(each => each.opening.end != article?.title_end)
 }
 
 // Returns the one reading of an article or a book that its punctuation and position allow.

@@ -93,7 +93,7 @@ fn divided(words: [Word], start: Int, credit: Credit?, ending: Run) -> List<Draf
     ending.details.year is none and words.last()?.trail == "" and ending.details.pages is not none
   var starts = List<Int>()
   for found in body.readings(words[start..], Context { is_chapter: true }) {
-    at = start + found.source_start
+    at = start + found.title_end
     if at == end and at > start and not is_after_title and body.shows_publisher(words[start..]) {
       // "Leeds: Ash" alone may be either. Only a publisher has Vancouver's semicolon.
       starts.push(start)
@@ -165,7 +165,7 @@ fn finish(words: [Word], draft: Draft, ending: Ending) -> Container? {
   if has_other_fields(words[title.start..title.end]) or has_other_fields(publisher) { return none }
   if ending.in_brackets is not none and not publisher.is_empty() { return none }
   published = if publisher.is_empty() {
-    ending.in_brackets else Body { source_start: 0, kind: :book }
+    ending.in_brackets else Body { kind: :book }
   } else {
     try body.as_publisher(publisher)
   }

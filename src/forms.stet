@@ -47,10 +47,10 @@ pub fn before_quotation(words: [Word]) -> List<Opening> {
 fn article_note(words: [Word]) -> List<Reading> {
   found = before_quotation(words).flat_map(start => reading.after(words, start))
   is_note = found.all(each => {
-    breaks.unquoted(words[each.opening.end..each.source_start]) is not none
+    breaks.unquoted(words[each.opening.end..each.title_end]) is not none
       and has_year_before_colon(words, each)
       // A second quoted title would be the next entry's.
-      and quotation_start(words[each.source_start..each.numbers_span.start]) is none
+      and quotation_start(words[each.title_end..each.numbers_span.start]) is none
   })
 
   if is_note { found } else { [] }
@@ -86,7 +86,7 @@ pub fn ieee_book(words: [Word]) -> List<Reading> {
 pub fn has_town_in_title(words: [Word], found: Reading) -> Bool {
   found.work.kind is :book
     and places.before_colon(words[..links.start(words)]) is some(place)
-    and place.start < found.source_start
+    and place.start < found.title_end
 }
 
 // Returns nothing unless the entry is in one of these forms.

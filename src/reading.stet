@@ -14,14 +14,13 @@ import ./work { Work, Year }
 // No real title has more quotations than this. The limit keeps a very long line quick.
 const quotations_to_try = 8
 
-// The positions say which words the work's fields came from. In a chapter, the book that it's in
-// begins at `source_start`.
+// The positions say which words the work's fields came from. Between the title and the source, a
+// book has its edition and volume, and a chapter has the book that it's in.
 pub data Reading {
   work: Work,
   opening: Opening,
+  title_end: Int,
   source_start: Int,
-  // A book's edition and volume take up this many words from `source_start` on.
-  details_size: Int = 0,
   numbers: Numbers,
   numbers_span: Span,
   container: Container? = none,
@@ -197,7 +196,7 @@ pub fn after(words: [Word], start: Opening) -> List<Reading> {
 
     year = start.date?.year else found.year
     for divided in body.readings(middle, context) {
-      title = middle[..divided.source_start]
+      title = middle[..divided.title_end]
       if not is_title(title, start, may_be_name: may_be_about_person(title, divided))
           or has_stray_numbers(middle, title.size, year) {
         continue
@@ -212,8 +211,8 @@ pub fn after(words: [Word], start: Opening) -> List<Reading> {
       readings.push(Reading {
         work: assemble(start, divided, all, link),
         opening: start,
-        source_start: start.end + title.size,
-        details_size: divided.details_size,
+        title_end: start.end + divided.title_end,
+        source_start: start.end + divided.source_start,
         numbers: all,
         numbers_span,
       })
@@ -248,6 +247,7 @@ pub fn before_imprint(
     Reading {
       work: assemble(start, middle, numbers, words[end..]),
       opening: start,
+      title_end: source_start,  // An edition before the bracket counts with the title's words.
       source_start,
       numbers,
       numbers_span: Span { start: end - 1, end },

@@ -53,8 +53,7 @@ fn is_plain_title(title: [Word]) -> Bool {
 // Returns true if the words from `at` on are just the book's publisher and place. Those of "MIT
 // Press, Cambridge, MA" could also be a work called Cambridge, by an M. I. T. Press.
 fn is_publisher_and_place(words: [Word], at: Int, chosen: Reading) -> Bool {
-  source_start = chosen.container?.source.start else chosen.source_start + chosen.details_size
-  if chosen.work.place is none or at != source_start { return false }
+  if chosen.work.place is none or at != chosen.source_start { return false }
   source = words[at..chosen.numbers_span.start]
   place_start = places.after_publisher(source) else return false
   for index, word in source[..place_start] {
@@ -63,7 +62,7 @@ fn is_publisher_and_place(words: [Word], at: Int, chosen: Reading) -> Bool {
 
   is_acronym = not source[0].has_stop() and (source[0].initials()?.size else 0) > 2
   places.is_unmistakable(source[place_start..], may_follow_person: not is_acronym)
-    and is_plain_title(words[chosen.opening.end..chosen.source_start])
+    and is_plain_title(words[chosen.opening.end..chosen.title_end])
     and not links.may_hide_entry(words)
 }
 
@@ -110,16 +109,16 @@ pub fn find(words: [Word], chosen: Reading, above: Authors) -> Doubt? {
   first_mark =
     try words[title_start..].find_where(word => not word.trail.is_empty() or word.ends_sentence())
   end = min(words.size - 2, title_start + max_words_after_authors)
-  title = words[title_start..chosen.source_start]
+  title = words[title_start..chosen.title_end]
   is_quoted_chapter = chosen.container is not none
     and breaks.unquoted(title) is not none
     and not breaks.may_be_two_quotations(title)
-  first_try = if is_quoted_chapter { chosen.source_start } else { title_start + first_mark + 2 }
+  first_try = if is_quoted_chapter { chosen.title_end } else { title_start + first_mark + 2 }
   for at in first_try..end {
     if is_ordinary(words[at]) or words[at].begins_with_digit() { continue }
 
     // A chapter's book looks like an entry of its own, by its editors.
-    if at >= chosen.source_start and chosen.container?.may_hide_entry_at(words, at) == false {
+    if at >= chosen.title_end and chosen.container?.may_hide_entry_at(words, at) == false {
       continue
     }
 

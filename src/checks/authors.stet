@@ -30,7 +30,7 @@ fn rival_opening(words: [Word], chosen: Reading) -> Doubt? {
 
   // After a comma we only accept a title of one sentence, but the source may begin with its second.
   if chosen.opening.is_open_ended
-      and words[chosen.source_start..max(chosen.numbers_span.start - 1, chosen.source_start)].any(
+      and words[chosen.title_end..max(chosen.numbers_span.start - 1, chosen.title_end)].any(
         word => word.has_stop() or word.ends_sentence()
       ) {
     starts.push(Opening { ..chosen.opening, is_open_ended: false })
@@ -53,7 +53,7 @@ fn rival_opening(words: [Word], chosen: Reading) -> Doubt? {
 
 // Looks for a comma in a chapter's title that could end names which are spelled out.
 fn rival_opening_of_chapter(words: [Word], chosen: Reading) -> Doubt? {
-  end = chosen.source_start
+  end = chosen.title_end
 
   // An "in" shows that the title has ended, so it has no say in where the names could end.
   plain = words[..end] + split("Title") + words[end + 1..]
@@ -64,7 +64,7 @@ fn rival_opening_of_chapter(words: [Word], chosen: Reading) -> Doubt? {
 
 // Notices the "Smith JA." of "O'Neil KL, Smith JA. Brain", which could be the last author.
 fn last_author_as_title(words: [Word], chosen: Reading) -> Doubt? {
-  title = between(chosen.opening.end, chosen.source_start)
+  title = between(chosen.opening.end, chosen.title_end)
   may_be_author = chosen.opening.is_open_ended
     and words[title.start..title.end].any(word => word.initials() is not none)
     and names.readings(words[..title.end]).any(list => list.authors.has_only_initials())
@@ -75,7 +75,7 @@ fn last_author_as_title(words: [Word], chosen: Reading) -> Doubt? {
 fn co_author_in_title(words: [Word], chosen: Reading) -> Doubt? {
   if chosen.opening.date is not none { return none }
   start = chosen.opening.end
-  title = words[start..chosen.source_start]
+  title = words[start..chosen.title_end]
   if names.begins_with_joined_name(title) {
     last = title.find_where(word => not word.trail.is_empty()) else title.size - 1
     return Doubt.at(:authors_end, between(start, start + last + 1))
@@ -100,8 +100,8 @@ fn co_author_in_title(words: [Word], chosen: Reading) -> Doubt? {
 fn find_long_initial(words: [Word], chosen: Reading) -> Int? {
   Opening { list, date, end, uses_commas, .. } = chosen.opening
   names_span = between(0, date?.span.start else end)
-  title_end = if date is none { chosen.source_start } else { names_span.end }
-  if initials.in_surname(words, names_span, list, title_end) is some(at) { return at }
+  next_end = if date is none { chosen.title_end } else { names_span.end }
+  if initials.in_surname(words, names_span, list, next_end) is some(at) { return at }
   if date is none
       and chosen.opening.has_authors()
       and initials.in_title(

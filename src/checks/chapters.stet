@@ -64,5 +64,5 @@ fn anthology_with_volume(words: [Word], above: Authors) -> Doubt? {
 
 fn in_before_source(chosen: Reading) -> Doubt? {
   if not chosen.work.has_in_before_source() { return none }
-  Doubt.at(:chapter, between(chosen.source_start, chosen.numbers_span.start))
+  Doubt.at(:chapter, between(chosen.title_end, chosen.numbers_span.start))
 }

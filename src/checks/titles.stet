@@ -21,9 +21,7 @@ fn title_or_source(words: [Word], title: Span) -> Doubt? {
 // Marks the words before a comma and a known town, if they could be a title's or a place's. Only
 // one of those may be a reading, since a title such as "John F. Kennedy" looks like an author.
 fn title_or_town(words: [Word], chosen: Reading) -> Doubt? {
-  if chosen.work.place is none or chosen.work.edition is not none or chosen.details_size > 0 {
-    return none
-  }
+  if chosen.work.place is none or chosen.source_start > chosen.title_end { return none }
 
   start = chosen.opening.end
   middle = words[start..chosen.numbers_span.start]
@@ -45,7 +43,7 @@ fn title_or_town(words: [Word], chosen: Reading) -> Doubt? {
 // title. Returns true if that's how `chosen` came by its own.
 fn has_source_as_title(words: [Word], chosen: Reading, openings: [Opening]) -> Bool {
   if chosen.work.source is not none or chosen.opening.date is not none { return false }
-  title = words[chosen.opening.end..chosen.source_start]
+  title = words[chosen.opening.end..chosen.title_end]
   years =
     title.find_where(word => Year.parse(word.core.first_bytes(4)) is not none) else return false
 
@@ -61,7 +59,7 @@ fn source_as_title(words: [Word], chosen: Reading, openings: [Opening]) -> Doubt
 // Marks the last of a title's sentences, if it could begin a journal's name instead, as in
 // "Sleep. Nature reviews. Neuroscience".
 fn journal_in_title(words: [Word], chosen: Reading) -> Doubt? {
-  typed = words[chosen.opening.end..chosen.source_start]
+  typed = words[chosen.opening.end..chosen.title_end]
   quoted = breaks.unquoted(typed)
   title = if quoted is some(inner) { split(inner) } else { copy typed }
 
@@ -70,6 +68,6 @@ fn journal_in_title(words: [Word], chosen: Reading) -> Doubt? {
   start = try breaks.at_sentences(title)
     .last_where(at => may_end_early or not title[at - 1].is_dotted_initials())
   if not has_journal_opener(title[start..]) { return none }
-  first = max(chosen.source_start - (title.size - start), chosen.opening.end)
-  Doubt.at(:journal_in_title, between(first, chosen.source_start))
+  first = max(chosen.title_end - (title.size - start), chosen.opening.end)
+  Doubt.at(:journal_in_title, between(first, chosen.title_end))
 }
