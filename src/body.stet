@@ -1,18 +1,15 @@
 // Reads the middle of a citation, which is its title and its source: a journal or a publisher.
 import ./breaks { Break }
+import ./details { Run }
 import ./imprint { Imprint }
+import ./numbers { Numbering }
 import ./places
 import ./vocabulary {
   firm_words, is_ordinary, is_proper_name, journal_words, max_source_words, names_publisher,
 }
 import ./volumes
-import ./words { Word, as_typed, first_part, join, split, stops, word_set }
+import ./words { Word, as_typed, first_part, join, split, stops }
 import ./work { Kind }
-
-const edition_words = word_set("ed edn edition")
-
-const edition_names =
-  word_set("first second third fourth fifth sixth seventh eighth ninth tenth rev revised")
 
 // The title ends before the word `title_end`, and the source begins at `source_start`. Any words
 // between them are a book's edition and volume.
@@ -29,10 +26,7 @@ pub data Body {
 
 // What the rest of the entry says about its middle.
 pub data Context {
-  // There's a volume or an issue, as a journal has.
-  has_volume: Bool = false,
-  // There's no issue or page beside the volume, so it could be a book's.
-  is_volume_alone: Bool = false,
+  numbering: Numbering = :nothing,
   // A comma ended the authors, so one may end the title too.
   uses_commas: Bool = false,
   // The words are the book that a chapter is in, so their source is never a journal.
@@ -101,9 +95,9 @@ fn could_be_source(source: [Word], may_have_stops: Bool = false) -> Bool {
 fn kinds_of(source: [Word], is_title_quoted: Bool, context: Context) -> List<Kind> {
   if context.is_chapter { return [:book] }
   has_place = places.after_place(source) is not none
-  if context.has_volume {
+  if context.numbering.has_volume {
     if has_place and names_publisher(source) { return [:book] }
-    could_be_book = context.is_volume_alone
+    could_be_book = context.numbering is :volume_alone
       and (has_place or (names_publisher(source) and not names_journal(source)))
     return if could_be_book { [:article, :book] } else { [:article] }
   }
@@ -152,7 +146,7 @@ fn read_at(words: [Word], found: Break, context: Context) -> List<Body> {
   source = words[found.at..]
   is_journal = context.is_title_braced
     and not names_publisher(source)
-    and (context.has_volume or breaks.begins_with_journal(source))
+    and (context.numbering.has_volume or breaks.begins_with_journal(source))
   if not could_be_source(source, may_have_stops: is_journal)
       or (found.is_weak and not could_follow_comma(source, context)) {
     return []
@@ -164,7 +158,7 @@ fn read_at(words: [Word], found: Break, context: Context) -> List<Body> {
 
 // Reads words that have no break, so that either the title or the source is missing.
 fn read_whole(words: [Word], context: Context) -> List<Body> {
-  kind: Kind = if context.has_volume { :article } else { :book }
+  kind: Kind = if context.numbering.has_volume { :article } else { :book }
   as_title = with_source(words, [], kind)
   if breaks.opens_quote(words[0])
       or words[0].is_braced
@@ -184,45 +178,15 @@ fn read_whole(words: [Word], context: Context) -> List<Body> {
   }
 }
 
-// Returns the "2nd" of "2nd ed." or "(2nd edn)".
-pub fn edition_of(first: Word, second: Word) -> Text? {
-  is_bracketed = first.core.starts_with("(")
-  if is_bracketed != second.core.ends_with(")") { return none }
-  number = first.core.trim_prefix("(")
-  is_number = (number.size <= 4 and number.get(0)?.is_digit() == true)
-    or edition_names.has(number.lower_ascii())
-  is_edition = edition_words.has(second.core.trim_suffix(")").trim_suffix(".").lower_ascii())
-  if is_number and is_edition { number } else { none }
-}
-
-// Returns the edition that begins at the word `at`, if it's set off from the title before it.
-fn edition_at(words: [Word], at: Int) -> Text? {
-  if at < 1 or not breaks.is_set_off(words, at) { return none }
-  edition_of(words[at], words[at + 1])
-}
-
-// An edition shows that the work is a book, and where its title ends. Before a volume it takes a
-// source that could be a publisher, since a journal's review of a book may name its edition too.
-fn read_around_edition(words: [Word], context: Context) -> Body? {
-  for at in reverse 1..max(words.size - 1, 1) {
-    edition = edition_at(words, at) else continue
-    source = words[at + 2..]
-    is_source = if source.is_empty() {
-      not context.has_volume
-    } else {
-      could_be_source(source)
-        and is_proper_name(source)
-        and (not context.has_volume
-          or kinds_of(source, false, context).has(:book)
-          or (context.is_volume_alone and shows_publisher(source)))
-    }
-
-    if is_source {
-      return Body { ..with_source(words[..at], source, :book), source_start: at + 2, edition }
-    }
-  }
-
-  none
+// Before a volume it takes a source that could be a publisher, since a journal's review of a book
+// may name its edition too.
+fn may_follow_edition(source: [Word], context: Context) -> Bool {
+  if source.is_empty() { return not context.numbering.has_volume }
+  could_be_source(source)
+    and is_proper_name(source)
+    and (not context.numbering.has_volume
+      or kinds_of(source, false, context).has(:book)
+      or (context.numbering is :volume_alone and shows_publisher(source)))
 }
 
 // Returns true if the words after a volume could begin with its own title, as "Loss. Leeds: Ash",
@@ -249,52 +213,45 @@ fn may_end_with_journal(words: [Word]) -> Bool {
     and words[words.size - 1].ends_with(",")
 }
 
-// Reads "Sleep. 2nd ed., vol. 2, Oxford UP", whose volume has a comma and a publisher after it.
-fn read_around_volume(words: [Word], context: Context) -> List<Body> {
-  if context.has_volume or context.is_chapter { return [] }
-  for at in reverse max(words.size - max_source_words, 0)..words.size {
-    volume = volumes.read(words[at..]) else continue
-    edition = edition_at(words, at - 2)
-    title = words[..if edition is none { at } else { at - 2 }]
-    source = words[at + volume.size..]
+// Returns the kinds of work that could have this run, which has a volume, before their source.
+fn kinds_around_volume(words: [Word], run: Run, context: Context) -> List<Kind> {
+  (title, source) = (words[..run.span.start], words[run.span.end..])
+  is_between_fields = could_be_source(source)
+    and is_proper_name(source)
+    and not may_begin_with_title(source)
+    and not may_end_with_journal(title)
+  if not is_between_fields { return [] }
 
-    // With no stop in it or before it, the "Volume 2" of "Sleep, Volume 2, Penguin" is the title's.
-    is_apart = words[at].has_stop()
-      or (words.get(at - 1) is some(last) and (last.trail == "." or last.ends_sentence()))
-    is_book = (is_apart or edition is not none)
-      and words[at + volume.size - 1].trail == ","
-      and could_be_source(source)
-      and is_proper_name(source)
-      and not may_begin_with_title(source)
-      and not may_end_with_journal(title)
-    if not is_book { return [] }
-
-    // A name with no sign of a publisher could be the "Supplement" of "Sleep. Brain, vol. 2,".
-    is_plain = context.is_volume_alone
-      and breaks.at_sentences(title).is_empty()
-      and not names_journal(source)
-    kinds: List<Kind> = if edition is not none or is_plain or shows_publisher(source) {
-      [:book]
-    } else {
-      [:article, :book]
-    }
-
-    return kinds.map(kind => Body {
-      ..with_source(title, source, kind),
-      source_start: at + volume.size,
-      edition,
-      volume: volume.number,
-    })
-  }
-
-  []
+  // A name with no sign of a publisher could be the "Supplement" of "Sleep. Brain, vol. 2,".
+  is_plain = context.numbering is :nothing
+    and breaks.at_sentences(title).is_empty()
+    and not names_journal(source)
+  is_book = run.details.edition is not none or is_plain or shows_publisher(source)
+  if is_book { [:book] } else { [:article, :book] }
 }
 
-// Returns the edition that comes just before a bracket, as in "Sleep 2nd edn (Ash Press, 1998)".
-pub fn closing_edition(words: [Word]) -> Text? {
-  [.., before, first, second] = words else return none
-  is_set_off = not before.trail.is_empty() or first.core.starts_with("(")
-  if is_set_off or first.begins_with_digit() { edition_of(first, second) } else { none }
+// Returns the reading that has this run between its title and its source.
+fn around(words: [Word], run: Run, kind: Kind) -> Body {
+  Body {
+    ..with_source(words[..run.span.start], words[run.span.end..], kind),
+    source_start: run.span.end,
+    edition: run.details.edition,
+    volume: run.details.volume,
+  }
+}
+
+// An edition or a volume before the source shows where the title ends. Returns nothing if there's
+// neither.
+fn read_around_details(words: [Word], context: Context) -> List<Body> {
+  for at in reverse 1..max(words.size - 1, 1) {
+    run = details.edition_after_title(words, at) else continue
+    if may_follow_edition(words[run.span.end..], context) { return [around(words, run, :book)] }
+  }
+
+  // A work has only one volume, and that of a chapter's book has been read with its other details.
+  if context.numbering.has_volume or context.is_chapter { return [] }
+  run = details.volume_after_title(words) else return []
+  kinds_around_volume(words, run, context).map(kind => around(words, run, kind))
 }
 
 // Returns none if the bracket doesn't show which of its words are the publisher.
@@ -352,18 +309,17 @@ fn settled_by_place(words: [Word], bodies: [Body]) -> List<Body> {
 // Returns every plausible way to divide the words into a title and a source.
 pub fn readings(words: [Word], context: Context) -> List<Body> {
   if words.is_empty() {
-    return [with_source([], [], if context.has_volume { :article } else { :book })]
+    return [with_source([], [], if context.numbering.has_volume { :article } else { :book })]
   }
 
-  if read_around_edition(words, context) is some(body) { return [body] }
-  around_volume = read_around_volume(words, context)
-  if not around_volume.is_empty() { return around_volume }
+  around_details = read_around_details(words, context)
+  if not around_details.is_empty() { return around_details }
 
   at_town = places.possible_starts(words)
     .flat_map(at => read_at(words, Break { at, is_weak: false }, context))
   if at_town.any(body => body.kind is :book) { return at_town }
 
-  found = breaks.find(words, context.uses_commas, context.has_volume)
+  found = breaks.find(words, context.uses_commas, context.numbering.has_volume)
   bodies = found.flat_map(each => read_at(words, each, context))
   if bodies.is_empty() and found.all(each => each.is_weak) {
     read_whole(words, context)

@@ -4,11 +4,11 @@ fn describe(body: Body) -> Text {
   "{body.kind.name} {fields.join("|")}{edition}"
 }
 
-fn shown(text: Str, has_volume: Bool = false) -> Text {
-  readings(split(text), Context { has_volume }).map(body => describe(body)).join(" or ")
+fn shown(text: Str, numbering: Numbering = :nothing) -> Text {
+  readings(split(text), Context { numbering }).map(body => describe(body)).join(" or ")
 }
 
-fn before_volume(text: Str) -> Text { shown(text, has_volume: true) }
+fn before_volume(text: Str) -> Text { shown(text, numbering: :of_journal) }
 
 test "a title and a journal" {
   for typed in [

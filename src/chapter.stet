@@ -42,15 +42,9 @@ fn is_own_title(title: [Word], start: Opening) -> Bool {
 fn assemble(words: [Word], start: Opening, end: Int, book: Container) -> Reading? {
   title = words[start.end..end]
   book_title = words[book.title.start..book.title.end]
-  link_year = if book.details.year is none {
-    links.closing_year(words[book.ending.end..])
-  } else {
-    none
-  }
-
-  link = words[book.ending.end..words.size - (if link_year is none { 0 } else { 1 })]
+  link = links.read(words[book.ending.end..], has_year: book.details.year is not none)
   numbers = Numbers {
-    year: book.details.year else link_year,
+    year: book.details.year else link.year,
     volume: book.details.volume,
     pages: book.details.pages,
   }

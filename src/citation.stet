@@ -5,6 +5,7 @@ import ./byline
 import ./chapter
 import ./checks
 import ./choice { choose }
+import ./details
 import ./doubt { Doubt, Reason, unreadable }
 import ./forms
 import ./imprint { Imprint }
@@ -18,8 +19,8 @@ import ./work { Authors, Work }
 // Reads a book that ends with its publisher in brackets.
 fn read_before_bracket(words: [Word], bracket: Imprint, above: Authors) -> Reading {
   published = body.in_brackets(bracket) else fail Doubt.at(:imprint, bracket.span)
-  edition = body.closing_edition(words[..bracket.span.start])
-  head = words[..bracket.span.start - (if edition is none { 0 } else { 2 })]
+  run = details.edition_before_bracket(words[..bracket.span.start])
+  (head, edition) = (words[..run?.span.start else bracket.span.start], run?.details.edition)
 
   openings = byline.readings(head, above, has_place: bracket.place is not none)
   if checks.of_head(words, head, openings) is some(doubt) { fail doubt }

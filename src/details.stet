@@ -1,14 +1,21 @@
-// Reads the numbers of a chapter: its year, its pages, and its book's edition and volume. They may
-// be in several runs, as in "Rest, 2nd ed., edited by Bo Lee, 21-8. Leeds: Ash, 1998".
-import ./body
+// Reads the details that stand between other fields: a book's edition and volume, and a chapter's
+// year and pages too. A chapter may have several runs of them, as in "Rest, 2nd ed., edited by Bo
+// Lee, 21-8. Leeds: Ash, 1998".
 import ./breaks
 import ./names
 import ./numbers
 import ./opening
 import ./pages { Pages }
 import ./tokens { Item }
-import ./words { Span, Word, as_typed, split }
+import ./vocabulary { max_source_words }
+import ./volumes
+import ./words { Span, Word, as_typed, split, word_set }
 import ./work { Year }
+
+const edition_words = word_set("ed edn edition")
+
+const edition_names =
+  word_set("first second third fourth fifth sixth seventh eighth ninth tenth rev revised")
 
 // The pages are as typed, so the span may still be short.
 pub data Details {
@@ -74,12 +81,23 @@ fn in_words(words: [Word]) -> (Details, Int)? {
   (Details { edition: try edition(words) }, 2)
 }
 
+// Returns the "2nd" of "2nd ed." or "(2nd edn)".
+fn edition_of(first: Word, second: Word) -> Text? {
+  is_bracketed = first.core.starts_with("(")
+  if is_bracketed != second.core.ends_with(")") { return none }
+  number = first.core.trim_prefix("(")
+  is_number = (number.size <= 4 and number.get(0)?.is_digit() == true)
+    or edition_names.has(number.lower_ascii())
+  is_edition = edition_words.has(second.core.trim_suffix(")").trim_suffix(".").lower_ascii())
+  if is_number and is_edition { number } else { none }
+}
+
 // Returns the edition that begins the words. The "ed." of "vol. 3, ed. Bo Lee" or "Vol. 3 (ed. Lee,
 // B.)" is an editor's.
 pub fn edition(words: [Word]) -> Text? {
   [first, second, ..] = words else return none
   if first.ends_with(",") or second.typed.starts_with("(") { return none }
-  body.edition_of(without_brackets(first), without_brackets(second))
+  edition_of(without_brackets(first), without_brackets(second))
 }
 
 pub fn without_brackets(word: Word) -> Word {
@@ -171,4 +189,47 @@ pub fn at(words: [Word], start: Int, after: After) -> Run {
   }
 
   Run { details: Details {}, span: Span { start, end: start } }
+}
+
+// A chapter's "In" or editors show that a book follows, so `at` and `at_end` take any run. The
+// three functions below are for an entry with no such sign, where only a run that stands apart from
+// the title counts.
+
+// Returns the edition that begins at the word `start`, if it's set off from the title before it.
+pub fn edition_after_title(words: [Word], start: Int) -> Run? {
+  if start < 1 or not breaks.is_set_off(words, start) { return none }
+  details = Details { edition: try edition_of(words[start], words[start + 1]) }
+  Run { details, span: Span { start, end: start + 2 } }
+}
+
+// Returns the last volume and any edition before it, if a comma follows as in "Sleep. 2nd ed., vol.
+// 2, Oxford UP".
+pub fn volume_after_title(words: [Word]) -> Run? {
+  for start in reverse max(words.size - max_source_words, 0)..words.size {
+    volume = volumes.read(words[start..]) else continue
+    end = start + volume.size
+    if words[end - 1].trail != "," { return none }
+    if edition_after_title(words, start - 2) is some(before) {
+      details = Details { ..before.details, volume: volume.number }
+      return Run { details, span: Span { start: before.span.start, end } }
+    }
+
+    // With no stop in it or before it, the "Volume 2" of "Sleep, Volume 2, Penguin" is the title's.
+    is_apart = words[start].has_stop()
+      or (words.get(start - 1) is some(last) and (last.trail == "." or last.ends_sentence()))
+    if not is_apart { return none }
+    return Run { details: Details { volume: volume.number }, span: Span { start, end } }
+  }
+
+  none
+}
+
+// Returns the edition that ends the words before a bracket, as in "Sleep 2nd edn (Ash Press,
+// 1998)".
+pub fn edition_before_bracket(words: [Word]) -> Run? {
+  [.., before, first, second] = words else return none
+  is_set_off = not before.trail.is_empty() or first.core.starts_with("(")
+  if not is_set_off and not first.begins_with_digit() { return none }
+  details = Details { edition: try edition_of(first, second) }
+  Run { details, span: Span { start: words.size - 2, end: words.size } }
 }

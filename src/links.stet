@@ -1,7 +1,7 @@
 // Finds the DOI, address or other identifiers that end an entry.
 import ./opening
 import ./tokens { months }
-import ./words { Word, word_set }
+import ./words { Word, join, word_set }
 import ./work { Year }
 
 const identifier_names = word_set("doi pmid pmcid isbn issn epub")
@@ -84,8 +84,19 @@ pub fn may_hide_entry(words: [Word]) -> Bool {
 }
 
 // Returns the year that Nature puts after an address, as in "https://doi.org/10.1000/x (2020)".
-pub fn closing_year(link: [Word]) -> Year? {
+fn closing_year(link: [Word]) -> Year? {
   [.., address, _] = link else return none
   date = try opening.date_at(link, link.size - 1)
   if date.is_bracketed and (is_address(address) or is_doi(address)) { date.year } else { none }
+}
+
+// Both are none if the entry has no link. The year is the work's own.
+pub data Link { text: Text?, year: Year? }
+
+// Reads the words from the start of a link on. A year after it is only the work's if the numbers
+// before it have none, and is otherwise a part of the link.
+pub fn read(words: [Word], has_year: Bool) -> Link {
+  year = if has_year { none } else { closing_year(words) }
+  typed = words[..words.size - Int(year is not none)]
+  Link { text: if typed.is_empty() { none } else { join(typed) }, year }
 }

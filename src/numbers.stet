@@ -14,6 +14,24 @@ pub data Numbers {
   pages: Pages? = none,
 }
 
+// Which numbers there are besides the year. A volume that is alone could be a book's. An issue, or
+// a volume and pages, are a journal's, and `has_volume` counts an issue as one.
+pub table Numbering | has_volume: Bool {
+  nothing           | false
+  pages_alone       | false
+  volume_alone      | true
+  of_journal        | true
+}
+
+pub fn Numbers.numbering(self) -> Numbering {
+  if @issue is not none { return :of_journal }
+  if @volume is none {
+    if @pages is none { :nothing } else { :pages_alone }
+  } else {
+    if @pages is none { :volume_alone } else { :of_journal }
+  }
+}
+
 // The numbers begin at the word `start`. If there are none, that's the end of the entry.
 pub data Ending { start: Int, readings: List<Numbers> }
 

@@ -3,12 +3,12 @@ import ./body { Body, Context }
 import ./breaks
 import ./container { Container }
 import ./imprint { Imprint }
-import ./links { is_volume_and_pages }
+import ./links { Link, is_volume_and_pages }
 import ./names
 import ./numbers { Ending, Numbers }
 import ./opening { Opening }
 import ./vocabulary { is_proper_name }
-import ./words { Span, Word, join, split }
+import ./words { Span, Word, split }
 import ./work { Work, Year }
 
 // No real title has more quotations than this. The limit keeps a very long line quick.
@@ -115,7 +115,7 @@ pub fn is_title(title: [Word], start: Opening, may_be_name: Bool = false) -> Boo
     and not quotations.any(at => breaks.unquoted(title[at..]) is not none)
 }
 
-pub fn assemble(start: Opening, middle: Body, numbers: Numbers, link: [Word]) -> Work {
+pub fn assemble(start: Opening, middle: Body, numbers: Numbers, link: Link) -> Work {
   Work {
     kind: middle.kind,
     authors: start.list.authors,
@@ -124,10 +124,10 @@ pub fn assemble(start: Opening, middle: Body, numbers: Numbers, link: [Word]) ->
     source: middle.source,
     place: middle.place,
     edition: middle.edition,
-    volume: numbers.volume,
+    volume: middle.volume else numbers.volume,
     issue: numbers.issue,
     pages: numbers.pages,
-    link: if link.is_empty() { none } else { join(link) },
+    link: link.text,
   }
 }
 
@@ -176,20 +176,12 @@ pub fn after(words: [Word], start: Opening) -> List<Reading> {
   numbers_span = Span { start: start.end + ending.start, end }
   middle = words[start.end..numbers_span.start]
 
-  // A year after the link is the work's own, unless the numbers before it have one.
-  link_year = if ending.readings.all(found => found.year is none) {
-    links.closing_year(words[end..])
-  } else {
-    none
-  }
-
-  link = words[end..words.size - (if link_year is none { 0 } else { 1 })]
+  link = links.read(words[end..], has_year: ending.readings.any(found => found.year is not none))
   var readings = List<Reading>()
   for before_link in ending.readings {
-    found = Numbers { ..before_link, year: before_link.year else link_year }
+    found = Numbers { ..before_link, year: before_link.year else link.year }
     context = Context {
-      has_volume: found.volume is not none or found.issue is not none,
-      is_volume_alone: found.issue is none and found.pages is none,
+      numbering: found.numbering(),
       uses_commas: start.uses_commas,
       is_title_braced: has_braced_title(words, start, numbers_span.start),
     }
@@ -202,18 +194,12 @@ pub fn after(words: [Word], start: Opening) -> List<Reading> {
         continue
       }
 
-      all = if divided.volume is none {
-        found
-      } else {
-        Numbers { ..found, volume: divided.volume, is_volume_labeled: true }
-      }
-
       readings.push(Reading {
-        work: assemble(start, divided, all, link),
+        work: assemble(start, divided, found, link),
         opening: start,
         title_end: start.end + divided.title_end,
         source_start: start.end + divided.source_start,
-        numbers: all,
+        numbers: found,
         numbers_span,
       })
     }
@@ -238,6 +224,7 @@ pub fn before_imprint(
 ) -> List<Reading> {
   numbers = Numbers { year: imprint.year }
   Span { start: source_start, end } = imprint.span
+  link = links.read(words[end..], has_year: true)
   readings = openings.filter_map(start => {
     title = head[start.end..]
     if title.is_empty() or has_stray_numbers(title, title.size, imprint.year) { return none }
@@ -245,7 +232,7 @@ pub fn before_imprint(
 
     middle = Body { ..published, title: body.title_text(title) }
     Reading {
-      work: assemble(start, middle, numbers, words[end..]),
+      work: assemble(start, middle, numbers, link),
       opening: start,
       title_end: source_start,  // An edition before the bracket counts with the title's words.
       source_start,

@@ -21,6 +21,6 @@ fn years_as_volume(chosen: Reading) -> Doubt? {
 
 // After a publisher, a bare number could as well be a page or a first edition's year.
 fn bare_volume_of_book(chosen: Reading) -> Doubt? {
-  is_bare = chosen.work.volume is not none and not chosen.numbers.is_volume_labeled
+  is_bare = chosen.numbers.volume is not none and not chosen.numbers.is_volume_labeled
   if chosen.work.kind is :book and is_bare { Doubt.at(:numbers, chosen.numbers_span) } else { none }
 }
