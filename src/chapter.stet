@@ -24,10 +24,12 @@ fn follows_stop(words: [Word], at: Int) -> Bool {
 }
 
 // Returns true if the word `at` is an "In" that a chapter's title could end before.
-fn is_in(words: [Word], at: Int) -> Bool { words[at].says_in() and follows_stop(words, at) }
+fn introduces_book(words: [Word], at: Int) -> Bool {
+  words[at].says_in() and follows_stop(words, at)
+}
 
 // Returns true if a "Pp. 21-8 in" begins at `at`, where a chapter's title could end.
-fn is_pages_in(words: [Word], at: Int) -> Bool {
+fn pages_introduce_book(words: [Word], at: Int) -> Bool {
   details.in_after_pages(words, at) is not none and follows_stop(words, at)
 }
 
@@ -109,7 +111,9 @@ fn follows_closing_mark(words: [Word], at: Int) -> Bool {
 fn title_ends(words: [Word], start: Int) -> List<Int> {
   var ends = List<Int>()
   for at in start..words.size {
-    if is_in(words, at) or is_pages_in(words, at) or follows_closing_mark(words, at) {
+    if introduces_book(words, at)
+        or pages_introduce_book(words, at)
+        or follows_closing_mark(words, at) {
       ends.push(at)
     }
   }
@@ -124,7 +128,8 @@ fn is_enclosed(title: [Word]) -> Bool {
 // Returns the plausible openings of a chapter whose title ends before the word `end`.
 fn openings(words: [Word], end: Int, above: Authors) -> List<Opening> {
   head = words[..end]
-  if (words[end].typed == "in" or is_pages_in(words, end)) and not opening.is_ditto(words[0]) {
+  if (words[end].typed == "in" or pages_introduce_book(words, end))
+      and not opening.is_ditto(words[0]) {
     found = if head[end - 1].is_braced {
       byline.readings(head, above, has_place: true)
     } else {
@@ -170,7 +175,7 @@ fn after_in(words: [Word], at: Int) -> List<Container> {
 
 // Returns the readings of the book, if the chapter's title ends before the word `end`.
 fn books_after(words: [Word], end: Int) -> List<Container> {
-  if is_in(words, end) { return after_in(words, end) }
+  if introduces_book(words, end) { return after_in(words, end) }
   at = details.in_after_pages(words, end) else return without_in(words, end)
   pages = details.read(words[end..at], :title) else return []
   container.readings(words, at + 1, early_pages: Run { details: pages, span: between(end, at) })
@@ -272,7 +277,7 @@ fn sure_sign(words: [Word], chosen: Reading, above: Authors) -> Int? {
   }
 
   for at in max(start, 1)..words.size {
-    if is_pages_in(words, at) { return at }
+    if pages_introduce_book(words, at) { return at }
   }
 
   run_on_ins(words).first_where(at => {
@@ -289,7 +294,7 @@ pub fn hidden_in(words: [Word], chosen: Reading, above: Authors) -> Int? {
   for end in title_ends(words[..chosen.title_end], chosen.opening.end + 1) {
     (title, rest) = (words[chosen.opening.end..end], words[end..chosen.numbers_span.start])
     has_pages = chosen.work.pages is not none or container.has_pages(rest)
-    is_chapter = if not is_in(words, end) {
+    is_chapter = if not introduces_book(words, end) {
       has_pages and is_enclosed(title) and credits.has_edited_by(rest)
     } else if credits.has_editors(rest) {
       has_pages or is_enclosed(title)
@@ -306,7 +311,7 @@ pub fn hidden_in(words: [Word], chosen: Reading, above: Authors) -> Int? {
 // Returns the book of MLA's chapter with no editors, if the words could be one.
 pub fn anthology_in(words: [Word], above: Authors) -> Anthology? {
   for end in title_ends(words, 1) {
-    if not follows_closing_mark(words, end) or is_in(words, end) { continue }
+    if not follows_closing_mark(words, end) or introduces_book(words, end) { continue }
     book = anthology.find(words, end) else continue
     if openings(words, end, above).any(start => is_enclosed(words[start.end..end])) { return book }
   }

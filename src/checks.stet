@@ -12,6 +12,7 @@ import ./chapter
 import ./choice { doubt_between }
 import ./credits
 import ./doubt { Doubt, unreadable }
+import ./editor_marks
 import ./initials
 import ./names { NameList }
 import ./opening { Opening }

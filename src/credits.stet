@@ -1,40 +1,19 @@
 // Finds the editors of the book that a chapter is in.
 import ./breaks
 import ./details { without_brackets }
+import ./editor_marks
 import ./names { NameList }
 import ./opening
 import ./places
 import ./vocabulary { short_forms, trade_words }
 import ./words { Span, Word, as_typed, between, split, stops, word_set }
 
-const marks = word_set("ed eds editor editors")
 const translator_marks = word_set("tr trans transl translator translators")
 const translation_words = word_set("translated translation")
 const short_marks = word_set("ed eds")
 
 // `span` has the names and their mark. `is_leading` says that they come before the book's title.
 pub data Credit { list: NameList, span: Span, is_leading: Bool = false }
-
-// Returns true for "(Eds.)" or the "editor." of "Lee B, editor.", but not for "rev. ed.", "letters
-// to the editor", "Authors, Editors, and Readers" or the initials ED.
-fn is_mark(words: [Word], at: Int) -> Bool {
-  if not words[at].core.trim_prefix("(").first_bytes(2).equals_no_case_ascii("ed") { return false }
-  word = without_brackets(words[at])
-  if not word.is_in(marks) or not breaks.is_set_off(words, at) { return false }
-  if at > 0 and details.edition(words[at - 1..]) is not none { return false }
-
-  // Nor is the "Ed." of "Angew. Chem. Int. Ed." a mark.
-  if at > 0
-      and breaks.is_abbreviation(words[at - 1])
-      and words[at - 1].initials() is none
-      and words[at].core == "Ed" {
-    return false
-  }
-
-  words[at].typed.starts_with("(")
-    or word.is_lower_case()
-    or (word.has_stop() and word.core is not "ED" | "EDS")
-}
 
 fn is_edited_by(words: [Word], at: Int) -> Bool {
   words[at].typed is "edited" | "Edited" | "ed." | "Ed."
@@ -44,7 +23,7 @@ fn is_edited_by(words: [Word], at: Int) -> Bool {
 
 fn first_mark(words: [Word], start: Int) -> Int? {
   for at in start..words.size {
-    if is_mark(words, at) or is_edited_by(words, at) { return at }
+    if editor_marks.is_in_book(words, at) or is_edited_by(words, at) { return at }
   }
 
   none
@@ -85,7 +64,7 @@ pub fn translator(words: [Word]) -> Int? {
 // Returns true if a title or a publisher has taken in somebody's credit.
 pub fn has_credit(words: [Word]) -> Bool {
   for at, word in words {
-    if is_mark(words, at) or is_edited_by(words, at) { return true }
+    if editor_marks.is_in_book(words, at) or is_edited_by(words, at) { return true }
     if word.typed is "ed." | "eds." | "ed.," | "eds.," { return true }
 
     // This is the "by Bo Lee" or the "compiled by Bo Lee" of a book's own author.

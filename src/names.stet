@@ -1,5 +1,6 @@
 // Reads a list of authors. A list keeps to one layout, so each layout is tried on the whole of it.
 import unicode
+import ./editor_marks
 import ./vocabulary { is_ordinary, is_proper_name, organization_words, particles }
 import ./words { Span, Word, join, word_set }
 import ./work { Authors, Name }
@@ -11,11 +12,10 @@ const other_joiners = word_set("with avec con mit e en et i och og und y / | + -
 
 const suffixes = word_set("jr sr iii 2nd 3rd 4th")
 const suffixes_like_initials = word_set("ii iv")
-const editor_marks = word_set("ed eds editor editors (ed) (eds) (ed.) (eds.) (editor) (editors)")
-const surname_links = word_set("y e i")  // As in Ortega y Gasset.
+const surname_connectives = word_set("y e i")  // As in Ortega y Gasset.
 
 // No person's name has these, so "Department of Health and Human Services" isn't a list.
-const organization_links = word_set("of for on")
+const organization_prepositions = word_set("of for on")
 
 // Nor does one begin with these, so "National Heart and Lung Institute" isn't a list either.
 const organization_openers = word_set("""
@@ -62,18 +62,6 @@ pub fn is_suffix(word: Word) -> Bool {
   word.is_in(suffixes) and word.core != "JR" and word.core != "SR"
 }
 
-// "ED" and "EDS" are initials and "Ed" is a name, unless they're in brackets.
-pub fn is_editor_mark(word: Word) -> Bool {
-  word.is_in(editor_marks)
-    and (word.is_lower_case()
-      or word.core.starts_with("(")
-      or word.core.size > 3
-      or word.core == "Eds")
-}
-
-// Returns true for the "Ed.," of "B. Lee, Ed., Sleep", which is only a mark after a whole name.
-fn may_be_editor_mark(word: Word) -> Bool { word.is_in(editor_marks) and word.trail == ".," }
-
 // With a capital, a few particles are far likelier to be given names.
 pub fn is_particle(word: Word) -> Bool {
   word.is_in(particles) and word.core is not "Al" | "Ben" | "Bin"
@@ -119,11 +107,12 @@ fn is_one_word_surname(words: [Word]) -> Bool {
 fn is_surname(words: [Word]) -> Bool {
   last = words.last() else return false
   is_one_word_surname(words)
-    or (is_spelled_out(last) and words.all(word => is_spelled_out(word) or is_link(word)))
+    or (is_spelled_out(last) and words.all(word => is_spelled_out(word) or is_connective(word)))
 }
 
-fn is_link(word: Word) -> Bool {
-  word.is_lower_case() and (is_particle(word) or word.is_in(surname_links))
+// Returns true for a word in lower case that may be inside a name, such as "van" or "y".
+fn is_connective(word: Word) -> Bool {
+  word.is_lower_case() and (is_particle(word) or word.is_in(surname_connectives))
 }
 
 // Initials mark a person, as in "Board PG". But an organization's name may begin with "U.S.", or
@@ -146,10 +135,12 @@ fn is_organization(words: [Word]) -> Bool {
 fn is_acronym_inside(word: Word) -> Bool { is_capital_run(word) and word.trail.is_empty() }
 
 fn person(surname: [Word], given: [Word], guess: Guess) -> Name? {
-  if not is_surname(surname) or given.is_empty() or is_link(given[0]) { return none }
+  if not is_surname(surname) or given.is_empty() or is_connective(given[0]) { return none }
 
   // The y of "J. Perez y A. Lee" comes between two people.
-  if given[..given.size - 1].any(word => is_link(word) and not is_particle(word)) { return none }
+  if given[..given.size - 1].any(word => is_connective(word) and not is_particle(word)) {
+    return none
+  }
 
   capitals_are_words = guess is :longer and surname.all(word => word.is_in_capitals())
   var name = Name { surname: join(surname) }
@@ -157,7 +148,7 @@ fn person(surname: [Word], given: [Word], guess: Guess) -> Name? {
     if word.initials() is some(initials) {
       is_word = capitals_are_words and is_capital_run(word) and initials.size > 2
       if is_word { name.given.push(word.core) } else { name.given.append(initials) }
-    } else if is_spelled_out(word) or is_link(word) {
+    } else if is_spelled_out(word) or is_connective(word) {
       name.given.push(word.core)
     } else {
       return none
@@ -257,7 +248,7 @@ fn given_first_name(words: [Word], guess: Guess) -> Author? {
   var latest = earliest
   while latest < last
       and not is_particle(words[latest])
-      and not words[latest + 1].is_in(surname_links) {
+      and not words[latest + 1].is_in(surname_connectives) {
     latest += 1
   }
 
@@ -376,7 +367,8 @@ fn has_own_conjunctions(words: [Word], chunks: [Chunk]) -> Bool {
   is_opened = first[..first.size - 1].any(word => word.is_in(organization_openers))
 
   // "National Trust" is a whole name already, so what follows it may be another.
-  first.any(word => word.is_in(organization_links)) or (is_opened and not is_organization(first))
+  first.any(word => word.is_in(organization_prepositions))
+    or (is_opened and not is_organization(first))
 }
 
 fn has_person(list: NameList) -> Bool { list.authors.names.any(name => not name.given.is_empty()) }
@@ -412,8 +404,8 @@ pub fn follows_name(words: [Word]) -> Bool {
   first = words.first() else return false
   ends_with_et_al(words.first_items(2))
     or is_suffix(first)
-    or is_editor_mark(first)
-    or may_be_editor_mark(first)
+    or editor_marks.is_after_names(first)
+    or editor_marks.may_be_after_names(first)
     or (is_conjunction(first) and first.core != "And")
 }
 
@@ -498,10 +490,13 @@ fn read_authors(
 pub fn readings(words: [Word]) -> List<NameList> {
   last = words.last() else return []
   listed = words[..words.size - 1]
-  if is_editor_mark(last) { return read_authors(listed, are_editors: true) }
+  if editor_marks.is_after_names(last) { return read_authors(listed, are_editors: true) }
 
   as_authors = read_authors(words, are_editors: false)
-  if not may_be_editor_mark(last) or listed.last()?.ends_with(",") != true { return as_authors }
+  if not editor_marks.may_be_after_names(last) or listed.last()?.ends_with(",") != true {
+    return as_authors
+  }
+
   as_authors
     + read_authors(listed, are_editors: true).filter(list => not are_surnames(listed, list))
 }

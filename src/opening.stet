@@ -1,5 +1,6 @@
 // Reads the start of a citation: its authors, and its year if that comes next.
 import ./breaks
+import ./editor_marks
 import ./names { NameList }
 import ./vocabulary { is_ordinary }
 import ./words { Span, Word, join }
@@ -65,14 +66,15 @@ pub fn date_at(words: [Word], start: Int) -> Date? {
 // Returns how many words at the start could be in a list of authors.
 pub fn name_word_count(words: [Word]) -> Int {
   for at, word in words {
-    is_keyword = names.is_suffix(word) or names.is_editor_mark(word) or word.core is "al" | "others"
+    is_keyword =
+      names.is_suffix(word) or editor_marks.is_after_names(word) or word.core is "al" | "others"
     if not is_keyword and (is_ordinary(word) or (word.has_digit() and not word.is_braced)) {
       return at
     }
 
     is_full_stop =
       word.trail == "." and not (word.is_dotted_initials() or is_keyword or word.core == "St")
-    is_before_mark = words.get(at + 1) is some(next) and names.is_editor_mark(next)
+    is_before_mark = words.get(at + 1) is some(next) and editor_marks.is_after_names(next)
     if is_full_stop and not is_before_mark { return at + 1 }
   }
 
@@ -159,7 +161,7 @@ pub fn ditto_size(words: [Word]) -> Int {
 
 fn after_ditto(words: [Word], above: Authors) -> List<Opening> {
   size = ditto_size(words)
-  are_editors = words.get(size) is some(word) and names.is_editor_mark(word)
+  are_editors = words.get(size) is some(word) and editor_marks.is_after_names(word)
   end = if are_editors { size + 1 } else { size }
   if above.names.is_empty() or names.continues_list(words[end..]) { return [] }
   after_authors(words, NameList { authors: Authors { ..above, are_editors }, spans: [] }, end)

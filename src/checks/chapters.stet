@@ -10,24 +10,15 @@ fn unread_chapter(words: [Word], start: Int) -> Doubt {
 
 // Returns where the "In:", the "In A. Lee (Ed.)," or the "edited by" after a chapter's title is.
 fn collection_start(rest: [Word]) -> Int? {
-  last_editor =
-    rest.find_last_where(word => word.core is "edited" | "Edited" or names.is_editor_mark(word))
+  hint = editor_marks.last_hint(rest)
   for at in 1..rest.size {
     is_set_off = not rest[at - 1].trail.is_empty() or rest[at - 1].ends_sentence()
     if not is_set_off or rest[at].core is not "In" | "in" { continue }
-    if rest[at].trail == ":"
-        or (last_editor is some(editor) and editor > at and is_credit(rest, editor)) {
-      return at
-    }
+    if rest[at].trail == ":" or (hint is some(mark) and mark > at) { return at }
   }
 
   end = try breaks.after_quotation(rest)
-  if last_editor is some(editor) and editor >= end and is_credit(rest, editor) { end } else { none }
-}
-
-// Tells "Lee B, editor." from "2nd ed." and "letters to the editor".
-fn is_credit(words: [Word], at: Int) -> Bool {
-  words[at].core.starts_with("(") or not words[at - 1].trail.is_empty()
+  if hint is some(mark) and mark >= end { end } else { none }
 }
 
 // Returns where the book's own title begins in `"Sleep," in Rest` or "Sleep. In Rest", which come
