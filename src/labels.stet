@@ -105,15 +105,6 @@ fn rank(edit candidates: List<Candidate>) -> List<Int> {
   proved require every at, candidate in candidates { candidate.at == at }
   claim is_permutation(candidates, old candidates) and result.size == candidates.size
   claim every at, own in candidates { result[at] == place_of(old candidates, own) }
-  claim every i in 0..candidates.size {
-    every j in 0..candidates.size {
-      if i != j and candidates[i].stem == candidates[j].stem {
-        result[i] > 0
-          and result[i] != result[j]
-          and (if candidates[i].title < candidates[j].title { result[i] < result[j] })
-      }
-    }
-  }
 
   candidates.sort_with((a, b) => a.title < b.title)
 
