@@ -71,10 +71,16 @@ test "a reader that goes away ends the tool with 141" with scenarios {
   })
 }
 
-const by_field = """
-  article = \{label} | \{authors} | \{title} | \{journal} | \{volume}[(\{issue})] | \{pages}
-  book = \{label} | \{authors} | \{title} | [\{place}: ]\{publisher}.
-  """
+// These show every field. A, B and C stand for an article, a book and a chapter.
+const no_chapter_line = [
+  `article = A | {label} | {authors} | {title} | {journal} | {volume}[({issue})] | {pages}[ | {link}]`,
+  `book = B | {label} | {authors} | {title}[ | {edition}][ | vol. {volume}] | [{place} | ]{publisher}[ | {pages}][ | {link}]`,
+].join("\n")
+
+const by_field = [
+  no_chapter_line[..],
+  `chapter = C | {label} | {authors} | {title} | [{editors}{editor_mark} | ]{book_title}[ | {edition}][ | vol. {volume}] | [{place} | ]{publisher} | {pages}[ | {link}]`,
+].join("\n")
 
 // `reported` has a part of each message that is expected.
 fn expect_list(typed: [Str], listed: [Str], reported: [Str] = [], style_text: Str = by_field) {
@@ -97,10 +103,10 @@ test "particles after an initial go back to the surname, with their capitals" wi
       "Berg, P. van der (1999). Awake. Gut, 12, 460-9.",
     ],
     listed: [
-      "De Beauvoir and Smith 1953 | De Beauvoir, S. and Smith, J. | Rest | Mind | 7(2) | 21–28",
-      "van der Berg 1999a | van der Berg, P. | Awake | Gut | 12 | 460–469",
-      "Van der Berg 1999b | Van der Berg, P. | Sleep in rats | Gut | 12 | 451–459",
-      "Von Mises 1949 | Von Mises, L. | Human Action | New Haven: Yale University Press.",
+      "A | De Beauvoir and Smith 1953 | De Beauvoir, S. and Smith, J. | Rest | Mind | 7(2) | 21–28",
+      "A | van der Berg 1999a | van der Berg, P. | Awake | Gut | 12 | 460–469",
+      "A | Van der Berg 1999b | Van der Berg, P. | Sleep in rats | Gut | 12 | 451–459",
+      "B | Von Mises 1949 | Von Mises, L. | Human Action | New Haven | Yale University Press",
     ],
   )
 }
@@ -112,7 +118,7 @@ test "a particle that could be a middle name is set aside" with scenarios {
       "Nguyen, Thi Van. Rice. London: Penguin, 2001.",
       "Beethoven, Ludwig van. Letters. London: Penguin, 1961.",
     ],
-    listed: ["van Beethoven 1961 | van Beethoven, L. | Letters | London: Penguin."],
+    listed: ["B | van Beethoven 1961 | van Beethoven, L. | Letters | London | Penguin"],
     reported: [">>Beauvoir, Simone De.<< The", ">>Nguyen, Thi Van.<< Rice"],
   )
 }
@@ -126,15 +132,16 @@ test "a settled name, a sole given name and a title keep their words" with scena
       "Gehlen, A. Der Mensch. Berlin: Springer, 1940.",
     ],
     listed: [
-      "De Beauvoir 1953 | De Beauvoir, S. | The Second Sex | New York: Knopf.",
-      "Gehlen 1940 | Gehlen, A. | Der Mensch | Berlin: Springer.",
-      "Morrison 2014 | Morrison, V. | Lit Up Inside | London: Faber.",
-      "Nguyen 2001 | Nguyen, T. V. | Rice | London: Penguin.",
+      "B | De Beauvoir 1953 | De Beauvoir, S. | The Second Sex | New York | Knopf",
+      "B | Gehlen 1940 | Gehlen, A. | Der Mensch | Berlin | Springer",
+      "B | Morrison 2014 | Morrison, V. | Lit Up Inside | London | Faber",
+      "B | Nguyen 2001 | Nguyen, T. V. | Rice | London | Penguin",
     ],
   )
 }
 
-const with_place = by_field.replace(`[{place}: ]`, `{place}: `)
+// The place is required, and a stop follows the publisher unless it ends with one.
+const with_place = by_field.replace(`[{place} | ]{publisher}`, `{place} | {publisher}.`)
 
 test "a place may follow the publisher" with scenarios {
   expect_list(
@@ -145,10 +152,10 @@ test "a place may follow the publisher" with scenarios {
       "Goffman, E. (1961). Asylums. Garden City, NY: Anchor Books, Doubleday.",
     ],
     listed: [
-      "Cox 1958 | Cox, D. R. | Planning of Experiments | New York: John Wiley & Sons, Inc.",
-      "Goffman 1961 | Goffman, E. | Asylums | Garden City, NY: Anchor Books, Doubleday.",
-      "Mayr 1963 | Mayr, E. | Animal Species and Evolution | Cambridge, MA: Harvard University Press.",
-      "Vapnik 1995 | Vapnik, V. | The nature of statistical learning theory | New York: Springer.",
+      "B | Cox 1958 | Cox, D. R. | Planning of Experiments | New York | John Wiley & Sons, Inc.",
+      "B | Goffman 1961 | Goffman, E. | Asylums | Garden City, NY | Anchor Books, Doubleday.",
+      "B | Mayr 1963 | Mayr, E. | Animal Species and Evolution | Cambridge, MA | Harvard University Press.",
+      "B | Vapnik 1995 | Vapnik, V. | The nature of statistical learning theory | New York | Springer.",
     ],
     style_text: with_place,
   )
@@ -157,7 +164,9 @@ test "a place may follow the publisher" with scenarios {
 test "the end of a publisher's name isn't a place" with scenarios {
   expect_list(
     typed: ["Yin, R. K. (2009). Case study research. Sage Publications, Inc."],
-    listed: ["Yin 2009 | Yin, R. K. | Case study research | [place?]: Sage Publications, Inc."],
+    listed: [
+      "B | Yin 2009 | Yin, R. K. | Case study research | [place?] | Sage Publications, Inc.",
+    ],
     reported: ["has no place"],
     style_text: with_place,
   )
@@ -170,8 +179,8 @@ test "a month or a season after the volume is dropped" with scenarios {
       `Lee, Ann. 2001. "Dreams." Mind 7 (Spring): 21-8.`,
     ],
     listed: [
-      "Lee 2001 | Lee, A. | Dreams | Mind | 7 | 21–28",
-      "Satterfield 2016 | Satterfield, S. | Livy and the Pax Deum | Classical Philology | 111(2) | 165–176",
+      "A | Lee 2001 | Lee, A. | Dreams | Mind | 7 | 21–28",
+      "A | Satterfield 2016 | Satterfield, S. | Livy and the Pax Deum | Classical Philology | 111(2) | 165–176",
     ],
   )
 }
@@ -183,8 +192,8 @@ test "a university press may be shortened as in MLA" with scenarios {
       "Kuhn, Thomas. The Essential Tension. U of Chicago P, 1977.",
     ],
     listed: [
-      "Kuhn 1977 | Kuhn, T. | The Essential Tension | U of Chicago P.",
-      "Smith 1999 | Smith, J. | Sleep in Rats | Oxford UP.",
+      "B | Kuhn 1977 | Kuhn, T. | The Essential Tension | U of Chicago P",
+      "B | Smith 1999 | Smith, J. | Sleep in Rats | Oxford UP",
     ],
   )
 }
@@ -198,10 +207,10 @@ test "a book may end with its publisher and year in brackets" with scenarios {
       "Jones, R. A. L. Soft Machines: Nanotechnology and Life (Oxford Univ. Press, 2004).",
     ],
     listed: [
-      "Brown 1988 | Brown, P. | The Body and Society | New York: Columbia University Press.",
-      "Jones 2004 | Jones, R. A. L. | Soft Machines: Nanotechnology and Life | Oxford Univ. Press.",
-      "Readings 1996 | Readings, B. | The University in Ruins | Cambridge, MA: Harvard University Press.",
-      "Smith 2016 | Smith, Z. | Swing Time | New York: Penguin Press.",
+      "B | Brown 1988 | Brown, P. | The Body and Society | New York | Columbia University Press",
+      "B | Jones 2004 | Jones, R. A. L. | Soft Machines: Nanotechnology and Life | Oxford Univ. Press",
+      "B | Readings 1996 | Readings, B. | The University in Ruins | Cambridge, MA | Harvard University Press",
+      "B | Smith 2016 | Smith, Z. | Swing Time | New York | Penguin Press",
     ],
   )
 }
@@ -212,17 +221,15 @@ test "a bracket that names no publisher is set aside" with scenarios {
       "Brown, P., The Body and Society (New York, 1988).",
       "Ginzburg, Carlo. The Cheese and the Worms (London: Routledge, 1980).",
     ],
-    listed: ["Ginzburg 1980 | Ginzburg, C. | The Cheese and the Worms | London: Routledge."],
+    listed: ["B | Ginzburg 1980 | Ginzburg, C. | The Cheese and the Worms | London | Routledge"],
     reported: [">>(New York, 1988).<<"],
   )
 }
 
-const with_link = by_field.replace(`{pages}`, `{pages}[ | {link}]`)
-
 test "a word or a link that is broken across lines is reported" with scenarios {
   expect_list(
     typed: ["Lloyd-", "    Jones, J. (1998). Sleep in rats. Brain, 12, 451-9."],
-    listed: ["Lloyd- Jones 1998 | Lloyd- Jones, J. | Sleep in rats | Brain | 12 | 451–459"],
+    listed: ["A | Lloyd- Jones 1998 | Lloyd- Jones, J. | Sleep in rats | Brain | 12 | 451–459"],
     reported: [`line 1: may be broken across lines at "Lloyd- Jones"`],
   )
   expect_list(
@@ -232,11 +239,10 @@ test "a word or a link that is broken across lines is reported" with scenarios {
       "    ppm0000185",
     ],
     listed: [
-      "Lee 2001 | Lee, B. | Dreams | Mind | 7 | 21–28",
-      "Smith 1998 | Smith, J. | Sleep in rats | Brain | 12 | 451–459 | https://doi.org/10.1037/ ppm0000185",
+      "A | Lee 2001 | Lee, B. | Dreams | Mind | 7 | 21–28",
+      "A | Smith 1998 | Smith, J. | Sleep in rats | Brain | 12 | 451–459 | https://doi.org/10.1037/ ppm0000185",
     ],
     reported: [`line 2: may be broken across lines at "https://doi.org/10.1037/ ppm0000185"`],
-    style_text: with_link,
   )
 }
 
@@ -249,14 +255,12 @@ test "Chinese, Japanese or Korean co-authors don't become given names" with scen
       `{山田}, 太郎 (2002). Waking. Mind, 8, 31-8.`,
     ],
     listed: [
-      "山田 2002 | 山田, 太郎 | Waking | Mind | 8 | 31–38",
-      "王小明 and 李四 2001 | 王小明 and 李四 | Dreams | Mind | 7 | 21–28",
+      "A | 山田 2002 | 山田, 太郎 | Waking | Mind | 8 | 31–38",
+      "A | 王小明 and 李四 2001 | 王小明 and 李四 | Dreams | Mind | 7 | 21–28",
     ],
     reported: [">>王小明, 李四, 张三, 赵六<< (1998)", ">>김철수, 이영희<< (1999)"],
   )
 }
-
-const with_edition = by_field.replace(`{title} | [{place}`, `{title}[ | {edition}] | [{place}`)
 
 test "a publisher's initials don't begin a second entry" with scenarios {
   expect_list(
@@ -266,11 +270,10 @@ test "a publisher's initials don't begin a second entry" with scenarios {
       "Orr C (2014) Sleep: a history. CRC Press, Boca Raton, FL",
     ],
     listed: [
-      "Orr 2014 | Orr, C. | Sleep: a history | Boca Raton, FL: CRC Press.",
-      "Sutton and Barto 1998 | Sutton, R. S. and Barto, A. G. | Reinforcement learning: an introduction | Cambridge, MA: MIT Press.",
-      "Sutton and Barto 2018 | Sutton, R. S. and Barto, A. G. | Reinforcement Learning | 2nd | Cambridge, MA: MIT Press.",
+      "B | Orr 2014 | Orr, C. | Sleep: a history | Boca Raton, FL | CRC Press",
+      "B | Sutton and Barto 1998 | Sutton, R. S. and Barto, A. G. | Reinforcement learning: an introduction | Cambridge, MA | MIT Press",
+      "B | Sutton and Barto 2018 | Sutton, R. S. and Barto, A. G. | Reinforcement Learning | 2nd | Cambridge, MA | MIT Press",
     ],
-    style_text: with_edition,
   )
 }
 
@@ -283,9 +286,9 @@ test "Chicago's note of an article is read, whatever the shape of its names" wit
       `Smith J. Pain, "the fifth vital sign". Brain. 1998;12:451-9.`,
     ],
     listed: [
-      "Granovetter 1973 | Granovetter, M. S. | The Strength of Weak Ties | American Journal of Sociology | 78(6) | 1360–1380",
-      "Jensen and Meckling 1976 | Jensen, M. C. and Meckling, W. H. | Theory of the Firm | Journal of Financial Economics | 3(4) | 305–360",
-      "Keng et al. 2017 | Keng, S.-H., Lin, C.-H. and Orazem, P. F. | Expanding College Access in Taiwan | Journal of Human Capital | 11(1) | 1–34",
+      "A | Granovetter 1973 | Granovetter, M. S. | The Strength of Weak Ties | American Journal of Sociology | 78(6) | 1360–1380",
+      "A | Jensen and Meckling 1976 | Jensen, M. C. and Meckling, W. H. | Theory of the Firm | Journal of Financial Economics | 3(4) | 305–360",
+      "A | Keng et al. 2017 | Keng, S.-H., Lin, C.-H. and Orazem, P. F. | Expanding College Access in Taiwan | Journal of Human Capital | 11(1) | 1–34",
     ],
     reported: ["line 4: set aside"],
   )
@@ -300,10 +303,10 @@ test "IEEE's book is read with its town, state and country" with scenarios {
       `R. S. Sutton and A. G. Barto, {Reinforcement Learning}. Cambridge, MA, USA: MIT Press, 1998.`,
     ],
     listed: [
-      "Bishop 2006 | Bishop, C. M. | Pattern Recognition and Machine Learning | New York, NY, USA: Springer.",
-      "Boyd and Vandenberghe 2004 | Boyd, S. and Vandenberghe, L. | Convex Optimization | Cambridge, U.K.: Cambridge Univ. Press.",
-      "Goodfellow et al. 2016 | Goodfellow, I., Bengio, Y. and Courville, A. | Deep Learning | Cambridge, MA, USA: MIT Press.",
-      "Sutton and Barto 1998 | Sutton, R. S. and Barto, A. G. | Reinforcement Learning | Cambridge, MA, USA: MIT Press.",
+      "B | Bishop 2006 | Bishop, C. M. | Pattern Recognition and Machine Learning | New York, NY, USA | Springer",
+      "B | Boyd and Vandenberghe 2004 | Boyd, S. and Vandenberghe, L. | Convex Optimization | Cambridge, U.K. | Cambridge Univ. Press",
+      "B | Goodfellow et al. 2016 | Goodfellow, I., Bengio, Y. and Courville, A. | Deep Learning | Cambridge, MA, USA | MIT Press",
+      "B | Sutton and Barto 1998 | Sutton, R. S. and Barto, A. G. | Reinforcement Learning | Cambridge, MA, USA | MIT Press",
     ],
   )
 }
@@ -317,7 +320,7 @@ test "a book with a span of years doesn't give its title to its author" with sce
       "  Orr C (1999) Rest: a history. MIT Press, Cambridge, MA",
       "Smith, J. Europe at war, 1914-18. London: Penguin, 1998.",
     ],
-    listed: ["Smith 1998 | Smith, J. | Europe at war, 1914-18 | London: Penguin."],
+    listed: ["B | Smith 1998 | Smith, J. | Europe at war, 1914-18 | London | Penguin"],
     reported: [
       "Smith, J. >>Sleep. London: Penguin, 1998-99.<<",
       "line 2: set aside",
@@ -338,20 +341,14 @@ test "the list is sorted by a third and a fourth author before the year" with sc
       "Lee A, Orr B. Eels. Gut. 2002;8:1-9.",
     ],
     listed: [
-      "Lee and Orr 2002 | Lee, A. and Orr, B. | Eels | Gut | 8 | 1–9",
-      "Lee et al. 2001 | Lee, A., Orr, B. and Poe, C. | Dogs | Gut | 7 | 1–9",
-      "Lee et al. 2000 | Lee, A., Orr, B., Poe, C. and Fox, D. | Cats | Gut | 6 | 1–9",
-      "Lee et al. 1999 | Lee, A., Orr, B., Poe, C. and Roy, E. | Bats | Gut | 5 | 1–9",
-      "Lee et al. 1998 | Lee, A., Orr, B. and Zed, C. | Ants | Gut | 4 | 451–459",
+      "A | Lee and Orr 2002 | Lee, A. and Orr, B. | Eels | Gut | 8 | 1–9",
+      "A | Lee et al. 2001 | Lee, A., Orr, B. and Poe, C. | Dogs | Gut | 7 | 1–9",
+      "A | Lee et al. 2000 | Lee, A., Orr, B., Poe, C. and Fox, D. | Cats | Gut | 6 | 1–9",
+      "A | Lee et al. 1999 | Lee, A., Orr, B., Poe, C. and Roy, E. | Bats | Gut | 5 | 1–9",
+      "A | Lee et al. 1998 | Lee, A., Orr, B. and Zed, C. | Ants | Gut | 4 | 451–459",
     ],
   )
 }
-
-const with_chapter = [
-  `article = {label} | {authors} | {title} | {journal} | {volume}[({issue})] | {pages}`,
-  `book = {label} | {authors} | {title} | [{place}: ]{publisher}`,
-  `chapter = {label} | {authors} | {title} | [{editors}{editor_mark} | ]{book_title}[ | {edition}][ | vol. {volume}] | [{place}: ]{publisher} | {pages}[ | {link}]`,
-].join("\n")
 
 test "chapters are read in Vancouver's, APA's, Harvard's and Springer's forms" with scenarios {
   expect_list(
@@ -362,12 +359,11 @@ test "chapters are read in Vancouver's, APA's, Harvard's and Springer's forms" w
       "Orr C, Poe D (2006) Waking in mice. In: Lee B, de la Cruz M (eds) Handbook of sleep. Springer, Berlin, pp 1101-9",
     ],
     listed: [
-      "Aron et al. 2019 | Aron, L., Botella, M. and Lubart, T. | Culinary arts: Talent and their development | Subotnik, R. F., Olszewski-Kubilius, P. and Worrell, F. C. (eds.) | The psychology of high performance | American Psychological Association | 345–359 | https://doi.org/10.1037/0000120-016",
-      "Meltzer et al. 2002 | Meltzer, P. S., Kallioniemi, A. and Trent, J. M. | Chromosome alterations in human solid tumors | Vogelstein, B. and Kinzler, K. W. (eds.) | The genetic basis of human cancer | New York: McGraw-Hill | 93–113",
-      "Orr and Poe 2006 | Orr, C. and Poe, D. | Waking in mice | Lee, B. and de la Cruz, M. (eds.) | Handbook of sleep | Berlin: Springer | 1101–1109",
-      "Smith 1998 | Smith, J. | Sleep in rats | van der Berg, P. (ed.) | The resting brain | 2nd | London: Penguin | 451–459",
+      "C | Aron et al. 2019 | Aron, L., Botella, M. and Lubart, T. | Culinary arts: Talent and their development | Subotnik, R. F., Olszewski-Kubilius, P. and Worrell, F. C. (eds.) | The psychology of high performance | American Psychological Association | 345–359 | https://doi.org/10.1037/0000120-016",
+      "C | Meltzer et al. 2002 | Meltzer, P. S., Kallioniemi, A. and Trent, J. M. | Chromosome alterations in human solid tumors | Vogelstein, B. and Kinzler, K. W. (eds.) | The genetic basis of human cancer | New York | McGraw-Hill | 93–113",
+      "C | Orr and Poe 2006 | Orr, C. and Poe, D. | Waking in mice | Lee, B. and de la Cruz, M. (eds.) | Handbook of sleep | Berlin | Springer | 1101–1109",
+      "C | Smith 1998 | Smith, J. | Sleep in rats | van der Berg, P. (ed.) | The resting brain | 2nd | London | Penguin | 451–459",
     ],
-    style_text: with_chapter,
   )
 }
 
@@ -383,22 +379,17 @@ test "a chapter shares letters with other works, and is known by its book too" w
       "Orr, C. (1998). Preface. In B. Lee (Ed.), Asleep (pp. 1-4). London: Penguin.",
     ],
     listed: [
-      "Lee 1998 | Awake | book",
-      "Orr 1998a | Preface | chapter",
-      "Orr 1998b | Preface | chapter",
-      "Smith 1998a | Dreams | book",
-      "Smith 1998b | The middle of the night | chapter",
-      "Smith 1998c | Zinc and rest | article",
+      "B | Lee 1998 | Lee, B. (ed.) | Awake | London | Penguin",
+      "C | Orr 1998a | Orr, C. | Preface | Lee, B. (ed.) | Asleep | London | Penguin | 1–4",
+      "C | Orr 1998b | Orr, C. | Preface | Lee, B. (ed.) | Awake | London | Penguin | 1–4",
+      "B | Smith 1998a | Smith, J. | Dreams | London | Penguin",
+      "C | Smith 1998b | Smith, J. | The middle of the night | Lee, B. (ed.) | Awake | London | Penguin | 21–28",
+      "A | Smith 1998c | Smith, J. | Zinc and rest | Brain | 12 | 451–459",
     ],
     reported: [
       "line 5: left out, since it repeats line 2",
       "line 7: kept, but it has the same authors, year and title as line 6",
     ],
-    style_text: [
-      `article = {label} | {title} | article`,
-      `book = {label} | {title} | book`,
-      `chapter = {label} | {title} | chapter`,
-    ].join("\n"),
   )
 }
 
@@ -408,12 +399,9 @@ test "a chapter is set aside if the style has no line for it" with scenarios {
       "Smith, J. (1998). Zinc and rest. Brain, 12, 451-9.",
       "Smith J. Naps. In: Lee B, editor. Rest. Leeds: Ash; 1998. p. 1-9.",
     ],
-    listed: ["Smith 1998 | Smith, J. | Zinc and rest | Brain | 12 | 451–459"],
+    listed: ["A | Smith 1998 | Smith, J. | Zinc and rest | Brain | 12 | 451–459"],
     reported: ["line 2: set aside: the style has no chapter line"],
-    style_text: [
-      `article = {label} | {authors} | {title} | {journal} | {volume}[({issue})] | {pages}`,
-      `book = {label} | {authors} | {title} | [{place}: ]{publisher}`,
-    ].join("\n"),
+    style_text: no_chapter_line,
   )
 }
 
@@ -428,14 +416,13 @@ test "an article or a book isn't taken for a chapter" with scenarios {
       `B. Lee, {Deep Learning}. Boston, USA: Ash, 1998`,
     ],
     listed: [
-      "Abel 1998 | Abel, N. | Sleep | In Vitro | 12 | 451–459",
-      "Baum 1998 | Baum, A. | Sleep. In search of rest | London: Penguin",
-      "Cole 1998 | Cole, D. | Sleep. In Search of Rest | London: Penguin",
-      "Dunn and Orr 1998 | Dunn, E. and Orr, C. (eds.) | Rest | London: Penguin",
-      "Hagan 1996 | Hagan, M. | Neural Network Design | Boston, USA: PWS",
-      "Lee 1998 | Lee, B. | Deep Learning | Boston, USA: Ash",
+      "A | Abel 1998 | Abel, N. | Sleep | In Vitro | 12 | 451–459",
+      "B | Baum 1998 | Baum, A. | Sleep. In search of rest | London | Penguin",
+      "B | Cole 1998 | Cole, D. | Sleep. In Search of Rest | London | Penguin | 21–28",
+      "B | Dunn and Orr 1998 | Dunn, E. and Orr, C. (eds.) | Rest | London | Penguin",
+      "B | Hagan 1996 | Hagan, M. | Neural Network Design | Boston, USA | PWS",
+      "B | Lee 1998 | Lee, B. | Deep Learning | Boston, USA | Ash",
     ],
-    style_text: with_chapter,
   )
 }
 
@@ -450,14 +437,13 @@ test "chapters are read in Chicago's, MLA's, IEEE's and Nature's forms" with sce
       "Fox, D. & Roy, E. Dreams of birds. in Animal Sleep (eds Lee, B. & Orr, C.) 21-8 (Springer, 2004).",
     ],
     listed: [
-      "Brown 1982 | Brown, P. | The Holy Man | Lee, B. and Orr, J. (eds.) | Saints and Their Cults | London: Faber | 103–152",
-      "Fox and Roy 2004 | Fox, D. and Roy, E. | Dreams of birds | Lee, B. and Orr, C. (eds.) | Animal Sleep | Springer | 21–28",
-      "Harris 2000 | Harris, M. | Talk to Me: Engaging Reluctant Writers | Rafoth, B. (ed.) | A Tutor's Guide: Helping Writers One to One | Heinemann | 24–34",
-      "Kelly 2010 | Kelly, J. D. | Seeing Red | Jauregui, B., Mitchell, S. T. and Walton, J. (eds.) | Anthropology and Global Counterinsurgency | Chicago: University of Chicago Press | 67–83",
-      "Thoreau 2016 | Thoreau, H. D. | Walking | D'Agata, J. (ed.) | The Making of the American Essay | Minneapolis: Graywolf Press | 167–195",
-      "Young 1964 | Young, G. O. | Synthetic structure of industrial plastics | Peters, J. (ed.) | Plastics | 2nd | vol. 3 | New York, NY, USA: McGraw-Hill | 15–64",
+      "C | Brown 1982 | Brown, P. | The Holy Man | Lee, B. and Orr, J. (eds.) | Saints and Their Cults | London | Faber | 103–152",
+      "C | Fox and Roy 2004 | Fox, D. and Roy, E. | Dreams of birds | Lee, B. and Orr, C. (eds.) | Animal Sleep | Springer | 21–28",
+      "C | Harris 2000 | Harris, M. | Talk to Me: Engaging Reluctant Writers | Rafoth, B. (ed.) | A Tutor's Guide: Helping Writers One to One | Heinemann | 24–34",
+      "C | Kelly 2010 | Kelly, J. D. | Seeing Red | Jauregui, B., Mitchell, S. T. and Walton, J. (eds.) | Anthropology and Global Counterinsurgency | Chicago | University of Chicago Press | 67–83",
+      "C | Thoreau 2016 | Thoreau, H. D. | Walking | D'Agata, J. (ed.) | The Making of the American Essay | Minneapolis | Graywolf Press | 167–195",
+      "C | Young 1964 | Young, G. O. | Synthetic structure of industrial plastics | Peters, J. (ed.) | Plastics | 2nd | vol. 3 | New York, NY, USA | McGraw-Hill | 15–64",
     ],
-    style_text: with_chapter,
   )
 }
 
@@ -470,10 +456,10 @@ test "what a chapter lacks is reported" with scenarios {
       "Abel, N. (2001). Dreams. In B. Lee (Ed.), Night. London: Penguin.",
     ],
     listed: [
-      "Abel 2001 | Abel, N. | Dreams | Lee, B. (ed.) | Night | London: Penguin | [pages?]",
-      "Fox 2004 | Fox, D. | [title?] | Orr, C. (ed.) | Animal Sleep | Springer | 21–28",
-      "[authors?] 1998 | [authors?] | Sleep | Lee, B. (ed.) | Rest | London: Penguin | 451–459",
-      "Smith 1998 | Smith, J. | Naps | Lee, B. (ed.) | Rest | [publisher?] | 1–9",
+      "C | Abel 2001 | Abel, N. | Dreams | Lee, B. (ed.) | Night | London | Penguin | [pages?]",
+      "C | Fox 2004 | Fox, D. | [title?] | Orr, C. (ed.) | Animal Sleep | Springer | 21–28",
+      "C | [authors?] 1998 | [authors?] | Sleep | Lee, B. (ed.) | Rest | London | Penguin | 451–459",
+      "C | Smith 1998 | Smith, J. | Naps | Lee, B. (ed.) | Rest | [publisher?] | 1–9",
     ],
     reported: [
       "line 1: Smith 1998 has no publisher",
@@ -481,7 +467,6 @@ test "what a chapter lacks is reported" with scenarios {
       "line 3: Fox 2004 has no title",
       "line 4: Abel 2001 has no pages",
     ],
-    style_text: with_chapter,
   )
 }
 
@@ -528,7 +513,7 @@ test "a chapter that is in doubt, or has run into another entry, is set aside" w
       "Gray, H. (1999). Waking. Gut, 4, 11-9.",
       "    Hall, P. (1998). Naps. In B. Lee (Ed.), Rest (pp. 1-9). Leeds: Ash.",
     ],
-    listed: ["Baum 1998 | Baum, A. | Sleep. In Rats | Mice | London: Penguin | 1–9"],
+    listed: ["C | Baum 1998 | Baum, A. | Sleep. In Rats | Mice | London | Penguin | 1–9"],
     reported: [
       "line 1: set aside: the title could end",
       "line 3: set aside: the pages run backwards",
@@ -537,15 +522,8 @@ test "a chapter that is in doubt, or has run into another entry, is set aside" w
       "line 6: set aside",
       "line 8: set aside",
     ],
-    style_text: with_chapter,
   )
 }
-
-const with_kinds = [
-  `article = A | {label} | {authors} | {title} | {journal} | {volume}[({issue})] | {pages}`,
-  `book = B | {label} | {authors} | {title}[ | {edition}] | [{place}: ]{publisher}[ | {pages}]`,
-  `chapter = C | {label} | {authors} | {title} | [{editors}{editor_mark} | ]{book_title}[ | {edition}][ | vol. {volume}] | [{place}: ]{publisher} | {pages}`,
-].join("\n")
 
 test "a title in quotation marks or braces needs no comma before the in of an edited book"
     with scenarios {
@@ -557,12 +535,11 @@ test "a title in quotation marks or braces needs no comma before the in of an ed
       `Orr, C. (2001) {Sleep in rats} in Lee, B. (ed.) Rest. 2nd edn. London: Penguin, pp. 451-9.`,
     ],
     listed: [
-      "C | Abel 1998 | Abel, N. | Naps | Lee, B. and Orr, J. (eds.) | Animal Sleep | Leeds: Ash | 121–128",
-      "C | Bourdieu 1986 | Bourdieu, P. | The forms of capital | Richardson, J. (ed.) | Handbook of Theory | New York: Greenwood | 241–258",
-      "C | Hall 1996 | Hall, S. | Identity in question | Hall, S. and du Gay, P. (eds.) | Cultural Identity | London: Sage | 1–17",
-      "C | Orr 2001 | Orr, C. | Sleep in rats | Lee, B. (ed.) | Rest | 2nd | London: Penguin | 451–459",
+      "C | Abel 1998 | Abel, N. | Naps | Lee, B. and Orr, J. (eds.) | Animal Sleep | Leeds | Ash | 121–128",
+      "C | Bourdieu 1986 | Bourdieu, P. | The forms of capital | Richardson, J. (ed.) | Handbook of Theory | New York | Greenwood | 241–258",
+      "C | Hall 1996 | Hall, S. | Identity in question | Hall, S. and du Gay, P. (eds.) | Cultural Identity | London | Sage | 1–17",
+      "C | Orr 2001 | Orr, C. | Sleep in rats | Lee, B. (ed.) | Rest | 2nd | London | Penguin | 451–459",
     ],
-    style_text: with_kinds,
   )
 }
 
@@ -577,12 +554,11 @@ test "with no comma before its in, a book stays one, and an unquoted chapter is 
       "Eve, F. (1998) Sleep in North America, edited by Bo Lee. London: Penguin.",
     ],
     listed: [
-      "B | Abel 1998 | Abel, N. | 'Hamlet' in Performance | London: Penguin | 1–9",
-      "B | Baum 1998 | Baum, A. | Sleep in Rats | 2nd | London: Penguin",
-      "B | Eve 1998 | Eve, F. | Sleep in North America, edited by Bo Lee | London: Penguin",
+      "B | Abel 1998 | Abel, N. | 'Hamlet' in Performance | London | Penguin | 1–9",
+      "B | Baum 1998 | Baum, A. | Sleep in Rats | 2nd | London | Penguin",
+      "B | Eve 1998 | Eve, F. | Sleep in North America, edited by Bo Lee | London | Penguin",
     ],
     reported: ["line 3: set aside", "line 4: set aside"],
-    style_text: with_kinds,
   )
 }
 
@@ -595,12 +571,11 @@ test "the pages of a chapter may come before its in" with scenarios {
       "Smith, J. (1998) 'Sleep', pp. 1101-9 in B. Lee (ed.) Rest. Leeds: Ash.",
     ],
     listed: [
-      "C | Abel 1998 | Abel, N. | Naps | Lee, B. and van der Berg, A. (eds.) | Rest | Leeds: Ash Press | 121–128",
-      "C | Geertz 1973 | Geertz, C. | Thick Description | The Interpretation of Cultures | New York: Basic Books | 3–30",
-      "C | Granovetter 1992 | Granovetter, M. | Economic Action | Granovetter, M. and Swedberg, R. (eds.) | The Sociology of Economic Life | Boulder, CO: Westview | 53–81",
-      "C | Smith 1998 | Smith, J. | Sleep | Lee, B. (ed.) | Rest | Leeds: Ash | 1101–1109",
+      "C | Abel 1998 | Abel, N. | Naps | Lee, B. and van der Berg, A. (eds.) | Rest | Leeds | Ash Press | 121–128",
+      "C | Geertz 1973 | Geertz, C. | Thick Description | The Interpretation of Cultures | New York | Basic Books | 3–30",
+      "C | Granovetter 1992 | Granovetter, M. | Economic Action | Granovetter, M. and Swedberg, R. (eds.) | The Sociology of Economic Life | Boulder, CO | Westview | 53–81",
+      "C | Smith 1998 | Smith, J. | Sleep | Lee, B. (ed.) | Rest | Leeds | Ash | 1101–1109",
     ],
-    style_text: with_kinds,
   )
 }
 
@@ -611,9 +586,8 @@ test "such pages are expanded or refused as others are, and must be the only one
       `Baum, A. 1998. "Naps." Pp. 21-8 in Rest, edited by B. Lee. Leeds: Ash, pp. 30-5.`,
       "Cole, D. 1998. Naps. Pp. 451-9 in Rest, edited by B. Lee. Leeds: Ash.",
     ],
-    listed: ["C | Cole 1998 | Cole, D. | Naps | Lee, B. (ed.) | Rest | Leeds: Ash | 451–459"],
+    listed: ["C | Cole 1998 | Cole, D. | Naps | Lee, B. (ed.) | Rest | Leeds | Ash | 451–459"],
     reported: ["line 1: set aside: the pages run backwards", "line 2: set aside"],
-    style_text: with_kinds,
   )
 }
 
@@ -631,7 +605,6 @@ test "MLA's chapter needs neither an In nor editors" with scenarios {
       "C | Orr 2001 | Orr, J. | Dreams | Poems, Tales, and Essays | U of Chicago P | 451–459",
       "C | Poe 1998 | Poe, E. A. | The Raven | The Complete Poems | Penguin Books | 21–28",
     ],
-    style_text: with_kinds,
   )
 }
 
@@ -645,12 +618,11 @@ test "a quoted title and one publisher is still a book, and an article is still 
       `Dunn, Eve. "Naps." Poems, Tales, and Essays, Oxford UP, 1998, pp. 21-28.`,
     ],
     listed: [
-      "B | Abel 1998 | Abel, N. | Naps | Leeds: Ash Press | 21–28",
+      "B | Abel 1998 | Abel, N. | Naps | Leeds | Ash Press | 21–28",
       "B | Baum 1998 | Baum, A. | Naps | Sage Publications, Inc. | 21–28",
       "A | Cole 1998 | Cole, D. | Naps | Media, Culture & Society | 12(3) | 21–28",
     ],
     reported: ["line 4: set aside"],
-    style_text: with_kinds,
   )
 }
 
@@ -666,10 +638,9 @@ test "a chapter is the same work in each of its forms, and shares letters with o
     listed: [
       "C | Smith 1998a | Smith, J. | Dreams | Collected Essays | Penguin | 1–9",
       "A | Smith 1998b | Smith, J. | Sleep | Gut | 12 | 451–459",
-      "C | Smith 1998c | Smith, J. | Waking | Lee, B. (ed.) | Rest | Leeds: Ash | 21–28",
+      "C | Smith 1998c | Smith, J. | Waking | Lee, B. (ed.) | Rest | Leeds | Ash | 21–28",
     ],
     reported: ["line 3: left out, since it repeats line 1"],
-    style_text: with_kinds,
   )
 }
 
@@ -774,13 +745,6 @@ test "page_digits leaves the labels, the order, the report and the exit code alo
   })
 }
 
-const with_volumes = [
-  `article = {label} | {authors} | {title} | {journal} | {volume}[({issue})] | {pages}`,
-  `book = {label} | {authors} | {title} | [{edition} ed. | ][volume {volume} | ][{place} | ]{publisher}`,
-  `page_prefix = "p. "`,
-  `pages_prefix = "pp. "`,
-].join("\n")
-
 test "a title with a stop in it runs to the comma before a known town" with scenarios {
   expect_list(
     typed: [
@@ -790,12 +754,11 @@ test "a title with a stop in it runs to the comma before a known town" with scen
       "Smith, J. (1998) John F. Dulles and the Cold War, New York: Holt.",
     ],
     listed: [
-      "Dahl 1961 | Dahl, R. | Who Governs? Democracy and Power in an American City | New Haven | Yale University Press",
-      "Orr 2001 | Orr, C. | The U.S. Army in Europe | Cambridge, MA | MIT Press",
-      "Smith 1998a | Smith, J. | John F. Dulles and the Cold War | New York | Holt",
-      "Smith 1998b | Smith, J. | John F. Kennedy and Europe | London | Penguin",
+      "B | Dahl 1961 | Dahl, R. | Who Governs? Democracy and Power in an American City | New Haven | Yale University Press",
+      "B | Orr 2001 | Orr, C. | The U.S. Army in Europe | Cambridge, MA | MIT Press",
+      "B | Smith 1998a | Smith, J. | John F. Dulles and the Cold War | New York | Holt",
+      "B | Smith 1998b | Smith, J. | John F. Kennedy and Europe | London | Penguin",
     ],
-    style_text: with_volumes,
   )
 }
 
@@ -808,12 +771,11 @@ test "words that could be a town or the end of a title set a book aside" with sc
       "Dunn, E. (1998). Who Sleeps? Armonk, NY: Sharpe.",
     ],
     listed: [
-      "Baum 1998 | Baum, A. | Sleep | Armonk, New York | Sharpe",
-      "Cole 1998 | Cole, D. | Sleep | Garden City, New York | Doubleday",
-      "Dunn 1998 | Dunn, E. | Who Sleeps? | Armonk, NY | Sharpe",
+      "B | Baum 1998 | Baum, A. | Sleep | Armonk, New York | Sharpe",
+      "B | Cole 1998 | Cole, D. | Sleep | Garden City, New York | Doubleday",
+      "B | Dunn 1998 | Dunn, E. | Who Sleeps? | Armonk, NY | Sharpe",
     ],
     reported: ["Sleep. >>Armonk,<< New York"],
-    style_text: with_volumes,
   )
 }
 
@@ -828,12 +790,11 @@ test "a title whose last sentence could begin its journal is set aside" with sce
       "Gray, H. (1998). Peer reviews of sleep research. Brain, 12(3), 451-459.",
     ],
     listed: [
-      "Dunn 1998 | Dunn, E. | Sleep in rats. A review | Neuroscience | 12(3) | pp. 451–459",
-      "Fox 1998 | Fox, D. | Sleep in rats | Journal of experimental psychology | 12(3) | pp. 451–459",
-      "Gray 1998 | Gray, H. | Peer reviews of sleep research | Brain | 12(3) | pp. 451–459",
+      "A | Dunn 1998 | Dunn, E. | Sleep in rats. A review | Neuroscience | 12(3) | 451–459",
+      "A | Fox 1998 | Fox, D. | Sleep in rats | Journal of experimental psychology | 12(3) | 451–459",
+      "A | Gray 1998 | Gray, H. | Peer reviews of sleep research | Brain | 12(3) | 451–459",
     ],
     reported: [">>Nature reviews.<<", "line 2: set aside", "line 3: set aside"],
-    style_text: with_volumes,
   )
 }
 
@@ -845,11 +806,10 @@ test "braces around such a title settle it either way" with scenarios {
       `Cole, D. (1998). {Sleep in rats}. Physical review. E, 12(3), 451-459.`,
     ],
     listed: [
-      "Abel 1998 | Abel, N. | Sleep in rats | Nature reviews. Neuroscience | 12(3) | pp. 451–459",
-      "Baum 1998 | Baum, A. | Sleep in rats. Two reviews | Neuroscience | 12(3) | pp. 451–459",
-      "Cole 1998 | Cole, D. | Sleep in rats | Physical review. E | 12(3) | pp. 451–459",
+      "A | Abel 1998 | Abel, N. | Sleep in rats | Nature reviews. Neuroscience | 12(3) | 451–459",
+      "A | Baum 1998 | Baum, A. | Sleep in rats. Two reviews | Neuroscience | 12(3) | 451–459",
+      "A | Cole 1998 | Cole, D. | Sleep in rats | Physical review. E | 12(3) | 451–459",
     ],
-    style_text: with_volumes,
   )
 }
 
@@ -866,12 +826,11 @@ test "an initial of two letters is set aside, and an author called Yu isn't" wit
       "Kitaev, A. Yu. (2003). Anyons. Annals of Physics, 303, 2-30.",
     ],
     listed: [
-      "Kitaev 2003 | Kitaev, A. Y. | Anyons | Annals of Physics | 303 | pp. 2–30",
-      "Smith and Yu 1998 | Smith, J. and Yu, B. | Sleep in rats | Brain | 12(3) | pp. 451–459",
-      "Yu 2003 | Yu, A. | Anyons | Brain | 303 | pp. 2–30",
+      "A | Kitaev 2003 | Kitaev, A. Y. | Anyons | Annals of Physics | 303 | 2–30",
+      "A | Smith and Yu 1998 | Smith, J. and Yu, B. | Sleep in rats | Brain | 12(3) | 451–459",
+      "A | Yu 2003 | Yu, A. | Anyons | Brain | 303 | 2–30",
     ],
     reported: [">>Yu.<< Kitaev", ">>Yu.<< & Lee", ">>Wm.<<", ">>YuA,<<", ">>X-m.<<"],
-    style_text: with_volumes,
   )
 }
 
@@ -885,13 +844,13 @@ test "an article's number is printed as typed, as one page" with scenarios {
       "Fox D. Sleep in rats. Pediatrics. 2020;11(3):e512-20.",
     ],
     listed: [
-      "Abel 2020 | Abel, N. | Sleep in rats | mBio | 11(3) | p. e00512-20",
-      "Baum 2018 | Baum, A. | Sleep in rats | J Clin Microbiol | 56(3) | p. e01405-17",
-      "Cole 2020 | Cole, D. | Sleep in rats | mBio | 11(3) | p. e00534-20",
-      "Dunn 2020 | Dunn, E. | Sleep in rats | Brain | 11(3) | p. 512-20",
-      "Fox 2020 | Fox, D. | Sleep in rats | Pediatrics | 11(3) | pp. e512–20",
+      "A | Abel 2020 | Abel, N. | Sleep in rats | mBio | 11(3) | p. e00512-20",
+      "A | Baum 2018 | Baum, A. | Sleep in rats | J Clin Microbiol | 56(3) | p. e01405-17",
+      "A | Cole 2020 | Cole, D. | Sleep in rats | mBio | 11(3) | p. e00534-20",
+      "A | Dunn 2020 | Dunn, E. | Sleep in rats | Brain | 11(3) | p. 512-20",
+      "A | Fox 2020 | Fox, D. | Sleep in rats | Pediatrics | 11(3) | pp. e512–20",
     ],
-    style_text: "{with_volumes}\npage_digits = 1",
+    style_text: "{by_field}\npage_prefix = \"p. \"\npages_prefix = \"pp. \"\npage_digits = 1",
   )
 }
 
@@ -904,12 +863,11 @@ test "a book's volume before its publisher is a field of its own" with scenarios
       "Bowlby, J. (1973) Attachment and Loss, vol. 2, London: Hogarth Press.",
     ],
     listed: [
-      "Bowlby 1969 | Bowlby, J. | Attachment and Loss | volume 1 | London | Hogarth Press",
-      "Bowlby 1973 | Bowlby, J. | Attachment and Loss | volume 2 | London | Hogarth Press",
-      "Rampersad 2002 | Rampersad, A. | The Life of Langston Hughes | 2nd ed. | volume 2 | Oxford UP",
-      "Wellek 1986 | Wellek, R. | A History of Modern Criticism | volume 5 | Yale UP",
+      "B | Bowlby 1969 | Bowlby, J. | Attachment and Loss | vol. 1 | London | Hogarth Press",
+      "B | Bowlby 1973 | Bowlby, J. | Attachment and Loss | vol. 2 | London | Hogarth Press",
+      "B | Rampersad 2002 | Rampersad, A. | The Life of Langston Hughes | 2nd | vol. 2 | Oxford UP",
+      "B | Wellek 1986 | Wellek, R. | A History of Modern Criticism | vol. 5 | Yale UP",
     ],
-    style_text: with_volumes,
   )
 }
 
@@ -922,10 +880,9 @@ test "a volume at the end leaves the edition alone, and one with a stop stays in
       `Abel, Nina. "Naps." Brain, vol. 2, no. 3, 1998, pp. 21-8.`,
     ],
     listed: [
-      "Abel 1998 | Abel, N. | Naps | Brain | 2(3) | pp. 21–28",
-      "Smith 1998 | Smith, J. | Sleep | 2nd ed. | volume 2 | London | Penguin",
-      "Wellek 1986 | Wellek, R. | A History of Modern Criticism. Vol. 5 | New Haven | Yale University Press",
+      "A | Abel 1998 | Abel, N. | Naps | Brain | 2(3) | 21–28",
+      "B | Smith 1998 | Smith, J. | Sleep | 2nd | vol. 2 | London | Penguin",
+      "B | Wellek 1986 | Wellek, R. | A History of Modern Criticism. Vol. 5 | New Haven | Yale University Press",
     ],
-    style_text: with_volumes,
   )
 }
