@@ -1,4 +1,5 @@
 import ./citation
+import ./tests/outcomes { expect_doubt }
 import ./words { split }
 
 fn names_of(people: Authors) -> Text {
@@ -16,11 +17,6 @@ fn outcome(typed: Str) -> Text {
   [work.title, names_of(work.editors), work.book_title, work.place, work.source]
     .map(field => field else "")
     .join("|")
-}
-
-// Reads the text without its marks, and expects it to be set aside with them.
-fn expect_doubt(reason: Str, marked: Str) {
-  expect outcome(marked.replace(">>", "").replace("<<", "")) == "{reason}: {marked}"
 }
 
 test "after edited by, given names come first, and end where the publisher or the pages begin" {
@@ -63,33 +59,30 @@ test "two names and a comma are two editors, and not one who is inverted" {
 }
 
 test "editors who can be read in more than one way are marked" {
+  expect_doubt(:editors, `Abel, N. "Naps." Rest, >>edited by Bo Lee, Jo Orr,<< Ash, 1998, pp. 1-9.`)
+  expect_doubt(:editors, `Abel, N. "Naps." Rest, >>edited by John Maynard Keynes,<< Ash, 1998.`)
+  expect_doubt(:editors, "Abel, N. (1998). Naps. In >>Bo Lee, Jo Orr (Eds.),<< Rest. Leeds: Ash.")
+  expect_doubt(:editors, "Abel, N. (1998). Naps. In >>王小明, 李四 (Eds.),<< Rest. Leeds: Ash.")
   expect_doubt(
-    "editors",
-    `Abel, N. "Naps." Rest, >>edited by Bo Lee, Jo Orr,<< Ash, 1998, pp. 1-9.`,
-  )
-  expect_doubt("editors", `Abel, N. "Naps." Rest, >>edited by John Maynard Keynes,<< Ash, 1998.`)
-  expect_doubt("editors", "Abel, N. (1998). Naps. In >>Bo Lee, Jo Orr (Eds.),<< Rest. Leeds: Ash.")
-  expect_doubt("editors", "Abel, N. (1998). Naps. In >>王小明, 李四 (Eds.),<< Rest. Leeds: Ash.")
-  expect_doubt(
-    "particle",
+    :particle,
     "Abel, N. (1998) Naps, in >>Beauvoir, Simone De (ed.)<< Rest. Leeds: Ash.",
   )
 }
 
 test "an editor who can't be read isn't left in the publisher" {
   expect_doubt(
-    "chapter",
+    :chapter,
     `Abel, N. "Naps." >>Rest, edited by Bo Lee, Madonna, and Jo Orr, Ash, 1998.<<`,
   )
 }
 
 test "a book's title that could end in two places is marked, and braces settle it" {
   start = "Abel N (1998) Naps. In: Lee B (ed)"
-  expect_doubt("book_title", "{start} Rest, >>Sleep and Time,<< Springer, pp 1-9")
+  expect_doubt(:book_title, "{start} Rest, >>Sleep and Time,<< Springer, pp 1-9")
   expect outcome("{start} \{Rest, Sleep and Time}, Springer, pp 1-9")
     == "Naps|Lee B.|Rest, Sleep and Time||Springer"
-  expect_doubt("book_title", "{start} Rest. >>Wm.<< Morrow, pp 1-9")
-  expect_doubt("title_or_source", "{start} >>Cambridge,<< MA: MIT Press, pp 1-9")
+  expect_doubt(:book_title, "{start} Rest. >>Wm.<< Morrow, pp 1-9")
+  expect_doubt(:title_or_source, "{start} >>Cambridge,<< MA: MIT Press, pp 1-9")
 }
 
 test "a book with an editor stays a book" {
@@ -110,7 +103,7 @@ test "in a note, a title that looks like a name isn't taken for the editor" {
 
 test "elsewhere, an ed. between two such names needs a sign of which is the editor" {
   rest = "21-8. Leeds: Ash, 1998."
-  expect_doubt("editors", "Abel, Nina. Naps. In >>Animal Sleep, ed. Bo Lee,<< {rest}")
+  expect_doubt(:editors, "Abel, Nina. Naps. In >>Animal Sleep, ed. Bo Lee,<< {rest}")
   expect outcome("Abel, Nina. Naps. In Rest, ed. Bo Lee, {rest}") == "Naps|Lee B.|Rest|Leeds|Ash"
   expect outcome("Abel N. Naps. {each("In: Lee B", "In B. Lee")}, ed. Animal Sleep, {rest}")
     == "Naps|Lee B.|Animal Sleep|Leeds|Ash"
@@ -121,7 +114,7 @@ test "Nature's bracket may have any list of editors, but the last has to show it
   expect outcome("{start} (eds van der Berg, P. et al.) 21-8 (Springer, Berlin, 2004).")
     == "Naps|van der Berg P. et al.|Rest|Berlin|Springer"
   expect outcome("{start} (ed. \{Acme}) 21-8 (2004).") == "Naps|Acme|Rest||"
-  expect_doubt("imprint", "{start} (ed. Lee, B.) 21-8 >>(New York, 2004).<<")
+  expect_doubt(:imprint, "{start} (ed. Lee, B.) 21-8 >>(New York, 2004).<<")
 }
 
 test "IEEE's editors take no part of the book's title, and leave none of their own in it" {
@@ -203,14 +196,11 @@ test "a paper with neither editors nor a publisher is set aside" {
 
 test "such a chapter is set aside, and not listed as a book, if it can't be read" {
   start = "Abel, N. (1998). Naps."
-  expect_doubt("title_end", "{start} >>In Rats.<< In Mice (pp. 1-9). Leeds: Ash.")
-  expect_doubt(
-    "unreadable_rest",
-    "Abel, N. (1998). >>Naps. In B. Lee, Rest (pp. 1-9). Ash Press.<<",
-  )
-  expect_doubt("chapter", "{start} >>In Rest, by Bo Lee, 1-9. Leeds: Ash.<<")
-  expect_doubt("chapter", "{start} >>In Rest (pp. 451, 459-62). Leeds: Ash.<<")
-  expect_doubt("backward_pages", "{start} In Rest >>(pp. 459-1).<< Leeds: Ash.")
+  expect_doubt(:title_end, "{start} >>In Rats.<< In Mice (pp. 1-9). Leeds: Ash.")
+  expect_doubt(:unreadable_rest, "Abel, N. (1998). >>Naps. In B. Lee, Rest (pp. 1-9). Ash Press.<<")
+  expect_doubt(:chapter, "{start} >>In Rest, by Bo Lee, 1-9. Leeds: Ash.<<")
+  expect_doubt(:chapter, "{start} >>In Rest (pp. 451, 459-62). Leeds: Ash.<<")
+  expect_doubt(:backward_pages, "{start} In Rest >>(pp. 459-1).<< Leeds: Ash.")
   expect outcome("{start} In \{Rats. In Mice} (pp. 1-9). Leeds: Ash.")
     == "Naps||Rats. In Mice|Leeds|Ash"
 }
@@ -232,12 +222,12 @@ test "a chapter that names a translator is set aside" {
     "Dunn, E. (1998). Sleep. In Rest (J. Orr, >>Trans.)<< (pp. 1-9). Leeds: Ash.",
     "Dunn E. Sleep. In: Lee B, editor. Rest. Orr J, >>translator.<< Leeds: Ash; 1998. p. 1-9.",
   )
-  expect_doubt("translator", marked)
+  expect_doubt(:translator, marked)
 }
 
 test "so is one whose editor is its translator too" {
   expect_doubt(
-    "unreadable_rest",
+    :unreadable_rest,
     "Dunn, E. (1998). >>Sleep. In B. Lee (Ed. & Trans.), Rest (pp. 1-9). Ash.<<",
   )
 }
@@ -262,7 +252,7 @@ test "an ed. after a volume or a title's year isn't an edition" {
 
 test "in MLA's form, an In that could begin the book's title is marked" {
   (start, end) = (`Abel, Nina. "Naps."`, "edited by Bo Lee, Ash, 1998, pp. 1-9.")
-  expect_doubt("book_title", "{start} >>In<< {each("Search of Rest", "the Dark")}, {end}")
+  expect_doubt(:book_title, "{start} >>In<< {each("Search of Rest", "the Dark")}, {end}")
   expect outcome("{start} \{In the Dark}, {end}") == "Naps|Lee B.|In the Dark||Ash"
   expect outcome("{start} In Rest, {end}") == "Naps|Lee B.|Rest||Ash"
 }
@@ -282,15 +272,15 @@ test "a field that is missing isn't made up from its neighbors" {
     ("Abel, N. (1998) in Lee, B. (ed.) Rest. Leeds: Ash, pp. 1-9.", "|Lee B.|Rest|Leeds|Ash"),
   )
   expect outcome(typed) == expected
-  expect_doubt("book_title", "Abel, N. (1998) 'Naps', in Lee, B. (ed.) >>Leeds: Ash,<< pp. 1-9.")
+  expect_doubt(:book_title, "Abel, N. (1998) 'Naps', in Lee, B. (ed.) >>Leeds: Ash,<< pp. 1-9.")
 }
 
 test "a title with a name in it isn't given to the author or the editor" {
   expect_doubt(
-    "authors_end",
+    :authors_end,
     "Le, T. >>Reading John F.<< Kennedy. in Rest (ed. Lee, B.) 1-9 (Wiley, 2004).",
   )
-  expect_doubt("editors", `Jo Orr, "Naps," in >>T. S. Eliot, ed. Bo Lee<< (Leeds: Ash, 1998), 45.`)
+  expect_doubt(:editors, `Jo Orr, "Naps," in >>T. S. Eliot, ed. Bo Lee<< (Leeds: Ash, 1998), 45.`)
 }
 
 test "a title in braces after a comma isn't one more author" {
@@ -353,13 +343,13 @@ test "with no comma, an in is the title's own unless editors follow it" {
 
 test "a chapter with no comma before its in isn't listed as anything else" {
   start = "Abel, N. (1998)"
-  expect_doubt("chapter", "{start} 'Naps' >>in Lee, B. (ed.) Rest, 12, 1-9.<<")
-  expect_doubt("chapter", "{start} 'Naps' >>in Rest. Ed. Bo Lee. Leeds: Ash.<<")
-  expect_doubt("chapter", "{start} Naps >>in Lee, B. and Orr J. (eds) Rest. Leeds: Ash.<<")
-  expect_doubt("translator", "{start} Naps in Lee, B. (ed. and >>trans.)<< Rest. Leeds: Ash.")
-  expect_doubt("chapter", "{start} Naps >>in Smith, John A. (ed.) Rest. Leeds: Ash.<<")
+  expect_doubt(:chapter, "{start} 'Naps' >>in Lee, B. (ed.) Rest, 12, 1-9.<<")
+  expect_doubt(:chapter, "{start} 'Naps' >>in Rest. Ed. Bo Lee. Leeds: Ash.<<")
+  expect_doubt(:chapter, "{start} Naps >>in Lee, B. and Orr J. (eds) Rest. Leeds: Ash.<<")
+  expect_doubt(:translator, "{start} Naps in Lee, B. (ed. and >>trans.)<< Rest. Leeds: Ash.")
+  expect_doubt(:chapter, "{start} Naps >>in Smith, John A. (ed.) Rest. Leeds: Ash.<<")
   expect_doubt(
-    "translator",
+    :translator,
     "{start} 'Naps' in Rest, edited and >>translated<< by Bo Lee. Leeds: Ash.",
   )
   expect outcome(`N. Abel, {Naps} In Rest, edited by Bo Lee. Leeds: Ash, 1998.`).contains(">>")
@@ -374,7 +364,7 @@ test "single quotation marks don't make one title of two chapters that have run 
 
 test "a chapter with pages before its in is set aside if they or its book can't be read" {
   start = `Abel, N. 1998. "Naps."`
-  expect_doubt("backward_pages", "{start} >>Pp. 459-1<< in Rest. Leeds: Ash.")
+  expect_doubt(:backward_pages, "{start} >>Pp. 459-1<< in Rest. Leeds: Ash.")
   rest = each(
     "Pp. 1-9, 21-8 in Rest, edited by Bo Lee. Leeds: Ash.",
     "Pp. 1-9 and 21-8 in Rest, edited by Bo Lee. Leeds: Ash.",
@@ -431,7 +421,7 @@ test "a book's title that could be a publisher, a place or a journal is marked" 
     ">>Poems,<< Sudbury: Ash Press",
     ">>Journal of Sleep,<< vol. 2, Sage",
   )
-  expect_doubt("book_or_source", "Abel, Nina. \"Naps.\" {middle}, 1998, pp. 1-9.")
+  expect_doubt(:book_or_source, "Abel, Nina. \"Naps.\" {middle}, 1998, pp. 1-9.")
 }
 
 test "such a chapter isn't listed as anything else if it can't be read" {

@@ -1,17 +1,5 @@
-import ./doubt { Reason }
+import ./tests/outcomes { expect_doubt }
 import ./words { split }
-
-// Reads the text without its marks, and expects it to be set aside with them.
-fn expect_doubt(reason: Reason, marked: Str) {
-  typed = split(marked.replace(">>", "").replace("<<", ""))
-  work = read(typed) catch doubt {
-    expect doubt.mark(typed) == marked
-    expect doubt.reason == reason
-    return
-  }
-
-  panic("it was read, with the title {work.title else "missing"}")
-}
 
 test "a clear entry is read, and its pages are expanded" {
   work = read(split("Smith JA. Sleep in rats. Brain. 1998;12(3):451-9."))

@@ -1,5 +1,6 @@
 // Types names that have an initial of two letters in each form, by hand.
 import ./citation
+import ./tests/samples { joined }
 import ./words { split }
 
 data Person { given: Text, surname: Text }
@@ -28,16 +29,11 @@ const forms: List<Text> = [
   `Abel, N. "TITLE," in Rest, NAMES, Eds. Leeds: Ash, 2003, pp. 21-8.`,
 ]
 
-fn joined(names: List<Text>, conjunction: Str) -> Text {
-  if names.size == 1 { return names[0] }
-  "{names[..names.size - 1].join(", ")} {conjunction} {names[names.size - 1]}"
-}
-
 fn typed(form: Str, people: [Person], title: Str) -> Text {
   bare = people.map(each => "{each.surname} {each.given.replace(".", "").replace(" ", "")}")
   form
-    .replace("NAMES", joined(people.map(each => "{each.given} {each.surname}"), "and"))
-    .replace("INVERTED", joined(people.map(each => "{each.surname}, {each.given}"), "&"))
+    .replace("NAMES", joined(people.map(each => "{each.given} {each.surname}"), " and "))
+    .replace("INVERTED", joined(people.map(each => "{each.surname}, {each.given}"), " & "))
     .replace("BARE", bare.join(", "))
     .replace("TITLE", title)
     .replace("..", ".")

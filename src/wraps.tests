@@ -1,6 +1,6 @@
 // Wraps known works across lines, and checks which of the breaks are reported.
 import ./report
-import ./samples { Sample, Source, Span, Typing, run }
+import ./tests/samples { Sample, Source, Span, Typing, run }
 
 fn reports(typed: Str) -> List<Text> { run(typed).flags.map(flag => report.describe(flag)) }
 

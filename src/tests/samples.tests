@@ -1,6 +1,6 @@
 // Types known works in each style, by hand and with none of the program's code.
-import ./bibliography { Restyled, restyle }
-import ./style
+import ../bibliography { Restyled, restyle }
+import ../style
 
 pub table Author | surname: Str   | initials: Str | given: Str {
   smith          | "Smith"        | "JA"          | "John A."
@@ -113,7 +113,8 @@ fn closed(text: Str, mark: Str) -> Text {
   if text.ends_with("?") or text.ends_with(mark) { text } else { "{text}{mark}" }
 }
 
-fn listed(names: List<Text>, last_separator: Str) -> Text {
+// Returns "A, B and C" if the last separator is " and ".
+pub fn joined(names: List<Text>, last_separator: Str) -> Text {
   if names.size == 1 { return names[0] }
   "{names[..names.size - 1].join(", ")}{last_separator}{names[names.size - 1]}"
 }
@@ -123,12 +124,12 @@ pub fn Sample.typed_authors(self) -> Text {
   natural = @authors().map(author => "{@given(author)} {author.surname}")
   match @typing {
     :vancouver => @authors().map(author => "{author.surname} {author.initials}").join(", ")
-    :apa => listed(inverted, ", & ")
-    :harvard => listed(inverted, " and ")
-    :chicago => listed(inverted[..1] + natural[1..], ", and ")
-    :ieee => listed(natural, " and ")
-    :note => listed(natural, ", and ")
-    :nature => listed(inverted, " & ")
+    :apa => joined(inverted, ", & ")
+    :harvard => joined(inverted, " and ")
+    :chicago => joined(inverted[..1] + natural[1..], ", and ")
+    :ieee => joined(natural, " and ")
+    :note => joined(natural, ", and ")
+    :nature => joined(inverted, " & ")
   }
 }
 
@@ -189,12 +190,13 @@ pub fn Sample.expected(self) -> Text {
   "{head}|{journal}|{@shown(:volume, "{@volume}")}|{issue}|{pages}"
 }
 
-const field_by_field = [
+pub const articles_and_books = [
   `article = {authors}|{year}|{title}|{journal}|{volume}|[{issue}]|{pages}`,
   `book = {authors}|{year}|{title}|[{place}: ]{publisher}`,
-  `name = {surname} {bare_initials}`,
-  `separator = +`,
-  `last_separator = +`,
 ].join("\n")
 
-pub fn run(text: Str) -> Restyled { restyle(text, style.parse(field_by_field)) }
+// Restyles the text with these lines of a style, and writes names as "Smith JA+Le T".
+pub fn run(text: Str, templates: Str = articles_and_books) -> Restyled {
+  names = "name = \{surname} \{bare_initials}\nseparator = +\nlast_separator = +"
+  restyle(text, style.parse("{templates}\n{names}"))
+}

@@ -1,9 +1,10 @@
 // Checks the whole of what comes back from known works, in each style.
-import ./bibliography { Restyled }
-import ./report
+import ../bibliography { Restyled }
+import ../report
+import ../style
+import ../vocabulary { particles }
+import ./outcomes { check_joined, expect_right_or_marked }
 import ./samples { Author, Field, Page, Sample, Source, Span, Title, Typing, Year, run }
-import ./style
-import ./vocabulary { particles }
 
 fn is_like_year(number: Int) -> Bool { Year.of(number) is not none }
 
@@ -234,12 +235,6 @@ test "a particle anywhere else in a name is kept whole, or the name is marked" {
   }
 }
 
-// A stray indent joins two entries, and so does a lost line break.
-fn check_joined(first: Sample, link: Str, second: Sample) {
-  result = run("{first.typed().trim_suffix(".")}{link}\n {second.typed()}")
-  expect result.texts() == [] and report.describe(result.flags[0]).contains(">>")
-}
-
 test "two entries that have run together are never listed as one, in any pair of styles" {
   (typing, next_typing) = (each(Typing.all), each(Typing.all))
   for source in [Source.word, :imprint] {
@@ -248,11 +243,8 @@ test "two entries that have run together are never listed as one, in any pair of
         for gap in [Field.issue, :year] {
           // With no year and no stop, nothing shows where a publisher's name ends.
           if link == "" and gap is :year and not source.is_journal { continue }
-          check_joined(Sample { source, typing, gap }, link, Sample {
-            first: :berg,
-            source: next_source,
-            typing: next_typing,
-          })
+          second = Sample { first: :berg, source: next_source, typing: next_typing }
+          check_joined(Sample { source, typing, gap }.typed(), link, second.typed())
         }
       }
     }
@@ -261,7 +253,7 @@ test "two entries that have run together are never listed as one, in any pair of
 
 test "nor are any two that would each be listed" (first: Sample, second: Sample) {
   (one, other) = (Sample { ..first, gap: none }, Sample { ..second, gap: none })
-  if not one.is_hard() and not other.is_hard() { check_joined(one, ".", other) }
+  if not one.is_hard() and not other.is_hard() { check_joined(one.typed(), ".", other.typed()) }
 }
 
 const links: List<Text> = [
@@ -293,16 +285,6 @@ test "Nature's year may come after the link" (year: Year) {
   sample = Sample { source: :dotted, typing: :nature, date: :dated(year) }
   result = run(sample.typed().replace(" ({year}).", "; {links[0]} ({year})."))
   expect result.texts() == [sample.expected()] and result.references[0].work.link == links[0]
-}
-
-// Expects the entry to be listed like this with nothing to report, or else to be set aside.
-fn expect_right_or_marked(typed: Str, expected: Str) {
-  result = run(typed)
-  if result.references.is_empty() {
-    expect report.describe(result.flags[0]).contains(">>")
-  } else {
-    expect result.texts() == [expected] and result.flags.is_empty()
-  }
 }
 
 test "the words that end a list of authors never become a name or a title, in any capitals" {

@@ -1,7 +1,8 @@
 // Types known books in each form, by hand, and checks every field that is read from them.
-import ./citation
-import ./words { split }
-import ./work { Authors, Name, Work }
+import ../citation
+import ../words { split }
+import ../work { Authors, Name, Work }
+import ./outcomes { read }
 
 table Publisher     | text: Str {
   word              | "Springer"
@@ -28,11 +29,6 @@ table Place | text: Str {
 // Fills in a form. A field that ends with a stop takes no second one.
 fn typed(form: Str, publisher: Publisher, place: Place) -> Text {
   form.replace("PUBLISHER", publisher.text).replace("PLACE", place.text).replace("..", ".")
-}
-
-// Panics with the reason if the entry is set aside.
-fn read(text: Str) -> Work {
-  citation.read(split(text)) catch doubt { panic("{doubt.reason.message}: {text}") }
 }
 
 fn book(publisher: Publisher, place: Place) -> Work {

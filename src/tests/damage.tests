@@ -1,8 +1,8 @@
 // Damages known works, and checks what is listed against what was typed.
 import unicode
-import ./report
+import ../report
 import ./samples { Sample, Source, Span, Typing, run }
-import ./work { Name, Work }
+import ../work { Name, Work }
 
 // Drawn numbers tend to be small, so a negative position counts from the end, where the pages are.
 type Damage = drop(i16) | double(i16) | cut(i16) | insert(i16, Scrap)

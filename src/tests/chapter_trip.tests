@@ -1,9 +1,8 @@
 // Types known chapters in each form, by hand, and checks the whole of what comes back.
-import ./bibliography { Restyled, restyle }
-import ./report
-import ./samples { Author, Sample, Source, Span, Title, Typing, Year }
-import ./style
-import ./work { Work }
+import ../report
+import ../work { Work }
+import ./outcomes { check_joined, read }
+import ./samples { Author, Sample, Source, Span, Title, Typing, Year, run }
 
 // Each capital after a $ stands for a field. If that's left out, so is the rest of its part between
 // bars. A $s is the plural of an editor's mark.
@@ -82,6 +81,7 @@ fn Chapter.part(self, part: Part) -> (Text, Text) {
   (same, same)
 }
 
+// These mend the punctuation where a field is left out, or ends with a mark of its own.
 const tidied: List<(Text, Text)> = [
   ("..", "."),
   ("in , ", "in "),
@@ -94,7 +94,6 @@ const tidied: List<(Text, Text)> = [
   (", )", ")"),
   (" ()", ""),
   (", .", "."),
-  ("). ", ") "),
 ]
 
 // `joint` takes the place of the form's own title and "In".
@@ -106,10 +105,11 @@ fn Chapter.typed(self, joint: Str? = none) -> Text {
     .join("")
     .replace("$s", if @co_editors.is_empty() { "" } else { "s" })
   for part in Part.all { text = text.replace(part.letter, @part(part).0) }
-  for (untidy, tidy) in tidied[..tidied.size - Int(@form is not :springer)] {
-    text = text.replace(untidy, tidy)
-  }
+  for (untidy, tidy) in tidied { text = text.replace(untidy, tidy) }
 
+  // Springer has no stop after a bracket, so those in its pattern only show when a word comes
+  // before them. Other forms keep theirs, as in APA's "(1998). Sleep".
+  if @form is :springer { text = text.replace("). ", ") ") }
   text.trim_chars(ascii_set(" ,"))
 }
 
@@ -125,21 +125,17 @@ fn Chapter.expected(self) -> Text {
     .join("|")
 }
 
-const field_by_field = [
+// An article or a book is only written as its label.
+const chapter_templates = [
   `article = {label}`,
   `book = {label}`,
   `chapter = {authors}|{year}|{title}|[{editors}]|{book_title}|[{edition}]|[{volume}]|[{place}]|{publisher}|[{pages}]`,
-  `name = {surname} {bare_initials}`,
-  `separator = +`,
-  `last_separator = +`,
 ].join("\n")
-
-fn run(text: Str) -> Restyled { restyle(text, style.parse(field_by_field)) }
 
 // Expects the chapter to come back with just its gaps reported. One that `is_hard` may be set
 // aside.
 fn check(chapter: Chapter, is_hard: Bool) {
-  result = run(chapter.typed())
+  result = run(chapter.typed(), chapter_templates)
   reports = result.flags.map(flag => report.describe(flag))
   if is_hard and result.references.is_empty() {
     expect reports is [only] and only.contains(">>")
@@ -192,19 +188,12 @@ test "a chapter that lacks a field it needs is reported, or set aside" {
 
 test "a link changes no other field of a chapter" {
   chapter = Chapter { form: each(Form.all) }
-  result = run("{chapter.typed()} https://doi.org/10.1/a")
+  result = run("{chapter.typed()} https://doi.org/10.1/a", chapter_templates)
   expect result.texts() == [chapter.expected()]
   expect result.references[0].work.link == "https://doi.org/10.1/a"
 }
 
-fn check_joined(first: Str, second: Str) {
-  for link in ["", ".", ". https://doi.org/10.1/a"] {
-    typed = "{first.trim_suffix(".")}{link}\n {second}"
-    result = run(typed)
-    expect (typed, result.texts()) == (typed, [])
-      and report.describe(result.flags[0]).contains(">>")
-  }
-}
+const endings = ["", ".", ". https://doi.org/10.1/a"]
 
 // The fewer numbers a chapter has, the less there is to show where it ends.
 fn bare_chapter(form: Form) -> Text {
@@ -218,10 +207,12 @@ test "a chapter that has run into an article or a book is set aside, before it o
   for typing in Typing.all {
     for source in [Source.word, :imprint] {
       other = Sample { first: :neil, source, typing }
-      check_joined(chapter, other.typed())
-      check_joined(other.typed(), chapter)
-      if typing is not :note {
-        check_joined(Sample { ..other, gap: :year }.typed(), chapter)
+      for ending in endings {
+        check_joined(chapter, ending, other.typed(), chapter_templates)
+        check_joined(other.typed(), ending, chapter, chapter_templates)
+        if typing is not :note {
+          check_joined(Sample { ..other, gap: :year }.typed(), ending, chapter, chapter_templates)
+        }
       }
     }
   }
@@ -231,7 +222,8 @@ test "so is one that has run into another chapter" {
   set_time_limit(120s)
   chapter = bare_chapter(each(Form.all))
   for form in Form.all {
-    check_joined(chapter, Chapter { form, author: :neil }.typed())
+    other = Chapter { form, author: :neil }.typed()
+    for ending in endings { check_joined(chapter, ending, other, chapter_templates) }
   }
 }
 
@@ -249,7 +241,7 @@ test "a chapter that loses any word or mark invents nothing, and has no editor f
   for at, word in words {
     for rest in ["", word.trim_end_chars(ascii_set(".,;:)"))] {
       damaged = "{words[..at].join(" ")} {rest} {words[at + 1..].join(" ")}"
-      result = run(damaged)
+      result = run(damaged, chapter_templates)
       for flag in result.flags { expect report.describe(flag).starts_with("line 1: ") }
       [listed] = result.references else continue
       if listed.work.kind is not :chapter { continue }
@@ -266,7 +258,7 @@ test "a chapter that loses any word or mark invents nothing, and has no editor f
 
 // Returns what the list has for an entry, which is nothing if it's set aside.
 fn listed(typed: Str) -> List<Text> {
-  result = run(typed)
+  result = run(typed, chapter_templates)
   if result.references.is_empty() { expect report.describe(result.flags[0]).contains(">>") }
   result.texts()
 }
