@@ -56,7 +56,7 @@ test "a place after the publisher doesn't show where the title ends" {
   expect shown("Men, Books, and Libraries, Ash,").contains(" or ")
 }
 
-test "editions" {
+test "an edition is read only if it's set off from the title" {
   expect shown("Sleep (2nd ed.). Ash.") == "book Sleep|_|Ash (2nd)"
   expect shown("Sleep. Third edition. Leeds: Ash;") == "book Sleep|Leeds|Ash (Third)"
   expect shown("Collecting the first edition. Leeds: Ash.")
@@ -71,7 +71,7 @@ test "a missing title or source isn't made out of the other" {
   expect shown("London: Penguin.") == "book _|London|Penguin"
 }
 
-test "more than one reading" {
+test "words that could be divided or named in two ways have both readings" {
   expect before_volume("Sleep. Part II. Brain.")
     == "article Sleep|_|Part II. Brain or article Sleep. Part II|_|Brain"
   expect before_volume("Memory.") == "article _|_|Memory or article Memory|_|_"
@@ -80,7 +80,7 @@ test "more than one reading" {
   expect shown("Sleep. Nature.") == "article Sleep|_|Nature or book Sleep|_|Nature"
 }
 
-test "no reading" {
+test "a subtitle or a stray number isn't read as a journal" {
   expect before_volume("Sleep. A review.") == ""
   expect before_volume("Sleep. Brain 12,") == ""
 }

@@ -101,7 +101,7 @@ test "in a note, a title that looks like a name isn't taken for the editor" {
   expect work.authors.names.map(name => name.surname) == [surname] and work.pages?.first == "45"
 }
 
-test "elsewhere, an ed. between two such names needs a sign of which is the editor" {
+test "outside a note, an ed. between two names needs a sign of which is the editor" {
   rest = "21-8. Leeds: Ash, 1998."
   expect_doubt(:editors, "Abel, Nina. Naps. In >>Animal Sleep, ed. Bo Lee,<< {rest}")
   expect outcome("Abel, Nina. Naps. In Rest, ed. Bo Lee, {rest}") == "Naps|Lee B.|Rest|Leeds|Ash"
@@ -154,7 +154,7 @@ test "with no editors, pages and a publisher make a chapter of what has In and a
   expect not outcome(typed.replace("Rest", "rest")).starts_with("Naps|")
 }
 
-test "with no place either, a publisher is known by its name or by where it comes" {
+test "with no editors or place, a publisher is known by its name or by where it comes" {
   expect outcome("Abel, N. (1998) 'Naps', in Rest. Annual Reviews, pp. 21-8.")
     == "Naps||Rest||Annual Reviews"
   expect outcome("Abel, N. (1998). Naps. In Rest (pp. 21-8). Ash.") == "Naps||Rest||Ash"
@@ -194,7 +194,7 @@ test "a paper with neither editors nor a publisher is set aside" {
   expect outcome(paper).contains(">>")
 }
 
-test "such a chapter is set aside, and not listed as a book, if it can't be read" {
+test "a chapter with no editors is set aside, and not listed as a book, if it can't be read" {
   start = "Abel, N. (1998). Naps."
   expect_doubt(:title_end, "{start} >>In Rats.<< In Mice (pp. 1-9). Leeds: Ash.")
   expect_doubt(:unreadable_rest, "Abel, N. (1998). >>Naps. In B. Lee, Rest (pp. 1-9). Ash Press.<<")
@@ -225,7 +225,7 @@ test "a chapter that names a translator is set aside" {
   expect_doubt(:translator, marked)
 }
 
-test "so is one whose editor is its translator too" {
+test "a chapter whose editor is its translator too is set aside" {
   expect_doubt(
     :unreadable_rest,
     "Dunn, E. (1998). >>Sleep. In B. Lee (Ed. & Trans.), Rest (pp. 1-9). Ash.<<",
@@ -424,7 +424,7 @@ test "a book's title that could be a publisher, a place or a journal is marked" 
   expect_doubt(:book_or_source, "Abel, Nina. \"Naps.\" {middle}, 1998, pp. 1-9.")
 }
 
-test "such a chapter isn't listed as anything else if it can't be read" {
+test "MLA's chapter with no editors isn't listed as anything else if it can't be read" {
   middle = each(
     "50 Essays, Penguin",
     "Poems, W. W. Norton",
@@ -435,7 +435,7 @@ test "such a chapter isn't listed as anything else if it can't be read" {
   expect after_naps(middle).contains(">>")
 }
 
-test "without its quotation, its year or its pages, or with an article's numbers, it's no chapter" {
+test "MLA's chapter with no editors needs its quotation, year and pages, and no article's numbers" {
   (typed, expected) = each(
     (`"Naps." Poems, Penguin, 1998.`, "book: Naps"),
     (`(1998) "Naps." Poems, Penguin, pp. 1-9.`, "book: Naps"),

@@ -106,7 +106,7 @@ test "before a bracket, an author may have one name or two surnames, or be missi
   expect read(split("The Body, A History (Leeds: Ash, 1998).")).authors.names.is_empty()
 }
 
-test "nor is a chapter with a bracket" {
+test "a chapter with a bracket isn't mistaken for a book" {
   expect_doubt(:chapter, `Bo Lee, "Sleep," >>in Rest (Leeds: Ash, 1998).<<`)
   expect_doubt(:chapter, `Bo Lee, "Sleep," >>Rest (Leeds: Ash, 1998).<<`)
   expect_chapter("Lee, B. in Rest (ed. Orr, C.) 1-9 (Ash Press, 1998).")
@@ -124,7 +124,7 @@ test "a comma could end names that are spelled out" {
   )
 }
 
-test "a year, a semicolon, braces or an inverted name shows that such a comma is the title's" {
+test "a year, a semicolon, braces or an inverted name shows that a comma is the title's" {
   typed = each(
     "Smith J. (1998) Sleep, Dreams and Time. Leeds: Ash.",
     "Smith J. Sleep, Dreams and Time. Leeds: Ash; 1998.",

@@ -100,7 +100,7 @@ test "an author called Yu or Ye is read just as one called Poe is" {
   }
 }
 
-test "one capital settles such an initial, and braces settle such a surname" {
+test "one capital settles an initial of two letters, and braces settle a surname like one" {
   (text, surnames) = each(
     (`A. Y. Kitaev, "Anyons," Brain, vol. 3, pp. 2-30, 2003.`, "Kitaev"),
     ("Manin Y, Wang X-M. Anyons. Brain. 2003;12:451-9.", "Manin+Wang"),

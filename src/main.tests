@@ -579,7 +579,8 @@ test "the pages of a chapter may come before its in" with scenarios {
   )
 }
 
-test "such pages are expanded or refused as others are, and must be the only ones" with scenarios {
+test "pages before an in are expanded or refused as others are, and must be the only ones"
+    with scenarios {
   expect_list(
     typed: [
       `Abel, N. 1998. "Naps." Pp. 459-1 in Rest, edited by B. Lee. Leeds: Ash.`,
@@ -608,7 +609,7 @@ test "MLA's chapter needs neither an In nor editors" with scenarios {
   )
 }
 
-test "a quoted title and one publisher is still a book, and an article is still one"
+test "a quoted title and one publisher is a book, and with an issue it's an article"
     with scenarios {
   expect_list(
     typed: [
@@ -678,7 +679,7 @@ test "a style may print spans short, however they were typed" with scenarios {
   )
 }
 
-test "so it may in books and chapters, after the usual prefix" with scenarios {
+test "spans are printed short in books and chapters too, after the usual prefix" with scenarios {
   expect_list(
     typed: [
       "Abel, N. (1998) 'Naps', in Lee, B. (ed.) Rest. Leeds: Ash, pp. 241-258.",
@@ -716,7 +717,7 @@ test "a cut page loses the letter before it, and one with a letter after it isn'
   )
 }
 
-test "a style with any other page_digits can't be used" with scenarios {
+test "a style whose page_digits isn't all, 2 or 1 can't be used" with scenarios {
   with_tool(() => {
     write_file("three", with_page_digits("3"))
     expect run_command("-s three list") == refusal("three: line 5: expected all, 2 or 1")
@@ -798,7 +799,7 @@ test "a title whose last sentence could begin its journal is set aside" with sce
   )
 }
 
-test "braces around such a title settle it either way" with scenarios {
+test "braces settle where a title ends, though a sentence has a journal's word" with scenarios {
   expect_list(
     typed: [
       `Abel, N. (1998). {Sleep in rats}. Nature reviews. Neuroscience, 12(3), 451-459.`,

@@ -48,7 +48,7 @@ test "a name that is also a particle or a keyword" {
   expect shown("John E. Smith") == "Smith/John E."
 }
 
-test "suffixes" {
+test "a suffix such as Jr. stays with its name" {
   for typed in ["King ML Jr", "King, M. L., Jr.", "King Jr., M. L.", "M. L. King, Jr."] {
     expect shown(typed) == "King/M. L./Jr."
   }
@@ -78,7 +78,7 @@ test "a name that can be read two ways gives both, unless braces settle it" {
   expect shown(`John Maynard {Keynes}`) == "Keynes/John Maynard"
 }
 
-test "other text isn't a list of names" {
+test "text with no name's shape isn't a list of names" {
   for typed in ["", "Sleep in rats", "Smith J and", "& Smith J", "J. A.", "et al.", "Jr."] {
     expect shown(typed) == ""
   }

@@ -9,7 +9,7 @@ fn is_rising(works: [Work], skips_particles: Bool = false) -> Bool {
   keys.is_sorted() and Set.of(keys).size == keys.size
 }
 
-test "title order" {
+test "titles are ordered without their case, accents or leading article" {
   titles = ["A-levels", "The apple", "Éclair", "“Eggs”", "Part 2", "Part 10", "A zebra"]
   expect titles.reversed().sorted_by(title => title_key(title)) == titles.list()
 }
@@ -35,7 +35,7 @@ test "a particle counts, unless the style skips it" {
   expect is_rising([by(["van der Berg"]), by(["Cole"]), by(["Van Dyke"])], skips_particles: true)
 }
 
-test "initials" {
+test "a name has an initial for each given name" {
   name = Name { surname: "Silva", given: ["Jean-Paul", "É.", "da", "J.-P."] }
   expect name.initials() == ["J.-P.", "É.", "da", "J.-P."]
 }

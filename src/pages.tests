@@ -27,7 +27,7 @@ test "a span that would run backwards is refused" {
   expect expanded("459", "451") == "refused"
 }
 
-test "so is one in Roman numerals, or within a page" {
+test "a span that runs backwards in Roman numerals, or within a page, is refused" {
   (first, last) = each(
     ("xi", "xiv"),
     ("iv", "xxi"),
@@ -91,7 +91,7 @@ test "a last page loses its letter just if it's cut" {
   expect cut_short("ii112", "ii119") == ("ii112-19", "ii112-9")
 }
 
-test "any other span is printed in full" {
+test "a span that can't be cut is printed in full" {
   (first, last) = each(
     ("498", "502"),
     ("99", "102"),

@@ -9,7 +9,7 @@ test "an optional part is left out with its missing field" {
   expect filled(`[vol. {volume}][, no. {issue}].`) == "vol. 12."
 }
 
-test "any other missing field leaves a mark" {
+test "a missing field that isn't optional leaves a mark" {
   expect filled(`{volume}({issue}).`) == "12([issue?])."
 }
 
@@ -21,7 +21,7 @@ test "a doubled bracket stands for itself" {
   expect filled(`[[{volume}]] \emph{{{title}}}`) == `[12] \emph{Why sleep?}`
 }
 
-test "mistakes" {
+test "a template with a mistake is refused" {
   expect filled(`{titel}`)
     == `{titel} isn't a field here. The fields are title, journal, volume, issue`
   expect filled(`{title`) == `a { isn't closed`

@@ -69,11 +69,11 @@ test "a break at any position in a link is reported" {
   for at in 1..link.text.size { check_cut_link(link, [at]) }
 }
 
-test "so is each break, if a link has several" (link: Link, cuts: List<u8>) {
+test "each break in a link is reported, if it has several" (link: Link, cuts: List<u8>) {
   check_cut_link(link, cuts.map(cut => Int(cut) % link.text.size).sorted())
 }
 
-test "a link that its breaks have made unreadable is reported too" {
+test "a link that its breaks have made unreadable is reported" {
   check_cut_link(:prefixed, [1, 21])
 }
 
@@ -91,7 +91,7 @@ test "a break at a space or inside the pages changes nothing, and isn't reported
   }
 }
 
-test "nor is a break at a dash, or one that comes some words after a link" {
+test "a break at a dash, or one that comes some words after a link, isn't reported" {
   typed = each(
     "Lee, B. (1998). Sleep -\n a history. Brain, 12, 1-9.",
     "Lee, B. (1998). Sleep--\n a history. Brain, 12, 1-9.",

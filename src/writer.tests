@@ -66,7 +66,7 @@ test "the writer adds no second space or stop" {
     == "Berg P van der J. The word “rest.” Gut. 1997;3:1-9."
 }
 
-test "nor does it in any sample style, for any such name and title" {
+test "no sample style adds a second space or stop, whatever ends a name or a title" {
   given = each("P.", "P. van J.", "Piet van der Jan", "Maria de la C. dos Anjos")
   title = each("Sleep", "Why sleep?", "The word “rest.”", `Is it "rest?"`, "On ‘Help!’")
   text =

@@ -77,7 +77,7 @@ test "a publisher with no place is a book's, and is kept as typed" {
 }
 
 // A publisher's own comma could end the title here.
-test "they come back when commas are all that separate them" {
+test "a publisher and a place come back when commas are all that separate the fields" {
   publisher = each(Publisher.all.filter(each => not each.text.has(',')))
   place = each(Place.all)
   expect read(typed("B. Lee, Sleep in Rats, PUBLISHER, PLACE, 1998.", publisher, place))
@@ -212,7 +212,7 @@ test "a subtitle or an edition changes neither the publisher nor the place that 
   }
 }
 
-test "nor does a subtitle after a stop, or a title with a bracket or a species" {
+test "a title with a stop, a bracket or a species stays whole before a publisher in capitals" {
   title = each("Sleep. A history", "Genes of E. coli: a guide", "Sleep (REM): a guide")
   expect read("Lee B (1998) {title}. ASM Press, Washington, DC").title == title
 }
@@ -229,13 +229,13 @@ const second_entries: List<Text> = [
   "Orr, C. Rest. In: Naps. Ash",
 ]
 
-test "such a publisher doesn't hide an entry that has run into its place or its link" {
+test "a publisher in capitals doesn't hide an entry that has run into its place or its link" {
   ending = each("Cambridge", "Cambridge, MA", "Cambridge, MA.", "Cambridge, MA. doi:10.1/a")
   typed = "Lee B (1998) Sleep: a history. MIT Press, {ending} {each(second_entries)}"
   expect citation.read(split(typed)) fails _
 }
 
-test "nor one that has run into its title" {
+test "a publisher in capitals doesn't hide an entry that has run into the title" {
   first = each(
     "Lee, B. (1998) Sleep. London: Penguin",
     "Lee, B. (1998) Sleep: a history. MIT Press, Cambridge, MA",
@@ -279,7 +279,7 @@ test "the names before a quoted title are read as in a book's note" {
   }
 }
 
-test "a quotation settles no other doubt, and none in another form" {
+test "a quoted title only settles where the names end, and only in Chicago's note" {
   typed = each(
     `John A. Smith, "Sleep," Brain. 1998;12(1998):451-9.`,
     `John A. Smith, "Sleep," Brain 12 (1998), 451-9.`,
@@ -293,7 +293,7 @@ test "a quotation settles no other doubt, and none in another form" {
   expect citation.read(split(typed)) fails _
 }
 
-test "such a note doesn't hide an entry that has run into it, before or after" {
+test "Chicago's note of an article doesn't hide an entry that has run into it, before or after" {
   note = `John A. Smith, "Sleep," Brain 12 (1998): 451-9.`
   other = each(second_entries)
   for typed in ["{note} {other}", "{note} doi:10.1/a {other}", "{other}. {note}"] {
@@ -333,7 +333,7 @@ test "after initials, a title and a stop, a town and its state or country are on
   }
 }
 
-test "it's one place with no year after it, too" {
+test "IEEE's town and country are one place with no year after them" {
   work = read(`B. Lee, {Deep Learning}. Boston, USA: Ash.`)
   expect work.authors.names.size == 1 and work.title == "Deep Learning" and work.source == "Ash"
 }
@@ -343,7 +343,7 @@ test "IEEE's place doesn't make a title of an organization that has a title afte
   expect work.authors.names.size == 2 and work.title == "Sleep" and work.place == "Boston, USA"
 }
 
-test "without the initials, the title, the stop or the capitals, a town could still be the title" {
+test "without IEEE's initials, title, stop or capitals, a town could be the title" {
   typed = each(
     "Lee, B. Deep Learning. Cambridge, MA, USA: MIT Press, 1998.",
     "LI X, WANG Y. Cambridge, MA, USA: MIT Press, 1998.",
@@ -355,7 +355,7 @@ test "without the initials, the title, the stop or the capitals, a town could st
   expect citation.read(split(typed)) fails _
 }
 
-test "such a book doesn't hide an entry that has run into it, before or after" {
+test "IEEE's book doesn't hide an entry that has run into it, before or after" {
   first = "B. Lee, Deep Learning. Cambridge, MA, USA: MIT Press, 1998."
   other = each(second_entries)
   for typed in ["{first} {other}", "{first} doi:10.1/a {other}", "{other}. {first}"] {
@@ -444,7 +444,7 @@ test "no part of a title goes into the place that a comma parts it from" {
   }
 }
 
-test "nor does a town go into the title, and it's only in doubt if nothing shows it to be one" {
+test "no town goes into the title, and it's only in doubt if nothing shows it to be a town" {
   form = each("Lee, B. (1998) BOOK: Ash.", "B. Lee, BOOK: Ash, 1998.")
   (typed, braced, title) = each(
     ("Sleep in rats.", `{Sleep in rats}.`, "Sleep in rats"),
@@ -564,7 +564,7 @@ test "a known town may have an unknown one beside it" {
     == "Who Sleeps? Rats and Mice"
 }
 
-test "the start of such a title isn't given to an author who has initials" {
+test "the start of a title with a stop in it isn't given to an author who has initials" {
   title = each(LongTitle.all)
   for names in ["Lee, B.", "Lee B.", "B. Lee.", "B. Lee,", "Lee, Bo."] {
     for source in [", London: Penguin", ". Vol. 2, Leeds: Ash", ", vol. 2, Random House"] {

@@ -157,7 +157,7 @@ test "every title comes back from every form, as the chapter's and as the book's
   check(Chapter { form, book: title }, title.is_hard)
 }
 
-test "so does every publisher, with or without the fields that a chapter needn't have" {
+test "every publisher comes back from every form, with or without a chapter's optional fields" {
   (form, publisher) = (each(Form.all), each(Publisher.all))
   for gap in [Part.editors, :edition, :volume, :place, :pages] {
     check(Chapter { form, publisher, gaps: [gap] }, is_hard: false)
@@ -218,7 +218,7 @@ test "a chapter that has run into an article or a book is set aside, before it o
   }
 }
 
-test "so is one that has run into another chapter" {
+test "a chapter that has run into another chapter is set aside" {
   set_time_limit(120s)
   chapter = bare_chapter(each(Form.all))
   for form in Form.all {

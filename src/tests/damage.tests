@@ -189,7 +189,7 @@ fn is_faithful(typed: Str, work: Work) -> Bool {
   false
 }
 
-test "the check notices an author or a page that was invented, lost or moved" {
+test "the check for damage notices an author or a page that was invented, lost or moved" {
   typed = "Smith JA, van der Berg P. Sleep. Brain. 1998;12(3):451-9."
   expect is_faithful(typed, run(typed).references[0].work)
 
@@ -270,7 +270,7 @@ test "a damaged entry is listed or set aside, and nothing in it is invented, los
 }
 
 // A drawn damage seldom lands on the one spot where it matters, so this tries them all.
-test "so is an entry with any one damage, at any position" {
+test "nothing is invented, lost or reordered by any one damage, at any position" {
   set_time_limit(120s)
   typing = each(Typing.all)
   sample = Sample {

@@ -251,7 +251,10 @@ test "two entries that have run together are never listed as one, in any pair of
   }
 }
 
-test "nor are any two that would each be listed" (first: Sample, second: Sample) {
+test "no two entries that would each be listed are listed as one when they run together" (
+  first: Sample,
+  second: Sample,
+) {
   (one, other) = (Sample { ..first, gap: none }, Sample { ..second, gap: none })
   if not one.is_hard() and not other.is_hard() { check_joined(one.typed(), ".", other.typed()) }
 }
@@ -583,12 +586,12 @@ test "every author who is named in Chinese, Japanese or Korean is listed, or tha
   }
 }
 
-test "nor does a semicolon among such names give them to the title of a note" {
+test "a semicolon among Chinese, Japanese or Korean names doesn't give them to a note's title" {
   expect run("さくら, 王小明; 이영희, Sleep in rats (Leeds: Ash, 1998).").texts() == []
   expect run("王小明, 睡眠 (Leeds: Ash, 1998).").texts() == ["王小明|1998|睡眠|Leeds: Ash"]
 }
 
-test "just such names are marked, and an & or braces settle them" {
+test "just the Chinese, Japanese or Korean names in doubt are marked, and & or braces settle them" {
   (a, b) = (each(EastAsian.all).text, each(EastAsian.all).text)
   rest = "(1998). Sleep. Leeds: Ash."
   for (before, names) in [("", "{a}, {b}"), ("", "Wang, {b}"), ("Lee, B., ", "{a}, \{{b}}")] {
@@ -631,7 +634,7 @@ test "a journal with a stop in its name is kept whole, or else set aside until i
   }
 }
 
-test "a title that ends with such a word is set aside just if it has several sentences" {
+test "a title that ends with a journal's word is set aside just if it has several sentences" {
   word = each("journal", "Journals", "REVIEWS", "(reviews)", "review", "journalism")
   sample = Sample { source: each(Source.bare, :imprint), typing: each(Typing.apa, :vancouver) }
   for first in ["Sleep in rats. ", "Who sleeps? ", "Sleep in rats: "] {
@@ -647,7 +650,7 @@ test "a title that ends with such a word is set aside just if it has several sen
   }
 }
 
-test "an author in braces doesn't become the title of such a journal" {
+test "an author in braces isn't taken for the title before a journal with a stop" {
   (names, shown) = each(
     (`Lee B, {Acme}`, "Lee B+Acme"),
     (`John A. {García Márquez}`, "García Márquez JA"),
@@ -657,13 +660,13 @@ test "an author in braces doesn't become the title of such a journal" {
     == ["{shown}|1998|Sleep in rats|Brain|12|3|451–459"]
 }
 
-test "nor does a surname in braces, though it or the title has a sign of one" {
+test "a surname in braces isn't taken for a title, though it or the title has a sign of that" {
   (surname, title) = (each("García Márquez", "aan het Rot"), each("Sleep in rats", "Peer reviews"))
   expect run("John A. \{{surname}}. {title}. Brain, 12(3):451-9, 1998.").texts()
     == ["{surname} JA|1998|{title}|Brain|12|3|451–459"]
 }
 
-test "nor does a particle in braces" {
+test "a particle in braces isn't taken for a title" {
   [listed] = run(`Rot, M. {aan het}. Sleep in rats. Brain 12, 1-9 (1998).`).references
     else panic("expected one work")
   expect listed.work.title == "Sleep in rats" and listed.work.source == "Brain"
@@ -705,7 +708,7 @@ test "an article number comes back as typed from every form, whatever the style 
   }
 }
 
-test "a span that only looks like one is still expanded" {
+test "a span that only looks like an article number is expanded" {
   (typed, full) = each(
     ("e512-20", "e512–e520"),
     ("e0512-20", "e0512–e0520"),
