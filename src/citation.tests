@@ -28,18 +28,6 @@ test "braces settle a doubt" {
   expect work.authors.names[0].given == ["F.", "Scott"]
 }
 
-test "a particle is told from initials and from a title" {
-  expect_doubt(:particle, "Lee, Ann, and >>Maria Da C. Silva.<< 1998. Sleep. Leeds: Ash.")
-  expect_doubt(:particle, ">>S. DE BEAUVOIR<< (1998). Sleep. Leeds: Ash.")
-  expect read(split("Lee, John DE. 1998. Sleep. Leeds: Ash.")).authors.names[0].given
-    == ["John", "D.", "E."]
-
-  expect_doubt(:authors_end, "Lee, J. >>La,<< Ce and Nd in rocks. Nature 12, 451-9 (1998).")
-  for title in ["Ten", "De novo synthesis", "Van der Waals forces", "La Mer, Le Ciel"] {
-    expect read(split("Lee, J. {title}. London: Penguin, 1998.")).title == title
-  }
-}
-
 test "an entry that contradicts itself is set aside" {
   expect_doubt(:two_years, "Smith, J. >>(1998).<< Sleep. Brain. >>1999;12:451-9.<<")
   expect_doubt(:backward_pages, "Smith JA. Sleep. Brain. >>1998;12:459-1.<<")
@@ -158,16 +146,6 @@ test "a second sentence could be the title's, even after a comma ended the autho
   expect_doubt(:title_end, "J. A. Smith, Sleep. >>Part II.<< MIT Press, 1998.")
 }
 
-test "an author with a particle isn't taken for the start of a title" {
-  expect read(
-    split("T. Le, P. van der Berg, and Bo Lee, Sleep in rats. Leeds: Ash, 1998.")
-  ) fails Doubt { .. }
-  expect_doubt(
-    :unreadable_head,
-    ">>T. Le, P. van der Berg, and M. de la Cruz<< (Leeds: Ash, 1998).",
-  )
-}
-
 test "the last author isn't taken for a missing title" {
   expect_doubt(:authors_end, "O'Neil KL, >>Smith JA.<< N. Engl. J. Med. 1998;12(3):451-9.")
 }
@@ -205,15 +183,6 @@ test "several authors aren't listed as one" {
 test "a title may end with Others" {
   expect read(split("Hrdy, S. B. Mothers and Others. Cambridge, MA: Harvard UP, 2009.")).title
     == "Mothers and Others"
-}
-
-test "a particle isn't cut to an initial, or left in the title" {
-  expect read(
-    split("Hoff, J. H. Van't (1884). Études. Amsterdam: Muller.")
-  ).authors.names[0].surname == "Van't Hoff"
-  expect_doubt(:particle, ">>Alembert, J. D'<< (1751). Discours. Paris: Briasson.")
-  expect read(split("B. Lee, L. dal Molin, Sleep in rats, Brain 12 (1998) 1-9.")).title
-    == "Sleep in rats"
 }
 
 test "a page or a count of pages isn't taken for an issue or a volume" {

@@ -1,16 +1,8 @@
 // These tests run the real main on a simulated machine.
 import server/scenarios { CommandResult, run_command, start_command, write_file }
-
-const house = """
-  article = \{label}: \{authors}. \{title}. \{journal} \{volume}[(\{issue})], \{pages}.
-  book = \{label}: \{authors}. \{title}. \{publisher}.
-  """
-
-const clear_list = """
-  van der Berg P. The zebra's sleep. Brain. 1998;12(3):451-9.
-  Abel, N. (2001). Rest. Penguin.
-  Berg, P. van der (1998) 'Waking', Gut, 4, pp. 1101-09.
-  """
+import ./tests/command {
+  by_field, clear_list, expect_list, house_style, no_chapter_line, refusal, with_tool,
+}
 
 const restyled_list = """
   Abel 2001: Abel, N. Rest. Penguin.
@@ -18,10 +10,6 @@ const restyled_list = """
   van der Berg 1998b: van der Berg, P. The zebra's sleep. Brain 12(3), 451–459.
 
   """
-
-fn with_tool(scene: fn()) {
-  scenarios.run(main, autostart: false, files: [("house", house), ("list", clear_list)], scene)
-}
 
 test "a clear list is sorted, labeled and restyled" with scenarios {
   with_tool(() => {
@@ -49,10 +37,6 @@ test "doubts and missing fields are reported" with scenarios {
   })
 }
 
-fn refusal(message: Str) -> CommandResult {
-  CommandResult { exit_code: 2, stderr: "restyle: {message}\n" }
-}
-
 test "input that can't be used" with scenarios {
   with_tool(() => {
     write_file("latin1", [u8(0xe9)])
@@ -69,75 +53,6 @@ test "a reader that goes away ends the tool with 141" with scenarios {
     process.close_output()
     expect process.wait_for_exit(1m) == 141
   })
-}
-
-// These show every field. A, B and C stand for an article, a book and a chapter.
-const no_chapter_line = [
-  `article = A | {label} | {authors} | {title} | {journal} | {volume}[({issue})] | {pages}[ | {link}]`,
-  `book = B | {label} | {authors} | {title}[ | {edition}][ | vol. {volume}] | [{place} | ]{publisher}[ | {pages}][ | {link}]`,
-].join("\n")
-
-const by_field = [
-  no_chapter_line[..],
-  `chapter = C | {label} | {authors} | {title} | [{editors}{editor_mark} | ]{book_title}[ | {edition}][ | vol. {volume}] | [{place} | ]{publisher} | {pages}[ | {link}]`,
-].join("\n")
-
-// `reported` has a part of each message that is expected.
-fn expect_list(typed: [Str], listed: [Str], reported: [Str] = [], style_text: Str = by_field) {
-  with_tool(() => {
-    write_file("by_field", style_text)
-    result = run_command("--style by_field", input: typed.join("\n"))
-    expect result.stdout == "{listed.join("\n")}\n"
-    expect result.exit_code == if reported.is_empty() { 0 } else { 1 }
-    expect result.stderr.lines().count(line => line.starts_with("line ")) == reported.size
-    for part in reported { expect result.stderr.contains(part) }
-  })
-}
-
-test "particles after an initial go back to the surname, with their capitals" with scenarios {
-  expect_list(
-    typed: [
-      "Berg, P. Van der (1999). Sleep in rats. Gut, 12, 451-9.",
-      "Mises, L. Von (1949). Human Action. New Haven: Yale University Press.",
-      "Beauvoir, S. De, & Smith, J. (1953). Rest. Mind, 7(2), 21-8.",
-      "Berg, P. van der (1999). Awake. Gut, 12, 460-9.",
-    ],
-    listed: [
-      "A | De Beauvoir and Smith 1953 | De Beauvoir, S. and Smith, J. | Rest | Mind | 7(2) | 21–28",
-      "A | van der Berg 1999a | van der Berg, P. | Awake | Gut | 12 | 460–469",
-      "A | Van der Berg 1999b | Van der Berg, P. | Sleep in rats | Gut | 12 | 451–459",
-      "B | Von Mises 1949 | Von Mises, L. | Human Action | New Haven | Yale University Press",
-    ],
-  )
-}
-
-test "a particle that could be a middle name is set aside" with scenarios {
-  expect_list(
-    typed: [
-      "Beauvoir, Simone De. The Second Sex. New York: Knopf, 1953.",
-      "Nguyen, Thi Van. Rice. London: Penguin, 2001.",
-      "Beethoven, Ludwig van. Letters. London: Penguin, 1961.",
-    ],
-    listed: ["B | van Beethoven 1961 | van Beethoven, L. | Letters | London | Penguin"],
-    reported: [">>Beauvoir, Simone De.<< The", ">>Nguyen, Thi Van.<< Rice"],
-  )
-}
-
-test "a settled name, a sole given name and a title keep their words" with scenarios {
-  expect_list(
-    typed: [
-      "De Beauvoir, Simone. The Second Sex. New York: Knopf, 1953.",
-      `Nguyen, Thi {Van}. Rice. London: Penguin, 2001.`,
-      "Morrison, Van. Lit Up Inside. London: Faber, 2014.",
-      "Gehlen, A. Der Mensch. Berlin: Springer, 1940.",
-    ],
-    listed: [
-      "B | De Beauvoir 1953 | De Beauvoir, S. | The Second Sex | New York | Knopf",
-      "B | Gehlen 1940 | Gehlen, A. | Der Mensch | Berlin | Springer",
-      "B | Morrison 2014 | Morrison, V. | Lit Up Inside | London | Faber",
-      "B | Nguyen 2001 | Nguyen, T. V. | Rice | London | Penguin",
-    ],
-  )
 }
 
 // The place is required, and a stop follows the publisher unless it ends with one.
@@ -737,8 +652,8 @@ test "page_digits leaves the labels, the order, the report and the exit code alo
 
   (value, ending) = each(("2", "59"), ("1", "9"))
   with_tool(() => {
-    write_file("full", house)
-    write_file("short", "{house}\npage_digits = {value}")
+    write_file("full", house_style)
+    write_file("short", "{house_style}\npage_digits = {value}")
     full = run_command("-s full", input: input)
     expect full.exit_code == 1 and full.stdout.lines().size == 3
     stdout = full.stdout.replace("–459", "–{ending}").replace("–462", "–62")

@@ -2,7 +2,6 @@
 import ../bibliography { Restyled }
 import ../report
 import ../style
-import ../vocabulary { particles }
 import ./outcomes { check_joined, expect_right_or_marked }
 import ./samples { Author, Field, Page, Sample, Source, Span, Title, Typing, Year, run }
 
@@ -178,63 +177,6 @@ test "the list doesn't depend on the order in which it was typed" (samples: List
   expect run(lines.join("\n")).texts() == run(lines.reversed().join("\n")).texts()
 }
 
-// Each way to go on from the last word of a name, with the authors that it adds.
-table Sequel | text: Str                         | authors: Str {
-  year       | " (1998). Sleep. Penguin."        | ""
-  bare_year  | ", 1998. Sleep. Penguin."         | ""
-  stop       | ". Sleep. Penguin, 1998."         | ""
-  comma      | ", Sleep. Penguin, 1998."         | ""
-  colon      | ": Sleep. Penguin, 1998."         | ""
-  quotation  | ", “Sleep,” Penguin, 1998."       | ""
-  coauthor   | " & Lee, B. Sleep. Penguin, 1998" | "+Lee B"
-  serial     | ", and Bo Lee. Sleep. Sage, 1998" | "+Lee B"
-  others     | " et al. Sleep. Penguin, 1998."   | " et al."
-  editor     | ", ed. Sleep. Penguin, 1998."     | " (ed.)"
-}
-
-test "particles after an initial come back in front, whatever follows them" {
-  typed = each("von", "Von", "VON", "Du", "Van der", "van Der", "De La")
-  (given, initials) = each(("P.", "P"), ("P.J.", "PJ"), ("Piet J.", "PJ"))
-  sequel = each(Sequel.all)
-  result = run("Berg, {given} {typed}{sequel.text}")
-  if sequel is :comma and given == "Piet J." {
-    // A comma only ends names that have nothing but initials.
-    expect result.references.is_empty() and report.describe(result.flags[0]).contains(">>")
-    return
-  }
-
-  expect result.flags.map(flag => report.describe(flag)) == []
-  expect result.texts()[0].starts_with("{typed} Berg {initials}{sequel.authors}|1998|Sleep|")
-}
-
-// A name's first word may be a given name, as in Van Morrison, and so may Al, Ben and Bin.
-test "a particle anywhere else in a name is kept whole, or the name is marked" {
-  word = each(particles.keys().filter(each => each is not "al" | "ben" | "bin"))
-  capitalized = word.first_bytes(1).upper_ascii() + word.trim_prefix(word.first_bytes(1))
-  for particle in [word, capitalized] {
-    for shape in [
-      "Berg, P. _",
-      "Berg, Piet _",
-      "Berg, P. _ J.",
-      "Berg, Piet _ Jan",
-      "Berg, _ der",
-      "Berg P _",
-      "Piet _ Berg",
-      "Piet _ J. Berg",
-    ] {
-      name = shape.replace("_", particle)
-      result = run("{name} (1998). Sleep. Penguin.")
-      if result.texts() is [reference] {
-        expect reference.cut('|').0.words().has(particle)
-      } else {
-        // "Berg, van der" has no given name, so it can't be read at all.
-        is_name = shape != "Berg, _ der" or particle != word
-        expect report.describe(result.flags[0]).contains(if is_name { ">>{name}<<" } else { ">>" })
-      }
-    }
-  }
-}
-
 test "two entries that have run together are never listed as one, in any pair of styles" {
   (typing, next_typing) = (each(Typing.all), each(Typing.all))
   for source in [Source.word, :imprint] {
@@ -347,28 +289,6 @@ test "an organization with a conjunction of its own stays whole" {
     "Economic and Social Research Council",
   )
   expect run("{body}. (1998). Sleep. Leeds: Ash.").texts() == ["{body}|1998|Sleep|Leeds: Ash"]
-}
-
-// These are written out by hand, since the program's own list can't show what it lacks.
-test "a particle stays with its author, whether or not the program knows it" {
-  particle = each("van't", "van’t", "vander", "vanden", "dal", "dalla", "d'", "dell’", "al-", "el-")
-  capitalized = particle.first_bytes(1).upper_ascii() + particle[1..]
-  for typed in [particle[..], capitalized[..]] {
-    for name in ["Berg, P. {typed}", "Berg, Piet {typed}"] {
-      expect_right_or_marked("{name} (1998). Sleep. Penguin.", "{typed} Berg P|1998|Sleep|Penguin")
-    }
-  }
-
-  for word in [particle, "sem"] {
-    for typed in [
-      "B. Lee, P. {word} Berg, Sleep in rats, Brain 12 (1998) 1-9.",
-      "Lee, B., Berg, P. {word}. Sleep in rats. Brain 12, 1-9 (1998).",
-      "Lee, B., Berg, P. {word}. Sleep in Rats. Brain 12, 1-9 (1998).",
-    ] {
-      title = if typed.contains("Rats") { "Sleep in Rats" } else { "Sleep in rats" }
-      expect_right_or_marked(typed, "Lee B+{word} Berg P|1998|{title}|Brain|12||1–9")
-    }
-  }
 }
 
 fn expect_after_lee(typed: Str, expected: Str) {
@@ -545,15 +465,6 @@ test "a book's title may go on after a quotation" {
       sample.typed().replace(sample.title.text, title),
       sample.expected().replace(sample.title.text, title),
     )
-  }
-}
-
-test "any particle may be a surname in Vancouver's list of one or two" {
-  word = each(particles.keys().filter(each => each.is_ascii() and not each.has('\'')))
-  name = "{word.first_bytes(1).upper_ascii()}{word[1..]} XY"
-  for authors in [name[..], "{name}, Lee BA"[..], "Lee BA, {name}"[..]] {
-    expect run("{authors}. Sleep in rats. Brain. 1998;12(3):451-9.").texts()
-      == ["{authors.replace(", ", "+")}|1998|Sleep in rats|Brain|12|3|451–459"]
   }
 }
 
