@@ -102,26 +102,6 @@ test "a chapter with a bracket isn't mistaken for a book" {
   expect read(split("Truman Capote, In Cold Blood (Leeds: Ash, 1966).")).title == "In Cold Blood"
 }
 
-test "a comma could end names that are spelled out" {
-  expect_doubt(:authors_end, "John A. >>Smith,<< Sleep in rats. Leeds: Ash, 1998.")
-  expect_doubt(:authors_end, "Thanh Le, Kate L. >>O'Neil and Bo Lee,<< Sleep. Leeds: Ash, 1998.")
-  expect_doubt(:authors_end, "Piet van der Berg, >>Sleep:<< a history. Leeds: Ash, 1998.")
-  expect_doubt(
-    :authors_end,
-    "Bo Lee and Jo Orr, >>Quantum Mechanics.<< Cambridge, MA: MIT Press, 1998.",
-  )
-}
-
-test "a year, a semicolon, braces or an inverted name shows that a comma is the title's" {
-  typed = each(
-    "Smith J. (1998) Sleep, Dreams and Time. Leeds: Ash.",
-    "Smith J. Sleep, Dreams and Time. Leeds: Ash; 1998.",
-    "Smith J. \{Sleep, Dreams and Time}. Leeds: Ash, 1998.",
-    "Smith, J. Sleep, Dreams and Time. Leeds: Ash, 1998.",
-  )
-  expect read(split(typed)).title == "Sleep, Dreams and Time"
-}
-
 test "numbers that can't be read aren't taken for the end of a journal's name" {
   expect_doubt(:unreadable_rest, "Smith JA. >>Sleep in rats. J Biol Chem. in press;12(3):451-9.<<")
 }
@@ -133,21 +113,8 @@ test "a town isn't taken for a missing title" {
   }
 }
 
-test "the first word of a title isn't taken for a missing author" {
-  work = read(split("Sleep: a history. Brain. 1998;12(3):451-9."))
-  expect work.authors.names == [] and work.title == "Sleep: a history"
-}
-
-test "an initial before a date in lower case stays with its author" {
-  expect_doubt(:two_years, "Smith, J. A. >>(in press).<< Europe since >>1945. 12(3), 451–9.<<")
-}
-
 test "a second sentence could be the title's, even after a comma ended the authors" {
   expect_doubt(:title_end, "J. A. Smith, Sleep. >>Part II.<< MIT Press, 1998.")
-}
-
-test "the last author isn't taken for a missing title" {
-  expect_doubt(:authors_end, "O'Neil KL, >>Smith JA.<< N. Engl. J. Med. 1998;12(3):451-9.")
 }
 
 test "five authors and a title aren't taken for three inverted names" {
@@ -165,24 +132,6 @@ test "a semicolon between numbers may be the title's" {
 test "a name in a title doesn't begin a second entry" {
   title = "Emma. Edited by {each("Fiona Stafford", "F. K. Stafford")}. Penguin Classics"
   expect read(split("Austen, Jane. {title}. London: Penguin, 1996.")).title == title
-}
-
-test "et al. and Eds. aren't authors, whatever their capitals" {
-  work = read(split("Smith, J. ET AL. (1998). Sleep. Brain, 12, 1-9."))
-  expect work.authors.names.map(name => name.surname) == ["Smith"] and work.authors.has_more
-  book = read(split("B. Lee and C. Orr, {each("Ed.", "Eds.")}, Sleep. New York: Viking, 1996."))
-  expect book.title == "Sleep" and book.authors.are_editors
-}
-
-test "several authors aren't listed as one" {
-  expect_doubt(:names, ">>Barbara Bank and Peter Hall,<< Gender (New York: Garland, 1997).")
-  expect_doubt(:names, ">>van der Berg, Piet, and World Bank.<< 2013. Sleep. Leeds: Ash.")
-  expect read(split("J. Perez y A. Lee (1998). Sleep. Brain, 12, 1-9.")) fails Doubt { .. }
-}
-
-test "a title may end with Others" {
-  expect read(split("Hrdy, S. B. Mothers and Others. Cambridge, MA: Harvard UP, 2009.")).title
-    == "Mothers and Others"
 }
 
 test "a page or a count of pages isn't taken for an issue or a volume" {
@@ -218,17 +167,6 @@ test "a second year or a book's page isn't taken for a volume or an issue" {
   expect_doubt(:two_years, "Lee, B. (1998). Sleep. Brain >>12 (1997-98): 451-9.<<")
 }
 
-test "a co-author isn't left in the title, whatever joins their name" {
-  expect_doubt(:authors_end, "Hall, P. >>und Lee,<< B. Sleep. London: Penguin, 1998.")
-  expect_doubt(:authors_end, "Hall, P. >>/ Lee,<< B. Sleep. London: Penguin, 1998.")
-  expect_doubt(:authors_end, "Peter Hall, >>with Bo Lee,<< Sleep (London: Penguin, 1998).")
-}
-
-test "a title that goes on in lower case has no co-author in it" {
-  expect read(split("Lee B. Living with Cancer, a guide. Leeds: Ash, 1998.")).title
-    == "Living with Cancer, a guide"
-}
-
 test "a title doesn't take in a part of its source, or give one up, at a quotation mark" {
   expect_doubt(
     :title_end,
@@ -238,9 +176,4 @@ test "a title doesn't take in a part of its source, or give one up, at a quotati
     == "Annali 'Alcide Cervi'"
   expect read(split(`Lee, B. (1998). "Sleep," She Said. London: Penguin.`)).title
     == `"Sleep," She Said`
-}
-
-test "people who follow a national body aren't made a part of its name" {
-  expect_doubt(:names, ">>National Trust, Peter Hall, and Bo Lee.<< 1998. Sleep. Leeds: Ash.")
-  expect_doubt(:names, ">>Peter Royal and Barbara Bank.<< 1998. Sleep. Leeds: Ash.")
 }

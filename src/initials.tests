@@ -1,5 +1,7 @@
 // Types names that have an initial of two letters in each form, by hand.
+import server/scenarios
 import ./citation
+import ./tests/command { expect_list }
 import ./tests/samples { joined }
 import ./words { split }
 
@@ -110,4 +112,25 @@ test "one capital settles an initial of two letters, and braces settle a surname
   )
   expect shown(text) == "{surnames}|Anyons|Rest"
   expect shown("Manin Yu, Lee B. Anyons. Brain. 2003;12:451-9.") is none
+}
+
+test "an initial of two letters is set aside, and an author called Yu isn't" with scenarios {
+  expect_list(
+    typed: [
+      `A. Yu. Kitaev, "Anyons," Ann. Phys., vol. 303, pp. 2-30, 2003.`,
+      "Ivanov, A. Yu. & Lee, B. Sleep in rats. Brain 12, 451-459 (1998).",
+      "Wm. James, Psychology (New York: Holt, 1890).",
+      "Ovchinnikov YuA, Abdulaev NG. Sleep in rats. Brain. 1998;12:451-9.",
+      "Wang X-m. Sleep in rats. Brain. 1998;12:451-9.",
+      `A. Yu, "Anyons," Brain, vol. 303, pp. 2-30, 2003.`,
+      "J. Smith and B. Yu. Sleep in rats. Brain, 12(3):451-9, 1998.",
+      "Kitaev, A. Yu. (2003). Anyons. Annals of Physics, 303, 2-30.",
+    ],
+    listed: [
+      "A | Kitaev 2003 | Kitaev, A. Y. | Anyons | Annals of Physics | 303 | 2–30",
+      "A | Smith and Yu 1998 | Smith, J. and Yu, B. | Sleep in rats | Brain | 12(3) | 451–459",
+      "A | Yu 2003 | Yu, A. | Anyons | Brain | 303 | 2–30",
+    ],
+    reported: [">>Yu.<< Kitaev", ">>Yu.<< & Lee", ">>Wm.<<", ">>YuA,<<", ">>X-m.<<"],
+  )
 }

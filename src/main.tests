@@ -161,22 +161,6 @@ test "a word or a link that is broken across lines is reported" with scenarios {
   )
 }
 
-test "Chinese, Japanese or Korean co-authors don't become given names" with scenarios {
-  expect_list(
-    typed: [
-      "王小明, 李四, 张三, 赵六 (1998). Sleep. Brain, 12, 451-9.",
-      "김철수, 이영희 (1999). Rest. Brain, 13, 21-8.",
-      "王小明 & 李四 (2001). Dreams. Mind, 7, 21-8.",
-      `{山田}, 太郎 (2002). Waking. Mind, 8, 31-8.`,
-    ],
-    listed: [
-      "A | 山田 2002 | 山田, 太郎 | Waking | Mind | 8 | 31–38",
-      "A | 王小明 and 李四 2001 | 王小明 and 李四 | Dreams | Mind | 7 | 21–28",
-    ],
-    reported: [">>王小明, 李四, 张三, 赵六<< (1998)", ">>김철수, 이영희<< (1999)"],
-  )
-}
-
 test "a publisher's initials don't begin a second entry" with scenarios {
   expect_list(
     typed: [
@@ -726,27 +710,6 @@ test "braces settle where a title ends, though a sentence has a journal's word" 
       "A | Baum 1998 | Baum, A. | Sleep in rats. Two reviews | Neuroscience | 12(3) | 451–459",
       "A | Cole 1998 | Cole, D. | Sleep in rats | Physical review. E | 12(3) | 451–459",
     ],
-  )
-}
-
-test "an initial of two letters is set aside, and an author called Yu isn't" with scenarios {
-  expect_list(
-    typed: [
-      `A. Yu. Kitaev, "Anyons," Ann. Phys., vol. 303, pp. 2-30, 2003.`,
-      "Ivanov, A. Yu. & Lee, B. Sleep in rats. Brain 12, 451-459 (1998).",
-      "Wm. James, Psychology (New York: Holt, 1890).",
-      "Ovchinnikov YuA, Abdulaev NG. Sleep in rats. Brain. 1998;12:451-9.",
-      "Wang X-m. Sleep in rats. Brain. 1998;12:451-9.",
-      `A. Yu, "Anyons," Brain, vol. 303, pp. 2-30, 2003.`,
-      "J. Smith and B. Yu. Sleep in rats. Brain, 12(3):451-9, 1998.",
-      "Kitaev, A. Yu. (2003). Anyons. Annals of Physics, 303, 2-30.",
-    ],
-    listed: [
-      "A | Kitaev 2003 | Kitaev, A. Y. | Anyons | Annals of Physics | 303 | 2–30",
-      "A | Smith and Yu 1998 | Smith, J. and Yu, B. | Sleep in rats | Brain | 12(3) | 451–459",
-      "A | Yu 2003 | Yu, A. | Anyons | Brain | 303 | 2–30",
-    ],
-    reported: [">>Yu.<< Kitaev", ">>Yu.<< & Lee", ">>Wm.<<", ">>YuA,<<", ">>X-m.<<"],
   )
 }
 

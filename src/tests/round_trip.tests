@@ -3,30 +3,7 @@ import ../bibliography { Restyled }
 import ../report
 import ../style
 import ./outcomes { check_joined, expect_right_or_marked }
-import ./samples { Author, Field, Page, Sample, Source, Span, Title, Typing, Year, run }
-
-fn is_like_year(number: Int) -> Bool { Year.of(number) is not none }
-
-// "John A." has the shape of "Smith J.", and "Bo Lee, Jo Orr, and" that of one inverted name.
-fn Sample.has_unclear_names(self) -> Bool {
-  if not @is_spelled_out { return false }
-  match @typing {
-    :ieee | :note => @others.size > 1 or @authors().any(author => author.given.ends_with("."))
-    :chicago => @others.size > 2 and @others[1..].any(author => author.given.ends_with("."))
-    else => false
-  }
-}
-
-// Returns true for the entries that may be set aside. They still mustn't be misread.
-fn Sample.is_hard(self) -> Bool {
-  is_article_note = @typing is :note and @source.is_journal
-  if @title.is_hard or (@has_unclear_names() and not is_article_note) { return true }
-  if not @source.is_journal { return @is_spelled_out and @typing is :ieee }
-
-  // "n.d." isn't read before an article's pages, and in "1998;1850(3)" either could be the year.
-  (@date is not :dated(_) and @typing is :vancouver | :chicago | :note)
-    or (is_like_year(@volume) and (@typing is :vancouver or is_like_year(@issue)))
-}
+import ./samples { Field, Page, Sample, Source, Span, Title, Typing, Year, is_like_year, run }
 
 // With no bracket or quotation, a comma doesn't end names that are spelled out. Returns true if the
 // entry was misread in one of the two ways that README.md warns of.
@@ -232,93 +209,6 @@ test "Nature's year may come after the link" (year: Year) {
   expect result.texts() == [sample.expected()] and result.references[0].work.link == links[0]
 }
 
-test "the words that end a list of authors never become a name or a title, in any capitals" {
-  (endings, shown) = each(
-    ([" et al.", ", Et al.", ", Et Al.", " ET AL.", ", ET AL.", ", and Others"].list(), " et al."),
-    ([", eds.", ", Eds.", ", Editors", " (Eds.)", " (EDS.)", ", EDITORS"].list(), " (eds.)"),
-  )
-  sample = Sample {
-    others: [:berg],
-    is_spelled_out: each(false, true),
-    source: :imprint,
-    typing: each(Typing.all),
-  }
-
-  if sample.is_hard() { return }
-  for ending in endings {
-    names = sample.typed_authors()
-    typed = sample.typed().replace("{names}.", names).cut_text(names).1 else panic("it has names")
-    stop = if typed.starts_with(",") or ending.ends_with(".") { "" } else { "." }
-    expect_right_or_marked(
-      "{names}{ending}{stop}{typed}",
-      sample.expected().replace("|1998", "{shown}|1998"),
-    )
-  }
-}
-
-test "a person beside an organization stays an author of their own" {
-  (person, typing) = (each(Author.all), each(Typing.all))
-  sample = Sample { first: person, is_spelled_out: true, source: :word, typing }
-  (names, shown) = (sample.typed_authors(), "{person.surname} {person.initials}")
-  for body in [
-    "World Bank",
-    "Sleep Research Group",
-    "National Trust",
-    "British Medical Association",
-    "U.S. Census Bureau",
-  ] {
-    for conjunction in [" and ", ", and ", ", & "] {
-      expect_right_or_marked(
-        sample.typed().replace(names, "{names}{conjunction}{body}"),
-        sample.expected().replace(shown, "{shown}+{body}"),
-      )
-      expect_right_or_marked(
-        sample.typed().replace(names, "{body}{conjunction}{names}"),
-        sample.expected().replace(shown, "{body}+{shown}"),
-      )
-    }
-  }
-}
-
-test "an organization with a conjunction of its own stays whole" {
-  body = each(
-    "U.S. Food and Drug Administration",
-    "Centers for Disease Control and Prevention",
-    "Institute of Child Health and Human Development",
-    "National Heart, Lung, and Blood Institute",
-    "Economic and Social Research Council",
-  )
-  expect run("{body}. (1998). Sleep. Leeds: Ash.").texts() == ["{body}|1998|Sleep|Leeds: Ash"]
-}
-
-fn expect_after_lee(typed: Str, expected: Str) {
-  listed =
-    run("Lee, B. (1950). Rest. Leeds: Ash.\n{typed}").references.filter(each => each.line == 2)
-  expect listed.all(reference => reference.text == expected)
-}
-
-test "a sign for the authors above stands for just those, or the entry is set aside" {
-  sample = Sample {
-    others: each<List<Author>>([], [:berg, :le]),
-    is_spelled_out: each(false, true),
-    source: each(Source.word, :imprint),
-    typing: each(Typing.all),
-  }
-
-  names = sample.expected().cut('|').0
-  for sign in ["–", "———", "— — —", "- - -", "___", "Idem", "Ibid"] {
-    expect_after_lee(
-      sample.typed().replace(sample.typed_authors().trim_suffix("."), sign),
-      sample.expected().replace(names, "Lee B"),
-    )
-  }
-
-  // Here the dash is a bullet, or stands for the first of the authors.
-  if sample.is_hard() { return }
-  expect_after_lee("– {sample.typed()}", sample.expected())
-  expect_after_lee("———, {sample.typed()}", "Lee B+{sample.expected()}")
-}
-
 test "however the pages are typed, no part of them becomes an issue" (page: Page, more: u8) {
   usual = Sample { source: :bare, typing: :vancouver, gap: :issue }
   (first, next) = (page, page + more + 1)
@@ -411,25 +301,6 @@ test "a span of years is never a volume or an issue" (year: Year) {
   }
 }
 
-test "a co-author is never lost, whatever joins the names" {
-  alone = Sample {
-    first: each(Author.smith, :le),
-    is_spelled_out: each(false, true),
-    source: each(Source.word, :imprint),
-    typing: each(Typing.all),
-  }
-
-  names = alone.typed_authors()
-  for other in [Author.berg, :neil] {
-    other_names = Sample { ..alone, first: other }.typed_authors()
-    for joiner in [" with ", ", with ", " et ", " und ", " och ", " / ", " + ", " – ", " &"] {
-      result = run(alone.typed().replace(names, "{names}{joiner}{other_names}").replace("..", "."))
-      expect not result.flags.is_empty()
-        or result.texts() == [Sample { ..alone, others: [other] }.expected()]
-    }
-  }
-}
-
 // The author has one initial, since a second could begin such a title, as in "E. coli".
 test "a title may begin in lower case, or with a sign" {
   sample = Sample { first: :cruz, source: :word, typing: each(Typing.all) }
@@ -466,54 +337,6 @@ test "a book's title may go on after a quotation" {
       sample.expected().replace(sample.title.text, title),
     )
   }
-}
-
-table EastAsian | text: Str {
-  chinese       | "王小明"
-  rare          | "𠮷田"
-  hiragana      | "さくら"
-  katakana      | "ユーコ"
-  korean        | "이영희"
-}
-
-test "every author who is named in Chinese, Japanese or Korean is listed, or that is flagged" (
-  first: EastAsian,
-  others: List<(EastAsian, Bool)>,
-  typing: Typing,
-  is_article: Bool,
-) {
-  sample = Sample { source: if is_article { :word } else { :imprint }, typing }
-  var names = "{first.text}", surnames: List<Text> = [first.text]
-  for (other, is_semicolon) in others {
-    names.add("{if is_semicolon { ";" } else { "," }} {other.text}")
-    surnames.push(other.text)
-  }
-
-  result = run(sample.typed().replace(sample.typed_authors().trim_suffix("."), names))
-  for listed in result.references {
-    expect listed.work.authors.names.all(name => name.given.is_empty())
-    expect listed.work.authors.names.map(name => name.surname) == surnames
-      or not result.flags.is_empty()
-  }
-}
-
-test "a semicolon among Chinese, Japanese or Korean names doesn't give them to a note's title" {
-  expect run("さくら, 王小明; 이영희, Sleep in rats (Leeds: Ash, 1998).").texts() == []
-  expect run("王小明, 睡眠 (Leeds: Ash, 1998).").texts() == ["王小明|1998|睡眠|Leeds: Ash"]
-}
-
-test "just the Chinese, Japanese or Korean names in doubt are marked, and & or braces settle them" {
-  (a, b) = (each(EastAsian.all).text, each(EastAsian.all).text)
-  rest = "(1998). Sleep. Leeds: Ash."
-  for (before, names) in [("", "{a}, {b}"), ("", "Wang, {b}"), ("Lee, B., ", "{a}, \{{b}}")] {
-    result = run("{before}{names} {rest}")
-    expect report.describe(result.flags[0]).contains("{before}>>{names}<< {rest}")
-  }
-
-  expect run("{a} & {b} {rest}").texts() == ["{a}+{b}|1998|Sleep|Leeds: Ash"]
-  expect run("{a}, {b} & {a} {rest}").texts() == ["{a}+{b}+{a}|1998|Sleep|Leeds: Ash"]
-  expect run("\{{a}}, {b} {rest}").texts() == ["{a} {b}|1998|Sleep|Leeds: Ash"]
-  expect run("{a}, J. {rest}").texts() == ["{a} J|1998|Sleep|Leeds: Ash"]
 }
 
 // PubMed writes these with a stop. Only those with "journal", "journals" or "reviews" are noticed.

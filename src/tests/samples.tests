@@ -190,6 +190,29 @@ pub fn Sample.expected(self) -> Text {
   "{head}|{journal}|{@shown(:volume, "{@volume}")}|{issue}|{pages}"
 }
 
+pub fn is_like_year(number: Int) -> Bool { Year.of(number) is not none }
+
+// "John A." has the shape of "Smith J.", and "Bo Lee, Jo Orr, and" that of one inverted name.
+pub fn Sample.has_unclear_names(self) -> Bool {
+  if not @is_spelled_out { return false }
+  match @typing {
+    :ieee | :note => @others.size > 1 or @authors().any(author => author.given.ends_with("."))
+    :chicago => @others.size > 2 and @others[1..].any(author => author.given.ends_with("."))
+    else => false
+  }
+}
+
+// Returns true for the entries that may be set aside. They still mustn't be misread.
+pub fn Sample.is_hard(self) -> Bool {
+  is_article_note = @typing is :note and @source.is_journal
+  if @title.is_hard or (@has_unclear_names() and not is_article_note) { return true }
+  if not @source.is_journal { return @is_spelled_out and @typing is :ieee }
+
+  // "n.d." isn't read before an article's pages, and in "1998;1850(3)" either could be the year.
+  (@date is not :dated(_) and @typing is :vancouver | :chicago | :note)
+    or (is_like_year(@volume) and (@typing is :vancouver or is_like_year(@issue)))
+}
+
 pub const articles_and_books = [
   `article = {authors}|{year}|{title}|{journal}|{volume}|[{issue}]|{pages}`,
   `book = {authors}|{year}|{title}|[{place}: ]{publisher}`,
