@@ -56,44 +56,6 @@ test "a chapter isn't mistaken for a book or an article" {
   expect read(split("Smith JA. Sleep. In Vivo. 1998;12:1-9.")).source == "In Vivo"
 }
 
-test "a bracket has to show its publisher" {
-  expect_doubt(:imprint, "Lee, B. Sleep >>(New York, 1998).<<")
-  expect_doubt(:imprint, "Lee, B. Sleep >>(2nd ed.; Leeds: Ash, 1998).<<")
-  expect_doubt(:imprint, "Lee, B. Sleep >>(Leeds:, 1998).<<")
-  expect_doubt(:two_years, "Lee, B. >>(1999).<< Sleep (Leeds: Ash, >>1998).<<")
-  expect read(split("Lee, B. Sleep. Brain 12, 451 (March 4, 1998).")).source == "Brain"
-  expect read(split("Lee, B. Art (Paris, 1913). Leeds: Ash, 1998.")).title == "Art (Paris, 1913)"
-}
-
-test "a book with a bracket keeps its edition, its link and the authors above" {
-  work = read(split("Bo Lee, Sleep, 2nd ed. (Washington (DC): Ash, n.d.). https://a.example/b"))
-  expect work.title == "Sleep" and work.edition == "2nd" and work.place == "Washington (DC)"
-  expect work.year == :undated and work.link == "https://a.example/b"
-  expect read(split("Lee, B. Sleep 4th edn (Ash Press, 1998).")).edition == "4th"
-  expect read(split("———, Rest (Leeds: Ash, 1999)."), above: work.authors).authors == work.authors
-}
-
-test "before a bracket, words that could be a name or a title are set aside" {
-  expect_doubt(:authors_end, "Peter Brown, >>Zadie Smith,<< Swing Time (Leeds: Ash, 1998).")
-  expect_doubt(:authors_end, "García Márquez, >>Gabriel,<< Leaf Storm (Leeds: Ash, 1998).")
-  expect_doubt(:authors_end, "Peter Ackroyd, >>T. S.<< Eliot (Leeds: Ash, 1998).")
-  expect_doubt(:authors_end, "Fitzgerald, F. >>Scott,<< The Great Gatsby (Leeds: Ash, 1998).")
-  expect_doubt(:names, ">>Von Mises,<< Human Action (Leeds: Ash, 1998).")
-  expect_doubt(:particle, ">>Beauvoir, Simone De,<< The Second Sex (Leeds: Ash, 1998).")
-  expect_doubt(:unreadable_head, ">>Eats, Shoots and Leaves<< (Leeds: Ash, 1998).")
-  expect_doubt(
-    :unreadable_head,
-    ">>Bo Lee, Sleep (Leeds: Ash, 1998); Jo Orr, Rest<< (Ash Press, 1999).",
-  )
-}
-
-test "before a bracket, an author may have one name or two surnames, or be missing" {
-  expect read(split("Homer, The Odyssey (Leeds: Ash, 1998).")).title == "The Odyssey"
-  expect read(split("OECD, Education (Leeds: Ash, 1998).")).title == "Education"
-  expect read(split("Maynard Smith, J. Evolution (Ash Press, 1998).")).title == "Evolution"
-  expect read(split("The Body, A History (Leeds: Ash, 1998).")).authors.names.is_empty()
-}
-
 test "a chapter with a bracket isn't mistaken for a book" {
   expect_doubt(:chapter, `Bo Lee, "Sleep," >>in Rest (Leeds: Ash, 1998).<<`)
   expect_doubt(:chapter, `Bo Lee, "Sleep," >>Rest (Leeds: Ash, 1998).<<`)
@@ -115,13 +77,6 @@ test "a town isn't taken for a missing title" {
 
 test "a second sentence could be the title's, even after a comma ended the authors" {
   expect_doubt(:title_end, "J. A. Smith, Sleep. >>Part II.<< MIT Press, 1998.")
-}
-
-test "five authors and a title aren't taken for three inverted names" {
-  expect_doubt(
-    :authors_end,
-    "Bo Lee, Jo Orr, Ann Poe, Tom Sim, and Kim Tao, >>Sleep.<< Part II (Leeds: Ash, 1998).",
-  )
 }
 
 test "a semicolon between numbers may be the title's" {

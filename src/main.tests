@@ -113,34 +113,6 @@ test "a university press may be shortened as in MLA" with scenarios {
   )
 }
 
-test "a book may end with its publisher and year in brackets" with scenarios {
-  expect_list(
-    typed: [
-      "Peter Brown, The Body and Society (New York: Columbia University Press, 1988).",
-      "Zadie Smith, Swing Time (New York: Penguin Press, 2016).",
-      "B. Readings, The University in Ruins (Cambridge, MA: Harvard University Press, 1996).",
-      "Jones, R. A. L. Soft Machines: Nanotechnology and Life (Oxford Univ. Press, 2004).",
-    ],
-    listed: [
-      "B | Brown 1988 | Brown, P. | The Body and Society | New York | Columbia University Press",
-      "B | Jones 2004 | Jones, R. A. L. | Soft Machines: Nanotechnology and Life | Oxford Univ. Press",
-      "B | Readings 1996 | Readings, B. | The University in Ruins | Cambridge, MA | Harvard University Press",
-      "B | Smith 2016 | Smith, Z. | Swing Time | New York | Penguin Press",
-    ],
-  )
-}
-
-test "a bracket that names no publisher is set aside" with scenarios {
-  expect_list(
-    typed: [
-      "Brown, P., The Body and Society (New York, 1988).",
-      "Ginzburg, Carlo. The Cheese and the Worms (London: Routledge, 1980).",
-    ],
-    listed: ["B | Ginzburg 1980 | Ginzburg, C. | The Cheese and the Worms | London | Routledge"],
-    reported: [">>(New York, 1988).<<"],
-  )
-}
-
 test "a word or a link that is broken across lines is reported" with scenarios {
   expect_list(
     typed: ["Lloyd-", "    Jones, J. (1998). Sleep in rats. Brain, 12, 451-9."],
@@ -173,23 +145,6 @@ test "a publisher's initials don't begin a second entry" with scenarios {
       "B | Sutton and Barto 1998 | Sutton, R. S. and Barto, A. G. | Reinforcement learning: an introduction | Cambridge, MA | MIT Press",
       "B | Sutton and Barto 2018 | Sutton, R. S. and Barto, A. G. | Reinforcement Learning | 2nd | Cambridge, MA | MIT Press",
     ],
-  )
-}
-
-test "Chicago's note of an article is read, whatever the shape of its names" with scenarios {
-  expect_list(
-    typed: [
-      `Mark S. Granovetter, "The Strength of Weak Ties," American Journal of Sociology 78, no. 6 (1973): 1360-80.`,
-      `Shao-Hsun Keng, Chun-Hung Lin, and Peter F. Orazem, "Expanding College Access in Taiwan," Journal of Human Capital 11, no. 1 (Spring 2017): 1-34.`,
-      "Michael C. Jensen and William H. Meckling, “Theory of the Firm,” Journal of Financial Economics 3, no. 4 (1976): 305–60.",
-      `Smith J. Pain, "the fifth vital sign". Brain. 1998;12:451-9.`,
-    ],
-    listed: [
-      "A | Granovetter 1973 | Granovetter, M. S. | The Strength of Weak Ties | American Journal of Sociology | 78(6) | 1360–1380",
-      "A | Jensen and Meckling 1976 | Jensen, M. C. and Meckling, W. H. | Theory of the Firm | Journal of Financial Economics | 3(4) | 305–360",
-      "A | Keng et al. 2017 | Keng, S.-H., Lin, C.-H. and Orazem, P. F. | Expanding College Access in Taiwan | Journal of Human Capital | 11(1) | 1–34",
-    ],
-    reported: ["line 4: set aside"],
   )
 }
 

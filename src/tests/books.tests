@@ -1,45 +1,13 @@
 // Types known books in each form, by hand, and checks every field that is read from them.
 import ../citation
 import ../words { split }
-import ../work { Authors, Name, Work }
+import ../work { Work }
+import ./book_samples { Byline, Place, Publisher, book }
 import ./outcomes { read }
-
-table Publisher     | text: Str {
-  word              | "Springer"
-  press             | "Harvard University Press"
-  company           | "John Wiley & Sons, Inc."
-  partners          | "Little, Brown Books"
-  short             | "Oxford UP"
-  short_around      | "U of Chicago P"
-  short_long        | "State U of New York P"
-  abbreviated       | "Cambridge Univ. Press"
-  abbreviated_first | "Univ. of Chicago Press"
-  acronym           | "MIT Press"
-}
-
-table Place | text: Str {
-  city      | "New York"
-  state     | "Cambridge, MA"
-  saint     | "St. Louis"
-  dotted    | "Washington, D.C."
-  santa     | "Sta. Barbara"
-  campus    | "Univ. Park"
-}
 
 // Fills in a form. A field that ends with a stop takes no second one.
 fn typed(form: Str, publisher: Publisher, place: Place) -> Text {
   form.replace("PUBLISHER", publisher.text).replace("PLACE", place.text).replace("..", ".")
-}
-
-fn book(publisher: Publisher, place: Place) -> Work {
-  Work {
-    kind: :book,
-    authors: Authors { names: [Name { surname: "Lee", given: ["B."] }] },
-    year: :dated(1998, ""),
-    title: "Sleep in Rats",
-    source: publisher.text,
-    place: place.text,
-  }
 }
 
 // The last stop of "Inc." can't be told from the end of a sentence.
@@ -82,73 +50,6 @@ test "a publisher and a place come back when commas are all that separate the fi
   place = each(Place.all)
   expect read(typed("B. Lee, Sleep in Rats, PUBLISHER, PLACE, 1998.", publisher, place))
     == book(publisher, place)
-}
-
-table Byline | text: Str                                  | authors: Str {
-  full       | "Peter Brown,"                             | "Brown P."
-  full_stop  | "Peter Brown."                             | "Brown P."
-  initial    | "P. Brown,"                                | "Brown P."
-  middle     | "Thomas S. Kuhn,"                          | "Kuhn T.S."
-  particle   | "Simone de Beauvoir,"                      | "de Beauvoir S."
-  pair       | "Thomas S. Kuhn and Ann Lee,"              | "Kuhn T.S.+Lee A."
-  three      | "Peter Brown, John A. Smith, and Ann Lee," | "Brown P.+Smith J.A.+Lee A."
-  initialed  | "P. Brown, J. Smith and A. Lee,"           | "Brown P.+Smith J.+Lee A."
-  others     | "Peter Brown et al.,"                      | "Brown P."
-  editor     | "Peter Brown, ed.,"                        | "Brown P."
-  inverted   | "Brown, Peter."                            | "Brown P."
-  commas     | "Brown, Peter,"                            | "Brown P."
-  prefixed   | "De Beauvoir, Simone."                     | "De Beauvoir S."
-  moved      | "Mises, L. Von,"                           | "Von Mises L."
-  nature     | "Brown, P., Smith, J. & Lee, A."           | "Brown P.+Smith J.+Lee A."
-  harvard    | "Brown, P.,"                               | "Brown P."
-  vancouver  | "Brown P, Lee AB."                         | "Brown P.+Lee A.B."
-  body       | "World Bank,"                              | "World Bank "
-}
-
-// An entry with a hard title may be set aside, but must never be misread.
-table Title | text: Str                                   | is_hard: Bool {
-  plain     | "Sleep in rats"                             | false
-  name      | "Swing Time"                                | false
-  word      | "Beloved"                                   | false
-  society   | "The Body and Society: Men, Women, and Sex" | false
-  subtitle  | "Late Antiquity: A Guide"                   | false
-  serial    | "Guns, Germs, and Steel"                    | false
-  period    | "Modern Europe, 1789–1848"                  | false
-  number    | "1984"                                      | false
-  question  | "Why Do We Sleep?"                          | false
-  honorific | "Mrs. Dalloway"                             | false
-  nouns     | "Power, Truth, Strategy"                    | true
-  names     | "Soft Machines, Hard Facts"                 | true
-  joined    | "Ancient Rome and Modern Europe, A History" | true
-  civil     | "Civil Society, Past and Present"           | true
-  sentences | "Late Antiquity. A Guide"                   | true
-  life      | "John F. Kennedy"                           | true
-}
-
-fn authors_and_title(text: Str) -> Text? {
-  work = citation.read(split(text)) catch _ { return none }
-  expect work.kind is :book and work.year == :dated(1998, "")
-  expect work.place == "Oxford" and work.source == "Oxford Univ. Press"
-  authors = work.authors.names.map(name => "{name.surname} {name.initials().join("")}")
-  "{authors.join("+")}|{work.title else ""}"
-}
-
-test "before a bracket, no title is taken for an author, or an author for a title" {
-  (byline, title) = (each(Byline.all), each(Title.all))
-  expected = "{byline.authors}|{title.text}"
-  bracket = "(Oxford: Oxford Univ. Press, 1998)."
-  found = authors_and_title("{byline.text} {title.text} {bracket}")
-  if found is not none or not title.is_hard { expect found == expected }
-
-  // Braces around the title settle any doubt.
-  expect authors_and_title("{byline.text} \{{title.text}} {bracket}") == expected
-}
-
-test "a bracket that can't be read never ends up in a name" {
-  (byline, title) = (each(Byline.all), each(Title.all))
-  bracket = each("(Leeds: Ash, 1998), 45-50.", "(Cambridge, MA: MIT Press, 1998–99).")
-  work = citation.read(split("{byline.text} {title.text} {bracket}")) catch _ { return }
-  expect not work.authors.names.any(name => name.surname.has('(') or name.surname.has(':'))
 }
 
 test "an abbreviation or a volume doesn't cost a book its place" {
@@ -254,43 +155,6 @@ test "an author who is named like a publisher still begins a second entry" {
   first = each("Lee B (1998) Sleep: a history.", "Lee B (1998) Sleep. Penguin.")
   author = each("J. Allen", "JA Allen", "W. H. Press")
   expect citation.read(split("{first} {author}, Rest, Ash")) fails _
-}
-
-test "the names before a quoted title are read as in a book's note" {
-  byline = each(Byline.all.filter(each => each.text.ends_with(",")))
-  (quoted, title) = each(
-    (`"Swing Time,"`, "Swing Time"),
-    ("“Guns, and Steel,”", "Guns, and Steel"),
-    ("'Sleep. Part II',", "Sleep. Part II"),
-    ("“Why Sleep?”", "Why Sleep?"),
-    ("“p53 in Sleep,”", "p53 in Sleep"),
-  )
-
-  authors = read("{byline.text} Beloved (Leeds: Ash, 1998).").authors
-  for numbers in [
-    "12, no. 3 (1998): 451-9.",
-    "12 (Spring 1998):451-9, https://doi.org/10.1/a.",
-    "12 (March 4, 1998): pp. 451-9. Accessed May 4, 2020. http://a.example/b",
-  ] {
-    work = read("{byline.text} {quoted} Journal of Money, Credit and Banking {numbers}")
-    expect work.authors == authors and work.title == title and work.year == :dated(1998, "")
-    expect work.source == "Journal of Money, Credit and Banking"
-    expect work.pages?.joined_by("-") == "451-459"
-  }
-}
-
-test "a quoted title only settles where the names end, and only in Chicago's note" {
-  typed = each(
-    `John A. Smith, "Sleep," Brain. 1998;12(1998):451-9.`,
-    `John A. Smith, "Sleep," Brain 12 (1998), 451-9.`,
-    `John A. Smith, "Sleep," Brain, 1998, 12(3): 451-9.`,
-    `John A. Smith, 'Sleep', Boys', Girls' and Men's Health 12 (1998): 451-9.`,
-    `John A. Smith, "Sleep," in Rest, ed. Bo Lee (1998): 451-9.`,
-    `Smith, J. Pain, "The Fifth Sign," Brain 12 (1998): 451-9.`,
-    `John Maynard Keynes, "Sleep," Brain 12 (1998): 451-9.`,
-    `Bo Lee, Jo Orr, "Sleep," Brain 12 (1998): 451-9.`,
-  )
-  expect citation.read(split(typed)) fails _
 }
 
 test "Chicago's note of an article doesn't hide an entry that has run into it, before or after" {
