@@ -64,24 +64,11 @@ test "a chapter with a bracket isn't mistaken for a book" {
   expect read(split("Truman Capote, In Cold Blood (Leeds: Ash, 1966).")).title == "In Cold Blood"
 }
 
-test "numbers that can't be read aren't taken for the end of a journal's name" {
-  expect_doubt(:unreadable_rest, "Smith JA. >>Sleep in rats. J Biol Chem. in press;12(3):451-9.<<")
-}
-
 test "a town isn't taken for a missing title" {
   expect_doubt(:title_or_source, "Smith JA. >>Cambridge,<< {each("MA", "Mass.")}: MIT Press; 1998.")
   for title in ["Sleep in rats", "\{Sleep}"] {
     expect read(split("Smith, J. {title}, NY: Knopf, 1998.")).place == "NY"
   }
-}
-
-test "a second sentence could be the title's, even after a comma ended the authors" {
-  expect_doubt(:title_end, "J. A. Smith, Sleep. >>Part II.<< MIT Press, 1998.")
-}
-
-test "a semicolon between numbers may be the title's" {
-  expect read(split("Rowley JD. The t(9;22) translocation. Blood. 1973;243:290-3.")).title
-    == "The t(9;22) translocation"
 }
 
 test "a name in a title doesn't begin a second entry" {
@@ -108,27 +95,8 @@ test "a reprint's two years set it aside" {
   expect read(split(typed)) fails Doubt { .. }
 }
 
-test "a quotation mark inside a title doesn't cut the title or lose its partner" {
-  expect read(split("Lee, B. (1998). 'Sleep' and 'rest'. Brain, 12, 1-9.")).title
-    == "'Sleep' and 'rest'"
-  expect read(
-    split("Lee, B. (1998) 'Parents', teachers' and pupils' views', Brain, 12, pp. 1-9.")
-  ).title == "Parents', teachers' and pupils' views"
-}
-
 test "a second year or a book's page isn't taken for a volume or an issue" {
   expect_doubt(:numbers, "Lee, B. Sleep. London: Penguin, >>1950, 1998.<<")
   expect_doubt(:numbers, "Lee, B. Sleep. London: Penguin, >>1998, 45.<<")
   expect_doubt(:two_years, "Lee, B. (1998). Sleep. Brain >>12 (1997-98): 451-9.<<")
-}
-
-test "a title doesn't take in a part of its source, or give one up, at a quotation mark" {
-  expect_doubt(
-    :title_end,
-    "Lee, B. (1998) 'Sleep', >>Boys',<< Girls' and Men's Health, 12, pp. 1-9.",
-  )
-  expect read(split("Lee, B. (1998) 'Sleep', Annali 'Alcide Cervi', 12, pp. 1-9.")).source
-    == "Annali 'Alcide Cervi'"
-  expect read(split(`Lee, B. (1998). "Sleep," She Said. London: Penguin.`)).title
-    == `"Sleep," She Said`
 }

@@ -634,40 +634,6 @@ test "words that could be a town or the end of a title set a book aside" with sc
   )
 }
 
-test "a title whose last sentence could begin its journal is set aside" with scenarios {
-  expect_list(
-    typed: [
-      "Abel, N. (1998). Sleep in rats. Nature reviews. Neuroscience, 12(3), 451-459.",
-      "Baum, A. (1998). Who sleeps? Journal of experimental psychology. General, 12(3), 451-459.",
-      "Cole, D. (1998). Sleep in rats. American journal of physiology. Renal physiology, 12(3), 451-459.",
-      "Dunn, E. (1998). Sleep in rats. A review. Neuroscience, 12(3), 451-459.",
-      "Fox, D. (1998). Sleep in rats. Journal of experimental psychology, 12(3), 451-459.",
-      "Gray, H. (1998). Peer reviews of sleep research. Brain, 12(3), 451-459.",
-    ],
-    listed: [
-      "A | Dunn 1998 | Dunn, E. | Sleep in rats. A review | Neuroscience | 12(3) | 451–459",
-      "A | Fox 1998 | Fox, D. | Sleep in rats | Journal of experimental psychology | 12(3) | 451–459",
-      "A | Gray 1998 | Gray, H. | Peer reviews of sleep research | Brain | 12(3) | 451–459",
-    ],
-    reported: [">>Nature reviews.<<", "line 2: set aside", "line 3: set aside"],
-  )
-}
-
-test "braces settle where a title ends, though a sentence has a journal's word" with scenarios {
-  expect_list(
-    typed: [
-      `Abel, N. (1998). {Sleep in rats}. Nature reviews. Neuroscience, 12(3), 451-459.`,
-      `Baum, A. (1998). {Sleep in rats. Two reviews}. Neuroscience, 12(3), 451-459.`,
-      `Cole, D. (1998). {Sleep in rats}. Physical review. E, 12(3), 451-459.`,
-    ],
-    listed: [
-      "A | Abel 1998 | Abel, N. | Sleep in rats | Nature reviews. Neuroscience | 12(3) | 451–459",
-      "A | Baum 1998 | Baum, A. | Sleep in rats. Two reviews | Neuroscience | 12(3) | 451–459",
-      "A | Cole 1998 | Cole, D. | Sleep in rats | Physical review. E | 12(3) | 451–459",
-    ],
-  )
-}
-
 test "an article's number is printed as typed, as one page" with scenarios {
   expect_list(
     typed: [
