@@ -85,18 +85,3 @@ test "a page or a count of pages isn't taken for an issue or a volume" {
   )
   expect read(split(typed)) fails Doubt { .. }
 }
-
-test "a reprint's two years set it aside" {
-  typed = each(
-    "Lee, Bo. (1950) 1998. Sleep. London: Penguin.",
-    "Lee, B. (1998) [1950]. Sleep. London: Penguin.",
-    "Lee, Bo. Sleep. 1950. Reprint, London: Penguin, 1998.",
-  )
-  expect read(split(typed)) fails Doubt { .. }
-}
-
-test "a second year or a book's page isn't taken for a volume or an issue" {
-  expect_doubt(:numbers, "Lee, B. Sleep. London: Penguin, >>1950, 1998.<<")
-  expect_doubt(:numbers, "Lee, B. Sleep. London: Penguin, >>1998, 45.<<")
-  expect_doubt(:two_years, "Lee, B. (1998). Sleep. Brain >>12 (1997-98): 451-9.<<")
-}

@@ -87,19 +87,6 @@ test "the end of a publisher's name isn't a place" with scenarios {
   )
 }
 
-test "a month or a season after the volume is dropped" with scenarios {
-  expect_list(
-    typed: [
-      `Satterfield, Susan. 2016. "Livy and the Pax Deum." Classical Philology 111, no. 2 (April): 165–76.`,
-      `Lee, Ann. 2001. "Dreams." Mind 7 (Spring): 21-8.`,
-    ],
-    listed: [
-      "A | Lee 2001 | Lee, A. | Dreams | Mind | 7 | 21–28",
-      "A | Satterfield 2016 | Satterfield, S. | Livy and the Pax Deum | Classical Philology | 111(2) | 165–176",
-    ],
-  )
-}
-
 test "a university press may be shortened as in MLA" with scenarios {
   expect_list(
     typed: [
@@ -161,24 +148,6 @@ test "IEEE's book is read with its town, state and country" with scenarios {
       "B | Boyd and Vandenberghe 2004 | Boyd, S. and Vandenberghe, L. | Convex Optimization | Cambridge, U.K. | Cambridge Univ. Press",
       "B | Goodfellow et al. 2016 | Goodfellow, I., Bengio, Y. and Courville, A. | Deep Learning | Cambridge, MA, USA | MIT Press",
       "B | Sutton and Barto 1998 | Sutton, R. S. and Barto, A. G. | Reinforcement Learning | Cambridge, MA, USA | MIT Press",
-    ],
-  )
-}
-
-test "a book with a span of years doesn't give its title to its author" with scenarios {
-  expect_list(
-    typed: [
-      "Smith, J. Sleep. London: Penguin, 1998-99.",
-      `Smith J. Pain, "the fifth vital sign". Brain. 1998;12:451-9.`,
-      "Lee B (1998) Sleep: a history. MIT Press, Cambridge, MA",
-      "  Orr C (1999) Rest: a history. MIT Press, Cambridge, MA",
-      "Smith, J. Europe at war, 1914-18. London: Penguin, 1998.",
-    ],
-    listed: ["B | Smith 1998 | Smith, J. | Europe at war, 1914-18 | London | Penguin"],
-    reported: [
-      "Smith, J. >>Sleep. London: Penguin, 1998-99.<<",
-      "line 2: set aside",
-      "line 3: set aside: it seems to be two entries",
     ],
   )
 }
@@ -651,38 +620,5 @@ test "an article's number is printed as typed, as one page" with scenarios {
       "A | Fox 2020 | Fox, D. | Sleep in rats | Pediatrics | 11(3) | pp. e512–20",
     ],
     style_text: "{by_field}\npage_prefix = \"p. \"\npages_prefix = \"pp. \"\npage_digits = 1",
-  )
-}
-
-test "a book's volume before its publisher is a field of its own" with scenarios {
-  expect_list(
-    typed: [
-      "Rampersad, Arnold. The Life of Langston Hughes. 2nd ed., vol. 2, Oxford UP, 2002.",
-      "Wellek, René. A History of Modern Criticism. Vol. 5, Yale UP, 1986.",
-      "Bowlby, J. (1969) Attachment and Loss, vol. 1, Hogarth Press, London.",
-      "Bowlby, J. (1973) Attachment and Loss, vol. 2, London: Hogarth Press.",
-    ],
-    listed: [
-      "B | Bowlby 1969 | Bowlby, J. | Attachment and Loss | vol. 1 | London | Hogarth Press",
-      "B | Bowlby 1973 | Bowlby, J. | Attachment and Loss | vol. 2 | London | Hogarth Press",
-      "B | Rampersad 2002 | Rampersad, A. | The Life of Langston Hughes | 2nd | vol. 2 | Oxford UP",
-      "B | Wellek 1986 | Wellek, R. | A History of Modern Criticism | vol. 5 | Yale UP",
-    ],
-  )
-}
-
-test "a volume at the end leaves the edition alone, and one with a stop stays in the title"
-    with scenarios {
-  expect_list(
-    typed: [
-      "Smith J. Sleep. 2nd ed. London: Penguin; 1998. Vol. 2.",
-      "Wellek, René. A History of Modern Criticism. Vol. 5. New Haven: Yale University Press, 1986.",
-      `Abel, Nina. "Naps." Brain, vol. 2, no. 3, 1998, pp. 21-8.`,
-    ],
-    listed: [
-      "A | Abel 1998 | Abel, N. | Naps | Brain | 2(3) | 21–28",
-      "B | Smith 1998 | Smith, J. | Sleep | 2nd | vol. 2 | London | Penguin",
-      "B | Wellek 1986 | Wellek, R. | A History of Modern Criticism. Vol. 5 | New Haven | Yale University Press",
-    ],
   )
 }

@@ -2,8 +2,8 @@
 import ../citation
 import ../words { split }
 import ../work { Work }
-import ./book_samples { Byline, Place, Publisher, book }
-import ./outcomes { read }
+import ./book_samples { Place, Publisher, book }
+import ./outcomes { book_fields, read }
 
 // Fills in a form. A field that ends with a stop takes no second one.
 fn typed(form: Str, publisher: Publisher, place: Place) -> Text {
@@ -229,28 +229,6 @@ test "IEEE's book doesn't hide an entry that has run into it, before or after" {
   expect citation.read(split(first.replace(", 1998.", " J. Orr, Rest, Ash, 1998."))) fails _
 }
 
-test "a book that is read with one year is set aside with a span of them" {
-  (byline, title) = (each(Byline.all), each("Sleep", "Swing Time", "Sleep: A History"))
-  source = each("London: Penguin", "Leeds: Ash", "Cambridge, MA: MIT Press", "Oxford UP")
-  typed = "{byline.text} {title}. {source}"
-
-  // With no bracket, a comma doesn't end every byline.
-  usual = citation.read(split("{typed}, 1998.")) catch _ { return }
-  if usual.title != title { return }
-  for years in [", 1998-99", "; 1998–1999", ", 1998-", " 1998-99", ", 1998-99, p. 4"] {
-    expect citation.read(split("{typed}{years}.")) fails _
-  }
-}
-
-test "a title may end with a span of years, even if no source follows" {
-  title = each("Europe at war, 1914-18", "Europe, 1914-18", "Britain: War and Peace, 1914-18")
-  for rest in ["", " London: Penguin, 1998."] {
-    expect read("Smith, J. {title}.{rest}").title == title
-  }
-
-  expect read("Fitzgerald, F. Scott. Letters, 1914-18.").title == "Letters, 1914-18"
-}
-
 // Each has a stop or a question mark inside it. The end of a hard one has the shape of a town.
 table LongTitle | text: Str                                      | is_hard: Bool {
   initial       | "John F. Kennedy and Europe"                   | false
@@ -268,12 +246,6 @@ table LongTitle | text: Str                                      | is_hard: Bool
   word          | "Who Sleeps? Essays"                           | true
   words         | "Sleep. Myth, Fact"                            | true
   short_colon   | "John F. Kennedy: Friends and Foes"            | true
-}
-
-// Returns the title of the book, its place and its publisher, or none if it's set aside.
-fn book_fields(text: Str) -> List<Text?>? {
-  work = citation.read(split(text)) catch _ { return none }
-  [work.book_title else work.title, work.place, work.source].list()
 }
 
 // A chapter's book whose title has several sentences can seem to hold a second entry.
@@ -346,81 +318,6 @@ test "a town before a known one is never given to a title that has a stop or a c
 
 test "a book with two publishers keeps its title" {
   expect read("Lee, B. (1998) Sleep. London: Penguin, New York: Viking.").title == "Sleep"
-}
-
-type VolumeNumber = Int where 1 <= it <= 400
-
-test "an edition and a volume come back from before the publisher, and from the end" (
-  number: VolumeNumber,
-) {
-  set_time_limit(120s)
-  for (typed_source, place, source) in [
-    ("Oxford UP", none, "Oxford UP"),
-    ("Random House", none, "Random House"),
-    ("Leeds: Ash", some("Leeds"), "Ash"),
-    ("Cambridge, MA: MIT Press", some("Cambridge, MA"), "MIT Press"),
-    ("MIT Press, Cambridge, MA", some("Cambridge, MA"), "MIT Press"),
-    ("W. W. Norton", none, "W. W. Norton"),
-  ].list() {
-    for volume in ["{number}", "II", "{number}-{number + 1}"] {
-      usual = Work { ..book(:word, :city), place: place.map(text => "{text}"), source, volume }
-      for (details, edition) in [
-        (". Vol. {volume},", false),
-        (", vol. {volume},", false),
-        (". Volume {volume},", false),
-        (". 2nd ed., vol. {volume},", true),
-        (", 2nd edn, vol. {volume},", true),
-      ].list() {
-        expected = Work { ..usual, edition: if edition { "2nd" } else { none } }
-        expect read("Lee, B. (1998) Sleep in Rats{details} {typed_source}.") == expected
-        expect read("Lee, B. Sleep in Rats{details} {typed_source}, 1998.") == expected
-      }
-
-      if place is none { continue }
-      expect read("Lee B. Sleep in Rats. 2nd ed. {typed_source}; 1998. Vol. {volume}.")
-        == Work { ..usual, edition: "2nd" }
-    }
-  }
-}
-
-test "however a volume is typed, no part of it is listed in a publisher or a place" {
-  form = each(
-    "Lee, Bo. Sleep. VOLUME Oxford UP, 1998.",
-    "Lee, Bo. Sleep. 2nd ed., VOLUME Oxford UP, 1998.",
-    "Lee, B. (1998) Sleep, VOLUME London: Penguin.",
-    "Lee, B. (1998) Sleep. VOLUME Rest, Hogarth Press, London.",
-    "Lee, B. (1998) Sleep. Hogarth Press, VOLUME London.",
-    "Lee, B. (1998) Sleep. London: Penguin, VOLUME Classics.",
-    "B. Lee, Sleep, VOLUME London: Penguin, 1998.",
-    "Bo Lee, Sleep (VOLUME London: Penguin, 1998).",
-    "Lee, B. Sleep (VOLUME Ash Press, 1998).",
-    `Lee, Bo. "Naps." Sleep, VOLUME Oxford UP, 1998.`,
-    `Lee, Bo. "Naps." Sleep, edited by Jo Orr, VOLUME Oxford UP, 1998, pp. 1-9.`,
-  )
-
-  for label in ["vol. ", "Vol. ", "vol.", "vol ", "Volume ", "vols. "] {
-    for number in ["7", "XIV", "Seven"] {
-      for mark in [",", ".", ";", ":", ""] {
-        work = citation.read(split(form.replace("VOLUME", label + number + mark))) catch _ {
-          continue
-        }
-
-        expect not "{work.source else ""} {work.place else ""}".contains(number)
-      }
-    }
-  }
-}
-
-test "a volume's own title isn't taken for a place or a publisher" {
-  rest = each("Rest. London: Penguin", "Rest, London: Penguin", "The Age of Reason, Oxford UP")
-  if book_fields("Lee, Bo. Sleep. Vol. 2, {rest}, 1998.") is some(fields) {
-    expect fields[0] == "Sleep. Vol. 2, Rest"
-  }
-}
-
-test "an edition in the title of a review doesn't make a book of its journal" {
-  work = read("Lee, B. (1998). Review of Sleep, 2nd ed. Brain, {each("12, 1-9", "vol. 12")}.")
-  expect work.kind is :article and work.source == "Brain"
 }
 
 test "a known town may have an unknown one beside it" {

@@ -40,3 +40,9 @@ pub fn check_joined(first: Str, ending: Str, second: Str, templates: Str = artic
   result = run(typed, templates)
   expect (typed, result.texts()) == (typed, []) and report.describe(result.flags[0]).contains(">>")
 }
+
+// Returns the title of the book, its place and its publisher, or none if it's set aside.
+pub fn book_fields(text: Str) -> List<Text?>? {
+  work = citation.read(split(text)) catch _ { return none }
+  [work.book_title else work.title, work.place, work.source].list()
+}

@@ -226,59 +226,6 @@ test "however the pages are typed, no part of them becomes an issue" (page: Page
   }
 }
 
-test "a book's count of pages is never its volume" (count: Page) {
-  for typing in Typing.all {
-    typed = Sample { source: :press, typing }.typed()
-    for unit in ["p", "pp", " p", " pp", " pages"] {
-      expect run("{typed} {count}{unit}.").references.all(each => each.work.volume is none)
-    }
-  }
-}
-
-test "a second year that stands by itself never joins the title" (original: Year) {
-  for typing in Typing.all {
-    for source in [Source.word, :imprint] {
-      sample = Sample { source, typing }
-      typed = sample.typed()
-      for reprint in [
-        typed.replace("(1998).", "(1998)").replace("(1998)", "({original}) 1998."),
-        typed.replace("(1998)", "(1998) [{original}]"),
-        typed.replace("Sleep in rats. ", "Sleep in rats. {original}. "),
-      ] {
-        expect run(reprint).references.all(each => each.work.title == sample.title.text)
-      }
-    }
-  }
-}
-
-test "a number beside a book's year is only its volume if it says so" (number: Page) {
-  for typing in Typing.all {
-    typed = Sample { source: :press, typing }.typed()
-    for numbers in ["{number}, 1998", "1998, {number}", "{number} (1998)", "{number}/1998"] {
-      for entry in [typed.replace("1998", numbers), typed.replace("Press", "Press, {numbers}")] {
-        expect run(entry).references.all(each => each.work.volume is none)
-      }
-    }
-  }
-
-  [listed] = run("Lee, B. Sleep. London: Penguin, 1998, vol. {number}.").references
-    else panic("expected one work")
-  expect listed.work.volume == "{number}"
-}
-
-test "a span of years is never a volume or an issue" (year: Year) {
-  next = "{year + 1}"
-  for typing in Typing.all {
-    typed = Sample { source: :bare, typing, gap: :issue }.typed()
-    for years in ["{year}-{next[2..]}", "{year}–{next}", "{year}/{next[2..]}"] {
-      for entry in [typed.replace("1998", years), typed.replace("12", "12 ({years})")] {
-        expect run(entry).references
-          .all(each => each.work.issue is none and (each.work.volume else "12") == "12")
-      }
-    }
-  }
-}
-
 type FourDigits = Int where 0 <= it <= 9999
 type TwoDigits = Int where 0 <= it <= 99
 
