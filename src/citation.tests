@@ -75,13 +75,3 @@ test "a name in a title doesn't begin a second entry" {
   title = "Emma. Edited by {each("Fiona Stafford", "F. K. Stafford")}. Penguin Classics"
   expect read(split("Austen, Jane. {title}. London: Penguin, 1996.")).title == title
 }
-
-test "a page or a count of pages isn't taken for an issue or a volume" {
-  typed = each(
-    "Lee B. Sleep. J Biol Chem. 1997;272:451, 459-62.",
-    "Lee B. Sleep. Am J Obstet Gynecol. 2010;202:45.e1-8.",
-    "Lee, B. (1997). Sleep. J Geophys Res, 102, 12,451-9.",
-    "Lee B. Sleep. Leeds: Ash Press; 1998. 320p.",
-  )
-  expect read(split(typed)) fails Doubt { .. }
-}

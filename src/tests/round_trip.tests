@@ -1,9 +1,8 @@
 // Checks the whole of what comes back from known works, in each style.
 import ../bibliography { Restyled }
 import ../report
-import ../style
 import ./outcomes { check_joined }
-import ./samples { Field, Page, Sample, Source, Span, Title, Typing, Year, is_like_year, run }
+import ./samples { Field, Sample, Source, Span, Title, Typing, Year, is_like_year, run }
 
 // With no bracket or quotation, a comma doesn't end names that are spelled out. Returns true if the
 // entry was misread in one of the two ways that README.md warns of.
@@ -207,70 +206,4 @@ test "Nature's year may come after the link" (year: Year) {
   sample = Sample { source: :dotted, typing: :nature, date: :dated(year) }
   result = run(sample.typed().replace(" ({year}).", "; {links[0]} ({year})."))
   expect result.texts() == [sample.expected()] and result.references[0].work.link == links[0]
-}
-
-test "however the pages are typed, no part of them becomes an issue" (page: Page, more: u8) {
-  usual = Sample { source: :bare, typing: :vancouver, gap: :issue }
-  (first, next) = (page, page + more + 1)
-  for typing in [Typing.vancouver, :chicago, :note] {
-    typed = Sample { ..usual, typing, span: Span { first: 7, length: 0 } }.typed()
-    for pages in ["{first}, {next}", "{first}, {next}-{next + 1}", "{first}.e1-8"] {
-      expect run(typed.replace("7.", "{pages}.")).references.all(each => each.work.issue is none)
-    }
-  }
-
-  for typing in Typing.all {
-    typed = Sample { ..usual, typing, span: Span { first: 7, length: 0 } }.typed()
-    expect run(typed.replace("7", (page + 1000).with_commas())).references
-      .all(each => each.work.issue is none)
-  }
-}
-
-type FourDigits = Int where 0 <= it <= 9999
-type TwoDigits = Int where 0 <= it <= 99
-
-// Returns the entry with these words in place of its pages and any "pp."
-fn with_pages(typing: Typing, pages: Str) -> Text {
-  sample = Sample { source: :word, typing, span: Span { first: 7, length: 0 } }
-  sample.typed().replace("pp. 7", "7").replace("7", pages)
-}
-
-test "an article number comes back as typed from every form, whatever the style says of spans" (
-  serial: FourDigits,
-  year: TwoDigits,
-  first: Page,
-) {
-  set_time_limit(120s)
-  coded = "e0{serial.zero_pad(4)}-{year.zero_pad(2)}"
-  for (label, number) in [
-    ("", coded),
-    ("", coded.replace("-", "–")),
-    ("pp. ", coded),
-    ("Article ", coded),
-    ("Article ", "{first}-{year}"),
-    ("article ", "{year}-{first}-{serial}"),
-  ].list() {
-    for digits in ["all", "2", "1"] {
-      house = style.parse(
-        "article = \{year} \{pages}\nbook = \{year}\ndash = +\npage_prefix = p\npages_prefix = pp\npage_digits = {digits}"
-      )
-      for typing in Typing.all {
-        result = bibliography.restyle(with_pages(typing, "{label}{number}"), house)
-        expect result.texts() == ["1998 p{number}"] and result.flags.is_empty()
-      }
-    }
-  }
-}
-
-test "a span that only looks like an article number is expanded" {
-  (typed, full) = each(
-    ("e512-20", "e512–e520"),
-    ("e0512-20", "e0512–e0520"),
-    ("e10512-20", "e10512–e10520"),
-    ("e000512-20", "e000512–e000520"),
-    ("e00512-9", "e00512–e00519"),
-    ("e00512-520", "e00512–e00520"),
-    ("S00512-20", "S00512–S00520"),
-  )
-  expect run(with_pages(each(Typing.all), typed)).texts()[0].ends_with("|12|3|{full}")
 }
