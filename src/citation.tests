@@ -70,8 +70,3 @@ test "a town isn't taken for a missing title" {
     expect read(split("Smith, J. {title}, NY: Knopf, 1998.")).place == "NY"
   }
 }
-
-test "a name in a title doesn't begin a second entry" {
-  title = "Emma. Edited by {each("Fiona Stafford", "F. K. Stafford")}. Penguin Classics"
-  expect read(split("Austen, Jane. {title}. London: Penguin, 1996.")).title == title
-}

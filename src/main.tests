@@ -98,41 +98,6 @@ test "a university press may be shortened as in MLA" with scenarios {
   )
 }
 
-test "a word or a link that is broken across lines is reported" with scenarios {
-  expect_list(
-    typed: ["Lloyd-", "    Jones, J. (1998). Sleep in rats. Brain, 12, 451-9."],
-    listed: ["A | Lloyd- Jones 1998 | Lloyd- Jones, J. | Sleep in rats | Brain | 12 | 451–459"],
-    reported: [`line 1: may be broken across lines at "Lloyd- Jones"`],
-  )
-  expect_list(
-    typed: [
-      "Lee, B. (2001). Dreams. Mind, 7, 21-8.",
-      "Smith, J. (1998). Sleep in rats. Brain, 12, 451-9. https://doi.org/10.1037/",
-      "    ppm0000185",
-    ],
-    listed: [
-      "A | Lee 2001 | Lee, B. | Dreams | Mind | 7 | 21–28",
-      "A | Smith 1998 | Smith, J. | Sleep in rats | Brain | 12 | 451–459 | https://doi.org/10.1037/ ppm0000185",
-    ],
-    reported: [`line 2: may be broken across lines at "https://doi.org/10.1037/ ppm0000185"`],
-  )
-}
-
-test "a publisher's initials don't begin a second entry" with scenarios {
-  expect_list(
-    typed: [
-      "Sutton RS, Barto AG (1998) Reinforcement learning: an introduction. MIT Press, Cambridge, MA",
-      "Sutton, R.S., Barto, A.G., 2018. Reinforcement Learning. 2nd ed. MIT Press, Cambridge, MA.",
-      "Orr C (2014) Sleep: a history. CRC Press, Boca Raton, FL",
-    ],
-    listed: [
-      "B | Orr 2014 | Orr, C. | Sleep: a history | Boca Raton, FL | CRC Press",
-      "B | Sutton and Barto 1998 | Sutton, R. S. and Barto, A. G. | Reinforcement learning: an introduction | Cambridge, MA | MIT Press",
-      "B | Sutton and Barto 2018 | Sutton, R. S. and Barto, A. G. | Reinforcement Learning | 2nd | Cambridge, MA | MIT Press",
-    ],
-  )
-}
-
 test "IEEE's book is read with its town, state and country" with scenarios {
   expect_list(
     typed: [

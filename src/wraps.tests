@@ -1,5 +1,7 @@
 // Wraps known works across lines, and checks which of the breaks are reported.
+import server/scenarios
 import ./report
+import ./tests/command { expect_list }
 import ./tests/samples { Sample, Source, Span, Typing, run }
 
 fn reports(typed: Str) -> List<Text> { run(typed).flags.map(flag => report.describe(flag)) }
@@ -114,4 +116,24 @@ test "an address in a title is known by any of its usual starts" {
   start = each("www.a.", "ftp://a.", "(dx.doi.org/", "at:https://a.")
   expect reports("Lee, B. (1998). \{On {start}\n example rats}. Brain, 12, 1-9.")
     == [report_of(start, "example")]
+}
+
+test "a word or a link that is broken across lines is reported" with scenarios {
+  expect_list(
+    typed: ["Lloyd-", "    Jones, J. (1998). Sleep in rats. Brain, 12, 451-9."],
+    listed: ["A | Lloyd- Jones 1998 | Lloyd- Jones, J. | Sleep in rats | Brain | 12 | 451–459"],
+    reported: [`line 1: may be broken across lines at "Lloyd- Jones"`],
+  )
+  expect_list(
+    typed: [
+      "Lee, B. (2001). Dreams. Mind, 7, 21-8.",
+      "Smith, J. (1998). Sleep in rats. Brain, 12, 451-9. https://doi.org/10.1037/",
+      "    ppm0000185",
+    ],
+    listed: [
+      "A | Lee 2001 | Lee, B. | Dreams | Mind | 7 | 21–28",
+      "A | Smith 1998 | Smith, J. | Sleep in rats | Brain | 12 | 451–459 | https://doi.org/10.1037/ ppm0000185",
+    ],
+    reported: [`line 2: may be broken across lines at "https://doi.org/10.1037/ ppm0000185"`],
+  )
 }

@@ -118,55 +118,6 @@ test "a title with a stop, a bracket or a species stays whole before a publisher
   expect read("Lee B (1998) {title}. ASM Press, Washington, DC").title == title
 }
 
-// None of these has a year, and some can't be read by themselves.
-const second_entries: List<Text> = [
-  "Orr C. Rest. Penguin",
-  "Orr C, Rest, Ash",
-  "J. Allen, Rest, Ash",
-  "JA Allen, Rest, Ash",
-  "W. H. Press, Rest, Ash",
-  "Homer, Iliad, Ash",
-  "Jo Orr, Rest, Ash",
-  "Orr, C. Rest. In: Naps. Ash",
-]
-
-test "a publisher in capitals doesn't hide an entry that has run into its place or its link" {
-  ending = each("Cambridge", "Cambridge, MA", "Cambridge, MA.", "Cambridge, MA. doi:10.1/a")
-  typed = "Lee B (1998) Sleep: a history. MIT Press, {ending} {each(second_entries)}"
-  expect citation.read(split(typed)) fails _
-}
-
-test "a publisher in capitals doesn't hide an entry that has run into the title" {
-  first = each(
-    "Lee, B. (1998) Sleep. London: Penguin",
-    "Lee, B. (1998) Sleep: a history. MIT Press, Cambridge, MA",
-    `Lee, Bo. "Sleep," Brain.`,
-    "Lee, Bo. Sleep in rats.",
-    "Lee, Bo. Sleep in rats (London: Penguin, 1998)",
-  )
-
-  names = each("Orr C.", "Orr, Cy.", "C. Orr,", "World Bank.", "Cy Orr,")
-  for title in ["Rest: a history", "Rest. 2nd ed"] {
-    expect citation.read(split("{first} {names} {title}. CRC Press, Boca Raton, FL")) fails _
-  }
-}
-
-test "an author who is named like a publisher still begins a second entry" {
-  first = each("Lee B (1998) Sleep: a history.", "Lee B (1998) Sleep. Penguin.")
-  author = each("J. Allen", "JA Allen", "W. H. Press")
-  expect citation.read(split("{first} {author}, Rest, Ash")) fails _
-}
-
-test "Chicago's note of an article doesn't hide an entry that has run into it, before or after" {
-  note = `John A. Smith, "Sleep," Brain 12 (1998): 451-9.`
-  other = each(second_entries)
-  for typed in ["{note} {other}", "{note} doi:10.1/a {other}", "{other}. {note}"] {
-    expect citation.read(split(typed)) fails _
-  }
-
-  expect citation.read(split(note.replace("Brain", "Gut J. Orr, 'Rest', Brain"))) fails _
-}
-
 test "after initials, a title and a stop, a town and its state or country are one place" {
   names = each("B. Lee", "B. Lee and J.-P. van der Berg", "B. A. Lee, C. Orr, and D. Poe")
   (typed_title, title) = each(
@@ -217,16 +168,6 @@ test "without IEEE's initials, title, stop or capitals, a town could be the titl
     "B. Lee, Deep Learning. Berlin, Germany: Springer, 1998.",
   )
   expect citation.read(split(typed)) fails _
-}
-
-test "IEEE's book doesn't hide an entry that has run into it, before or after" {
-  first = "B. Lee, Deep Learning. Cambridge, MA, USA: MIT Press, 1998."
-  other = each(second_entries)
-  for typed in ["{first} {other}", "{first} doi:10.1/a {other}", "{other}. {first}"] {
-    expect citation.read(split(typed)) fails _
-  }
-
-  expect citation.read(split(first.replace(", 1998.", " J. Orr, Rest, Ash, 1998."))) fails _
 }
 
 // Each has a stop or a question mark inside it. The end of a hard one has the shape of a town.

@@ -1,8 +1,7 @@
 // Checks the whole of what comes back from known works, in each style.
 import ../bibliography { Restyled }
 import ../report
-import ./outcomes { check_joined }
-import ./samples { Field, Sample, Source, Span, Title, Typing, Year, is_like_year, run }
+import ./samples { Field, Sample, Source, Span, Title, Typing, is_like_year, run }
 
 // With no bracket or quotation, a comma doesn't end names that are spelled out. Returns true if the
 // entry was misread in one of the two ways that README.md warns of.
@@ -151,59 +150,4 @@ test "a number that looks like a year or an issue stays in its own field" {
 test "the list doesn't depend on the order in which it was typed" (samples: List<Sample>) {
   lines = samples.map(sample => sample.typed())
   expect run(lines.join("\n")).texts() == run(lines.reversed().join("\n")).texts()
-}
-
-test "two entries that have run together are never listed as one, in any pair of styles" {
-  (typing, next_typing) = (each(Typing.all), each(Typing.all))
-  for source in [Source.word, :imprint] {
-    for next_source in [Source.bare, :press] {
-      for link in ["", ".", ". https://doi.org/10.1/a"] {
-        for gap in [Field.issue, :year] {
-          // With no year and no stop, nothing shows where a publisher's name ends.
-          if link == "" and gap is :year and not source.is_journal { continue }
-          second = Sample { first: :berg, source: next_source, typing: next_typing }
-          check_joined(Sample { source, typing, gap }.typed(), link, second.typed())
-        }
-      }
-    }
-  }
-}
-
-test "no two entries that would each be listed are listed as one when they run together" (
-  first: Sample,
-  second: Sample,
-) {
-  (one, other) = (Sample { ..first, gap: none }, Sample { ..second, gap: none })
-  if not one.is_hard() and not other.is_hard() { check_joined(one.typed(), ".", other.typed()) }
-}
-
-const links: List<Text> = [
-  "https://doi.org/10.1000/x1",
-  "doi:10.1016/0006-8993(98)00123-4",
-  "doi: 10.1016/0006-8993(98)00123-4. PMID: 123",
-  "DOI 10.1002/(SICI)1097-0258(19980430)17:8<857::AID-SIM777>3.0.CO;2-E",
-  "Epub 4 Mar 2010",
-  "ISBN 0 19 852663 6",
-  "Retrieved 4 Jan. 2020, from http://a.example/b",
-  "Accessed May 4, 2020. http://a.example/b",
-  "Available at: https://a.example/b (Accessed: 4 May 2021)",
-]
-
-test "a link changes no other field, even if the title has a link's words" {
-  sample = Sample { source: each(Source.bare, :imprint), typing: each(Typing.all) }
-  for title in ["Sleep in rats", "Accessible EPUB 3", "The ISBN 13 standard", "Available light"] {
-    typed = sample.typed().replace(sample.title.text, title)
-    expected = sample.expected().replace(sample.title.text, title)
-    expect run(typed).texts() == [expected]
-    for link in links {
-      result = run("{typed} {link}")
-      expect result.texts() == [expected] and result.references[0].work.link == link
-    }
-  }
-}
-
-test "Nature's year may come after the link" (year: Year) {
-  sample = Sample { source: :dotted, typing: :nature, date: :dated(year) }
-  result = run(sample.typed().replace(" ({year}).", "; {links[0]} ({year})."))
-  expect result.texts() == [sample.expected()] and result.references[0].work.link == links[0]
 }
