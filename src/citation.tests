@@ -63,10 +63,3 @@ test "a chapter with a bracket isn't mistaken for a book" {
   expect_chapter("Lee, B. Sleep. In Rest 1-9 (Ash Press, 1998).")
   expect read(split("Truman Capote, In Cold Blood (Leeds: Ash, 1966).")).title == "In Cold Blood"
 }
-
-test "a town isn't taken for a missing title" {
-  expect_doubt(:title_or_source, "Smith JA. >>Cambridge,<< {each("MA", "Mass.")}: MIT Press; 1998.")
-  for title in ["Sleep in rats", "\{Sleep}"] {
-    expect read(split("Smith, J. {title}, NY: Knopf, 1998.")).place == "NY"
-  }
-}

@@ -1,6 +1,6 @@
 // These tests run the real main on a simulated machine.
 import server/scenarios { CommandResult, run_command, start_command, write_file }
-import ./tests/command { by_field, clear_list, expect_list, no_chapter_line, refusal, with_tool }
+import ./tests/command { clear_list, expect_list, no_chapter_line, refusal, with_tool }
 
 const restyled_list = """
   Abel 2001: Abel, N. Rest. Penguin.
@@ -51,68 +51,6 @@ test "a reader that goes away ends the tool with 141" with scenarios {
     process.close_output()
     expect process.wait_for_exit(1m) == 141
   })
-}
-
-// The place is required, and a stop follows the publisher unless it ends with one.
-const with_place = by_field.replace(`[{place} | ]{publisher}`, `{place} | {publisher}.`)
-
-test "a place may follow the publisher" with scenarios {
-  expect_list(
-    typed: [
-      "Vapnik V (1995) The nature of statistical learning theory. Springer, New York",
-      "Mayr, E., 1963. Animal Species and Evolution. Harvard University Press, Cambridge, MA.",
-      "Cox, D. R. (1958). Planning of Experiments. John Wiley & Sons, Inc., New York.",
-      "Goffman, E. (1961). Asylums. Garden City, NY: Anchor Books, Doubleday.",
-    ],
-    listed: [
-      "B | Cox 1958 | Cox, D. R. | Planning of Experiments | New York | John Wiley & Sons, Inc.",
-      "B | Goffman 1961 | Goffman, E. | Asylums | Garden City, NY | Anchor Books, Doubleday.",
-      "B | Mayr 1963 | Mayr, E. | Animal Species and Evolution | Cambridge, MA | Harvard University Press.",
-      "B | Vapnik 1995 | Vapnik, V. | The nature of statistical learning theory | New York | Springer.",
-    ],
-    style_text: with_place,
-  )
-}
-
-test "the end of a publisher's name isn't a place" with scenarios {
-  expect_list(
-    typed: ["Yin, R. K. (2009). Case study research. Sage Publications, Inc."],
-    listed: [
-      "B | Yin 2009 | Yin, R. K. | Case study research | [place?] | Sage Publications, Inc.",
-    ],
-    reported: ["has no place"],
-    style_text: with_place,
-  )
-}
-
-test "a university press may be shortened as in MLA" with scenarios {
-  expect_list(
-    typed: [
-      "Smith, John. Sleep in Rats. Oxford UP, 1999.",
-      "Kuhn, Thomas. The Essential Tension. U of Chicago P, 1977.",
-    ],
-    listed: [
-      "B | Kuhn 1977 | Kuhn, T. | The Essential Tension | U of Chicago P",
-      "B | Smith 1999 | Smith, J. | Sleep in Rats | Oxford UP",
-    ],
-  )
-}
-
-test "IEEE's book is read with its town, state and country" with scenarios {
-  expect_list(
-    typed: [
-      "I. Goodfellow, Y. Bengio, and A. Courville, Deep Learning. Cambridge, MA, USA: MIT Press, 2016.",
-      "C. M. Bishop, Pattern Recognition and Machine Learning. New York, NY, USA: Springer, 2006.",
-      "S. Boyd and L. Vandenberghe, Convex Optimization. Cambridge, U.K.: Cambridge Univ. Press, 2004.",
-      `R. S. Sutton and A. G. Barto, {Reinforcement Learning}. Cambridge, MA, USA: MIT Press, 1998.`,
-    ],
-    listed: [
-      "B | Bishop 2006 | Bishop, C. M. | Pattern Recognition and Machine Learning | New York, NY, USA | Springer",
-      "B | Boyd and Vandenberghe 2004 | Boyd, S. and Vandenberghe, L. | Convex Optimization | Cambridge, U.K. | Cambridge Univ. Press",
-      "B | Goodfellow et al. 2016 | Goodfellow, I., Bengio, Y. and Courville, A. | Deep Learning | Cambridge, MA, USA | MIT Press",
-      "B | Sutton and Barto 1998 | Sutton, R. S. and Barto, A. G. | Reinforcement Learning | Cambridge, MA, USA | MIT Press",
-    ],
-  )
 }
 
 test "the list is sorted by a third and a fourth author before the year" with scenarios {
@@ -428,39 +366,5 @@ test "a chapter is the same work in each of its forms, and shares letters with o
       "C | Smith 1998c | Smith, J. | Waking | Lee, B. (ed.) | Rest | Leeds | Ash | 21–28",
     ],
     reported: ["line 3: left out, since it repeats line 1"],
-  )
-}
-
-test "a title with a stop in it runs to the comma before a known town" with scenarios {
-  expect_list(
-    typed: [
-      "Smith, J. (1998) John F. Kennedy and Europe, London: Penguin.",
-      "Dahl, R. (1961) Who Governs? Democracy and Power in an American City, New Haven: Yale University Press.",
-      "Orr, C. (2001) The U.S. Army in Europe, Cambridge, MA: MIT Press.",
-      "Smith, J. (1998) John F. Dulles and the Cold War, New York: Holt.",
-    ],
-    listed: [
-      "B | Dahl 1961 | Dahl, R. | Who Governs? Democracy and Power in an American City | New Haven | Yale University Press",
-      "B | Orr 2001 | Orr, C. | The U.S. Army in Europe | Cambridge, MA | MIT Press",
-      "B | Smith 1998a | Smith, J. | John F. Dulles and the Cold War | New York | Holt",
-      "B | Smith 1998b | Smith, J. | John F. Kennedy and Europe | London | Penguin",
-    ],
-  )
-}
-
-test "words that could be a town or the end of a title set a book aside" with scenarios {
-  expect_list(
-    typed: [
-      "Abel, N. (1998). Sleep. Armonk, New York: Sharpe.",
-      `Baum, A. (1998). {Sleep}. Armonk, New York: Sharpe.`,
-      "Cole, D. (1998). Sleep. Garden City, New York: Doubleday.",
-      "Dunn, E. (1998). Who Sleeps? Armonk, NY: Sharpe.",
-    ],
-    listed: [
-      "B | Baum 1998 | Baum, A. | Sleep | Armonk, New York | Sharpe",
-      "B | Cole 1998 | Cole, D. | Sleep | Garden City, New York | Doubleday",
-      "B | Dunn 1998 | Dunn, E. | Who Sleeps? | Armonk, NY | Sharpe",
-    ],
-    reported: ["Sleep. >>Armonk,<< New York"],
   )
 }

@@ -1,9 +1,11 @@
-// Types known books in each form, by hand, and checks every field that is read from them.
+// A book's place and publisher, and where its title ends before them.
+import server/scenarios
 import ../citation
 import ../words { split }
 import ../work { Work }
 import ./book_samples { Place, Publisher, book }
-import ./outcomes { book_fields, read }
+import ./command { by_field, expect_list }
+import ./outcomes { book_fields, expect_doubt, read }
 
 // Fills in a form. A field that ends with a stop takes no second one.
 fn typed(form: Str, publisher: Publisher, place: Place) -> Text {
@@ -50,6 +52,51 @@ test "a publisher and a place come back when commas are all that separate the fi
   place = each(Place.all)
   expect read(typed("B. Lee, Sleep in Rats, PUBLISHER, PLACE, 1998.", publisher, place))
     == book(publisher, place)
+}
+
+test "a university press may be shortened as in MLA" with scenarios {
+  expect_list(
+    typed: [
+      "Smith, John. Sleep in Rats. Oxford UP, 1999.",
+      "Kuhn, Thomas. The Essential Tension. U of Chicago P, 1977.",
+    ],
+    listed: [
+      "B | Kuhn 1977 | Kuhn, T. | The Essential Tension | U of Chicago P",
+      "B | Smith 1999 | Smith, J. | Sleep in Rats | Oxford UP",
+    ],
+  )
+}
+
+// The place is required, and a stop follows the publisher unless it ends with one.
+const with_place = by_field.replace(`[{place} | ]{publisher}`, `{place} | {publisher}.`)
+
+test "a place may follow the publisher" with scenarios {
+  expect_list(
+    typed: [
+      "Vapnik V (1995) The nature of statistical learning theory. Springer, New York",
+      "Mayr, E., 1963. Animal Species and Evolution. Harvard University Press, Cambridge, MA.",
+      "Cox, D. R. (1958). Planning of Experiments. John Wiley & Sons, Inc., New York.",
+      "Goffman, E. (1961). Asylums. Garden City, NY: Anchor Books, Doubleday.",
+    ],
+    listed: [
+      "B | Cox 1958 | Cox, D. R. | Planning of Experiments | New York | John Wiley & Sons, Inc.",
+      "B | Goffman 1961 | Goffman, E. | Asylums | Garden City, NY | Anchor Books, Doubleday.",
+      "B | Mayr 1963 | Mayr, E. | Animal Species and Evolution | Cambridge, MA | Harvard University Press.",
+      "B | Vapnik 1995 | Vapnik, V. | The nature of statistical learning theory | New York | Springer.",
+    ],
+    style_text: with_place,
+  )
+}
+
+test "the end of a publisher's name isn't a place" with scenarios {
+  expect_list(
+    typed: ["Yin, R. K. (2009). Case study research. Sage Publications, Inc."],
+    listed: [
+      "B | Yin 2009 | Yin, R. K. | Case study research | [place?] | Sage Publications, Inc.",
+    ],
+    reported: ["has no place"],
+    style_text: with_place,
+  )
 }
 
 test "an abbreviation or a volume doesn't cost a book its place" {
@@ -118,6 +165,27 @@ test "a title with a stop, a bracket or a species stays whole before a publisher
   expect read("Lee B (1998) {title}. ASM Press, Washington, DC").title == title
 }
 
+test "a book with two publishers keeps its title" {
+  expect read("Lee, B. (1998) Sleep. London: Penguin, New York: Viking.").title == "Sleep"
+}
+
+test "IEEE's book is read with its town, state and country" with scenarios {
+  expect_list(
+    typed: [
+      "I. Goodfellow, Y. Bengio, and A. Courville, Deep Learning. Cambridge, MA, USA: MIT Press, 2016.",
+      "C. M. Bishop, Pattern Recognition and Machine Learning. New York, NY, USA: Springer, 2006.",
+      "S. Boyd and L. Vandenberghe, Convex Optimization. Cambridge, U.K.: Cambridge Univ. Press, 2004.",
+      `R. S. Sutton and A. G. Barto, {Reinforcement Learning}. Cambridge, MA, USA: MIT Press, 1998.`,
+    ],
+    listed: [
+      "B | Bishop 2006 | Bishop, C. M. | Pattern Recognition and Machine Learning | New York, NY, USA | Springer",
+      "B | Boyd and Vandenberghe 2004 | Boyd, S. and Vandenberghe, L. | Convex Optimization | Cambridge, U.K. | Cambridge Univ. Press",
+      "B | Goodfellow et al. 2016 | Goodfellow, I., Bengio, Y. and Courville, A. | Deep Learning | Cambridge, MA, USA | MIT Press",
+      "B | Sutton and Barto 1998 | Sutton, R. S. and Barto, A. G. | Reinforcement Learning | Cambridge, MA, USA | MIT Press",
+    ],
+  )
+}
+
 test "after initials, a title and a stop, a town and its state or country are one place" {
   names = each("B. Lee", "B. Lee and J.-P. van der Berg", "B. A. Lee, C. Orr, and D. Poe")
   (typed_title, title) = each(
@@ -168,6 +236,47 @@ test "without IEEE's initials, title, stop or capitals, a town could be the titl
     "B. Lee, Deep Learning. Berlin, Germany: Springer, 1998.",
   )
   expect citation.read(split(typed)) fails _
+}
+
+test "a town isn't taken for a missing title" {
+  expect_doubt(:title_or_source, "Smith JA. >>Cambridge,<< {each("MA", "Mass.")}: MIT Press; 1998.")
+  for title in ["Sleep in rats", "\{Sleep}"] {
+    expect read("Smith, J. {title}, NY: Knopf, 1998.").place == "NY"
+  }
+}
+
+test "a title with a stop in it runs to the comma before a known town" with scenarios {
+  expect_list(
+    typed: [
+      "Smith, J. (1998) John F. Kennedy and Europe, London: Penguin.",
+      "Dahl, R. (1961) Who Governs? Democracy and Power in an American City, New Haven: Yale University Press.",
+      "Orr, C. (2001) The U.S. Army in Europe, Cambridge, MA: MIT Press.",
+      "Smith, J. (1998) John F. Dulles and the Cold War, New York: Holt.",
+    ],
+    listed: [
+      "B | Dahl 1961 | Dahl, R. | Who Governs? Democracy and Power in an American City | New Haven | Yale University Press",
+      "B | Orr 2001 | Orr, C. | The U.S. Army in Europe | Cambridge, MA | MIT Press",
+      "B | Smith 1998a | Smith, J. | John F. Dulles and the Cold War | New York | Holt",
+      "B | Smith 1998b | Smith, J. | John F. Kennedy and Europe | London | Penguin",
+    ],
+  )
+}
+
+test "words that could be a town or the end of a title set a book aside" with scenarios {
+  expect_list(
+    typed: [
+      "Abel, N. (1998). Sleep. Armonk, New York: Sharpe.",
+      `Baum, A. (1998). {Sleep}. Armonk, New York: Sharpe.`,
+      "Cole, D. (1998). Sleep. Garden City, New York: Doubleday.",
+      "Dunn, E. (1998). Who Sleeps? Armonk, NY: Sharpe.",
+    ],
+    listed: [
+      "B | Baum 1998 | Baum, A. | Sleep | Armonk, New York | Sharpe",
+      "B | Cole 1998 | Cole, D. | Sleep | Garden City, New York | Doubleday",
+      "B | Dunn 1998 | Dunn, E. | Who Sleeps? | Armonk, NY | Sharpe",
+    ],
+    reported: ["Sleep. >>Armonk,<< New York"],
+  )
 }
 
 // Each has a stop or a question mark inside it. The end of a hard one has the shape of a town.
@@ -255,10 +364,6 @@ test "no town goes into the title, and it's only in doubt if nothing shows it to
 test "a town before a known one is never given to a title that has a stop or a comma too" {
   title = each("John F. Kennedy and Europe", "Sleep in Rats")
   expect book_fields("Lee, B. (1998) {title}, Armonk, New York: Ash Press.") is none
-}
-
-test "a book with two publishers keeps its title" {
-  expect read("Lee, B. (1998) Sleep. London: Penguin, New York: Viking.").title == "Sleep"
 }
 
 test "a known town may have an unknown one beside it" {
