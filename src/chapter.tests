@@ -1,5 +1,5 @@
 import ./citation
-import ./tests/outcomes { expect_doubt }
+import ./tests/outcomes { expect_doubt, read }
 import ./words { split }
 
 fn names_of(people: Authors) -> Text {
@@ -17,6 +17,29 @@ fn outcome(typed: Str) -> Text {
   [work.title, names_of(work.editors), work.book_title, work.place, work.source]
     .map(field => field else "")
     .join("|")
+}
+
+fn expect_chapter(typed: Str) {
+  work = read(typed)
+  expect work.kind is :chapter and work.book_title == "Rest"
+}
+
+test "a chapter isn't mistaken for a book or an article" {
+  expect_chapter("Smith JA. Sleep. In: Lee B, editor. Rest. Leeds: Ash; 1998. p. 1-9.")
+  expect_chapter("Smith, J. (1998). Sleep. In B. Lee (Ed.), Rest (pp. 1-9). Ash Press.")
+  expect_chapter(`Smith, Jo. "Sleep." Rest, edited by Bo Lee, Ash, 1998, pp. 1-9.`)
+  expect_doubt(:chapter, `J. Smith, "Sleep," >>in Proc. Rest Conf.,<< 1998, pp. 1-9.`)
+  expect_doubt(:chapter, "Smith, J. (1998). Sleep. >>In Rest, Springer, Berlin.<<")
+  expect read("Capote, T. (1966). In Cold Blood (2nd ed.). Penguin.").title == "In Cold Blood"
+  expect read("Smith JA. Sleep. In Vivo. 1998;12:1-9.").source == "In Vivo"
+}
+
+test "a chapter with a bracket isn't mistaken for a book" {
+  expect_doubt(:chapter, `Bo Lee, "Sleep," >>in Rest (Leeds: Ash, 1998).<<`)
+  expect_doubt(:chapter, `Bo Lee, "Sleep," >>Rest (Leeds: Ash, 1998).<<`)
+  expect_chapter("Lee, B. in Rest (ed. Orr, C.) 1-9 (Ash Press, 1998).")
+  expect_chapter("Lee, B. Sleep. In Rest 1-9 (Ash Press, 1998).")
+  expect read("Truman Capote, In Cold Blood (Leeds: Ash, 1966).").title == "In Cold Blood"
 }
 
 test "after edited by, given names come first, and end where the publisher or the pages begin" {

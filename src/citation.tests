@@ -39,27 +39,3 @@ test "an entry that can't be read is set aside" {
   expect_doubt(:unreadable_rest, "Smith JA. >>Sleep. Brain. 1998;12:1,451-9.<<")
   expect_doubt(:unreadable_rest, "Smith JA. >>Sleep. Brain. 1998;12:451-9, 462.<<")
 }
-
-fn expect_chapter(typed: Str) {
-  work = read(split(typed))
-  expect work.kind is :chapter and work.book_title == "Rest"
-}
-
-test "a chapter isn't mistaken for a book or an article" {
-  expect_chapter("Smith JA. Sleep. In: Lee B, editor. Rest. Leeds: Ash; 1998. p. 1-9.")
-  expect_chapter("Smith, J. (1998). Sleep. In B. Lee (Ed.), Rest (pp. 1-9). Ash Press.")
-  expect_chapter(`Smith, Jo. "Sleep." Rest, edited by Bo Lee, Ash, 1998, pp. 1-9.`)
-  expect_doubt(:chapter, `J. Smith, "Sleep," >>in Proc. Rest Conf.,<< 1998, pp. 1-9.`)
-  expect_doubt(:chapter, "Smith, J. (1998). Sleep. >>In Rest, Springer, Berlin.<<")
-  expect read(split("Capote, T. (1966). In Cold Blood (2nd ed.). Penguin.")).title
-    == "In Cold Blood"
-  expect read(split("Smith JA. Sleep. In Vivo. 1998;12:1-9.")).source == "In Vivo"
-}
-
-test "a chapter with a bracket isn't mistaken for a book" {
-  expect_doubt(:chapter, `Bo Lee, "Sleep," >>in Rest (Leeds: Ash, 1998).<<`)
-  expect_doubt(:chapter, `Bo Lee, "Sleep," >>Rest (Leeds: Ash, 1998).<<`)
-  expect_chapter("Lee, B. in Rest (ed. Orr, C.) 1-9 (Ash Press, 1998).")
-  expect_chapter("Lee, B. Sleep. In Rest 1-9 (Ash Press, 1998).")
-  expect read(split("Truman Capote, In Cold Blood (Leeds: Ash, 1966).")).title == "In Cold Blood"
-}
