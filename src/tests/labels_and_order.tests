@@ -66,3 +66,60 @@ test "a chapter is the same work in each of its forms, and shares letters with o
     reported: ["line 3: left out, since it repeats line 1"],
   )
 }
+
+const label_and_title = "article = \{label}: \{title}\nbook = \{label}: \{title}"
+
+test "a style may file a name without its particles, and join a label with its own mark"
+    with scenarios {
+  expect_list(
+    typed: [
+      "Cole, D. (1998). Naps. Gut, 4, 1-9.",
+      "van der Berg, P., & Lee, B. (1998). Rest. Gut, 4, 11-9.",
+      "Abel, N. (1998). Sleep. London: Penguin.",
+    ],
+    listed: ["Abel 1998: Sleep", "van der Berg & Lee 1998: Rest", "Cole 1998: Naps"],
+    style_text: "{label_and_title}\nsort_by_particles = no\nlabel_separator = \" & \"",
+  )
+}
+
+test "undated works come first and those in press last, each with letters of their own"
+    with scenarios {
+  expect_list(
+    typed: [
+      "Lee, B. (in press). Zinc. Gut, 4, 1-9.",
+      "Lee, B. (1998). Naps. London: Penguin.",
+      "Lee, B. (n.d.). Rest. London: Penguin.",
+      "Lee, B. (n.d.). The ants. London: Penguin.",
+      "Lee, B. (forthcoming). Bats. London: Penguin.",
+    ],
+    listed: [
+      "Lee n.d.-a: The ants",
+      "Lee n.d.-b: Rest",
+      "Lee 1998: Naps",
+      "Lee in press-a: Bats",
+      "Lee in press-b: Zinc",
+    ],
+    style_text: label_and_title,
+  )
+}
+
+test "letters ignore accents, count a title's number by its value and replace those that were typed"
+    with scenarios {
+  expect_list(
+    typed: [
+      "1. Müller, A. (1998a). Trial 10 of melatonin. Gut, 4, 1-9.",
+      "[2] Muller, A. (1998b). Trial 2 of melatonin. Gut, 4, 11-9.",
+      "• Abel, N. (1998). Naps. London: Penguin.",
+    ],
+    listed: [
+      "Abel 1998: Naps",
+      "Muller 1998a: Trial 2 of melatonin",
+      "Müller 1998b: Trial 10 of melatonin",
+    ],
+    reported: [
+      "line 1: typed as 1998a, and is now Müller 1998b",
+      "line 2: typed as 1998b, and is now Muller 1998a",
+    ],
+    style_text: label_and_title,
+  )
+}

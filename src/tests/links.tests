@@ -1,4 +1,6 @@
 // A DOI, an address or the like is kept apart from the other fields.
+import server/scenarios
+import ./command { expect_list }
 import ./samples { Sample, Source, Typing, Year, run }
 
 const links: List<Text> = [
@@ -30,4 +32,21 @@ test "Nature's year may come after the link" (year: Year) {
   sample = Sample { source: :dotted, typing: :nature, date: :dated(year) }
   result = run(sample.typed().replace(" ({year}).", "; {links[0]} ({year})."))
   expect result.texts() == [sample.expected()] and result.references[0].work.link == links[0]
+}
+
+test "a link is printed as typed, after an organization, a suffix or a supplement" with scenarios {
+  expect_list(
+    typed: [
+      "World Health Organization. (2020). Sleep. Geneva: WHO Press. Retrieved May 4, 2021, from https://a.example/b",
+      "King ML Jr, Lee B. Sleep in rats. Gut. 1998 Mar;12(Suppl 2):S45-9. doi:10.1000/x1",
+    ],
+    listed: [
+      "King and Lee 1998 | King, M. L., Jr. and Lee, B. | Sleep in rats | Gut | 12(Suppl 2) | S45–S49 | doi:10.1000/x1",
+      "World Health Organization 2020 | World Health Organization | Sleep | Geneva: WHO Press | Retrieved May 4, 2021, from https://a.example/b",
+    ],
+    style_text: [
+      `article = {label} | {authors} | {title} | {journal} | {volume}[({issue})] | {pages}[ | {link}]`,
+      `book = {label} | {authors} | {title} | [{place}: ]{publisher}[ | {link}]`,
+    ].join("\n"),
+  )
 }

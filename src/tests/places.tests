@@ -386,3 +386,29 @@ test "the start of a title with a stop in it isn't given to an author who has in
 test "a short title doesn't run on to an initial in its publisher" {
   expect read("Lee, B. (1998) Sleep, New York: Alfred A. Knopf.").title == "Sleep"
 }
+
+// places.has_town_shape gives the reasons.
+test "what could be a town after a quoted title differs from what could be one after any other"
+    with scenarios {
+  expect_list(
+    typed: [
+      `Abel, Nina. "Naps." The Bronx, London: Penguin, 1998, pp. 1-9.`,
+      "Baum, A. (1998) Sleep. The Bronx, London: Penguin.",
+      `Cole, Dan. "Naps." Army in Rome, London: Penguin, 1998, pp. 1-9.`,
+      "Dunn, E. (1998) Sleep. Army in Rome, London: Penguin.",
+    ],
+    listed: [
+      "C | Abel 1998 | Naps | The Bronx | London: Penguin",
+      "B | Dunn 1998 | Sleep. Army in Rome | London: Penguin",
+    ],
+    reported: [
+      "line 2: set aside: the title could end in more than one place",
+      "line 3: set aside: this could be the title of a chapter's book",
+    ],
+    style_text: [
+      `article = A | {label} | {title}`,
+      `book = B | {label} | {title} | [{place}: ]{publisher}`,
+      `chapter = C | {label} | {title} | {book_title} | [{place}: ]{publisher}`,
+    ].join("\n"),
+  )
+}
