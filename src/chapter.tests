@@ -99,15 +99,6 @@ test "an editor who can't be read isn't left in the publisher" {
   )
 }
 
-test "a book's title that could end in two places is marked, and braces settle it" {
-  start = "Abel N (1998) Naps. In: Lee B (ed)"
-  expect_doubt(:book_title, "{start} Rest, >>Sleep and Time,<< Springer, pp 1-9")
-  expect outcome("{start} \{Rest, Sleep and Time}, Springer, pp 1-9")
-    == "Naps|Lee B.|Rest, Sleep and Time||Springer"
-  expect_doubt(:book_title, "{start} Rest. >>Wm.<< Morrow, pp 1-9")
-  expect_doubt(:title_or_source, "{start} >>Cambridge,<< MA: MIT Press, pp 1-9")
-}
-
 test "a book with an editor stays a book" {
   expect outcome("Capote, T. In Cold Blood, edited by Bo Lee. London: Penguin, 1998, pp. 1-9.")
     == "book: In Cold Blood, edited by Bo Lee"
@@ -162,6 +153,125 @@ test "a title's end that looks like one of IEEE's editors is marked, unless ther
     == "Naps|Peters J.|Sleep, Deep Rest|Leeds|Ash"
   expect outcome("{start} Deep Rest, J. Peters and B. Lee, Eds. Leeds: Ash, 1964.")
     .starts_with("editors: ")
+}
+
+test "an edition after the editors isn't a suffix of the last one" {
+  work = citation.read(split(`Abel, N. "Naps." Rest, edited by Bo Lee, 2nd ed., Ash, 1998.`))
+  expect work.edition == "2nd" and work.editors.names[0].suffix is none and work.source == "Ash"
+}
+
+test "an ed. after a volume or a title's year isn't an edition" {
+  expect outcome("Fox, D. Naps. in Rest Vol. 3 (ed. Le, T.) 21-8 (Springer, 2004).")
+    == "Naps|Le T.|Rest||Springer"
+  expect outcome(`Dan Fox, "Naps," in Europe since 1945, ed. Bo Lee (Leeds: Ash, 2004), 21-8.`)
+    == "Naps|Lee B.|Europe since 1945|Leeds|Ash"
+}
+
+test "the Ed. of a journal's name isn't an editor" {
+  journal =
+    each("Angew. Chem. Int. Ed. Engl.", "J. Chem. Ed.", "Sleep, Polymer Ed.", "Res. Ed. Sci.")
+  for title in [`"Naps,"`, `"Naps, in Brief,"`, "Naps, in Brief."] {
+    typed = "Abel, N. (1998). {title} {journal}, vol. 12, pp. 1-9."
+    expect not outcome(typed).contains("|")
+  }
+
+  expect outcome(`N. Abel, "Naps," Int. Ed. Engl., vol. 12, pp. 1-9, 1998.`) == "article: Naps"
+}
+
+test "a book's editors in front of a chapter aren't taken for its authors" {
+  typed = each(
+    "Lee, B. (Ed.). (1998). Naps. In Rest (pp. 1-9). Leeds: Ash.",
+    `Lee, Bo, ed. "Naps." In Rest, 1-9. Leeds: Ash, 1998.`,
+    "In B. Lee (Ed.), Rest (pp. 1-9). Leeds: Ash.",
+  )
+  expect outcome(typed).contains(">>")
+}
+
+test "a chapter that names a translator is set aside" {
+  marked = each(
+    `Dunn, Eve. "Sleep." In Rest, edited by Bo Lee, >>translated<< by Jo Orr, 21-8. Leeds: Ash, 1998.`,
+    `Dunn, Eve. "Sleep." In Rest, edited and >>translated<< by Bo Lee, 21-8. Leeds: Ash, 1998.`,
+    `Dunn, Eve. "Sleep." In Rest, >>translated<< and edited by Bo Lee, 21-8. Leeds: Ash, 1998.`,
+    `Dunn, Eve. "Sleep." >>Translated<< by Jo Orr. Rest, edited by Bo Lee, Ash, 1998, pp. 1-9.`,
+    `Dunn, Eve. "Sleep." Rest, edited by Bo Lee, >>Trans.<< Jo Orr, 2nd ed., Ash, 1998, pp. 1-9.`,
+    `Eve Dunn, "Sleep," in Rest, >>trans.<< Jo Orr (Leeds: Ash, 1998).`,
+    "Dunn, E. (1998). Sleep (J. Orr, >>Trans.).<< In B. Lee (Ed.), Rest (pp. 1-9). Ash.",
+    "Dunn, E. (1998). Sleep. In Rest (J. Orr, >>Trans.)<< (pp. 1-9). Leeds: Ash.",
+    "Dunn E. Sleep. In: Lee B, editor. Rest. Orr J, >>translator.<< Leeds: Ash; 1998. p. 1-9.",
+  )
+  expect_doubt(:translator, marked)
+}
+
+test "a chapter whose editor is its translator too is set aside" {
+  expect_doubt(
+    :unreadable_rest,
+    "Dunn, E. (1998). >>Sleep. In B. Lee (Ed. & Trans.), Rest (pp. 1-9). Ash.<<",
+  )
+}
+
+test "a title may speak of translators and editors" {
+  title = each(
+    "The Task of the Translator",
+    "Trans fats",
+    "Authors, Editors, and Readers",
+    "A letter to the editor",
+  )
+  expect outcome("Dunn, E. (1998). {title}. In B. Lee (Ed.), {title} (pp. 1-9). Ash.")
+    == "{title}|Lee B.|{title}||Ash"
+}
+
+test "a title with a name in it isn't given to the author or the editor" {
+  expect_doubt(
+    :authors_end,
+    "Le, T. >>Reading John F.<< Kennedy. in Rest (ed. Lee, B.) 1-9 (Wiley, 2004).",
+  )
+  expect_doubt(:editors, `Jo Orr, "Naps," in >>T. S. Eliot, ed. Bo Lee<< (Leeds: Ash, 1998), 45.`)
+}
+
+test "a title in braces after a comma isn't one more author" {
+  expect outcome(
+    "{each("J. Orr", "Jo Orr")}, \{Naps}, in \{T. S. Eliot}, ed. Bo Lee (Leeds: Ash, 1998), 45."
+  ) == "Naps|Lee B.|T. S. Eliot|Leeds|Ash"
+}
+
+test "a middle initial among many authors casts no doubt on a quoted title" {
+  names = "Lee, Bo, Jo Orr, Kate L. O'Neil, John A. Smith, and Ann Poe."
+  expect outcome("{names} \"Naps.\" In Rest, edited by Bo Lee, 1-9. Leeds: Ash, 1998.")
+    == "Naps|Lee B.|Rest|Leeds|Ash"
+}
+
+test "a book's title that could end in two places is marked, and braces settle it" {
+  start = "Abel N (1998) Naps. In: Lee B (ed)"
+  expect_doubt(:book_title, "{start} Rest, >>Sleep and Time,<< Springer, pp 1-9")
+  expect outcome("{start} \{Rest, Sleep and Time}, Springer, pp 1-9")
+    == "Naps|Lee B.|Rest, Sleep and Time||Springer"
+  expect_doubt(:book_title, "{start} Rest. >>Wm.<< Morrow, pp 1-9")
+  expect_doubt(:title_or_source, "{start} >>Cambridge,<< MA: MIT Press, pp 1-9")
+}
+
+test "in MLA's form, an In that could begin the book's title is marked" {
+  (start, end) = (`Abel, Nina. "Naps."`, "edited by Bo Lee, Ash, 1998, pp. 1-9.")
+  expect_doubt(:book_title, "{start} >>In<< {each("Search of Rest", "the Dark")}, {end}")
+  expect outcome("{start} \{In the Dark}, {end}") == "Naps|Lee B.|In the Dark||Ash"
+  expect outcome("{start} In Rest, {end}") == "Naps|Lee B.|Rest||Ash"
+}
+
+test "a field that is missing isn't made up from its neighbors" {
+  (typed, expected) = each(
+    ("Abel N. Naps. In: Lee B, editor. Leeds: Ash; 1998. p. 1-9.", "Naps|Lee B.||Leeds|Ash"),
+    ("Abel N (1998) Naps. In: Lee B (ed) vol 3. Ash, pp 1-9", "Naps|Lee B.|||Ash"),
+    (`Abel, Nina. "Naps." In edited by Bo Lee, 1-9. Leeds: Ash, 1998.`, "Naps|Lee B.||Leeds|Ash"),
+    (`Abel, Nina. "Naps," edited by Bo Lee, Ash, 1998, pp. 1-9.`, "Naps|Lee B.|||Ash"),
+    (`Nina Abel, "Naps," in Rest, ed. Bo Lee (Leeds: Ash), 1-9.`, "Naps|Lee B.|Rest|Leeds|Ash"),
+    (`Nina Abel, "Naps," in Deep Rest, ed. Bo A. Lee (1998), 1-9.`, "Naps|Lee B.A.|Deep Rest||"),
+    (
+      "Abel, N. (1998). Naps. In B. Lee (Ed.), Rest. Part Two (pp. 1-9).",
+      "Naps|Lee B.|Rest. Part Two||",
+    ),
+    ("Abel, N. (1998) in Lee, B. (ed.) Rest. Leeds: Ash, pp. 1-9.", "|Lee B.|Rest|Leeds|Ash"),
+  )
+  expect outcome(typed) == expected
+  expect_doubt(:book_title, "Abel, N. (1998) 'Naps', in Lee, B. (ed.) >>Leeds: Ash,<< pp. 1-9.")
 }
 
 test "with no editors, pages and a publisher make a chapter of what has In and a capital" {
@@ -226,116 +336,6 @@ test "a chapter with no editors is set aside, and not listed as a book, if it ca
   expect_doubt(:backward_pages, "{start} In Rest >>(pp. 459-1).<< Leeds: Ash.")
   expect outcome("{start} In \{Rats. In Mice} (pp. 1-9). Leeds: Ash.")
     == "Naps||Rats. In Mice|Leeds|Ash"
-}
-
-test "an edition after the editors isn't a suffix of the last one" {
-  work = citation.read(split(`Abel, N. "Naps." Rest, edited by Bo Lee, 2nd ed., Ash, 1998.`))
-  expect work.edition == "2nd" and work.editors.names[0].suffix is none and work.source == "Ash"
-}
-
-test "a chapter that names a translator is set aside" {
-  marked = each(
-    `Dunn, Eve. "Sleep." In Rest, edited by Bo Lee, >>translated<< by Jo Orr, 21-8. Leeds: Ash, 1998.`,
-    `Dunn, Eve. "Sleep." In Rest, edited and >>translated<< by Bo Lee, 21-8. Leeds: Ash, 1998.`,
-    `Dunn, Eve. "Sleep." In Rest, >>translated<< and edited by Bo Lee, 21-8. Leeds: Ash, 1998.`,
-    `Dunn, Eve. "Sleep." >>Translated<< by Jo Orr. Rest, edited by Bo Lee, Ash, 1998, pp. 1-9.`,
-    `Dunn, Eve. "Sleep." Rest, edited by Bo Lee, >>Trans.<< Jo Orr, 2nd ed., Ash, 1998, pp. 1-9.`,
-    `Eve Dunn, "Sleep," in Rest, >>trans.<< Jo Orr (Leeds: Ash, 1998).`,
-    "Dunn, E. (1998). Sleep (J. Orr, >>Trans.).<< In B. Lee (Ed.), Rest (pp. 1-9). Ash.",
-    "Dunn, E. (1998). Sleep. In Rest (J. Orr, >>Trans.)<< (pp. 1-9). Leeds: Ash.",
-    "Dunn E. Sleep. In: Lee B, editor. Rest. Orr J, >>translator.<< Leeds: Ash; 1998. p. 1-9.",
-  )
-  expect_doubt(:translator, marked)
-}
-
-test "a chapter whose editor is its translator too is set aside" {
-  expect_doubt(
-    :unreadable_rest,
-    "Dunn, E. (1998). >>Sleep. In B. Lee (Ed. & Trans.), Rest (pp. 1-9). Ash.<<",
-  )
-}
-
-test "a title may speak of translators and editors" {
-  title = each(
-    "The Task of the Translator",
-    "Trans fats",
-    "Authors, Editors, and Readers",
-    "A letter to the editor",
-  )
-  expect outcome("Dunn, E. (1998). {title}. In B. Lee (Ed.), {title} (pp. 1-9). Ash.")
-    == "{title}|Lee B.|{title}||Ash"
-}
-
-test "an ed. after a volume or a title's year isn't an edition" {
-  expect outcome("Fox, D. Naps. in Rest Vol. 3 (ed. Le, T.) 21-8 (Springer, 2004).")
-    == "Naps|Le T.|Rest||Springer"
-  expect outcome(`Dan Fox, "Naps," in Europe since 1945, ed. Bo Lee (Leeds: Ash, 2004), 21-8.`)
-    == "Naps|Lee B.|Europe since 1945|Leeds|Ash"
-}
-
-test "in MLA's form, an In that could begin the book's title is marked" {
-  (start, end) = (`Abel, Nina. "Naps."`, "edited by Bo Lee, Ash, 1998, pp. 1-9.")
-  expect_doubt(:book_title, "{start} >>In<< {each("Search of Rest", "the Dark")}, {end}")
-  expect outcome("{start} \{In the Dark}, {end}") == "Naps|Lee B.|In the Dark||Ash"
-  expect outcome("{start} In Rest, {end}") == "Naps|Lee B.|Rest||Ash"
-}
-
-test "a field that is missing isn't made up from its neighbors" {
-  (typed, expected) = each(
-    ("Abel N. Naps. In: Lee B, editor. Leeds: Ash; 1998. p. 1-9.", "Naps|Lee B.||Leeds|Ash"),
-    ("Abel N (1998) Naps. In: Lee B (ed) vol 3. Ash, pp 1-9", "Naps|Lee B.|||Ash"),
-    (`Abel, Nina. "Naps." In edited by Bo Lee, 1-9. Leeds: Ash, 1998.`, "Naps|Lee B.||Leeds|Ash"),
-    (`Abel, Nina. "Naps," edited by Bo Lee, Ash, 1998, pp. 1-9.`, "Naps|Lee B.|||Ash"),
-    (`Nina Abel, "Naps," in Rest, ed. Bo Lee (Leeds: Ash), 1-9.`, "Naps|Lee B.|Rest|Leeds|Ash"),
-    (`Nina Abel, "Naps," in Deep Rest, ed. Bo A. Lee (1998), 1-9.`, "Naps|Lee B.A.|Deep Rest||"),
-    (
-      "Abel, N. (1998). Naps. In B. Lee (Ed.), Rest. Part Two (pp. 1-9).",
-      "Naps|Lee B.|Rest. Part Two||",
-    ),
-    ("Abel, N. (1998) in Lee, B. (ed.) Rest. Leeds: Ash, pp. 1-9.", "|Lee B.|Rest|Leeds|Ash"),
-  )
-  expect outcome(typed) == expected
-  expect_doubt(:book_title, "Abel, N. (1998) 'Naps', in Lee, B. (ed.) >>Leeds: Ash,<< pp. 1-9.")
-}
-
-test "a title with a name in it isn't given to the author or the editor" {
-  expect_doubt(
-    :authors_end,
-    "Le, T. >>Reading John F.<< Kennedy. in Rest (ed. Lee, B.) 1-9 (Wiley, 2004).",
-  )
-  expect_doubt(:editors, `Jo Orr, "Naps," in >>T. S. Eliot, ed. Bo Lee<< (Leeds: Ash, 1998), 45.`)
-}
-
-test "a title in braces after a comma isn't one more author" {
-  expect outcome(
-    "{each("J. Orr", "Jo Orr")}, \{Naps}, in \{T. S. Eliot}, ed. Bo Lee (Leeds: Ash, 1998), 45."
-  ) == "Naps|Lee B.|T. S. Eliot|Leeds|Ash"
-}
-
-test "a book's editors in front of a chapter aren't taken for its authors" {
-  typed = each(
-    "Lee, B. (Ed.). (1998). Naps. In Rest (pp. 1-9). Leeds: Ash.",
-    `Lee, Bo, ed. "Naps." In Rest, 1-9. Leeds: Ash, 1998.`,
-    "In B. Lee (Ed.), Rest (pp. 1-9). Leeds: Ash.",
-  )
-  expect outcome(typed).contains(">>")
-}
-
-test "the Ed. of a journal's name isn't an editor" {
-  journal =
-    each("Angew. Chem. Int. Ed. Engl.", "J. Chem. Ed.", "Sleep, Polymer Ed.", "Res. Ed. Sci.")
-  for title in [`"Naps,"`, `"Naps, in Brief,"`, "Naps, in Brief."] {
-    typed = "Abel, N. (1998). {title} {journal}, vol. 12, pp. 1-9."
-    expect not outcome(typed).contains("|")
-  }
-
-  expect outcome(`N. Abel, "Naps," Int. Ed. Engl., vol. 12, pp. 1-9, 1998.`) == "article: Naps"
-}
-
-test "a middle initial among many authors casts no doubt on a quoted title" {
-  names = "Lee, Bo, Jo Orr, Kate L. O'Neil, John A. Smith, and Ann Poe."
-  expect outcome("{names} \"Naps.\" In Rest, edited by Bo Lee, 1-9. Leeds: Ash, 1998.")
-    == "Naps|Lee B.|Rest|Leeds|Ash"
 }
 
 test "with no comma, an in is the title's own unless editors follow it" {
