@@ -159,8 +159,8 @@ list is in order, that line breaks are reported, and that authors, title, place 
 apart. The tests try these in the following ways.
 - Known works are typed in seven styles, with drawn years, volumes, issues and spans, with initials or
   given names, and with any one field left out. They must come back exactly, with the gap flagged.
-  Those with a gap, and some hard ones, may be set aside instead. src/round_trip.tests names those, and
-  the shapes that may be misread, which "Limits" warns of.
+  Those with a gap, and some hard ones, may be set aside instead. src/tests/samples.tests names the hard
+  ones, and src/tests/round_trip.tests the shapes that may be misread, which [Limits](#limits) warns of.
 - Those works are damaged at random, and 14 of them in each of 21 ways at every position. One that is
   still listed must have every word and number that was typed and no other, apart from such words as
   "and" and "pp.", with its authors in order and its span running forwards.
@@ -171,8 +171,8 @@ apart. The tests try these in the following ways.
   word or a link must be reported.
 - Known chapters are typed in eleven forms, with drawn authors, editors and spans, and with any one field
   left out. They lose each word in turn, and are run into articles, books and other chapters.
-  src/chapter_trip.tests names those that may be set aside. They must give the same list with no comma
-  before "in" and with their pages before it. MLA's must do so with no "In", or be set aside.
+  src/tests/chapter_trip.tests names those that may be set aside. They must give the same list with no
+  comma before "in" and with their pages before it. MLA's must do so with no "In", or be set aside.
 - Titles with stops are typed before places with commas, and journals with stops in each style. Initials of
   two letters are typed in seventeen forms. Each must come back whole, or be set aside.
 - Drawn article numbers must come back as typed with each `page_digits`, and a book's volume must stay out

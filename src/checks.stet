@@ -46,7 +46,7 @@ pub fn of_head(words: [Word], head: [Word], openings: [Opening]) -> Doubt? {
   unread_chapter(words, start + at)
 }
 
-// Step 4, on where the fields of an article or a book end, however it was read.
+// Step 4, on where the fields of an article or a book end, by punctuation or by a usual form.
 pub fn of_field_ends(words: [Word], chosen: Reading) -> Doubt? {
   rival_opening(words, chosen)
     else title_or_town(words, chosen)

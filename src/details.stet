@@ -192,8 +192,8 @@ pub fn at(words: [Word], start: Int, after: After) -> Run {
 }
 
 // A chapter's "In" or editors show that a book follows, so `at` and `at_end` take any run. The
-// three functions below are for an entry with no such sign, where only a run that stands apart from
-// the title counts.
+// three functions below need no such sign, so they only take a run that stands apart from the
+// title.
 
 // Returns the edition that begins at the word `start`, if it's set off from the title before it.
 pub fn edition_after_title(words: [Word], start: Int) -> Run? {
